@@ -1,0 +1,89 @@
+// The two forms of a verb that depend on its subject, as in "she tries" and "they try".
+
+import ./pronouns { Pronouns }
+
+pub data Verb { singular: Text, plural: Text }
+
+pub fn Verb.after(self, subject: Pronouns) -> Str {
+  // "They" takes the plural form even when it means one child.
+  claim if subject == :they { result == @plural } else { result == @singular }
+
+  match subject {
+    :she | :he => @singular
+    :they => @plural
+  }
+}
+
+const irregular_forms: List<(Text, Text)> = [
+  ("is", "are"),
+  ("isn't", "aren't"),
+  ("was", "were"),
+  ("wasn't", "weren't"),
+  ("has", "have"),
+  ("hasn't", "haven't"),
+  ("does", "do"),
+  ("doesn't", "don't"),
+]
+
+// These break the rules of spelling below.
+const odd_forms: List<(Text, Text)> = [
+  ("aches", "ache"),
+  ("focuses", "focus"),
+  ("refocuses", "refocus"),
+  ("tiptoes", "tiptoe"),
+  ("toes", "toe"),
+  ("unties", "untie"),
+  ("solos", "solo"),
+  ("skis", "ski"),
+]
+
+fn look_up(forms: [(Text, Text)], key: Str) -> Verb? {
+  (singular, plural) = try forms.first_where(pair => pair.0 == key or pair.1 == key)
+  Verb { singular, plural }
+}
+
+// A form of "be", "have" or "do" that changes with its subject.
+pub fn auxiliary(key: Str) -> Verb? { look_up(irregular_forms, key) }
+
+// Gives both forms of a verb in the present tense, from either of them.
+pub fn conjugate(key: Str) -> Verb {
+  if auxiliary(key) is some(verb) { return verb }
+  if look_up(odd_forms, key) is some(verb) { return verb }
+  if has_s_ending(key) { return Verb { singular: key, plural: without_s(key) } }
+  Verb { singular: with_s(key), plural: key }
+}
+
+// Whether it ends as "runs" and "goals" do, and not as "pass" and "focus" do.
+pub fn has_s_ending(key: Str) -> Bool {
+  key.size > 2 and key.ends_with("s") and not key.ends_with("ss") and not key.ends_with("us")
+}
+
+fn takes_es(key: Str) -> Bool {
+  ["s", "sh", "ch", "x", "zz", "o"].any(ending => key.ends_with(ending)) and not key.ends_with("oo")
+}
+
+fn with_s(key: Str) -> Text {
+  if takes_es(key) { return "{key}es" }
+  front = key.strip_suffix("y") else return "{key}s"
+  if front.bytes.last() is some('a' | 'e' | 'o' | 'u') { "{key}s" } else { "{front}ies" }
+}
+
+fn without_s(key: Str) -> Text {
+  if key.size > 4 and key.strip_suffix("ies") is some(front) { return "{front}y" }
+  if key.strip_suffix("es") is some(front) and takes_es(front) {
+    // "Passes" loses two letters, but "loses" only one.
+    if front.ends_with("ss") or not front.ends_with("s") { return front }
+  }
+
+  key.trim_suffix("s")
+}
+
+const ending_letters = ascii_set("es")
+
+// What both forms of a verb have in common. It's for comparing, and often isn't a word.
+pub fn stem(key: Str) -> Text {
+  if auxiliary(key) is some(verb) { return verb.plural }
+  front = key.trim_end_chars(ending_letters)
+  if front.size < 2 { return key.first_chars(2) }
+  if front.strip_suffix("i") is some(start) { "{start}y" } else { front }
+}
