@@ -1,0 +1,47 @@
+// Where one sentence ends and the next begins.
+
+import ./words { Word, key_at }
+
+// Every word is in exactly one sentence. A line break always ends one.
+pub fn split(words: [Word]) -> List<List<Word>> {
+  var sentences = List<List<Word>>(), start = 0
+  for at in 0..words.size {
+    if at == words.size - 1 or ends_after(words, at) {
+      sentences.push(words[start..at + 1].list())
+      start = at + 1
+    }
+  }
+
+  sentences
+}
+
+fn ends_after(words: [Word], at: Int) -> Bool {
+  if words[at].space.has('\n') { return true }
+  if words[at].space.is_empty() { return is_run_on(words, at) }
+
+  var stop = at
+  while key_at(words, stop) is "\"" | "”" | "'" | ")" { stop -= 1 }
+  goes_on = not words[at + 1].is_capitalized()
+  match key_at(words, stop) {
+    "." if is_abbreviation(key_at(words, stop - 1)) => false
+    "." if key_at(words, stop - 1) is "." | "etc" | "jr" => not goes_on
+    "…" => not goes_on
+    // This keeps a quotation in its sentence, as in: She shouts "Mine!" and wins it.
+    "." | "!" | "?" => stop == at or not goes_on
+    else => false
+  }
+}
+
+// A space was forgotten, as in "She scored.We won."
+fn is_run_on(words: [Word], at: Int) -> Bool {
+  before = key_at(words, at - 1)
+  words[at].key is "." | "!" | "?"
+    and before.size > 1
+    and not is_abbreviation(before)
+    and words[at + 1].is_capitalized()
+}
+
+// A lone "g" or "e" is the end of "e.g." or "i.e."
+fn is_abbreviation(key: Str) -> Bool {
+  key is "mr" | "mrs" | "ms" | "mx" | "dr" | "st" | "vs" | "g" | "e"
+}

@@ -1,0 +1,105 @@
+// Text as a list of words, each of which can say what it means in its sentence.
+
+import unicode
+import ./pronouns { Role }
+import ./verbs { Verb }
+
+// A pronoun is `unclaimed` when nobody nearby could be the one that it means.
+pub type Who = player(Int) | outsider | unclaimed
+
+pub type NameForm = first | full | nickname | surname
+
+pub type Sense =
+  | plain
+  | name(player: Int, form: NameForm)
+  | pronoun(who: Who, role: Role)
+  | verb(subject: Int, forms: Verb)  // `subject` is the `start` of the pronoun that it agrees with.
+
+// A mark of punctuation is a word too, and so is the "'s" of "she's".
+pub data Word {
+  start: Int,
+  text: Text,
+  space: Text = "",  // The white space that follows it.
+  key: Text,
+  sense: Sense = :plain,
+  other_senses: List<Sense> = [],  // What else it could mean, when the sentence leaves that open.
+  is_deliberate: Bool = false,     // The coach has said that it's there on purpose.
+}
+
+pub fn Word.end(self) -> Int { @start + @text.size }
+
+pub fn Word.is_spoken(self) -> Bool { @text.chars.any(is_word_char) and not @key.starts_with("'") }
+
+pub fn Word.is_capitalized(self) -> Bool { starts_upper(@text) }
+
+pub fn starts_upper(text: Str) -> Bool {
+  var rest = text
+  rest.next_char() is some(first) and unicode.is_upper(first)
+}
+
+// The key at a position that may be past either end.
+pub fn key_at(words: [Word], at: Int) -> Str { words.get(at)?.key else "" }
+
+// A word's spelling without its capitals, accents or curly apostrophes.
+pub fn key_of(text: Str) -> Text {
+  if text.bytes.all(byte => byte < 128) { return text.lower_ascii() }
+
+  var key = ""
+  for c in unicode.nfd(unicode.lower(text)).chars {
+    if unicode.mark_category(c) is none {
+      key.push_char(if c == '’' { '\'' } else { c })
+    }
+  }
+
+  key
+}
+
+fn is_word_char(c: Char) -> Bool {
+  unicode.is_letter(c) or c.is_digit() or unicode.mark_category(c) is not none
+}
+
+fn is_blank(c: Char) -> Bool { c.is_space() or c == '\u{a0}' }
+
+// The size of the word that `text` starts with, which is 0 if it starts with a space.
+fn first_word_size(text: Str, follows_word: Bool) -> Int {
+  var size = unicode.split_prefix_where(text, is_word_char).0.size
+  if size == 0 {
+    ending = apostrophe_and_letters(text)
+    if follows_word and is_contraction(ending) { return ending.size }
+    return if text.first_chars(1).chars.all(is_blank) { 0 } else { text.first_chars(1).size }
+  }
+
+  // An apostrophe stays inside "don't" and "O'Neil".
+  inner = apostrophe_and_letters(text[size..])
+  if is_contraction(inner) { size } else { size + inner.size }
+}
+
+fn apostrophe_and_letters(text: Str) -> Str {
+  rest = text.strip_prefix("'") else text.strip_prefix("’") else return ""
+  (letters, after) = unicode.split_prefix_where(rest, is_word_char)
+  if letters.is_empty() { "" } else { text[..text.size - after.size] }
+}
+
+fn is_contraction(ending: Str) -> Bool {
+  key_of(ending) is "'s" | "'re" | "'ve" | "'ll" | "'d" | "'m"
+}
+
+// Nothing is lost: space at the very start follows an empty word.
+pub fn split(text: Str) -> List<Word> {
+  var words = List<Word>(), start = 0
+  while start < text.size {
+    follows_word = words.last() is some(last) and last.space.is_empty()
+    spelling = text[start..start + first_word_size(text[start..], follows_word)]
+    space = unicode.split_prefix_where(text[start + spelling.size..], is_blank).0
+    words.push(Word { start, text: spelling, space, key: key_of(spelling) })
+    start += spelling.size + space.size
+  }
+
+  words
+}
+
+pub fn joined(words: [Word]) -> Text {
+  var text = ""
+  for word in words { text.add("{word.text}{word.space}") }
+  text
+}
