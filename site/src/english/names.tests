@@ -1,0 +1,31 @@
+import ./examples { ava, cast, maya }
+
+// Each name that's found, with its player's id.
+fn found(text: Str, owner: Person = maya, among: Cast = cast()) -> Text {
+  marked = among.mark_names(words.split(text), owner.id)
+  expect words.joined(marked) == text
+  marked
+    .filter_map(word => if word.sense is :name(id, _) { "{word.text}={id}" } else { none })
+    .join(" ")
+}
+
+expect found("Maya Okafor found Leo's head, and JIMMY scored.") == "Maya Okafor=1 Leo=2 JIMMY=5"
+expect found("leo and zoe-may") == "leo=2 zoe-may=8"
+expect found("Leon is the same as Samuel.") == ""
+expect found("T.J. runs. I like T.J. He runs.") == "T.J.=7 T.J=7"
+
+test "a name that's also a word is told from the word" {
+  expect found("I hope they chase it in April. Hope you rest! Chase the ball.") == ""
+  expect found("Hope is quick, like Chase and April.") == "Hope=6 Chase=9 April=10"
+}
+
+test "a surname counts when it means the family" {
+  expect found("We met the Park family at Riverside Park, and Mrs. Okafor.") == "Park=2 Okafor=1"
+  expect found("Thanks to the Okafor family.", owner: ava) == "Okafor=4"
+}
+
+test "a shared first name is the owner's, unless a surname says otherwise" {
+  other = Person { id: 20, name: "Maya", surname: "Ruiz", pronouns: :she }
+  both = Cast([maya, other])
+  expect found("Maya found Maya Okafor.", owner: other, among: both) == "Maya=20 Maya Okafor=1"
+}
