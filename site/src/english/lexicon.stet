@@ -33,3 +33,101 @@ pub const object_pronouns = word_set("""
   """)
 
 pub const subject_pronouns = word_set("i you we he she they it")
+
+pub const prepositions = word_set("""
+  about above across after against along among around as at away back before behind beside between
+  beyond by down during for forward from in inside into like near of off on onto out outside over
+  past since through throughout to together toward towards under until up upon with within without
+  """)
+
+pub const conjunctions = word_set("and but or yet then nor")
+
+// These begin a clause inside another.
+pub const subordinators = word_set("""
+  when whenever while whether if unless because although though where wherever that who whom whose
+  which what whatever how why once until
+  """)
+
+// Adverbs that can stand between a subject and its verb, besides those that end in "ly".
+pub const adverbs = word_set("""
+  again almost alone already also altogether always even ever first however indeed instead just
+  later likewise maybe never nevertheless not now often once perhaps quite rather seldom simply so
+  somehow sometimes soon still sure then therefore too twice very
+  """)
+
+pub const adverb_pairs: List<(Text, Text)> = [
+  ("no", "longer"), ("more", "than"), ("kind", "of"), ("sort", "of"), ("of", "course"),
+  ("at", "times"), ("at", "least"), ("in", "fact"), ("pretty", "much"), ("most", "often"),
+]
+
+// Adverbs that come after a verb.
+pub const manners = word_set("""
+  well hard harder fast faster better more less deep wide high low far straight here there today
+  """)
+
+pub const not_adverbs = word_set("""
+  ally apply bully comply family fly friendly imply lively lovely multiply rally rely reply supply
+  tally
+  """)
+
+pub const modals = word_set("""
+  can can't cannot could couldn't may might must mustn't ought shall should shouldn't will won't
+  would wouldn't did didn't 'll 'd be better
+  """)
+
+pub const irregular_pasts = word_set("""
+  ate awoke became began bent bit bled blew bore bought broke brought built burnt came caught chose
+  clung crept dealt dove drank dreamt drew drove dug fed fell felt fled flew flung forgave forgot
+  fought found froze gave got grew had hadn't heard held hid hung kept knelt knew laid leapt learnt
+  led left lent lit lost made meant met mistook outdid outgrew outran outshone overcame overtook
+  paid ran rang rebuilt rode rose said sang sank sat saw sent shed shone shook shot slept slid sold
+  sought spent sped spoke sprang spun stole stood strode strove struck stuck swam swept swung taught
+  thought threw told took tore understood undertook upheld went withstood woke won wore wove wrote
+  agreed disagreed freed guaranteed refereed teed
+  """)
+
+// "They put" could be now or last week.
+pub const same_in_the_past =
+  word_set("beat bet burst cost cut hit hurt let put quit read set shut split spread")
+
+pub const irregular_participles = word_set("""
+  beaten become been begun blown broken chosen come done drawn eaten fallen flown forgotten given
+  gone gotten grown known overcome proven ridden risen run seen shown spoken stolen taken thrown
+  woken worn written
+  """)
+
+// After "she's", these describe her, and so the "'s" is "is".
+pub const describing_participles = word_set("""
+  accomplished admired advanced adored appreciated balanced beloved built committed composed
+  coordinated dedicated destined determined devoted disciplined engaged excited experienced focused
+  gifted grounded headed injured interested invested involved liked locked loved meant motivated
+  needed organized poised prepared relaxed reserved respected scared skilled spirited suited
+  supposed talented tired trusted valued welcomed worried
+  """)
+
+// A word after "and" is taken for a second verb if it's here, or in the next list.
+pub const verbs = word_set("""
+  accept act adapt add adjust admit allow anticipate apply arrive ask beat become begin believe
+  belong bend bounce bring build calm carry celebrate cheer choose clap clear close collect come
+  comfort commit communicate compete congratulate connect continue create defend deliver deserve
+  develop direct earn embrace encourage enjoy expect feel find follow forget get give go greet grow
+  handle hate hesitate hold improve include inspire intercept invite join keep know learn leave let
+  lift like listen live lose make mean meet motivate need notice offer open organize pick prefer
+  prepare pretend protect prove put quit react read receive recover refuse remain remember remind
+  respect respond rush say score see seem send set settle share shine shoot show sing sit speak
+  spend spread stand stay take teach tell tend thank think thrive track train treat try understand
+  use volunteer wait walk want warm watch wear welcome worry complain argue brag blame drift rely
+  """)
+
+pub const verbs_or_nouns = word_set("""
+  assist attack balance battle block break call care catch challenge change charge chase check chip
+  control cover cross cut dance dive dribble drive drop fight finish flick focus head help hit hope
+  hug hustle joke juggle jump kick laugh lead look love mark move pace pass play practice press
+  pressure punt push race run save shield shout slide smile sprint start steal step stop strike
+  support switch tackle talk throw touch trap trust turn volley win work
+  """)
+
+pub const verbs_or_adjectives = word_set("calm clear close direct open warm welcome")
+
+// These often begin a time, as in "every week", and not an object.
+pub const time_openers = word_set("each every that this")

@@ -1,0 +1,123 @@
+// Finds the verbs that agree with "she", "he" or "they". A verb after a name is left alone, since
+// "Sam runs" whatever Sam's pronouns are.
+
+import ./classes { is_name, is_spoken, skip_adverbs }
+import ./lexicon
+import ./pronouns { Pronouns }
+import ./second_verbs
+import ./verbs { Verb }
+import ./words { Sense, Word, key_at }
+
+pub fn mark_verbs(edit sentence: List<Word>) {
+  for at in 0..sentence.size {
+    if is_name(sentence, at) { continue }
+    if pronouns.pronoun_of(sentence[at].key) is some((set, :subject)) {
+      mark_verbs_of(edit sentence, at, set)
+    }
+  }
+}
+
+fn mark_verbs_of(edit sentence: List<Word>, subject: Int, set: Pronouns) {
+  start = sentence[subject].start
+  if is_inverted(sentence, subject) {
+    if verbs.auxiliary(sentence[subject - 1].key) is some(forms) {
+      sentence[subject - 1].sense = :verb(start, forms)
+    }
+
+    return
+  }
+
+  if is_half_of_subject(sentence, subject) { return }
+  at = main_verb_position(sentence, subject) else return
+  if sentence[at].key == "'s" {
+    mark_apostrophe_s(edit sentence, at, start)
+  } else if forms_at(sentence, at, set) is some(forms) {
+    sentence[at].sense = :verb(start, forms)
+  }
+
+  second_verbs.mark(edit sentence, subject, at, set)
+}
+
+// Whether the verb comes first, as in "Does she ever rest?" but not in "The truth is she does."
+fn is_inverted(sentence: [Word], subject: Int) -> Bool {
+  before = key_at(sentence, subject - 1)
+  if is_name(sentence, subject - 1) { return false }
+  if verbs.auxiliary(before) is none and not lexicon.modals.has(before) { return false }
+
+  opener = key_at(sentence, subject - 2)
+  not is_spoken(sentence, subject - 2)
+    or sentence.any(word => word.key == "?")
+    or lexicon.conjunctions.has(opener)
+    or opener is "only" | "so" | "neither" | "never" | "rarely" | "seldom" | "as" | "boy" | "wow"
+}
+
+// "Leo and she are a team" has a plural subject whatever her pronouns are.
+fn is_half_of_subject(sentence: [Word], subject: Int) -> Bool {
+  key_at(sentence, subject - 1) == "and"
+    and is_name(sentence, subject - 2)
+    and (subject == 2 or key_at(sentence, subject - 3) == "both")
+}
+
+fn main_verb_position(sentence: [Word], subject: Int) -> Int? {
+  var at = skip_adverbs(sentence, subject + 1)
+  if key_at(sentence, at) is "herself" | "himself" | "themselves" | "themself" { at += 1 }
+  at = skip_adverbs(sentence, skip_aside(sentence, at))
+  while classes.is_hyphenated(sentence, at) { at += 2 }
+
+  key = key_at(sentence, at)
+  if key is "'s" | "'re" | "'ve" | "'ll" | "'d" | "like" | "back" { return at }
+  if not is_spoken(sentence, at) or is_name(sentence, at) or classes.is_function_word(key) {
+    return none
+  }
+
+  at
+}
+
+// Steps over the aside in "She, more than anyone, deserves it."
+fn skip_aside(sentence: [Word], at: Int) -> Int {
+  closer = match key_at(sentence, at) {
+    "," => ","
+    "(" => ")"
+    "—" => "—"
+    else => return at
+  }
+
+  length = sentence[at + 1..].find_where(word => word.key == closer) else return at
+  at + length + 2
+}
+
+// None for a verb that's the same after any subject, such as "can" or "ran".
+fn forms_at(sentence: [Word], at: Int, set: Pronouns) -> Verb? {
+  key = sentence[at].key
+  if key is "'re" | "'ve" { return Verb { singular: "'s", plural: key } }
+  if key == "were" and set != :they and sentence[..at].any(word => word.key is "if" | "wish") {
+    return none
+  }
+
+  if lexicon.modals.has(key) or classes.is_past(key) { return none }
+  if lexicon.same_in_the_past.has(key)
+      and (set != :they or not second_verbs.is_present(sentence, at)) {
+    return none
+  }
+
+  verbs.conjugate(key)
+}
+
+// "She's quick" becomes "they're quick", but "she's grown" becomes "they've grown".
+fn mark_apostrophe_s(edit sentence: List<Word>, at: Int, subject: Int) {
+  senses = plurals_of_apostrophe_s(sentence, skip_adverbs(sentence, at + 1))
+    .map(plural => Sense.verb(subject, Verb { singular: "'s", plural }))
+  sentence[at].sense = senses[0]
+  sentence[at].other_senses = senses[1..].list()
+}
+
+// `next` is the word that the "'s" leads to. The likelier answer comes first.
+fn plurals_of_apostrophe_s(sentence: [Word], next: Int) -> List<Text> {
+  key = key_at(sentence, next)
+  if not classes.is_participle(key) or classes.is_hyphenated(sentence, next) { return ["'re"] }
+  if key_at(sentence, next + 1) == "by" { return ["'re", "'ve"] }
+  if classes.starts_object(sentence, next + 1) { return ["'ve"] }
+  if lexicon.describing_participles.has(key) { return ["'re"] }
+  if key is "known" | "set" | "hurt" { return ["'re", "'ve"] }
+  if key.ends_with("ed") and not classes.is_known_past(key) { ["'ve", "'re"] } else { ["'ve"] }
+}

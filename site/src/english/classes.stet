@@ -1,0 +1,85 @@
+// What kind of word a word could be, judged by itself or by its nearest neighbors.
+
+import ./lexicon
+import ./verbs
+import ./words { Word, key_at }
+
+pub fn is_adverb(key: Str) -> Bool {
+  lexicon.adverbs.has(key)
+    or (key.size > 3 and key.ends_with("ly") and not lexicon.not_adverbs.has(key))
+}
+
+pub fn is_past(key: Str) -> Bool {
+  lexicon.irregular_pasts.has(key)
+    or (key.size > 3 and key.ends_with("ed") and not key.ends_with("eed"))
+}
+
+pub fn is_known_verb(key: Str) -> Bool {
+  base = verbs.conjugate(key).plural
+  lexicon.verbs.has(base) or lexicon.verbs_or_nouns.has(base)
+}
+
+// One of the small words that hold a sentence together, which is never a verb or a noun.
+pub fn is_function_word(key: Str) -> Bool {
+  lexicon.determiners.has(key)
+    or lexicon.object_pronouns.has(key)
+    or lexicon.subject_pronouns.has(key)
+    or lexicon.prepositions.has(key)
+    or lexicon.conjunctions.has(key)
+    or lexicon.subordinators.has(key)
+    or key is "all" | "both" | "than" | "hers" | "theirs"
+}
+
+pub fn is_name(words: [Word], at: Int) -> Bool { words.get(at)?.sense is some(:name(_, _)) }
+
+// False for punctuation, and past either end of the sentence.
+pub fn is_spoken(words: [Word], at: Int) -> Bool {
+  words.get(at) is some(word) and word.is_spoken()
+}
+
+pub fn starts_object(words: [Word], at: Int) -> Bool {
+  key = key_at(words, at)
+  lexicon.determiners.has(key) or lexicon.object_pronouns.has(key) or is_name(words, at)
+}
+
+// Whether a hyphen ties this word to the one after it.
+pub fn is_hyphenated(words: [Word], at: Int) -> Bool {
+  key_at(words, at + 1) == "-"
+    and words[at].space.is_empty()
+    and words[at + 1].space.is_empty()
+    and is_spoken(words, at + 2)
+}
+
+// The position of the first word from `from` on that isn't an adverb.
+pub fn skip_adverbs(words: [Word], from: Int) -> Int {
+  var at = from
+  loop {
+    (key, next) = (key_at(words, at), key_at(words, at + 1))
+    if lexicon.adverb_pairs.any(pair => pair.0 == key and pair.1 == next) {
+      at += 2
+    } else if is_adverb(key) and not is_name(words, at) {
+      at += 1
+    } else {
+      return at
+    }
+  }
+}
+
+// The regular past of a verb in the lexicon, such as "improved", "worked" or "stepped".
+pub fn is_known_past(key: Str) -> Bool {
+  front = key.strip_suffix("ed") else return false
+  shorter = front.first_chars(max(front.char_count() - 1, 0))
+  is_known_verb(front)
+    or is_known_verb("{front}e")
+    or is_known_verb(shorter)
+    or is_known_verb("{shorter}y")
+}
+
+pub fn is_participle(key: Str) -> Bool {
+  is_past(key) or lexicon.irregular_participles.has(key) or lexicon.same_in_the_past.has(key)
+}
+
+// A word that follows a verb and not a noun, as in "passes well" and "tracks back".
+pub fn describes_verb(key: Str) -> Bool {
+  is_adverb(key) or lexicon.manners.has(key) or key is "up" | "back" | "down"
+}
