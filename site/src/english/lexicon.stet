@@ -131,3 +131,39 @@ pub const verbs_or_adjectives = word_set("calm clear close direct open warm welc
 
 // These often begin a time, as in "every week", and not an object.
 pub const time_openers = word_set("each every that this")
+
+// These take an object and then a verb or an adjective, as in "watch her play" and "makes her
+// special".
+pub const verbs_with_complements = word_set("""
+  find found have had hear heard help helped helping keep keeping kept let letting made make making
+  saw see seeing seen watch watched watching
+  """)
+
+// These take two objects, as in "gave her confidence".
+pub const verbs_of_giving = word_set("""
+  bring brought call called earn earned gave give given giving offer offered send sent show showed
+  taught teach tell told win wish wishing won
+  """)
+
+pub const complements = word_set("""
+  able brave busy calm confident dangerous different easy fun good great hard happy impossible proud
+  ready safe special strong stronger tough unique unstoppable valuable
+  """)
+
+// Words for other people, whom a later pronoun might mean.
+pub const women = word_set("aunt grandma grandmother mom mother mrs ms mum sister")
+pub const men = word_set("brother dad father grandfather grandpa mr uncle")
+pub const strangers = word_set("cousin friend opponent ref referee teammate twin")
+pub const positions = word_set("attacker captain coach defender goalie keeper striker winger")
+pub const groups = word_set("""
+  anybody anyone attackers boys brothers children coaches crowd defenders defense everybody everyone
+  families family fans forwards friends girls goalies keepers kids nobody opponents others parents
+  people players referees siblings sisters somebody someone squad strikers team teammates teams
+  twins wingers
+  """)
+
+// Small words that can still follow "his" or "her", as in "his every move".
+pub const after_possessives = word_set("back every forward inside outside past will")
+
+pub const times =
+  word_set("day fall game match practice saturday season spring summer time week year")

@@ -1,0 +1,24 @@
+// Reads a note into sentences whose names, pronouns and verbs all say whom they belong to.
+
+import ./agreement
+import ./names { Cast }
+import ./person { Person }
+import ./referents
+import ./sentences
+import ./words { Word }
+
+// `deliberate` has the `start` of each word that the coach has said is there on purpose.
+pub fn read_text(text: Str, owner: Person, cast: Cast, deliberate: [Int] = []) -> List<List<Word>> {
+  var all = cast.mark_names(words.split(text), owner.id)
+  for edit word in all { word.is_deliberate = deliberate.has(word.start) }
+
+  var done = List<List<Word>>()
+  for unread in sentences.split(all) {
+    var sentence = unread
+    agreement.mark_verbs(edit sentence)
+    referents.mark_pronouns(edit sentence, done.last() else [], owner, cast)
+    done.push(sentence)
+  }
+
+  done
+}

@@ -1,0 +1,88 @@
+import ./examples { cast, leo, maya, sam }
+import ./words { Sense }
+
+fn describe(sense: Sense, shows_role: Bool) -> Text {
+  match sense {
+    :pronoun(_, role) if shows_role => role.name
+    :pronoun(:player(id), _) => cast().person(id)?.name else "?"
+    :pronoun(:outsider, _) => "other"
+    else => "nobody"
+  }
+}
+
+// Each pronoun's candidates, with the likeliest first.
+fn pronouns_in(text: Str, owner: Person, shows_role: Bool = false) -> Text {
+  all = read_text(text, owner, cast()).flatten().filter(word => word.sense is :pronoun(_, _))
+  all
+    .map(word => {
+      var found = Set.of([describe(word.sense, shows_role)])
+      for sense in word.other_senses { found.add(describe(sense, shows_role)) }
+      found.keys().join("/")
+    })
+    .join(" ")
+}
+
+fn role_of(text: Str, owner: Person = maya) -> Text { pronouns_in(text, owner, shows_role: true) }
+
+test "her is told to be an object or a possessive" {
+  for text in [
+    "I thank her.",
+    "Pass to her in space.",
+    "It was fun to watch her play.",
+    "That makes her special.",
+    "I gave her the armband.",
+    "We rely on her completely.",
+    "I saw her grow.",
+  ] {
+    expect role_of(text) == "object"
+  }
+
+  for text in [
+    "Her smile helps.",
+    "I love her left foot.",
+    "It made her first goal.",
+    "It helps her team.",
+    "We need her never-say-die spirit.",
+    "It was her very best.",
+  ] {
+    expect role_of(text) == "possessive"
+  }
+
+  expect role_of("I hope to see her next season.") == "object/possessive"
+  expect role_of("Watch her passing.") == "possessive/object"
+}
+
+test "his is told to have a noun or to stand alone" {
+  expect role_of("His pace made the day his.", owner: leo) == "possessive standalone"
+  expect role_of("The spot is his to lose, on his every run.", owner: leo)
+    == "standalone possessive"
+}
+
+test "a pronoun that fits just one person means that person" {
+  expect pronouns_in("Maya set up Leo for his goal, and she cheered him.", maya) == "Leo Maya Leo"
+  expect pronouns_in("Maya found Leo. He scored. He thanked her.", maya) == "Leo Leo Maya"
+  expect pronouns_in("After his injury, Leo leaned on her.", maya) == "Leo Maya"
+  expect pronouns_in("Sam runs hard and they never tire.", sam) == "Sam"
+  expect pronouns_in("Her dad said he was proud.", maya) == "Maya other"
+  expect pronouns_in("She beats defenders before they move.", maya) == "Maya other"
+  expect pronouns_in("Maya is quick. He never tires.", maya) == "nobody"
+}
+
+test "a pronoun that fits two people keeps both" {
+  expect pronouns_in("Maya found Ava and she scored.", maya) == "Maya/Ava"
+  expect pronouns_in("Maya found Ava and hugged her.", maya) == "Ava/Maya"
+  expect pronouns_in("When Ava lost her boot, Maya helped.", maya) == "Ava/Maya"
+  expect pronouns_in("Maya found Ava. She scored.", maya) == "Maya/Ava"
+  expect pronouns_in("Sam finds teammates and cheers them on.", sam) == "other/Sam"
+  expect pronouns_in("Sam and Leo know they are a wall.", sam) == "other/Sam"
+}
+
+test "a pronoun that's there on purpose isn't the owner's" {
+  sentences = read_text("Maya found Ava and she scored.", maya, cast(), deliberate: [19])
+  expect sentences[0][4].sense == :pronoun(:player(4), :subject)
+  expect sentences[0][4].other_senses.is_empty()
+}
+
+test "reading loses nothing" (text: Text) {
+  expect words.joined(read_text(text, maya, cast()).flatten()) == text
+}

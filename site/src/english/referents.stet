@@ -1,0 +1,144 @@
+// Works out whom each pronoun means. It's the note's owner unless the pronouns don't fit, or
+// somebody else nearby fits too. Then every candidate is kept, with the likeliest first.
+
+import ./classes { is_name }
+import ./lexicon
+import ./names { Cast }
+import ./person { Person }
+import ./pronouns { Pronouns, Role }
+import ./roles
+import ./verbs
+import ./words { Sense, Who, Word, key_at }
+
+pub fn mark_pronouns(edit sentence: List<Word>, previous: [Word], owner: Person, cast: Cast) {
+  for at in 0..sentence.size {
+    if is_name(sentence, at) { continue }
+    (set, usual_role) = pronouns.pronoun_of(sentence[at].key) else continue
+    possible_roles = roles.roles_at(sentence, at, usual_role)
+    role = possible_roles[0]
+    people = candidates(Mention { sentence, at, previous, set, role }, owner, cast)
+
+    sentence[at].sense = :pronoun(people[0], role)
+    sentence[at].other_senses = people[1..].map(who => Sense.pronoun(who, role))
+      + possible_roles[1..].map(other => Sense.pronoun(people[0], other))
+  }
+}
+
+// A pronoun, and the words around it.
+data Mention { sentence: [Word], at: Int, previous: [Word], set: Pronouns, role: Role }
+
+fn Mention.before(self) -> [Word] { @sentence[..@at] }
+
+fn candidates(mention: Mention, owner: Person, cast: Cast) -> List<Who> {
+  me = Who.player(owner.id)
+  rival = rival_for(mention, owner, cast)
+  if mention.set != owner.pronouns or mention.sentence[mention.at].is_deliberate {
+    return [
+      rival else teammate_in(mention.sentence, mention.set, owner, cast) else unknown(mention),
+    ]
+  }
+
+  other = rival else return [me]
+  if prefers_rival(mention, other, me) { [other, me] } else { [me, other] }
+}
+
+fn unknown(mention: Mention) -> Who {
+  is_explained =
+    mention.sentence[mention.at].is_deliberate or names_outsider(mention.previous, mention)
+  if is_explained { :outsider } else { :unclaimed }
+}
+
+// Somebody other than the owner whom the pronoun could mean.
+fn rival_for(mention: Mention, owner: Person, cast: Cast) -> Who? {
+  if teammate_in(mention.before(), mention.set, owner, cast) is some(who) { return who }
+  if names_outsider(mention.before(), mention) { return :outsider }
+  if mention.before().any(word => player_in(word) == owner.id) { return none }
+
+  // The name comes later in "After his injury, Leo came back."
+  rest = mention.sentence[mention.at..]
+  if mention.at > 0 and rest.find_where(word => word.key == ",") is some(comma) {
+    if teammate_in(rest[comma..].first_items(2), mention.set, owner, cast) is some(who) {
+      return who
+    }
+  }
+
+  teammate_in(mention.previous, mention.set, owner, cast)
+}
+
+// The player whom a name or a pronoun means. A surname means a whole family.
+fn player_in(word: Word) -> Int? {
+  match word.sense {
+    :name(_, :surname) => none
+    :name(id, _) | :pronoun(:player(id), _) => id
+    else => none
+  }
+}
+
+// The last teammate in these words who has these pronouns.
+fn teammate_in(passage: [Word], set: Pronouns, owner: Person, cast: Cast) -> Who? {
+  ids = passage.filter_map(player_in)
+  :player(try ids.last_where(id => id != owner.id and cast.person(id)?.pronouns == set))
+}
+
+fn names_outsider(passage: [Word], mention: Mention) -> Bool {
+  any at in 0..passage.size {
+    passage[at].sense == :plain and is_outsider(passage, at, mention)
+  } or (mention.set == :they and names_a_pair(passage))
+}
+
+fn is_outsider(passage: [Word], at: Int, mention: Mention) -> Bool {
+  (key, before) = (key_at(passage, at), key_at(passage, at - 1))
+
+  // "The keeper" is somebody else, but "our keeper" and "a great teammate" are the owner.
+  if lexicon.positions.has(key) {
+    return before is "the" | "their" | "other" or key == "coach" and passage[at].is_capitalized()
+  }
+
+  if lexicon.strangers.has(key) {
+    return before is "a" | "an" | "the" | "any" | "his" | "her" | "their"
+  }
+
+  match mention.set {
+    :she => lexicon.women.has(key)
+    :he => lexicon.men.has(key)
+    :they =>
+      lexicon.groups.has(key) or (mention.role != :possessive and is_plural_noun(passage, at))
+  }
+}
+
+fn is_plural_noun(passage: [Word], at: Int) -> Bool {
+  key = passage[at].key
+  if not verbs.has_s_ending(key) or verbs.auxiliary(key) is not none { return false }
+  if classes.is_function_word(key) or classes.is_adverb(key) { return false }
+
+  // The word after a name is its verb.
+  not any subject in 0..at {
+    is_name(passage, subject) and classes.skip_adverbs(passage, subject + 1) == at
+  }
+}
+
+// "Maya and Leo" can be "they" together.
+fn names_a_pair(passage: [Word]) -> Bool {
+  any at in 1..passage.size {
+    passage[at].key == "and" and is_name(passage, at + 1) and is_name(passage, at - 1)
+  }
+}
+
+// A sentence's pronouns tend to mean its subject, which is whoever it mentions first. An object is
+// the exception, since the subject would be "herself".
+fn prefers_rival(mention: Mention, rival: Who, me: Who) -> Bool {
+  before = mention.before()
+  if rival == :outsider and names_a_pair(before) { return true }
+  first = before.filter_map(player_in).first()
+    else return before.size > 0
+      and mention.role != :object
+      and rival == :outsider
+      and is_about_others(before)
+
+  (Who.player(first) == me) == (mention.role == :object)
+}
+
+// As in "Defenders never know where they are."
+fn is_about_others(before: [Word]) -> Bool {
+  before.first_items(2).any(word => lexicon.groups.has(word.key))
+}

@@ -1,0 +1,77 @@
+// Settles the two pronouns that have two roles. "Her" becomes either "them" or "their", and "his"
+// becomes either "their" or "theirs".
+
+import ./classes { is_name, is_spoken }
+import ./lexicon
+import ./pronouns { Role }
+import ./verbs
+import ./words { Word, key_at }
+
+// The roles that the pronoun at `at` could have, with the likeliest first.
+pub fn roles_at(sentence: [Word], at: Int, usual: Role) -> List<Role> {
+  match sentence[at].key {
+    "her" => roles_of_her(sentence, at)
+    "his" if not could_follow_possessive(sentence, at + 1) => [:standalone]
+    else => [usual]
+  }
+}
+
+fn could_follow_possessive(sentence: [Word], at: Int) -> Bool {
+  key = key_at(sentence, at)
+  if key is "\"" | "“" | "#" { return not sentence[at - 1].space.is_empty() }
+  if not is_spoken(sentence, at) { return false }
+  if classes.is_hyphenated(sentence, at) or lexicon.after_possessives.has(key) { return true }
+  not (classes.is_function_word(key) or lexicon.modals.has(key) or verbs.auxiliary(key) is not none)
+}
+
+fn roles_of_her(sentence: [Word], at: Int) -> List<Role> {
+  (before, key) = (key_at(sentence, at - 1), key_at(sentence, at + 1))
+
+  // An object never comes first.
+  if not is_spoken(sentence, at - 1) { return [:possessive] }
+  if not could_follow_possessive(sentence, at + 1) or is_name(sentence, at + 1) { return [:object] }
+  if classes.is_hyphenated(sentence, at + 1) { return [:possessive] }
+
+  has_noun_next = could_follow_possessive(sentence, at + 2)
+  if key is "every" | "next" | "last" { return roles_before_time(key_at(sentence, at + 2)) }
+  if key is "back" | "forward" | "outside" | "inside" | "past" | "will" {
+    return if lexicon.prepositions.has(before) { [:possessive] } else { [:object, :possessive] }
+  }
+
+  if key is not "first" | "very" and classes.describes_verb(key) {
+    is_adjective = has_noun_next and not lexicon.adverbs.has(key)
+    return if is_adjective { [:possessive, :object] } else { [:object] }
+  }
+
+  if takes(lexicon.verbs_with_complements, before) {
+    return roles_before_complement(key, has_noun_next)
+  }
+
+  if takes(lexicon.verbs_of_giving, before) and key is not "first" | "best" | "all" | "own" {
+    is_gift = key is "confidence" | "luck" | "time" | "space" | "room" | "credit" | "courage"
+    return if is_gift { [:object, :possessive] } else { [:possessive, :object] }
+  }
+
+  [:possessive]
+}
+
+fn takes(kind: Set<Text>, verb: Str) -> Bool { kind.has(verbs.conjugate(verb).plural) }
+
+// "See her next season", but "her next goal".
+fn roles_before_time(noun: Str) -> List<Role> {
+  if lexicon.times.has(noun) { [:object, :possessive] } else { [:possessive] }
+}
+
+fn roles_before_complement(key: Str, has_noun_next: Bool) -> List<Role> {
+  if lexicon.complements.has(key) {
+    return if has_noun_next { [:possessive, :object] } else { [:object] }
+  }
+
+  if lexicon.verbs.has(key) or key is "be" | "do" | "play" | "make" { return [:object] }
+  if key is "head" | "focus" | "mark" | "touch" | "balance" | "pace" {
+    return [:possessive, :object]
+  }
+
+  if lexicon.verbs_or_nouns.has(key) { return [:object, :possessive] }
+  if key.ends_with("ing") { [:possessive, :object] } else { [:possessive] }
+}
