@@ -1,0 +1,136 @@
+// Turns words about one player into words about another.
+
+import unicode
+import ./person { Person }
+import ./pronouns { form_of }
+import ./words { Sense, Who, Word }
+
+// Whether a word is someone's name or pronoun, or a verb that agrees with that pronoun.
+pub fn is_about(word: Word, who: Who, passage: [Word]) -> Bool {
+  match word.sense {
+    :plain => false
+    :name(id, _) => who == :player(id)
+    :pronoun(meant, _) => meant == who
+    :verb(subject, _) => passage.any(other => other.start == subject and is_pronoun_of(other, who))
+  }
+}
+
+fn is_pronoun_of(word: Word, who: Who) -> Bool { word.sense is :pronoun(meant, _) and meant == who }
+
+pub fn retell(passage: [Word], from: Who, to: Person) -> List<Word> {
+  claim result.size == passage.size
+  claim every at in 0..passage.size { is_retold(passage[at], result[at], passage, from, to) }
+
+  passage.map(word => if is_about(word, from, passage) { respelled(word, to) } else { word })
+}
+
+// The rules of retelling, for one word.
+spec fn is_retold(before: Word, after: Word, passage: [Word], from: Who, to: Person) -> Bool {
+  match before.sense {
+    :plain => after == before
+    :name(id, form) if from == :player(id) => after.text == name_like(to.called(form), before.text)
+    :pronoun(who, role) if who == from =>
+      after.text == styled_like(form_of(to.pronouns, role), before.text)
+    // A teammate keeps their own name and pronouns.
+    :name(_, _) | :pronoun(_, _) => after == before
+    :verb(subject, forms) => {
+      is_theirs = any word in passage {
+        word.start == subject and word.sense is :pronoun(who, _) and who == from
+      }
+
+      form = if to.pronouns == :they { forms.plural } else { forms.singular }
+      if is_theirs { after.text == styled_like(form, before.text) } else { after == before }
+    }
+  }
+}
+
+fn respelled(word: Word, to: Person) -> Word {
+  text = match word.sense {
+    :plain => word.text
+    :name(_, form) => name_like(to.called(form), word.text)
+    :pronoun(_, role) => styled_like(form_of(to.pronouns, role), word.text)
+    :verb(_, forms) => styled_like(forms.after(to.pronouns), word.text)
+  }
+
+  Word { ..word, text, key: words.key_of(text), is_deliberate: false }
+}
+
+// "MAYA" is shouted, but "TJ" and "T.J." aren't.
+fn name_like(name: Str, model: Str) -> Text {
+  if model.size > 2 and not model.has('.') and is_all_capitals(model) {
+    unicode.upper(name)
+  } else {
+    name
+  }
+}
+
+// Gives a word the capitals and the kind of apostrophe that the one it replaces had.
+fn styled_like(key: Str, model: Str) -> Text {
+  if words.key_of(model) == key { return model }
+
+  text = if model.contains("’") { key.replace("'", "’") } else { key }
+  if is_all_capitals(model) { return unicode.upper(text) }
+  if not words.starts_upper(model) { return text }
+  first = text.first_chars(1)
+  "{unicode.upper(first)}{text.trim_prefix(first)}"
+}
+
+fn is_all_capitals(text: Str) -> Bool {
+  text == unicode.upper(text) and text != unicode.lower(text)
+}
+
+// Mends the punctuation that a new name doesn't fit: "T.J.." and "Maya' goal".
+pub fn tidied(passage: [Word]) -> List<Word> {
+  var tidy = passage.list(), is_quoting = false
+  for at, word in passage {
+    follows_name =
+      at > 0 and passage[at - 1].space.is_empty() and passage[at - 1].sense is :name(_, _)
+    if word.key == "." and follows_name {
+      tidy[at - 1].text = passage[at - 1].text.trim_suffix(".")
+    }
+
+    if word.key is not "'" | "‘" { continue }
+
+    if follows_name and not is_quoting and not passage[at - 1].key.ends_with("s") {
+      tidy[at].text.add("s")
+    }
+
+    is_quoting = word.space.is_empty() and (at == 0 or not passage[at - 1].space.is_empty())
+  }
+
+  tidy
+}
+
+// A word that could be read in ways that retell it differently, so the coach has to choose.
+pub data Doubt { key start: Int, choices: List<Choice> }
+pub data Choice { sense: Sense, text: Text }
+
+pub fn doubts(passage: [Word], from: Who, to: Person) -> List<Doubt> {
+  var found = List<Doubt>()
+  for word in passage {
+    if word.other_senses.is_empty() { continue }
+
+    var choices = List<Choice>()
+    for sense in [word.sense] + copy word.other_senses {
+      tried = Word { ..word, sense }
+      text = if is_about(tried, from, passage) { respelled(tried, to).text } else { word.text }
+      if not choices.any(choice => choice.text == text) { choices.push(Choice { sense, text }) }
+    }
+
+    // The order doesn't depend on which is chosen, so the choices stay still on the page.
+    if choices.size > 1 {
+      found.push(Doubt { start: word.start, choices: choices.sorted_by(choice => choice.text) })
+    }
+  }
+
+  found
+}
+
+// Reads the word at `start` in one of its other senses.
+pub fn choose(edit passage: List<Word>, start: Int, sense: Sense) {
+  for edit word in passage {
+    if word.start == start and word.other_senses.find(sense) is some(at) {
+      word.other_senses[at] = replace(edit word.sense, sense)
+    }
+  }
+}
