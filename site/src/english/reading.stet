@@ -5,12 +5,17 @@ import ./names { Cast }
 import ./person { Person }
 import ./referents
 import ./sentences
-import ./words { Word }
+import ./words { Mark, Word }
 
-// `deliberate` has the `start` of each word that the coach has said is there on purpose.
-pub fn read_text(text: Str, owner: Person, cast: Cast, deliberate: [Int] = []) -> List<List<Word>> {
+// `deliberate` marks each word that the coach has said is there on purpose.
+pub fn read_text(
+  text: Str,
+  owner: Person,
+  cast: Cast,
+  deliberate: [Mark] = [],
+) -> List<List<Word>> {
   var all = cast.mark_names(words.split(text), owner.id)
-  for edit word in all { word.is_deliberate = deliberate.has(word.start) }
+  for edit word in all { word.is_deliberate = deliberate.has(word.mark()) }
 
   var done = List<List<Word>>()
   for unread in sentences.split(all) {

@@ -78,7 +78,9 @@ test "a pronoun that fits two people keeps both" {
 }
 
 test "a pronoun that's there on purpose isn't the owner's" {
-  sentences = read_text("Maya found Ava and she scored.", maya, cast(), deliberate: [19])
+  sentences = read_text("Maya found Ava and she scored.", maya, cast(), deliberate: [
+    Mark { start: 19, key: "she" },
+  ])
   expect sentences[0][4].sense == :pronoun(:player(4), :subject)
   expect sentences[0][4].other_senses.is_empty()
 }

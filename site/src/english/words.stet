@@ -1,5 +1,6 @@
 // Text as a list of words, each of which can say what it means in its sentence.
 
+import json { Json }
 import unicode
 import ./pronouns { Role }
 import ./verbs { Verb }
@@ -25,6 +26,12 @@ pub data Word {
   other_senses: List<Sense> = [],  // What else it could mean, when the sentence leaves that open.
   is_deliberate: Bool = false,     // The coach has said that it's there on purpose.
 }
+
+// Picks out one word of a text, for as long as that word stays as it is.
+pub data Mark { start: Int, key: Text }
+pub Mark is Json
+
+pub fn Word.mark(self) -> Mark { Mark { start: @start, key: @key } }
 
 pub fn Word.end(self) -> Int { @start + @text.size }
 

@@ -1,0 +1,78 @@
+// A note is plain text, together with marks on the words that are there on purpose. The marks move
+// with their words as the text is edited.
+
+import json { Json }
+import ../english/names { Cast }
+import ../english/person { Person }
+import ../english/pronouns
+import ../english/reading
+import ../english/retelling
+import ../english/words { Mark, Who, Word }
+
+pub data Note { text: Text = "", deliberate: List<Mark> = [] }
+pub Note is Json
+
+pub fn Note.sentences(self, owner: Person, cast: Cast) -> List<List<Word>> {
+  reading.read_text(@text, owner, cast, @deliberate)
+}
+
+// Puts another note in place of the bytes from `start` to `end`.
+pub fn Note.spliced(self, start: Int, end: Int, part: Note) -> Note {
+  require 0 <= start <= end <= @text.size and @text.is_boundary(start) and @text.is_boundary(end)
+  claim result.text == "{@text[..start]}{part.text}{@text[end..]}"
+
+  growth = part.text.size - (end - start)
+  before = @deliberate.filter(mark => mark.start < start)
+  inside = part.deliberate.map(mark => moved(mark, start))
+  after = @deliberate.filter(mark => mark.start >= end).map(mark => moved(mark, growth))
+  Note { text: "{@text[..start]}{part.text}{@text[end..]}", deliberate: before + inside + after }
+}
+
+fn moved(mark: Mark, by: Int) -> Mark { Mark { ..mark, start: mark.start + by } }
+
+// The note after an edit that left this text, with the caret at the end of what was put in.
+pub fn Note.typed(self, text: Str, caret: Int) -> Note {
+  tail = @text.common_suffix(text.last_bytes(max(text.size - caret, 0))).size
+  head = @text[..@text.size - tail].common_prefix(text[..text.size - tail]).size
+  @spliced(head, @text.size - tail, Note { text: text[head..text.size - tail] })
+}
+
+// Adds a sentence at the end, after a space unless it starts a line.
+pub fn Note.followed_by(self, part: Note) -> Note {
+  gap = if @text.is_empty() or @text.ends_with(" ") or @text.ends_with("\n") { "" } else { " " }
+  spaced = Note { ..self, text: "{@text}{gap}" }
+  spaced.spliced(spaced.text.size, spaced.text.size, part)
+}
+
+pub fn Note.written(passage: [Word]) -> Note {
+  var note = Note {}
+  for word in passage {
+    if word.is_deliberate {
+      note.deliberate.push(Mark { start: note.text.size, key: word.key })
+    }
+
+    note.text.add("{word.text}{word.space}")
+  }
+
+  note
+}
+
+// Writes a passage about one person as a note about another.
+pub fn Note.retold(passage: [Word], from: Who, to: Person) -> Note {
+  var retold = retelling.retell(passage, from, to)
+  for at, word in passage {
+    if would_pass_for(word, to) and not retelling.is_about(word, from, passage) {
+      retold[at].is_deliberate = true
+    }
+  }
+
+  Note.written(retelling.tidied(retold))
+}
+
+// Leo's "his" would be mistaken for Ben's once it's in Ben's note, unless it's marked.
+fn would_pass_for(word: Word, person: Person) -> Bool {
+  :pronoun(who, _) = word.sense else return false
+  who != :unclaimed
+    and who != :player(person.id)
+    and pronouns.pronoun_of(word.key)?.0 == person.pronouns
+}

@@ -1,0 +1,37 @@
+import ../english/examples { cast, james, maya, sam }
+
+const leo_on_purpose = Note { text: "Hi Leo!", deliberate: [Mark { start: 3, key: "leo" }] }
+
+fn marked(note: Note, owner: Person = maya) -> List<(Int, Text)> {
+  note.sentences(owner, cast())
+    .flatten()
+    .filter(word => word.is_deliberate)
+    .map(word => (word.start, word.text))
+}
+
+test "a mark follows its word as text is typed around it" {
+  expect marked(leo_on_purpose.typed("Oh, é, Hi Leo!", 8)) == [(11, "Leo")]
+  expect marked(leo_on_purpose.typed("Hi Leo, Leo!", 11)) == [(3, "Leo")]
+  expect marked(leo_on_purpose.typed("Hi Leo Leo!", 7)) == [(7, "Leo")]
+  expect marked(Note { text: "Well done." }.followed_by(leo_on_purpose)) == [(14, "Leo")]
+}
+
+test "a mark goes when its word is changed" {
+  expect marked(leo_on_purpose.typed("Hi Ava!", 6)).is_empty()
+  expect marked(leo_on_purpose.typed("Hi Leon!", 7)).is_empty()
+  expect leo_on_purpose.typed("", 0) == Note {}
+}
+
+test "an edit leaves exactly the text that was typed" (before: Text, after: Text, caret: u8) {
+  expect Note { text: before }.typed(after, caret).text == after
+}
+
+test "a teammate's pronoun is still theirs in the note of someone who shares it" {
+  passage =
+    Note { text: "Maya set up Leo for his goal, and she smiled." }.sentences(maya, cast()).flatten()
+  for_james = Note.retold(passage, :player(maya.id), james)
+  expect for_james.text == "James set up Leo for his goal, and he smiled."
+
+  for_sam = Note.retold(for_james.sentences(james, cast()).flatten(), :player(james.id), sam)
+  expect for_sam.text == "Sam set up Leo for his goal, and they smiled."
+}
