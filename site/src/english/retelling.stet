@@ -111,7 +111,7 @@ pub fn doubts(passage: [Word], from: Who, to: Person) -> List<Doubt> {
     if word.other_senses.is_empty() { continue }
 
     var choices = List<Choice>()
-    for sense in [word.sense] + copy word.other_senses {
+    for sense in word.senses() {
       tried = Word { ..word, sense }
       text = if is_about(tried, from, passage) { respelled(tried, to).text } else { word.text }
       if not choices.any(choice => choice.text == text) { choices.push(Choice { sense, text }) }

@@ -33,9 +33,14 @@ pub Mark is Json
 
 pub fn Word.mark(self) -> Mark { Mark { start: @start, key: @key } }
 
+pub fn Word.senses(self) -> List<Sense> { [@sense] + @other_senses }
+
 pub fn Word.end(self) -> Int { @start + @text.size }
 
-pub fn Word.is_spoken(self) -> Bool { @text.chars.any(is_word_char) and not @key.starts_with("'") }
+pub fn Word.is_spoken(self) -> Bool { is_spoken_key(@key) }
+
+// False for punctuation, and for an ending such as "'s".
+pub fn is_spoken_key(key: Str) -> Bool { key.chars.any(is_word_char) and not key.starts_with("'") }
 
 pub fn Word.is_capitalized(self) -> Bool { starts_upper(@text) }
 

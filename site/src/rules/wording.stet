@@ -1,0 +1,57 @@
+// What's left of a sentence when it doesn't matter whom it's about. Two sentences count as the same
+// when they have the same wording.
+//
+// Each word is judged alone. So however the grammar reads a sentence, and even if it guesses wrong,
+// changing a name or a pronoun can't change the wording.
+
+import ../english/person { Person }
+import ../english/pronouns
+import ../english/verbs
+import ../english/words { NameForm, Word }
+
+// The stems of everyone's names.
+pub type Names { stems: Set<Text> }
+
+pub fn Names.new(people: [Person]) -> Names {
+  spellings = people.flat_map(person => NameForm.all.map(form => person.called(form)))
+  Names { stems: Set.of(spellings.map(name => verbs.stem(words.key_of(name)))) }
+}
+
+// None for a name, a pronoun or punctuation.
+pub fn gist(word: Word, names: Names) -> Text? {
+  if word.sense is :name(_, _) or pronouns.pronoun_of(word.key) is not none { return none }
+  gist_of_key(word.key, names)
+}
+
+// The "'s" of "Maya's" is left out, since "her" has none. So is a name that was read as a word.
+fn gist_of_key(key: Str, names: Names) -> Text? {
+  if not words.is_spoken_key(key) and key is not "'ll" | "'d" { return none }
+  stem = verbs.stem(key)
+  if names.stems.has(stem) { none } else { stem }
+}
+
+pub fn wording_of(sentence: [Word], names: Names) -> List<Text> {
+  claim result == without_people(sentence).filter_map(key => gist_of_key(key, names))
+
+  var wording = List<Text>()
+  for at, word in sentence {
+    invariant wording == without_people(sentence[..at]).filter_map(key => gist_of_key(key, names))
+
+    if gist(word, names) is some(found) { wording.push(found) }
+  }
+
+  wording
+}
+
+spec fn without_people(sentence: [Word]) -> [Text] {
+  sentence
+    .filter(word => word.sense is not :name(_, _) and pronouns.pronoun_of(word.key) is none)
+    .map(word => word.key)
+}
+
+// If two sentences are spelled alike once their names and pronouns are struck out, they're the
+// same.
+pub proof fn people_never_matter(one: [Word], other: [Word], names: Names) {
+  require without_people(one) == without_people(other)
+  claim wording_of(one, names) == wording_of(other, names)
+}
