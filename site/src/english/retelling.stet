@@ -112,7 +112,7 @@ pub fn doubts(passage: [Word], from: Who, to: Person) -> List<Doubt> {
 
     var choices = List<Choice>()
     for sense in word.senses() {
-      tried = Word { ..word, sense }
+      tried = Word { ..word, sense, other_senses: [] }
       text = if is_about(tried, from, passage) { respelled(tried, to).text } else { word.text }
       if not choices.any(choice => choice.text == text) { choices.push(Choice { sense, text }) }
     }

@@ -1,0 +1,99 @@
+// How much of one note is also in another.
+
+// A passage is a whole sentence, or this many words in a row. Names and pronouns aren't counted.
+pub const run_size = 5
+
+// A sentence's wording, in the forms that are looked up in other notes.
+pub data Outline { size: Size, whole: Text, runs: List<Text> }
+
+pub fn Outline.new(wording: [Text]) -> Outline {
+  run_count = max(wording.size - run_size + 1, 0)
+  runs = List.filled_by(run_count, at => wording[at..at + run_size].join(" "))
+  Outline { size: wording.size, whole: wording.join(" "), runs }
+}
+
+// All the passages of one note.
+pub type Passages { wholes: Set<Text>, runs: Set<Text> }
+
+pub fn Passages.new(sentences: [Outline]) -> Passages {
+  claim every sentence in sentences { result.has_sentence(sentence) }
+
+  var passages = Passages { wholes: Set(), runs: Set() }
+  for at, sentence in sentences {
+    invariant every done in sentences[..at] { passages.has_sentence(done) }
+
+    passages.wholes.add(sentence.whole)
+  }
+
+  passages.runs = Set.of(sentences.flat_map(sentence => sentence.runs))
+  passages
+}
+
+pub fn Passages.has_sentence(self, sentence: Outline) -> Bool { @wholes.has(sentence.whole) }
+
+// Says, for each word of a sentence's wording, whether it's in a passage that this note has too.
+pub fn Passages.covered(self, sentence: Outline) -> List<Bool> {
+  claim result.size == sentence.size
+  claim if @has_sentence(sentence) {
+    every is_covered in result { is_covered }
+  }
+
+  if @has_sentence(sentence) { return List.filled(sentence.size, true) }
+
+  var covered = List.filled(sentence.size, false)
+  for at, run in sentence.runs {
+    invariant covered.size == sentence.size
+
+    if @runs.has(run) { covered[at..at + run_size].fill(true) }
+  }
+
+  covered
+}
+
+// The share of a note's words that are in another note's passages, rounded down.
+pub fn percent_shared(note: [Outline], other: Passages) -> Int {
+  total = note.sum(sentence => Int(sentence.size))
+  shared = note.sum(sentence => other.covered(sentence).count(is_covered => is_covered))
+  if total == 0 { 0 } else { shared * 100 / total }
+}
+
+// Siblings' notes go on the same fridge, so they get much less leeway.
+pub table limit_for(are_siblings: Bool) -> Int {
+  true  => 20
+  false => 50
+}
+
+// `percent` is the larger of the two notes' shares, since a long note can't excuse a short one.
+pub data Pair { first: Int, second: Int, are_siblings: Bool, percent: Int }
+
+pub fn Pair.is_too_alike(self) -> Bool {
+  claim if @percent >= 50 { result }
+  claim if @percent < 20 { not result }
+  claim if 20 <= @percent < 50 { result == @are_siblings }
+
+  @percent >= limit_for(@are_siblings)
+}
+
+pub fn Pair.includes(self, id: Int) -> Bool { @first == id or @second == id }
+
+pub fn Pair.other_than(self, id: Int) -> Int {
+  if @first == id { @second } else { @first }
+}
+
+// From the faintest to the strongest.
+pub type Shade = clear | one_note | several_notes | sibling
+
+// The shade of a word that's shared with these players' notes.
+pub fn shade_for(sharers: [Int], siblings: [Int]) -> Shade {
+  claim (result == :clear) == sharers.is_empty()
+  claim (result == :sibling) == any id in sharers { siblings.has(id) }
+  claim if result == :one_note { sharers.size == 1 }
+  claim if result == :several_notes { sharers.size > 1 }
+
+  if sharers.any(id => siblings.has(id)) { return :sibling }
+  match sharers.size {
+    0 => :clear
+    1 => :one_note
+    else => :several_notes
+  }
+}
