@@ -52,7 +52,7 @@ fn respelled(word: Word, to: Person) -> Word {
     :verb(_, forms) => styled_like(forms.after(to.pronouns), word.text)
   }
 
-  Word { ..word, text, key: words.key_of(text), is_deliberate: false }
+  Word { ..word, text, key: words.key_of(text) }
 }
 
 // "MAYA" is shouted, but "TJ" and "T.J." aren't.

@@ -57,11 +57,14 @@ pub fn Note.written(passage: [Word]) -> Note {
   note
 }
 
-// Writes a passage about one person as a note about another.
-pub fn Note.retold(passage: [Word], from: Who, to: Person) -> Note {
+// Writes a passage for the owner's note, with all that was about `from` now about `to`.
+pub fn Note.retold(passage: [Word], from: Who, to: Person, owner: Person) -> Note {
   var retold = retelling.retell(passage, from, to)
   for at, word in passage {
-    if would_pass_for(word, to) and not retelling.is_about(word, from, passage) {
+    is_changed = retelling.is_about(word, from, passage)
+    if is_changed and to.id == owner.id {
+      retold[at].is_deliberate = false
+    } else if would_pass_for(retold[at], owner) {
       retold[at].is_deliberate = true
     }
   }
@@ -69,10 +72,12 @@ pub fn Note.retold(passage: [Word], from: Who, to: Person) -> Note {
   Note.written(retelling.tidied(retold))
 }
 
-// Leo's "his" would be mistaken for Ben's once it's in Ben's note, unless it's marked.
-fn would_pass_for(word: Word, person: Person) -> Bool {
+// Leo's "his" would be mistaken for Ben's once it's in Ben's note, unless it's marked. A mere guess
+// that it's Leo's isn't marked, so that it's asked about when it comes to matter.
+fn would_pass_for(word: Word, owner: Person) -> Bool {
   :pronoun(who, _) = word.sense else return false
   who != :unclaimed
-    and who != :player(person.id)
-    and pronouns.pronoun_of(word.key)?.0 == person.pronouns
+    and who != :player(owner.id)
+    and pronouns.pronoun_of(word.key)?.0 == owner.pronouns
+    and not word.other_senses.any(sense => sense is :pronoun(other, _) and other != who)
 }

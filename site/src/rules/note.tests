@@ -29,9 +29,9 @@ test "an edit leaves exactly the text that was typed" (before: Text, after: Text
 test "a teammate's pronoun is still theirs in the note of someone who shares it" {
   passage =
     Note { text: "Maya set up Leo for his goal, and she smiled." }.sentences(maya, cast()).flatten()
-  for_james = Note.retold(passage, :player(maya.id), james)
+  for_james = Note.retold(passage, :player(maya.id), james, james)
   expect for_james.text == "James set up Leo for his goal, and he smiled."
 
-  for_sam = Note.retold(for_james.sentences(james, cast()).flatten(), :player(james.id), sam)
+  for_sam = Note.retold(for_james.sentences(james, cast()).flatten(), :player(james.id), sam, sam)
   expect for_sam.text == "Sam set up Leo for his goal, and they smiled."
 }

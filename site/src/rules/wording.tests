@@ -64,6 +64,6 @@ test "a retold sentence always has the wording that it had" (
   (owner, borrower) = (everyone[from % 10], everyone[to % 10])
   text = pieces.map(piece => Text(piece.text)).join(" ").replace("Maya", owner.name)
   passage = Note { text }.sentences(owner, cast()).flatten()
-  retold = Note.retold(passage, :player(owner.id), borrower)
+  retold = Note.retold(passage, :player(owner.id), borrower, borrower)
   expect wording_in(retold.text, borrower) == wording_in(text, owner)
 }
