@@ -65,7 +65,7 @@ fn name_like(name: Str, model: Str) -> Text {
 }
 
 // Gives a word the capitals and the kind of apostrophe that the one it replaces had.
-fn styled_like(key: Str, model: Str) -> Text {
+pub fn styled_like(key: Str, model: Str) -> Text {
   if words.key_of(model) == key { return model }
 
   text = if model.contains("’") { key.replace("'", "’") } else { key }

@@ -37,12 +37,7 @@ pub fn Note.typed(self, text: Str, caret: Int) -> Note {
   @spliced(head, @text.size - tail, Note { text: text[head..text.size - tail] })
 }
 
-// Adds a sentence at the end, after a space unless it starts a line.
-pub fn Note.followed_by(self, part: Note) -> Note {
-  gap = if @text.is_empty() or @text.ends_with(" ") or @text.ends_with("\n") { "" } else { " " }
-  spaced = Note { ..self, text: "{@text}{gap}" }
-  spaced.spliced(spaced.text.size, spaced.text.size, part)
-}
+pub fn Note.append(edit self, part: Note) { self = @spliced(@text.size, @text.size, part) }
 
 pub fn Note.written(passage: [Word]) -> Note {
   var note = Note {}

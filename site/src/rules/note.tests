@@ -13,7 +13,7 @@ test "a mark follows its word as text is typed around it" {
   expect marked(leo_on_purpose.typed("Oh, é, Hi Leo!", 8)) == [(11, "Leo")]
   expect marked(leo_on_purpose.typed("Hi Leo, Leo!", 11)) == [(3, "Leo")]
   expect marked(leo_on_purpose.typed("Hi Leo Leo!", 7)) == [(7, "Leo")]
-  expect marked(Note { text: "Well done." }.followed_by(leo_on_purpose)) == [(14, "Leo")]
+  expect marked(Note { text: "Well done. Bye." }.spliced(11, 15, leo_on_purpose)) == [(14, "Leo")]
 }
 
 test "a mark goes when its word is changed" {

@@ -1,0 +1,31 @@
+import ../english/examples { ava, james, leo, maya, sam }
+
+fn squad_of(people: [Person]) -> Squad {
+  var squad = Squad()
+  for person in people { squad.add(person) }
+  squad
+}
+
+fn siblings(squad: Squad) -> List<List<Int>> {
+  squad.players.map(player => squad.siblings_of(player))
+}
+
+test "a shared surname makes siblings, and the coach can say otherwise" {
+  var squad = squad_of([maya, leo, ava, sam, james])
+  expect siblings(squad) == [[3], [], [1], [], []]
+  squad.set_sibling(2, 3)
+  squad.set_sibling(1, none)
+  expect siblings(squad) == [[], [3], [2], [], []]
+}
+
+test "a player who has left is still known by name" {
+  var squad = squad_of([maya, leo])
+  squad.remove(2)
+  expect squad.players.size == 1 and squad.name_of(2) == "Leo"
+  expect squad.cast().person(2)?.name == "Leo"
+}
+
+test "two players with one name are told apart" {
+  squad = squad_of([maya, Person { ..leo, name: "Maya" }])
+  expect [squad.name_of(1), squad.name_of(2)] == ["Maya Okafor", "Maya Park"]
+}
