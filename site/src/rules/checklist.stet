@@ -1,0 +1,68 @@
+// What each note still needs before it's handed out.
+
+import ./overlap { Pair }
+import ./review { Draft, Review }
+
+// A compliment that another child gets too is no longer specific to either of them.
+pub type Compliment = missing | shared(with_players: List<Int>) | own(quote: Text)
+
+pub data Checklist {
+  key id: Int,
+  is_blank: Bool,
+  compliment: Compliment,
+  advice: Text?,
+  slip_count: Int,
+  too_alike: List<Pair>,
+}
+
+pub fn Checklist.new(draft: Draft, review: Review) -> Checklist {
+  claim (result.advice is none)
+    == every sentence in draft.sentences { not sentence.kind.is_advice() }
+  claim (result.compliment == :missing)
+    == every sentence in draft.sentences { not sentence.kind.is_compliment() }
+
+  Checklist {
+    id: draft.id(),
+    is_blank: draft.is_blank(),
+    compliment: compliment_in(draft, review),
+    advice: draft.sentences.first_where(sentence => sentence.kind.is_advice())?.text(),
+    slip_count: draft.slips.size,
+    too_alike: review.pairs.filter(pair => pair.includes(draft.id()) and pair.is_too_alike()),
+  }
+}
+
+fn compliment_in(draft: Draft, review: Review) -> Compliment {
+  compliments = draft.sentences.filter(sentence => sentence.kind.is_compliment())
+  first = compliments.first() else return :missing
+  own = compliments.first_where(sentence => review.mostly_in(sentence, draft.id()).is_empty())
+    else return :shared(review.mostly_in(first, draft.id()))
+  :own(own.text())
+}
+
+pub table Need | label: Str {
+  compliment   | "Needs a compliment"
+  advice       | "Needs something to work on"
+  mending      | "Has a slip to check"
+  rewording    | "Too much like another"
+}
+
+pub fn Checklist.has(self, need: Need) -> Bool {
+  match need {
+    :compliment => @compliment is not :own(_)
+    :advice => @advice is none
+    :mending => @slip_count > 0
+    :rewording => not @too_alike.is_empty()
+  }
+}
+
+pub fn Checklist.needs(self) -> List<Need> { Need.all.filter(need => @has(need)) }
+
+pub fn Checklist.is_ready(self) -> Bool {
+  claim result
+    == (@compliment is :own(_)
+      and @advice is not none
+      and @slip_count <= 0
+      and @too_alike.is_empty())
+
+  not Need.all.any(need => @has(need))
+}

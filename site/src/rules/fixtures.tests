@@ -1,0 +1,16 @@
+// Builds small squads for the tests.
+
+import ../english/examples { everyone }
+import ./note { Note }
+import ./squad { Squad }
+
+// The notes go to Maya, Leo, Sam and Ava, in that order. Maya and Ava are sisters.
+pub fn squad_with(notes: [Str]) -> Squad {
+  var squad = Squad()
+  for at, person in everyone[..5] {
+    id = squad.add(person)
+    squad.write(id, Note { text: notes.get(at) else "" })
+  }
+
+  squad
+}

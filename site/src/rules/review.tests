@@ -1,0 +1,26 @@
+import ./fixtures { squad_with }
+
+fn pairs(notes: [Str]) -> List<(Int, Int, Int, Bool)> {
+  Review(squad_with(notes)).pairs
+    .map(pair => (pair.first, pair.second, pair.percent, pair.is_too_alike()))
+}
+
+test "one shared sentence is too much between siblings, but not between teammates" {
+  // Each note has ten words besides its names and pronouns, and three of them are shared.
+  expect pairs([
+    "She never gives up. Maya scored twice in our very last match.",
+    "He never gives up. Leo kept goal through a whole rainy day.",
+    "",
+    "Ava never gives up. She learned to head a high ball safely.",
+  ]) == [(1, 4, 30, true), (1, 2, 30, false), (2, 4, 30, false)]
+}
+
+test "a long note doesn't excuse a short one that's all inside it" {
+  long = "She never gives up. Maya scored twice in our very last match."
+  expect pairs([long, "", "They never give up."]) == [(1, 3, 100, true)]
+  expect pairs(["She never gives up.", "", long]) == [(1, 3, 100, true)]
+}
+
+test "blank notes and repeats within one note aren't alike" {
+  expect pairs([" \n", " \n", "Go on. Go on.", "---"]).is_empty()
+}
