@@ -1,0 +1,20 @@
+// What the page tests share.
+
+import json
+import test_tabs { BrowserTab, css, open_blank_tab }
+import ./rules/fixtures { squad_with }
+
+// Opens a squad of Maya, Leo, Sam, Ava and James, with these notes. Maya and Ava are sisters.
+pub fn open_with(notes: [Str]) -> BrowserTab {
+  tab = open_blank_tab()
+  tab.store(:local, "squad", json.encode(squad_with(notes)))
+  tab.visit("/")
+  tab
+}
+
+pub fn open_note(tab: BrowserTab, name: Str) { tab.click(css(".player b", text: name)) }
+
+pub fn note_of(tab: BrowserTab, name: Str) -> Text {
+  open_note(tab, name)
+  tab.value("Note")
+}

@@ -1,0 +1,75 @@
+// The page's state. Every change to the squad goes through here, so that it's saved and can be
+// undone.
+
+import storage
+import extra/undo
+import ./rules/checklist { Checklist }
+import ./rules/note { Note }
+import ./rules/review { Review }
+import ./rules/squad { Squad }
+import ./sample
+
+// Undoing a change also goes back to the note that it was made in.
+data Snapshot { squad: Squad, open_id: Int? }
+
+// A pause of this long in typing ends a step for Undo.
+const typing_pause = 1s
+
+// Undo mustn't erase what was written in another tab.
+live saved = storage.slot("squad", sample.sample_squad(), on.outside_change: @history.clear())
+live chosen = storage.slot("open note", 0, area: :session)
+var history = undo.History<Snapshot>.new(max_steps: 200)
+var last_typed: Moment? = none
+
+pub live squad = @saved.value
+pub live is_unreadable = @saved.is_unreadable
+pub live review = Review(@squad)
+pub live checklists = @review.drafts.map(draft => Checklist(draft, @review))
+pub live open_id = (@squad.player(@chosen.value) else @squad.players.first())?.id()
+pub live can_undo = @history.can_undo()
+pub live can_redo = @history.can_redo()
+
+pub fn open(id: Int) {
+  @chosen.set(id)
+  @last_typed = none
+}
+
+pub fn type_note(id: Int, text: Str, caret: Int) {
+  now = Clock.now()
+  if not (@last_typed is some(then) and now - then < typing_pause) { remember() }
+  @last_typed = now
+  @saved.change(it => {
+    note = it.player(id)?.note.typed(text, caret) else return
+    it.write(id, note)
+  })
+}
+
+// Makes a change as one step for Undo.
+pub fn change(make_change: pure fn(edit Squad)) {
+  remember()
+  @saved.change(it => make_change(edit it))
+}
+
+pub fn write(id: Int, note: Note) { change(it => it.write(id, note)) }
+
+fn snapshot() -> Snapshot { Snapshot { squad: @squad, open_id: @open_id } }
+
+fn remember() {
+  @history.record(snapshot())
+  @last_typed = none
+}
+
+pub fn undo_change() {
+  var state = snapshot()
+  if @history.undo(edit state) { restore(state) }
+}
+
+pub fn redo_change() {
+  var state = snapshot()
+  if @history.redo(edit state) { restore(state) }
+}
+
+fn restore(state: Snapshot) {
+  @saved.set(state.squad)
+  open(state.open_id else 0)
+}

@@ -1,0 +1,16 @@
+// The main screen: the squad, and the note that's open.
+
+import ../store
+import ./editor { Editor }
+import ./squad_list { SquadList }
+
+pub view Writing() {
+  <div class="writing">
+    <SquadList/>
+    if store.open_id is some(id) and store.review.draft(id) is some(draft) {
+      <div class="desk" key={id}>
+        <Editor draft={draft}/>
+      </div>
+    }
+  </div>
+}
