@@ -22,6 +22,10 @@ pub fn Draft.id(self) -> Int { @player.id() }
 pub fn Draft.words(self) -> List<Word> { @sentences.flat_map(sentence => sentence.words) }
 pub fn Draft.is_blank(self) -> Bool { @player.note.text.is_blank() }
 
+pub fn Draft.sentence_at(self, start: Int) -> read Sentence? {
+  @sentences.last_where(sentence => sentence.words[0].start <= start)
+}
+
 pub data Review { cast: Cast, names: Names, drafts: List<Draft>, pairs: List<Pair> }
 
 pub fn Review.new(squad: Squad) -> Review {

@@ -1,6 +1,8 @@
 // The main screen: the squad, and the note that's open.
 
 import ../store
+import ./breakdown { Breakdown }
+import ./checks { Checks }
 import ./editor { Editor }
 import ./squad_list { SquadList }
 
@@ -10,6 +12,8 @@ pub view Writing() {
     if store.open_id is some(id) and store.review.draft(id) is some(draft) {
       <div class="desk" key={id}>
         <Editor draft={draft}/>
+        <Checks draft={draft}/>
+        <Breakdown draft={draft}/>
       </div>
     }
   </div>

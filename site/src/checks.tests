@@ -1,0 +1,64 @@
+import test_tabs { BrowserTab, css }
+import ./helpers { open_note, open_with }
+
+with test_tabs
+
+fn titles(tab: BrowserTab) -> List<Text> { tab.texts(css(".checks b")) }
+
+test "a name left behind is caught, and one press mends its pronouns and verbs too" {
+  tab = open_with([])
+  open_note(tab, "Sam")
+  tab.type("Note", "Hello. Leo is brave, and he never hides.")
+  expect tab.texts(css(".backdrop .slip")) == ["Leo"]
+  expect tab.texts(css(".checks .need-mending q")) == ["Leo is brave, and he never hides."]
+  tab.click("Make it Sam")
+  expect tab.value("Note") == "Hello. Sam is brave, and they never hide."
+  expect tab.count(css(".slip")) == 0
+}
+
+test "a name that's on purpose stays excused, but the next one is caught" {
+  tab = open_with(["Maya found Leo."])
+  tab.click("It’s on purpose")
+  tab.reload()
+  expect tab.count(css(".slip")) == 0
+  tab.press_in("Note", "end")
+  tab.paste("Note", " Leo is quick.")
+  expect tab.value("Note") == "Maya found Leo. Leo is quick."
+  expect tab.texts(css(".checks .need-mending q")) == ["Leo is quick."]
+}
+
+test "a stray pronoun and a verb that disagrees are caught" {
+  tab = open_with(["", "", "They runs hard. I admire her."])
+  open_note(tab, "Sam")
+  expect titles(tab)[..2]
+    == ["“runs” doesn’t agree with its pronoun", "“her” isn’t one of Sam’s pronouns"]
+  tab.click("Make it “run”")
+  tab.click("Use they/them")
+  expect tab.value("Note") == "They run hard. I admire them."
+}
+
+test "the checks say how alike two notes are, and whose compliment is shared" {
+  // Three of Maya's nine words are in both other notes.
+  tab = open_with([
+    "She passes so well. Maya should work on her long range shots.",
+    "He passes so well. Leo sang on the bus all day.",
+    "",
+    "Ava passes so well. She has been with us for two years now.",
+  ])
+  expect titles(tab) == [
+    "Too much like Ava’s note: 33%",
+    "The only specific compliment is shared",
+    "Something to work on",
+  ]
+  expect tab.is_visible("It also goes to Leo and Ava. Add one that fits nobody else.")
+  tab.click("Sentence by sentence")
+  expect tab.texts(css(".sharing")) == ["Same sentence for Leo and Ava.", "Only in this note."]
+}
+
+test "the coach can say what a sentence counts as" {
+  tab = open_with(["Maya brought the oranges."])
+  expect titles(tab) == ["No specific compliment yet", "Nothing to work on yet"]
+  tab.click("Sentence by sentence")
+  tab.type("Sentence 1 counts as", "Specific compliment")
+  expect titles(tab) == ["A specific compliment", "Nothing to work on yet"]
+}

@@ -1,0 +1,96 @@
+// What the open note still needs, with a way to mend each thing.
+
+import icons { Icon }
+import ../rules/checklist { Checklist, Need }
+import ../rules/overlap { Pair }
+import ../rules/review { Draft }
+import ../rules/slips { Slip }
+import ../store
+import ./phrases { names_of }
+import ./squad_list { NeedIcon }
+
+pub view Checks(draft: Draft) {
+  list = store.checklists.first_where(list => list.id == draft.id()) else return
+
+  <ul class="checks" aria-label="Checks" tabindex="-1">
+    for slip in draft.slips { <SlipCheck draft={draft} slip={slip}/> }
+    for pair in list.too_alike key pair.other_than(list.id) {
+      <AlikeCheck pair={pair} id={list.id}/>
+    }
+    <ComplimentCheck list={list}/>
+    if list.advice is some(quote) {
+      <Done title="Something to work on" quote={quote}/>
+    } else {
+      <Check need={:advice} title="Nothing to work on yet">
+        "Give one next step, as in “should work on…” or “I’d love to see…”"
+      </Check>
+    }
+  </ul>
+}
+
+view SlipCheck(draft: Draft, slip: Slip) {
+  owner = draft.player.person
+  (title, remedy) = match slip.fault {
+    :name(_) => ("Was “{slip.text}” left behind?", "Make it {owner.name}")
+    :pronoun => ("“{slip.text}” isn’t one of {owner.name}’s pronouns", "Use {owner.pronouns.label}")
+    :verb(right) => ("“{slip.text}” doesn’t agree with its pronoun", "Make it “{right}”")
+  }
+
+  fn mend() {
+    sentences = draft.sentences.map(sentence => sentence.words)
+    store.write(draft.id(), slips.mended(sentences, slip, draft.player.person))
+  }
+
+  <Check need={:mending} title={title}>
+    <q>{draft.sentence_at(slip.start)?.text() else ""}</q>
+    view buttons() {
+      <button class="small" on.click={mend()}>{remedy}</button>
+      <button
+        class="small ghost"
+        on.click={store.write(draft.id(), slips.excused(draft.player.note, slip))}
+      >
+        "It’s on purpose"
+      </button>
+    }
+  </Check>
+}
+
+view AlikeCheck(pair: Pair, id: Int) {
+  other = store.squad.name_of(pair.other_than(id))
+  limit = overlap.limit_for(pair.are_siblings)
+
+  <Check need={:rewording} title="Too much like {other}’s note: {pair.percent}%">
+    if pair.are_siblings {
+      "Siblings’ notes are read side by side. Get it under {limit}%."
+    } else {
+      "Reword the shaded parts, to get it under {limit}%."
+    }
+  </Check>
+}
+
+view ComplimentCheck(list: Checklist) {
+  match list.compliment {
+    :own(quote) => <Done title="A specific compliment" quote={quote}/>
+    :shared(ids) => <Check need={:compliment} title="The only specific compliment is shared">
+      "It also goes to {names_of(ids)}. Add one that fits nobody else."
+    </Check>
+    :missing => <Check need={:compliment} title="No specific compliment yet">
+      "Name a skill or a moment: a pass, a save, the day it rained."
+    </Check>
+  }
+}
+
+view Check(need: Need, title: Str, children: view(), buttons: view()) {
+  <li class="need-{need.name}">
+    <span class="sign"><NeedIcon need={need}/></span>
+    <div class="what"><b>{title}</b><p>children()</p></div>
+    <div class="buttons">buttons()</div>
+  </li>
+}
+
+view Done(title: Str, quote: Str) {
+  <li class="done">
+    <span class="sign"><Icon name={icons.check}/></span>
+    <div class="what"><b>{title}</b><p><q>{quote}</q></p></div>
+  </li>
+}
