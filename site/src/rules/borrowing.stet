@@ -1,0 +1,132 @@
+// Which sentences a note can borrow, and where they go in it.
+
+import ../english/person { Person }
+import ../english/retelling
+import ../english/words { Word }
+import ./kinds { Kind }
+import ./note { Note }
+import ./review { Draft, Review, Sentence }
+import ./rewrite { Rewrite }
+import ./squad
+
+// `siblings` are those of `users` who are the borrower's siblings.
+pub data Offer {
+  key wording: Text,
+  rewrite: Rewrite,
+  kind: Kind,
+  users: List<Int>,
+  siblings: List<Int>,
+}
+
+// Each sentence of the other notes, once. Those that a sibling has come last.
+pub fn offers_for(borrower: Draft, review: Review) -> List<Offer> {
+  person = borrower.player.person
+  siblings = review.drafts.filter_map(
+    other => if squad.are_siblings(borrower.player, other.player) { other.id() } else { none }
+  )
+
+  var offers = List<Offer>(), seen = Set<Text>()
+  for lender in review.drafts {
+    for sentence in lender.sentences {
+      wording = sentence.outline.whole
+      if seen.has(wording) or borrower.passages.has_sentence(sentence.outline) { continue }
+      if not can_travel(sentence, lender, person) { continue }
+
+      seen.add(wording)
+      users = review.also_in(sentence, person.id)
+      rewrite = Rewrite {
+        passage: trimmed(sentence.words),
+        from: lender.id(),
+        to: person,
+        owner: person,
+      }
+
+      offers.push(Offer {
+        wording,
+        rewrite,
+        kind: sentence.kind,
+        siblings: users.filter(id => siblings.has(id)),
+        users,
+      })
+    }
+  }
+
+  offers.sorted_by(offer => not offer.siblings.is_empty())
+}
+
+// A sentence stays home if it has a slip, or would make no sense for the borrower.
+fn can_travel(sentence: Sentence, lender: Draft, borrower: Person) -> Bool {
+  has_slip = lender.slips.any(slip => sentence.words.any(word => word.start == slip.start))
+  sentence.outline.size > 0
+    and not has_slip
+    and not mentions(sentence.words, borrower)
+    and not sentence.words.any(word => is_unexplained(word, sentence.words, lender.id()))
+}
+
+// "Sam set up Theo" can't be about Theo. A sister's surname is no obstacle.
+fn mentions(sentence: [Word], person: Person) -> Bool {
+  sentence.any(
+    word => word.sense is not :name(_, :surname)
+      and retelling.is_about(word, :player(person.id), sentence)
+  )
+}
+
+// A teammate's pronoun, whose name is in some other sentence.
+fn is_unexplained(word: Word, sentence: [Word], lender: Int) -> Bool {
+  :pronoun(:player(id), _) = word.sense else return false
+  id != lender and not sentence.any(other => other.sense is :name(named, _) and named == id)
+}
+
+fn trimmed(passage: [Word]) -> List<Word> {
+  var all = passage.filter(word => not word.text.is_empty())
+  if edit all.last() is some(last) { last.space = "" }
+  all
+}
+
+// Where a borrowed sentence goes: at the caret, or after the sentence that the caret is inside.
+pub fn place_for(draft: Draft, caret: Int) -> Int {
+  size = draft.player.note.text.size
+  sentence = draft.sentence_at(caret) else return size
+  end = sentence.words[sentence.words.size - 1].end()
+  if caret == sentence.words[0].start or caret > end { min(caret, size) } else { end }
+}
+
+// Gives a sentence the spaces that it needs at this place in a text.
+pub fn padded(sentence: Note, text: Str, place: Int) -> Note {
+  var note = sentence
+  if place > 0 and not text[place - 1].is_space() { note = note.spliced(0, 0, Note { text: " " }) }
+  if place < text.size and not text[place].is_space() { note.append(Note { text: " " }) }
+  note
+}
+
+// The passage of a lender's note that was pasted. None if it isn't there as whole words, or if it's
+// a single word, which is likelier a name that's wanted as it is.
+pub fn pasted_from(lender: Draft, pasted: Str, borrower: Person) -> Rewrite? {
+  (text, wanted) = (lender.player.note.text, pasted.trim())
+  all = lender.sentences.flat_map(sentence => if mentions(sentence.words, borrower) {
+    frozen(sentence.words)
+  } else {
+    sentence.words
+  })
+
+  for first, word in all {
+    if not text[word.start..].starts_with(wanted) { continue }
+    last = all.find_where(other => other.end() == word.start + wanted.size) else continue
+    if last <= first { continue }
+
+    passage = trimmed(all[first..last + 1])
+    return Rewrite { passage, from: lender.id(), to: borrower, owner: borrower }
+  }
+
+  none
+}
+
+// A sentence about both players is true of the borrower as it stands, so nothing in it changes.
+fn frozen(sentence: [Word]) -> List<Word> {
+  sentence.map(word => Word {
+    start: word.start,
+    text: word.text,
+    space: word.space,
+    key: word.key,
+  })
+}

@@ -1,0 +1,33 @@
+// A passage on its way into a note, which may still have doubts for the coach to settle.
+
+import ../english/person { Person }
+import ../english/retelling { Doubt }
+import ../english/words { Sense, Word }
+import ./note { Note }
+
+// What's about the player `from` is to be about `to`, in the note of `owner`.
+pub data Rewrite { passage: List<Word>, from: Int, to: Person, owner: Person }
+
+pub fn Rewrite.note(self) -> Note { Note.retold(@passage, :player(@from), @to, @owner) }
+
+pub fn Rewrite.doubts(self) -> List<Doubt> { retelling.doubts(@passage, :player(@from), @to) }
+
+pub fn Rewrite.choose(edit self, start: Int, sense: Sense) {
+  retelling.choose(edit @passage, start, sense)
+}
+
+// A word as it will be written. `start` is where it was in the note that it came from.
+pub data Preview { key start: Int, text: Text, space: Text, is_changed: Bool }
+
+pub fn Rewrite.preview(self) -> List<Preview> {
+  retold = retelling.tidied(retelling.retell(@passage, :player(@from), @to))
+  List.filled_by(retold.size, at => {
+    word = retold[at]
+    Preview {
+      start: word.start,
+      text: word.text,
+      space: word.space,
+      is_changed: word.text != @passage[at].text,
+    }
+  })
+}
