@@ -1,7 +1,9 @@
 import icons { Icon }
 import widgets/shortcuts
+import widgets/toasts
 import widgets/tooltips
 import ./store
+import ./views/questions { LoanDialog }
 import ./views/writing { Writing }
 
 view Page() {
@@ -33,6 +35,8 @@ view Page() {
       </div>
     </header>
     <main><Writing/></main>
+    <LoanDialog/>
+    <toasts.ToastList/>
     <tooltips.Tooltips/>
   </div>
 }

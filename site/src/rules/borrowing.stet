@@ -114,11 +114,18 @@ pub fn pasted_from(lender: Draft, pasted: Str, borrower: Person) -> Rewrite? {
     last = all.find_where(other => other.end() == word.start + wanted.size) else continue
     if last <= first { continue }
 
-    passage = trimmed(all[first..last + 1])
+    passage = with_spaces_of(pasted, all[first..last + 1])
     return Rewrite { passage, from: lender.id(), to: borrower, owner: borrower }
   }
 
   none
+}
+
+fn with_spaces_of(pasted: Str, passage: [Word]) -> List<Word> {
+  lead = pasted[..pasted.size - pasted.trim_start().size]
+  var all = [Word { start: -1, text: "", space: lead, key: "" }] + passage.list()
+  all[passage.size].space = pasted[pasted.trim_end().size..]
+  all
 }
 
 // A sentence about both players is true of the borrower as it stands, so nothing in it changes.

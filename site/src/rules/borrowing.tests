@@ -56,7 +56,7 @@ fn pasted(text: Str) -> Text? {
 }
 
 test "a pasted passage is adapted as it was meant in its own note" {
-  expect pasted("quick. She never gives up.\n") == "quick. They never give up."
+  expect pasted(" quick. She never gives up.\n") == " quick. They never give up.\n"
   expect pasted("never gives up") == "never gives up"
   expect pasted("She never gives up.\nMaya found Sam, and she smiled.")
     == "They never give up.\nMaya found Sam, and she smiled."

@@ -1,4 +1,12 @@
-.checks { display: grid; gap: 0.4rem; margin: 0; padding: 0; list-style: none; outline: none }
+.checks {
+  display: grid;
+  grid-template-columns: minmax(0, 1fr);
+  gap: 0.4rem;
+  margin: 0;
+  padding: 0;
+  list-style: none;
+  outline: none;
+}
 
 li {
   display: flex;
@@ -21,3 +29,4 @@ li {
 
 .buttons { display: flex; flex-wrap: wrap; gap: 0.25rem; margin-inline-start: auto }
 .buttons:empty { display: none }
+.buttons button:not(.ghost) { color: var(--paper); background: var(--tone) }

@@ -1,6 +1,8 @@
 // The open note, on a sheet of paper. It's typed into a clear textarea that lies over a shaded
 // copy.
 
+import browser
+import ../lending
 import ../rules/review { Draft }
 import ../rules/shading
 import ../store
@@ -25,8 +27,25 @@ pub view Editor(draft: Draft) {
         placeholder="What will you remember about {person.name} from this season?"
         value={draft.player.note.text}
         on.input={store.type_note(person.id, value, event.selection?.1 else value.size)}
+        on.blur={
+          if caret_of(event.handle, draft.player.note.text) is some(at) {
+            lending.remember_caret(person.id, at)
+          }
+        }
+        on.copy={lending.remember_copy(draft)}
+        on.cut={lending.remember_copy(draft)}
+        on.paste={
+          (start, end) = event.selection else return
+          if lending.paste(person.id, event.text, start, end) { event.prevent_default() }
+        }
       ></textarea>
     </div>
     <footer><Legend/></footer>
   </article>
+}
+
+// The browser counts the caret's position in UTF-16 units, and this gives it in bytes.
+fn caret_of(handle: EventHandle, text: Str) -> Int? {
+  field = try browser.event_of(handle)?.target?.as<HTMLTextAreaElement>()
+  String.slice(text, 0, field.selection_end).size
 }

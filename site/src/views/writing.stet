@@ -1,6 +1,7 @@
 // The main screen: the squad, and the note that's open.
 
 import ../store
+import ./bank { Bank }
 import ./breakdown { Breakdown }
 import ./checks { Checks }
 import ./editor { Editor }
@@ -15,6 +16,7 @@ pub view Writing() {
         <Checks draft={draft}/>
         <Breakdown draft={draft}/>
       </div>
+      <Bank draft={draft}/>
     }
   </div>
 }

@@ -1,0 +1,85 @@
+// The state of borrowing: where the caret was, what was copied, and what's waiting for an answer.
+
+import widgets/toasts
+import ./english/words { Sense }
+import ./rules/borrowing
+import ./rules/review { Draft }
+import ./rules/rewrite { Rewrite }
+import ./store
+
+// A passage that's to take the place of some bytes of a note, whose text was `into`.
+pub data Loan { rewrite: Rewrite, into: Text, start: Int, end: Int, is_pasted: Bool }
+
+pub var pending: Loan? = none
+
+// The note that the caret was last in, and its position there.
+var caret: (Int, Int)? = none
+
+// The note that text was last cut or copied from, as it was before the cut.
+var copied_from: Draft? = none
+
+pub fn remember_caret(id: Int, at: Int) { @caret = (id, at) }
+
+pub fn remember_copy(draft: Draft) { @copied_from = draft }
+
+pub fn borrow(rewrite: Rewrite) {
+  draft = store.review.draft(rewrite.owner.id) else return
+  into = draft.player.note.text
+  at = if @caret is some((id, at)) and id == draft.id() { at } else { into.size }
+  place = borrowing.place_for(draft, at)
+  offer(Loan { rewrite, into, start: place, end: place, is_pasted: false })
+}
+
+// Adapts text that came from another player's note. Returns false for any other text.
+pub fn paste(id: Int, pasted: Str, start: Int, end: Int) -> Bool {
+  draft = store.review.draft(id) else return false
+  text = pasted.replace("\r\n", "\n")
+  rewrite = source_of(text, draft) else return false
+  if rewrite.from == id { return false }
+
+  offer(Loan { rewrite, into: draft.player.note.text, start, end, is_pasted: true })
+  true
+}
+
+fn source_of(text: Str, draft: Draft) -> Rewrite? {
+  person = draft.player.person
+  if @copied_from is some(source) and borrowing.pasted_from(source, text, person) is some(found) {
+    return found
+  }
+
+  if draft.player.note.text.contains(text.trim()) { return none }
+  store.review.drafts.filter_map(lender => borrowing.pasted_from(lender, text, person)).first()
+}
+
+fn offer(loan: Loan) {
+  if loan.rewrite.doubts().is_empty() { insert(loan) } else { @pending = loan }
+}
+
+pub fn choose(start: Int, sense: Sense) {
+  if edit @pending is some(loan) { loan.rewrite.choose(start, sense) }
+}
+
+pub fn accept() { insert(@pending.take() else return) }
+
+pub fn cancel() { @pending = none }
+
+fn insert(loan: Loan) {
+  id = loan.rewrite.owner.id
+  note = store.squad.player(id)?.note else return
+  if note.text != loan.into {
+    toasts.show("This note was changed in another tab, so nothing was added.", kind: :warning)
+    return
+  }
+
+  adapted = loan.rewrite.note()
+  part = if loan.is_pasted { adapted } else { borrowing.padded(adapted, note.text, loan.start) }
+  written = note.spliced(loan.start, loan.end, part)
+  end = loan.start + part.text.size
+  store.write(id, written)
+  @caret = (id, end)
+  Window.focus("note")
+  Window.place_caret("note", written.text[..end])
+  if loan.is_pasted and loan.rewrite.preview().any(word => word.is_changed) {
+    toasts.show("Adapted from {store.squad.name_of(loan.rewrite.from)}’s note.")
+  }
+}

@@ -1,0 +1,98 @@
+import test_tabs { BrowserTab, css, open_tab }
+import ./helpers { note_of, open_note, open_with }
+
+with test_tabs
+
+fn offers(tab: BrowserTab) -> List<Text> { tab.texts(css(".offer .sentence")) }
+fn pick(tab: BrowserTab, sentence: Str) { tab.click(css(".offer .sentence", text: sentence)) }
+
+test "a borrowed sentence suits its new player, and is shaded in both notes" {
+  tab = open_with(["Maya is quick, and she never gives up.", "", "Hello."])
+  open_note(tab, "Sam")
+  expect tab.texts(css(".offer em")) == ["Sam", "they", "give"]
+  pick(tab, "Sam is quick, and they never give up.")
+  expect tab.value("Note") == "Hello. Sam is quick, and they never give up."
+  expect tab.texts(css(".backdrop .shade-one_note")) == ["Sam is quick, and they never give up."]
+  expect offers(tab).is_empty() and tab.is_focused("Note")
+  open_note(tab, "Maya")
+  expect tab.texts(css(".backdrop .shade-one_note")) == ["Maya is quick, and she never gives up."]
+  tab.click("Undo")
+  expect tab.value("Note") == "Hello."
+}
+
+test "the sentences can be narrowed down, and say who has them" {
+  tab = open_with(["", "He scored twice. He should rest. He sings.", "", "She sings."])
+  expect tab.texts(css(".offer small"))
+    == ["Written for Leo", "Written for Leo", "Written for Leo and Ava · a sibling has it"]
+  tab.click("Compliments")
+  expect offers(tab) == ["She scored twice."]
+  tab.click("To work on")
+  expect offers(tab) == ["She should rest."]
+  tab.type("Search the sentences", "SING")
+  expect tab.is_visible("No sentence matches.")
+  tab.click("All")
+  expect offers(tab) == ["She sings."]
+}
+
+test "a sentence goes in after the one that the caret is in" {
+  tab = open_with(["Olé olé olé olé.\nSecond.", "He sings. He hums."])
+  tab.press_in("Note", "ctrl+home")
+  tab.press("down")
+  pick(tab, "She sings.")
+  pick(tab, "She hums.")
+  expect tab.value("Note") == "Olé olé olé olé.\nShe sings. She hums. Second."
+}
+
+test "a double click borrows one sentence" {
+  tab = open_with(["", "He sings. He hums."])
+  tab.double_click(css(".offer .sentence", text: "She sings."))
+  expect tab.value("Note") == "She sings."
+}
+
+test "the page asks whom a pronoun means, and remembers a teammate's" {
+  tab = open_with(["Maya found Ava and she scores."])
+  tab.click("It’s on purpose")
+  open_note(tab, "Sam")
+  pick(tab, "Sam found Ava and they score.")
+  tab.click("Cancel")
+  expect tab.value("Note") == ""
+
+  pick(tab, "Sam found Ava and they score.")
+  expect tab.texts(css(".choices button")) == ["she (Ava)", "they (Sam)"]
+  tab.click("she (Ava)")
+  tab.click("Add to the note")
+  expect tab.value("Note") == "Sam found Ava and she scores."
+  expect tab.count(css(".slip")) == 0
+}
+
+test "an answer isn't put into a note that another tab has changed" {
+  first = open_with(["She makes runs and passes.", "", "A long start."])
+  open_note(first, "Sam")
+  pick(first, "They make runs and passes.")
+  second = open_tab("/")
+  open_note(second, "Sam")
+  second.type("Note", "Hi")
+  first.click("Add to the note")
+  expect first.value("Note") == "Hi"
+  expect first.is_visible("This note was changed in another tab, so nothing was added.")
+}
+
+test "text that's pasted from another note is adapted, and other text isn't" {
+  tab = open_with(["Maya is quick. She never gives up."])
+  open_note(tab, "Sam")
+  tab.paste("Note", "Maya is quick. She never gives up.")
+  expect tab.value("Note") == "Sam is quick. They never give up."
+  expect tab.is_visible("Adapted from Maya’s note.")
+  tab.paste("Note", " Leo is tall.")
+  expect tab.value("Note") == "Sam is quick. They never give up. Leo is tall."
+  expect tab.texts(css(".slip")) == ["Leo"]
+}
+
+test "text that was cut from another note is adapted too" {
+  tab = open_with(["She never gives up."])
+  tab.fire_event("Note", "cut")
+  tab.type("Note", "")
+  open_note(tab, "Leo")
+  tab.paste("Note", "She never gives up.")
+  expect tab.value("Note") == "He never gives up."
+}

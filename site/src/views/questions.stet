@@ -1,0 +1,67 @@
+// Asks the coach about the words that the grammar couldn't settle.
+
+import widgets/dialog
+import ../english/retelling { Choice, Doubt }
+import ../english/words { Sense }
+import ../lending
+import ../rules/rewrite { Rewrite }
+import ../store
+
+pub view LoanDialog() {
+  loan = lending.pending else return
+
+  <dialog.Dialog aria-label="Which did you mean?" on.close={lending.cancel()}>
+    <form on.submit={lending.accept()}>
+      <h2>"Which did you mean?"</h2>
+      <p class="muted">
+        "This can be read in more than one way. Pick the words that are right for {loan.rewrite.owner.name}’s note."
+      </p>
+      <Questions rewrite={loan.rewrite} on.choose={lending.choose(value.0, value.1)}/>
+      <footer>
+        <button type="button" on.click={lending.cancel()}>"Cancel"</button>
+        <button class="primary" autofocus>"Add to the note"</button>
+      </footer>
+    </form>
+  </dialog.Dialog>
+}
+
+// The passage as it will be written, with a switch in place of each word that's in doubt.
+pub view Questions(rewrite: Rewrite, on.choose: (Int, Sense)) {
+  live doubts = rewrite.doubts()
+
+  <p class="passage">
+    for word in rewrite.preview() {
+      if @doubts.first_where(doubt => doubt.start == word.start) is some(doubt) {
+        <span class="choices" role="group" aria-label="Choose a word">
+          for choice in doubt.choices key choice.text {
+            <button
+              type="button"
+              class="plain"
+              aria-pressed={choice.text == word.text}
+              on.click={on.choose((doubt.start, choice.sense))}
+            >
+              {choice.text}
+              if meaning(choice, doubt, rewrite) is some(name) { <small>" ({name})"</small> }
+            </button>
+          }
+        </span>
+      } else if word.is_changed {
+        <em>{word.text}</em>
+      } else {
+        {word.text}
+      }
+      {word.space}
+    }
+  </p>
+}
+
+// Whom a choice makes the pronoun mean, if that's what is in doubt.
+fn meaning(choice: Choice, doubt: Doubt, rewrite: Rewrite) -> Text? {
+  :pronoun(who, _) = choice.sense else return none
+  if doubt.choices.all(other => other.sense is :pronoun(same, _) and same == who) { return none }
+  match who {
+    :player(id) if id == rewrite.from => rewrite.to.name
+    :player(id) => store.squad.name_of(id)
+    :outsider | :unclaimed => "someone else"
+  }
+}
