@@ -37,23 +37,6 @@ h3 { font-size: 0.95rem }
 
 .app > main { flex: 1; min-height: 0 }
 
-.top {
-  display: flex;
-  align-items: center;
-  gap: 0.5rem 1.5rem;
-  padding: 0.55rem 1rem;
-  color: white;
-  background: repeating-linear-gradient(100deg, var(--grass) 0 5rem, var(--grass-light) 5rem 10rem);
-}
-
-.top .title { flex: 1; min-width: 0 }
-.top h1 { font: italic 600 1.25rem/1.2 var(--font-letter); white-space: nowrap }
-.top .title p { font-size: 0.8rem; color: #cfe6d8; overflow: hidden; text-overflow: ellipsis; white-space: nowrap }
-.top .tools { display: flex; flex: 1; justify-content: end; gap: 0.15rem }
-.top .tools > button { color: white }
-.top .tools > button:hover { background: #ffffff26 }
-.top .tools > button:focus-visible { outline-color: white }
-
 .paper {
   background: var(--paper);
   border-radius: 0.35rem;

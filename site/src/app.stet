@@ -1,40 +1,23 @@
-import icons { Icon }
 import widgets/shortcuts
 import widgets/toasts
 import widgets/tooltips
+import ./dialogs
 import ./store
 import ./views/questions { LoanDialog }
+import ./views/squad_dialogs { AddPlayers, NewSquad, TeamDetails }
+import ./views/top_bar { TopBar }
 import ./views/writing { Writing }
 
 view Page() {
   <div class="app" on.keydown={press(event)}>
-    <header class="top">
-      <div class="title">
-        <h1>"A Note for Every Player"</h1>
-        <p>{store.squad.team}</p>
-      </div>
-      <div class="tools">
-        <button
-          class="ghost icon"
-          aria-label="Undo"
-          data-tip="Undo"
-          disabled={not store.can_undo}
-          on.click={store.undo_change()}
-        >
-          <Icon name={icons.undo_2}/>
-        </button>
-        <button
-          class="ghost icon"
-          aria-label="Redo"
-          data-tip="Redo"
-          disabled={not store.can_redo}
-          on.click={store.redo_change()}
-        >
-          <Icon name={icons.redo_2}/>
-        </button>
-      </div>
-    </header>
+    <TopBar/>
     <main><Writing/></main>
+    match dialogs.current {
+      :closed => {}
+      :new_squad => <NewSquad/>
+      :add_players => <AddPlayers/>
+      :team => <TeamDetails/>
+    }
     <LoanDialog/>
     <toasts.ToastList/>
     <tooltips.Tooltips/>

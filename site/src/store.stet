@@ -3,6 +3,7 @@
 
 import storage
 import extra/undo
+import ./english/person { Person }
 import ./rules/checklist { Checklist }
 import ./rules/note { Note }
 import ./rules/review { Review }
@@ -51,6 +52,17 @@ pub fn change(make_change: pure fn(edit Squad)) {
 }
 
 pub fn write(id: Int, note: Note) { change(it => it.write(id, note)) }
+
+pub fn replace_squad(next: Squad) {
+  change(it => it = next)
+  open(0)
+}
+
+pub fn add_players(people: [Person]) {
+  change(it => {
+    for person in people { it.add(person) }
+  })
+}
 
 fn snapshot() -> Snapshot { Snapshot { squad: @squad, open_id: @open_id } }
 

@@ -67,10 +67,7 @@ fn matches(offer: Offer, search: Str) -> Bool {
 
 view OfferRow(offer: Offer) {
   <li>
-    <button
-      class="plain offer"
-      on.click={lending.borrow(offer.rewrite)}
-    >
+    <button class="plain offer" on.click={lending.borrow(offer.rewrite)}>
       <span class="sentence">
         for word in offer.rewrite.preview() {
           if word.is_changed { <em>{word.text}</em>{word.space} } else { "{word.text}{word.space}" }

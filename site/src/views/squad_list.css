@@ -74,3 +74,5 @@ li { margin: 0 }
 
 /* What's missing is drawn as an empty slot, so that a star doesn't read as a prize. */
 .needs > .need-compliment, .needs > .need-advice { background: none; border: 1px dashed var(--tone) }
+
+.add { flex: none; margin: 0 0.5rem 0.5rem; justify-content: start }

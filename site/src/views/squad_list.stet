@@ -1,6 +1,7 @@
 // Every player, with what their note still lacks.
 
 import icons { Icon }
+import ../dialogs
 import ../rules/checklist { Checklist, Need }
 import ../store
 
@@ -34,6 +35,9 @@ pub view SquadList() {
       for list in @shown { <Row list={list}/> }
     </ul>
     if @shown.is_empty() { <p class="muted nobody">"Nobody is left on this list."</p> }
+    <button class="ghost small add" on.click={dialogs.show(:add_players)}>
+      <Icon name={icons.user_plus}/>"Add players"
+    </button>
   </nav>
 }
 

@@ -17,6 +17,10 @@ pub view Writing() {
         <Breakdown draft={draft}/>
       </div>
       <Bank draft={draft}/>
+    } else {
+      <div class="desk">
+        <p class="empty">"There’s nobody on the squad yet. Add your players to begin."</p>
+      </div>
     }
   </div>
 }

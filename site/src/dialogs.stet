@@ -1,0 +1,8 @@
+// Which dialog is open.
+
+pub type Dialog = closed | new_squad | add_players | team
+
+pub var current = Dialog.closed
+
+pub fn show(dialog: Dialog) { @current = dialog }
+pub fn close() { @current = :closed }

@@ -1,0 +1,16 @@
+fn listed(text: Str) -> List<Text> {
+  read_roster(text)
+    .map(person => "{person.name}|{person.nickname}|{person.surname}|{person.pronouns.name}")
+}
+
+expect listed("Maya Okafor, she\n\nLeo (He/Him)\r\nSam")
+  == ["Maya||Okafor|she", "Leo|||he", "Sam|||they"]
+
+expect listed("7. Maximilian \"Max\" de Vries\the") == ["Maximilian|Max|de Vries|he"]
+expect listed("Lily He\nLily He she") == ["Lily||He|they", "Lily||He|she"]
+expect listed("Ana, she, Ben, 9, Cy") == ["Ana|||she", "Ben|||they", "Cy|||they"]
+expect listed("Ana\nhe\n---\n12") == ["Ana|||they"]
+
+test "every player who's read has a name" (text: Text) {
+  expect read_roster(text).all(person => has_letter(person.name))
+}

@@ -1,0 +1,131 @@
+// The dialogs that start a squad, add to it and name it.
+
+import widgets/dialog
+import ../dialogs
+import ../english/person { Person }
+import ../english/pronouns { Pronouns }
+import ../rules/roster
+import ../rules/squad { Squad }
+import ../store
+
+pub view NewSquad() {
+  var team = ""
+  var sign_off = ""
+
+  fn start(people: [Person]) {
+    var squad = Squad()
+    squad.team = @team.trim()
+    squad.sign_off = @sign_off.trim()
+    for person in people { squad.add(person) }
+    store.replace_squad(squad)
+  }
+
+  <RosterForm title="Start your own squad" verb="Start with" on.accept={start(value)}>
+    if not store.squad.is_sample and not store.squad.players.is_empty() {
+      <p class="alert warning">"This replaces the squad that’s here, and all of its notes."</p>
+    }
+    <div class="columns"><TeamFields team={edit @team} sign_off={edit @sign_off}/></div>
+  </RosterForm>
+}
+
+pub view AddPlayers() {
+  <RosterForm title="Add players" verb="Add" on.accept={store.add_players(value)}/>
+}
+
+view RosterForm(title: Str, verb: Str, children: view(), on.accept: List<Person>) {
+  var list = ""
+
+  // The pronouns that were picked in the preview, by full name.
+  var picked = Map<Text, Pronouns>()
+  live people = roster.read_roster(@list).map(person => Person {
+    ..person,
+    pronouns: @picked.get(person.called(:full)) else person.pronouns,
+  })
+
+  fn accept() {
+    if @people.is_empty() { return }
+    on.accept(@people)
+    dialogs.close()
+  }
+
+  <dialog.AlertDialog aria-label={title} on.close={dialogs.close()}>
+    <form on.submit={accept()}>
+      <h2>{title}</h2>
+      children()
+      <label>
+        "Players"
+        <textarea
+          aria-label="Players" rows="4"
+          placeholder="Maya Okafor, she\nLeo Park, he\nSam Rivera, they"
+          value={edit @list}
+        ></textarea>
+        <small>"One to a line. Players with the same surname start out as siblings."</small>
+      </label>
+      <ul class="preview">
+        for person in @people {
+          name = person.called(:full)
+          <li>
+            <span>{name}</span>
+            <PronounPicker
+              label="Pronouns of {name}"
+              chosen={person.pronouns}
+              on.pick={@picked[name] = value}
+            />
+          </li>
+        }
+      </ul>
+      <footer>
+        <button type="button" on.click={dialogs.close()}>"Cancel"</button>
+        <button class="primary" disabled={@people.is_empty()}>
+          "{verb} {@people.size.with_noun("player", "players")}"
+        </button>
+      </footer>
+    </form>
+  </dialog.AlertDialog>
+}
+
+pub view PronounPicker(label: Str, chosen: Pronouns, on.pick: Pronouns) {
+  <div class="segmented" role="group" aria-label={label}>
+    for pronouns in Pronouns.all {
+      <button
+        type="button"
+        class="small"
+        aria-pressed={chosen == pronouns}
+        on.click={on.pick(pronouns)}
+      >
+        {pronouns.label}
+      </button>
+    }
+  </div>
+}
+
+pub view TeamDetails() {
+  var team = store.squad.team
+  var sign_off = store.squad.sign_off
+
+  fn save() {
+    (name, closing) = (Text(@team.trim()), Text(@sign_off.trim()))
+    store.change(it => (it.team, it.sign_off) = (name, closing))
+    dialogs.close()
+  }
+
+  <dialog.Dialog aria-label="Team and sign-off" on.close={dialogs.close()}>
+    <form on.submit={save()}>
+      <h2>"Team and sign-off"</h2>
+      <TeamFields team={edit @team} sign_off={edit @sign_off}/>
+      <footer>
+        <button type="button" on.click={dialogs.close()}>"Cancel"</button>
+        <button class="primary">"Save"</button>
+      </footer>
+    </form>
+  </dialog.Dialog>
+}
+
+view TeamFields(edit team: Text, edit sign_off: Text) {
+  <label>"Team" <input value={edit @team}/></label>
+  <label>
+    "Sign-off"
+    <textarea class="sign-off" aria-label="Sign-off" placeholder="Coach Dan" value={edit @sign_off}></textarea>
+    <small>"It ends every note, and isn’t counted as shared."</small>
+  </label>
+}

@@ -1,0 +1,29 @@
+.top {
+  display: flex;
+  align-items: center;
+  gap: 0.5rem 1.5rem;
+  padding: 0.55rem 1rem;
+  color: white;
+  background: repeating-linear-gradient(100deg, var(--grass) 0 5rem, var(--grass-light) 5rem 10rem);
+}
+
+.title { flex: 1; min-width: 0 }
+h1 { font: italic 600 1.25rem/1.2 var(--font-letter); white-space: nowrap }
+.title p { font-size: 0.8rem; color: #cfe6d8; overflow: hidden; text-overflow: ellipsis; white-space: nowrap }
+.tools { display: flex; flex: 1; justify-content: end; gap: 0.15rem }
+.tools > :global(button) { color: white }
+.tools > :global(button):hover { background: #ffffff26 }
+.tools > :global(button):focus-visible { outline-color: white }
+
+.banner {
+  display: flex;
+  flex-wrap: wrap;
+  align-items: center;
+  justify-content: center;
+  gap: 0.25rem 1rem;
+  padding: 0.3rem 1rem;
+  font-size: 0.85rem;
+  text-align: center;
+  background: var(--chosen);
+  border-bottom: 1px solid var(--border);
+}
