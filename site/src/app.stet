@@ -3,6 +3,7 @@ import widgets/toasts
 import widgets/tooltips
 import ./dialogs
 import ./store
+import ./views/player_dialog { PlayerDetails }
 import ./views/questions { LoanDialog }
 import ./views/squad_dialogs { AddPlayers, NewSquad, TeamDetails }
 import ./views/top_bar { TopBar }
@@ -17,6 +18,7 @@ view Page() {
       :new_squad => <NewSquad/>
       :add_players => <AddPlayers/>
       :team => <TeamDetails/>
+      :player(id) => if store.squad.player(id) is some(player) { <PlayerDetails player={player}/> }
     }
     <LoanDialog/>
     <toasts.ToastList/>

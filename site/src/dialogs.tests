@@ -60,3 +60,75 @@ test "saved notes that can't be read aren't passed over in silence" {
   tab.visit("/")
   expect tab.has_text(css(".banner"), "can’t be read")
 }
+
+test "new pronouns and a new name reach the player's own note and every mention" {
+  tab = open_with([
+    "Maya is quick. She finds Leo when he runs.",
+    "Leo trusts Maya, and she trusts him.",
+  ])
+  tab.click("Edit player")
+  tab.type("First name", "May")
+  tab.click("they/them")
+  expect tab.is_visible("2 notes will be rewritten to match.")
+  tab.click("Save")
+  expect tab.value("Note") == "May is quick. They find Leo when he runs."
+  expect note_of(tab, "Leo") == "Leo trusts May, and they trust him."
+  tab.click("Undo")
+  expect tab.value("Note") == "Maya is quick. She finds Leo when he runs."
+}
+
+test "a teammate keeps their pronouns when a player takes the same ones and changes again" {
+  tab = open_with(["Maya finds Leo when he runs, and she smiles."])
+  tab.click("It’s on purpose")
+  for pronouns in ["he/him", "they/them"] {
+    tab.click("Edit player")
+    tab.click(pronouns)
+    tab.click("Save")
+  }
+
+  expect tab.value("Note") == "Maya finds Leo when he runs, and they smile."
+  expect tab.count(css(".slip")) == 0
+}
+
+test "a pronoun that could be a teammate's is asked about before it's changed" {
+  tab = open_with(["Maya found Ava and she scores."])
+  tab.click("Edit player")
+  tab.click("he/him")
+  tab.click("she (Ava)")
+  tab.click("Save")
+  expect tab.value("Note") == "Maya found Ava and she scores."
+  expect tab.texts(css(".paper .badge")) == ["he/him"]
+}
+
+test "a player needs a name, and Cancel changes nothing" {
+  tab = open_with(["Maya is quick."])
+  tab.click("Edit player")
+  tab.type("First name", " ")
+  expect tab.is_disabled("Save")
+  tab.type("First name", "Mia")
+  tab.click("Cancel")
+  expect tab.value("Note") == "Maya is quick." and tab.is_disabled("Undo")
+}
+
+test "the shading follows who's a sibling" {
+  tab = open_with(["She sings.", "He sings."])
+  expect tab.count(css(".backdrop .shade-sibling")) == 0
+  tab.click("Edit player")
+  tab.type("Sibling on the squad", "Leo Park")
+  tab.click("Save")
+  expect tab.texts(css(".backdrop .shade-sibling")) == ["She sings."]
+  expect tab.texts(css(".who"))
+    == ["Maya sibling of Leo", "Leo sibling of Maya", "Sam", "Ava", "James"]
+}
+
+test "a removed player's name is still caught, and the squad can be emptied" {
+  tab = open_with(["", "Maya is quick."])
+  for left in reverse 0..5 {
+    tab.click("Edit player")
+    tab.click("Remove")
+    expect tab.count(css(".player")) == left
+    if left == 4 { expect tab.texts(css(".slip")) == ["Maya"] }
+  }
+
+  expect tab.is_visible("There’s nobody on the squad yet. Add your players to begin.")
+}

@@ -1,6 +1,7 @@
 .paper { display: grid; gap: 0.6rem; padding: 1.25rem 1.75rem 0.9rem }
 
 header { display: flex; flex-wrap: wrap; align-items: center; gap: 0.25rem 0.75rem }
+header button { margin-inline-start: auto }
 h2 { font: italic 600 1.65rem/1.2 var(--font-letter); overflow-wrap: anywhere }
 
 .sheet { position: relative }

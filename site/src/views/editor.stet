@@ -2,6 +2,8 @@
 // copy.
 
 import browser
+import icons { Icon }
+import ../dialogs
 import ../lending
 import ../rules/review { Draft }
 import ../rules/shading
@@ -16,6 +18,9 @@ pub view Editor(draft: Draft) {
     <header>
       <h2>"For {person.called(:full)}"</h2>
       <span class="badge">{person.pronouns.label}</span>
+      <button class="ghost small" on.click={dialogs.show(:player(person.id))}>
+        <Icon name={icons.pencil}/>"Edit player"
+      </button>
     </header>
     <div class="sheet">
       <div class="backdrop" aria-hidden="true">

@@ -55,7 +55,8 @@ view RosterForm(title: Str, verb: Str, children: view(), on.accept: List<Person>
       <label>
         "Players"
         <textarea
-          aria-label="Players" rows="4"
+          aria-label="Players"
+          rows="4"
           placeholder="Maya Okafor, she\nLeo Park, he\nSam Rivera, they"
           value={edit @list}
         ></textarea>
@@ -125,7 +126,12 @@ view TeamFields(edit team: Text, edit sign_off: Text) {
   <label>"Team" <input value={edit @team}/></label>
   <label>
     "Sign-off"
-    <textarea class="sign-off" aria-label="Sign-off" placeholder="Coach Dan" value={edit @sign_off}></textarea>
+    <textarea
+      class="sign-off"
+      aria-label="Sign-off"
+      placeholder="Coach Dan"
+      value={edit @sign_off}
+    ></textarea>
     <small>"It ends every note, and isn’t counted as shared."</small>
   </label>
 }

@@ -1,0 +1,122 @@
+// Changes a player's details, and rewrites the notes that mention them to match.
+
+import widgets/dialog
+import widgets/toasts
+import ../dialogs
+import ../english/person { Person }
+import ../english/words { Sense }
+import ../rules/rewrite { Rewrite }
+import ../rules/roster
+import ../rules/squad { Player }
+import ../rules/updating
+import ../store
+import ./questions { Questions }
+import ./squad_dialogs { PronounPicker }
+
+// What the coach chose for a doubtful word in the note of the player `owner`.
+data Answer { owner: Int, start: Int, sense: Sense }
+
+pub view PlayerDetails(player: Player) {
+  var form = player.person
+  var sibling = first_sibling(player)
+  var answers = List<Answer>()
+  live person = Person {
+    ..@form,
+    name: @form.name.trim(),
+    surname: @form.surname.trim(),
+    nickname: @form.nickname.trim(),
+  }
+
+  live is_named = roster.has_letter(@person.name)
+  live rewrites = if @is_named {
+    answered(updating.rewrites_for(@person, store.review), @answers)
+  } else {
+    []
+  }
+
+  live changed_count = @rewrites.count(rewrite => rewrite.preview().any(word => word.is_changed))
+
+  fn save() {
+    if not @is_named { return }
+    (details, all, family) = (@person, @rewrites, @sibling)
+    has_moved = family != first_sibling(player)
+    store.change(it => {
+      it.set_person(details)
+      if has_moved { it.set_sibling(details.id, family) }
+      for rewrite in all { it.write(rewrite.owner.id, rewrite.note()) }
+    })
+
+    dialogs.close()
+  }
+
+  <dialog.Dialog aria-label="Player" on.close={dialogs.close()}>
+    <form on.submit={save()}>
+      <h2>{player.person.called(:full)}</h2>
+      <div class="columns" style.--column-width="7rem" style.--gap="0.75rem">
+        <label>"First name" <input value={edit @form.name}/></label>
+        <label>"Surname" <input value={edit @form.surname}/></label>
+        <label>"Nickname" <input value={edit @form.nickname}/></label>
+      </div>
+      <PronounPicker label="Pronouns" chosen={@form.pronouns} on.pick={@form.pronouns = value}/>
+      <label>
+        "Sibling on the squad"
+        <select
+          value={@sibling else 0}
+          on.change={@sibling = if value == 0 { none } else { value }}
+        >
+          <option value="0">"None"</option>
+          for other in store.squad.players if other.id() != player.id() key other.id() {
+            <option value="{other.id()}">{other.person.called(:full)}</option>
+          }
+        </select>
+      </label>
+      if @changed_count > 0 {
+        <p class="alert" role="status">
+          "{@changed_count.with_noun("note", "notes")} will be rewritten to match."
+        </p>
+      }
+      for rewrite in @rewrites if not rewrite.doubts().is_empty() key rewrite.owner.id {
+        <h3>"Which did you mean, in {rewrite.owner.name}’s note?"</h3>
+        <Questions
+          rewrite={rewrite}
+          on.choose={@answers.push(Answer {
+            owner: rewrite.owner.id,
+            start: value.0,
+            sense: value.1,
+          })}
+        />
+      }
+      <footer>
+        <button
+          type="button"
+          class="ghost danger"
+          style.margin-inline-end="auto"
+          on.click={remove(player)}
+        >
+          "Remove"
+        </button>
+        <button type="button" on.click={dialogs.close()}>"Cancel"</button>
+        <button class="primary" disabled={not @is_named}>"Save"</button>
+      </footer>
+    </form>
+  </dialog.Dialog>
+}
+
+fn first_sibling(player: Player) -> Int? { store.squad.siblings_of(player).first() }
+
+fn answered(take rewrites: List<Rewrite>, answers: [Answer]) -> List<Rewrite> {
+  for answer in answers {
+    if edit rewrites.first_where(rewrite => rewrite.owner.id == answer.owner) is some(rewrite) {
+      rewrite.choose(answer.start, answer.sense)
+    }
+  }
+
+  rewrites
+}
+
+fn remove(player: Player) {
+  id = player.id()
+  toasts.show("{player.person.name} and that note were removed. Undo brings them back.")
+  store.change(it => it.remove(id))
+  dialogs.close()
+}
