@@ -36,6 +36,7 @@ h3 { font-size: 0.95rem }
 }
 
 .app > main { flex: 1; min-height: 0 }
+.app > main > [role="tabpanel"] { height: 100%; margin: 0; padding: 0 }
 
 .paper {
   background: var(--paper);

@@ -1,8 +1,11 @@
 import widgets/shortcuts
+import widgets/tabs
 import widgets/toasts
 import widgets/tooltips
 import ./dialogs
+import ./screens
 import ./store
+import ./views/comparing { Comparing }
 import ./views/player_dialog { PlayerDetails }
 import ./views/questions { LoanDialog }
 import ./views/squad_dialogs { AddPlayers, NewSquad, TeamDetails }
@@ -12,7 +15,14 @@ import ./views/writing { Writing }
 view Page() {
   <div class="app" on.keydown={press(event)}>
     <TopBar/>
-    <main><Writing/></main>
+    <main>
+      <tabs.Panel id="screens">
+        match screens.current {
+          :write => <Writing/>
+          :compare => <Comparing/>
+        }
+      </tabs.Panel>
+    </main>
     match dialogs.current {
       :closed => {}
       :new_squad => <NewSquad/>

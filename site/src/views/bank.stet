@@ -34,11 +34,13 @@ pub view Bank(draft: Draft) {
       <p class="muted">
         "From the other notes, adapted for {draft.player.person.name}. Pasting from one works too."
       </p>
+      // The search field keeps its own Undo.
       <input
         type="search"
         aria-label="Search the sentences"
         placeholder="Search"
         value={edit @search}
+        on.keydown={event.stop_propagation()}
       />
       <div class="segmented" role="group" aria-label="Kind of sentence">
         for each in Shelf.all {

@@ -5,6 +5,7 @@ import ../rules/checklist { Checklist, Need }
 import ../rules/overlap { Pair }
 import ../rules/review { Draft }
 import ../rules/slips { Slip }
+import ../screens
 import ../store
 import ./phrases { names_of }
 import ./squad_list { NeedIcon }
@@ -64,6 +65,11 @@ view AlikeCheck(pair: Pair, id: Int) {
       "Siblings’ notes are read side by side. Get it under {limit}%."
     } else {
       "Reword the shaded parts, to get it under {limit}%."
+    }
+    view buttons() {
+      <button class="small" on.click={screens.compare(id, pair.other_than(id))}>
+        "Side by side"
+      </button>
     }
   </Check>
 }

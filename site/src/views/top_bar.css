@@ -15,6 +15,21 @@ h1 { font: italic 600 1.25rem/1.2 var(--font-letter); white-space: nowrap }
 .tools > :global(button):hover { background: #ffffff26 }
 .tools > :global(button):focus-visible { outline-color: white }
 
+
+.screens { gap: 0.15rem; margin: 0; padding: 0.2rem; border: 0; border-radius: 2rem; background: #00000040; box-shadow: none }
+
+.screens :global([role="tab"]) {
+  min-height: 0;
+  margin: 0;
+  padding: 0.35rem 1.1rem;
+  border: 0;
+  border-radius: 2rem;
+  color: white;
+  box-shadow: none;
+}
+
+.screens :global([aria-selected="true"]) { color: var(--grass); background: white; font-weight: 600 }
+
 .banner {
   display: flex;
   flex-wrap: wrap;

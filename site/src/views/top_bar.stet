@@ -1,6 +1,8 @@
 import icons { Icon }
 import widgets/menus { Menu, MenuItem }
+import widgets/tabs
 import ../dialogs
+import ../screens { Screen }
 import ../store
 
 pub view TopBar() {
@@ -9,6 +11,16 @@ pub view TopBar() {
       <h1>"A Note for Every Player"</h1>
       <p>{store.squad.team}</p>
     </div>
+    <tabs.Tabs
+      id="screens"
+      class="screens"
+      aria-label="Screens"
+      items={Screen.all}
+      selected={screens.current}
+      on.select={screens.show(value)}
+    >
+      view label(screen) { {screen.label} }
+    </tabs.Tabs>
     <div class="tools">
       <button
         class="ghost icon"
