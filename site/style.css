@@ -43,3 +43,7 @@ h3 { font-size: 0.95rem }
   border-radius: 0.35rem;
   box-shadow: 0 1px 2px #0000001f, 0 6px 18px -6px #00000026;
 }
+
+@media print {
+  .app { display: block; height: auto; background: none }
+}

@@ -6,6 +6,7 @@ import ./dialogs
 import ./screens
 import ./store
 import ./views/comparing { Comparing }
+import ./views/handout { Handout }
 import ./views/player_dialog { PlayerDetails }
 import ./views/questions { LoanDialog }
 import ./views/squad_dialogs { AddPlayers, NewSquad, TeamDetails }
@@ -20,6 +21,7 @@ view Page() {
         match screens.current {
           :write => <Writing/>
           :compare => <Comparing/>
+          :hand_out => <Handout/>
         }
       </tabs.Panel>
     </main>

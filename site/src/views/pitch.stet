@@ -43,6 +43,7 @@ pub view Pitch(one: Int, other: Int) {
         class.too-alike={pair.is_too_alike()}
         class.siblings={pair.are_siblings}
         class.chosen={pair.includes(one) and pair.includes(other)}
+        role="presentation"
         d={path_of(pair)}
         stroke-width={1.5 + F64(pair.percent) / 8.0}
         on.click={screens.compare(pair.first, pair.second)}

@@ -42,3 +42,7 @@ h1 { font: italic 600 1.25rem/1.2 var(--font-letter); white-space: nowrap }
   background: var(--chosen);
   border-bottom: 1px solid var(--border);
 }
+
+@media print {
+  .top, .banner { display: none }
+}
