@@ -5,6 +5,7 @@ import widgets/tooltips
 import ./dialogs
 import ./screens
 import ./store
+import ./views/backup { Backups }
 import ./views/comparing { Comparing }
 import ./views/handout { Handout }
 import ./views/player_dialog { PlayerDetails }
@@ -30,6 +31,7 @@ view Page() {
       :new_squad => <NewSquad/>
       :add_players => <AddPlayers/>
       :team => <TeamDetails/>
+      :backup => <Backups/>
       :player(id) => if store.squad.player(id) is some(player) { <PlayerDetails player={player}/> }
     }
     <LoanDialog/>

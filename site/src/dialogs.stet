@@ -1,6 +1,6 @@
 // Which dialog is open.
 
-pub type Dialog = closed | new_squad | add_players | team | player(id: Int)
+pub type Dialog = closed | new_squad | add_players | team | backup | player(id: Int)
 
 pub var current = Dialog.closed
 

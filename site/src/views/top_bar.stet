@@ -43,6 +43,7 @@ pub view TopBar() {
       <Menu class="ghost icon" aria-label="Squad menu">
         view label() { <Icon name={icons.ellipsis}/> }
         <MenuItem on.click={dialogs.show(:team)}>"Team and sign-off"</MenuItem>
+        <MenuItem on.click={dialogs.show(:backup)}>"Backup"</MenuItem>
         <MenuItem on.click={dialogs.show(:new_squad)}>"Start a new squad"</MenuItem>
       </Menu>
     </div>
