@@ -47,3 +47,8 @@ h3 { font-size: 0.95rem }
 @media print {
   .app { display: block; height: auto; background: none }
 }
+
+/* On a narrow screen the page scrolls as a whole, in place of its panes. */
+@media (width < 68rem) {
+  .app { height: auto; min-height: 100dvh }
+}

@@ -70,3 +70,17 @@ test "two tabs keep each other's work, and Undo can't erase it" {
   expect note_of(first, "Leo") == "From the second."
     and note_of(second, "Maya") == "From the first."
 }
+
+test "every screen fits a phone" {
+  tab = open_tab("/")
+  tab.resize(360, 740)
+  for screen in ["Compare", "Hand out", "Write"] {
+    tab.click(screen)
+    expect not tab.overflows_horizontally(css("html"))
+  }
+}
+
+test "the shading lies exactly under the text that's typed" {
+  tab = open_tab("/")
+  expect tab.bounding_box(css(".backdrop")) == tab.bounding_box("Note")
+}

@@ -41,3 +41,7 @@ small b { color: var(--sibling) }
 
 .add { grid-area: 1 / 2; align-self: start; color: var(--muted-foreground) }
 .offer:hover .add { color: var(--primary-text) }
+
+@media (width < 68rem) {
+  .bank { max-height: 32rem; border: 0; border-top: 1px solid var(--border) }
+}

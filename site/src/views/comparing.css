@@ -60,3 +60,13 @@
 .text { font: 1.1rem/1.65 var(--font-letter); white-space: pre-wrap; overflow-wrap: anywhere }
 
 .empty { margin: 2rem }
+
+@media (width < 68rem) {
+  .comparing { display: block }
+  .overview { grid-template: auto / repeat(auto-fit, minmax(min(20rem, 100%), 1fr)); border: 0 }
+  .pairs { max-height: 15rem }
+}
+
+@media (width < 46rem) {
+  .detail { grid-template-columns: minmax(0, 1fr); padding: 1rem 0.75rem }
+}

@@ -44,3 +44,8 @@ textarea {
 }
 
 .paper:has(textarea:focus) { outline: 2px solid color-mix(in srgb, var(--primary) 45%, transparent) }
+
+@media (width < 46rem) {
+  .paper { padding: 1rem 1rem 0.75rem }
+  h2 { flex-basis: 100%; font-size: 1.45rem }
+}

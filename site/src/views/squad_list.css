@@ -76,3 +76,18 @@ li { margin: 0 }
 .needs > .need-compliment, .needs > .need-advice { background: none; border: 1px dashed var(--tone) }
 
 .add { flex: none; margin: 0 0.5rem 0.5rem; justify-content: start }
+
+@media (width < 68rem) {
+  .squad { grid-row: span 2 }
+}
+
+/* On a phone, the filters and the players are two rows that scroll sideways. */
+@media (width < 46rem) {
+  .squad { position: relative; border: 0 }
+  header { grid-template-columns: auto 1fr; gap: 0.4rem 0.75rem; padding-top: 0.6rem }
+  .add { position: absolute; inset-block-start: 0.2rem; inset-inline-end: 0 }
+  .filters, ul { display: flex; gap: 0.3rem; overflow-x: auto; white-space: nowrap }
+  .filters button, li { flex: none }
+  .player { padding-block: 0.5rem; border: 1px solid var(--border) }
+  .who { overflow: visible }
+}

@@ -46,3 +46,11 @@ h1 { font: italic 600 1.25rem/1.2 var(--font-letter); white-space: nowrap }
 @media print {
   .top, .banner { display: none }
 }
+
+@media (width < 46rem) {
+  .top { flex-wrap: wrap; column-gap: 0.25rem }
+  .tools { flex: none }
+  h1 { font-size: 1.1rem }
+  .screens { order: 1; flex-basis: 100% }
+  .screens :global([role="tab"]) { flex: 1; justify-content: center }
+}
