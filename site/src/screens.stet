@@ -5,7 +5,7 @@ import ./store
 pub table Screen | label: Str {
   write          | "Write"
   compare        | "Compare"
-  hand_out | "Hand out"
+  hand_out       | "Hand out"
 }
 
 pub var current = Screen.write

@@ -20,8 +20,8 @@ pub fn mark_verbs(edit sentence: List<Word>) {
 fn mark_verbs_of(edit sentence: List<Word>, subject: Int, set: Pronouns) {
   start = sentence[subject].start
   if is_inverted(sentence, subject) {
-    if verbs.auxiliary(sentence[subject - 1].key) is some(forms) {
-      sentence[subject - 1].sense = :verb(start, forms)
+    if verbs.auxiliary(sentence[subject - 1].key) is not none {
+      second_verbs.settle(edit sentence[subject - 1], start, :yes)
     }
 
     return
@@ -31,6 +31,9 @@ fn mark_verbs_of(edit sentence: List<Word>, subject: Int, set: Pronouns) {
   at = main_verb_position(sentence, subject) else return
   if sentence[at].key == "'s" {
     mark_apostrophe_s(edit sentence, at, start)
+  } else if lexicon.same_in_the_past.has(sentence[at].key) {
+    verdict = second_verbs.present_tense(sentence)
+    if set == :they and verdict != :no { second_verbs.settle(edit sentence[at], start, verdict) }
   } else if forms_at(sentence, at, set) is some(forms) {
     sentence[at].sense = :verb(start, forms)
   }
@@ -95,12 +98,11 @@ fn forms_at(sentence: [Word], at: Int, set: Pronouns) -> Verb? {
   }
 
   if lexicon.modals.has(key) or classes.is_past(key) { return none }
-  if lexicon.same_in_the_past.has(key)
-      and (set != :they or not second_verbs.is_present(sentence, at)) {
-    return none
-  }
 
-  verbs.conjugate(key)
+  // After "she", a strange word with no "s" is likelier an adverb than a verb that disagrees.
+  forms = verbs.conjugate(key)
+  is_known = classes.is_known_verb(key) or verbs.auxiliary(key) is not none
+  if set != :they and key != forms.singular and not is_known { none } else { forms }
 }
 
 // "She's quick" becomes "they're quick", but "she's grown" becomes "they've grown".

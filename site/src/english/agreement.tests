@@ -42,7 +42,7 @@ test "verbs that never change are left" {
   }
 
   expect verbs_in("They need time, and they read play.")
-    == "They [needs] time, and they [reads] play."
+    == "They [needs] time, and they [reads?] play."
 }
 
 test "a verb can come before its pronoun" {

@@ -39,7 +39,10 @@ pub fn is_spoken(words: [Word], at: Int) -> Bool {
 
 pub fn starts_object(words: [Word], at: Int) -> Bool {
   key = key_at(words, at)
-  lexicon.determiners.has(key) or lexicon.object_pronouns.has(key) or is_name(words, at)
+  lexicon.determiners.has(key)
+    or lexicon.object_pronouns.has(key)
+    or is_name(words, at)
+    or key is "both" | "many" | "most"
 }
 
 // Whether a hyphen ties this word to the one after it.
@@ -58,7 +61,7 @@ pub fn skip_adverbs(words: [Word], from: Int) -> Int {
     if lexicon.adverb_pairs.any(pair => pair.0 == key and pair.1 == next) {
       at += 2
     } else if is_adverb(key) and not is_name(words, at) {
-      at += 1
+      at += if next == "," and key_at(words, at + 2) == key { 2 } else { 1 }
     } else {
       return at
     }

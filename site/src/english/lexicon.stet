@@ -51,7 +51,7 @@ pub const subordinators = word_set("""
 // Adverbs that can stand between a subject and its verb, besides those that end in "ly".
 pub const adverbs = word_set("""
   again almost alone already also altogether always even ever first however indeed instead just
-  later likewise maybe never nevertheless not now often once perhaps quite rather seldom simply so
+  later likewise maybe never nevertheless nonetheless not now often once perhaps quite rather seldom simply so
   somehow sometimes soon still sure then therefore too twice very
   """)
 
@@ -109,21 +109,21 @@ pub const describing_participles = word_set("""
 pub const verbs = word_set("""
   accept act adapt add adjust admit allow anticipate apply arrive ask beat become begin believe
   belong bend bounce bring build calm carry celebrate cheer choose clap clear close collect come
-  comfort commit communicate compete congratulate connect continue create defend deliver deserve
+  commit communicate compete congratulate connect continue create defend deliver deserve
   develop direct earn embrace encourage enjoy expect feel find follow forget get give go greet grow
   handle hate hesitate hold improve include inspire intercept invite join keep know learn leave let
   lift like listen live lose make mean meet motivate need notice offer open organize pick prefer
   prepare pretend protect prove put quit react read receive recover refuse remain remember remind
-  respect respond rush say score see seem send set settle share shine shoot show sing sit speak
+  respond rush say score see seem send set settle share shine shoot show sing sit speak
   spend spread stand stay take teach tell tend thank think thrive track train treat try understand
   use volunteer wait walk want warm watch wear welcome worry complain argue brag blame drift rely
   """)
 
 pub const verbs_or_nouns = word_set("""
   assist attack balance battle block break call care catch challenge change charge chase check chip
-  control cover cross cut dance dive dribble drive drop fight finish flick focus head help hit hope
+  comfort control cover cross cut dance dive dribble drive drop fight finish flick focus head help hit hope
   hug hustle joke juggle jump kick laugh lead look love mark move pace pass play practice press
-  pressure punt push race run save shield shout slide smile sprint start steal step stop strike
+  pressure punt push race respect run save shield shout slide smile sprint start steal step stop strike
   support switch tackle talk throw touch trap trust turn volley win work
   """)
 

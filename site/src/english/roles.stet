@@ -29,6 +29,7 @@ fn roles_of_her(sentence: [Word], at: Int) -> List<Role> {
 
   // An object never comes first.
   if not is_spoken(sentence, at - 1) { return [:possessive] }
+  if key == "all" and takes_all(before, key_at(sentence, at + 2)) { return [:possessive] }
   if not could_follow_possessive(sentence, at + 1) or is_name(sentence, at + 1) { return [:object] }
   if classes.is_hyphenated(sentence, at + 1) { return [:possessive] }
 
@@ -40,6 +41,10 @@ fn roles_of_her(sentence: [Word], at: Int) -> List<Role> {
 
   if key is not "first" | "very" and classes.describes_verb(key) {
     is_adjective = has_noun_next and not lexicon.adverbs.has(key)
+    if is_adjective and lexicon.prepositions.has(before) and lexicon.manners.has(key) {
+      return [:possessive]
+    }
+
     return if is_adjective { [:possessive, :object] } else { [:object] }
   }
 
@@ -57,6 +62,12 @@ fn roles_of_her(sentence: [Word], at: Int) -> List<Role> {
 
 fn takes(kind: Set<Text>, verb: Str) -> Bool { kind.has(verbs.conjugate(verb).plural) }
 
+// "She gives her all", but not "I gave her all the corners".
+fn takes_all(verb: Str, next: Str) -> Bool {
+  (verb is "give" | "gives" | "gave" | "given" | "giving")
+    and (next is not "the" | "of" | "my" | "our")
+}
+
 // "See her next season", but "her next goal".
 fn roles_before_time(noun: Str) -> List<Role> {
   if lexicon.times.has(noun) { [:object, :possessive] } else { [:possessive] }
@@ -68,10 +79,7 @@ fn roles_before_complement(key: Str, has_noun_next: Bool) -> List<Role> {
   }
 
   if lexicon.verbs.has(key) or key is "be" | "do" | "play" | "make" { return [:object] }
-  if key is "head" | "focus" | "mark" | "touch" | "balance" | "pace" {
-    return [:possessive, :object]
-  }
-
+  if key is "head" | "mark" | "balance" | "pace" { return [:possessive] }
   if lexicon.verbs_or_nouns.has(key) { return [:object, :possessive] }
   if key.ends_with("ing") { [:possessive, :object] } else { [:possessive] }
 }

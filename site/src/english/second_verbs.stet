@@ -9,7 +9,8 @@ import ./pronouns { Pronouns }
 import ./verbs
 import ./words { Sense, Word, key_at }
 
-type Verdict = no | unlikely | likely | yes
+// How likely a word is to be a verb that agrees with the pronoun.
+pub type Verdict = no | unlikely | likely | yes
 
 // What lies between a subject's latest verb and the word that's being judged.
 data Stretch {
@@ -30,11 +31,11 @@ pub fn mark(edit sentence: List<Word>, subject: Int, main_verb: Int, set: Pronou
     verdict = judge(sentence, at, candidate, stretch, set)
     if verdict == :no { continue }
     settle(edit sentence[candidate], sentence[subject].start, verdict)
-    if verdict != :unlikely { stretch.last_verb = candidate }
+    if verdict == :yes { stretch.last_verb = candidate }
   }
 }
 
-fn settle(edit word: Word, subject: Int, verdict: Verdict) {
+pub fn settle(edit word: Word, subject: Int, verdict: Verdict) {
   as_verb = Sense.verb(subject, verbs.conjugate(word.key))
   (word.sense, word.other_senses) = match verdict {
     :yes => (as_verb, [])
@@ -63,7 +64,8 @@ fn note_word(edit stretch: Stretch, sentence: [Word], at: Int) {
   takes_infinitive = lexicon.modals.has(key)
     or key is "don't" | "doesn't"
     or (key == "to" and not classes.starts_object(sentence, at + 1))
-    or (key is "help" | "make" | "let" and lexicon.object_pronouns.has(next))
+    or (key is "help" | "make" | "let"
+      and (lexicon.object_pronouns.has(next) or lexicon.groups.has(next)))
   if takes_infinitive { stretch.has_infinitive = true }
 
   opens_clause = lexicon.subordinators.has(key)
@@ -73,14 +75,15 @@ fn note_word(edit stretch: Stretch, sentence: [Word], at: Int) {
   if opens_clause { stretch.has_rival = true }
 }
 
-// A conjunction, or a comma in a list that a conjunction ends.
+// A conjunction or a comma, but not the comma that ends "When they get the ball, watch out!"
 fn is_joint(sentence: [Word], at: Int) -> Bool {
-  if sentence[at].key != "," {
-    return lexicon.conjunctions.has(sentence[at].key) or sentence[at].key == "&"
-  }
+  key = sentence[at].key
+  if key != "," { return lexicon.conjunctions.has(key) or key == "&" }
+  is_in_list(sentence, at) or not lexicon.subordinators.has(sentence[0].key)
+}
 
-  sentence[at + 1..].any(word => lexicon.conjunctions.has(word.key) or word.key == ",")
-    or skip_adverbs(sentence, at + 1) > at + 1
+fn is_in_list(sentence: [Word], joint: Int) -> Bool {
+  sentence[joint..].any(word => lexicon.conjunctions.has(word.key) or word.key == "&")
 }
 
 fn judge(sentence: [Word], joint: Int, at: Int, stretch: Stretch, set: Pronouns) -> Verdict {
@@ -90,6 +93,12 @@ fn judge(sentence: [Word], joint: Int, at: Int, stretch: Stretch, set: Pronouns)
   is_finite = verbs.auxiliary(key) is not none or key_at(sentence, at - 1) is "never" | "always"
   verdict = if is_finite { Verdict.yes } else { judge_by_neighbors(sentence, joint, at, stretch) }
   if verdict == :no { return :no }
+
+  // "They had a great year, keep it up!" may be two sentences run together.
+  if not is_in_list(sentence, joint) {
+    return if set == :they { :unlikely } else { :likely }
+  }
+
   if set == :they and stretch.has_infinitive {
     if not is_finite { return :unlikely }
     if verbs.auxiliary(key) is none { return :likely }
@@ -121,7 +130,8 @@ fn could_agree(sentence: [Word], at: Int, set: Pronouns) -> Bool {
     return false
   }
 
-  if lexicon.same_in_the_past.has(key) and not is_present(sentence, at) { return false }
+  if (key, key_at(sentence, at + 1)) is ("thanks", "to" | "for") | ("thank", "you") { return false }
+  if lexicon.same_in_the_past.has(key) and present_tense(sentence) == :no { return false }
   verbs.conjugate(key).after(set) == key
 }
 
@@ -130,40 +140,64 @@ fn judge_by_neighbors(sentence: [Word], joint: Int, at: Int, stretch: Stretch) -
 
   // In "…and passes are crisp" and "…and lots of heart", the word is a noun.
   if verbs.auxiliary(next) is not none or next is "of" | "will" | "can" { return :no }
-
-  follows_verb = stretch.last_verb == joint - 1
-  follows_adverb = at > joint + 1
-  has_object = classes.starts_object(sentence, at + 1) and not lexicon.time_openers.has(next)
-
-  // After "they are", a bare word is nearly always one more adjective.
-  is_list_of_traits = sentence[stretch.last_verb].key is "are" | "were" | "'re"
-
-  if not classes.is_known_verb(key) {
-    if key.ends_with("ing") or lexicon.manners.has(key) { return :no }
-    if follows_verb { return :yes }
-    if has_object { return :likely }
-    return if follows_adverb and not is_list_of_traits { :unlikely } else { :no }
+  if key.ends_with("ing") and not classes.is_known_verb(key) or lexicon.manners.has(key) {
+    return :no
   }
 
-  if follows_verb or has_object { return :yes }
-  if is_list_of_traits and lexicon.verbs_or_adjectives.has(key) { return :no }
-  if follows_adverb or classes.describes_verb(next) { return :yes }
-  if lexicon.verbs.has(verbs.conjugate(key).plural) { return :yes }
+  clues = Clues {
+    follows_verb: stretch.last_verb == joint - 1,
+    follows_noun: at == joint + 1 and could_be_noun(sentence, joint - 1),
+    follows_are: sentence[stretch.last_verb].key is "are" | "were" | "'re",
+    has_object: classes.starts_object(sentence, at + 1) and not lexicon.time_openers.has(next),
+    is_described: classes.describes_verb(next),
+    has_more: is_spoken(sentence, at + 1) and not classes.is_function_word(next),
+  }
 
-  follows_plural = verbs.has_s_ending(key_at(sentence, joint - 1))
-  if is_spoken(sentence, at + 1) and not follows_plural { :likely } else { :unlikely }
+  if classes.is_known_verb(key) { judge_known(key, clues) } else { judge_unknown(key, next, clues) }
 }
 
-// Whether a verb such as "put", whose past looks like its present, is in the present.
-pub fn is_present(sentence: [Word], at: Int) -> Bool {
+data Clues {
+  follows_verb: Bool,  // She runs and passes.
+  follows_noun: Bool,  // She makes runs and passes.
+  follows_are: Bool,   // They are brave and calm.
+  has_object: Bool,    // …and passes the ball.
+  is_described: Bool,  // …and passes well.
+  has_more: Bool,      // …and takes risks.
+}
+
+fn could_be_noun(sentence: [Word], at: Int) -> Bool {
+  key = sentence[at].key
+  not (is_name(sentence, at) or lexicon.object_pronouns.has(key) or classes.describes_verb(key))
+}
+
+fn judge_known(key: Str, clues: Clues) -> Verdict {
+  if clues.follows_verb or clues.has_object { return :yes }
+  if clues.follows_are and lexicon.verbs_or_adjectives.has(key) { return :no }
+  if clues.is_described or not clues.follows_noun { return :yes }
+  if lexicon.verbs.has(verbs.conjugate(key).plural) { return :yes }
+  if clues.has_more { :likely } else { :unlikely }
+}
+
+fn judge_unknown(key: Str, next: Str, clues: Clues) -> Verdict {
+  if clues.follows_verb { return :yes }
+  if lexicon.groups.has(key) { return :no }
+  if clues.has_object { return :likely }
+  if clues.follows_are { return :no }
+
+  is_s_form = verbs.has_s_ending(key)
+  if is_s_form and not clues.follows_noun { return :likely }
+  could_go_on = clues.has_more and (is_s_form or not clues.follows_noun or verbs.has_s_ending(next))
+  if could_go_on { :unlikely } else { :no }
+}
+
+// How likely it is that a verb such as "put", whose past looks like its present, is in the present.
+pub fn present_tense(sentence: [Word]) -> Verdict {
   keys = sentence.map(word => word.key)
   if keys.any(key => key is "is" | "are" | "have" | "'re" | "'ve" | "always" | "never") {
-    return true
+    return :yes
   }
 
-  if keys.any(key => classes.is_past(key) or key is "was" | "were" | "last" | "ago" | "against") {
-    return false
-  }
-
-  keys[at] == "read" or keys.any(key => key is "every" | "often" | "when" | "whenever" | "first")
+  if keys.any(key => classes.is_past(key) or key is "was" | "were" | "last" | "ago") { return :no }
+  is_habit = keys.any(key => key is "read" | "every" | "often" | "when" | "whenever")
+  if is_habit { :likely } else { :unlikely }
 }

@@ -1,0 +1,99 @@
+// Sentences such as a coach writes. Each [a|b] gives the words for Maya and for Sam.
+
+import ./examples { cast, maya, sam }
+import ./person { Person }
+import ./reading
+import ./retelling
+import ./words
+
+// The page gets these right in both directions, with no help.
+const certain = """
+  [She works|They work] hard, [listens|listen] well, and always [has|have] a smile.
+  [Maya|Sam] always does [her|their] best and never complains.
+  When [she gets|they get] the ball [she looks|they look] up and [picks|pick] out a pass.
+  [She|They] not only [defends|defend] well but also [scores|score] goals.
+  [She is|They are] kind, funny and fearless.
+  I know [she|they] will keep improving if [she practices|they practice].
+  Whether [she wins or loses|they win or lose], [she shakes|they shake] hands and [thanks|thank] the referee.
+  [She shows|They show] up early, [stays|stay] late, and [asks|ask] good questions.
+  It has been a pleasure coaching [her|them] this year.
+  I have loved watching [her|their] confidence grow.
+  I've watched [her|them] develop into a leader.
+  I'm proud of [her|their] hard work.
+  I told [her she was|them they were] ready, and [she was|they were].
+  [She flies|They fly] down the wing and [crosses|cross] early.
+  [She dribbles, passes, and shoots|They dribble, pass, and shoot] with both feet.
+  [She's|They've] got a great left foot and [isn't|aren't] afraid to use it.
+  [She's|They've] been our rock and [has|have] never missed a game.
+  Everything [she does|they do] makes us better.
+  The way [she plays and trains|they play and train] sets the tone.
+  [She|They] always, always [tries|try].
+  [She|They]—like [her|their] dad—[loves|love] the game.
+  [She stays|They stay] calm under pressure, which helps the team.
+  [She plays|They play] with heart, and [her|their] effort lifts everyone.
+  [She's|They're] always smiling and [encourages her|encourage their] friends.
+  If [she keeps her|they keep their] head up, [she sees|they see] everything.
+  Give [her|them] the ball and [she creates|they create] chances.
+  [She gives her|They give their] all.
+  [She sees|They see] Leo and [passes|pass] to him when he is open.
+  [She plays|They play] hard but fair.
+  [She was|They were] nervous at first but now [takes|take] charge.
+  [She is|They are] a joy, thanks to [her|their] parents.
+  [She is|They are] a joy, and thank you for that.
+  When [she gets|they get] the ball, watch out!
+  """
+
+// It asks about these in at least one direction, and the right answer is among its choices.
+const doubtful = """
+  [She has|They have] great speed, control and vision.
+  [She needs|They need] to look up and pass sooner.
+  [She helps|They help] teammates get up and keep going.
+  [She reads|They read] the game well.
+  [She|They] hit the post twice.
+  [She defends|They defend] well, [communicates|communicate] clearly.
+  [She|They] had a great year, keep it up!
+  [She outworks|They outwork] everyone and [outruns|outrun] most.
+  [She works|They work] hard and [dazzles|dazzle] crowds.
+  [She's|They're] a leader who leads by example and inspires others.
+  [Maya|Sam] supports [her|their] teammates when they are down.
+  [Maya's|Sam's] passes are crisp and they always arrive.
+  [She makes|They make] good decisions; [she rarely panics|they rarely panic].
+  We will miss [her|them] next year.
+  """
+
+fn version(line: Str, side: Int) -> Text {
+  (before, some(rest)) = line.cut('[') else return line
+  (choices, after) = rest.cut(']')
+  "{before}{choices.split('|').list()[side]}{version(after else "", side)}"
+}
+
+// What each set of answers to the page's questions would give.
+fn outcomes(text: Str, from: Person, to: Person) -> List<Text> {
+  passage = reading.read_text(text, from, cast()).flatten()
+  var readings: List<List<words.Word>> = [passage]
+  for doubt in retelling.doubts(passage, :player(from.id), to) {
+    readings = readings.flat_map(each_reading => doubt.choices.map(choice => {
+      var chosen = copy each_reading
+      retelling.choose(edit chosen, doubt.start, choice.sense)
+      chosen
+    }))
+  }
+
+  readings.map(chosen => words.joined(retelling.retell(chosen, :player(from.id), to)))
+}
+
+test "ordinary sentences are adapted with no questions" {
+  for line in certain.lines() {
+    (hers, theirs) = (version(line, 0), version(line, 1))
+    expect outcomes(hers, maya, sam) == [theirs]
+    expect outcomes(theirs, sam, maya) == [hers]
+  }
+}
+
+test "a doubtful sentence can always be adapted rightly" {
+  for line in doubtful.lines() {
+    (hers, theirs) = (version(line, 0), version(line, 1))
+    expect outcomes(hers, maya, sam).filter(text => text == theirs) == [theirs]
+    expect outcomes(theirs, sam, maya).filter(text => text == hers) == [hers]
+  }
+}
