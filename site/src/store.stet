@@ -24,11 +24,26 @@ var last_typed: Moment? = none
 
 pub live squad = @saved.value
 pub live is_unreadable = @saved.is_unreadable
-pub live review = Review(@squad)
+
+// The other notes stay the same while one is typed in, so they aren't read again at every key.
+live without_open_note = blanked(@squad, @open_id)
+live review_of_others = Review(@without_open_note)
+
+pub live review = if @squad.player(@open_id else 0) is some(player) {
+  @review_of_others.rereading(player, @squad.labels)
+} else {
+  @review_of_others
+}
+
 pub live checklists = @review.drafts.map(draft => Checklist(draft, @review))
 pub live open_id = (@squad.player(@chosen.value) else @squad.players.first())?.id()
 pub live can_undo = @history.can_undo()
 pub live can_redo = @history.can_redo()
+
+fn blanked(take whole: Squad, id: Int?) -> Squad {
+  if id is some(found) { whole.write(found, Note {}) }
+  whole
+}
 
 pub fn open(id: Int) {
   @chosen.set(id)

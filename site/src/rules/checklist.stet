@@ -32,10 +32,11 @@ pub fn Checklist.new(draft: Draft, review: Review) -> Checklist {
 }
 
 fn compliment_in(draft: Draft, review: Review) -> Compliment {
-  compliments = draft.sentences.filter(sentence => sentence.kind.is_compliment())
-  first = compliments.first() else return :missing
-  own = compliments.first_where(sentence => review.mostly_in(sentence, draft.id()).is_empty())
-    else return :shared(review.mostly_in(first, draft.id()))
+  first =
+    draft.sentences.first_where(sentence => sentence.kind.is_compliment()) else return :missing
+  own = draft.sentences.first_where(
+    sentence => sentence.kind.is_compliment() and review.mostly_in(sentence, draft.id()).is_empty()
+  ) else return :shared(review.mostly_in(first, draft.id()))
   :own(own.text())
 }
 

@@ -35,6 +35,17 @@ pub fn Review.new(squad: Squad) -> Review {
   Review { cast, names, pairs: pairs_of(drafts), drafts }
 }
 
+// The same review, with one player's note read afresh. That's much quicker than a new one.
+pub fn Review.rereading(self, player: Player, labels: Map<Text, Kind>) -> Review {
+  drafts = @drafts.map(draft => if draft.id() == player.id() {
+    read_draft(player, @cast, @names, labels)
+  } else {
+    draft
+  })
+
+  Review { cast: @cast, names: @names, pairs: pairs_of(drafts), drafts }
+}
+
 fn read_draft(player: Player, cast: Cast, names: Names, labels: Map<Text, Kind>) -> Draft {
   sentences = player.note.sentences(player.person, cast).map(sentence => {
     outline = Outline(wording.wording_of(sentence, names))

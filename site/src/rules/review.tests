@@ -24,3 +24,9 @@ test "a long note doesn't excuse a short one that's all inside it" {
 test "blank notes and repeats within one note aren't alike" {
   expect pairs([" \n", " \n", "Go on. Go on.", "---"]).is_empty()
 }
+
+test "rereading one note gives what a new review would" {
+  before = Review(squad_with(["She sings.", "", "They hum."]))
+  after = squad_with(["She sings.", "He sings. Maya hums.", "They hum."])
+  expect before.rereading(after.players[1], after.labels) == Review(after)
+}
