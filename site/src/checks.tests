@@ -62,3 +62,11 @@ test "the coach can say what a sentence counts as" {
   tab.type("Sentence 1 counts as", "Specific compliment")
   expect titles(tab) == ["A specific compliment", "Nothing to work on yet"]
 }
+
+test "mending a name asks about a pronoun that could be another teammate's" {
+  tab = open_with(["James found Leo and he scored."])
+  tab.click(css(".checks li:first-child button", text: "Make it Maya"))
+  tab.click("he (Leo)")
+  tab.click("Use these words")
+  expect tab.value("Note") == "Maya found Leo and he scored."
+}

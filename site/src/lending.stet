@@ -3,12 +3,16 @@
 import widgets/toasts
 import ./english/words { Sense }
 import ./rules/borrowing
+import ./rules/mending { Mending }
 import ./rules/review { Draft }
 import ./rules/rewrite { Rewrite }
+import ./rules/slips { Slip }
 import ./store
 
+pub type Reason = borrowed | pasted | mended
+
 // A passage that's to take the place of some bytes of a note, whose text was `into`.
-pub data Loan { rewrite: Rewrite, into: Text, start: Int, end: Int, is_pasted: Bool }
+pub data Loan { rewrite: Rewrite, into: Text, start: Int, end: Int, reason: Reason }
 
 pub var pending: Loan? = none
 
@@ -27,7 +31,7 @@ pub fn borrow(rewrite: Rewrite) {
   into = draft.player.note.text
   at = if @caret is some((id, at)) and id == draft.id() { at } else { into.size }
   place = borrowing.place_for(draft, at)
-  offer(Loan { rewrite, into, start: place, end: place, is_pasted: false })
+  offer(Loan { rewrite, into, start: place, end: place, reason: :borrowed })
 }
 
 // Adapts text that came from another player's note. Returns false for any other text.
@@ -35,9 +39,9 @@ pub fn paste(id: Int, pasted: Str, start: Int, end: Int) -> Bool {
   draft = store.review.draft(id) else return false
   text = pasted.replace("\r\n", "\n")
   rewrite = source_of(text, draft) else return false
-  if rewrite.from == id { return false }
+  if rewrite.from == :player(id) { return false }
 
-  offer(Loan { rewrite, into: draft.player.note.text, start, end, is_pasted: true })
+  offer(Loan { rewrite, into: draft.player.note.text, start, end, reason: :pasted })
   true
 }
 
@@ -49,6 +53,14 @@ fn source_of(text: Str, draft: Draft) -> Rewrite? {
 
   if draft.player.note.text.contains(text.trim()) { return none }
   store.review.drafts.filter_map(lender => borrowing.pasted_from(lender, text, person)).first()
+}
+
+// A slip is mended as though its sentence were only now being borrowed.
+pub fn mend(draft: Draft, slip: Slip) {
+  sentences = draft.sentences.map(sentence => sentence.words)
+  Mending { start, end, rewrite } =
+    mending.mending_of(slip, sentences, draft.player.person) else return
+  offer(Loan { rewrite, into: draft.player.note.text, start, end, reason: :mended })
 }
 
 fn offer(loan: Loan) {
@@ -67,19 +79,31 @@ fn insert(loan: Loan) {
   id = loan.rewrite.owner.id
   note = store.squad.player(id)?.note else return
   if note.text != loan.into {
-    toasts.show("This note was changed in another tab, so nothing was added.", kind: :warning)
+    toasts.show("This note was changed in another tab, so it was left as it is.", kind: :warning)
     return
   }
 
   adapted = loan.rewrite.note()
-  part = if loan.is_pasted { adapted } else { borrowing.padded(adapted, note.text, loan.start) }
+  part = if loan.reason == :borrowed {
+    borrowing.padded(adapted, note.text, loan.start)
+  } else {
+    adapted
+  }
+
   written = note.spliced(loan.start, loan.end, part)
-  end = loan.start + part.text.size
   store.write(id, written)
-  @caret = (id, end)
+  if loan.reason != :mended { move_caret(id, written.text[..loan.start + part.text.size]) }
+  if loan.reason == :pasted { announce(loan.rewrite) }
+}
+
+fn move_caret(id: Int, text_before: Str) {
+  @caret = (id, text_before.size)
   Window.focus("note")
-  Window.place_caret("note", written.text[..end])
-  if loan.is_pasted and loan.rewrite.preview().any(word => word.is_changed) {
-    toasts.show("Adapted from {store.squad.name_of(loan.rewrite.from)}’s note.")
+  Window.place_caret("note", text_before)
+}
+
+fn announce(rewrite: Rewrite) {
+  if rewrite.from is :player(lender) and rewrite.preview().any(word => word.is_changed) {
+    toasts.show("Adapted from {store.squad.name_of(lender)}’s note.")
   }
 }

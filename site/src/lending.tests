@@ -60,7 +60,7 @@ test "the page asks whom a pronoun means, and remembers a teammate's" {
   pick(tab, "Sam found Ava and they score.")
   expect tab.texts(css(".choices button")) == ["she (Ava)", "they (Sam)"]
   tab.click("she (Ava)")
-  tab.click("Add to the note")
+  tab.click("Use these words")
   expect tab.value("Note") == "Sam found Ava and she scores."
   expect tab.count(css(".slip")) == 0
 }
@@ -72,9 +72,9 @@ test "an answer isn't put into a note that another tab has changed" {
   second = open_tab("/")
   open_note(second, "Sam")
   second.type("Note", "Hi")
-  first.click("Add to the note")
+  first.click("Use these words")
   expect first.value("Note") == "Hi"
-  expect first.is_visible("This note was changed in another tab, so nothing was added.")
+  expect first.is_visible("This note was changed in another tab, so it was left as it is.")
 }
 
 test "text that's pasted from another note is adapted, and other text isn't" {

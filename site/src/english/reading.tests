@@ -72,6 +72,7 @@ test "a pronoun that fits two people keeps both" {
   expect pronouns_in("Maya found Ava and she scored.", maya) == "Maya/Ava"
   expect pronouns_in("Maya found Ava and hugged her.", maya) == "Ava/Maya"
   expect pronouns_in("When Ava lost her boot, Maya helped.", maya) == "Ava/Maya"
+  expect pronouns_in("James found Leo and he scored.", maya) == "Leo/James"
   expect pronouns_in("Maya found Ava. She scored.", maya) == "Maya/Ava"
   expect pronouns_in("Sam finds teammates and cheers them on.", sam) == "other/Sam"
   expect pronouns_in("Sam and Leo know they are a wall.", sam) == "other/Sam"

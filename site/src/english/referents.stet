@@ -31,15 +31,18 @@ fn Mention.before(self) -> [Word] { @sentence[..@at] }
 
 fn candidates(mention: Mention, owner: Person, cast: Cast) -> List<Who> {
   me = Who.player(owner.id)
-  rival = rival_for(mention, owner, cast)
-  if mention.set != owner.pronouns or mention.sentence[mention.at].is_deliberate {
-    return [
-      rival else teammate_in(mention.sentence, mention.set, owner, cast) else unknown(mention),
-    ]
+  rivals = rivals_for(mention, owner, cast)
+  if mention.set == owner.pronouns and not mention.sentence[mention.at].is_deliberate {
+    return if rivals.first() is some(rival) and prefers_rival(mention, rival, me) {
+      rivals + [me]
+    } else {
+      [me] + rivals
+    }
   }
 
-  other = rival else return [me]
-  if prefers_rival(mention, other, me) { [other, me] } else { [me, other] }
+  if not rivals.is_empty() { return rivals }
+  named_later = teammates_in(mention.sentence, mention.set, owner, cast)
+  if named_later.is_empty() { [unknown(mention)] } else { named_later }
 }
 
 fn unknown(mention: Mention) -> Who {
@@ -48,21 +51,21 @@ fn unknown(mention: Mention) -> Who {
   if is_explained { :outsider } else { :unclaimed }
 }
 
-// Somebody other than the owner whom the pronoun could mean.
-fn rival_for(mention: Mention, owner: Person, cast: Cast) -> Who? {
-  if teammate_in(mention.before(), mention.set, owner, cast) is some(who) { return who }
-  if names_outsider(mention.before(), mention) { return :outsider }
-  if mention.before().any(word => player_in(word) == owner.id) { return none }
+// Everybody other than the owner whom the pronoun could mean.
+fn rivals_for(mention: Mention, owner: Person, cast: Cast) -> List<Who> {
+  var rivals = teammates_in(mention.before(), mention.set, owner, cast)
+  if names_outsider(mention.before(), mention) { rivals.push(:outsider) }
+  if not rivals.is_empty() or mention.before().any(word => player_in(word) == owner.id) {
+    return rivals
+  }
 
   // The name comes later in "After his injury, Leo came back."
   rest = mention.sentence[mention.at..]
   if mention.at > 0 and rest.find_where(word => word.key == ",") is some(comma) {
-    if teammate_in(rest[comma..].first_items(2), mention.set, owner, cast) is some(who) {
-      return who
-    }
+    rivals = teammates_in(rest[comma..].first_items(2), mention.set, owner, cast)
   }
 
-  teammate_in(mention.previous, mention.set, owner, cast)
+  if rivals.is_empty() { teammates_in(mention.previous, mention.set, owner, cast) } else { rivals }
 }
 
 // The player whom a name or a pronoun means. A surname means a whole family.
@@ -74,10 +77,10 @@ fn player_in(word: Word) -> Int? {
   }
 }
 
-// The last teammate in these words who has these pronouns.
-fn teammate_in(passage: [Word], set: Pronouns, owner: Person, cast: Cast) -> Who? {
-  ids = passage.filter_map(player_in)
-  :player(try ids.last_where(id => id != owner.id and cast.person(id)?.pronouns == set))
+// The teammates in these words who have these pronouns, from the last that's mentioned.
+fn teammates_in(passage: [Word], set: Pronouns, owner: Person, cast: Cast) -> List<Who> {
+  ids = Set.of(passage.filter_map(player_in).reversed()).keys()
+  ids.filter(id => id != owner.id and cast.person(id)?.pronouns == set).map(id => Who.player(id))
 }
 
 fn names_outsider(passage: [Word], mention: Mention) -> Bool {

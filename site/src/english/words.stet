@@ -35,6 +35,9 @@ pub fn Word.mark(self) -> Mark { Mark { start: @start, key: @key } }
 
 pub fn Word.senses(self) -> List<Sense> { [@sense] + @other_senses }
 
+// The same word with no sense, so that retelling leaves it alone.
+pub fn Word.unread(self) -> Word { Word { ..self, sense: :plain, other_senses: [] } }
+
 pub fn Word.end(self) -> Int { @start + @text.size }
 
 pub fn Word.is_spoken(self) -> Bool { is_spoken_key(@key) }

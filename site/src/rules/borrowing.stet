@@ -36,7 +36,7 @@ pub fn offers_for(borrower: Draft, review: Review) -> List<Offer> {
       users = review.also_in(sentence, person.id)
       rewrite = Rewrite {
         passage: trimmed(sentence.words),
-        from: lender.id(),
+        from: :player(lender.id()),
         to: person,
         owner: person,
       }
@@ -115,7 +115,7 @@ pub fn pasted_from(lender: Draft, pasted: Str, borrower: Person) -> Rewrite? {
     if last <= first { continue }
 
     passage = with_spaces_of(pasted, all[first..last + 1])
-    return Rewrite { passage, from: lender.id(), to: borrower, owner: borrower }
+    return Rewrite { passage, from: :player(lender.id()), to: borrower, owner: borrower }
   }
 
   none
@@ -129,11 +129,4 @@ fn with_spaces_of(pasted: Str, passage: [Word]) -> List<Word> {
 }
 
 // A sentence about both players is true of the borrower as it stands, so nothing in it changes.
-fn frozen(sentence: [Word]) -> List<Word> {
-  sentence.map(word => Word {
-    start: word.start,
-    text: word.text,
-    space: word.space,
-    key: word.key,
-  })
-}
+fn frozen(sentence: [Word]) -> List<Word> { sentence.map(word => word.unread()) }

@@ -1,6 +1,6 @@
 import ../english/examples { sam }
 import ./fixtures { squad_with }
-import ./slips
+import ./mending
 
 // What's offered to Maya.
 fn offered(notes: [Str]) -> List<Text> {
@@ -25,7 +25,7 @@ test "a sentence that would go wrong isn't offered" {
 test "a teammate who's there on purpose stays so in the borrower's note" {
   var squad = squad_with(["", "Leo helps Sam, and they thank him."])
   lender = Review(squad).drafts[1]
-  squad.write(2, slips.excused(lender.player.note, lender.slips[0]))
+  squad.write(2, mending.excused(lender.player.note, lender.slips[0]))
   review = Review(squad)
   squad.write(1, offers_for(review.drafts[0], review)[0].rewrite.note())
 

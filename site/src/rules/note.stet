@@ -59,7 +59,7 @@ pub fn Note.retold(passage: [Word], from: Who, to: Person, owner: Person) -> Not
     is_changed = retelling.is_about(word, from, passage)
     if is_changed and to.id == owner.id {
       retold[at].is_deliberate = false
-    } else if would_pass_for(retold[at], owner) {
+    } else if would_pass_for(retold[at], owner, from) {
       retold[at].is_deliberate = true
     }
   }
@@ -69,10 +69,12 @@ pub fn Note.retold(passage: [Word], from: Who, to: Person, owner: Person) -> Not
 
 // Leo's "his" would be mistaken for Ben's once it's in Ben's note, unless it's marked. A mere guess
 // that it's Leo's isn't marked, so that it's asked about when it comes to matter.
-fn would_pass_for(word: Word, owner: Person) -> Bool {
+fn would_pass_for(word: Word, owner: Person, from: Who) -> Bool {
   :pronoun(who, _) = word.sense else return false
   who != :unclaimed
     and who != :player(owner.id)
     and pronouns.pronoun_of(word.key)?.0 == owner.pronouns
-    and not word.other_senses.any(sense => sense is :pronoun(other, _) and other != who)
+    and not word.other_senses.any(
+      sense => sense is :pronoun(other, _) and other != who and other == from
+    )
 }

@@ -2,15 +2,15 @@
 
 import ../english/person { Person }
 import ../english/retelling { Doubt }
-import ../english/words { Sense, Word }
+import ../english/words { Sense, Who, Word }
 import ./note { Note }
 
-// What's about the player `from` is to be about `to`, in the note of `owner`.
-pub data Rewrite { passage: List<Word>, from: Int, to: Person, owner: Person }
+// What's about `from` is to be about `to`, in the note of `owner`.
+pub data Rewrite { passage: List<Word>, from: Who, to: Person, owner: Person }
 
-pub fn Rewrite.note(self) -> Note { Note.retold(@passage, :player(@from), @to, @owner) }
+pub fn Rewrite.note(self) -> Note { Note.retold(@passage, @from, @to, @owner) }
 
-pub fn Rewrite.doubts(self) -> List<Doubt> { retelling.doubts(@passage, :player(@from), @to) }
+pub fn Rewrite.doubts(self) -> List<Doubt> { retelling.doubts(@passage, @from, @to) }
 
 pub fn Rewrite.choose(edit self, start: Int, sense: Sense) {
   retelling.choose(edit @passage, start, sense)
@@ -20,7 +20,7 @@ pub fn Rewrite.choose(edit self, start: Int, sense: Sense) {
 pub data Preview { key start: Int, text: Text, space: Text, is_changed: Bool }
 
 pub fn Rewrite.preview(self) -> List<Preview> {
-  retold = retelling.tidied(retelling.retell(@passage, :player(@from), @to))
+  retold = retelling.tidied(retelling.retell(@passage, @from, @to))
   List.filled_by(retold.size, at => {
     word = retold[at]
     Preview {

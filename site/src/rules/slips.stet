@@ -3,8 +3,7 @@
 import ../english/person { Person }
 import ../english/pronouns
 import ../english/retelling
-import ../english/words { Who, Word }
-import ./note { Note }
+import ../english/words { Word }
 
 pub type Fault =
   | name(player: Int)  // A teammate's name, which the coach hasn't said is on purpose.
@@ -47,46 +46,4 @@ fn agreeing_form(word: Word, sentence: [Word]) -> Text? {
   pronoun = try sentence.first_where(other => other.start == subject)
   right = forms.after((try pronouns.pronoun_of(pronoun.key)).0)
   if right == word.key { none } else { retelling.styled_like(right, word.text) }
-}
-
-// The note with a slip put right. A name takes its pronouns and their verbs along, as far as the
-// next sentence that names that teammate, which has a slip of its own.
-pub fn mended(sentences: [List<Word>], slip: Slip, owner: Person) -> Note {
-  first = sentences.find_where(sentence => sentence.any(word => word.start == slip.start))
-    else return Note.written(sentences.flatten())
-
-  var note = Note.written(sentences[..first].flatten())
-  end = if slip.fault is :name(id) { end_of_mention(sentences, first, id) } else { first + 1 }
-  passage = sentences[first..end].flatten()
-  note.append(match slip.fault {
-    :name(id) => Note.retold(passage, :player(id), owner, owner)
-    :pronoun => Note.retold(passage, :unclaimed, owner, owner)
-    :verb(right) => Note.written(passage.map(word => if word.start == slip.start {
-      Word { ..word, text: right }
-    } else {
-      word
-    }))
-  })
-
-  note.append(Note.written(sentences[end..].flatten()))
-  note
-}
-
-fn end_of_mention(sentences: [List<Word>], first: Int, id: Int) -> Int {
-  var end = first + 1
-  while sentences.get(end) is some(sentence) and only_has_pronouns_of(sentence, id) { end += 1 }
-  end
-}
-
-fn only_has_pronouns_of(sentence: [Word], id: Int) -> Bool {
-  sentence.any(word => word.sense is :pronoun(:player(meant), _) and meant == id)
-    and not sentence.any(word => word.sense is :name(named, _) and named == id)
-}
-
-// The note with a slip's word marked as being there on purpose.
-pub fn excused(note: Note, slip: Slip) -> Note {
-  Note {
-    ..note,
-    deliberate: note.deliberate + [words.Mark { start: slip.start, key: words.key_of(slip.text) }],
-  }
 }

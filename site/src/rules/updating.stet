@@ -19,7 +19,7 @@ pub fn rewrites_for(person: Person, review: Review) -> List<Rewrite> {
       draft.words()
     }
 
-    rewrite = Rewrite { passage, from: person.id, to: person, owner }
+    rewrite = Rewrite { passage, from: :player(person.id), to: person, owner }
     if rewrite.note() != draft.player.note or not rewrite.doubts().is_empty() {
       rewrites.push(rewrite)
     }
@@ -30,9 +30,5 @@ pub fn rewrites_for(person: Person, review: Review) -> List<Rewrite> {
 
 // A new spelling of a name is no reason to touch anything else.
 fn names_only(passage: [Word]) -> List<Word> {
-  passage.map(word => if word.sense is :name(_, _) {
-    word
-  } else {
-    Word { ..word, sense: :plain, other_senses: [] }
-  })
+  passage.map(word => if word.sense is :name(_, _) { word } else { word.unread() })
 }

@@ -1,7 +1,9 @@
 // What the open note still needs, with a way to mend each thing.
 
 import icons { Icon }
+import ../lending
 import ../rules/checklist { Checklist, Need }
+import ../rules/mending
 import ../rules/overlap { Pair }
 import ../rules/review { Draft }
 import ../rules/slips { Slip }
@@ -37,18 +39,13 @@ view SlipCheck(draft: Draft, slip: Slip) {
     :verb(right) => ("“{slip.text}” doesn’t agree with its pronoun", "Make it “{right}”")
   }
 
-  fn mend() {
-    sentences = draft.sentences.map(sentence => sentence.words)
-    store.write(draft.id(), slips.mended(sentences, slip, draft.player.person))
-  }
-
   <Check need={:mending} title={title}>
     <q>{draft.sentence_at(slip.start)?.text() else ""}</q>
     view buttons() {
-      <button class="small" on.click={mend()}>{remedy}</button>
+      <button class="small" on.click={lending.mend(draft, slip)}>{remedy}</button>
       <button
         class="small ghost"
-        on.click={store.write(draft.id(), slips.excused(draft.player.note, slip))}
+        on.click={store.write(draft.id(), mending.excused(draft.player.note, slip))}
       >
         "It’s on purpose"
       </button>

@@ -19,7 +19,7 @@ pub view LoanDialog() {
       <Questions rewrite={loan.rewrite} on.choose={lending.choose(value.0, value.1)}/>
       <footer>
         <button type="button" on.click={lending.cancel()}>"Cancel"</button>
-        <button class="primary" autofocus>"Add to the note"</button>
+        <button class="primary" autofocus>"Use these words"</button>
       </footer>
     </form>
   </dialog.Dialog>
@@ -60,7 +60,7 @@ fn meaning(choice: Choice, doubt: Doubt, rewrite: Rewrite) -> Text? {
   :pronoun(who, _) = choice.sense else return none
   if doubt.choices.all(other => other.sense is :pronoun(same, _) and same == who) { return none }
   match who {
-    :player(id) if id == rewrite.from => rewrite.to.name
+    _ if who == rewrite.from => rewrite.to.name
     :player(id) => store.squad.name_of(id)
     :outsider | :unclaimed => "someone else"
   }

@@ -1,0 +1,60 @@
+// How to put a slip right, or to let it stand.
+
+import ../english/person { Person }
+import ../english/pronouns
+import ../english/words { Mark, Who, Word }
+import ./note { Note }
+import ./rewrite { Rewrite }
+import ./slips { Slip }
+
+// The rewrite is to take the place of the note's bytes from `start` to `end`.
+pub data Mending { start: Int, end: Int, rewrite: Rewrite }
+
+pub fn mending_of(slip: Slip, sentences: [List<Word>], owner: Person) -> Mending? {
+  at = try sentences.find_where(sentence => sentence.any(word => word.start == slip.start))
+  match slip.fault {
+    :name(id) => retold(mention_of(id, sentences[at..]), :player(id), owner)
+    :pronoun => retold(only_pronouns_like(slip, sentences[at]), :unclaimed, owner)
+    :verb(right) => replaced(slip, right, owner)
+  }
+}
+
+fn retold(passage: [Word], from: Who, owner: Person) -> Mending {
+  last = passage[passage.size - 1]
+  rewrite = Rewrite { passage: passage.list(), from, to: owner, owner }
+  Mending { start: passage[0].start, end: last.end() + last.space.size, rewrite }
+}
+
+fn replaced(slip: Slip, text: Str, owner: Person) -> Mending {
+  word = Word { start: slip.start, text, key: words.key_of(text) }
+  Mending { ..retold([word], :unclaimed, owner), end: slip.start + slip.text.size }
+}
+
+// The first sentence, and those after it that go on about the teammate without naming them again.
+// A mention that's on purpose is left out of the retelling.
+fn mention_of(id: Int, sentences: [List<Word>]) -> List<Word> {
+  var end = 1
+  while sentences.get(end) is some(sentence) and only_has_pronouns_of(sentence, id) { end += 1 }
+  sentences[..end].flatten().map(word => if word.is_deliberate { word.unread() } else { word })
+}
+
+fn only_has_pronouns_of(sentence: [Word], id: Int) -> Bool {
+  sentence.any(word => word.sense is :pronoun(:player(meant), _) and meant == id)
+    and not sentence.any(word => word.sense is :name(named, _) and named == id)
+}
+
+// Mending the "he" of "He scores and they cheer" leaves the "they".
+fn only_pronouns_like(slip: Slip, sentence: [Word]) -> List<Word> {
+  set = pronouns.pronoun_of(words.key_of(slip.text))?.0
+  sentence.map(word => if word.sense is :pronoun(_, _) and pronouns.pronoun_of(word.key)?.0 != set {
+    word.unread()
+  } else {
+    word
+  })
+}
+
+// The note with a slip's word marked as being there on purpose.
+pub fn excused(note: Note, slip: Slip) -> Note {
+  mark = Mark { start: slip.start, key: words.key_of(slip.text) }
+  Note { ..note, deliberate: note.deliberate + [mark] }
+}

@@ -1,0 +1,36 @@
+import ../english/examples { cast, maya, sam }
+
+fn slips_of(note: Note, owner: Person) -> List<Slip> {
+  note.sentences(owner, cast()).flat_map(sentence => slips.slips_in(sentence, owner))
+}
+
+fn mended(note: Note, owner: Person) -> Text {
+  mending = mending_of(slips_of(note, owner)[0], note.sentences(owner, cast()), owner)
+    else panic("there's a slip")
+  note.spliced(mending.start, mending.end, mending.rewrite.note()).text
+}
+
+fn mend_first(text: Str, owner: Person) -> Text { mended(Note { text }, owner) }
+
+test "mending a name mends its pronouns and verbs, and no other mention" {
+  expect mend_first("Hi. Leo is quick, and he knows it. He smiles. Leo agrees.", sam)
+    == "Hi. Sam is quick, and they know it. They smile. Leo agrees."
+}
+
+test "a pronoun and a verb can be mended" {
+  expect mend_first("Sam is quick. She loves her team.", sam)
+    == "Sam is quick. They love their team."
+  expect mend_first("They runs hard.", sam) == "They run hard."
+}
+
+test "excusing one mention leaves the next one caught" {
+  note = Note { text: "Maya found Leo. Leo is quick." }
+  [first, second] = slips_of(note, maya) else panic("both names are caught")
+  expect slips_of(excused(note, first), maya) == [second]
+}
+
+test "mending leaves a mention that's on purpose, and somebody else's pronoun" {
+  note = Note { text: "Leo passed to Leo." }
+  expect mended(excused(note, slips_of(note, maya)[1]), maya) == "Maya passed to Leo."
+  expect mend_first("He shot and they cheered.", maya) == "She shot and they cheered."
+}
