@@ -15,7 +15,7 @@ pub fn mending_of(slip: Slip, sentences: [List<Word>], owner: Person) -> Mending
   match slip.fault {
     :name(id) => retold(mention_of(id, sentences[at..]), :player(id), owner)
     :pronoun => retold(only_pronouns_like(slip, sentences[at]), :unclaimed, owner)
-    :verb(right) => replaced(slip, right, owner)
+    :verb(right) | :noun(right) => replaced(slip, right, owner)
   }
 }
 

@@ -17,9 +17,10 @@ test "mending a name mends its pronouns and verbs, and no other mention" {
     == "Hi. Sam is quick, and they know it. They smile. Leo agrees."
 }
 
-test "a pronoun and a verb can be mended" {
+test "a pronoun, a noun and a verb can be mended" {
   expect mend_first("Sam is quick. She loves her team.", sam)
     == "Sam is quick. They love their team."
+  expect mend_first("Your daughter shone.", sam) == "Your child shone."
   expect mend_first("They runs hard.", sam) == "They run hard."
 }
 

@@ -1,7 +1,7 @@
 // The mistakes that borrowing leaves behind.
 
 import ../english/person { Person }
-import ../english/pronouns
+import ../english/pronouns { Pronouns }
 import ../english/retelling
 import ../english/words { Word }
 
@@ -9,6 +9,7 @@ pub type Fault =
   | name(player: Int)  // A teammate's name, which the coach hasn't said is on purpose.
   | pronoun            // A pronoun that fits nobody nearby.
   | verb(right: Text)  // A verb that doesn't agree with its pronoun.
+  | noun(right: Text)  // A word such as "daughter", which may have been meant for another child.
 
 pub data Slip { key start: Int, text: Text, fault: Fault }
 
@@ -34,6 +35,7 @@ fn slip_at(word: Word, sentence: [Word], owner: Person) -> Slip? {
     :name(id, _) if id != owner.id => Fault.name(id)
     :pronoun(:unclaimed, _) => Fault.pronoun
     :verb(_, _) => Fault.verb(try agreeing_form(word, sentence))
+    :plain => Fault.noun(try fitting_noun(word, sentence, owner))
     else => return none
   }
 
@@ -46,4 +48,28 @@ fn agreeing_form(word: Word, sentence: [Word]) -> Text? {
   pronoun = try sentence.first_where(other => other.start == subject)
   right = forms.after((try pronouns.pronoun_of(pronoun.key)).0)
   if right == word.key { none } else { retelling.styled_like(right, word.text) }
+}
+
+table noun_for(key: Str, set: Pronouns) -> Str? {
+  "girl" or "boy"            | :she  => "girl"
+  "girl" or "boy"            | :he   => "boy"
+  "girl" or "boy"            | :they => "kid"
+  "daughter" or "son"        | :she  => "daughter"
+  "daughter" or "son"        | :he   => "son"
+  "daughter" or "son"        | :they => "child"
+  "lady" or "woman" or "man" | :she  => "woman"
+  "lady" or "woman" or "man" | :he   => "man"
+  "lady" or "woman" or "man" | :they => "person"
+  _                          | _     => none
+}
+
+// These are only pointed out, and never changed unasked, since they often mean somebody else.
+fn fitting_noun(word: Word, sentence: [Word], owner: Person) -> Text? {
+  right = try noun_for(word.key, owner.pronouns)
+  if right == word.key or (word.key, right) == ("lady", "woman") { return none }
+
+  // A "young man" is a child, but not a "man of the match".
+  before = sentence.last_where(other => other.start < word.start)?.key else return none
+  if word.key is "lady" | "woman" | "man" and before != "young" { return none }
+  retelling.styled_like(right, word.text)
 }

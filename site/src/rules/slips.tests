@@ -15,3 +15,9 @@ test "names, pronouns and verbs that were left behind are caught" {
   expect caught("They runs hard and they is brave.", owner: sam) == "runs is"
   expect caught("Maya beats defenders before they move, and her dad knows he taught her.") == ""
 }
+
+test "a word for a girl or a boy is caught when it doesn't suit" {
+  expect caught("Your son is a fine young man.") == "son man"
+  expect caught("Your daughter is a fine young lady.") == ""
+  expect caught("Boy, they were the man of the match, and a great girl.", owner: sam) == "girl"
+}

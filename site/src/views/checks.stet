@@ -37,6 +37,7 @@ view SlipCheck(draft: Draft, slip: Slip) {
     :name(_) => ("Was “{slip.text}” left behind?", "Make it {owner.name}")
     :pronoun => ("“{slip.text}” isn’t one of {owner.name}’s pronouns", "Use {owner.pronouns.label}")
     :verb(right) => ("“{slip.text}” doesn’t agree with its pronoun", "Make it “{right}”")
+    :noun(right) => ("Does “{slip.text}” suit {owner.name}?", "Make it “{right}”")
   }
 
   <Check need={:mending} title={title}>
