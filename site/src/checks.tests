@@ -1,4 +1,4 @@
-import test_tabs { BrowserTab, css }
+import test_tabs { BrowserTab, css, wait }
 import ./helpers { open_note, open_with }
 
 with test_tabs
@@ -69,4 +69,12 @@ test "mending a name asks about a pronoun that could be another teammate's" {
   tab.click("he (Leo)")
   tab.click("Use these words")
   expect tab.value("Note") == "Maya found Leo and he scored."
+}
+
+test "a word isn't called a slip while it's still being typed" {
+  tab = open_with([])
+  tab.type("Note", "Thanks to Sam")
+  expect tab.count(css(".slip")) == 0
+  wait(2s)
+  expect tab.texts(css(".slip")) == ["Sam"]
 }

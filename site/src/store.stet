@@ -13,14 +13,16 @@ import ./sample
 // Undoing a change also goes back to the note that it was made in.
 data Snapshot { squad: Squad, open_id: Int? }
 
-// A pause of this long in typing ends a step for Undo.
+// A pause of this long in typing ends a step for Undo, and lets the last word be judged.
 const typing_pause = 1s
 
 // Undo mustn't erase what was written in another tab.
 live saved = storage.slot("squad", sample.sample_squad(), on.outside_change: @history.clear())
 live chosen = storage.slot("open note", 0, area: :session)
 var history = undo.History<Snapshot>.new(max_steps: 200)
-var last_typed: Moment? = none
+
+// Where the caret is, for as long as the coach goes on typing.
+var typing_at: Int? = none
 
 pub live squad = @saved.value
 pub live is_unreadable = @saved.is_unreadable
@@ -30,7 +32,7 @@ live without_open_note = blanked(@squad, @open_id)
 live review_of_others = Review(@without_open_note)
 
 pub live review = if @squad.player(@open_id else 0) is some(player) {
-  @review_of_others.rereading(player, @squad.labels)
+  @review_of_others.rereading(player, @squad.labels, typing_at: @typing_at)
 } else {
   @review_of_others
 }
@@ -47,17 +49,24 @@ fn blanked(take whole: Squad, id: Int?) -> Squad {
 
 pub fn open(id: Int) {
   @chosen.set(id)
-  @last_typed = none
+  @typing_at = none
 }
 
 pub fn type_note(id: Int, text: Str, caret: Int) {
-  now = Clock.now()
-  if not (@last_typed is some(then) and now - then < typing_pause) { remember() }
-  @last_typed = now
+  if @typing_at is none { remember() }
+  keep_typing(caret)
   @saved.change(it => {
     note = it.player(id)?.note.typed(text, caret) else return
     it.write(id, note)
   })
+}
+
+action keep_typing(caret: Int) {
+  restart if running
+
+  @typing_at = caret
+  await sleep(typing_pause)
+  @typing_at = none
 }
 
 // Makes a change as one step for Undo.
@@ -83,7 +92,7 @@ fn snapshot() -> Snapshot { Snapshot { squad: @squad, open_id: @open_id } }
 
 fn remember() {
   @history.record(snapshot())
-  @last_typed = none
+  @typing_at = none
 }
 
 pub fn undo_change() {

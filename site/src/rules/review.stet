@@ -35,14 +35,18 @@ pub fn Review.new(squad: Squad) -> Review {
   Review { cast, names, pairs: pairs_of(drafts), drafts }
 }
 
-// The same review, with one player's note read afresh. That's much quicker than a new one.
-pub fn Review.rereading(self, player: Player, labels: Map<Text, Kind>) -> Review {
-  drafts = @drafts.map(draft => if draft.id() == player.id() {
-    read_draft(player, @cast, @names, labels)
-  } else {
-    draft
-  })
-
+// The same review, with one player's note read afresh. That's much quicker than a new one. A word
+// that ends at `typing_at` isn't a slip yet, since "He" may be on its way to "Her".
+pub fn Review.rereading(
+  self,
+  player: Player,
+  labels: Map<Text, Kind>,
+  typing_at: Int? = none,
+) -> Review {
+  var fresh = read_draft(player, @cast, @names, labels)
+  fresh.slips.retain(slip => slip.start + slip.text.size != typing_at)
+  var drafts = copy @drafts
+  if drafts.find_where(draft => draft.id() == player.id()) is some(at) { drafts[at] = fresh }
   Review { cast: @cast, names: @names, pairs: pairs_of(drafts), drafts }
 }
 
