@@ -84,3 +84,8 @@ test "the shading lies exactly under the text that's typed" {
   tab = open_tab("/")
   expect tab.bounding_box(css(".backdrop")) == tab.bounding_box("Note")
 }
+
+test "the page survives being used at random" {
+  set_time_limit(3m)
+  open_tab("/").run_random_steps(120)
+}

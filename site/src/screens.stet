@@ -32,6 +32,7 @@ pub fn show(screen: Screen) {
 pub fn compare(one: Int, other: Int) {
   @current = :compare
   @picked = (one, other)
+  Window.scroll_into_view("verdict")
 }
 
 pub fn write_to(id: Int) {

@@ -1,7 +1,6 @@
 // Which sentences a note can borrow, and where they go in it.
 
 import ../english/person { Person }
-import ../english/retelling
 import ../english/words { Word }
 import ./kinds { Kind }
 import ./note { Note }
@@ -59,16 +58,18 @@ fn can_travel(sentence: Sentence, lender: Draft, borrower: Person) -> Bool {
   has_slip = lender.slips.any(slip => sentence.words.any(word => word.start == slip.start))
   sentence.outline.size > 0
     and not has_slip
-    and not mentions(sentence.words, borrower)
+    and not mentions(sentence.words, borrower, lender.id())
     and not sentence.words.any(word => is_unexplained(word, sentence.words, lender.id()))
 }
 
-// "Sam set up Theo" can't be about Theo. A sister's surname is no obstacle.
-fn mentions(sentence: [Word], person: Person) -> Bool {
-  sentence.any(
-    word => word.sense is not :name(_, :surname)
-      and retelling.is_about(word, :player(person.id), sentence)
-  )
+// "Sam set up Theo" can't be about Theo, or about another Theo. A sister's surname is no obstacle.
+fn mentions(sentence: [Word], person: Person, lender: Int) -> Bool {
+  sentence.any(word => match word.sense {
+    :name(_, :surname) => false
+    :name(id, _) => id == person.id or (id != lender and word.key == words.key_of(person.name))
+    :pronoun(who, _) => who == :player(person.id)
+    :plain | :verb(_, _) => false
+  })
 }
 
 // A teammate's pronoun, whose name is in some other sentence.
@@ -103,7 +104,7 @@ pub fn padded(sentence: Note, text: Str, place: Int) -> Note {
 // a single word, which is likelier a name that's wanted as it is.
 pub fn pasted_from(lender: Draft, pasted: Str, borrower: Person) -> Rewrite? {
   (text, wanted) = (lender.player.note.text, pasted.trim())
-  all = lender.sentences.flat_map(sentence => if mentions(sentence.words, borrower) {
+  all = lender.sentences.flat_map(sentence => if mentions(sentence.words, borrower, lender.id()) {
     frozen(sentence.words)
   } else {
     sentence.words

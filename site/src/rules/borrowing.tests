@@ -65,3 +65,13 @@ test "a pasted passage is adapted as it was meant in its own note" {
     and pasted("She is slow.") is none
   expect pasted(" ") is none
 }
+
+test "a teammate's name isn't lent to a player who has the same one" {
+  var squad = squad_with(["", "Leo helps Sam. Leo waves."])
+  squad.add(Person { ..sam, surname: "Ito" })
+  lender = Review(squad).drafts[1]
+  squad.write(2, mending.excused(lender.player.note, lender.slips[0]))
+  review = Review(squad)
+  expect offers_for(review.drafts[5], review).map(offer => offer.rewrite.note().text)
+    == ["Sam waves."]
+}

@@ -52,6 +52,14 @@ pub fn Passages.covered(self, sentence: Outline) -> List<Bool> {
 
 // The share of a note's words that are in another note's passages, rounded down.
 pub fn percent_shared(note: [Outline], other: Passages) -> Int {
+  claim 0 <= result <= 100
+
+  // A note that's all borrowed from one other never passes for anything less.
+  claim if (every sentence in note { other.has_sentence(sentence) })
+      and (any sentence in note { sentence.size > 0 }) {
+    result == 100
+  }
+
   total = note.sum(sentence => Int(sentence.size))
   shared = note.sum(sentence => other.covered(sentence).count(is_covered => is_covered))
   if total == 0 { 0 } else { shared * 100 / total }

@@ -49,7 +49,8 @@
   overflow-y: auto;
 }
 
-.verdict { grid-column: 1 / -1 }
+/* On a phone, scrolling to the verdict brings the notes under it into view too. */
+.verdict { grid-column: 1 / -1; scroll-margin-block: 1.25rem 60vh }
 .verdict h2 { font: italic 600 1.65rem/1.3 var(--font-letter) }
 .verdict.too-alike h2 { color: var(--sibling) }
 .verdict p { color: var(--muted-foreground) }

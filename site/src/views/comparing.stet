@@ -15,7 +15,7 @@ pub view Comparing() {
         <Pitch one={one} other={other}/>
         <PairList one={one} other={other}/>
       </section>
-      <section class="detail" id="detail" aria-label="Side by side">
+      <section class="detail" aria-label="Side by side">
         <Verdict one={one} other={other}/>
         <Letter id={one} other={other} label="First note" on.pick={screens.compare(value, other)}/>
         <Letter id={other} other={one} label="Second note" on.pick={screens.compare(one, value)}/>
@@ -35,10 +35,7 @@ view PairList(one: Int, other: Int) {
           class.too-alike={pair.is_too_alike()}
           class.siblings={pair.are_siblings}
           aria-current={pair.includes(one) and pair.includes(other)}
-          on.click={
-            screens.compare(pair.first, pair.second)
-            Window.scroll_into_view("detail")
-          }
+          on.click={screens.compare(pair.first, pair.second)}
         >
           <span class="names">
             "{store.squad.name_of(pair.first)} and {store.squad.name_of(pair.second)}"
@@ -59,7 +56,7 @@ view PairList(one: Int, other: Int) {
 view Verdict(one: Int, other: Int) {
   found = store.review.pairs.first_where(pair => pair.includes(one) and pair.includes(other))
 
-  <header class="verdict" class.too-alike={found?.is_too_alike() == true}>
+  <header id="verdict" class="verdict" class.too-alike={found?.is_too_alike() == true}>
     if found is some(pair) {
       <h2>
         "{pair.percent}% alike" if pair.is_too_alike() { ": too much" }

@@ -21,7 +21,7 @@ pub view NewSquad() {
   }
 
   <RosterForm title="Start your own squad" verb="Start with" on.accept={start(value)}>
-    if not store.squad.is_sample and not store.squad.players.is_empty() {
+    if not store.squad.players.is_empty() {
       <p class="alert warning">"This replaces the squad that’s here, and all of its notes."</p>
     }
     <div class="columns"><TeamFields team={edit @team} sign_off={edit @sign_off}/></div>
