@@ -1,5 +1,6 @@
 // Where one sentence ends and the next begins.
 
+import ./pronouns
 import ./words { Word, key_at }
 
 // Every word is in exactly one sentence. A line break always ends one.
@@ -21,7 +22,10 @@ fn ends_after(words: [Word], at: Int) -> Bool {
 
   var stop = at
   while key_at(words, stop) is "\"" | "”" | "'" | ")" { stop -= 1 }
-  goes_on = not words[at + 1].is_capitalized()
+  goes_on = is_continued_by(
+    words[at + 1],
+    after_period: key_at(words, stop) == "." and key_at(words, stop - 1) != ".",
+  )
   match key_at(words, stop) {
     "." if is_abbreviation(key_at(words, stop - 1)) => false
     "." if key_at(words, stop - 1) is "." | "etc" | "jr" => not goes_on
@@ -30,6 +34,13 @@ fn ends_after(words: [Word], at: Int) -> Bool {
     "." | "!" | "?" => stop == at or not goes_on
     else => false
   }
+}
+
+// A name always has a capital, so that says nothing. A pronoun is treated as a name is, or else
+// swapping one for the other could cut a sentence in two.
+fn is_continued_by(next: Word, after_period: Bool) -> Bool {
+  is_person = next.sense is :name(_, _) or pronouns.pronoun_of(next.key) is not none
+  if is_person { not after_period } else { not next.is_capitalized() }
 }
 
 // A space was forgotten, as in "She scored.We won."

@@ -30,3 +30,8 @@ test "rereading one note gives what a new review would" {
   after = squad_with(["She sings.", "He sings. Maya hums.", "They hum."])
   expect before.rereading(after.players[1], after.labels) == Review(after)
 }
+
+test "a name is no likelier than a pronoun to start a new sentence" {
+  expect pairs(["\"Mine!\" Maya yells. Wait... Maya won.", "\"Mine!\" he yells. Wait... he won."])
+    == [(1, 2, 100, true)]
+}
