@@ -33,6 +33,8 @@ test "the squad list shows who lacks a compliment or advice" {
     "Sam scored twice, like Leo.",
   ])
   expect tab.texts(css(".progress")) == ["1 of 5 ready"]
+  expect tab.attribute(css("progress"), "value") == "1"
+    and tab.attribute(css("progress"), "max") == "5"
   expect tab.texts(css(".filters b")) == ["3", "3", "1", "0"]
   expect [tab.count(css(".needs .need-compliment")), tab.count(css(".needs .ready"))] == [3, 1]
   tab.click(css(".filters .need-compliment"))

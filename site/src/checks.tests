@@ -50,6 +50,7 @@ test "the checks say how alike two notes are, and whose compliment is shared" {
     "The only specific compliment is shared",
     "Something to work on",
   ]
+  expect tab.is_visible("Siblings’ notes are read side by side. Get it under 20%.")
   expect tab.is_visible("It also goes to Leo and Ava. Add one that fits nobody else.")
   tab.click("Sentence by sentence")
   expect tab.texts(css(".sharing")) == ["Same sentence for Leo and Ava.", "Only in this note."]
@@ -77,4 +78,14 @@ test "a word isn't called a slip while it's still being typed" {
   expect tab.count(css(".slip")) == 0
   wait(2s)
   expect tab.texts(css(".slip")) == ["Sam"]
+}
+
+test "a sentence with a word changed is only nearly the same" {
+  tab = open_with([
+    "She has the best touch on the team.",
+    "He has the best touch on the squad.",
+    "They have the best touch on the team.",
+  ])
+  tab.click("Sentence by sentence")
+  expect tab.texts(css(".sharing")) == ["Same sentence for Sam. Nearly the same for Leo."]
 }

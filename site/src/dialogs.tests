@@ -132,3 +132,11 @@ test "a removed player's name is still caught, and the squad can be emptied" {
 
   expect tab.is_visible("There’s nobody on the squad yet. Add your players to begin.")
 }
+
+test "a new name changes nothing but names" {
+  tab = open_with(["I suggest to Maya that she practice daily."])
+  tab.click("Edit player")
+  tab.type("First name", "Mia")
+  tab.click("Save")
+  expect tab.value("Note") == "I suggest to Mia that she practice daily."
+}

@@ -25,7 +25,9 @@ test "every overlapping pair is listed, with those that are too alike first" {
     "Sam and Ava",
   ]
   expect tab.texts(css(".pairs b")) == ["30%", "70%", "30%", "30%", "30%", "30%"]
+  expect (tab.attribute(css(".pairs li:nth-child(2) .bar span"), "style") else "").contains("70%")
   expect tab.texts(css(".verdict h2")) == ["30% alike: too much"]
+  expect tab.has_text(css(".verdict"), "For siblings, keep it under 20%.")
   expect tab.texts(css(".letter .shade-sibling")) == ["She never gives up.", "Ava never gives up."]
 }
 
@@ -41,6 +43,9 @@ test "a line on the pitch joins the right two players" {
   // Of five players, the first is at the top, and the fourth is 216 degrees round.
   line = tab.attribute(css("path.siblings"), "d") else ""
   expect line.starts_with("M 0.0 -150.0 ") and line.ends_with(" -88.2 121.4")
+  expect tab.texts(css(".marker.chosen")) == ["Maya", "Ava"]
+  expect tab.attribute(css(".marker.chosen + .marker.blank circle"), "cx")?.starts_with("-142.")
+    == true
   expect tab.attribute(css("path.too-alike:not(.siblings)"), "stroke-width") == "10.25"
 }
 
