@@ -19,11 +19,7 @@ pub fn Passages.new(sentences: [Outline]) -> Passages {
   claim every sentence in sentences { result.has_sentence(sentence) }
 
   var passages = Passages { wholes: Set(), runs: Set() }
-  for at, sentence in sentences {
-    invariant every done in sentences[..at] { passages.has_sentence(done) }
-
-    passages.wholes.add(sentence.whole)
-  }
+  for sentence in sentences { passages.wholes.add(sentence.whole) }
 
   passages.runs = Set.of(sentences.flat_map(sentence => sentence.runs))
   passages
@@ -42,8 +38,6 @@ pub fn Passages.covered(self, sentence: Outline) -> List<Bool> {
 
   var covered = List.filled(sentence.size, false)
   for at, run in sentence.runs {
-    invariant covered.size == sentence.size
-
     if @runs.has(run) { covered[at..at + run_size].fill(true) }
   }
 
