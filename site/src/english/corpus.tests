@@ -34,6 +34,7 @@ const certain = """
   [She's|They're] always smiling and [encourages her|encourage their] friends.
   If [she keeps her|they keep their] head up, [she sees|they see] everything.
   Give [her|them] the ball and [she creates|they create] chances.
+  [She makes|They make] everyone around [her|them] braver.
   [She gives her|They give their] all.
   [She sees|They see] Leo and [passes|pass] to him when he is open.
   [She plays|They play] hard but fair.
@@ -58,6 +59,8 @@ const doubtful = """
   [Maya|Sam] supports [her|their] teammates when they are down.
   [Maya's|Sam's] passes are crisp and they always arrive.
   [She makes|They make] good decisions; [she rarely panics|they rarely panic].
+  The players who trained with [her|them] improved.
+  I love [her|their] calm, steady play.
   We will miss [her|them] next year.
   """
 

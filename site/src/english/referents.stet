@@ -54,7 +54,11 @@ fn unknown(mention: Mention) -> Who {
 // Everybody other than the owner whom the pronoun could mean.
 fn rivals_for(mention: Mention, owner: Person, cast: Cast) -> List<Who> {
   var rivals = teammates_in(mention.before(), mention.set, owner, cast)
-  if names_outsider(mention.before(), mention) { rivals.push(:outsider) }
+
+  // In "everyone around them", "them" is whoever is in the middle.
+  before_crowd =
+    mention.at - (if roles.follows_crowd(mention.sentence, mention.at) { 2 } else { 0 })
+  if names_outsider(mention.sentence[..before_crowd], mention) { rivals.push(:outsider) }
   if not rivals.is_empty() or mention.before().any(word => player_in(word) == owner.id) {
     return rivals
   }
@@ -84,9 +88,10 @@ fn teammates_in(passage: [Word], set: Pronouns, owner: Person, cast: Cast) -> Li
 }
 
 fn names_outsider(passage: [Word], mention: Mention) -> Bool {
+  if mention.set == :they and names_a_pair(passage) { return true }
   any at in 0..passage.size {
     passage[at].sense == :plain and is_outsider(passage, at, mention)
-  } or (mention.set == :they and names_a_pair(passage))
+  }
 }
 
 fn is_outsider(passage: [Word], at: Int, mention: Mention) -> Bool {
@@ -132,13 +137,11 @@ fn names_a_pair(passage: [Word]) -> Bool {
 fn prefers_rival(mention: Mention, rival: Who, me: Who) -> Bool {
   before = mention.before()
   if rival == :outsider and names_a_pair(before) { return true }
-  first = before.filter_map(player_in).first()
-    else return before.size > 0
-      and mention.role != :object
-      and rival == :outsider
-      and is_about_others(before)
-
-  (Who.player(first) == me) == (mention.role == :object)
+  is_object = mention.role == :object
+  match before.filter_map(player_in).first() {
+    some(subject) => (Who.player(subject) == me) == is_object
+    none => rival == :outsider and not is_object and is_about_others(before)
+  }
 }
 
 // As in "Defenders never know where they are."

@@ -34,6 +34,10 @@ fn roles_of_her(sentence: [Word], at: Int) -> List<Role> {
   if classes.is_hyphenated(sentence, at + 1) { return [:possessive] }
 
   has_noun_next = could_follow_possessive(sentence, at + 2)
+  if follows_crowd(sentence, at) {
+    return if has_noun_next { [:object, :possessive] } else { [:object] }
+  }
+
   if key is "every" | "next" | "last" { return roles_before_time(key_at(sentence, at + 2)) }
   if key is "back" | "forward" | "outside" | "inside" | "past" | "will" {
     return if lexicon.prepositions.has(before) { [:possessive] } else { [:object, :possessive] }
@@ -57,10 +61,19 @@ fn roles_of_her(sentence: [Word], at: Int) -> List<Role> {
     return if is_gift { [:object, :possessive] } else { [:possessive, :object] }
   }
 
-  [:possessive]
+  // "Those with her improved", but "her determined, fearless play".
+  could_describe = lexicon.complements.has(key) or (key.ends_with("ed") and classes.is_past(key))
+  if could_describe and not has_noun_next { [:possessive, :object] } else { [:possessive] }
 }
 
 fn takes(kind: Set<Text>, verb: Str) -> Bool { kind.has(verbs.conjugate(verb).plural) }
+
+// As in "She makes everyone around her braver."
+pub fn follows_crowd(sentence: [Word], at: Int) -> Bool {
+  crowd = key_at(sentence, at - 2)
+  key_at(sentence, at - 1) is "around" | "near" | "beside" | "behind"
+    and (lexicon.groups.has(crowd) or crowd == "those")
+}
 
 // "She gives her all", but not "I gave her all the corners".
 fn takes_all(verb: Str, next: Str) -> Bool {

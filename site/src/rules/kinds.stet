@@ -29,6 +29,7 @@ const particulars = stems("""
   press pressing punt rain save saved score scored scrimmage semifinal shoot shooting shootout shot
   space speed sportsmanship sprint sprinted striker tackle tackled tackling throw touch tournament
   track tracking turn vision volley wing winger winner
+  accuracy anticipation dribbler finisher leadership passer scorer shooter stamina tackler teamwork
   """)
 
 const praise = word_set("""
