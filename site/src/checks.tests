@@ -89,3 +89,12 @@ test "a sentence with a word changed is only nearly the same" {
   tab.click("Sentence by sentence")
   expect tab.texts(css(".sharing")) == ["Same sentence for Sam. Nearly the same for Leo."]
 }
+
+test "a note that's like several others gets one warning, for the sibling first" {
+  tab = open_with(["She sings.", "He sings.", "They sing.", "Ava sings."])
+  expect tab.texts(css(".checks .need-rewording b")) == ["Too much like Ava’s note: 100%"]
+  expect tab.has_text(
+    css(".checks .need-rewording"),
+    "It’s also too close to what Leo and Sam will read.",
+  )
+}

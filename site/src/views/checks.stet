@@ -17,9 +17,7 @@ pub view Checks(draft: Draft) {
 
   <ul class="checks" aria-label="Checks" tabindex="-1">
     for slip in draft.slips { <SlipCheck draft={draft} slip={slip}/> }
-    for pair in list.too_alike key pair.other_than(list.id) {
-      <AlikeCheck pair={pair} id={list.id}/>
-    }
+    if not list.too_alike.is_empty() { <AlikeCheck pairs={list.too_alike} id={list.id}/> }
     <ComplimentCheck list={list}/>
     if list.advice is some(quote) {
       <Done title="Something to work on" quote={quote}/>
@@ -54,7 +52,10 @@ view SlipCheck(draft: Draft, slip: Slip) {
   </Check>
 }
 
-view AlikeCheck(pair: Pair, id: Int) {
+// One borrowed sentence can make a new note like many others, so only the worst is spelled out.
+view AlikeCheck(pairs: [Pair], id: Int) {
+  pair = pairs.first() else return
+  rest = pairs[1..].map(other_pair => other_pair.other_than(id))
   other = store.squad.name_of(pair.other_than(id))
   limit = overlap.limit_for(pair.are_siblings)
 
@@ -64,6 +65,7 @@ view AlikeCheck(pair: Pair, id: Int) {
     } else {
       "Reword the shaded parts, to get it under {limit}%."
     }
+    if not rest.is_empty() { " It’s also too close to what {names_of(rest)} will read." }
     view buttons() {
       <button class="small" on.click={screens.compare(id, pair.other_than(id))}>
         "Side by side"
