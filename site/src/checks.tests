@@ -98,3 +98,11 @@ test "a note that's like several others gets one warning, for the sibling first"
     "It’s also too close to what Leo and Sam will read.",
   )
 }
+
+test "mending a pronoun asks about an unfamiliar second verb" {
+  tab = open_with(["They catch high balls with confidence and distribute quickly."])
+  tab.click("Use she/her")
+  expect tab.texts(css(".choices button")) == ["distribute", "distributes"]
+  tab.click("Use these words")
+  expect tab.value("Note") == "She catches high balls with confidence and distributes quickly."
+}

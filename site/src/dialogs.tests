@@ -1,5 +1,5 @@
 import test_tabs { css, in_row, open_blank_tab, open_tab }
-import ./helpers { note_of, open_note, open_with }
+import ./helpers { choose_words, note_of, open_note, open_with }
 
 with test_tabs
 
@@ -139,4 +139,13 @@ test "a new name changes nothing but names" {
   tab.type("First name", "Mia")
   tab.click("Save")
   expect tab.value("Note") == "I suggest to Mia that she practice daily."
+}
+
+test "new pronouns reach every verb in a list" {
+  tab = open_with(["She presses high, forces mistakes and pounces on them."])
+  tab.click("Edit player")
+  tab.click("they/them")
+  choose_words(tab, ["force", "pounce"])
+  tab.click("Save")
+  expect tab.value("Note") == "They press high, force mistakes and pounce on them."
 }

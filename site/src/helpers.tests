@@ -18,3 +18,11 @@ pub fn note_of(tab: BrowserTab, name: Str) -> Text {
   open_note(tab, name)
   tab.value("Note")
 }
+
+// Picks each of these words that the page is asking about.
+pub fn choose_words(tab: BrowserTab, wanted: [Str]) {
+  for word in wanted {
+    choice = css(".choices button", text: word)
+    if tab.is_visible(choice) { tab.click(choice) }
+  }
+}

@@ -1,5 +1,5 @@
 import test_tabs { BrowserTab, css, open_tab }
-import ./helpers { note_of, open_note, open_with }
+import ./helpers { choose_words, note_of, open_note, open_with }
 
 with test_tabs
 
@@ -95,4 +95,37 @@ test "text that was cut from another note is adapted too" {
   open_note(tab, "Leo")
   tab.paste("Note", "She never gives up.")
   expect tab.value("Note") == "He never gives up."
+}
+
+test "an unfamiliar second verb is asked about for they, but not between she and he" {
+  tab = open_with(["She has a great attitude and contributes in every game."])
+  open_note(tab, "Sam")
+  tab.click(css(".offer"))
+  expect tab.texts(css(".choices button")) == ["contribute", "contributes"]
+  tab.click("Use these words")
+  expect tab.value("Note") == "They have a great attitude and contribute in every game."
+  open_note(tab, "Leo")
+  tab.click(css(".offer"))
+  expect tab.value("Note") == "He has a great attitude and contributes in every game."
+}
+
+test "pasting asks about unfamiliar second verbs too" {
+  for (theirs, his) in [
+    (
+      "They get the ball and zigzag past defenders.",
+      "He gets the ball and zigzags past defenders.",
+    ),
+    (
+      "They mark tightly, tackle cleanly and rarely foul.",
+      "He marks tightly, tackles cleanly and rarely fouls.",
+    ),
+  ] {
+    tab = open_with(["", "", theirs])
+    open_note(tab, "Leo")
+    tab.paste("Note", theirs)
+    choose_words(tab, ["zigzags", "fouls"])
+    tab.click("Use these words")
+    expect tab.value("Note") == his
+    tab.close()
+  }
 }

@@ -62,6 +62,12 @@ const doubtful = """
   The players who trained with [her|them] improved.
   I love [her|their] calm, steady play.
   We will miss [her|them] next year.
+  [She has|They have] a great attitude and [contributes|contribute] in every game.
+  [She catches|They catch] high balls with confidence and [distributes|distribute] quickly.
+  [She gets|They get] the ball and [zigzags|zigzag] past defenders.
+  [She marks|They mark] tightly, [tackles|tackle] cleanly and rarely [fouls|foul].
+  [She presses|They press] high, [forces|force] mistakes and [pounces|pounce] on them.
+  [She collects|They collect] the cones and pinnies.
   """
 
 fn version(line: Str, side: Int) -> Text {
