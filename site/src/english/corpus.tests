@@ -70,14 +70,14 @@ const doubtful = """
   [She collects|They collect] the cones and pinnies.
   """
 
-fn version(line: Str, side: Int) -> Text {
+pub fn version(line: Str, side: Int) -> Text {
   (before, some(rest)) = line.cut('[') else return line
   (choices, after) = rest.cut(']')
   "{before}{choices.split('|').list()[side]}{version(after else "", side)}"
 }
 
 // What each set of answers to the page's questions would give.
-fn outcomes(text: Str, from: Person, to: Person) -> List<Text> {
+pub fn outcomes(text: Str, from: Person, to: Person) -> List<Text> {
   passage = reading.read_text(text, from, cast()).flatten()
   var readings: List<List<words.Word>> = [passage]
   for doubt in retelling.doubts(passage, :player(from.id), to) {

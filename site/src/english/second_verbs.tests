@@ -1,0 +1,119 @@
+// Builds sentences in which a later word is the player's verb, whether or not the page knows that
+// word. The right sentence must always be among those that the page can give.
+
+import ./corpus { outcomes, version }
+import ./examples { leo, maya, sam }
+import ./lexicon
+
+// Each [a|b] gives the words for Maya and for Sam.
+const openings: List<Text> = [
+  "[She runs|They run]",
+  "[She has|They have] a great attitude",
+  "[She wins|They win] headers",
+  "[She is|They are] kind",
+  "[She|They] joined us late",
+  "[She gets|They get] excited",
+  "[She loves|They love] to play",
+  "[She|They] can shoot",
+  "[She|They] both [defends|defend]",
+  "[She does|They do] it all: [runs|run]",
+  "[She trains|They train] hard, and it shows,",
+  "[She finds|They find] James when he is open",
+  "[She knows|They know] James trusts us, and he does,",
+  "[She helps|They help] the little ones when they fall",
+  "When the ball comes, [she looks|they look] up",
+  "Not only [is she|are they] quick",
+  "What a player [she is|they are]",
+]
+
+const joints: List<Text> = [
+  " and", " but", " or", " yet", " then", " so", " plus", " &", " as well as", " rather than", ",",
+  ", and", ";", " —",
+]
+
+const adverbs: List<Text> = [
+  "", " rarely", " always", " very often", " no longer", " afterwards", " more importantly",
+  " single-handedly", " above all", " today", " (usually)", ", of course,", " posthaste",
+]
+
+const endings: List<Text> = [
+  ".",
+  " quickly.",
+  " the ball.",
+  " in every game.",
+  " of goals.",
+  " defenders.",
+  " every week.",
+  " and [smiles|smile].",
+]
+
+// Verbs that look like some other kind of word.
+const lookalikes: List<(Text, Text)> = [
+  ("likes", "like"), ("backs", "back"), ("ups", "up"), ("betters", "better"), ("swings", "swing"),
+  ("pings", "ping"), ("shreds", "shred"), ("sheds", "shed"), ("dallies", "dally"),
+  ("coaches", "coach"), ("crowds", "crowd"), ("braves", "brave"), ("hits", "hit"),
+  ("high-fives", "high-five"), ("first-times", "first-time"), ("waltzes", "waltz"),
+]
+
+fn pick(choices: [Text], number: u8) -> Str { choices[Int(number) % choices.size] }
+
+fn expect_adapted(line: Str) {
+  (hers, theirs) = (version(line, 0), version(line, 1))
+  expect outcomes(hers, maya, sam).filter(text => text == theirs).first() == theirs
+  expect outcomes(theirs, sam, maya).filter(text => text == hers).first() == hers
+}
+
+type Letter = a | b | i | l | o | r
+
+table Ending | singular: Str | plural: Str {
+  k          | "ks"          | "k"
+  ze         | "izes"        | "ize"
+  sh         | "shes"        | "sh"
+  ss         | "sses"        | "ss"
+  y          | "fies"        | "fy"
+}
+
+test "a made-up second verb is changed or asked about, wherever it stands" (
+  opening: u8,
+  joint: u8,
+  adverb: u8,
+  letters: (Letter, Letter),
+  forms: Ending,
+  ending: u8,
+) {
+  front = "z{letters.0.name}{letters.1.name}"
+  lead = "{pick(openings, opening)}{pick(joints, joint)}{pick(adverbs, adverb)}"
+  expect_adapted("{lead} [{front}{forms.singular}|{front}{forms.plural}]{pick(endings, ending)}")
+}
+
+test "so is a verb that looks like another kind of word" {
+  for (singular, plural) in lookalikes {
+    for opening in openings {
+      expect_adapted("{opening} and [{singular}|{plural}] things.")
+    }
+  }
+
+  expect_adapted("[She fights|They fight] back and [evens|even] the score.")
+  expect_adapted("[She shouts|They shout] and [wills|will] the team on.")
+  expect_adapted("[She listens|They listen], and [thanks|thank] you for every drill.")
+  expect_adapted("Everything [she does|they do] and [says|say] is kind.")
+}
+
+test "so is every verb that the page knows" {
+  for plural in lexicon.verbs.keys() + lexicon.verbs_or_nouns.keys() {
+    singular = verbs.conjugate(plural).singular
+    expect_adapted("[She is|They are] kind and [{singular}|{plural}] things.")
+    expect_adapted("[She has|They have] pace and [{singular}|{plural}] of late.")
+  }
+}
+
+test "no second verb is asked about between she and he" (
+  opening: u8,
+  joint: u8,
+  adverb: u8,
+  ending: u8,
+) {
+  lead = "{pick(openings, opening)}{pick(joints, joint)}{pick(adverbs, adverb)}"
+  hers = version("{lead} zorks{pick(endings, ending)}", 0)
+  expect outcomes(hers, maya, leo) == [hers.replace("She", "He").replace("she", "he")]
+}
