@@ -20,6 +20,9 @@ It opens on a sample squad. **Start your own squad** takes a pasted list of name
 ## The rules
 
 1. **Verbs agree with each player's pronouns.** "She runs hard and never quits" becomes "They run hard and never quit", while "Sam runs" stays as it is.
+   - **A second verb is changed or asked about.** When a sentence goes from "she" or "he" to "they", or back, the page takes each word after the player's verb that follows a conjunction or a comma, past any adverbs. If it has the form of a verb that agrees with the old pronoun, the page either changes it or asks, with both forms on offer. It leaves it unasked only where it knows that it isn't that player's verb, as with a name, a past tense, or "funny". An unfamiliar word is a reason to ask, so it asks about "pinnies" in "She collects the cones and pinnies". Going between "she" and "he" asks nothing about verbs.
+   - This holds for borrowing, pasting, mending a slip and editing a player.
+   - **The limit:** a verb that stands anywhere else isn't looked at, such as "helps" in "She plays hard and after practice helps out". Nor is a second verb checked as it's typed. The form that a question starts on is only a guess.
 2. **A teammate who's mentioned on purpose keeps their own name and pronouns.** Any teammate's name is flagged until the coach mends it or says that this one mention is on purpose.
 3. **Two sentences that differ only in name and pronouns always count as the same sentence.** Capitals and punctuation are ignored too, and so are the verb endings that follow from a pronoun.
 
@@ -33,7 +36,7 @@ The brief left these open:
 
 ## What's proved, and what's only tested
 
-The page first reads each word as a name, a pronoun, a verb or none of those, and decides whom it's about. **That reading is only tested.** It goes by English word lists and rules of thumb, so an unusual sentence can be misread without a question being asked. Read a note before you hand it out.
+The page first reads each word as a name, a pronoun, a verb or none of those, and decides whom it's about. **That reading is only tested.** It goes by English word lists and rules of thumb, so an unusual sentence can be misread without a question being asked. Read a note before you hand it out. The rule for second verbs is part of that reading, and is tested on sentences that are built round made-up verbs.
 
 Given that reading, these are proved for every input:
 

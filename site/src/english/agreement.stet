@@ -21,19 +21,27 @@ fn mark_verbs_of(edit sentence: List<Word>, subject: Int, set: Pronouns) {
   start = sentence[subject].start
   if is_inverted(sentence, subject) {
     if verbs.auxiliary(sentence[subject - 1].key) is not none {
+      sentence[subject - 1] = sentence[subject - 1].unread()
       second_verbs.settle(edit sentence[subject - 1], start, :yes)
     }
 
+    second_verbs.mark(edit sentence, subject, none, set)
     return
   }
 
   if is_half_of_subject(sentence, subject) { return }
-  at = main_verb_position(sentence, subject) else return
+  at = main_verb_position(sentence, subject) else {
+    second_verbs.mark(edit sentence, subject, none, set)
+    return
+  }
+
+  sentence[at] = sentence[at].unread()
   if sentence[at].key == "'s" {
     mark_apostrophe_s(edit sentence, at, start)
   } else if lexicon.same_in_the_past.has(sentence[at].key) {
-    verdict = second_verbs.present_tense(sentence)
-    if set == :they and verdict != :no { second_verbs.settle(edit sentence[at], start, verdict) }
+    if set == :they and second_verbs.present_tense(sentence) is some(verdict) {
+      second_verbs.settle(edit sentence[at], start, verdict)
+    }
   } else if forms_at(sentence, at, set) is some(forms) {
     sentence[at].sense = :verb(start, forms)
   }
@@ -64,6 +72,10 @@ fn is_half_of_subject(sentence: [Word], subject: Int) -> Bool {
 fn main_verb_position(sentence: [Word], subject: Int) -> Int? {
   var at = skip_adverbs(sentence, subject + 1)
   if key_at(sentence, at) is "herself" | "himself" | "themselves" | "themself" { at += 1 }
+
+  // "Both" is skipped in "She both defends and attacks", but not in "Her dad and she both run".
+  is_pair = key_at(sentence, at) == "both" and key_at(sentence, subject - 1) == "and"
+  if key_at(sentence, at) is "both" | "either" | "neither" and not is_pair { at += 1 }
   at = skip_adverbs(sentence, skip_aside(sentence, at))
   while classes.is_hyphenated(sentence, at) { at += 2 }
 

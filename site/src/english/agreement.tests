@@ -35,6 +35,7 @@ test "verbs that never change are left" {
     "If she were taller.",
     "Leo and she are a wall.",
     "She and Leo are a wall.",
+    "Her dad and she both run.",
     "They set up a goal last week.",
     "They'll go.",
   ] {
@@ -73,12 +74,18 @@ test "later verbs with the same subject are found" {
     == "I love how she [look] up and [find] space."
 }
 
-test "other words after a conjunction are left" {
-  expect verbs_in("She wins headers and duels.") == "She [win] headers and duels."
+test "words that are known not to be the verb are left" {
+  expect verbs_in("She gets assists and goals.") == "She [get] assists and goals."
   expect verbs_in("They are brave and calm.") == "They [is] brave and calm."
-  expect verbs_in("They have speed and grit.") == "They [has] speed and grit."
+  expect verbs_in("They have speed and stamina.") == "They [has] speed and stamina."
+  expect verbs_in("They wear 7 and 11.") == "They [wears] 7 and 11."
   expect verbs_in("She runs and I cheer and it helps.") == "She [run] and I cheer and it helps."
-  expect verbs_in("She tries hard and parents love it.") == "She [try] hard and parents love it."
+}
+
+test "a word that's probably not the verb is left, but asked about" {
+  expect verbs_in("She wins headers and duels.") == "She [win] headers and duels?."
+  expect verbs_in("They have speed and grit.") == "They [has] speed and grit?."
+  expect verbs_in("She tries hard and parents love it.") == "She [try] hard and parents? love it."
 }
 
 test "a later verb that's open to doubt is marked as a guess" {

@@ -11,7 +11,16 @@ pub fn is_adverb(key: Str) -> Bool {
 
 pub fn is_past(key: Str) -> Bool {
   lexicon.irregular_pasts.has(key)
-    or (key.size > 3 and key.ends_with("ed") and not key.ends_with("eed"))
+    or (key.size > 3
+      and key.ends_with("ed")
+      and not key.ends_with("eed")
+      and not lexicon.not_pasts.has(key))
+}
+
+// "Smiling", but not "swing".
+pub fn is_ing_form(key: Str) -> Bool {
+  front = key.strip_suffix("ing") else return false
+  front.bytes.any(letter => letter is 'a' | 'e' | 'i' | 'o' | 'u' | 'y')
 }
 
 pub fn is_known_verb(key: Str) -> Bool {
@@ -53,12 +62,17 @@ pub fn is_hyphenated(words: [Word], at: Int) -> Bool {
     and is_spoken(words, at + 2)
 }
 
+pub fn starts_adverb_pair(words: [Word], at: Int) -> Bool {
+  (key, next) = (key_at(words, at), key_at(words, at + 1))
+  lexicon.adverb_pairs.any(pair => pair.0 == key and pair.1 == next)
+}
+
 // The position of the first word from `from` on that isn't an adverb.
 pub fn skip_adverbs(words: [Word], from: Int) -> Int {
   var at = from
   loop {
     (key, next) = (key_at(words, at), key_at(words, at + 1))
-    if lexicon.adverb_pairs.any(pair => pair.0 == key and pair.1 == next) {
+    if starts_adverb_pair(words, at) {
       at += 2
     } else if is_adverb(key) and not is_name(words, at) {
       at += if next == "," and key_at(words, at + 2) == key { 2 } else { 1 }

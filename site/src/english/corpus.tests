@@ -4,7 +4,7 @@ import ./examples { cast, maya, sam }
 import ./person { Person }
 import ./reading
 import ./retelling
-import ./words
+import ./words { Who, Word }
 
 // The page gets these right in both directions, with no help.
 const certain = """
@@ -40,7 +40,8 @@ const certain = """
   [She plays|They play] hard but fair.
   [She was|They were] nervous at first but now [takes|take] charge.
   [She is|They are] a joy, thanks to [her|their] parents.
-  [She is|They are] a joy, and thank you for that.
+  [She is|They are] kind and always cheerful.
+  [She works|They work] hard and never [thinks|think] of [herself|themselves].
   When [she gets|they get] the ball, watch out!
   """
 
@@ -62,6 +63,10 @@ const doubtful = """
   The players who trained with [her|them] improved.
   I love [her|their] calm, steady play.
   We will miss [her|them] next year.
+  [She is|They are] a joy, and thank you for that.
+  [She is|They are] kind and always upbeat.
+  [She runs|They run] and posthaste [zigzags|zigzag].
+  [She scores|They score] and crowds roar.
   [She has|They have] a great attitude and [contributes|contribute] in every game.
   [She catches|They catch] high balls with confidence and [distributes|distribute] quickly.
   [She gets|They get] the ball and [zigzags|zigzag] past defenders.
@@ -78,17 +83,18 @@ pub fn version(line: Str, side: Int) -> Text {
 
 // What each set of answers to the page's questions would give.
 pub fn outcomes(text: Str, from: Person, to: Person) -> List<Text> {
-  passage = reading.read_text(text, from, cast()).flatten()
-  var readings: List<List<words.Word>> = [passage]
-  for doubt in retelling.doubts(passage, :player(from.id), to) {
-    readings = readings.flat_map(each_reading => doubt.choices.map(choice => {
-      var chosen = copy each_reading
-      retelling.choose(edit chosen, doubt.start, choice.sense)
-      chosen
-    }))
-  }
+  outcomes_after(-1, reading.read_text(text, from, cast()).flatten(), :player(from.id), to)
+}
 
-  readings.map(chosen => words.joined(retelling.retell(chosen, :player(from.id), to)))
+// The questions are worked out again after each answer, as they are on the page.
+fn outcomes_after(start: Int, passage: [Word], from: Who, to: Person) -> List<Text> {
+  doubt = retelling.doubts(passage, from, to).first_where(doubt => doubt.start > start)
+    else return [words.joined(retelling.retell(passage, from, to))]
+  doubt.choices.flat_map(choice => {
+    var chosen = passage.list()
+    retelling.choose(edit chosen, doubt.start, choice.sense)
+    outcomes_after(doubt.start, chosen, from, to)
+  })
 }
 
 test "ordinary sentences are adapted with no questions" {

@@ -50,14 +50,20 @@ pub const subordinators = word_set("""
 
 // Adverbs that can stand between a subject and its verb, besides those that end in "ly".
 pub const adverbs = word_set("""
-  again almost alone already also altogether always even ever first however indeed instead just
-  later likewise maybe never nevertheless nonetheless not now often once perhaps quite rather seldom simply so
-  somehow sometimes soon still sure then therefore too twice very
+  afterward afterwards again almost alone already also altogether always anyway even ever first
+  however indeed instead just later likewise maybe meanwhile never nevertheless nonetheless not now
+  nowadays often oftentimes once otherwise perhaps quite rather seldom simply so somehow sometimes
+  soon still sure then therefore thus too twice very
   """)
+
+// These can stand before a second verb too, though they're more often something else.
+pub const occasional_adverbs =
+  word_set("besides best both either last most much neither next overall since throughout together")
 
 pub const adverb_pairs: List<(Text, Text)> = [
   ("no", "longer"), ("more", "than"), ("kind", "of"), ("sort", "of"), ("of", "course"),
   ("at", "times"), ("at", "least"), ("in", "fact"), ("pretty", "much"), ("most", "often"),
+  ("above", "all"), ("in", "turn"), ("right", "away"), ("at", "once"), ("at", "last"),
 ]
 
 // Adverbs that come after a verb.
@@ -66,8 +72,8 @@ pub const manners = word_set("""
   """)
 
 pub const not_adverbs = word_set("""
-  ally apply bully comply family fly friendly imply lively lovely multiply rally rely reply supply
-  tally
+  ally apply belly bully comply dally dillydally family fly friendly imply jolly lively lovely
+  misapply multiply outfly rally reapply rely reply resupply sally sully supply tally
   """)
 
 pub const modals = word_set("""
@@ -80,7 +86,7 @@ pub const irregular_pasts = word_set("""
   clung crept dealt dove drank dreamt drew drove dug fed fell felt fled flew flung forgave forgot
   fought found froze gave got grew had hadn't heard held hid hung kept knelt knew laid leapt learnt
   led left lent lit lost made meant met mistook outdid outgrew outran outshone overcame overtook
-  paid ran rang rebuilt rode rose said sang sank sat saw sent shed shone shook shot slept slid sold
+  paid ran rang rebuilt rode rose said sang sank sat saw sent shone shook shot slept slid sold
   sought spent sped spoke sprang spun stole stood strode strove struck stuck swam swept swung taught
   thought threw told took tore understood undertook upheld went withstood woke won wore wove wrote
   agreed disagreed freed guaranteed refereed teed
@@ -88,7 +94,10 @@ pub const irregular_pasts = word_set("""
 
 // "They put" could be now or last week.
 pub const same_in_the_past =
-  word_set("beat bet burst cost cut hit hurt let put quit read set shut split spread")
+  word_set("beat bet burst cost cut hit hurt let put quit read set shed shut split spread")
+
+// These end as a past tense does, but aren't one.
+pub const not_pasts = word_set("embed shed shred sled")
 
 pub const irregular_participles = word_set("""
   beaten become been begun blown broken chosen come done drawn eaten fallen flown forgotten given
@@ -127,7 +136,30 @@ pub const verbs_or_nouns = word_set("""
   support switch tackle talk throw touch trap trust turn volley win work
   """)
 
-pub const verbs_or_adjectives = word_set("calm clear close direct open warm welcome")
+pub const verbs_or_adjectives = word_set("""
+  alert brave calm clean clear close cool direct humble open quiet ready smart steady tough warm
+  welcome
+  """)
+
+// The page asks about no word of these two lists, so they mustn't have any that can be a verb.
+pub const adjectives = word_set("""
+  able accurate afraid aggressive agile athletic big bold bright careful cheerful clever competitive
+  confident considerate consistent courageous creative curious dependable eager easy energetic
+  enthusiastic excellent fair fearless fierce friendly fun funny generous gentle good graceful
+  gracious great happy helpful honest joyful kind lively loud lovely loyal modest new nice patient
+  polite positive powerful proud quick real relentless reliable resilient respectful selfless sharp
+  skillful small special strong stronger supportive sweet tall tenacious thoughtful tireless
+  unselfish wonderful young
+  """)
+
+pub const never_verbs = word_set("""
+  ability accuracy agility attacker attitude besides boy child children confidence courage
+  creativity defender despite determination effort either energy enough enthusiasm except family
+  feet few four girl goal goalie heart joy keeper kindness leadership lots many midfield most much
+  neither next nobody one opponent other overall patience player plenty plus several skill somebody
+  sportsmanship stamina strength striker such teammate teamwork technique three two unlike vision
+  winger
+  """)
 
 // These often begin a time, as in "every week", and not an object.
 pub const time_openers = word_set("each every that this")

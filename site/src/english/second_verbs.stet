@@ -5,43 +5,64 @@
 
 import ./classes { is_name, is_spoken, skip_adverbs }
 import ./lexicon
+import ./possible_verbs
 import ./pronouns { Pronouns }
 import ./verbs
 import ./words { Sense, Word, key_at }
 
-// How likely a word is to be a verb that agrees with the pronoun.
-pub type Verdict = no | unlikely | likely | yes
+// How likely a word is to be a verb that agrees with the pronoun. There's no "no", since a guess
+// may decide which form is offered first, but never that the coach isn't asked.
+pub type Verdict = unlikely | likely | yes
 
 // What lies between a subject's latest verb and the word that's being judged.
 data Stretch {
   last_verb: Int,
   has_infinitive: Bool,  // In "they love to run and pass", "pass" goes with "to".
   has_rival: Bool,       // Another subject could own the verb.
+  is_remote: Bool,       // The subject's own clause seems to be over, or has no usual order.
 }
 
-pub fn mark(edit sentence: List<Word>, subject: Int, main_verb: Int, set: Pronouns) {
+// `main_verb` is none if no verb follows the pronoun, as in "Not only is she quick".
+pub fn mark(edit sentence: List<Word>, subject: Int, main_verb: Int?, set: Pronouns) {
+  first = main_verb else subject
   has_rival = is_in_inner_clause(sentence, subject)
-  var stretch = Stretch { last_verb: main_verb, has_infinitive: false, has_rival }
-  for at in main_verb..sentence.size {
-    if key_at(sentence, at) is ";" | ":" or starts_new_clause(sentence, at) { return }
-    note_word(edit stretch, sentence, at)
-    if not is_joint(sentence, at) { continue }
-
-    candidate = skip_adverbs(sentence, at + 1)
-    verdict = judge(sentence, at, candidate, stretch, set)
-    if verdict == :no { continue }
-    settle(edit sentence[candidate], sentence[subject].start, verdict)
-    if verdict == :yes { stretch.last_verb = candidate }
+  var stretch = Stretch {
+    last_verb: first,
+    has_infinitive: false,
+    has_rival,
+    is_remote: main_verb is none,
   }
+
+  var verdicts = Map<Int, Verdict>()
+  for at in first..sentence.size {
+    note_word(edit stretch, sentence, at)
+    joint = possible_verbs.joint_at(sentence, at, subject) else continue
+    for candidate in possible_verbs.after(sentence, at, set) {
+      if joint == :firm and not stretch.is_remote and candidate == skip_adverbs(sentence, at + 1) {
+        verdict = judge(sentence, at, candidate, stretch, set)
+        verdicts[candidate] = verdict
+        if verdict == :yes { stretch.last_verb = candidate }
+      } else if not verdicts.has(candidate) {
+        verdicts[candidate] = :unlikely
+      }
+    }
+  }
+
+  for at, verdict in verdicts { settle(edit sentence[at], sentence[subject].start, verdict) }
 }
 
+// A word that could be an earlier pronoun's verb keeps that sense too, as "runs" does in "She finds
+// Leo when he is open and runs on".
 pub fn settle(edit word: Word, subject: Int, verdict: Verdict) {
   as_verb = Sense.verb(subject, verbs.conjugate(word.key))
-  (word.sense, word.other_senses) = match verdict {
-    :yes => (as_verb, [])
-    :likely => (as_verb, [:plain])
-    :unlikely | :no => (:plain, [as_verb])
+  earlier = word.senses()
+  senses = match verdict {
+    :yes => [as_verb] + earlier.filter(sense => sense != :plain)
+    :likely => [as_verb] + earlier
+    :unlikely => earlier + [as_verb]
   }
+
+  (word.sense, word.other_senses) = (senses[0], senses[1..].list())
 }
 
 // In "Maya runs when she can and never complains", it's Maya who never complains.
@@ -73,13 +94,7 @@ fn note_word(edit stretch: Stretch, sentence: [Word], at: Int) {
     or (lexicon.conjunctions.has(key) and is_name(sentence, at + 1))
     or (key == "," and lexicon.conjunctions.has(next) and classes.starts_object(sentence, at + 2))
   if opens_clause { stretch.has_rival = true }
-}
-
-// A conjunction or a comma, but not the comma that ends "When they get the ball, watch out!"
-fn is_joint(sentence: [Word], at: Int) -> Bool {
-  key = sentence[at].key
-  if key != "," { return lexicon.conjunctions.has(key) or key == "&" }
-  is_in_list(sentence, at) or not lexicon.subordinators.has(sentence[0].key)
+  if key is ";" | ":" or starts_new_clause(sentence, at) { stretch.is_remote = true }
 }
 
 fn is_in_list(sentence: [Word], joint: Int) -> Bool {
@@ -87,16 +102,18 @@ fn is_in_list(sentence: [Word], joint: Int) -> Bool {
 }
 
 fn judge(sentence: [Word], joint: Int, at: Int, stretch: Stretch, set: Pronouns) -> Verdict {
-  if not could_agree(sentence, at, set) { return :no }
-
   key = sentence[at].key
-  is_finite = verbs.auxiliary(key) is not none or key_at(sentence, at - 1) is "never" | "always"
+  if seems_other_kind(sentence, at) { return :unlikely }
+
+  // "Always" comes before a verb, except in "They are kind and always upbeat".
+  is_finite = verbs.auxiliary(key) is not none
+    or (key_at(sentence, at - 1) is "never" | "always"
+      and (is_usual_verb(key) or not follows_are(sentence, stretch)))
   verdict = if is_finite { Verdict.yes } else { judge_by_neighbors(sentence, joint, at, stretch) }
-  if verdict == :no { return :no }
 
   // "They had a great year, keep it up!" may be two sentences run together.
   if not is_in_list(sentence, joint) {
-    return if set == :they { :unlikely } else { :likely }
+    return if set == :they or verdict == :unlikely { :unlikely } else { :likely }
   }
 
   if set == :they and stretch.has_infinitive {
@@ -119,35 +136,37 @@ fn is_after_name(sentence: [Word], joint: Int) -> Bool {
   is_in_inner_clause(sentence, subject) and any at in 0..subject { is_name(sentence, at) }
 }
 
-// Whether the word has the form that a verb would have after these pronouns.
-fn could_agree(sentence: [Word], at: Int, set: Pronouns) -> Bool {
-  if not is_spoken(sentence, at) or is_name(sentence, at) or classes.is_hyphenated(sentence, at) {
-    return false
-  }
-
+// As in "…and up the wing", "…and thank you" and "They tried hard and hit the post".
+fn seems_other_kind(sentence: [Word], at: Int) -> Bool {
   key = sentence[at].key
-  if lexicon.modals.has(key) or classes.is_past(key) or classes.is_function_word(key) {
-    return false
-  }
+  classes.is_function_word(key)
+    or lexicon.modals.has(key)
+    or (key, key_at(sentence, at + 1)) is ("thank", "you")
+    or (lexicon.same_in_the_past.has(key) and present_tense(sentence) is none)
+}
 
-  if (key, key_at(sentence, at + 1)) is ("thanks", "to" | "for") | ("thank", "you") { return false }
-  if lexicon.same_in_the_past.has(key) and present_tense(sentence) == :no { return false }
-  verbs.conjugate(key).after(set) == key
+fn follows_are(sentence: [Word], stretch: Stretch) -> Bool {
+  sentence[stretch.last_verb].key is "are" | "were" | "'re"
+}
+
+fn is_usual_verb(key: Str) -> Bool {
+  classes.is_known_verb(key) and not lexicon.verbs_or_adjectives.has(key)
 }
 
 fn judge_by_neighbors(sentence: [Word], joint: Int, at: Int, stretch: Stretch) -> Verdict {
   (key, next) = (key_at(sentence, at), key_at(sentence, at + 1))
 
-  // In "…and passes are crisp" and "…and lots of heart", the word is a noun.
-  if verbs.auxiliary(next) is not none or next is "of" | "will" | "can" { return :no }
-  if key.ends_with("ing") and not classes.is_known_verb(key) or lexicon.manners.has(key) {
-    return :no
+  // The word is a noun in "…and passes are crisp" and "…and bags of heart", but not in "…and thinks
+  // of others".
+  if verbs.auxiliary(next) is not none or next is "of" | "will" | "can" {
+    return if lexicon.verbs.has(verbs.conjugate(key).plural) { :likely } else { :unlikely }
   }
 
   clues = Clues {
     follows_verb: stretch.last_verb == joint - 1,
     follows_noun: at == joint + 1 and could_be_noun(sentence, joint - 1),
-    follows_are: sentence[stretch.last_verb].key is "are" | "were" | "'re",
+    follows_plural: verbs.has_s_ending(key_at(sentence, joint - 1)),
+    follows_are: follows_are(sentence, stretch),
     has_object: classes.starts_object(sentence, at + 1) and not lexicon.time_openers.has(next),
     is_described: classes.describes_verb(next),
     has_more: is_spoken(sentence, at + 1) and not classes.is_function_word(next),
@@ -157,12 +176,13 @@ fn judge_by_neighbors(sentence: [Word], joint: Int, at: Int, stretch: Stretch) -
 }
 
 data Clues {
-  follows_verb: Bool,  // She runs and passes.
-  follows_noun: Bool,  // She makes runs and passes.
-  follows_are: Bool,   // They are brave and calm.
-  has_object: Bool,    // …and passes the ball.
-  is_described: Bool,  // …and passes well.
-  has_more: Bool,      // …and takes risks.
+  follows_verb: Bool,    // She runs and passes.
+  follows_noun: Bool,    // She makes runs and passes.
+  follows_plural: Bool,  // She collects cones and pinnies.
+  follows_are: Bool,     // They are brave and calm.
+  has_object: Bool,      // …and passes the ball.
+  is_described: Bool,    // …and passes well.
+  has_more: Bool,        // …and takes risks.
 }
 
 fn could_be_noun(sentence: [Word], at: Int) -> Bool {
@@ -172,32 +192,35 @@ fn could_be_noun(sentence: [Word], at: Int) -> Bool {
 
 fn judge_known(key: Str, clues: Clues) -> Verdict {
   if clues.follows_verb or clues.has_object { return :yes }
-  if clues.follows_are and lexicon.verbs_or_adjectives.has(key) { return :no }
+  if clues.follows_are and lexicon.verbs_or_adjectives.has(key) { return :unlikely }
   if clues.is_described or not clues.follows_noun { return :yes }
   if lexicon.verbs.has(verbs.conjugate(key).plural) { return :yes }
   if clues.has_more { :likely } else { :unlikely }
 }
 
 fn judge_unknown(key: Str, next: Str, clues: Clues) -> Verdict {
-  if clues.follows_verb { return :yes }
-  if lexicon.groups.has(key) { return :no }
-  if clues.has_object { return :likely }
-  if clues.follows_are { return :no }
+  if clues.follows_verb and not clues.follows_are {
+    return if clues.has_more and not clues.is_described { :likely } else { :yes }
+  }
 
-  is_s_form = verbs.has_s_ending(key)
-  if is_s_form and not clues.follows_noun { return :likely }
-  could_go_on = clues.has_more and (is_s_form or not clues.follows_noun or verbs.has_s_ending(next))
-  if could_go_on { :unlikely } else { :no }
+  if clues.has_object { return :likely }
+  if clues.follows_are or lexicon.groups.has(key) { return :unlikely }
+  if clues.is_described { return :likely }
+
+  stands_out =
+    not clues.follows_noun or (not clues.follows_plural and lexicon.prepositions.has(next))
+  if verbs.has_s_ending(key) and stands_out { :likely } else { :unlikely }
 }
 
 // How likely it is that a verb such as "put", whose past looks like its present, is in the present.
-pub fn present_tense(sentence: [Word]) -> Verdict {
+// None if the sentence is about the past.
+pub fn present_tense(sentence: [Word]) -> Verdict? {
   keys = sentence.map(word => word.key)
   if keys.any(key => key is "is" | "are" | "have" | "'re" | "'ve" | "always" | "never") {
     return :yes
   }
 
-  if keys.any(key => classes.is_past(key) or key is "was" | "were" | "last" | "ago") { return :no }
+  if keys.any(key => classes.is_past(key) or key is "was" | "were" | "last" | "ago") { return none }
   is_habit = keys.any(key => key is "read" | "every" | "often" | "when" | "whenever")
   if is_habit { :likely } else { :unlikely }
 }

@@ -59,7 +59,8 @@ pub fn has_s_ending(key: Str) -> Bool {
 }
 
 fn takes_es(key: Str) -> Bool {
-  ["s", "sh", "ch", "x", "zz", "o"].any(ending => key.ends_with(ending)) and not key.ends_with("oo")
+  ["s", "sh", "ch", "x", "zz", "tz", "o"].any(ending => key.ends_with(ending))
+    and not key.ends_with("oo")
 }
 
 fn with_s(key: Str) -> Text {

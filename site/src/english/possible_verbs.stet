@@ -1,0 +1,120 @@
+// Finds every word that could be a pronoun's second verb. Each of these is either changed or asked
+// about, so a word is only left out here for something that's known of it, and never on a guess.
+
+import ./classes { is_name, is_spoken }
+import ./lexicon
+import ./pronouns { Pronouns }
+import ./verbs
+import ./words { Word, key_at }
+
+// A loose joint can lead to a second verb, as in "She's quick so gets there first", but seldom
+// does.
+pub type Joint = firm | loose
+
+pub fn joint_at(sentence: [Word], at: Int, subject: Int) -> Joint? {
+  (before, key) = (key_at(sentence, at - 1), key_at(sentence, at))
+  if lexicon.conjunctions.has(key) { return :firm }
+  match key {
+    "," if ends_opening_clause(sentence, at, subject) => none
+    "," | "&" => :firm
+    "so" | "plus" | "though" | "although" | "than" => :loose
+    "as" if before == "well" => :loose
+    "-" if not classes.is_hyphenated(sentence, at - 1) => :loose
+    ";" | ":" | "—" | "–" | "(" | ")" | "/" | "+" | "…" => :loose
+    else => none
+  }
+}
+
+// In "When they get the ball, watch out!", what follows the last comma has to be the main clause.
+fn ends_opening_clause(sentence: [Word], comma: Int, subject: Int) -> Bool {
+  subject == 1
+    and sentence[0].key is "when" | "whenever" | "if"
+    and sentence[comma + 1..].all(
+      word => (word.is_spoken() or word.key is "." | "!")
+        and not lexicon.conjunctions.has(word.key)
+        and not lexicon.subject_pronouns.has(word.key)
+    )
+}
+
+// The positions of the words after a joint, past any adverbs, that could agree with these pronouns.
+// One unfamiliar word is passed as well, since it may be an adverb.
+pub fn after(sentence: [Word], joint: Int, set: Pronouns) -> List<Int> {
+  var found = List<Int>(), at = joint + 1, has_passed_unfamiliar = false
+  loop {
+    while classes.is_hyphenated(sentence, at) { at += 2 }
+    if could_agree(sentence, at, set) and not is_other_kind(sentence, at) { found.push(at) }
+
+    key = key_at(sentence, at)
+    if classes.starts_adverb_pair(sentence, at) {
+      at += 2
+    } else if could_be_adverb(key) or key is "\"" | "“" | "'" | "‘" {
+      at += 1
+    } else if is_unfamiliar(sentence, at) and not has_passed_unfamiliar {
+      has_passed_unfamiliar = true
+      at += 1
+    } else {
+      return found
+    }
+  }
+}
+
+fn could_be_adverb(key: Str) -> Bool {
+  classes.is_adverb(key) or lexicon.manners.has(key) or lexicon.occasional_adverbs.has(key)
+}
+
+fn is_unfamiliar(sentence: [Word], at: Int) -> Bool {
+  key = key_at(sentence, at)
+  is_spoken(sentence, at)
+    and not is_name(sentence, at)
+    and not verbs.has_s_ending(key)
+    and verbs.auxiliary(key) is none
+    and not classes.is_known_verb(key)
+    and not is_never_present_verb(key)
+}
+
+// Whether the word has the form that a verb would have after these pronouns.
+fn could_agree(sentence: [Word], at: Int, set: Pronouns) -> Bool {
+  key = key_at(sentence, at)
+  is_spoken(sentence, at) and not key[0].is_digit() and verbs.conjugate(key).after(set) == key
+}
+
+// Whether the word is known to be something other than a verb in the present tense.
+fn is_other_kind(sentence: [Word], at: Int) -> Bool {
+  if is_name(sentence, at) or classes.starts_adverb_pair(sentence, at) { return true }
+  match sentence[at].key {
+    "like" => false
+    "back" | "better" | "down" | "forward" | "near" | "up" => not is_spoken(sentence, at + 1)
+    "even" | "still" | "will" => not classes.starts_object(sentence, at + 1)
+    "thanks" => key_at(sentence, at + 1) is "to" | "for"
+    else => is_never_present_verb(sentence[at].key) or is_in_list_of_adjectives(sentence, at)
+  }
+}
+
+fn is_never_present_verb(key: Str) -> Bool {
+  classes.is_function_word(key)
+    or classes.is_adverb(key)
+    or classes.is_past(key)
+    or classes.is_ing_form(key)
+    or lexicon.modals.has(key)
+    or lexicon.manners.has(key)
+    or lexicon.adjectives.has(key)
+    or lexicon.never_verbs.has(key)
+    or lexicon.never_verbs.has(verbs.conjugate(key).plural)
+}
+
+// "Calm" is an adjective in "They are brave and calm", but not in "They are brave and calm us
+// down".
+fn is_in_list_of_adjectives(sentence: [Word], at: Int) -> Bool {
+  if not lexicon.verbs_or_adjectives.has(sentence[at].key) { return false }
+
+  before = sentence[..at].last_where(is_list_item)?.key else ""
+  next = sentence[at + 1..].first_where(is_list_item)?.key else "."
+  is_adjective(before)
+    and (next is "." | "!" or (is_adjective(next) and not is_list_item(sentence[at + 1])))
+}
+
+fn is_list_item(word: Word) -> Bool { word.key is not "," | "and" | "but" }
+
+fn is_adjective(key: Str) -> Bool {
+  lexicon.adjectives.has(key) or lexicon.verbs_or_adjectives.has(key)
+}
