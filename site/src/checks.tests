@@ -106,3 +106,12 @@ test "mending a pronoun asks about an unfamiliar second verb" {
   tab.click("Use these words")
   expect tab.value("Note") == "She catches high balls with confidence and distributes quickly."
 }
+
+test "criticism that's taken for a compliment doesn't make a note ready" {
+  tab = open_with([
+    "Maya has been a pleasure to coach. An area for growth is her positioning on goal kicks. She should look up before she crosses.",
+  ])
+  expect tab.texts(css(".progress")) == ["0 of 5 ready"]
+  expect tab.count(css(".needs .need-compliment")) == 5
+  expect not titles(tab).has("A specific compliment")
+}
