@@ -1,7 +1,8 @@
 // What each note still needs before it's handed out.
 
+import ./kinds { Kind }
 import ./overlap { Pair }
-import ./review { Draft, Review }
+import ./review { Draft, Review, has_labels }
 
 // A compliment that another child gets too is no longer specific to either of them.
 pub type Compliment = missing | shared(with_players: List<Int>) | own(quote: Text)
@@ -66,4 +67,16 @@ pub fn Checklist.is_ready(self) -> Bool {
       and @too_alike.is_empty())
 
   not Need.all.any(need => @has(need))
+}
+
+// No note is ready unless the coach has said that one of its own sentences is a compliment.
+pub proof fn a_guess_is_never_enough(draft: Draft, review: Review, labels: Map<Text, Kind>) {
+  require has_labels(draft, labels)
+  claim if Checklist(draft, review).is_ready() {
+    any sentence in draft.sentences {
+      labels.get(sentence.outline.whole) is some(:compliment | :both)
+        and sentence.is_spoken()
+        and review.mostly_in(sentence, draft.id()).is_empty()
+    }
+  }
 }

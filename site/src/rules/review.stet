@@ -8,7 +8,8 @@ import ./slips { Slip }
 import ./squad { Player, Squad }
 import ./wording { Names }
 
-pub data Sentence { words: List<Word>, outline: Outline, kind: Kind }
+// `label` is what the coach has said that it is. Without one, `kind` is only the page's guess.
+pub data Sentence { words: List<Word>, outline: Outline, kind: Kind, label: Kind? }
 
 pub fn Sentence.text(self) -> Text { words.joined(@words).trim() }
 
@@ -28,7 +29,14 @@ pub fn Draft.sentence_at(self, start: Int) -> read Sentence? {
 
 pub data Review { cast: Cast, names: Names, drafts: List<Draft>, pairs: List<Pair> }
 
+// Each sentence has the label that the coach gave to its wording, and no other.
+pub spec fn has_labels(draft: Draft, labels: Map<Text, Kind>) -> Bool {
+  every sentence in draft.sentences { sentence.label == labels.get(sentence.outline.whole) }
+}
+
 pub fn Review.new(squad: Squad) -> Review {
+  claim every draft in result.drafts { has_labels(draft, squad.labels) }
+
   cast = squad.cast()
   names = Names(cast.people)
   drafts = squad.players.map(player => read_draft(player, cast, names, squad.labels))
@@ -43,6 +51,10 @@ pub fn Review.rereading(
   labels: Map<Text, Kind>,
   typing_at: Int? = none,
 ) -> Review {
+  claim if every draft in @drafts { has_labels(draft, labels) } {
+    every draft in result.drafts { has_labels(draft, labels) }
+  }
+
   var fresh = read_draft(player, @cast, @names, labels)
   fresh.slips.retain(slip => slip.start + slip.text.size != typing_at)
   var drafts = copy @drafts
@@ -51,10 +63,12 @@ pub fn Review.rereading(
 }
 
 fn read_draft(player: Player, cast: Cast, names: Names, labels: Map<Text, Kind>) -> Draft {
+  claim has_labels(result, labels)
+
   sentences = player.note.sentences(player.person, cast).map(sentence => {
     outline = Outline(wording.wording_of(sentence, names))
-    kind = labels.get(outline.whole) else kinds.kind_of(sentence)
-    Sentence { words: sentence, outline, kind }
+    label = labels.get(outline.whole)
+    Sentence { words: sentence, outline, kind: label else kinds.kind_of(sentence), label }
   })
 
   passages = Passages(sentences.filter_map(sentence => if sentence.is_spoken() {
