@@ -25,13 +25,17 @@ It opens on a sample squad. **Start your own squad** takes a pasted list of name
    - **The limit:** a verb that stands anywhere else isn't looked at, such as "helps" in "She plays hard and after practice helps out". Nor is a second verb checked as it's typed. The form that a question starts on is only a guess.
 2. **A teammate who's mentioned on purpose keeps their own name and pronouns.** Any teammate's name is flagged until the coach mends it or says that this one mention is on purpose.
 3. **Two sentences that differ only in name and pronouns always count as the same sentence.** Capitals and punctuation are ignored too, and so are the verb endings that follow from a pronoun.
+4. **A guess never earns the compliment tick.** Only a sentence that the coach has said is a compliment earns it, so no note is ready without one.
+   - While a note has no such compliment of its own, the page quotes the first sentence that it guesses is one and that isn't mostly in another child's note, and asks. The answers are yes, something to work on, and neither. After either of the last two it asks about the next such sentence. A yes leaves a sentence that also gives advice counting as advice.
+   - An answer is the same as a choice under **Sentence by sentence**, where it can be changed. It's saved, is in backups, can be undone, and holds until the sentence is reworded. It goes for the same sentence in any note.
+   - Advice, and the filters on sentences to borrow, go by the guess until the coach overrules it.
 
 The brief left these open:
 
 - Where the page sees two readings, as in "Maya found Ava and *she* scored", it asks before it changes anything.
 - A shared passage is a whole sentence, or five words in a row, not counting names and pronouns.
 - Two notes are too alike when 50% of either is in the other. For siblings it's 20%. Players who share a surname start out as siblings.
-- A specific compliment names a skill or a moment, and isn't mostly in another child's note. So lending a note's only compliment costs both notes their tick. The page guesses what each sentence does, and **Sentence by sentence** overrules it.
+- A specific compliment names a skill or a moment, and isn't mostly in another child's note. So lending a note's only compliment costs both notes their tick.
 - The pronouns are she, he and they, and a player who's listed without any gets they.
 
 ## What's proved, and what's only tested
@@ -46,7 +50,8 @@ Given that reading, these are proved for every input:
 - Two sentences that are spelled alike once their names and pronouns are struck out have the same wording. That "tries" and "try" count alike, and where a sentence ends, are only tested.
 - A sentence whose wording is in another note counts as shared in full, and a note that's made wholly of another's sentences is 100% shared, unless it has only names and pronouns. Shorter passages, and the figures in between, are only tested.
 - A word gets the strongest shade exactly when a sibling is among those who share it, and a pair is too alike exactly from the limits above. Finding who shares a word is only tested.
-- A note is said to have no advice, or no compliment, exactly when none of its sentences is of that kind. It's ready only with its own compliment, advice, no slips and no note that's too like it. Guessing the kinds, and whether a compliment is shared, are only tested.
+- A note is said to have no advice, or no compliment, exactly when none of its sentences is of that kind, by the coach's choice or else by the guess. It's ready only with its own compliment, advice, no slips and no note that's too like it.
+- A note has the compliment tick exactly when the coach's saved choice for one of its sentences is a compliment and that sentence isn't shared. Until then, the sentence to ask about is the first unanswered guess that isn't shared. Guessing the kinds, whether a compliment is shared, and saving an answer, are only tested.
 - Writing one player's note changes no other player's, and no two players have the same id.
 
 Nothing is proved about the screens, or about the code that hands each note to those rules. Page tests read back their figures, lists and drawing, and try two tabs at once, a phone's width, printing and random use.

@@ -7,6 +7,7 @@ test "a first visit shows a sample squad of sixteen" {
   tab = open_tab("/")
   expect tab.count(css(".player")) == 16
   expect tab.is_visible("For Maya Okafor")
+  expect tab.texts(css(".player:has(.ready) b")) == ["Leo", "Sam", "Grace"]
 }
 
 test "what's typed goes in the open note, and lasts through a reload" {
@@ -32,6 +33,11 @@ test "the squad list shows who lacks a compliment or advice" {
     "Leo is a great kid. He should smile more.",
     "Sam scored twice, like Leo.",
   ])
+  for name in ["Maya", "Sam"] {
+    open_note(tab, name)
+    tab.click("Yes")
+  }
+
   expect tab.texts(css(".progress")) == ["1 of 5 ready"]
   expect tab.attribute(css("progress"), "value") == "1"
     and tab.attribute(css("progress"), "max") == "5"

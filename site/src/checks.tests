@@ -1,9 +1,11 @@
-import test_tabs { BrowserTab, css, wait }
+import test_tabs { BrowserTab, css, open_blank_tab, wait }
 import ./helpers { open_note, open_with }
 
 with test_tabs
 
 fn titles(tab: BrowserTab) -> List<Text> { tab.texts(css(".checks b")) }
+fn asked_about(tab: BrowserTab) -> List<Text> { tab.texts(css(".checks .need-compliment q")) }
+fn ready(tab: BrowserTab) -> List<Text> { tab.texts(css(".player:has(.ready) b")) }
 
 test "a name left behind is caught, and one press mends its pronouns and verbs too" {
   tab = open_with([])
@@ -113,5 +115,110 @@ test "criticism that's taken for a compliment doesn't make a note ready" {
   ])
   expect tab.texts(css(".progress")) == ["0 of 5 ready"]
   expect tab.count(css(".needs .need-compliment")) == 5
-  expect not titles(tab).has("A specific compliment")
+  expect titles(tab) == ["Is this Maya’s specific compliment?", "Something to work on"]
+  expect asked_about(tab) == ["An area for growth is her positioning on goal kicks."]
+  tab.click("It’s something to work on")
+  expect titles(tab) == ["No specific compliment yet", "Something to work on"]
+  expect tab.texts(css(".done q")) == ["An area for growth is her positioning on goal kicks."]
+  expect ready(tab).is_empty()
+}
+
+const leos_note = "His penalty save at Oakwood was superb. He should work on his throws."
+
+test "a yes earns the tick, and holds until the sentence is reworded" {
+  tab = open_with(["", leos_note])
+  tab.click("Hand out")
+  expect tab.texts(css(".cards .needs span")) == ["Needs a compliment"]
+  tab.click("Edit Leo’s note")
+  expect asked_about(tab) == ["His penalty save at Oakwood was superb."] and ready(tab).is_empty()
+  tab.click("Yes")
+  expect asked_about(tab).is_empty() and ready(tab) == ["Leo"]
+  tab.click("Undo")
+  expect asked_about(tab).size == 1 and ready(tab).is_empty()
+
+  tab.click("Yes")
+  tab.reload()
+  expect ready(tab) == ["Leo"]
+  tab.click("Edit player")
+  tab.click("they/them")
+  tab.click("Save")
+  expect ready(tab) == ["Leo"]
+  tab.type("Note", tab.value("Note").replace("Oakwood", "Hillcrest"))
+  expect asked_about(tab) == ["Their penalty save at Hillcrest was superb."]
+    and ready(tab).is_empty()
+}
+
+test "lending a confirmed compliment costs both notes their tick, until it's deleted" {
+  tab = open_with(["", leos_note])
+  open_note(tab, "Leo")
+  tab.click("Yes")
+  open_note(tab, "Ava")
+  tab.click(css(".offer .sentence", text: "Her penalty save at Oakwood was superb."))
+  expect tab.count(css(".needs .need-compliment")) == 5
+  for name in ["Leo", "Ava"] {
+    open_note(tab, name)
+    expect tab.texts(css(".checks .need-compliment b"))
+      == ["The only specific compliment is shared"]
+  }
+
+  tab.type("Note", "")
+  open_note(tab, "Leo")
+  expect asked_about(tab).is_empty() and ready(tab) == ["Leo"]
+}
+
+test "the page asks about each guess of the note's own in turn, and a yes keeps its advice" {
+  tab = open_with([
+    "She passes so well. She was at the final. Her shot is great, but she needs to look up. Her tackles are clean.",
+    "He passes so well.",
+  ])
+  expect asked_about(tab) == ["She was at the final."]
+  tab.click("Neither")
+  expect asked_about(tab) == ["Her shot is great, but she needs to look up."]
+  tab.click("Yes")
+  expect asked_about(tab).is_empty()
+  expect tab.texts(css(".done b")) == ["A specific compliment", "Something to work on"]
+  tab.click("Sentence by sentence")
+  expect [1, 2, 3, 4].map(number => tab.value("Sentence {number} counts as"))
+    == ["guess", "general", "both", "guess"]
+}
+
+test "a double click answers for one sentence" {
+  tab = open_with(["Her save was superb. Her pass was superb."])
+  tab.double_click("Neither")
+  expect asked_about(tab) == ["Her pass was superb."]
+}
+
+test "a guess can be confirmed sentence by sentence, and an answer changed there" {
+  tab = open_with(["Her save was superb. Her pass was superb."])
+  tab.click("Sentence by sentence")
+  tab.type("Sentence 2 counts as", "Specific compliment")
+  expect tab.texts(css(".done q")) == ["Her pass was superb."] and asked_about(tab).is_empty()
+  expect tab.value("Sentence 2 counts as") == "compliment"
+  tab.type("Sentence 2 counts as", "General")
+  expect asked_about(tab) == ["Her save was superb."]
+  tab.click("Undo")
+  tab.click("Undo")
+  expect tab.value("Sentence 2 counts as") == "guess"
+}
+
+test "a note whose confirmed compliment is shared says so, and asks about another" {
+  tab = open_with(["Her save was superb. Her pass was superb."])
+  tab.click("Yes")
+  open_note(tab, "Leo")
+  tab.type("Note", "His save was superb.")
+  open_note(tab, "Maya")
+  expect tab.texts(css(".checks .need-compliment b"))
+    == ["The only specific compliment is shared", "Is this Maya’s specific compliment?"]
+  expect asked_about(tab) == ["Her pass was superb."]
+}
+
+test "a choice in a squad that's already saved counts as a yes" {
+  tab = open_blank_tab()
+  tab.store(
+    :local,
+    "squad",
+    `{"players":[{"person":{"id":1,"name":"Maya","pronouns":"she"},"family":1,"note":{"text":"Maya brought the oranges. She should look up."}}],"labels":{"brought th orang":"compliment"},"next_id":2}`,
+  )
+  tab.visit("/")
+  expect ready(tab) == ["Maya"]
 }

@@ -4,7 +4,9 @@ import ./english/person { Person }
 import ./english/pronouns { Pronouns }
 import ./english/words { Mark }
 import ./rules/note { Note }
+import ./rules/overlap { Outline }
 import ./rules/squad { Squad }
+import ./rules/wording { Names }
 
 // A star comes before each name that's there on purpose.
 const roster: List<(Text, Text, Pronouns, Text)> = [
@@ -115,6 +117,16 @@ const roster: List<(Text, Text, Pronouns, Text)> = [
   ("Kai", "Tanaka", :they, ""),
 ]
 
+// The sentences that the coach has confirmed as compliments. The other notes still ask.
+const compliments: List<Text> = [
+  "His penalty save at Oakwood had every parent on their feet.",
+  "Sam is the calmest passer we have.",
+  "Grace takes a corner like she is mailing a letter: it arrives exactly where she addressed it.",
+  "She times her tackles beautifully and is always the first to help an opponent up.",
+  "Eli tracks back faster than any winger I have coached.",
+  "Finn's header against Hillcrest was the bravest goal of our year.",
+]
+
 pub fn sample_squad() -> Squad {
   var squad = Squad()
   squad.team = "Maple Street Comets"
@@ -123,6 +135,11 @@ pub fn sample_squad() -> Squad {
   for (name, surname, pronouns, text) in roster {
     id = squad.add(Person { id: 0, name, surname, pronouns })
     squad.write(id, starred_note(text))
+  }
+
+  names = Names(squad.cast().people)
+  for text in compliments {
+    squad.labels[Outline(wording.wording_of(words.split(text), names)).whole] = :compliment
   }
 
   squad

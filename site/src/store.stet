@@ -5,8 +5,9 @@ import storage
 import extra/undo
 import ./english/person { Person }
 import ./rules/checklist { Checklist }
+import ./rules/kinds { Kind }
 import ./rules/note { Note }
-import ./rules/review { Review }
+import ./rules/review { Review, Sentence }
 import ./rules/squad { Squad }
 import ./sample
 
@@ -76,6 +77,11 @@ pub fn change(make_change: pure fn(edit Squad)) {
 }
 
 pub fn write(id: Int, note: Note) { change(it => it.write(id, note)) }
+
+pub fn label(sentence: Sentence, kind: Kind) {
+  wording = sentence.outline.whole
+  change(it => it.labels[wording] = kind)
+}
 
 pub fn replace_squad(next: Squad) {
   change(it => it = next)

@@ -43,7 +43,7 @@ pub fn offers_for(borrower: Draft, review: Review) -> List<Offer> {
       offers.push(Offer {
         wording,
         rewrite,
-        kind: sentence.kind,
+        kind: sentence.kind(),
         siblings: users.filter(id => siblings.has(id)),
         users,
       })

@@ -4,7 +4,12 @@
 pub const run_size = 5
 
 // A sentence's wording, in the forms that are looked up in other notes.
-pub data Outline { size: Size, whole: Text, runs: List<Text> }
+pub type Outline {
+  pub readonly size: Size,
+  pub readonly whole: Text,
+  pub readonly runs: List<Text>,
+}
+  claim @runs.size == max(@size - run_size + 1, 0)
 
 pub fn Outline.new(wording: [Text]) -> Outline {
   run_count = max(wording.size - run_size + 1, 0)

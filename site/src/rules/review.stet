@@ -8,13 +8,23 @@ import ./slips { Slip }
 import ./squad { Player, Squad }
 import ./wording { Names }
 
-// `label` is what the coach has said that it is. Without one, `kind` is only the page's guess.
-pub data Sentence { words: List<Word>, outline: Outline, kind: Kind, label: Kind? }
+// `label` is what the coach has said that it is.
+pub data Sentence { words: List<Word>, outline: Outline, guess: Kind, label: Kind? }
+
+pub fn Sentence.kind(self) -> Kind { @label else @guess }
 
 pub fn Sentence.text(self) -> Text { words.joined(@words).trim() }
 
 // False for a blank line or a row of dashes.
 pub fn Sentence.is_spoken(self) -> Bool { @words.any(word => word.is_spoken()) }
+
+// The coach has said that it's a compliment.
+pub fn Sentence.is_confirmed(self) -> Bool {
+  @label is some(label) and label.is_compliment() and @is_spoken()
+}
+
+// The page guesses that it's a compliment, and the coach hasn't said.
+pub fn Sentence.is_unconfirmed(self) -> Bool { @label is none and @guess.is_compliment() }
 
 // One player's note, once it has been read.
 pub data Draft { player: Player, sentences: List<Sentence>, passages: Passages, slips: List<Slip> }
@@ -67,8 +77,12 @@ fn read_draft(player: Player, cast: Cast, names: Names, labels: Map<Text, Kind>)
 
   sentences = player.note.sentences(player.person, cast).map(sentence => {
     outline = Outline(wording.wording_of(sentence, names))
-    label = labels.get(outline.whole)
-    Sentence { words: sentence, outline, kind: label else kinds.kind_of(sentence), label }
+    Sentence {
+      words: sentence,
+      guess: kinds.kind_of(sentence),
+      label: labels.get(outline.whole),
+      outline,
+    }
   })
 
   passages = Passages(sentences.filter_map(sentence => if sentence.is_spoken() {

@@ -23,6 +23,18 @@ test "a backup carries the notes and their marks to another browser" {
   expect second.texts(css(".slip")) == ["Sam"] and second.count(css(".player")) == 5
 }
 
+test "a backup carries the coach's answers" {
+  first = open_with(["Her save was superb. She should work on her throws."])
+  first.click("Yes")
+  first.click("Squad menu")
+  first.click("Backup")
+  first.click("Save a backup")
+
+  second = open_tab("/", browser: "laptop")
+  open_file(second, first.downloads()[0].text())
+  expect second.texts(css(".progress")) == ["1 of 5 ready"]
+}
+
 test "any other file is refused" {
   tab = open_with(["Hello."])
   open_file(tab, "\{}")

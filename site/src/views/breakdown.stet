@@ -12,7 +12,7 @@ pub view Breakdown(draft: Draft) {
   <details>
     <summary>"Sentence by sentence"</summary>
     <p class="muted hint">
-      "The page guesses what each sentence does. Put it right if it’s wrong."
+      "The page guesses what each sentence does. Put it right if it’s wrong. A compliment only counts once you’ve said that it is one."
     </p>
     <ol>
       for at, sentence in @sentences key at {
@@ -21,17 +21,31 @@ pub view Breakdown(draft: Draft) {
             <p class="sentence">{sentence.text()}</p>
             <p class="muted sharing">{sharing(sentence, draft.id())}</p>
           </div>
-          <select
-            aria-label="Sentence {at + 1} counts as"
-            value={sentence.kind}
-            on.change={label(sentence, value)}
-          >
-            for kind in Kind.all { <option value={kind.name}>{kind.label}</option> }
-          </select>
+          <KindPicker sentence={sentence} number={at + 1}/>
         </li>
       }
     </ol>
   </details>
+}
+
+// A guessed compliment has an option of its own, or there would be no way to choose that it is one.
+view KindPicker(sentence: Sentence, number: Int) {
+  <select
+    aria-label="Sentence {number} counts as"
+    value={if sentence.is_unconfirmed() { "guess" } else { sentence.kind().name }}
+    on.change={if Kind.from_name(value) is some(kind) { store.label(sentence, kind) }}
+  >
+    if sentence.is_unconfirmed() {
+      <option value="guess" disabled>
+        if sentence.kind().is_advice() {
+          "Advice, and maybe a compliment"
+        } else {
+          "Maybe a compliment"
+        }
+      </option>
+    }
+    for kind in Kind.all { <option value={kind.name}>{kind.label}</option> }
+  </select>
 }
 
 fn sharing(sentence: Sentence, owner: Int) -> Text {
@@ -41,9 +55,4 @@ fn sharing(sentence: Sentence, owner: Int) -> Text {
   if not same.is_empty() { parts.push("Same sentence for {names_of(same)}.") }
   if not close.is_empty() { parts.push("Nearly the same for {names_of(close)}.") }
   if parts.is_empty() { "Only in this note." } else { parts.join(" ") }
-}
-
-fn label(sentence: Sentence, kind: Kind) {
-  wording = sentence.outline.whole
-  store.change(it => it.labels[wording] = kind)
 }

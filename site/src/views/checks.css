@@ -27,6 +27,9 @@ li {
 .what p { font-size: 0.85rem; line-height: 1.35 }
 .done p { overflow: hidden; text-overflow: ellipsis; white-space: nowrap; color: var(--muted-foreground) }
 
+/* A question has too many answers to fit beside its quotation. */
+.need-compliment:has(q) .what { flex-basis: calc(100% - 2rem) }
+
 .buttons { display: flex; flex-wrap: wrap; gap: 0.25rem; margin-inline-start: auto }
 .buttons:empty { display: none }
 .buttons button:not(.ghost) { color: var(--paper); background: var(--tone) }

@@ -5,7 +5,7 @@ import ../lending
 import ../rules/checklist { Checklist, Need }
 import ../rules/mending
 import ../rules/overlap { Pair }
-import ../rules/review { Draft }
+import ../rules/review { Draft, Sentence }
 import ../rules/slips { Slip }
 import ../screens
 import ../store
@@ -77,13 +77,36 @@ view AlikeCheck(pairs: [Pair], id: Int) {
 view ComplimentCheck(list: Checklist) {
   match list.compliment {
     :own(quote) => <Done title="A specific compliment" quote={quote}/>
-    :shared(ids) => <Check need={:compliment} title="The only specific compliment is shared">
-      "It also goes to {names_of(ids)}. Add one that fits nobody else."
-    </Check>
+    :shared(ids) => <SharedCheck ids={ids}/>
+    :unconfirmed(guess, ids) => {
+      if not ids.is_empty() { <SharedCheck ids={ids}/> }
+      // The key keeps a double click from answering for the next sentence too.
+      <ComplimentQuestion key={guess.outline.whole} guess={guess} id={list.id}/>
+    }
     :missing => <Check need={:compliment} title="No specific compliment yet">
       "Name a skill or a moment: a pass, a save, the day it rained."
     </Check>
   }
+}
+
+view SharedCheck(ids: [Int]) {
+  <Check need={:compliment} title="The only specific compliment is shared">
+    "It also goes to {names_of(ids)}. Add one that fits nobody else."
+  </Check>
+}
+
+view ComplimentQuestion(guess: Sentence, id: Int) {
+  <Check need={:compliment} title="Is this {store.squad.name_of(id)}’s specific compliment?">
+    <q>{guess.text()}</q>
+    view buttons() {
+      // A yes keeps the kind that was guessed, so that any advice in the sentence still counts.
+      <button class="small" on.click={store.label(guess, guess.kind())}>"Yes"</button>
+      <button class="small ghost" on.click={store.label(guess, :advice)}>
+        "It’s something to work on"
+      </button>
+      <button class="small ghost" on.click={store.label(guess, :general)}>"Neither"</button>
+    }
+  </Check>
 }
 
 view Check(need: Need, title: Str, children: view(), buttons: view()) {

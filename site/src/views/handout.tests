@@ -9,6 +9,7 @@ fn open_handout() -> BrowserTab {
     " ",
     "Sam is like Leo.",
   ])
+  tab.click("Yes")
   tab.click("Squad menu")
   tab.click("Team and sign-off")
   tab.type("Sign-off", "Coach Jo")
