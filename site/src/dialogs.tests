@@ -149,3 +149,13 @@ test "new pronouns reach every verb in a list" {
   tab.click("Save")
   expect tab.value("Note") == "They press high, force mistakes and pounce on them."
 }
+
+test "an answer outlasts a surname that was also a word of its sentence" {
+  tab = open_with(["Her goal at the park was superb. She should look up."])
+  tab.click("Yes")
+  open_note(tab, "Leo")
+  tab.click("Edit player")
+  tab.type("Surname", "Parker")
+  tab.click("Save")
+  expect tab.texts(css(".progress")) == ["1 of 5 ready"]
+}
