@@ -159,3 +159,22 @@ test "an answer outlasts a surname that was also a word of its sentence" {
   tab.click("Save")
   expect tab.texts(css(".progress")) == ["1 of 5 ready"]
 }
+
+test "no new name changes what a sentence counts as" {
+  for field in ["First name", "Nickname", "Players"] {
+    for name in ["Chase", "Down", "Wing", "Nia", "Mary-Jo", "T.J.", "Zed"] {
+      tab = open_with([
+        "Maya chases down every ball for Nia. She was on the wing with Mary-Jo. Thanks, Maya. Bye.",
+      ])
+      tab.click("Sentence by sentence")
+      tab.type("Sentence 1 counts as", "Compliment and advice")
+      tab.type("Sentence 2 counts as", "Something to work on")
+      tab.click(if field == "Players" { "Add players" } else { "Edit player" })
+      tab.type(field, name)
+      tab.click(if field == "Players" { "Add 1 player" } else { "Save" })
+      expect [1, 2, 3, 4].map(number => tab.value("Sentence {number} counts as"))
+        == ["both", "advice", "general", "general"]
+      tab.close()
+    }
+  }
+}
