@@ -27,7 +27,7 @@ It opens on a sample squad. **Start your own squad** takes a pasted list of name
 3. **Two sentences that differ only in name and pronouns always count as the same sentence.** Capitals and punctuation are ignored too, and so are the verb endings that follow from a pronoun.
 4. **A guess never earns the compliment tick.** Only a sentence that the coach has said is a compliment earns it, so no note is ready without one.
    - While a note has no such compliment of its own, the page quotes the first sentence that it guesses is one and that isn't mostly in another child's note, and asks. The answers are yes, something to work on, and neither. After either of the last two it asks about the next such sentence. A yes leaves a sentence that also gives advice counting as advice.
-   - An answer is the same as a choice under **Sentence by sentence**, where it can be changed. It's saved, is in backups, can be undone, and holds until the sentence is reworded. It goes for the same sentence in any note.
+   - An answer is the same as a choice under **Sentence by sentence**, where it can be changed. It's saved, is in backups, can be undone, and holds until the sentence is reworded. A new name, new pronouns or a new teammate don't reword it. It goes for the same sentence in any note.
    - Advice, and the filters on sentences to borrow, go by the guess until the coach overrules it.
 
 The brief left these open:
@@ -51,7 +51,7 @@ Given that reading, these are proved for every input:
 - A sentence whose wording is in another note counts as shared in full, and a note that's made wholly of another's sentences is 100% shared, unless it has only names and pronouns. Shorter passages, and the figures in between, are only tested.
 - A word gets the strongest shade exactly when a sibling is among those who share it, and a pair is too alike exactly from the limits above. Finding who shares a word is only tested.
 - A note is said to have no advice, or no compliment, exactly when none of its sentences is of that kind, by the coach's choice or else by the guess. It's ready only with its own compliment, advice, no slips and no note that's too like it.
-- A note has the compliment tick exactly when the coach's saved choice for one of its sentences is a compliment and that sentence isn't shared. Until then, the sentence to ask about is the first unanswered guess that isn't shared. Guessing the kinds, whether a compliment is shared, and saving an answer, are only tested.
+- A note has the compliment tick exactly when the coach's saved choice for one of its sentences is a compliment and that sentence isn't shared. Until then, the sentence to ask about is the first unanswered guess that isn't shared. Guessing the kinds, whether a compliment is shared, and keeping an answer through reloads and new names, are only tested.
 - Writing one player's note changes no other player's, and no two players have the same id.
 
 Nothing is proved about the screens, or about the code that hands each note to those rules. Page tests read back their figures, lists and drawing, and try two tabs at once, a phone's width, printing and random use.

@@ -161,6 +161,7 @@ test "an answer outlasts a surname that was also a word of its sentence" {
 }
 
 test "no new name changes what a sentence counts as" {
+  set_time_limit(2m)
   for field in ["First name", "Nickname", "Players"] {
     for name in ["Chase", "Down", "Wing", "Nia", "Mary-Jo", "T.J.", "Zed"] {
       tab = open_with([

@@ -9,6 +9,7 @@ import ./rules/kinds { Kind }
 import ./rules/note { Note }
 import ./rules/review { Review, Sentence }
 import ./rules/squad { Squad }
+import ./rules/updating
 import ./sample
 
 // Undoing a change also goes back to the note that it was made in.
@@ -76,6 +77,15 @@ pub fn change(make_change: pure fn(edit Squad)) {
   @saved.change(it => make_change(edit it))
 }
 
+// A change to who's on the squad or what they're called, which rewords no sentence.
+pub fn change_people(make_change: pure fn(edit Squad)) {
+  change(it => {
+    before = Review(it)
+    make_change(edit it)
+    updating.carry_labels(edit it, before)
+  })
+}
+
 pub fn write(id: Int, note: Note) { change(it => it.write(id, note)) }
 
 pub fn label(sentence: Sentence, kind: Kind) {
@@ -89,7 +99,7 @@ pub fn replace_squad(next: Squad) {
 }
 
 pub fn add_players(people: [Person]) {
-  change(it => {
+  change_people(it => {
     for person in people { it.add(person) }
   })
 }

@@ -40,7 +40,7 @@ pub view PlayerDetails(player: Player) {
     if not @is_named { return }
     (details, all, family) = (@person, @rewrites, @sibling)
     has_moved = family != first_sibling(player)
-    store.change(it => {
+    store.change_people(it => {
       it.set_person(details)
       if has_moved { it.set_sibling(details.id, family) }
       for rewrite in all { it.write(rewrite.owner.id, rewrite.note()) }
