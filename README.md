@@ -22,7 +22,7 @@ It opens on a sample squad. **Start your own squad** takes a pasted list of name
 1. **Verbs agree with each player's pronouns.** "She runs hard and never quits" becomes "They run hard and never quit", while "Sam runs" stays as it is.
    - **A second verb is changed or asked about.** When a sentence goes from "she" or "he" to "they", or back, the page takes each word after the player's verb that follows a conjunction or a comma, past any adverbs. If it has the form of a verb that agrees with the old pronoun, the page either changes it or asks, with both forms on offer. It leaves it unasked only where it knows that it isn't that player's verb, as with a name, a past tense, or "funny". An unfamiliar word is a reason to ask, so it asks about "pinnies" in "She collects the cones and pinnies". Going between "she" and "he" asks nothing about verbs.
    - This holds for borrowing, pasting, mending a slip and editing a player.
-   - **The limit:** a verb that stands anywhere else isn't looked at, such as "helps" in "She plays hard and after practice helps out". Nor is a second verb checked as it's typed. The form that a question starts on is only a guess.
+   - **The limit:** a verb that stands anywhere else isn't looked at, such as "helps" in "She plays hard and after practice helps out". A word that ends as "quickly", "improved" or "smiling" does is taken not to be a verb in the present, apart from exceptions such as "rally", "shred" and "swing". A second verb isn't checked as it's typed. The form that a question starts on is only a guess.
 2. **A teammate who's mentioned on purpose keeps their own name and pronouns.** Any teammate's name is flagged until the coach mends it or says that this one mention is on purpose.
 3. **Two sentences that differ only in name and pronouns always count as the same sentence.** Capitals and punctuation are ignored too, and so are the verb endings that follow from a pronoun.
 4. **A guess never earns the compliment tick.** Only a sentence that the coach has said is a compliment earns it, so no note is ready without one.
