@@ -12,6 +12,9 @@ pub type Outline {
   claim @runs.size == max(@size - run_size + 1, 0)
 
 pub fn Outline.new(wording: [Text]) -> Outline {
+  claim result.size == wording.size and result.whole == wording.join(" ")
+  claim every at, run in result.runs { run == wording[at..at + 5].join(" ") }
+
   run_count = max(wording.size - run_size + 1, 0)
   runs = List.filled_by(run_count, at => wording[at..at + run_size].join(" "))
   Outline { size: wording.size, whole: wording.join(" "), runs }
@@ -22,6 +25,15 @@ pub type Passages { wholes: Set<Text>, runs: Set<Text> }
 
 pub fn Passages.new(sentences: [Outline]) -> Passages {
   claim every sentence in sentences { result.has_sentence(sentence) }
+  claim every other: Outline {
+    if result.has_sentence(other) {
+      any sentence in sentences { sentence.whole == other.whole }
+    }
+  }
+
+  claim every run: Text {
+    result.runs.has(run) == any sentence in sentences { sentence.runs.has(run) }
+  }
 
   var passages = Passages { wholes: Set(), runs: Set() }
   for sentence in sentences { passages.wholes.add(sentence.whole) }
@@ -37,6 +49,13 @@ pub fn Passages.covered(self, sentence: Outline) -> List<Bool> {
   claim result.size == sentence.size
   claim if @has_sentence(sentence) {
     every is_covered in result { is_covered }
+  }
+
+  // Otherwise a word is covered exactly when it's one of five in a row that this note has.
+  claim if not @has_sentence(sentence) {
+    every word, is_covered in result {
+      is_covered == any at, run in sentence.runs { at <= word < at + 5 and @runs.has(run) }
+    }
   }
 
   if @has_sentence(sentence) { return List.filled(sentence.size, true) }
@@ -57,6 +76,15 @@ pub fn percent_shared(note: [Outline], other: Passages) -> Int {
   claim if (every sentence in note { other.has_sentence(sentence) })
       and (any sentence in note { sentence.size > 0 }) {
     result == 100
+  }
+
+  // It's the greatest whole percentage that the covered words reach.
+  spec all_words = note.sum(sentence => Int(sentence.size))
+  spec covered_words = note.sum(sentence => other.covered(sentence).count(is_covered => is_covered))
+  claim if all_words == 0 {
+    result == 0
+  } else {
+    result * all_words <= 100 * covered_words < (result + 1) * all_words
   }
 
   total = note.sum(sentence => Int(sentence.size))
