@@ -7,7 +7,7 @@ import ./english/person { Person }
 import ./rules/checklist { Checklist }
 import ./rules/kinds { Kind }
 import ./rules/note { Note }
-import ./rules/review { Review, Sentence }
+import ./rules/review { Review, Sentence, blanked }
 import ./rules/squad { Squad }
 import ./rules/updating
 import ./sample
@@ -39,15 +39,12 @@ pub live review = if @squad.player(@open_id else 0) is some(player) {
   @review_of_others
 }
 
+tested claim if @typing_at is none { @review == Review(@squad) }
+
 pub live checklists = @review.drafts.map(draft => Checklist(draft, @review))
 pub live open_id = (@squad.player(@chosen.value) else @squad.players.first())?.id()
 pub live can_undo = @history.can_undo()
 pub live can_redo = @history.can_redo()
-
-fn blanked(take whole: Squad, id: Int?) -> Squad {
-  if id is some(found) { whole.write(found, Note {}) }
-  whole
-}
 
 pub fn open(id: Int) {
   @chosen.set(id)

@@ -3,6 +3,7 @@
 import ../english/names { Cast }
 import ../english/words { Word }
 import ./kinds { Kind }
+import ./note { Note }
 import ./overlap { Outline, Pair, Passages }
 import ./slips { Slip }
 import ./squad { Player, Squad }
@@ -44,8 +45,64 @@ pub spec fn has_labels(draft: Draft, labels: Map<Text, Kind>) -> Bool {
   every sentence in draft.sentences { sentence.label == labels.get(sentence.outline.whole) }
 }
 
+// The draft has the sentences of its player's note, each with its own wording and guess, and the
+// passages of those that are spoken.
+pub spec fn is_read(draft: Draft, cast: Cast, names: Names) -> Bool {
+  spoken = draft.sentences.filter(sentence => sentence.is_spoken())
+  draft.sentences.map(sentence => sentence.words)
+      == draft.player.note.sentences(draft.player.person, cast)
+    and (every sentence in draft.sentences {
+      sentence.outline == Outline(wording.wording_of(sentence.words, names))
+        and sentence.guess == kinds.kind_of(sentence.words)
+    })
+    and draft.passages == Passages(spoken.map(sentence => sentence.outline))
+}
+
+pub spec fn all_slips(draft: Draft) -> [Slip] {
+  draft.sentences.flat_map(sentence => slips.slips_in(sentence.words, draft.player.person))
+}
+
+// How much of one note is in the other.
+pub spec fn share_of(one: Draft, other: Draft) -> Int {
+  overlap.percent_shared(one.sentences.map(sentence => sentence.outline), other.passages)
+}
+
+pub spec fn is_pair_of(pair: Pair, first: Draft, second: Draft) -> Bool {
+  pair.first == first.id()
+    and pair.second == second.id()
+    and pair.are_siblings
+      == (first.id() != second.id() and first.player.family == second.player.family)
+    and pair.percent == max(share_of(first, second), share_of(second, first))
+}
+
+// Each pair has the figures of two of the notes, and no two that share 1% or more are left out.
+pub spec fn are_pairs_of(pairs: [Pair], drafts: [Draft]) -> Bool {
+  (every pair in pairs { is_among(pair, drafts) }) and every at in 0..drafts.size {
+    every later in at + 1..drafts.size { is_listed(pairs, drafts[at], drafts[later]) }
+  }
+}
+
+spec fn is_among(pair: Pair, drafts: [Draft]) -> Bool {
+  pair.percent > 0 and any at in 0..drafts.size {
+    any later in at + 1..drafts.size { is_pair_of(pair, drafts[at], drafts[later]) }
+  }
+}
+
+spec fn is_listed(pairs: [Pair], first: Draft, second: Draft) -> Bool {
+  if share_of(first, second) > 0 or share_of(second, first) > 0 {
+    any pair in pairs { is_pair_of(pair, first, second) }
+  }
+}
+
 pub fn Review.new(squad: Squad) -> Review {
+  claim result.cast == squad.cast() and result.names == Names(result.cast.people)
+  claim result.drafts.map(draft => draft.player) == squad.players
   claim every draft in result.drafts { has_labels(draft, squad.labels) }
+  claim every draft in result.drafts {
+    is_read(draft, result.cast, result.names) and draft.slips == all_slips(draft)
+  }
+
+  claim are_pairs_of(result.pairs, result.drafts)
 
   cast = squad.cast()
   names = Names(cast.people)
@@ -65,15 +122,63 @@ pub fn Review.rereading(
     every draft in result.drafts { has_labels(draft, labels) }
   }
 
-  var fresh = read_draft(player, @cast, @names, labels)
-  fresh.slips.retain(slip => slip.start + slip.text.size != typing_at)
+  at = @drafts.find_where(draft => draft.id() == player.id()) else return self
   var drafts = copy @drafts
-  if drafts.find_where(draft => draft.id() == player.id()) is some(at) { drafts[at] = fresh }
-  Review { cast: @cast, names: @names, pairs: pairs_of(drafts), drafts }
+  drafts[at] = read_draft(player, @cast, @names, labels)
+  pairs = pairs_of(drafts)
+  drafts[at].slips.retain(slip => slip.start + slip.text.size != typing_at)
+  Review { cast: @cast, names: @names, pairs, drafts }
+}
+
+// The squad without one player's note, so that it stays the same while that note is typed in.
+pub fn blanked(take whole: Squad, id: Int?) -> Squad {
+  if id is some(found) { whole.write(found, Note {}) }
+  whole
+}
+
+// What the page shows is what a new review would, apart from a slip in the word that's being typed.
+pub proof fn rereading_is_fresh(whole: Squad, player: Player, typing_at: Int?) {
+  require whole.players.has(player)
+  require Review(whole) returns _, Review(blanked(whole, player.id())) returns _
+  require Review(blanked(whole, player.id()))
+    .rereading(player, whole.labels, typing_at: typing_at) returns _
+
+  spec shown =
+    Review(blanked(whole, player.id())).rereading(player, whole.labels, typing_at: typing_at)
+  spec fresh = Review(whole)
+  claim shown.cast == fresh.cast and shown.names == fresh.names and shown.pairs == fresh.pairs
+  claim shown.drafts.size == fresh.drafts.size
+  claim every at, draft in fresh.drafts {
+    finished = draft.slips.filter(slip => slip.start + slip.text.size != typing_at)
+    shown.drafts[at]
+      == if draft.id() == player.id() { Draft { ..draft, slips: finished } } else { draft }
+  }
+
+  spec others = blanked(whole, player.id())
+  spec before = Review(others)
+  prove others.players.size == whole.players.size
+  prove identical(others.players.map(each => each.person), whole.players.map(each => each.person))
+  prove identical(others.cast(), whole.cast())
+  prove identical(before.cast, fresh.cast) and identical(before.names, fresh.names)
+  prove before.drafts.size == fresh.drafts.size
+  prove every at in 0..fresh.drafts.size { before.drafts[at].id() == whole.players[at].id() }
+  prove every at in 0..fresh.drafts.size {
+    if whole.players[at].id() != player.id() { identical(before.drafts[at], fresh.drafts[at]) }
+  }
+
+  if before.drafts.find_where(draft => draft.id() == player.id()) is some(at) {
+    prove identical(whole.players[at], player)
+    prove identical(
+      before.drafts.with_item_at(at, read_draft(player, before.cast, before.names, whole.labels)),
+      fresh.drafts,
+    )
+  }
 }
 
 fn read_draft(player: Player, cast: Cast, names: Names, labels: Map<Text, Kind>) -> Draft {
+  claim result.player == player and is_read(result, cast, names)
   claim has_labels(result, labels)
+  claim result.slips == all_slips(result)
 
   sentences = player.note.sentences(player.person, cast).map(sentence => {
     outline = Outline(wording.wording_of(sentence, names))
@@ -97,10 +202,24 @@ fn read_draft(player: Player, cast: Cast, names: Names, labels: Map<Text, Kind>)
 
 // Every two notes that share something. Those that are too alike come first, siblings foremost.
 fn pairs_of(drafts: [Draft]) -> List<Pair> {
+  claim are_pairs_of(result, drafts)
+
   outlines = drafts.map(draft => draft.sentences.map(sentence => sentence.outline))
   var pairs = List<Pair>()
   for at, first in drafts {
+    invariant every pair in pairs { is_among(pair, drafts) }
+    invariant every one in 0..at {
+      every other in one + 1..drafts.size { is_listed(pairs, drafts[one], drafts[other]) }
+    }
+
     for later in at + 1..drafts.size {
+      invariant every pair in pairs { is_among(pair, drafts) }
+      invariant every one in 0..at {
+        every other in one + 1..drafts.size { is_listed(pairs, drafts[one], drafts[other]) }
+      }
+
+      invariant every other in at + 1..later { is_listed(pairs, first, drafts[other]) }
+
       second = drafts[later]
       percent = max(
         overlap.percent_shared(outlines[at], second.passages),

@@ -35,3 +35,10 @@ test "a name is no likelier than a pronoun to start a new sentence" {
   expect pairs(["\"Mine!\" Maya yells. Wait... Maya won.", "\"Mine!\" he yells. Wait... he won."])
     == [(1, 2, 100, true)]
 }
+
+test "only the word at the caret is held back, and only in the note that's being typed in" {
+  whole = squad_with(["Leo found Sam", "Ava found Sam"])
+  shown = Review(blanked(whole, 1)).rereading(whole.players[0], whole.labels, typing_at: 13)
+  expect shown.drafts[..2].map(draft => draft.slips.map(slip => slip.text))
+    == [["Leo"], ["Ava", "Sam"]]
+}
