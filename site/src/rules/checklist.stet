@@ -2,7 +2,8 @@
 
 import ./kinds { Kind }
 import ./overlap { Pair }
-import ./review { Draft, Review, Sentence, has_labels }
+import ./review { Draft, Review, Sentence, has_all_slips, are_pairs_of, has_labels, share_of }
+import ./squad
 
 // A compliment that another child gets too is no longer specific to either of them.
 pub type Compliment =
@@ -26,6 +27,13 @@ pub fn Checklist.new(draft: Draft, review: Review) -> Checklist {
     == every sentence in draft.sentences { not sentence.kind().is_advice() }
   claim (result.compliment == :missing)
     == every sentence in draft.sentences { not sentence.kind().is_compliment() }
+  claim result.id == draft.id() and result.slip_count == draft.slips.size
+  claim every pair: Pair {
+    result.too_alike.has(pair)
+      == (review.pairs.has(pair)
+        and (pair.first == draft.id() or pair.second == draft.id())
+        and pair.is_too_alike())
+  }
 
   Checklist {
     id: draft.id(),
@@ -110,5 +118,29 @@ pub proof fn a_guess_is_never_enough(draft: Draft, review: Review, labels: Map<T
         and sentence.is_spoken()
         and review.mostly_in(sentence, draft.id()).is_empty()
     }
+  }
+}
+
+// Nobody finds another child's name, there by accident, in a note that's ready. What this lemma and
+// the next require is what `Review.new` claims.
+pub proof fn a_ready_note_names_nobody_else(draft: Draft, review: Review) {
+  require has_all_slips(draft)
+  claim if Checklist(draft, review).is_ready() {
+    every sentence in draft.sentences {
+      every word in sentence.words {
+        if word.sense is :name(id, _) { id == draft.id() or word.is_deliberate }
+      }
+    }
+  }
+}
+
+// Nor do they find that half of it is another child's, or a fifth of it a sibling's.
+pub proof fn ready_notes_are_unlike(review: Review, at: Int, later: Int) {
+  require are_pairs_of(review.pairs, review.drafts), 0 <= at < later < review.drafts.size
+
+  spec (one, other) = (review.drafts[at], review.drafts[later])
+  claim if Checklist(one, review).is_ready() or Checklist(other, review).is_ready() {
+    limit = if squad.are_siblings(one.player, other.player) { 20 } else { 50 }
+    share_of(one, other) < limit and share_of(other, one) < limit
   }
 }

@@ -58,8 +58,17 @@ pub spec fn is_read(draft: Draft, cast: Cast, names: Names) -> Bool {
     and draft.passages == Passages(spoken.map(sentence => sentence.outline))
 }
 
-pub spec fn all_slips(draft: Draft) -> [Slip] {
-  draft.sentences.flat_map(sentence => slips.slips_in(sentence.words, draft.player.person))
+// The draft has the slips of each of its sentences, and so every teammate's name that isn't marked.
+pub spec fn has_all_slips(draft: Draft) -> Bool {
+  owner = draft.player.person
+  draft.slips == draft.sentences.flat_map(sentence => slips.slips_in(sentence.words, owner))
+    and every sentence in draft.sentences {
+      every word in sentence.words {
+        if word.sense is :name(id, _) and id != owner.id and not word.is_deliberate {
+          draft.slips.has(Slip { start: word.start, text: word.text, fault: :name(id) })
+        }
+      }
+    }
 }
 
 // How much of one note is in the other.
@@ -99,7 +108,7 @@ pub fn Review.new(squad: Squad) -> Review {
   claim result.drafts.map(draft => draft.player) == squad.players
   claim every draft in result.drafts { has_labels(draft, squad.labels) }
   claim every draft in result.drafts {
-    is_read(draft, result.cast, result.names) and draft.slips == all_slips(draft)
+    is_read(draft, result.cast, result.names) and has_all_slips(draft)
   }
 
   claim are_pairs_of(result.pairs, result.drafts)
@@ -178,7 +187,7 @@ pub proof fn rereading_is_fresh(whole: Squad, player: Player, typing_at: Int?) {
 fn read_draft(player: Player, cast: Cast, names: Names, labels: Map<Text, Kind>) -> Draft {
   claim result.player == player and is_read(result, cast, names)
   claim has_labels(result, labels)
-  claim result.slips == all_slips(result)
+  claim has_all_slips(result)
 
   sentences = player.note.sentences(player.person, cast).map(sentence => {
     outline = Outline(wording.wording_of(sentence, names))
@@ -197,6 +206,10 @@ fn read_draft(player: Player, cast: Cast, names: Names, labels: Map<Text, Kind>)
   }))
 
   found = sentences.flat_map(sentence => slips.slips_in(sentence.words, player.person))
+  prove every sentence in sentences {
+    every slip in slips.slips_in(sentence.words, player.person) { found.has(slip) }
+  }
+
   Draft { player, sentences, passages, slips: found }
 }
 
@@ -245,17 +258,35 @@ pub fn Review.draft(self, id: Int) -> read Draft? { @drafts.first_where(draft =>
 
 // The other players whose notes have the same sentence.
 pub fn Review.also_in(self, sentence: Sentence, owner: Int) -> List<Int> {
+  claim every id: Int {
+    result.has(id)
+      == (id != owner and any draft in @drafts {
+        draft.id() == id and draft.passages.has_sentence(sentence.outline)
+      })
+  }
+
   @others_where(owner, draft => draft.passages.has_sentence(sentence.outline))
 }
 
 // The other players whose notes have the same sentence, or over half of it.
 pub fn Review.mostly_in(self, sentence: Sentence, owner: Int) -> List<Int> {
+  claim every id: Int {
+    result.has(id)
+      == (id != owner
+        and any draft in @drafts { draft.id() == id and has_most_of(draft, sentence.outline) })
+  }
+
   outline = sentence.outline
   @others_where(
     owner,
     draft => draft.passages.has_sentence(outline)
       or draft.passages.covered(outline).count(is_covered => is_covered) * 2 > outline.size,
   )
+}
+
+pub spec fn has_most_of(draft: Draft, outline: Outline) -> Bool {
+  shared = draft.passages.covered(outline).count(is_covered => is_covered)
+  draft.passages.has_sentence(outline) or shared > outline.size - shared
 }
 
 fn Review.others_where(self, owner: Int, is_wanted: fn(Draft) -> Bool) -> List<Int> {
