@@ -79,26 +79,36 @@ fn is_all_capitals(text: Str) -> Bool {
   text == unicode.upper(text) and text != unicode.lower(text)
 }
 
-// Mends the punctuation that a new name doesn't fit: "T.J.." and "Maya' goal".
-pub fn tidied(passage: [Word]) -> List<Word> {
-  var tidy = passage.list(), is_quoting = false
+// Retells a passage, and mends the punctuation that a new name doesn't fit: "T.J.." and "Maya'
+// goal".
+pub fn adapted(passage: [Word], from: Who, to: Person) -> List<Word> {
+  var all = retell(passage, from, to), is_quoting = false
   for at, word in passage {
-    follows_name =
-      at > 0 and passage[at - 1].space.is_empty() and passage[at - 1].sense is :name(_, _)
-    if word.key == "." and follows_name {
-      tidy[at - 1].text = passage[at - 1].text.trim_suffix(".")
-    }
+    follows_new_name = at > 0
+      and passage[at - 1].space.is_empty()
+      and passage[at - 1].sense is :name(_, _)
+      and all[at - 1].text != passage[at - 1].text
+    if word.key == "." and follows_new_name { all[at - 1].text = all[at - 1].text.trim_suffix(".") }
 
     if word.key is not "'" | "‘" { continue }
 
-    if follows_name and not is_quoting and not passage[at - 1].key.ends_with("s") {
-      tidy[at].text.add("s")
+    if word.key == "'"
+        and follows_new_name
+        and not is_quoting
+        and needs_s(passage[at - 1], all[at - 1]) {
+      all[at].text.add("s")
     }
 
     is_quoting = word.space.is_empty() and (at == 0 or not passage[at - 1].space.is_empty())
   }
 
-  tidy
+  all
+}
+
+// A lone apostrophe makes a possessive of a name such as "James" or "Max". After any other, it ends
+// a quotation.
+fn needs_s(old_name: Word, new_name: Word) -> Bool {
+  old_name.key.bytes.last() is some('s' | 'x' | 'z') and not new_name.key.ends_with("s")
 }
 
 // A word that could be read in ways that retell it differently, so the coach has to choose.

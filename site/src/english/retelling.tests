@@ -6,7 +6,7 @@ fn read_for(text: Str, owner: Person) -> List<Word> {
 }
 
 fn told(text: Str, from: Person, to: Person) -> Text {
-  words.joined(tidied(retell(read_for(text, from), :player(from.id), to)))
+  words.joined(adapted(read_for(text, from), :player(from.id), to))
 }
 
 // The same sentence about Maya, Leo and Sam.
@@ -75,6 +75,15 @@ test "each form of a name becomes the same form of the other" {
   expect told("We shout 'Go James' a lot.", james, maya) == "We shout 'Go Maya' a lot."
   expect told("Maya runs. I like Maya.", maya, tj) == "T.J. runs. I like T.J."
   expect told("T.J. runs. I like T.J.", tj, maya) == "Maya runs. I like Maya."
+}
+
+test "punctuation is only mended where a new name doesn't fit it" {
+  expect told("She found T.J... and scored.", maya, leo) == "He found T.J... and scored."
+  expect told("She yells 'it's the kids' turn, Leo' a lot.", maya, james)
+    == "He yells 'it's the kids' turn, Leo' a lot."
+  expect told("We shout \"'Go Maya'\" a lot.", maya, sam) == "We shout \"'Go Sam'\" a lot."
+  expect told("Maya‘s goal", maya, sam) == "Sam‘s goal"
+  expect told("James’ goal", james, sam) == "Sam’s goal"
 }
 
 test "retelling a sentence for its own player changes nothing" {

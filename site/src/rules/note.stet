@@ -54,7 +54,7 @@ pub fn Note.written(passage: [Word]) -> Note {
 
 // Writes a passage for the owner's note, with all that was about `from` now about `to`.
 pub fn Note.retold(passage: [Word], from: Who, to: Person, owner: Person) -> Note {
-  var retold = retelling.retell(passage, from, to)
+  var retold = retelling.adapted(passage, from, to)
   for at, word in passage {
     is_changed = retelling.is_about(word, from, passage)
     if is_changed and to.id == owner.id {
@@ -64,7 +64,7 @@ pub fn Note.retold(passage: [Word], from: Who, to: Person, owner: Person) -> Not
     }
   }
 
-  Note.written(retelling.tidied(retold))
+  Note.written(retold)
 }
 
 // Leo's "his" would be mistaken for Ben's once it's in Ben's note, unless it's marked. A mere guess

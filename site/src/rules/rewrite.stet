@@ -20,7 +20,7 @@ pub fn Rewrite.choose(edit self, start: Int, sense: Sense) {
 pub data Preview { key start: Int, text: Text, space: Text, is_changed: Bool }
 
 pub fn Rewrite.preview(self) -> List<Preview> {
-  retold = retelling.tidied(retelling.retell(@passage, @from, @to))
+  retold = retelling.adapted(@passage, @from, @to)
   List.filled_by(retold.size, at => {
     word = retold[at]
     Preview {
