@@ -15,7 +15,9 @@ pub fn read_text(
   deliberate: [Mark] = [],
 ) -> List<List<Word>> {
   var all = cast.mark_names(words.split(text), owner.id)
-  for edit word in all { word.is_deliberate = deliberate.has(word.mark()) }
+  for edit word in all {
+    word.is_deliberate = deliberate.any(mark => mark.is_on(word))
+  }
 
   var done = List<List<Word>>()
   for unread in sentences.split(all) {

@@ -31,7 +31,10 @@ pub data Word {
 pub data Mark { start: Int, key: Text }
 pub Mark is Json
 
-pub fn Word.mark(self) -> Mark { Mark { start: @start, key: @key } }
+// The last period of "T.J." is in the word or not, depending on what follows, so it doesn't count.
+pub fn Mark.is_on(self, word: Word) -> Bool {
+  @start == word.start and @key.trim_suffix(".") == word.key.trim_suffix(".")
+}
 
 pub fn Word.senses(self) -> List<Sense> { [@sense] + @other_senses }
 

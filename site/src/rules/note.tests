@@ -1,4 +1,4 @@
-import ../english/examples { cast, james, maya, sam }
+import ../english/examples { cast, james, leo, maya, sam, tj }
 
 const leo_on_purpose = Note { text: "Hi Leo!", deliberate: [Mark { start: 3, key: "leo" }] }
 
@@ -34,4 +34,13 @@ test "a teammate's pronoun is still theirs in the note of someone who shares it"
 
   for_sam = Note.retold(for_james.sentences(james, cast()).flatten(), :player(james.id), sam, sam)
   expect for_sam.text == "Sam set up Leo for his goal, and they smiled."
+}
+
+test "a mark stays on a name that ends in a period, whether or not the sentence goes on" {
+  note = Note { text: "Hi T.J.", deliberate: [Mark { start: 3, key: "t.j" }] }
+  expect marked(note) == [(3, "T.J")]
+  expect marked(note.typed("Hi T.J. and all", 15)) == [(3, "T.J.")]
+
+  passage = leo_on_purpose.typed("Hi Leo.", 7).sentences(maya, cast()).flatten()
+  expect marked(Note.retold(passage, :player(leo.id), tj, maya)) == [(3, "T.J")]
 }
