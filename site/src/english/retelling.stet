@@ -20,6 +20,9 @@ fn is_pronoun_of(word: Word, who: Who) -> Bool { word.sense is :pronoun(meant, _
 pub fn retell(passage: [Word], from: Who, to: Person) -> List<Word> {
   claim result.size == passage.size
   claim every at in 0..passage.size { is_retold(passage[at], result[at], passage, from, to) }
+  claim every at, word in passage {
+    Word { ..result[at], text: word.text, key: word.key } == word
+  }
 
   passage.map(word => if is_about(word, from, passage) { respelled(word, to) } else { word })
 }
@@ -82,8 +85,17 @@ fn is_all_capitals(text: Str) -> Bool {
 // Retells a passage, and mends the punctuation that a new name doesn't fit: "T.J.." and "Maya'
 // goal".
 pub fn adapted(passage: [Word], from: Who, to: Person) -> List<Word> {
+  claim result.size == passage.size
+  claim every at in 0..passage.size { is_adapted(result[at], passage, at, from, to) }
+
   var all = retell(passage, from, to), is_quoting = false
+  spec retold = all
   for at, word in passage {
+    invariant all.size == passage.size
+    invariant every done in 0..passage.size { is_tidied(all[done], retold, passage, done) }
+    invariant every later in at..passage.size { all[later] == retold[later] }
+    invariant if at > 0 and passage[at - 1].sense is :name(_, _) { all[at - 1] == retold[at - 1] }
+
     follows_new_name = at > 0
       and passage[at - 1].space.is_empty()
       and passage[at - 1].sense is :name(_, _)
@@ -93,6 +105,7 @@ pub fn adapted(passage: [Word], from: Who, to: Person) -> List<Word> {
     if word.key is not "'" | "‘" { continue }
 
     if word.key == "'"
+        and word.sense == :plain
         and follows_new_name
         and not is_quoting
         and needs_s(passage[at - 1], all[at - 1]) {
@@ -103,6 +116,29 @@ pub fn adapted(passage: [Word], from: Who, to: Person) -> List<Word> {
   }
 
   all
+}
+
+pub spec fn is_adapted(after: Word, passage: [Word], at: Int, from: Who, to: Person) -> Bool {
+  is_tidied(after, retell(passage, from, to), passage, at)
+}
+
+// A word is as `retell` left it, except that a new name may lose its period before another, and an
+// apostrophe after a new name may gain an "s".
+spec fn is_tidied(after: Word, retold: [Word], passage: [Word], at: Int) -> Bool {
+  word = retold[at]
+  loses_period = is_new_name(retold, passage, at)
+    and at + 1 < passage.size
+    and passage[at + 1].key == "."
+    and word.text == "{after.text}."
+  gains_s = at > 0
+    and is_new_name(retold, passage, at - 1)
+    and passage[at].key == "'"
+    and after.text == "{word.text}s"
+  Word { ..after, text: word.text } == word and (after.text == word.text or loses_period or gains_s)
+}
+
+spec fn is_new_name(retold: [Word], passage: [Word], at: Int) -> Bool {
+  passage[at].sense is :name(_, _) and retold[at].text != passage[at].text
 }
 
 // A lone apostrophe makes a possessive of a name such as "James" or "Max". After any other, it ends

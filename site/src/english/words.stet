@@ -116,7 +116,13 @@ pub fn split(text: Str) -> List<Word> {
   words
 }
 
+pub spec fn spelled(words: [Word]) -> [u8] {
+  words.flat_map(word => word.text.bytes + word.space.bytes)
+}
+
 pub fn joined(words: [Word]) -> Text {
+  claim result == spelled(words)
+
   var text = ""
   for word in words { text.add("{word.text}{word.space}") }
   text

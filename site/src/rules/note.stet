@@ -7,7 +7,7 @@ import ../english/person { Person }
 import ../english/pronouns
 import ../english/reading
 import ../english/retelling
-import ../english/words { Mark, Who, Word }
+import ../english/words { Mark, Who, Word, spelled }
 
 pub data Note { text: Text = "", deliberate: List<Mark> = [] }
 pub Note is Json
@@ -39,9 +39,36 @@ pub fn Note.typed(self, text: Str, caret: Int) -> Note {
 
 pub fn Note.append(edit self, part: Note) { self = @spliced(@text.size, @text.size, part) }
 
+// The mark that a word of a passage has, once the passage is written out.
+pub spec fn marks(mark: Mark, passage: [Word], at: Int) -> Bool {
+  mark.start == spelled(passage[..at]).size and mark.key == passage[at].key
+}
+
 pub fn Note.written(passage: [Word]) -> Note {
+  claim result.text == spelled(passage)
+  claim every at, word in passage {
+    if word.is_deliberate {
+      any mark in result.deliberate { marks(mark, passage, at) }
+    }
+  }
+
+  claim every mark in result.deliberate {
+    any at, word in passage { word.is_deliberate and marks(mark, passage, at) }
+  }
+
   var note = Note {}
-  for word in passage {
+  for done, word in passage {
+    invariant note.text == spelled(passage[..done])
+    invariant every at in 0..done {
+      if passage[at].is_deliberate {
+        any mark in note.deliberate { marks(mark, passage, at) }
+      }
+    }
+
+    invariant every mark in note.deliberate {
+      any at in 0..done { passage[at].is_deliberate and marks(mark, passage, at) }
+    }
+
     if word.is_deliberate {
       note.deliberate.push(Mark { start: note.text.size, key: word.key })
     }
@@ -54,8 +81,45 @@ pub fn Note.written(passage: [Word]) -> Note {
 
 // Writes a passage for the owner's note, with all that was about `from` now about `to`.
 pub fn Note.retold(passage: [Word], from: Who, to: Person, owner: Person) -> Note {
+  spec adapted = retelling.adapted(passage, from, to)
+  claim result.text == spelled(adapted)
+
+  // A mention that's on purpose stays so, unless it has just become the owner's.
+  claim every at, word in passage {
+    if word.is_deliberate and not (to.id == owner.id and retelling.is_about(word, from, passage)) {
+      any mark in result.deliberate { marks(mark, adapted, at) }
+    }
+  }
+
+  // A pronoun that's surely a teammate's can't be taken for the owner's afterward.
+  claim every at, word in adapted {
+    if is_teammates(word, from, owner) and pronouns.pronoun_of(word.key)?.0 == owner.pronouns {
+      any mark in result.deliberate { marks(mark, adapted, at) }
+    }
+  }
+
+  // No name is excused that the coach didn't excuse, and nor is a pronoun that fits nobody.
+  claim every mark in result.deliberate {
+    any at, word in passage {
+      marks(mark, adapted, at)
+        and (word.is_deliberate or (word.sense is :pronoun(who, _) and who != :unclaimed))
+    }
+  }
+
   var retold = retelling.adapted(passage, from, to)
   for at, word in passage {
+    invariant retold.size == passage.size
+    invariant every each in 0..passage.size {
+      Word { ..retold[each], is_deliberate: adapted[each].is_deliberate } == adapted[each]
+    }
+
+    invariant every later in at..passage.size { retold[later] == adapted[later] }
+    invariant every done in 0..at {
+      retold[done].is_deliberate
+        == (not (to.id == owner.id and retelling.is_about(passage[done], from, passage))
+          and (passage[done].is_deliberate or would_pass_for(adapted[done], owner, from)))
+    }
+
     is_changed = retelling.is_about(word, from, passage)
     if is_changed and to.id == owner.id {
       retold[at].is_deliberate = false
@@ -64,7 +128,15 @@ pub fn Note.retold(passage: [Word], from: Who, to: Person, owner: Person) -> Not
     }
   }
 
+  prove every at in 0..=passage.size { spelled(retold[..at]) == spelled(adapted[..at]) }
   Note.written(retold)
+}
+
+spec fn is_teammates(word: Word, from: Who, owner: Person) -> Bool {
+  word.sense is :pronoun(:player(id), _)
+    and id != owner.id
+    and from != :player(id)
+    and word.other_senses.is_empty()
 }
 
 // Leo's "his" would be mistaken for Ben's once it's in Ben's note, unless it's marked. A mere guess

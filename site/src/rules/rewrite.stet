@@ -8,7 +8,11 @@ import ./note { Note }
 // What's about `from` is to be about `to`, in the note of `owner`.
 pub data Rewrite { passage: List<Word>, from: Who, to: Person, owner: Person }
 
-pub fn Rewrite.note(self) -> Note { Note.retold(@passage, @from, @to, @owner) }
+pub fn Rewrite.note(self) -> Note {
+  claim result.text == words.spelled(retelling.adapted(@passage, @from, @to))
+
+  Note.retold(@passage, @from, @to, @owner)
+}
 
 pub fn Rewrite.doubts(self) -> List<Doubt> { retelling.doubts(@passage, @from, @to) }
 
@@ -20,6 +24,13 @@ pub fn Rewrite.choose(edit self, start: Int, sense: Sense) {
 pub data Preview { key start: Int, text: Text, space: Text, is_changed: Bool }
 
 pub fn Rewrite.preview(self) -> List<Preview> {
+  // The coach is shown the very words that will be written.
+  spec written = retelling.adapted(@passage, @from, @to)
+  claim result.size == written.size
+  claim every at, word in result {
+    word.text == written[at].text and word.space == written[at].space
+  }
+
   retold = retelling.adapted(@passage, @from, @to)
   List.filled_by(retold.size, at => {
     word = retold[at]
