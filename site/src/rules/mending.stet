@@ -55,6 +55,13 @@ fn only_pronouns_like(slip: Slip, sentence: [Word]) -> List<Word> {
 
 // The note with a slip's word marked as being there on purpose.
 pub fn excused(note: Note, slip: Slip) -> Note {
+  claim result.text == note.text
+  claim every mark: Mark {
+    result.deliberate.has(mark)
+      == (note.deliberate.has(mark)
+        or (mark.start == slip.start and mark.key == words.key_of(slip.text)))
+  }
+
   mark = Mark { start: slip.start, key: words.key_of(slip.text) }
   Note { ..note, deliberate: note.deliberate + [mark] }
 }
