@@ -3,6 +3,7 @@ import widgets/tabs
 import widgets/toasts
 import widgets/tooltips
 import ./dialogs
+import ./lending
 import ./screens
 import ./store
 import ./views/backup { Backups }
@@ -13,6 +14,11 @@ import ./views/questions { LoanDialog }
 import ./views/squad_dialogs { AddPlayers, NewSquad, TeamDetails }
 import ./views/top_bar { TopBar }
 import ./views/writing { Writing }
+
+// A passage that has a question only goes into a note once the coach has accepted the answers.
+claim before lending.insert(loan) {
+  loan.rewrite.doubts().is_empty() or lending.accepted_loan() returned _
+}
 
 view Page() {
   <div class="app" on.keydown={press(event)}>

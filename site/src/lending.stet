@@ -71,7 +71,9 @@ pub fn choose(start: Int, sense: Sense) {
   if edit @pending is some(loan) { loan.rewrite.choose(start, sense) }
 }
 
-pub fn accept() { insert(@pending.take() else return) }
+pub fn accept() { insert(accepted_loan() else return) }
+
+fn accepted_loan() -> Loan? { @pending.take() }
 
 pub fn cancel() { @pending = none }
 

@@ -24,6 +24,10 @@ pub fn retell(passage: [Word], from: Who, to: Person) -> List<Word> {
     Word { ..result[at], text: word.text, key: word.key } == word
   }
 
+  claim every at, word in passage {
+    result[at].text == text_as(word, word.sense, passage, from, to)
+  }
+
   passage.map(word => if is_about(word, from, passage) { respelled(word, to) } else { word })
 }
 
@@ -151,29 +155,101 @@ fn needs_s(old_name: Word, new_name: Word) -> Bool {
 pub data Doubt { key start: Int, choices: List<Choice> }
 pub data Choice { sense: Sense, text: Text }
 
+// How a word is written if it's read in this sense.
+pub spec fn text_as(word: Word, sense: Sense, passage: [Word], from: Who, to: Person) -> [u8] {
+  match sense {
+    :name(id, form) if from == :player(id) => name_like(to.called(form), word.text)
+    :pronoun(who, role) if who == from => styled_like(form_of(to.pronouns, role), word.text)
+    :verb(subject, forms) if has_pronoun_at(passage, subject, from) =>
+      styled_like(if to.pronouns == :they { forms.plural } else { forms.singular }, word.text)
+    else => word.text
+  }
+}
+
+pub spec fn has_pronoun_at(passage: [Word], start: Int, who: Who) -> Bool {
+  any word in passage {
+    word.start == start and word.sense is :pronoun(meant, _) and meant == who
+  }
+}
+
+pub spec fn offers(questions: [Doubt], word: Word, text: [u8]) -> Bool {
+  any doubt in questions {
+    doubt.start == word.start and any choice in doubt.choices { choice.text == text }
+  }
+}
+
 pub fn doubts(passage: [Word], from: Who, to: Person) -> List<Doubt> {
+  // If any reading of a word would be written differently, both ways are on offer.
+  claim every word in passage {
+    every sense in word.other_senses {
+      chosen = text_as(word, word.sense, passage, from, to)
+      other = text_as(word, sense, passage, from, to)
+      if other != chosen { offers(result, word, chosen) and offers(result, word, other) }
+    }
+  }
+
+  // Nothing else is asked, and each choice shows what its reading would write.
+  claim every doubt in result {
+    doubt.choices.size > 1 and any word in passage {
+      word.start == doubt.start and are_choices_for(doubt.choices, word, passage, from, to)
+    }
+  }
+
   var found = List<Doubt>()
   for word in passage {
     if word.other_senses.is_empty() { continue }
 
-    var choices = List<Choice>()
-    for sense in word.senses() {
-      tried = Word { ..word, sense, other_senses: [] }
-      text = if is_about(tried, from, passage) { respelled(tried, to).text } else { word.text }
-      if not choices.any(choice => choice.text == text) { choices.push(Choice { sense, text }) }
-    }
-
-    // The order doesn't depend on which is chosen, so the choices stay still on the page.
-    if choices.size > 1 {
-      found.push(Doubt { start: word.start, choices: choices.sorted_by(choice => choice.text) })
-    }
+    choices = choices_for(word, passage, from, to)
+    if choices.size > 1 { found.push(Doubt { start: word.start, choices }) }
   }
 
   found
 }
 
+// There's one choice for each way of writing the word.
+spec fn are_choices_for(
+  choices: [Choice],
+  word: Word,
+  passage: [Word],
+  from: Who,
+  to: Person,
+) -> Bool {
+  choices.all_distinct(choice => choice.text)
+    and (every choice in choices {
+      word.senses().has(choice.sense)
+        and choice.text == text_as(word, choice.sense, passage, from, to)
+    })
+    and every sense in word.senses() {
+      any choice in choices { choice.text == text_as(word, sense, passage, from, to) }
+    }
+}
+
+fn choices_for(word: Word, passage: [Word], from: Who, to: Person) -> List<Choice> {
+  claim are_choices_for(result, word, passage, from, to)
+
+  var choices = List<Choice>()
+  for sense in word.senses() {
+    tried = Word { ..word, sense, other_senses: [] }
+    text = if is_about(tried, from, passage) { respelled(tried, to).text } else { word.text }
+    if not choices.any(choice => choice.text == text) { choices.push(Choice { sense, text }) }
+  }
+
+  // The order doesn't depend on which is chosen, so the choices stay still on the page.
+  choices.sorted_by(choice => choice.text)
+}
+
 // Reads the word at `start` in one of its other senses.
 pub fn choose(edit passage: List<Word>, start: Int, sense: Sense) {
+  claim passage.size == (old passage).size
+  claim every at, word in old passage {
+    if word.start == start and word.other_senses.has(sense) {
+      passage[at] == Word { ..word, sense, other_senses: passage[at].other_senses }
+        and every each: Sense { passage[at].senses().has(each) == word.senses().has(each) }
+    } else {
+      passage[at] == word
+    }
+  }
+
   for edit word in passage {
     if word.start == start and word.other_senses.find(sense) is some(at) {
       word.other_senses[at] = replace(edit word.sense, sense)
