@@ -73,6 +73,7 @@ const doubtful = """
   [She marks|They mark] tightly, [tackles|tackle] cleanly and rarely [fouls|foul].
   [She presses|They press] high, [forces|force] mistakes and [pounces|pounce] on them.
   [She collects|They collect] the cones and pinnies.
+  [Maya|Sam] ran and Ava watched [her|their] pass.
   """
 
 pub fn version(line: Str, side: Int) -> Text {

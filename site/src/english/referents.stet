@@ -18,9 +18,8 @@ pub fn mark_pronouns(edit sentence: List<Word>, previous: [Word], owner: Person,
     role = possible_roles[0]
     people = candidates(Mention { sentence, at, previous, set, role }, owner, cast)
 
-    sentence[at].sense = :pronoun(people[0], role)
-    sentence[at].other_senses = people[1..].map(who => Sense.pronoun(who, role))
-      + possible_roles[1..].map(other => Sense.pronoun(people[0], other))
+    senses = possible_roles.flat_map(each => people.map(who => Sense.pronoun(who, each)))
+    (sentence[at].sense, sentence[at].other_senses) = (senses[0], senses[1..].list())
   }
 }
 
