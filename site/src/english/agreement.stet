@@ -8,45 +8,56 @@ import ./second_verbs
 import ./verbs { Verb }
 import ./words { Sense, Word, key_at }
 
-pub fn mark_verbs(edit sentence: List<Word>) {
+// Every judgment is made on `sentence`, so none depends on how an earlier word was marked.
+pub fn with_verbs(sentence: [Word]) -> List<Word> {
+  var marked = sentence.list()
   for at in 0..sentence.size {
-    if is_name(sentence, at) { continue }
-    if pronouns.pronoun_of(sentence[at].key) is some((set, :subject)) {
-      mark_verbs_of(edit sentence, at, set)
-    }
+    if subject_at(sentence, at) is some(set) { mark_verbs_of(edit marked, sentence, at, set) }
   }
+
+  marked
 }
 
-fn mark_verbs_of(edit sentence: List<Word>, subject: Int, set: Pronouns) {
+fn subject_at(sentence: [Word], at: Int) -> Pronouns? {
+  if is_name(sentence, at) { return none }
+  some((set, :subject)) = pronouns.pronoun_of(key_at(sentence, at)) else return none
+  set
+}
+
+fn mark_verbs_of(edit marked: List<Word>, sentence: [Word], subject: Int, set: Pronouns) {
   start = sentence[subject].start
   if is_inverted(sentence, subject) {
     if verbs.auxiliary(sentence[subject - 1].key) is not none {
-      sentence[subject - 1] = sentence[subject - 1].unread()
-      second_verbs.settle(edit sentence[subject - 1], start, :yes)
+      marked[subject - 1] = marked[subject - 1].unread()
+      second_verbs.settle(edit marked[subject - 1], start, :yes)
     }
 
-    second_verbs.mark(edit sentence, subject, none, set)
+    second_verbs.mark(edit marked, sentence, subject, none, set)
     return
   }
 
   if is_half_of_subject(sentence, subject) { return }
-  at = main_verb_position(sentence, subject) else {
-    second_verbs.mark(edit sentence, subject, none, set)
-    return
-  }
+  main_verb = main_verb_position(sentence, subject)
+  if main_verb is some(at) { mark_main_verb(edit marked[at], sentence, at, start, set) }
+  second_verbs.mark(edit marked, sentence, subject, main_verb, set)
+}
 
-  sentence[at] = sentence[at].unread()
-  if sentence[at].key == "'s" {
-    mark_apostrophe_s(edit sentence, at, start)
-  } else if lexicon.same_in_the_past.has(sentence[at].key) {
+// It may be an earlier pronoun's verb instead, as "smiles" is in "She is faster than he, works
+// hard, smiles and sings".
+fn mark_main_verb(edit word: Word, sentence: [Word], at: Int, subject: Int, set: Pronouns) {
+  earlier = word.senses().filter(sense => sense is :verb(_, _))
+  word = word.unread()
+  if word.key == "'s" {
+    mark_apostrophe_s(edit word, sentence, at, subject)
+  } else if lexicon.same_in_the_past.has(word.key) {
     if set == :they and second_verbs.present_tense(sentence) is some(verdict) {
-      second_verbs.settle(edit sentence[at], start, verdict)
+      second_verbs.settle(edit word, subject, verdict)
     }
   } else if forms_at(sentence, at, set) is some(forms) {
-    sentence[at].sense = :verb(start, forms)
+    word.sense = :verb(subject, forms)
   }
 
-  second_verbs.mark(edit sentence, subject, at, set)
+  word.other_senses += earlier
 }
 
 // Whether the verb comes first, as in "Does she ever rest?" but not in "The truth is she does."
@@ -118,11 +129,11 @@ fn forms_at(sentence: [Word], at: Int, set: Pronouns) -> Verb? {
 }
 
 // "She's quick" becomes "they're quick", but "she's grown" becomes "they've grown".
-fn mark_apostrophe_s(edit sentence: List<Word>, at: Int, subject: Int) {
+fn mark_apostrophe_s(edit word: Word, sentence: [Word], at: Int, subject: Int) {
   senses = plurals_of_apostrophe_s(sentence, skip_adverbs(sentence, at + 1))
     .map(plural => Sense.verb(subject, Verb { singular: "'s", plural }))
-  sentence[at].sense = senses[0]
-  sentence[at].other_senses = senses[1..].list()
+  word.sense = senses[0]
+  word.other_senses = senses[1..].list()
 }
 
 // `next` is the word that the "'s" leads to. The likelier answer comes first.

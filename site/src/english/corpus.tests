@@ -73,6 +73,7 @@ const doubtful = """
   [She marks|They mark] tightly, [tackles|tackle] cleanly and rarely [fouls|foul].
   [She presses|They press] high, [forces|force] mistakes and [pounces|pounce] on them.
   [She collects|They collect] the cones and pinnies.
+  [She is|They are] faster than he, [works|work] hard, [smiles|smile] a lot and [sings|sing].
   [Maya|Sam] ran and Ava watched [her|their] pass.
   """
 

@@ -21,8 +21,7 @@ pub fn read_text(
 
   var done = List<List<Word>>()
   for unread in sentences.split(all) {
-    var sentence = unread
-    agreement.mark_verbs(edit sentence)
+    var sentence = agreement.with_verbs(unread)
     referents.mark_pronouns(edit sentence, done.last() else [], owner, cast)
     done.push(sentence)
   }

@@ -23,7 +23,13 @@ data Stretch {
 }
 
 // `main_verb` is none if no verb follows the pronoun, as in "Not only is she quick".
-pub fn mark(edit sentence: List<Word>, subject: Int, main_verb: Int?, set: Pronouns) {
+pub fn mark(
+  edit marked: List<Word>,
+  sentence: [Word],
+  subject: Int,
+  main_verb: Int?,
+  set: Pronouns,
+) {
   first = main_verb else subject
   has_rival = is_in_inner_clause(sentence, subject)
   var stretch = Stretch {
@@ -48,7 +54,7 @@ pub fn mark(edit sentence: List<Word>, subject: Int, main_verb: Int?, set: Prono
     }
   }
 
-  for at, verdict in verdicts { settle(edit sentence[at], sentence[subject].start, verdict) }
+  for at, verdict in verdicts { settle(edit marked[at], sentence[subject].start, verdict) }
 }
 
 // A word that could be an earlier pronoun's verb keeps that sense too, as "runs" does in "She finds
