@@ -1,6 +1,7 @@
 // The two forms of a verb that depend on its subject, as in "she tries" and "they try".
 
 import ./pronouns { Pronouns }
+import ./words
 
 pub data Verb { singular: Text, plural: Text }
 
@@ -45,12 +46,44 @@ fn look_up(forms: [(Text, Text)], key: Str) -> Verb? {
 // A form of "be", "have" or "do" that changes with its subject.
 pub fn auxiliary(key: Str) -> Verb? { look_up(irregular_forms, key) }
 
+// Whichever of the two a sentence has, it counts as the same sentence.
+pub spec fn count_alike(one: Str, other: Str) -> Bool {
+  one == other or (stem(one) == stem(other) and is_ordinary(one) and is_ordinary(other))
+}
+
+fn is_ordinary(key: Str) -> Bool {
+  words.is_spoken_key(key) and pronouns.pronoun_of(key) is none
+}
+
+const are_listed_forms_alike = (irregular_forms + odd_forms).all(
+  pair => stem(pair.0) == stem(pair.1) and is_ordinary(pair.0) and is_ordinary(pair.1)
+)
+
 // Gives both forms of a verb in the present tense, from either of them.
 pub fn conjugate(key: Str) -> Verb {
+  claim result.singular == key or result.plural == key
+  claim count_alike(result.singular, result.plural)
+
+  prove are_listed_forms_alike
   if auxiliary(key) is some(verb) { return verb }
   if look_up(odd_forms, key) is some(verb) { return verb }
-  if has_s_ending(key) { return Verb { singular: key, plural: without_s(key) } }
-  Verb { singular: with_s(key), plural: key }
+
+  verb = if has_s_ending(key) {
+    Verb { singular: key, plural: without_s(key) }
+  } else {
+    Verb { singular: with_s(key), plural: key }
+  }
+
+  // Spelling alone would make "his" of "hi" and "has" of "ha". Such a word has no other form.
+  if could_be_regular(verb.singular) and could_be_regular(verb.plural) {
+    verb
+  } else {
+    Verb { singular: key, plural: key }
+  }
+}
+
+fn could_be_regular(key: Str) -> Bool {
+  key.size > 1 and is_ordinary(key) and auxiliary(key) is none
 }
 
 // Whether it ends as "runs" and "goals" do, and not as "pass" and "focus" do.
@@ -64,12 +97,16 @@ fn takes_es(key: Str) -> Bool {
 }
 
 fn with_s(key: Str) -> Text {
+  claim if key.size > 1 { regular_stem(result) == regular_stem(key) }
+
   if takes_es(key) { return "{key}es" }
   front = key.strip_suffix("y") else return "{key}s"
   if front.bytes.last() is some('a' | 'e' | 'o' | 'u') { "{key}s" } else { "{front}ies" }
 }
 
 fn without_s(key: Str) -> Text {
+  claim if result.size > 1 { regular_stem(result) == regular_stem(key) }
+
   if key.size > 4 and key.strip_suffix("ies") is some(front) { return "{front}y" }
   if key.strip_suffix("es") is some(front) and takes_es(front) {
     // "Passes" loses two letters, but "loses" only one.
@@ -82,9 +119,10 @@ fn without_s(key: Str) -> Text {
 const ending_letters = ascii_set("es")
 
 // What both forms of a verb have in common. It's for comparing, and often isn't a word.
-pub fn stem(key: Str) -> Text {
-  if auxiliary(key) is some(verb) { return verb.plural }
+pub fn stem(key: Str) -> Text { auxiliary(key)?.plural else regular_stem(key) }
+
+fn regular_stem(key: Str) -> Text {
   front = key.trim_end_chars(ending_letters)
-  if front.size < 2 { return key.first_chars(2) }
+  if front.size < 2 { return key.first_bytes(2) }
   if front.strip_suffix("i") is some(start) { "{start}y" } else { front }
 }

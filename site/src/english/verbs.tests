@@ -26,3 +26,9 @@ test "a made-up verb's forms have one stem too" (first: Letter, last: (Letter, L
   verb = conjugate("b{first.name}{last.0.name}{last.1.name}{last.2.name}")
   expect stem(verb.singular) == stem(verb.plural)
 }
+
+test "a word isn't given a form that's really another word" {
+  for key in ["hi", "ha", "doe", "dos", "haves", "y", "x"] {
+    expect conjugate(key) == Verb { singular: key, plural: key }
+  }
+}
