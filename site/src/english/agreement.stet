@@ -4,18 +4,59 @@
 import ./classes { is_name, is_spoken, skip_adverbs }
 import ./lexicon
 import ./pronouns { Pronouns }
-import ./second_verbs
+import ./possible_verbs
+import ./second_verbs { is_settled, keeps_verbs }
 import ./verbs { Verb }
-import ./words { Sense, Word, key_at }
+import ./words { Sense, Word, has_sense, is_same_word, is_well_read, key_at }
 
 // Every judgment is made on `sentence`, so none depends on how an earlier word was marked.
 pub fn with_verbs(sentence: [Word]) -> List<Word> {
+  claim is_marked(result, sentence)
+  claim every subject in 0..sentence.size { has_second_verbs(result, sentence, subject) }
+
   var marked = sentence.list()
   for at in 0..sentence.size {
+    invariant is_marked(marked, sentence)
+    invariant every subject in 0..at { has_second_verbs(marked, sentence, subject) }
+
     if subject_at(sentence, at) is some(set) { mark_verbs_of(edit marked, sentence, at, set) }
   }
 
   marked
+}
+
+pub spec fn is_marked(marked: [Word], sentence: [Word]) -> Bool {
+  marked.size == sentence.size and every at, word in sentence {
+    is_same_word(word, marked[at]) and if is_well_read(word) { is_well_read(marked[at]) }
+  }
+}
+
+pub spec fn has_second_verbs(marked: [Word], sentence: [Word], subject: Int) -> Bool {
+  marked.size == sentence.size and 0 <= subject < sentence.size and every at, word in sentence {
+    if is_second_verb(sentence, at, subject) {
+      has_sense(marked[at], :verb(sentence[subject].start, verbs.conjugate(word.key)))
+    }
+  }
+}
+
+// The word at `at` is found as a possible second verb of the pronoun at `subject`.
+pub spec fn is_second_verb(sentence: [Word], at: Int, subject: Int) -> Bool {
+  set = subject_at(sentence, subject) else return false
+  if leads_pronoun(sentence, at) { return false }
+  if is_inverted(sentence, subject) {
+    return possible_verbs.is_found(sentence, at, subject, subject, set)
+  }
+
+  first = main_verb_position(sentence, subject) else subject
+  not is_half_of_subject(sentence, subject)
+    and possible_verbs.is_found(sentence, at, first, subject, set)
+}
+
+// In "She found Leo, and wasn't he pleased?", "wasn't" goes with the pronoun after it.
+spec fn leads_pronoun(sentence: [Word], at: Int) -> Bool {
+  verbs.auxiliary(key_at(sentence, at)) is not none
+    and subject_at(sentence, at + 1) is not none
+    and is_inverted(sentence, at + 1)
 }
 
 fn subject_at(sentence: [Word], at: Int) -> Pronouns? {
@@ -25,6 +66,12 @@ fn subject_at(sentence: [Word], at: Int) -> Pronouns? {
 }
 
 fn mark_verbs_of(edit marked: List<Word>, sentence: [Word], subject: Int, set: Pronouns) {
+  proved require is_marked(marked, sentence), subject_at(sentence, subject) == set
+  claim is_marked(marked, sentence) and has_second_verbs(marked, sentence, subject)
+  claim every at, word in old marked {
+    leads_pronoun(sentence, at) or keeps_verbs(word, marked[at])
+  }
+
   start = sentence[subject].start
   if is_inverted(sentence, subject) {
     if verbs.auxiliary(sentence[subject - 1].key) is not none {
@@ -45,6 +92,9 @@ fn mark_verbs_of(edit marked: List<Word>, sentence: [Word], subject: Int, set: P
 // It may be an earlier pronoun's verb instead, as "smiles" is in "She is faster than he, works
 // hard, smiles and sings".
 fn mark_main_verb(edit word: Word, sentence: [Word], at: Int, subject: Int, set: Pronouns) {
+  proved require 0 <= at < sentence.size and word.key == sentence[at].key
+  claim is_settled(old word, word)
+
   earlier = word.senses().filter(sense => sense is :verb(_, _))
   word = word.unread()
   if word.key == "'s" {

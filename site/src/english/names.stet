@@ -30,6 +30,10 @@ fn spellings_of(person: Person) -> List<Spelling> {
 
 // Makes each name one word. A name that two players share is taken to be the note's owner.
 pub fn Cast.mark_names(self, all: [Word], owner: Int) -> List<Word> {
+  claim every word in result {
+    all.has(word) or (word.sense is :name(_, _) and word.other_senses.is_empty())
+  }
+
   var marked = List<Word>(), at = 0
   while at < all.size {
     spelling = @spelling_at(all, at, owner) else {

@@ -36,9 +36,20 @@ fn ends_opening_clause(sentence: [Word], comma: Int, subject: Int) -> Bool {
     )
 }
 
+// The word at `at` follows a joint that's at `first` or later, and could be the subject's verb.
+pub spec fn is_found(sentence: [Word], at: Int, first: Int, subject: Int, set: Pronouns) -> Bool {
+  any joint in first..sentence.size {
+    joint_at(sentence, joint, subject) is not none and after(sentence, joint, set).has(at)
+  }
+}
+
 // The positions of the words after a joint, past any adverbs, that could agree with these pronouns.
 // One unfamiliar word is passed as well, since it may be an adverb.
 pub fn after(sentence: [Word], joint: Int, set: Pronouns) -> List<Int> {
+  claim every at in result {
+    0 <= at < sentence.size and pronouns.pronoun_of(sentence[at].key) is none
+  }
+
   var found = List<Int>(), at = joint + 1, has_passed_unfamiliar = false
   loop {
     while classes.is_hyphenated(sentence, at) { at += 2 }
@@ -92,6 +103,7 @@ fn is_other_kind(sentence: [Word], at: Int) -> Bool {
 
 fn is_never_present_verb(key: Str) -> Bool {
   classes.is_function_word(key)
+    or pronouns.pronoun_of(key) is not none
     or classes.is_adverb(key)
     or classes.is_past(key)
     or classes.is_ing_form(key)

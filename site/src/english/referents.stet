@@ -1,6 +1,7 @@
 // Works out whom each pronoun means. It's the note's owner unless the pronouns don't fit, or
 // somebody else nearby fits too. Then every candidate is kept, with the likeliest first.
 
+import ./agreement { is_marked }
 import ./classes { is_name }
 import ./lexicon
 import ./names { Cast }
@@ -11,6 +12,11 @@ import ./verbs
 import ./words { Sense, Who, Word, key_at }
 
 pub fn mark_pronouns(edit sentence: List<Word>, previous: [Word], owner: Person, cast: Cast) {
+  claim is_marked(sentence, old sentence)
+  claim every at, word in old sentence {
+    pronouns.pronoun_of(word.key) is not none or sentence[at] == word
+  }
+
   for at in 0..sentence.size {
     if is_name(sentence, at) { continue }
     (set, usual_role) = pronouns.pronoun_of(sentence[at].key) else continue

@@ -8,7 +8,7 @@ import ./lexicon
 import ./possible_verbs
 import ./pronouns { Pronouns }
 import ./verbs
-import ./words { Sense, Word, key_at }
+import ./words { Sense, Word, has_sense, is_same_word, is_well_read, key_at }
 
 // How likely a word is to be a verb that agrees with the pronoun. There's no "no", since a guess
 // may decide which form is offered first, but never that the coach isn't asked.
@@ -30,6 +30,17 @@ pub fn mark(
   main_verb: Int?,
   set: Pronouns,
 ) {
+  require marked.size == sentence.size
+  claim marked.size == sentence.size
+  claim every at, word in old marked { is_settled(word, marked[at]) }
+
+  // No guess drops a word that was found.
+  claim every at, word in marked {
+    if possible_verbs.is_found(sentence, at, main_verb else subject, subject, set) {
+      has_sense(word, :verb(sentence[subject].start, verbs.conjugate(word.key)))
+    }
+  }
+
   first = main_verb else subject
   has_rival = is_in_inner_clause(sentence, subject)
   var stretch = Stretch {
@@ -41,6 +52,12 @@ pub fn mark(
 
   var verdicts = Map<Int, Verdict>()
   for at in first..sentence.size {
+    invariant every done in first..at {
+      if possible_verbs.joint_at(sentence, done, subject) is not none {
+        every found in possible_verbs.after(sentence, done, set) { verdicts.has(found) }
+      }
+    }
+
     note_word(edit stretch, sentence, at)
     joint = possible_verbs.joint_at(sentence, at, subject) else continue
     for candidate in possible_verbs.after(sentence, at, set) {
@@ -60,6 +77,8 @@ pub fn mark(
 // A word that could be an earlier pronoun's verb keeps that sense too, as "runs" does in "She finds
 // Leo when he is open and runs on".
 pub fn settle(edit word: Word, subject: Int, verdict: Verdict) {
+  claim is_settled(old word, word) and has_sense(word, :verb(subject, verbs.conjugate(word.key)))
+
   as_verb = Sense.verb(subject, verbs.conjugate(word.key))
   earlier = word.senses()
   senses = match verdict {
@@ -69,6 +88,19 @@ pub fn settle(edit word: Word, subject: Int, verdict: Verdict) {
   }
 
   (word.sense, word.other_senses) = (senses[0], senses[1..].list())
+}
+
+// It's the same word, is still well read, and is still any verb that it was.
+pub spec fn is_settled(before: Word, after: Word) -> Bool {
+  is_same_word(before, after)
+    and keeps_verbs(before, after)
+    and if is_well_read(before) { is_well_read(after) }
+}
+
+pub spec fn keeps_verbs(before: Word, after: Word) -> Bool {
+  every sense: Sense {
+    if sense is :verb(_, _) and has_sense(before, sense) { has_sense(after, sense) }
+  }
 }
 
 // In "Maya runs when she can and never complains", it's Maya who never complains.

@@ -5,8 +5,13 @@ import ./words { Word, key_at }
 
 // Every word is in exactly one sentence. A line break always ends one.
 pub fn split(words: [Word]) -> List<List<Word>> {
+  claim result.flat_map(sentence => sentence) == words
+
   var sentences = List<List<Word>>(), start = 0
   for at in 0..words.size {
+    invariant 0 <= start <= at and (at < words.size or start == at)
+    invariant sentences.flat_map(sentence => sentence) == words[..start]
+
     if at == words.size - 1 or ends_after(words, at) {
       sentences.push(words[start..at + 1].list())
       start = at + 1

@@ -38,6 +38,34 @@ pub fn Mark.is_on(self, word: Word) -> Bool {
 
 pub fn Word.senses(self) -> List<Sense> { [@sense] + @other_senses }
 
+// The two are the same apart from their senses.
+pub spec fn is_same_word(one: Word, other: Word) -> Bool {
+  Word { ..one, sense: other.sense, other_senses: other.other_senses } == other
+}
+
+pub spec fn has_sense(word: Word, sense: Sense) -> Bool {
+  word.sense == sense or word.other_senses.has(sense)
+}
+
+// It's only taken for a pronoun if it's spelled as one, and for a verb whose forms count as it
+// does.
+pub spec fn is_well_read(word: Word) -> Bool {
+  could_mean(word.key, word.sense)
+    and every sense in word.other_senses { could_mean(word.key, sense) }
+}
+
+spec fn could_mean(key: Str, sense: Sense) -> Bool {
+  match sense {
+    :plain | :name(_, _) => true
+    :pronoun(_, _) => pronouns.pronoun_of(key) is not none
+    :verb(_, forms) => (verbs.count_alike(key, forms.singular)
+        and verbs.count_alike(key, forms.plural))
+      or (is_verb_ending(key) and is_verb_ending(forms.singular) and is_verb_ending(forms.plural))
+  }
+}
+
+spec fn is_verb_ending(key: Str) -> Bool { key is "'s" | "'re" | "'ve" }
+
 // The same word with no sense, so that retelling leaves it alone.
 pub fn Word.unread(self) -> Word { Word { ..self, sense: :plain, other_senses: [] } }
 
@@ -104,6 +132,8 @@ fn is_contraction(ending: Str) -> Bool {
 
 // Nothing is lost: space at the very start follows an empty word.
 pub fn split(text: Str) -> List<Word> {
+  claim every word in result { word.sense == :plain and word.other_senses.is_empty() }
+
   var words = List<Word>(), start = 0
   while start < text.size {
     follows_word = words.last() is some(last) and last.space.is_empty()
