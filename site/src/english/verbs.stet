@@ -1,6 +1,7 @@
 // The two forms of a verb that depend on its subject, as in "she tries" and "they try".
 
 import ./pronouns { Pronouns }
+import ./sentences
 import ./words
 
 pub data Verb { singular: Text, plural: Text }
@@ -52,7 +53,7 @@ pub spec fn count_alike(one: Str, other: Str) -> Bool {
 }
 
 fn is_ordinary(key: Str) -> Bool {
-  words.is_spoken_key(key) and pronouns.pronoun_of(key) is none
+  sentences.is_plain_word(key) and words.is_spoken_key(key) and pronouns.pronoun_of(key) is none
 }
 
 const are_listed_forms_alike = (irregular_forms + odd_forms).all(
@@ -82,9 +83,7 @@ pub fn conjugate(key: Str) -> Verb {
   }
 }
 
-fn could_be_regular(key: Str) -> Bool {
-  key.size > 1 and is_ordinary(key) and auxiliary(key) is none
-}
+fn could_be_regular(key: Str) -> Bool { is_ordinary(key) and auxiliary(key) is none }
 
 // Whether it ends as "runs" and "goals" do, and not as "pass" and "focus" do.
 pub fn has_s_ending(key: Str) -> Bool {

@@ -28,7 +28,7 @@ test "a made-up verb's forms have one stem too" (first: Letter, last: (Letter, L
 }
 
 test "a word isn't given a form that's really another word" {
-  for key in ["hi", "ha", "doe", "dos", "haves", "y", "x"] {
+  for key in ["hi", "ha", "doe", "dos", "haves", "y", "x", "etc", "mrs"] {
     expect conjugate(key) == Verb { singular: key, plural: key }
   }
 }

@@ -71,6 +71,19 @@ pub fn Word.unread(self) -> Word { Word { ..self, sense: :plain, other_senses: [
 
 pub fn Word.end(self) -> Int { @start + @text.size }
 
+// Whether it's a name or a pronoun.
+pub fn Word.is_person(self) -> Bool {
+  @sense is :name(_, _) or pronouns.pronoun_of(@key) is not none
+}
+
+// Both are names or pronouns, or else they're one word or two forms of one verb.
+pub spec fn are_alike(one: Word, other: Word) -> Bool {
+  one.is_person() == other.is_person()
+    and (one.is_person()
+      or verbs.count_alike(one.key, other.key)
+      or (is_verb_ending(one.key) and is_verb_ending(other.key)))
+}
+
 pub fn Word.is_spoken(self) -> Bool { is_spoken_key(@key) }
 
 // False for punctuation, and for an ending such as "'s".
