@@ -3,7 +3,7 @@
 import unicode
 import ./person { Person }
 import ./pronouns { form_of }
-import ./words { Sense, Who, Word }
+import ./words { Sense, Who, Word, are_alike, is_well_read }
 
 // Whether a word is someone's name or pronoun, or a verb that agrees with that pronoun.
 pub fn is_about(word: Word, who: Who, passage: [Word]) -> Bool {
@@ -26,6 +26,11 @@ pub fn retell(passage: [Word], from: Who, to: Person) -> List<Word> {
 
   claim every at, word in passage {
     result[at].text == text_as(word, word.sense, passage, from, to)
+  }
+
+  // It changes nothing but names, pronouns and verb endings.
+  claim every at, word in passage {
+    if is_well_read(word) { are_alike(word, result[at]) }
   }
 
   passage.map(word => if is_about(word, from, passage) { respelled(word, to) } else { word })
@@ -52,14 +57,17 @@ spec fn is_retold(before: Word, after: Word, passage: [Word], from: Who, to: Per
 }
 
 fn respelled(word: Word, to: Person) -> Word {
-  text = match word.sense {
-    :plain => word.text
-    :name(_, form) => name_like(to.called(form), word.text)
-    :pronoun(_, role) => styled_like(form_of(to.pronouns, role), word.text)
-    :verb(_, forms) => styled_like(forms.after(to.pronouns), word.text)
+  key = match word.sense {
+    :plain => return word
+    :name(_, form) => {
+      text = name_like(to.called(form), word.text)
+      return Word { ..word, text, key: words.key_of(text) }
+    }
+    :pronoun(_, role) => form_of(to.pronouns, role)
+    :verb(_, forms) => forms.after(to.pronouns)
   }
 
-  Word { ..word, text, key: words.key_of(text) }
+  Word { ..word, text: styled_like(key, word.text), key }
 }
 
 // "MAYA" is shouted, but "TJ" and "T.J." aren't.
@@ -73,6 +81,11 @@ fn name_like(name: Str, model: Str) -> Text {
 
 // Gives a word the capitals and the kind of apostrophe that the one it replaces had.
 pub fn styled_like(key: Str, model: Str) -> Text {
+  // Without accents or a curly apostrophe, it reads back as the word that was meant.
+  claim if not model.contains("’") and every byte in key.bytes { byte is 'a'..='z' | '\'' } {
+    words.key_of(result) == key
+  }
+
   if words.key_of(model) == key { return model }
 
   text = if model.contains("’") { key.replace("'", "’") } else { key }
@@ -91,6 +104,9 @@ fn is_all_capitals(text: Str) -> Bool {
 pub fn adapted(passage: [Word], from: Who, to: Person) -> List<Word> {
   claim result.size == passage.size
   claim every at in 0..passage.size { is_adapted(result[at], passage, at, from, to) }
+  claim every at, word in passage {
+    if is_well_read(word) { are_alike(word, result[at]) }
+  }
 
   var all = retell(passage, from, to), is_quoting = false
   spec retold = all
@@ -240,6 +256,10 @@ fn choices_for(word: Word, passage: [Word], from: Who, to: Person) -> List<Choic
 
 // Reads the word at `start` in one of its other senses.
 pub fn choose(edit passage: List<Word>, start: Int, sense: Sense) {
+  claim every at, word in old passage {
+    if is_well_read(word) { is_well_read(passage[at]) }
+  }
+
   claim passage.size == (old passage).size
   claim every at, word in old passage {
     if word.start == start and word.other_senses.has(sense) {

@@ -6,8 +6,9 @@
 
 import ../english/person { Person }
 import ../english/pronouns
+import ../english/retelling
 import ../english/verbs
-import ../english/words { NameForm, Word }
+import ../english/words { NameForm, Who, Word, are_alike, is_well_read }
 
 // The stems of everyone's names.
 pub type Names { stems: Set<Text> }
@@ -19,7 +20,7 @@ pub fn Names.new(people: [Person]) -> Names {
 
 // None for a name, a pronoun or punctuation.
 pub fn gist(word: Word, names: Names) -> Text? {
-  if word.sense is :name(_, _) or pronouns.pronoun_of(word.key) is not none { return none }
+  if word.is_person() { return none }
   gist_of_key(word.key, names)
 }
 
@@ -32,10 +33,12 @@ fn gist_of_key(key: Str, names: Names) -> Text? {
 
 pub fn wording_of(sentence: [Word], names: Names) -> List<Text> {
   claim result == without_people(sentence).filter_map(key => gist_of_key(key, names))
+  claim result == sentence.filter_map(word => gist(word, names))
 
   var wording = List<Text>()
   for at, word in sentence {
     invariant wording == without_people(sentence[..at]).filter_map(key => gist_of_key(key, names))
+    invariant wording == sentence[..at].filter_map(word => gist(word, names))
 
     if gist(word, names) is some(found) { wording.push(found) }
   }
@@ -54,4 +57,30 @@ spec fn without_people(sentence: [Word]) -> [Text] {
 pub proof fn people_never_matter(one: [Word], other: [Word], names: Names) {
   require without_people(one) == without_people(other)
   claim wording_of(one, names) == wording_of(other, names)
+}
+
+// So are two whose other words differ only in verb endings, whatever their punctuation.
+pub proof fn verb_endings_never_matter(one: [Word], other: [Word], names: Names) {
+  spec (ours, theirs) = (said_in(one), said_in(other))
+
+  require ours.size == theirs.size, every at, key in ours { verbs.count_alike(key, theirs[at]) }
+
+  claim wording_of(one, names) == wording_of(other, names)
+}
+
+spec fn said_in(sentence: [Word]) -> [Text] {
+  without_people(sentence).filter(key => words.is_spoken_key(key) or key is "'ll" | "'d")
+}
+
+// A borrowed sentence has the wording of its source, whoever it's for. `read_text` claims that its
+// words are well read, and `choose` that they stay so whatever the coach answers.
+pub proof fn adapting_keeps_wording(passage: [Word], from: Who, to: Person, names: Names) {
+  require every word in passage { is_well_read(word) }
+  require retelling.adapted(passage, from, to) returns _
+
+  spec adapted = retelling.adapted(passage, from, to)
+  claim wording_of(adapted, names) == wording_of(passage, names)
+
+  prove every at, word in passage { are_alike(word, adapted[at]) }
+  prove every at, word in passage { gist(word, names) == gist(adapted[at], names) }
 }
