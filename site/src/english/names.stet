@@ -69,7 +69,8 @@ fn is_meant(all: [Word], at: Int, spelling: Spelling) -> Bool {
   (key, before, after) = (key_at(all, at), key_at(all, at - 1), key_at(all, at + 1))
   if spelling.form == :surname {
     title = if before == "." { key_at(all, at - 2) } else { before }
-    return all[at].is_capitalized() and lexicon.before_surnames.has(title)
+    is_name_like = all[at].is_capitalized() or spelling.keys.size > 1  // As "de la Cruz" is.
+    return is_name_like and lexicon.before_surnames.has(title)
   }
 
   if spelling.keys.size > 1 or (key.size > 1 and not lexicon.everyday_names.has(key)) {
@@ -80,8 +81,9 @@ fn is_meant(all: [Word], at: Int, spelling: Spelling) -> Bool {
   if lexicon.months.has(key) and lexicon.before_months.has(before) { return false }
 
   starts_sentence = before is "" | "." | "!" | "?" or ends_line(all[at - 1])
-  takes_object =
-    lexicon.determiners.has(after) or lexicon.subject_pronouns.has(after) or after == "to"
+  takes_object = lexicon.determiners.has(after)
+    or lexicon.subject_pronouns.has(after)
+    or after is "to" | "him" | "them" | "hers" | "theirs"
   not (starts_sentence and takes_object)
 }
 

@@ -16,12 +16,15 @@ expect found("T.J. runs. I like T.J. He runs.") == "T.J.=7 T.J=7"
 
 test "a name that's also a word is told from the word" {
   expect found("I hope they chase it in April. Hope you rest! Chase the ball.") == ""
+  expect found("Chase her down. Chase him down. Chase them down.") == ""
   expect found("Hope is quick, like Chase and April.") == "Hope=6 Chase=9 April=10"
 }
 
 test "a surname counts when it means the family" {
   expect found("We met the Park family at Riverside Park, and Mrs. Okafor.") == "Park=2 Okafor=1"
   expect found("Thanks to the Okafor family.", owner: ava) == "Okafor=4"
+  ana = Person { id: 20, name: "Ana", surname: "de la Cruz", pronouns: :she }
+  expect found("Thanks to the de la Cruz family.", among: Cast([ana])) == "de la Cruz=20"
 }
 
 test "a shared first name is the owner's, unless a surname says otherwise" {

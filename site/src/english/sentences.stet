@@ -74,7 +74,8 @@ fn sizes(cues: [Cue]) -> List<Int> {
   for at in 0..cues.size {
     invariant 0 <= start <= at and (at < cues.size or start == at) and found.sum() == start
 
-    if at == cues.size - 1 or ends_after(cues, at) {
+    // What came before a sentence has no say, since it may be lent by itself.
+    if at == cues.size - 1 or ends_after(cues[start..], at - start) {
       found.push(at + 1 - start)
       start = at + 1
     }

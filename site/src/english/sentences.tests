@@ -13,6 +13,7 @@ expect cut("Mr. Ito saw us vs. Oakwood. We won 2.5 times.").size == 2
 expect cut("She yells \"Mine!\" and wins it. \"Go!\" We did.").size == 3
 expect cut("She waited... and scored.We won.") == ["She waited... and scored.", "We won."]
 expect cut("She yells “Mine”.We cheer (a lot).See p.A").size == 3
+expect cut("Shots etc\n. and more") == ["Shots etc"] + cut(". and more")
 
 test "every word is in one sentence" (text: Text) {
   all = words.split(text)

@@ -1,6 +1,8 @@
-import ../english/examples { sam }
+import ../english/examples { everyone, sam }
+import ../english/lexicon
 import ./fixtures { squad_with }
 import ./mending
+import ./squad { Squad }
 
 // What's offered to Maya.
 fn offered(notes: [Str]) -> List<Text> {
@@ -74,4 +76,74 @@ test "a teammate's name isn't lent to a player who has the same one" {
   review = Review(squad)
   expect offers_for(review.drafts[5], review).map(offer => offer.rewrite.note().text)
     == ["Sam waves."]
+}
+
+const awkward: List<Person> = [
+  Person { id: 0, name: "Ana", surname: "de la Cruz", pronouns: :they },
+  Person { id: 0, name: "G", surname: "O’Neil", pronouns: :she },
+  Person { id: 0, name: "Mary Jo", nickname: "JR", pronouns: :she },
+]
+
+// They're put together at random, with the lender's name in place of "Maya" and "Okafor".
+const pieces: List<Text> = [
+  " Maya", " MAYA", " Maya’s", " Maya'", " the Okafor family", " Maya Okafor", " Leo", " Hope",
+  " she", " She", " HER", " her", " he", " his", " they", " They", " them", " she’s", " they've",
+  " is", " aren’t", " DOESN’T", " has", " tries", " chase", " hi", " zorks", " put", " grown",
+  " never", " and", " etc", " the", " ball", " We", ",", ".", "!", "...", " '", "'", "\n",
+]
+
+// Every name is excused, so that no sentence stays home for having one.
+fn lender_with(squad: Squad, id: Int, text: Str) -> Note {
+  var whole = copy squad, note = Note { text }
+  whole.write(id, note)
+  for slip in Review(whole).drafts[id - 1].slips { note = mending.excused(note, slip) }
+  note
+}
+
+fn teammates_named(sentence: [Word], owner: Int) -> List<Text> {
+  sentence.filter_map(word => if word.sense is :name(id, _) and id != owner {
+    Text(word.text.trim_suffix("."))
+  } else {
+    none
+  })
+}
+
+type Picks = List<u8> where it.size <= 14
+
+test "a borrowed sentence reads back as its source, with its teammates still on purpose" (
+  picks: Picks,
+  from: u8,
+  to: u8,
+  answer: u8,
+) {
+  var squad = Squad()
+  for person in everyone + awkward { squad.add(person) }
+  (lender, borrower) = (squad.players[from % 13].person, squad.players[to % 13].person)
+  text = picks
+    .map(pick => pieces[Int(pick) % pieces.size])
+    .join("")
+    .replace("Maya", lender.name)
+    .replace("Okafor", lender.called(:surname))
+  squad.write(lender.id, lender_with(squad, lender.id, text))
+  review = Review(squad)
+  for offer in offers_for(review.drafts[borrower.id - 1], review) {
+    var rewrite = copy offer.rewrite
+    for doubt in offer.rewrite.doubts() {
+      rewrite.choose(doubt.start, doubt.choices[Int(answer) % doubt.choices.size].sense)
+    }
+
+    squad.write(borrower.id, rewrite.note())
+    draft = Review(squad).drafts[borrower.id - 1]
+    wordings = draft.sentences.map(sentence => sentence.outline.whole)
+    expect wordings.filter(wording => not wording.is_empty()).join(" ") == offer.wording
+
+    teammates = teammates_named(offer.rewrite.passage, lender.id)
+    expect teammates.all(name => draft.player.note.text.contains(name))
+    expect not draft.slips.any(slip => slip.fault is :name(_))
+
+    // "I gave T.J. Player of the Match" and "Wait... Hope the brave" could each be two sentences.
+    is_word = borrower.name.size == 1 or lexicon.everyday_names.has(words.key_of(borrower.name))
+    is_ambiguous = borrower.name.ends_with(".") or (is_word and text.contains("..."))
+    if not is_ambiguous { expect wordings.size == 1 }
+  }
 }
