@@ -1,10 +1,13 @@
 // Brings every note into line when a player's name or pronouns are changed.
 
+import ../english/names { Cast }
 import ../english/person { Person }
 import ../english/words { Word }
-import ./review { Review }
+import ./kinds { Kind }
+import ./review { Review, Sentence }
 import ./rewrite { Rewrite }
 import ./squad { Squad }
+import ./wording { Names }
 
 // A rewrite of each whole note that the change could affect.
 pub fn rewrites_for(person: Person, review: Review) -> List<Rewrite> {
@@ -37,13 +40,76 @@ fn names_only(passage: [Word]) -> List<Word> {
 // Labels are kept by wording, and a wording leaves out any word that's spelled like a name. So when
 // names have changed since `before`, each label has to follow its sentence to the new wording.
 pub fn carry_labels(edit squad: Squad, before: Review) {
-  for draft in Review(squad).drafts {
-    earlier = before.draft(draft.id()) else continue
+  spec after = Review(old squad)
+  claim squad.players == (old squad).players
 
-    // If a name's periods have moved the ends of sentences, they can't be matched by position.
-    if earlier.sentences.size != draft.sentences.size { continue }
-    for at, sentence in draft.sentences {
-      if earlier.sentences[at].label is some(label) { squad.labels[sentence.outline.whole] = label }
+  // Each answer reaches its sentence, unless another sentence that's now the same had another.
+  claim every draft in after.drafts {
+    every sentence in draft.sentences {
+      if answer_for(sentence, draft.id(), before, everyone_in(before, after)) is not none {
+        squad.labels.get(sentence.outline.whole) is some(kind)
+          and is_carried(sentence.outline.whole, kind, before, after)
+      }
     }
   }
+
+  // No other sentence gains an answer, or has its own changed.
+  claim every whole: Text {
+    squad.labels.get(whole) == (old squad).labels.get(whole)
+      or (squad.labels.get(whole) is some(kind) and is_carried(whole, kind, before, after))
+  }
+
+  now = Review(squad)
+  everyone = everyone_in(before, now)
+  for draft in now.drafts {
+    for sentence in draft.sentences {
+      if answer_for(sentence, draft.id(), before, everyone) is some(kind) {
+        squad.labels[sentence.outline.whole] = kind
+      }
+    }
+  }
+}
+
+// The coach gave this answer for a sentence that now has this wording.
+spec fn is_carried(whole: Text, kind: Kind, before: Review, after: Review) -> Bool {
+  any draft in after.drafts {
+    any sentence in draft.sentences {
+      sentence.outline.whole == whole
+        and answer_for(sentence, draft.id(), before, everyone_in(before, after)) == kind
+    }
+  }
+}
+
+// The players, under their old names and their new ones.
+data Everyone { cast: Cast, names: Names }
+
+fn everyone_in(before: Review, after: Review) -> Everyone {
+  people = before.cast.people + after.cast.people
+  Everyone { cast: Cast(people), names: Names(people) }
+}
+
+// A name's periods can move the ends of sentences, so they're matched by their words and not by
+// their positions.
+fn answer_for(sentence: Sentence, owner: Int, before: Review, everyone: Everyone) -> Kind? {
+  spec answered = before.draft(owner)?.sentences else []
+  claim (result is not none) == any earlier in answered {
+    earlier.label is not none
+      and without_names(earlier, everyone) == without_names(sentence, everyone)
+  }
+
+  claim result is none or any earlier in answered {
+    earlier.label == result
+      and without_names(earlier, everyone) == without_names(sentence, everyone)
+  }
+
+  draft = try before.draft(owner)
+  wanted = without_names(sentence, everyone)
+  draft.sentences.first_where(
+    earlier => earlier.label is not none and without_names(earlier, everyone) == wanted
+  )?.label
+}
+
+// Whose note it is makes no difference here, since every name is left out.
+fn without_names(sentence: Sentence, everyone: Everyone) -> List<Text> {
+  wording.wording_of(everyone.cast.mark_names(words.split(sentence.text()), 0), everyone.names)
 }

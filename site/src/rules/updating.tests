@@ -1,0 +1,66 @@
+import ../english/examples { maya }
+import ../english/pronouns { Pronouns }
+import ./fixtures { squad_with }
+
+// What each of Maya's sentences has been said to be, after a change that the page has saved.
+fn answers_after(text: Str, answers: [Kind?], make_change: fn(edit Squad, Review)) -> List<Kind?> {
+  var squad = squad_with([text])
+  for at, sentence in Review(squad).drafts[0].sentences {
+    if answers[at] is some(kind) { squad.labels[sentence.outline.whole] = kind }
+  }
+
+  before = Review(squad)
+  make_change(edit squad, before)
+  carry_labels(edit squad, before)
+  Review(squad).drafts[0].sentences.map(sentence => sentence.label)
+}
+
+fn rename(edit squad: Squad, person: Person, before: Review) {
+  squad.set_person(person)
+  for rewrite in rewrites_for(person, before) { squad.write(rewrite.owner.id, rewrite.note()) }
+}
+
+test "an answer is kept when a new name joins two other sentences" {
+  text = "T.J. found her. Her run on the wing was superb."
+  expect answers_after(text, [none, none, :compliment], (edit squad, _) => {
+    squad.add(Person { id: 0, name: "T.J.", nickname: "Wing", pronouns: :he })
+  }) == [none, :compliment]
+}
+
+test "an answer doesn't slide onto the next sentence when one is cut and two are joined" {
+  text = "I gave Maya Player of the Match. Her passing is poor. Her shot is superb. T.J. rocks."
+  expect answers_after(text, [none, :advice, :compliment, none, none], (edit squad, before) => {
+    rename(edit squad, Person { ..maya, name: "T.J." }, before)
+  }) == [none, none, :advice, :compliment, none]
+}
+
+table Name   | text: Str {
+  same       | "Maya"
+  verb       | "Chase"
+  noun       | "Wing"
+  stranger   | "Nia"
+  hyphenated | "Mary-Jo"
+  two_words  | "de Wit"
+  letter     | "G"
+}
+
+test "no new names or pronouns change an answer" (
+  name: Name,
+  surname: Name,
+  nickname: Name,
+  pronouns: Pronouns,
+  answers: (Kind?, Kind?, Kind?, Kind?),
+) {
+  text = "Maya chases every ball for Nia. She was on the wing with Mary-Jo de Wit. The Okafor family met us at the park. Thanks, Maya Okafor!"
+  given = [answers.0, answers.1, answers.2, answers.3]
+  person = Person {
+    id: 1,
+    name: name.text,
+    surname: surname.text,
+    nickname: nickname.text,
+    pronouns,
+  }
+
+  expect answers_after(text, given, (edit squad, before) => rename(edit squad, person, before))
+    == given
+}
