@@ -43,6 +43,8 @@ const certain = """
   [She is|They are] kind and always cheerful.
   [She works|They work] hard and never [thinks|think] of [herself|themselves].
   When [she gets|they get] the ball, watch out!
+  [She herself says|They themselves say] so.
+  [She|They] (like the rest) [loves|love] it.
   """
 
 // It asks about these in at least one direction, and the right answer is among its choices.
@@ -73,6 +75,14 @@ const doubtful = """
   [She marks|They mark] tightly, [tackles|tackle] cleanly and rarely [fouls|foul].
   [She presses|They press] high, [forces|force] mistakes and [pounces|pounce] on them.
   [She collects|They collect] the cones and pinnies.
+  [She's|They're] loved by all.
+  [She's|They've] set the tone.
+  [She's|They're] known for it.
+  [She runs|They run] - [zigzags|zigzag] even.
+  I gave [her|them] confidence.
+  I gave [her|their] dad the ball.
+  I have [her|their] back.
+  We want [her|them] back.
   [She is|They are] faster than he, [works|work] hard, [smiles|smile] a lot and [sings|sing].
   [Maya|Sam] ran and Ava watched [her|their] pass.
   """

@@ -104,3 +104,16 @@ test "a doubt is raised only when its answer matters" {
   expect words.joined(retell(passage, :player(maya.id), sam)) == "Sam found Ava and she scores."
   expect doubts(passage, :player(maya.id), sam) == [doubt]
 }
+
+test "a word with a curly apostrophe reads back as the form that was meant" {
+  keys = [
+    "'s", "'re", "'ve", "isn't", "aren't", "wasn't", "weren't", "hasn't", "haven't", "doesn't",
+    "don't",
+  ]
+  for key in keys {
+    for model in ["can’t", "Can’t", "CAN’T", "’ll"] {
+      text = styled_like(key, model)
+      expect words.key_of(text) == key and text.contains("’")
+    }
+  }
+}

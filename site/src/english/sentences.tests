@@ -14,6 +14,7 @@ expect cut("She yells \"Mine!\" and wins it. \"Go!\" We did.").size == 3
 expect cut("She waited... and scored.We won.") == ["She waited... and scored.", "We won."]
 expect cut("She yells “Mine”.We cheer (a lot).See p.A").size == 3
 expect cut("Shots etc\n. and more") == ["Shots etc"] + cut(". and more")
+expect cut("She waited… and scored… We won.") == ["She waited… and scored…", "We won."]
 
 test "every word is in one sentence" (text: Text) {
   all = words.split(text)
