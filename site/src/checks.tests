@@ -222,3 +222,19 @@ test "a choice in a squad that's already saved counts as a yes" {
   tab.visit("/")
   expect ready(tab) == ["Maya"]
 }
+
+test "a name stays excused when text is typed before it" {
+  tab = open_with(["Maya found Leo."])
+  tab.click("It’s on purpose")
+  tab.press_in("Note", "ctrl+home")
+  tab.paste("Note", "Leo ran. ")
+  expect tab.value("Note") == "Leo ran. Maya found Leo."
+  expect tab.texts(css(".checks .need-mending q")) == ["Leo ran."]
+}
+
+test "typing in one note holds back no slip in the next that's opened" {
+  tab = open_with(["", "Thanks to Ava"])
+  tab.type("Note", "Thanks to Sam")
+  open_note(tab, "Leo")
+  expect tab.texts(css(".slip")) == ["Ava"]
+}

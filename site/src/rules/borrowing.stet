@@ -3,7 +3,7 @@
 import ../english/person { Person }
 import ../english/words { Word }
 import ./kinds { Kind }
-import ./note { Note }
+import ./note { Note, is_carried }
 import ./review { Draft, Review, Sentence }
 import ./rewrite { Rewrite }
 import ./squad
@@ -94,6 +94,13 @@ pub fn place_for(draft: Draft, caret: Int) -> Int {
 
 // Gives a sentence the spaces that it needs at this place in a text.
 pub fn padded(sentence: Note, text: Str, place: Int) -> Note {
+  // Its marks move with it.
+  spec lead = if place > 0 and not text[place - 1].is_space() { " " } else { "" }
+  claim result.text == "{lead}{sentence.text}" or result.text == "{lead}{sentence.text} "
+  claim every mark in sentence.deliberate {
+    if 0 <= mark.start < sentence.text.size { is_carried(mark, lead.size, result) }
+  }
+
   var note = sentence
   if place > 0 and not text[place - 1].is_space() { note = note.spliced(0, 0, Note { text: " " }) }
   if place < text.size and not text[place].is_space() { note.append(Note { text: " " }) }

@@ -68,6 +68,12 @@ test "a pasted passage is adapted as it was meant in its own note" {
   expect pasted(" ") is none
 }
 
+test "a pasted sentence that has the borrower's pronoun is left as it is" {
+  lender = Review(squad_with(["Sam is quick. They know she is too. Maya runs."])).drafts[0]
+  expect pasted_from(lender, "They know she is too. Maya runs.", sam)?.note().text
+    == "They know she is too. Sam runs."
+}
+
 test "a teammate's name isn't lent to a player who has the same one" {
   var squad = squad_with(["", "Leo helps Sam. Leo waves."])
   squad.add(Person { ..sam, surname: "Ito" })

@@ -15,6 +15,7 @@ fn mend_first(text: Str, owner: Person) -> Text { mended(Note { text }, owner) }
 test "mending a name mends its pronouns and verbs, and no other mention" {
   expect mend_first("Hi. Leo is quick, and he knows it. He smiles. Leo agrees.", sam)
     == "Hi. Sam is quick, and they know it. They smile. Leo agrees."
+  expect mend_first("Leo is quick. Leo knows he is.", sam) == "Sam is quick. Leo knows he is."
 }
 
 test "a pronoun, a noun and a verb can be mended" {

@@ -46,7 +46,7 @@ spec fn is_moved(before: Mark, by: Int, after: Mark) -> Bool {
   after.start == before.start + by and after.key == before.key
 }
 
-spec fn is_carried(mark: Mark, by: Int, into: Note) -> Bool {
+pub spec fn is_carried(mark: Mark, by: Int, into: Note) -> Bool {
   any after in into.deliberate { is_moved(mark, by, after) }
 }
 

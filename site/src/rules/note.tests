@@ -1,4 +1,4 @@
-import ../english/examples { cast, james, leo, maya, sam, tj }
+import ../english/examples { cast, hope, james, leo, maya, sam, tj }
 
 const leo_on_purpose = Note { text: "Hi Leo!", deliberate: [Mark { start: 3, key: "leo" }] }
 
@@ -43,4 +43,10 @@ test "a mark stays on a name that ends in a period, whether or not the sentence 
 
   passage = leo_on_purpose.typed("Hi Leo.", 7).sentences(maya, cast()).flatten()
   expect marked(Note.retold(passage, :player(leo.id), tj, maya)) == [(3, "T.J")]
+}
+
+test "a pronoun that's only guessed to be a teammate's isn't marked as theirs" {
+  passage = Note { text: "Ava found Maya and she scored." }.sentences(maya, cast()).flatten()
+  expect Note.retold(passage, :player(maya.id), hope, hope)
+    == Note { text: "Ava found Hope and she scored." }
 }

@@ -216,6 +216,10 @@ fn read_draft(player: Player, cast: Cast, names: Names, labels: Map<Text, Kind>)
 // Every two notes that share something. Those that are too alike come first, siblings foremost.
 fn pairs_of(drafts: [Draft]) -> List<Pair> {
   claim are_pairs_of(result, drafts)
+  claim every later in 1..result.size {
+    (one, next) = (result[later - 1], result[later])
+    urgency(one) > urgency(next) or (urgency(one) == urgency(next) and one.percent >= next.percent)
+  }
 
   outlines = drafts.map(draft => draft.sentences.map(sentence => sentence.outline))
   var pairs = List<Pair>()
@@ -252,6 +256,10 @@ fn pairs_of(drafts: [Draft]) -> List<Pair> {
       -pair.percent,
     )
   )
+}
+
+spec fn urgency(pair: Pair) -> Int {
+  if not pair.is_too_alike() { 0 } else if pair.are_siblings { 2 } else { 1 }
 }
 
 pub fn Review.draft(self, id: Int) -> read Draft? { @drafts.first_where(draft => draft.id() == id) }

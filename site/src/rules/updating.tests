@@ -64,3 +64,12 @@ test "no new names or pronouns change an answer" (
   expect answers_after(text, given, (edit squad, before) => rename(edit squad, person, before))
     == given
 }
+
+test "a note is asked about even if the likelier reading would leave it as it is" {
+  review = Review(squad_with(["", "Maya found Ava and she scored."]))
+  [rewrite] =
+    rewrites_for(Person { ..maya, pronouns: :they }, review) else panic("Leo's note is in doubt")
+  expect rewrite.note().text == "Maya found Ava and she scored."
+  expect rewrite.doubts().map(doubt => doubt.choices.map(choice => choice.text))
+    == [["she", "they"]]
+}
