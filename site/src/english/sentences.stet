@@ -12,8 +12,13 @@ pub fn split(words: [Word]) -> List<List<Word>> {
   claim result.flat_map(sentence => sentence) == words
   claim result.map(sentence => Int(sentence.size)) == sizes(words.map(cue_of))
 
+  all_sizes = sizes(words.map(cue_of))
   var sentences = List<List<Word>>(), start = 0
-  for size in sizes(words.map(cue_of)) {
+  for at, size in all_sizes {
+    // The sentences so far are the words so far.
+    invariant start == all_sizes[..at].sum() and 0 <= start <= words.size
+    invariant sentences.flat_map(sentence => sentence) == words[..start]
+
     sentences.push(words[start..start + size].list())
     start += size
   }
