@@ -16,7 +16,6 @@ pub fn with_verbs(sentence: [Word]) -> List<Word> {
 
   var marked = sentence.list()
   for at in 0..sentence.size {
-    invariant is_marked(marked, sentence)
     invariant every subject in 0..at { has_second_verbs(marked, sentence, subject) }
 
     if subject_at(sentence, at) is some(set) { mark_verbs_of(edit marked, sentence, at, set) }

@@ -111,7 +111,6 @@ pub fn adapted(passage: [Word], from: Who, to: Person) -> List<Word> {
   var all = retell(passage, from, to), is_quoting = false
   spec retold = all
   for at, word in passage {
-    invariant all.size == passage.size
     invariant every done in 0..passage.size { is_tidied(all[done], retold, passage, done) }
     invariant every later in at..passage.size { all[later] == retold[later] }
     invariant if at > 0 and passage[at - 1].sense is :name(_, _) { all[at - 1] == retold[at - 1] }

@@ -117,18 +117,7 @@ pub fn Note.written(passage: [Word]) -> Note {
   }
 
   var note = Note {}
-  for done, word in passage {
-    invariant note.text == spelled(passage[..done])
-    invariant every at in 0..done {
-      if passage[at].is_deliberate {
-        any mark in note.deliberate { marks(mark, passage, at) }
-      }
-    }
-
-    invariant every mark in note.deliberate {
-      any at in 0..done { passage[at].is_deliberate and marks(mark, passage, at) }
-    }
-
+  for word in passage {
     if word.is_deliberate {
       note.deliberate.push(Mark { start: note.text.size, key: word.key })
     }
@@ -168,16 +157,8 @@ pub fn Note.retold(passage: [Word], from: Who, to: Person, owner: Person) -> Not
 
   var retold = retelling.adapted(passage, from, to)
   for at, word in passage {
-    invariant retold.size == passage.size
     invariant every each in 0..passage.size {
       Word { ..retold[each], is_deliberate: adapted[each].is_deliberate } == adapted[each]
-    }
-
-    invariant every later in at..passage.size { retold[later] == adapted[later] }
-    invariant every done in 0..at {
-      retold[done].is_deliberate
-        == (not (to.id == owner.id and retelling.is_about(passage[done], from, passage))
-          and (passage[done].is_deliberate or would_pass_for(adapted[done], owner, from)))
     }
 
     is_changed = retelling.is_about(word, from, passage)

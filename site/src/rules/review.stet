@@ -224,11 +224,6 @@ fn pairs_of(drafts: [Draft]) -> List<Pair> {
   outlines = drafts.map(draft => draft.sentences.map(sentence => sentence.outline))
   var pairs = List<Pair>()
   for at, first in drafts {
-    invariant every pair in pairs { is_among(pair, drafts) }
-    invariant every one in 0..at {
-      every other in one + 1..drafts.size { is_listed(pairs, drafts[one], drafts[other]) }
-    }
-
     for later in at + 1..drafts.size {
       invariant every pair in pairs { is_among(pair, drafts) }
       invariant every one in 0..at {

@@ -81,6 +81,5 @@ pub proof fn adapting_keeps_wording(passage: [Word], from: Who, to: Person, name
   spec adapted = retelling.adapted(passage, from, to)
   claim wording_of(adapted, names) == wording_of(passage, names)
 
-  prove every at, word in passage { are_alike(word, adapted[at]) }
   prove every at, word in passage { gist(word, names) == gist(adapted[at], names) }
 }
