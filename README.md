@@ -25,36 +25,63 @@ It opens on a sample squad. **Start your own squad** takes a pasted list of name
    - **The limit:** a verb that stands anywhere else isn't looked at, such as "helps" in "She plays hard and after practice helps out". A word that ends as "quickly", "improved" or "smiling" does is taken not to be a verb in the present, apart from exceptions such as "rally", "shred" and "swing". A second verb isn't checked as it's typed. The form that a question starts on is only a guess.
 2. **A teammate who's mentioned on purpose keeps their own name and pronouns.** Any teammate's name is flagged until the coach mends it or says that this one mention is on purpose.
 3. **Two sentences that differ only in name and pronouns always count as the same sentence.** Capitals and punctuation are ignored too, and so are the verb endings that follow from a pronoun.
+   - **The limit:** a name can leave it unclear where a sentence ends. "I gave T.J. Player of the Match" is read as two sentences, and so is "Wait... Hope the brave", while the period of "T.J." ends no sentence in the middle of a line unless a capital follows. Such a sentence then matches its source only by its passages of five words.
 4. **A guess never earns the compliment tick.** Only a sentence that the coach has said is a compliment earns it, so no note is ready without one.
    - While a note has no such compliment of its own, the page quotes the first sentence that it guesses is one and that isn't mostly in another child's note, and asks. The answers are yes, something to work on, and neither. After either of the last two it asks about the next such sentence. A yes leaves a sentence that also gives advice counting as advice.
-   - An answer is the same as a choice under **Sentence by sentence**, where it can be changed. It's saved, is in backups, can be undone, and holds until the sentence is reworded. A new name, new pronouns or a new teammate don't reword it. It goes for the same sentence in any note.
+   - An answer is the same as a choice under **Sentence by sentence**, where it can be changed. It's saved, is in backups, can be undone, and holds until the sentence is reworded. A new name, new pronouns or a new teammate don't reword it, though if a name such as "T.J." cuts it in two or joins it to another, it needs a new answer. It goes for the same sentence in any note.
    - Advice, and the filters on sentences to borrow, go by the guess until the coach overrules it.
 
 The brief left these open:
 
 - Where the page sees two readings, as in "Maya found Ava and *she* scored", it asks before it changes anything.
 - A shared passage is a whole sentence, or five words in a row, not counting names and pronouns.
-- Two notes are too alike when 50% of either is in the other. For siblings it's 20%. Players who share a surname start out as siblings.
+- Two notes are too alike when 50% of either is in the other. For siblings it's 20%. Figures are rounded down, so two notes that share less than 1% are shaded, but aren't listed as a pair. Players who share a surname start out as siblings.
 - A specific compliment names a skill or a moment, and isn't mostly in another child's note. So lending a note's only compliment costs both notes their tick.
 - The pronouns are she, he and they, and a player who's listed without any gets they.
 
 ## What's proved, and what's only tested
 
-The page first reads each word as a name, a pronoun, a verb or none of those, and decides whom it's about. **That reading is only tested.** It goes by English word lists and rules of thumb, so an unusual sentence can be misread without a question being asked. Read a note before you hand it out. The rule for second verbs is part of that reading, and is tested on sentences that are built round made-up verbs.
+The page first reads each word as a name, a pronoun, a verb or none of those, and decides whom it's about. **Whether that reading is right is only tested.** It goes by English word lists and rules of thumb, so an unusual sentence can be misread without a question being asked. Read a note before you hand it out.
 
-Given that reading, these are proved for every input:
+Given that reading, these are proved for every input. A proof says nothing about a call that panics or never ends.
 
-- Adapting gives each of the player's pronouns the new player's form for its role, and gives each verb that follows one the plural for "they" and the singular otherwise. The spelling of those forms, their capitals, and the punctuation round a new name are only tested.
-- Adapting leaves every other word as it was, including a teammate's name, pronouns and verbs.
-- Every teammate's name in a sentence is reported as a slip unless it's marked as on purpose, and the player's own name never is. Keeping those marks on their words through edits is only tested, as is holding back the word that's still being typed.
-- Two sentences that are spelled alike once their names and pronouns are struck out have the same wording. That "tries" and "try" count alike, and where a sentence ends, are only tested.
-- A sentence whose wording is in another note counts as shared in full, and a note that's made wholly of another's sentences is 100% shared, unless it has only names and pronouns. Shorter passages, and the figures in between, are only tested.
-- A word gets the strongest shade exactly when a sibling is among those who share it, and a pair is too alike exactly from the limits above. Finding who shares a word is only tested.
-- A note is said to have no advice, or no compliment, exactly when none of its sentences is of that kind, by the coach's choice or else by the guess. It's ready only with its own compliment, advice, no slips and no note that's too like it.
-- A note has the compliment tick exactly when the coach's saved choice for one of its sentences is a compliment and that sentence isn't shared. Until then, the sentence to ask about is the first unanswered guess that isn't shared. Guessing the kinds, whether a compliment is shared, and keeping an answer through reloads and new names, are only tested.
+**Adapting**
+
+- In the note that's written, each of the player's pronouns has the new player's form for its role, and each verb that follows one is plural for "they" and singular otherwise. That "tries" is the right spelling, and the capitals and curly apostrophes of the new words, are only tested.
+- Every other word and space is as it was, including a teammate's name, pronouns and verbs. The two exceptions are that a new name may lose its period before another, and an apostrophe after a new name may gain an "s". When they do is only tested. The preview has the very words that will be written.
+- If two readings of a word would be written differently, there's a question that offers both, and no other word is asked about. An answer changes the reading of that word alone. A borrowed, pasted or mended passage that has a question goes into a note only through the step that accepts the answers. The questions under **Edit player** are only tested.
+- Each word that's found as a possible second verb of the player's pronoun either takes the form for the new pronouns, or that form is on offer in a question. This leaves out a verb that leads another pronoun, as in "and wasn't he pleased?" Finding those words is only tested, on sentences that are built round made-up verbs.
+- Choosing the passage to adapt, and whom it's from and for, is only tested.
+
+**Teammates**
+
+- Every teammate's name in a note is reported as a slip unless it's marked as on purpose, and the player's own name never is. A word counts as on purpose exactly when a mark has its place and its spelling.
+- Typing, pasting and borrowing keep each mark outside the text that's replaced, at its new place. Typing adds none, and "It's on purpose" adds one for that mention alone.
+- Adapting carries a teammate's mark into the new note, and excuses no name that wasn't excused. It marks a pronoun that's surely a teammate's if it could be taken for the owner's. That the new text is cut into the same words when it's read again, so that the marks land on them, is only tested.
+
+**The same sentence**
+
+- Two sentences whose words differ only in names, pronouns, punctuation and the two forms of a verb have the same wording. Both forms of any verb count alike. Their stems are proved equal, and a word whose other form would be something else, as "his" is for "hi", is checked for on every call and given no other form.
+- An adapted sentence has the wording of its source, whoever it's for and whatever the coach answers.
+- Two passages that match word for word, apart from names, pronouns and verb endings, are cut into sentences in the same places if their spaces and their other capitals match.
+- These stop at the words. That a borrowed sentence still has its wording once it's written out and read again is only tested, with random sentences and awkward names. So is that sentences with other words count as different.
+
+**Comparing**
+
+- A word counts as shared exactly when the other note has its whole sentence, or five words in a row that include it. A note's percentage is the share of its words that do, rounded down, and a pair's is the larger of its two.
+- A review has each player's own note, with exactly the slips of its sentences. It lists every two notes that share 1% or more and no others, with their true figures, and the most urgent first.
+- Rereading the open note gives what a fresh review would, apart from a slip in the word that's being typed. That the page passes it the right note and answers is checked after every event of the page tests.
+- A word gets the strongest shade exactly when a sibling is among those who share it, and a pair is too alike exactly from the limits above. Putting the shades on the text is only tested, against a slow search.
+
+**The checklist**
+
+- A note is said to have no advice, or no compliment, exactly when none of its sentences is of that kind, by the coach's choice or else by the guess. It's ready exactly when it has its own compliment, advice, no slips and no note that's too like it.
+- So in a fresh review, a ready note has no unmarked teammate's name, and shares under 50% with any other note and under 20% with a sibling's, in either direction.
+- A note has the compliment tick exactly when the coach's saved choice for one of its sentences is a compliment, and no other note has that sentence or over half of it. Until then, the sentence to ask about is the first unanswered guess that isn't shared. Guessing the kinds is only tested.
+- When names change, a sentence keeps the answer of one in the same note that had the same wording, with the old and new names left out. If two answered sentences have become the same, they get one of the two answers. No other saved answer is added or changed. That a renamed sentence does match its old self, and keeping an answer through reloads, are only tested.
 - Writing one player's note changes no other player's, and no two players have the same id.
 
-Nothing is proved about the screens, or about the code that hands each note to those rules. Page tests read back their figures, lists and drawing, and try two tabs at once, a phone's width, printing and random use.
+Nothing is proved about what the screens draw. Page tests read back their figures, lists and drawing, and try two tabs at once, a phone's width, printing and random use.
 
 ## The code
 
