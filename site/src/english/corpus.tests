@@ -1,6 +1,7 @@
 // Sentences such as a coach writes. Each [a|b] gives the words for Maya and for Sam.
 
 import ./examples { cast, maya, sam }
+import ./names { Cast }
 import ./person { Person }
 import ./reading
 import ./retelling
@@ -94,8 +95,8 @@ pub fn version(line: Str, side: Int) -> Text {
 }
 
 // What each set of answers to the page's questions would give.
-pub fn outcomes(text: Str, from: Person, to: Person) -> List<Text> {
-  outcomes_after(-1, reading.read_text(text, from, cast()).flatten(), :player(from.id), to)
+pub fn outcomes(text: Str, from: Person, to: Person, among: Cast = cast()) -> List<Text> {
+  outcomes_after(-1, reading.read_text(text, from, among).flatten(), :player(from.id), to)
 }
 
 // The questions are worked out again after each answer, as they are on the page.

@@ -1,4 +1,5 @@
-import ./examples { ava, cast, maya }
+import ./corpus { outcomes }
+import ./examples { april, ava, cast, leo, maya }
 
 // Each name that's found, with its player's id.
 fn found(text: Str, owner: Person = maya, among: Cast = cast()) -> Text {
@@ -31,4 +32,26 @@ test "a shared first name is the owner's, unless a surname says otherwise" {
   other = Person { id: 20, name: "Maya", surname: "Ruiz", pronouns: :she }
   both = Cast([maya, other])
   expect found("Maya found Maya Okafor.", owner: other, among: both) == "Maya=20 Maya Okafor=1"
+}
+
+const max_weber = Person {
+  id: 20,
+  name: "Maximilian",
+  nickname: "Max",
+  surname: "Weber",
+  pronouns: :he,
+}
+
+test "a name isn't left behind because of the words round it" {
+  both = Cast([max_weber, leo])
+  expect outcomes("I am so proud of April.", april, leo).has("I am so proud of Leo.")
+  expect outcomes("Max you were a star.", max_weber, leo, among: both).has("Leo you were a star.")
+  expect outcomes("Max Weber is brave.", max_weber, leo, among: both) == ["Leo Park is brave."]
+  expect outcomes("Thanks to the Okafors.", maya, leo) == ["Thanks to the Parks."]
+  expect outcomes("Okafor is a name to know.", maya, leo).has("Park is a name to know.")
+}
+
+test "nor does it go unnoticed in a teammate's note" {
+  expect found("I am so proud of April, and of the Parks.") == "April=10 Parks=2"
+  expect found("Max you were a star.", among: Cast([max_weber])) == "Max=20"
 }
