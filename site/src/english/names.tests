@@ -1,5 +1,6 @@
 import ./corpus { outcomes }
 import ./examples { april, ava, cast, leo, maya }
+import ./retelling
 
 // Each name that's found, with its player's id.
 fn found(text: Str, owner: Person = maya, among: Cast = cast()) -> Text {
@@ -54,4 +55,56 @@ test "a name isn't left behind because of the words round it" {
 test "nor does it go unnoticed in a teammate's note" {
   expect found("I am so proud of April, and of the Parks.") == "April=10 Parks=2"
   expect found("Max you were a star.", among: Cast([max_weber])) == "Max=20"
+}
+
+const befores: List<Text> = [
+  "", "Well done. ", "Hello\n", "Go ", "Proud of ", "A pass from ", "We believe in ", "Next to ",
+  "We met the ",
+]
+
+const afters: List<Text> = [
+  ".",
+  " is brave.",
+  "’s goal.",
+  " you are brave.",
+  " your shot is hard.",
+  " this year was brave.",
+  " to me is brave.",
+]
+
+// Each gives one way of writing a name, and the same for Leo Park, whose nickname is Lion.
+fn ways_to_write(person: Person) -> List<(Text, Text)> {
+  [
+    (person.name, "Leo"),
+    (person.nickname, "Lion"),
+    (person.surname, "Park"),
+    ("{person.name} {person.surname}", "Leo Park"),
+    ("{person.nickname} {person.surname}", "Lion Park"),
+  ]
+}
+
+test "a name that has its capital is changed or asked about, whatever it is and wherever it stands" (
+  name: u8,
+  surname: u8,
+) {
+  names = lexicon.everyday_names.keys().map(key => retelling.styled_like(key, "Name"))
+  surnames: List<Text> = ["Weber", "Jones", "Smith-Jones", "de la Cruz", "Field"]
+  person = Person {
+    id: 20,
+    name: names[Int(name) % names.size],
+    nickname: names[(Int(name) + 1) % names.size],
+    surname: surnames[Int(surname) % surnames.size],
+    pronouns: :he,
+  }
+
+  lion = Person { ..leo, nickname: "Lion" }
+  both = Cast([person, lion])
+  for (written, wanted) in ways_to_write(person) {
+    for before in befores {
+      for after in afters {
+        expect outcomes("{before}{written}{after}", person, lion, among: both)
+          .has("{before}{wanted}{after}")
+      }
+    }
+  }
 }
