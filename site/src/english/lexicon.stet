@@ -17,9 +17,16 @@ pub const everyday_names = word_set("""
 
 pub const months = word_set("april may june august summer autumn winter")
 
-pub const before_months = word_set("in since last this next until by from early late of every")
+pub const before_months = word_set("in since last this next until early late every")
 
-// A surname by itself only counts after one of these, since so many are ordinary words or places.
+// These come before a month too, but are as likely to come before a child: "proud of April".
+pub const before_months_or_names = word_set("by from of")
+
+// The names that often begin a sentence as words, as in "Hope you rest" and "Chase the ball".
+pub const opening_words =
+  word_set("an can chase chip do hope mark may pace pat promise so will win")
+
+// A surname by itself is only sure after one of these, since so many are ordinary words or places.
 pub const before_surnames = word_set("the mr mrs ms mx dr coach team")
 
 pub const determiners = word_set("""

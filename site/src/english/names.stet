@@ -2,10 +2,16 @@
 
 import ./lexicon
 import ./person { Person }
-import ./words { NameForm, Word, key_at }
+import ./words { NameForm, Sense, Word, is_well_read, key_at }
 
 // One way of writing a name, which may be several words, as "Anne-Marie" and "T.J." are.
 data Spelling { keys: List<Text>, player: Int, form: NameForm }
+
+// How likely it is that words which are spelled as a name are one. Unless that's sure, they get
+// both senses, so that the coach is asked before they're replaced or left behind.
+type Odds = sure | likely | unlikely
+
+data Match { spelling: Spelling, odds: Odds }
 
 // Everyone who might be named in a note.
 pub type Cast { pub readonly people: List<Person>, by_first_key: Map<Text, List<Spelling>> }
@@ -30,31 +36,37 @@ fn spellings_of(person: Person) -> List<Spelling> {
 
 // Makes each name one word. A name that two players share is taken to be the note's owner.
 pub fn Cast.mark_names(self, all: [Word], owner: Int) -> List<Word> {
-  claim every word in result {
-    all.has(word) or (word.sense is :name(_, _) and word.other_senses.is_empty())
-  }
+  claim every word in result { all.has(word) or is_well_read(word) }
 
   var marked = List<Word>(), at = 0
   while at < all.size {
-    spelling = @spelling_at(all, at, owner) else {
+    found = @match_at(all, at, owner) else {
       marked.push(all[at])
       at += 1
       continue
     }
 
-    end = name_end(all, at, spelling)
-    marked.push(merged(all[at..end], spelling))
+    end = name_end(all, at, found.spelling)
+    marked.push(merged(all[at..end], found))
     at = end
   }
 
   marked
 }
 
-fn Cast.spelling_at(self, all: [Word], at: Int, owner: Int) -> Spelling? {
+fn Cast.match_at(self, all: [Word], at: Int, owner: Int) -> Match? {
   candidates = try @by_first_key.get(all[at].key)
   candidates
-    .filter(spelling => is_spelled_at(all, at, spelling) and is_meant(all, at, spelling))
-    .min_by(spelling => (-spelling.keys.size, spelling.form == :surname, spelling.player != owner))
+    .filter(spelling => is_spelled_at(all, at, spelling))
+    .filter_map(spelling => Match { spelling, odds: try odds_of(all, at, spelling) })
+    .min_by(
+      found => (
+        found.odds == :unlikely,
+        -found.spelling.keys.size,
+        found.spelling.form.is_family(),
+        found.spelling.player != owner,
+      )
+    )
 }
 
 fn is_spelled_at(all: [Word], at: Int, spelling: Spelling) -> Bool {
@@ -64,27 +76,32 @@ fn is_spelled_at(all: [Word], at: Int, spelling: Spelling) -> Bool {
 
 fn ends_line(word: Word) -> Bool { word.space.has('\n') }
 
-// Tells Grace from "with grace", Hope from "Hope you rest" and May from "in May".
-fn is_meant(all: [Word], at: Int, spelling: Spelling) -> Bool {
+// Tells Grace from "with grace", Hope from "Hope you rest" and May from "in May". Only a word that
+// has no capital is ever ruled out.
+fn odds_of(all: [Word], at: Int, spelling: Spelling) -> Odds? {
   (key, before, after) = (key_at(all, at), key_at(all, at - 1), key_at(all, at + 1))
-  if spelling.form == :surname {
+  if spelling.form.is_family() {
+    if spelling.keys.size == 1 and not all[at].is_capitalized() { return none }
     title = if before == "." { key_at(all, at - 2) } else { before }
-    is_name_like = all[at].is_capitalized() or spelling.keys.size > 1  // As "de la Cruz" is.
-    return is_name_like and lexicon.before_surnames.has(title)
+    return if lexicon.before_surnames.has(title) { :sure } else { :unlikely }
   }
 
   if spelling.keys.size > 1 or (key.size > 1 and not lexicon.everyday_names.has(key)) {
-    return true
+    return :sure
   }
 
-  if not all[at].is_capitalized() { return false }
-  if lexicon.months.has(key) and lexicon.before_months.has(before) { return false }
+  if not all[at].is_capitalized() { return none }
+  if lexicon.months.has(key) {
+    if lexicon.before_months.has(before) { return :unlikely }
+    if lexicon.before_months_or_names.has(before) { return :likely }
+  }
 
   starts_sentence = before is "" | "." | "!" | "?" or ends_line(all[at - 1])
   takes_object = lexicon.determiners.has(after)
     or lexicon.subject_pronouns.has(after)
     or after is "to" | "him" | "them" | "hers" | "theirs"
-  not (starts_sentence and takes_object)
+  if not (starts_sentence and takes_object) { return :sure }
+  if lexicon.opening_words.has(key) or key.size == 1 { :unlikely } else { :likely }
 }
 
 // The last period of "T.J." is left outside the name when it also ends the sentence.
@@ -95,10 +112,23 @@ fn name_end(all: [Word], at: Int, spelling: Spelling) -> Int {
   if goes_on { end } else { end - 1 }
 }
 
-fn merged(parts: [Word], spelling: Spelling) -> Word {
+fn merged(parts: [Word], found: Match) -> Word {
   space = parts[parts.size - 1].space
   whole = words.joined(parts)
   text = whole.trim_suffix(space)
-  sense = words.Sense.name(spelling.player, spelling.form)
-  Word { start: parts[0].start, text, space, key: words.key_of(text), sense }
+  as_name = Sense.name(found.spelling.player, found.spelling.form)
+  senses: List<Sense> = match found.odds {
+    :sure => [as_name]
+    :likely => [as_name, :plain]
+    :unlikely => [:plain, as_name]
+  }
+
+  Word {
+    start: parts[0].start,
+    text,
+    space,
+    key: words.key_of(text),
+    sense: senses[0],
+    other_senses: senses[1..].list(),
+  }
 }

@@ -80,7 +80,7 @@ fn rivals_for(mention: Mention, owner: Person, cast: Cast) -> List<Who> {
 // The player whom a name or a pronoun means. A surname means a whole family.
 fn player_in(word: Word) -> Int? {
   match word.sense {
-    :name(_, :surname) => none
+    :name(_, form) if form.is_family() => none
     :name(id, _) | :pronoun(:player(id), _) => id
     else => none
   }
@@ -95,7 +95,8 @@ fn teammates_in(passage: [Word], set: Pronouns, owner: Person, cast: Cast) -> Li
 fn names_outsider(passage: [Word], mention: Mention) -> Bool {
   if mention.set == :they and names_a_pair(passage) { return true }
   any at in 0..passage.size {
-    passage[at].sense == :plain and is_outsider(passage, at, mention)
+    (passage[at].sense == :plain and is_outsider(passage, at, mention))
+      or (passage[at].sense is :name(_, :plural) and mention.set == :they)
   }
 }
 

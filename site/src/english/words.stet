@@ -8,7 +8,11 @@ import ./verbs { Verb }
 // A pronoun is `unclaimed` when nobody nearby could be the one that it means.
 pub type Who = player(Int) | outsider | unclaimed
 
-pub type NameForm = first | full | nickname | surname
+// As in "Maximilian", "Maximilian Weber", "Max", "Max Weber", "Weber" and "the Webers".
+pub type NameForm = first | full | nickname | familiar | surname | plural
+
+// Whether it could mean anyone in the family.
+pub fn NameForm.is_family(self) -> Bool { self is :surname | :plural }
 
 pub type Sense =
   | plain

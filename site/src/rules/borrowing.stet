@@ -65,7 +65,7 @@ fn can_travel(sentence: Sentence, lender: Draft, borrower: Person) -> Bool {
 // "Sam set up Theo" can't be about Theo, or about another Theo. A sister's surname is no obstacle.
 fn mentions(sentence: [Word], person: Person, lender: Int) -> Bool {
   sentence.any(word => match word.sense {
-    :name(_, :surname) => false
+    :name(_, form) if form.is_family() => false
     :name(id, _) => id == person.id or (id != lender and word.key == words.key_of(person.name))
     :pronoun(who, _) => who == :player(person.id)
     :plain | :verb(_, _) => false

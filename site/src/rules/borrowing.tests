@@ -93,6 +93,7 @@ const awkward: List<Person> = [
 // They're put together at random, with the lender's name in place of "Maya" and "Okafor".
 const pieces: List<Text> = [
   " Maya", " MAYA", " Maya’s", " Maya'", " the Okafor family", " Maya Okafor", " Leo", " Hope",
+  " Okafor", " the Okafors",
   " she", " She", " HER", " her", " he", " his", " they", " They", " them", " she’s", " they've",
   " is", " aren’t", " DOESN’T", " has", " tries", " chase", " hi", " zorks", " put", " grown",
   " never", " and", " etc", " the", " ball", " We", ",", ".", "!", "...", " '", "'", "\n",

@@ -13,7 +13,7 @@ pub data Mending { start: Int, end: Int, rewrite: Rewrite }
 pub fn mending_of(slip: Slip, sentences: [List<Word>], owner: Person) -> Mending? {
   at = try sentences.find_where(sentence => sentence.any(word => word.start == slip.start))
   match slip.fault {
-    :name(id) => retold(mention_of(id, sentences[at..]), :player(id), owner)
+    :name(id) => retold(mention_of(slip, id, sentences[at..]), :player(id), owner)
     :pronoun => retold(only_pronouns_like(slip, sentences[at]), :unclaimed, owner)
     :verb(right) | :noun(right) => replaced(slip, right, owner)
   }
@@ -31,11 +31,16 @@ fn replaced(slip: Slip, text: Str, owner: Person) -> Mending {
 }
 
 // The first sentence, and those after it that go on about the teammate without naming them again.
-// A mention that's on purpose is left out of the retelling.
-fn mention_of(id: Int, sentences: [List<Word>]) -> List<Word> {
+// A mention that's on purpose is left out of the retelling, and the coach has just said that the
+// slip's own word is a name.
+fn mention_of(slip: Slip, id: Int, sentences: [List<Word>]) -> List<Word> {
   var end = 1
   while sentences.get(end) is some(sentence) and only_has_pronouns_of(sentence, id) { end += 1 }
-  sentences[..end].flatten().map(word => if word.is_deliberate { word.unread() } else { word })
+  sentences[..end].flatten().map(word => match word {
+    _ if word.is_deliberate => word.unread()
+    _ if word.start == slip.start => Word { ..word, other_senses: [] }
+    else => word
+  })
 }
 
 fn only_has_pronouns_of(sentence: [Word], id: Int) -> Bool {

@@ -36,3 +36,9 @@ test "mending leaves a mention that's on purpose, and somebody else's pronoun" {
   expect mended(excused(note, slips_of(note, maya)[1]), maya) == "Maya passed to Leo."
   expect mend_first("He shot and they cheered.", maya) == "She shot and they cheered."
 }
+
+test "a name that could be a word isn't asked about again when the coach says to mend it" {
+  note = Note { text: "I am proud of April." }
+  mending = mending_of(slips_of(note, maya)[0], note.sentences(maya, cast()), maya)
+  expect mending?.rewrite.doubts() == [] and mended(note, maya) == "I am proud of Maya."
+}

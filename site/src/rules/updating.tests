@@ -73,3 +73,10 @@ test "a note is asked about even if the likelier reading would leave it as it is
   expect rewrite.doubts().map(doubt => doubt.choices.map(choice => choice.text))
     == [["she", "they"]]
 }
+
+test "a new name asks about a word that's only perhaps the old one" {
+  review = Review(squad_with(["Okafor is a name to know."]))
+  [rewrite] = rewrites_for(Person { ..maya, surname: "Obi" }, review) else panic("it's in doubt")
+  expect rewrite.doubts().map(doubt => doubt.choices.map(choice => choice.text))
+    == [["Obi", "Okafor"]]
+}

@@ -14,7 +14,9 @@ import ../english/words { NameForm, Who, Word, are_alike, is_well_read }
 pub type Names { stems: Set<Text> }
 
 pub fn Names.new(people: [Person]) -> Names {
-  spellings = people.flat_map(person => NameForm.all.map(form => person.called(form)))
+  // A plural has its surname's stem, unless it's spelled like a verb, as that of "Ha" is.
+  forms = NameForm.all.filter(form => form != :plural)
+  spellings = people.flat_map(person => forms.map(form => person.called(form)))
   Names { stems: Set.of(spellings.map(name => verbs.stem(words.key_of(name)))) }
 }
 
