@@ -108,3 +108,9 @@ test "a name that has its capital is changed or asked about, whatever it is and 
     }
   }
 }
+
+test "a word isn't replaced because it's spelled like the player's name" {
+  long = Person { id: 20, name: "Long", pronouns: :he }
+  expect outcomes("He hits long passes.", long, maya, among: Cast([long, maya]))
+    .has("She hits long passes.")
+}
