@@ -114,3 +114,25 @@ test "a word isn't replaced because it's spelled like the player's name" {
   expect outcomes("He hits long passes.", long, maya, among: Cast([long, maya]))
     .has("She hits long passes.")
 }
+
+type Letter = a | e | l | n | o | s
+
+test "a word without a capital can always be kept, whoever has it for a name" (
+  letters: (Letter, Letter, Letter),
+  form: NameForm,
+) {
+  word = "z{letters.0.name}{letters.1.name}{letters.2.name}"
+  name = retelling.styled_like(word, "Name")
+  person = match form {
+    :first | :full => Person { ..leo, name }
+    :nickname | :familiar => Person { ..leo, nickname: name }
+    :surname | :plural => Person { ..leo, surname: name }
+  }
+
+  for before in befores {
+    for after in afters {
+      text = "{before}{word}{after}"
+      expect outcomes(text, person, maya, among: Cast([person, maya])).has(text)
+    }
+  }
+}
