@@ -5,7 +5,7 @@ import ./person { Person }
 import ./words { NameForm, Sense, Word, is_well_read, key_at }
 
 // One way of writing a name, which may be several words, as "Anne-Marie" and "T.J." are.
-data Spelling { keys: List<Text>, player: Int, form: NameForm }
+data Spelling { keys: List<Text>, is_capitalized: Bool, player: Int, form: NameForm }
 
 // How likely it is that words which are spelled as a name are one. Unless that's sure, they get
 // both senses, so that the coach is asked before they're replaced or left behind.
@@ -26,9 +26,15 @@ pub fn Cast.person(self, id: Int) -> Person? { @people.first_where(person => per
 fn spellings_of(person: Person) -> List<Spelling> {
   var spellings = List<Spelling>()
   for form in NameForm.all {
-    keys = words.split(person.called(form)).map(word => word.key)
+    name = person.called(form)
+    keys = words.split(name).map(word => word.key)
     if keys.is_empty() or spellings.any(other => other.keys == keys) { continue }
-    spellings.push(Spelling { keys, player: person.id, form })
+    spellings.push(Spelling {
+      keys,
+      is_capitalized: words.starts_upper(name),
+      player: person.id,
+      form,
+    })
   }
 
   spellings
@@ -86,8 +92,10 @@ fn odds_of(all: [Word], at: Int, spelling: Spelling) -> Odds? {
     return if lexicon.before_surnames.has(title) { :sure } else { :unlikely }
   }
 
-  if spelling.keys.size > 1 or (key.size > 1 and not lexicon.everyday_names.has(key)) {
-    return :sure
+  if spelling.keys.size > 1 { return :sure }
+  if key.size > 1 and not lexicon.everyday_names.has(key) {
+    // No list has every name that's also a word, so "leo" is treated as "long" has to be.
+    return if spelling.is_capitalized and not all[at].is_capitalized() { :likely } else { :sure }
   }
 
   if not all[at].is_capitalized() { return none }
