@@ -100,7 +100,7 @@ pub fn outcomes(text: Str, from: Person, to: Person, among: Cast = cast()) -> Li
 }
 
 // The questions are worked out again after each answer, as they are on the page.
-fn outcomes_after(start: Int, passage: [Word], from: Who, to: Person) -> List<Text> {
+pub fn outcomes_after(start: Int, passage: [Word], from: Who, to: Person) -> List<Text> {
   doubt = retelling.doubts(passage, from, to).first_where(doubt => doubt.start > start)
     else return [words.joined(retelling.retell(passage, from, to))]
   doubt.choices.flat_map(choice => {

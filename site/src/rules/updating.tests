@@ -1,3 +1,4 @@
+import ../english/corpus
 import ../english/examples { maya }
 import ../english/pronouns { Pronouns }
 import ./fixtures { squad_with }
@@ -79,4 +80,18 @@ test "a new name asks about a word that's only perhaps the old one" {
   [rewrite] = rewrites_for(Person { ..maya, surname: "Obi" }, review) else panic("it's in doubt")
   expect rewrite.doubts().map(doubt => doubt.choices.map(choice => choice.text))
     == [["Obi", "Okafor"]]
+}
+
+// What Leo's note can become when a player is changed, by each way of answering the questions.
+fn outcomes_for_leo(squad: Squad, person: Person) -> List<Text> {
+  rewrite = rewrites_for(person, Review(squad)).first_where(rewrite => rewrite.owner.id == 2)
+    else return [squad.players[1].note.text]
+  corpus.outcomes_after(-1, rewrite.passage, rewrite.from, rewrite.to)
+}
+
+test "a change to one Maya doesn't rewrite a mention of the other" {
+  var squad = squad_with(["", "Leo set up Maya for her goal."])
+  squad.add(Person { ..maya, surname: "Ruiz" })
+  expect outcomes_for_leo(squad, Person { ..maya, name: "Mia", pronouns: :they })
+    .has("Leo set up Maya for her goal.")
 }
