@@ -1,7 +1,8 @@
 import ../english/corpus
 import ../english/examples { maya }
-import ../english/pronouns { Pronouns }
+import ../english/pronouns { Pronouns, form_of }
 import ./fixtures { squad_with }
+import ./note { Note }
 
 // What each of Maya's sentences has been said to be, after a change that the page has saved.
 fn answers_after(text: Str, answers: [Kind?], make_change: fn(edit Squad, Review)) -> List<Kind?> {
@@ -94,4 +95,38 @@ test "a change to one Maya doesn't rewrite a mention of the other" {
   squad.add(Person { ..maya, surname: "Ruiz" })
   expect outcomes_for_leo(squad, Person { ..maya, name: "Mia", pronouns: :they })
     .has("Leo set up Maya for her goal.")
+}
+
+test "whichever of two namesakes a teammate meant, a change to either can come out right" (
+  sets: (Pronouns, Pronouns),
+  is_nickname: (Bool, Bool),
+  new_set: Pronouns,
+  meant: Bool,
+  changed: Bool,
+) {
+  var squad = squad_with([]), namesakes = List<Person>()
+  for (set, as_nickname) in [(sets.0, is_nickname.0), (sets.1, is_nickname.1)] {
+    var person = Person { id: 0, name: "Kim", pronouns: set }
+    if as_nickname { (person.name, person.nickname) = ("Kimani", "Kim") }
+    person.id = squad.add(person)
+    namesakes.push(person)
+  }
+
+  before = namesakes[if meant { 1 } else { 0 }]
+  text = "Leo set up Kim for {form_of(before.pronouns, :possessive)} goal."
+  squad.write(2, Note { text })
+  after = Person {
+    ..namesakes[if changed { 1 } else { 0 }],
+    name: "Jo",
+    nickname: "Jo",
+    pronouns: new_set,
+  }
+
+  wanted = if meant == changed {
+    "Leo set up Jo for {form_of(new_set, :possessive)} goal."
+  } else {
+    text
+  }
+
+  expect outcomes_for_leo(squad, after).has(wanted)
 }
