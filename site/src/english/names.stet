@@ -40,7 +40,8 @@ fn spellings_of(person: Person) -> List<Spelling> {
   spellings
 }
 
-// Makes each name one word. A name that two players share is taken to be the note's owner.
+// Makes each name one word. A name that two players share is taken to be the note's owner. In
+// anyone else's note it could be either.
 pub fn Cast.mark_names(self, all: [Word], owner: Int) -> List<Word> {
   claim every word in result { all.has(word) or is_well_read(word) }
 
@@ -53,7 +54,7 @@ pub fn Cast.mark_names(self, all: [Word], owner: Int) -> List<Word> {
     }
 
     end = name_end(all, at, found.spelling)
-    marked.push(merged(all[at..end], found))
+    marked.push(merged(all[at..end], @senses_of(found, owner)))
     at = end
   }
 
@@ -73,6 +74,24 @@ fn Cast.match_at(self, all: [Word], at: Int, owner: Int) -> Match? {
         found.spelling.player != owner,
       )
     )
+}
+
+// The likeliest comes first.
+fn Cast.senses_of(self, found: Match, owner: Int) -> List<Sense> {
+  best = found.spelling
+  namesakes = if best.player == owner { [best] } else { @spelled_like(best) }
+  names = namesakes.map(spelling => Sense.name(spelling.player, spelling.form))
+  match found.odds {
+    :sure => names
+    :likely => names + [:plain]
+    :unlikely => [Sense.plain] + names
+  }
+}
+
+fn Cast.spelled_like(self, spelling: Spelling) -> List<Spelling> {
+  @by_first_key[spelling.keys[0]].filter(
+    other => other.keys == spelling.keys and other.form.is_family() == spelling.form.is_family()
+  )
 }
 
 fn is_spelled_at(all: [Word], at: Int, spelling: Spelling) -> Bool {
@@ -120,17 +139,10 @@ fn name_end(all: [Word], at: Int, spelling: Spelling) -> Int {
   if goes_on { end } else { end - 1 }
 }
 
-fn merged(parts: [Word], found: Match) -> Word {
+fn merged(parts: [Word], senses: [Sense]) -> Word {
   space = parts[parts.size - 1].space
   whole = words.joined(parts)
   text = whole.trim_suffix(space)
-  as_name = Sense.name(found.spelling.player, found.spelling.form)
-  senses: List<Sense> = match found.odds {
-    :sure => [as_name]
-    :likely => [as_name, :plain]
-    :unlikely => [:plain, as_name]
-  }
-
   Word {
     start: parts[0].start,
     text,

@@ -86,9 +86,15 @@ fn player_in(word: Word) -> Int? {
   }
 }
 
+// The same, and then anyone else whom a name could mean.
+fn players_in(word: Word) -> List<Int> {
+  first = player_in(word) else return []
+  [first] + word.other_senses.filter_map(sense => if sense is :name(id, _) { id } else { none })
+}
+
 // The teammates in these words who have these pronouns, from the last that's mentioned.
 fn teammates_in(passage: [Word], set: Pronouns, owner: Person, cast: Cast) -> List<Who> {
-  ids = Set.of(passage.filter_map(player_in).reversed()).keys()
+  ids = Set.of(passage.reversed().flat_map(players_in)).keys()
   ids.filter(id => id != owner.id and cast.person(id)?.pronouns == set).map(id => Who.player(id))
 }
 
