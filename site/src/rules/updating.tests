@@ -1,5 +1,5 @@
 import ../english/corpus
-import ../english/examples { maya }
+import ../english/examples { leo, maya, sam }
 import ../english/pronouns { Pronouns, form_of }
 import ./fixtures { squad_with }
 import ./note { Note }
@@ -129,4 +129,11 @@ test "whichever of two namesakes a teammate meant, a change to either can come o
   }
 
   expect outcomes_for_leo(squad, after).has(wanted)
+}
+
+test "a pronoun that's in doubt is still asked about after somebody else's have changed" {
+  var squad = squad_with(["", "James found Leo and he scored."])
+  rename(edit squad, Person { ..sam, pronouns: :she }, Review(squad))
+  expect outcomes_for_leo(squad, Person { ..leo, pronouns: :they })
+    .has("James found Leo and they scored.")
 }
