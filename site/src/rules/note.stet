@@ -4,10 +4,10 @@
 import json { Json }
 import ../english/names { Cast }
 import ../english/person { Person }
-import ../english/pronouns
+import ../english/pronouns { Role }
 import ../english/reading
 import ../english/retelling
-import ../english/words { Mark, Who, Word, spelled }
+import ../english/words { Mark, Who, Word, has_sense, spelled }
 
 pub data Note { text: Text = "", deliberate: List<Mark> = [] }
 pub Note is Json
@@ -147,11 +147,11 @@ pub fn Note.retold(passage: [Word], from: Who, to: Person, owner: Person) -> Not
     }
   }
 
-  // No name is excused that the coach didn't excuse, and nor is a pronoun that fits nobody.
+  // No name is excused that the coach didn't excuse. Nor is a pronoun that fits nobody, or that
+  // could be the owner's, since a mark would end the questions about it.
   claim every mark in result.deliberate {
     any at, word in passage {
-      marks(mark, adapted, at)
-        and (word.is_deliberate or (word.sense is :pronoun(who, _) and who != :unclaimed))
+      marks(mark, adapted, at) and (word.is_deliberate or is_somebody_elses(word, owner))
     }
   }
 
@@ -171,6 +171,12 @@ pub fn Note.retold(passage: [Word], from: Who, to: Person, owner: Person) -> Not
 
   prove every at in 0..=passage.size { spelled(retold[..at]) == spelled(adapted[..at]) }
   Note.written(retold)
+}
+
+spec fn is_somebody_elses(word: Word, owner: Person) -> Bool {
+  word.sense is :pronoun(who, _)
+    and who != :unclaimed
+    and every role: Role { not has_sense(word, :pronoun(:player(owner.id), role)) }
 }
 
 spec fn is_teammates(word: Word, from: Who, owner: Person) -> Bool {
