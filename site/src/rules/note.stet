@@ -194,6 +194,7 @@ fn would_pass_for(word: Word, owner: Person, from: Who) -> Bool {
     and who != :player(owner.id)
     and pronouns.pronoun_of(word.key)?.0 == owner.pronouns
     and not word.other_senses.any(
-      sense => sense is :pronoun(other, _) and other != who and other == from
+      sense => sense is :pronoun(other, _)
+        and (other == :player(owner.id) or (other != who and other == from))
     )
 }
