@@ -86,6 +86,9 @@ const doubtful = """
   We want [her|them] back.
   [She is|They are] faster than he, [works|work] hard, [smiles|smile] a lot and [sings|sing].
   [Maya|Sam] ran and Ava watched [her|their] pass.
+  [Maya|Sam] set up Ava. She scored her first goal. She was thrilled.
+  [Her|Their] mom came to every game. She brought her own oranges.
+  Defenders try to stop [Maya|Sam]. They never manage it.
   """
 
 pub fn version(line: Str, side: Int) -> Text {
