@@ -1,3 +1,4 @@
+import ./corpus { outcomes, version }
 import ./examples { cast, leo, maya, sam }
 import ./words { Sense }
 
@@ -88,4 +89,31 @@ test "a pronoun that's there on purpose isn't the owner's" {
 
 test "reading loses nothing" (text: Text) {
   expect words.joined(read_text(text, maya, cast()).flatten()) == text
+}
+
+// Each is about somebody other than Maya, with [a|b] for "she" and for "they".
+const asides: List<Text> = [
+  " [She|They] scored.",
+  " [She|They] scored [her|their] first goal.",
+  " [Her|Their] smile said that [she was|they were] proud.",
+  " I told [her|them] that the day was [hers|theirs].",
+]
+
+type Asides = List<u8> where it.size <= 3
+
+test "somebody who's been brought up can keep their pronouns for as long as the note goes on about them" (
+  picks: Asides,
+) {
+  about = picks.map(pick => asides[Int(pick) % asides.size]).join("")
+  for (owner, side, opening) in [
+    (maya, 0, "I thank Ava."),
+    (maya, 0, "Maya set up Ava."),
+    (maya, 0, "Grandma came along."),
+    (maya, 0, "Maya's sister came along."),
+    (sam, 1, "Sam set up Zoë-May."),
+    (sam, 1, "The twins came along."),
+  ] {
+    rest = version(about, side)
+    expect outcomes("{opening}{rest}", owner, leo).has("{opening.replace(owner.name, "Leo")}{rest}")
+  }
 }
