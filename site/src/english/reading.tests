@@ -117,3 +117,10 @@ test "somebody who's been brought up can keep their pronouns for as long as the 
     expect outcomes("{opening}{rest}", owner, leo).has("{opening.replace(owner.name, "Leo")}{rest}")
   }
 }
+
+test "a doubt ends with the owner's name, or with the paragraph" {
+  expect pronouns_in("Maya found Ava. She scored. She smiled.", maya) == "Maya/Ava Maya/Ava"
+  expect pronouns_in("Maya found Ava. She scored. Maya smiled. She ran.", maya) == "Maya/Ava Maya"
+  expect pronouns_in("Maya found Ava. She scored.\nShe ran.", maya) == "Maya/Ava Maya"
+  expect pronouns_in("Sam takes corners. They never tire.", sam) == "Sam"
+}

@@ -64,9 +64,7 @@ fn rivals_for(mention: Mention, owner: Person, cast: Cast) -> List<Who> {
   before_crowd =
     mention.at - (if roles.follows_crowd(mention.sentence, mention.at) { 2 } else { 0 })
   if names_outsider(mention.sentence[..before_crowd], mention) { rivals.push(:outsider) }
-  if not rivals.is_empty() or mention.before().any(word => player_in(word) == owner.id) {
-    return rivals
-  }
+  if not rivals.is_empty() or mention.before().any(word => is_surely(word, owner)) { return rivals }
 
   // The name comes later in "After his injury, Leo came back."
   rest = mention.sentence[mention.at..]
@@ -74,7 +72,41 @@ fn rivals_for(mention: Mention, owner: Person, cast: Cast) -> List<Who> {
     rivals = teammates_in(rest[comma..].first_items(2), mention.set, owner, cast)
   }
 
-  if rivals.is_empty() { teammates_in(mention.previous, mention.set, owner, cast) } else { rivals }
+  if rivals.is_empty() { rivals_from_previous(mention, owner, cast) } else { rivals }
+}
+
+fn rivals_from_previous(mention: Mention, owner: Person, cast: Cast) -> List<Who> {
+  previous = mention.previous
+  var rivals = Set.of(teammates_in(previous, mention.set, owner, cast))
+  if mention.set != owner.pronouns { return rivals.keys() }
+
+  // As in "Her mom came along" and "Maya's mom came along".
+  subject = previous.first_items(if key_at(previous, 1) == "'s" { 3 } else { 2 })
+  if names_outsider(subject, mention) { rivals.add(:outsider) }
+
+  // A doubt goes on from pronoun to pronoun, until the paragraph ends.
+  if previous.last()?.space.has('\n') == false {
+    for word in previous {
+      if player_in(word) != owner.id { continue }
+      for who in others_meant(word) { rivals.add(who) }
+    }
+  }
+
+  rivals.keys()
+}
+
+fn is_surely(word: Word, person: Person) -> Bool {
+  player_in(word) == person.id and others_meant(word).is_empty()
+}
+
+// Whom a pronoun could mean, besides the likeliest.
+fn others_meant(word: Word) -> List<Who> {
+  :pronoun(likeliest, _) = word.sense else return []
+  word.other_senses.filter_map(sense => if sense is :pronoun(who, _) and who != likeliest {
+    who
+  } else {
+    none
+  })
 }
 
 // The player whom a name or a pronoun means. A surname means a whole family.
