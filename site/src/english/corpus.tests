@@ -46,6 +46,10 @@ const certain = """
   When [she gets|they get] the ball, watch out!
   [She herself says|They themselves say] so.
   [She|They] (like the rest) [loves|love] it.
+  [She|They] this year [has|have] grown.
+  [She|They] 100% [deserves|deserve] it.
+  [She "owns"|They "own"] the box.
+  [She|They] *really* [tries|try].
   """
 
 // It asks about these in at least one direction, and the right answer is among its choices.
@@ -89,6 +93,9 @@ const doubtful = """
   [Maya|Sam] set up Ava. She scored her first goal. She was thrilled.
   [Her|Their] mom came to every game. She brought her own oranges.
   Defenders try to stop [Maya|Sam]. They never manage it.
+  [She plays|They play] hard and after practice [helps|help] out.
+  [She plays|They play] hard and this season [has|have] grown.
+  [She gets|They get] knocked down, and when that happens [gets|get] up.
   """
 
 pub fn version(line: Str, side: Int) -> Text {
