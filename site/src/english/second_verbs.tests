@@ -86,6 +86,28 @@ test "a made-up second verb is changed or asked about, wherever it stands" (
   expect_adapted("{lead} [{front}{forms.singular}|{front}{forms.plural}]{pick(endings, ending)}")
 }
 
+const phrases: List<Text> = [
+  " after practice", " in the rain", " without any fuss", " on cold Saturday mornings",
+  " at the end of a game", " with James", " this season", " every week", " last year really",
+  " when that happens", " if asked",
+]
+
+test "so is one that comes after a phrase" (opening: u8, joint: u8, phrase: u8, ending: u8) {
+  lead = "{pick(openings, opening)}{pick(joints, joint)}{pick(phrases, phrase)}"
+  expect_adapted("{lead} [zorks|zork]{pick(endings, ending)}")
+}
+
+const fillers: List<(Text, Text)> = [
+  (" this year ", ""), (" every day ", ""), (" 100% ", ""), (" *always* ", ""), (" \"", "\""),
+  (" “", "”"), (" *", "*"), ("... ", ""), ("… ", ""),
+]
+
+test "so is a first verb, past a time, a figure or some emphasis" {
+  for (before, after) in fillers {
+    expect_adapted("[She|They]{before}[zorks|zork]{after} the ball.")
+  }
+}
+
 test "so is a verb that looks like another kind of word" {
   for (singular, plural) in lookalikes {
     for opening in openings {
