@@ -136,7 +136,7 @@ fn main_verb_position(sentence: [Word], subject: Int) -> Int? {
   // "Both" is skipped in "She both defends and attacks", but not in "Her dad and she both run".
   is_pair = key_at(sentence, at) == "both" and key_at(sentence, subject - 1) == "and"
   if key_at(sentence, at) is "both" | "either" | "neither" and not is_pair { at += 1 }
-  at = skip_adverbs(sentence, skip_aside(sentence, at))
+  at = skip_fillers(sentence, skip_aside(sentence, at))
   while classes.is_hyphenated(sentence, at) { at += 2 }
 
   key = key_at(sentence, at)
@@ -146,6 +146,22 @@ fn main_verb_position(sentence: [Word], subject: Int) -> Int? {
   }
 
   at
+}
+
+// Steps over adverbs, and what else there is in "She this year has", "She 100% is" and "She *is*".
+fn skip_fillers(sentence: [Word], from: Int) -> Int {
+  var at = skip_adverbs(sentence, from)
+  loop {
+    key = key_at(sentence, at)
+    opens_quote = key is "\"" | "“" and not sentence[at - 1].space.is_empty()
+    if classes.starts_time(sentence, at) or key_at(sentence, at + 1) == "%" {
+      at = skip_adverbs(sentence, at + 2)
+    } else if opens_quote or key is "*" | "." | "…" {
+      at = skip_adverbs(sentence, at + 1)
+    } else {
+      return at
+    }
+  }
 }
 
 // Steps over the aside in "She, more than anyone, deserves it."

@@ -67,6 +67,13 @@ pub fn starts_adverb_pair(words: [Word], at: Int) -> Bool {
   lexicon.adverb_pairs.any(pair => pair.0 == key and pair.1 == next)
 }
 
+// As in "this season" and "every week".
+pub fn starts_time(words: [Word], at: Int) -> Bool {
+  key = key_at(words, at)
+  (lexicon.time_openers.has(key) or key is "last" | "next")
+    and lexicon.times.has(key_at(words, at + 1))
+}
+
 // The position of the first word from `from` on that isn't an adverb.
 pub fn skip_adverbs(words: [Word], from: Int) -> Int {
   var at = from

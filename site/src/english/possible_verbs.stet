@@ -44,7 +44,7 @@ pub spec fn is_found(sentence: [Word], at: Int, first: Int, subject: Int, set: P
 }
 
 // The positions of the words after a joint, past any adverbs, that could agree with these pronouns.
-// One unfamiliar word is passed as well, since it may be an adverb.
+// One unfamiliar word is passed as well, since it may be an adverb, and so is an opening phrase.
 pub fn after(sentence: [Word], joint: Int, set: Pronouns) -> List<Int> {
   claim every at in result {
     0 <= at < sentence.size and pronouns.pronoun_of(sentence[at].key) is none
@@ -54,6 +54,7 @@ pub fn after(sentence: [Word], joint: Int, set: Pronouns) -> List<Int> {
   loop {
     while classes.is_hyphenated(sentence, at) { at += 2 }
     if could_agree(sentence, at, set) and not is_other_kind(sentence, at) { found.push(at) }
+    if opens_phrase(sentence, at) { found += after_phrase(sentence, at, set) }
 
     key = key_at(sentence, at)
     if classes.starts_adverb_pair(sentence, at) {
@@ -67,6 +68,40 @@ pub fn after(sentence: [Word], joint: Int, set: Pronouns) -> List<Int> {
       return found
     }
   }
+}
+
+// As in "…and after practice helps out" and "…and this season has grown".
+fn opens_phrase(sentence: [Word], at: Int) -> Bool {
+  if classes.starts_adverb_pair(sentence, at) { return false }
+  key = key_at(sentence, at)
+  lexicon.prepositions.has(key)
+    or key is "when" | "whenever" | "if" | "while" | "because"
+    or classes.starts_time(sentence, at)
+}
+
+// There's no telling where the phrase ends, so this gives each word that could come after it.
+fn after_phrase(sentence: [Word], opener: Int, set: Pronouns) -> List<Int> {
+  claim every at in result {
+    0 <= at < sentence.size and pronouns.pronoun_of(sentence[at].key) is none
+  }
+
+  var found = List<Int>()
+  for at in max(opener + 1, 1)..sentence.size {
+    key = sentence[at].key
+    if key is "," | "i" | "we" | "she" | "he" | "they" or lexicon.conjunctions.has(key) { break }
+    is_inside =
+      at == opener + 1 or classes.is_hyphenated(sentence, at) or leads_noun(sentence[at - 1].key)
+    if is_inside { continue }
+    if could_agree(sentence, at, set) and not is_other_kind(sentence, at) { found.push(at) }
+  }
+
+  found
+}
+
+fn leads_noun(key: Str) -> Bool {
+  key is "a" | "an" | "the" | "my" | "your" | "our" | "their" | "every" | "'s"
+    or key is "at" | "for" | "from" | "in" | "into" | "of" | "on" | "to" | "with"
+    or lexicon.adjectives.has(key)
 }
 
 fn could_be_adverb(key: Str) -> Bool {

@@ -89,7 +89,7 @@ test "a made-up second verb is changed or asked about, wherever it stands" (
 const phrases: List<Text> = [
   " after practice", " in the rain", " without any fuss", " on cold Saturday mornings",
   " at the end of a game", " with James", " this season", " every week", " last year really",
-  " when that happens", " if asked",
+  " when that happens", " if asked", " when knocked down", " together",
 ]
 
 test "so is one that comes after a phrase" (opening: u8, joint: u8, phrase: u8, ending: u8) {
