@@ -96,6 +96,7 @@ const doubtful = """
   [She plays|They play] hard and after practice [helps|help] out.
   [She plays|They play] hard and this season [has|have] grown.
   [She gets|They get] knocked down, and when that happens [gets|get] up.
+  [She is|They are] fast, and so is Leo.
   """
 
 pub fn version(line: Str, side: Int) -> Text {
