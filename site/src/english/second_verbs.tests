@@ -129,6 +129,21 @@ test "so is every verb that the page knows" {
   }
 }
 
+test "a verb whose own subject comes after it can be left as it is" {
+  for opening in openings {
+    for joint in [", and so", " and neither", ", nor"] {
+      for clause in [
+        "is James", "does the coach", "has everyone", "was my son", "are the parents", "do I",
+        "have we all", "were you", "is Grandpa",
+      ] {
+        expect_adapted("{opening}{joint} {clause}.")
+      }
+    }
+
+    expect_adapted("{opening}, and now is the time to shine.")
+  }
+}
+
 test "no second verb is asked about between she and he" (
   opening: u8,
   joint: u8,
