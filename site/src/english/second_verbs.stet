@@ -141,7 +141,7 @@ fn is_in_list(sentence: [Word], joint: Int) -> Bool {
 
 fn judge(sentence: [Word], joint: Int, at: Int, stretch: Stretch, set: Pronouns) -> Verdict {
   key = sentence[at].key
-  if seems_other_kind(sentence, at) { return :unlikely }
+  if seems_other_kind(sentence, at) or could_lead_subject(sentence, at) { return :unlikely }
 
   // "Always" comes before a verb, except in "They are kind and always upbeat".
   is_finite = verbs.auxiliary(key) is not none
@@ -181,6 +181,16 @@ fn seems_other_kind(sentence: [Word], at: Int) -> Bool {
     or lexicon.modals.has(key)
     or (key, key_at(sentence, at + 1)) is ("thank", "you")
     or (lexicon.same_in_the_past.has(key) and present_tense(sentence) is none)
+}
+
+// As in "…and so is Leo" and "…and now is the time".
+fn could_lead_subject(sentence: [Word], at: Int) -> Bool {
+  forms = verbs.auxiliary(sentence[at].key) else return false
+  match key_at(sentence, at - 1) {
+    "so" | "neither" | "nor" => true
+    "now" => forms.singular == "is" and classes.starts_object(sentence, at + 1)
+    else => false
+  }
 }
 
 fn follows_are(sentence: [Word], stretch: Stretch) -> Bool {
