@@ -97,6 +97,9 @@ const doubtful = """
   [She plays|They play] hard and this season [has|have] grown.
   [She gets|They get] knocked down, and when that happens [gets|get] up.
   [She is|They are] fast, and so is Leo.
+  Coaching [her|them] taught me a lot.
+  I saw [her|them] yesterday.
+  I made [her|them] captain.
   """
 
 pub fn version(line: Str, side: Int) -> Text {
