@@ -1,5 +1,6 @@
 import ./corpus { outcomes, version }
 import ./examples { cast, leo, maya, sam }
+import ./lexicon
 import ./words { Sense }
 
 fn describe(sense: Sense, shows_role: Bool) -> Text {
@@ -123,4 +124,26 @@ test "a doubt ends with the owner's name, or with the paragraph" {
   expect pronouns_in("Maya found Ava. She scored. Maya smiled. She ran.", maya) == "Maya/Ava Maya"
   expect pronouns_in("Maya found Ava. She scored.\nShe ran.", maya) == "Maya/Ava Maya"
   expect pronouns_in("Sam takes corners. They never tire.", sam) == "Sam"
+}
+
+test "her can be an object whatever verb, time or title comes next" {
+  for verb in lexicon.verbs.keys() + lexicon.verbs_or_nouns.keys() + ["zork"] {
+    expect role_of("Coaching her {verbs.conjugate(verb).singular} me a lot.").contains("object")
+  }
+
+  for verb in lexicon.irregular_pasts.keys() + ["spurred", "zorked"] {
+    expect role_of("Having her {verb} the team on.").contains("object")
+  }
+
+  for lead in ["I saw", "We missed", "We will need", "I spoke to"] {
+    for time in ["yesterday", "tomorrow", "tonight", "Monday", "Saturday", "Sunday"] {
+      expect role_of("{lead} her {time}.").contains("object")
+    }
+  }
+
+  for lead in ["I made", "We named", "The team voted", "We are making", "I picked"] {
+    for title in ["captain", "goalie", "MVP", "Player of the Week"] {
+      expect role_of("{lead} her {title}.").contains("object")
+    }
+  }
 }
