@@ -184,6 +184,12 @@ pub const verbs_of_giving = word_set("""
   taught teach tell told win wish wishing won
   """)
 
+// These give somebody a title, as in "named her captain".
+pub const verbs_of_naming = word_set("""
+  appoint appointed choose chose elect elected made make makes making name named naming pick picked
+  vote voted
+  """)
+
 pub const complements = word_set("""
   able brave busy calm confident dangerous different easy fun good great hard happy impossible proud
   ready safe special strong stronger tough unique unstoppable valuable
@@ -206,3 +212,7 @@ pub const after_possessives = word_set("back every forward inside outside past w
 
 pub const times =
   word_set("day fall game match practice saturday season spring summer time week year")
+
+pub const days = word_set("""
+  yesterday tomorrow tonight monday tuesday wednesday thursday friday saturday sunday
+  """)

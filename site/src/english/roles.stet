@@ -52,6 +52,7 @@ fn roles_of_her(sentence: [Word], at: Int) -> List<Role> {
     return if is_adjective { [:possessive, :object] } else { [:object] }
   }
 
+  if seems_object(sentence, at) { return [:object, :possessive] }
   if takes(lexicon.verbs_with_complements, before) {
     return roles_before_complement(key, has_noun_next)
   }
@@ -64,6 +65,18 @@ fn roles_of_her(sentence: [Word], at: Int) -> List<Role> {
   // "Those with her improved", but "her determined, fearless play".
   could_describe = lexicon.complements.has(key) or (key.ends_with("ed") and classes.is_past(key))
   if could_describe and not has_noun_next { [:possessive, :object] } else { [:possessive] }
+}
+
+// What follows may be nothing of hers: "coaching her taught me", "saw her Saturday", "made her
+// captain".
+fn seems_object(sentence: [Word], at: Int) -> Bool {
+  (before, key) = (key_at(sentence, at - 1), key_at(sentence, at + 1))
+  is_verb = (classes.is_past(key) or (verbs.has_s_ending(key) and classes.is_ing_form(before)))
+    and classes.starts_object(sentence, at + 2)
+    and not lexicon.time_openers.has(key_at(sentence, at + 2))
+  is_title =
+    (lexicon.positions.has(key) or key is "mvp" | "player") and lexicon.verbs_of_naming.has(before)
+  is_verb or is_title or lexicon.days.has(key)
 }
 
 fn takes(kind: Set<Text>, verb: Str) -> Bool { kind.has(verbs.conjugate(verb).plural) }
