@@ -129,3 +129,11 @@ test "pasting asks about unfamiliar second verbs too" {
     tab.close()
   }
 }
+
+test "a verb that's there on purpose is lent as it is" {
+  tab = open_with(["I suggest that she practice daily."])
+  tab.click("It’s on purpose")
+  open_note(tab, "Leo")
+  tab.click(css(".offer"))
+  expect tab.value("Note") == "I suggest that he practice daily." and tab.count(css(".slip")) == 0
+}
