@@ -1,4 +1,4 @@
-import ../english/examples { cast, maya, sam }
+import ../english/examples { cast, leo, maya, sam }
 
 fn slips_of(note: Note, owner: Person) -> List<Slip> {
   note.sentences(owner, cast()).flat_map(sentence => slips.slips_in(sentence, owner))
@@ -41,4 +41,21 @@ test "a name that could be a word isn't asked about again when the coach says to
   note = Note { text: "I am proud of April." }
   mending = mending_of(slips_of(note, maya)[0], note.sentences(maya, cast()), maya)
   expect mending?.rewrite.doubts() == [] and mended(note, maya) == "I am proud of Maya."
+}
+
+const pieces: List<Text> = [
+  " she", " she", " Maya", " and", " are", " don't", " practice", " have", "'re", " never", " Do",
+  " runs", ",", "?", ".",
+]
+
+type Picks = List<u8> where it.size <= 10
+
+test "once every slip is excused, going from she to he changes only names and pronouns" (
+  picks: Picks,
+) {
+  var note = Note { text: picks.map(pick => pieces[Int(pick) % pieces.size]).join("") }
+  for slip in slips_of(note, maya) { note = excused(note, slip) }
+  retold = Note.retold(note.sentences(maya, cast()).flatten(), :player(maya.id), leo, leo)
+  expect retold.text == note.text.replace("she", "he").replace("Maya", "Leo")
+  expect slips_of(retold, leo).is_empty()
 }
