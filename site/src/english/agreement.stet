@@ -73,7 +73,8 @@ fn mark_verbs_of(edit marked: List<Word>, sentence: [Word], subject: Int, set: P
 
   start = sentence[subject].start
   if is_inverted(sentence, subject) {
-    if verbs.auxiliary(sentence[subject - 1].key) is not none {
+    verb = sentence[subject - 1]
+    if verbs.auxiliary(verb.key) is not none and not verb.is_deliberate {
       marked[subject - 1] = marked[subject - 1].unread()
       second_verbs.settle(edit marked[subject - 1], start, :yes)
     }
@@ -84,7 +85,12 @@ fn mark_verbs_of(edit marked: List<Word>, sentence: [Word], subject: Int, set: P
 
   if is_half_of_subject(sentence, subject) { return }
   main_verb = main_verb_position(sentence, subject)
-  if main_verb is some(at) { mark_main_verb(edit marked[at], sentence, at, start, set) }
+
+  // A verb that disagrees on purpose, as in "I suggest that she practice", follows no pronoun.
+  if main_verb is some(at) and not sentence[at].is_deliberate {
+    mark_main_verb(edit marked[at], sentence, at, start, set)
+  }
+
   second_verbs.mark(edit marked, sentence, subject, main_verb, set)
 }
 
