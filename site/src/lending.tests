@@ -137,3 +137,9 @@ test "a verb that's there on purpose is lent as it is" {
   tab.click(css(".offer"))
   expect tab.value("Note") == "I suggest that he practice daily." and tab.count(css(".slip")) == 0
 }
+
+test "a borrowed sentence doesn't run on from one that has no period" {
+  tab = open_with(["Great save at Oakwood", "He scored twice today."])
+  pick(tab, "She scored twice today.")
+  expect tab.texts(css(".backdrop .shade-one_note")) == ["She scored twice today."]
+}
