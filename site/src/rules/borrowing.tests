@@ -36,9 +36,9 @@ test "a teammate who's there on purpose stays so in the borrower's note" {
   expect borrower.slips.is_empty()
 }
 
-fn with_sentence_at(text: Str, caret: Int) -> Text {
+fn with_sentence_at(text: Str, caret: Int, new: Str = "New.") -> Text {
   place = place_for(Review(squad_with([text])).drafts[0], caret)
-  Note { text }.spliced(place, place, padded(Note { text: "New." }, text, place)).text
+  Note { text }.spliced(place, place, padded(Note { text: new }, text, place)).text
 }
 
 test "a borrowed sentence never lands inside another" {
@@ -48,6 +48,32 @@ test "a borrowed sentence never lands inside another" {
   expect with_sentence_at("One two. Three.", 9) == "One two. New. Three."
   expect with_sentence_at("One two. Three.", 99) == "One two. Three. New."
   expect with_sentence_at("One.\n\n", 6) == "One.\n\nNew."
+}
+
+const written: List<Text> = [
+  "One two.", "One two", "Dear Maya,", "\"Go!\"", "Wait...", "Shots etc.", "Us vs.", "and so on!",
+  "Olé 🙂",
+]
+
+const gaps: List<Text> = ["", " ", "\u{a0}", "\n", " \n\n"]
+
+fn sentences_of(text: Str) -> List<Text> {
+  Review(squad_with([text])).drafts[0].sentences
+    .filter(sentence => sentence.is_spoken())
+    .map(sentence => sentence.outline.whole)
+}
+
+test "borrowing adds one sentence and leaves the others as they were, wherever the caret is" (
+  picks: (u8, u8, u8),
+  spaces: (u8, u8),
+  caret: u8,
+) {
+  (first, second) = (written[picks.0 % 9], written[picks.1 % 9])
+  text = "{first} {gaps[spaces.0 % 5]}{second}{gaps[spaces.1 % 5]}"
+  new = written[picks.2 % 9].replace("One", "Maya")
+  after = sentences_of(with_sentence_at(text, Int(caret) % (text.size + 2), new: new))
+  before = sentences_of(text)
+  expect any at in 0..=before.size { after == before[..at] + sentences_of(new) + before[at..] }
 }
 
 fn pasted(text: Str) -> Text? {
