@@ -87,7 +87,7 @@ fn insert(loan: Loan) {
 
   adapted = loan.rewrite.note()
   part = if loan.reason == :borrowed {
-    borrowing.padded(adapted, note.text, loan.start)
+    borrowing.padded(adapted, note.text, loan.start, store.review.cast)
   } else {
     adapted
   }

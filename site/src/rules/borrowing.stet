@@ -1,6 +1,8 @@
 // Which sentences a note can borrow, and where they go in it.
 
+import ../english/names { Cast }
 import ../english/person { Person }
+import ../english/sentences
 import ../english/words { Word }
 import ./kinds { Kind }
 import ./note { Note, is_carried }
@@ -86,25 +88,41 @@ fn trimmed(passage: [Word]) -> List<Word> {
 
 // Where a borrowed sentence goes: at the caret, or after the sentence that the caret is inside.
 pub fn place_for(draft: Draft, caret: Int) -> Int {
-  size = draft.player.note.text.size
-  sentence = draft.sentence_at(caret) else return size
+  text = draft.player.note.text
+  sentence = draft.sentence_at(caret) else return text.size
   end = sentence.words[sentence.words.size - 1].end()
-  if caret == sentence.words[0].start or caret > end { min(caret, size) } else { end }
+
+  // The note may have been rewritten since the caret was there, so it can be inside a character.
+  if caret == sentence.words[0].start or caret > end { text.first_bytes(caret).size } else { end }
 }
 
 // Gives a sentence the spaces that it needs at this place in a text.
-pub fn padded(sentence: Note, text: Str, place: Int) -> Note {
+pub fn padded(sentence: Note, text: Str, place: Int, cast: Cast) -> Note {
   // Its marks move with it.
-  spec lead = if place > 0 and not text[place - 1].is_space() { " " } else { "" }
-  claim result.text == "{lead}{sentence.text}" or result.text == "{lead}{sentence.text} "
+  spec lead = gap_between(text[..place], sentence.text, cast)
+  claim result.text == "{lead}{sentence.text}{gap_between(sentence.text, text[place..], cast)}"
   claim every mark in sentence.deliberate {
     if 0 <= mark.start < sentence.text.size { is_carried(mark, lead.size, result) }
   }
 
-  var note = sentence
-  if place > 0 and not text[place - 1].is_space() { note = note.spliced(0, 0, Note { text: " " }) }
-  if place < text.size and not text[place].is_space() { note.append(Note { text: " " }) }
+  var note = sentence.spliced(0, 0, Note { text: gap_between(text[..place], sentence.text, cast) })
+  note.append(Note { text: gap_between(sentence.text, text[place..], cast) })
   note
+}
+
+// It takes a line break to keep two sentences apart if the first has no period.
+fn gap_between(before: Str, after: Str, cast: Cast) -> Str {
+  claim result is "" | " " | "\n"
+
+  if before.is_empty() or after.is_empty() { return "" }
+  space = if before[before.size - 1].is_space() or after[0].is_space() { "" } else { " " }
+  apart = sentence_count(before, cast) + sentence_count(after, cast)
+  if sentence_count("{before}{space}{after}", cast) == apart { space } else { "\n" }
+}
+
+fn sentence_count(text: Str, cast: Cast) -> Int {
+  all = sentences.split(cast.mark_names(words.split(text), 0))
+  all.count(sentence => sentence.any(word => word.is_spoken()))
 }
 
 // The passage of a lender's note that was pasted. None if it isn't there as whole words, or if it's

@@ -1,4 +1,4 @@
-import ../english/examples { everyone, sam }
+import ../english/examples { cast, everyone, sam }
 import ../english/lexicon
 import ./fixtures { squad_with }
 import ./mending
@@ -38,7 +38,7 @@ test "a teammate who's there on purpose stays so in the borrower's note" {
 
 fn with_sentence_at(text: Str, caret: Int, new: Str = "New.") -> Text {
   place = place_for(Review(squad_with([text])).drafts[0], caret)
-  Note { text }.spliced(place, place, padded(Note { text: new }, text, place)).text
+  Note { text }.spliced(place, place, padded(Note { text: new }, text, place, cast())).text
 }
 
 test "a borrowed sentence never lands inside another" {
@@ -48,6 +48,8 @@ test "a borrowed sentence never lands inside another" {
   expect with_sentence_at("One two. Three.", 9) == "One two. New. Three."
   expect with_sentence_at("One two. Three.", 99) == "One two. Three. New."
   expect with_sentence_at("One.\n\n", 6) == "One.\n\nNew."
+  expect with_sentence_at("Dear Maya,", 10) == "Dear Maya,\nNew."
+  expect with_sentence_at("One. \u{a0}Two.", 6) == "One. New. \u{a0}Two."
 }
 
 const written: List<Text> = [
