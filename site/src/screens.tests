@@ -76,3 +76,10 @@ test "a squad with no notes has nothing to compare" {
   tab.click("Compare")
   expect tab.is_visible("No two notes have a passage in common.")
 }
+
+test "two long notes that share one short sentence are listed" {
+  tab = open_with(["Go, Maya! {"One more. ".repeat(60)}", "Go, Leo! {"Two less. ".repeat(60)}"])
+  tab.click("Compare")
+  expect tab.texts(css(".pairs .names")) == ["Maya and Leo"]
+  expect tab.texts(css(".verdict h2")) == ["1% alike"]
+}
