@@ -78,9 +78,13 @@ pub fn percent_shared(note: [Outline], other: Passages) -> Int {
     result == 100
   }
 
-  // It's the greatest whole percentage that the covered words reach.
   spec all_words = note.sum(sentence => Int(sentence.size))
   spec covered_words = note.sum(sentence => other.covered(sentence).count(is_covered => is_covered))
+
+  // A note that shares anything never passes for one that shares nothing.
+  claim (result == 0) == (covered_words == 0)
+
+  // It's the greatest whole percentage that the covered words reach.
   claim if all_words == 0 {
     result == 0
   } else {
