@@ -68,7 +68,7 @@ pub fn Passages.covered(self, sentence: Outline) -> List<Bool> {
   covered
 }
 
-// The share of a note's words that are in another note's passages, rounded down.
+// The share of a note's words that are in another note's passages, rounded down but not to 0.
 pub fn percent_shared(note: [Outline], other: Passages) -> Int {
   claim 0 <= result <= 100
 
@@ -84,16 +84,16 @@ pub fn percent_shared(note: [Outline], other: Passages) -> Int {
   // A note that shares anything never passes for one that shares nothing.
   claim (result == 0) == (covered_words == 0)
 
-  // It's the greatest whole percentage that the covered words reach.
-  claim if all_words == 0 {
-    result == 0
+  // From 1% on, it's the greatest whole percentage that the covered words reach.
+  claim if 100 * covered_words < all_words or all_words == 0 {
+    result <= 1
   } else {
     result * all_words <= 100 * covered_words < (result + 1) * all_words
   }
 
   total = note.sum(sentence => Int(sentence.size))
   shared = note.sum(sentence => other.covered(sentence).count(is_covered => is_covered))
-  if total == 0 { 0 } else { shared * 100 / total }
+  if shared == 0 { 0 } else { max(shared * 100 / total, 1) }
 }
 
 // Siblings' notes go on the same fridge, so they get much less leeway.

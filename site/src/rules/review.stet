@@ -84,7 +84,7 @@ pub spec fn is_pair_of(pair: Pair, first: Draft, second: Draft) -> Bool {
     and pair.percent == max(share_of(first, second), share_of(second, first))
 }
 
-// Each pair has the figures of two of the notes, and no two that share 1% or more are left out.
+// Each pair has the figures of two of the notes, and no two that share a word are left out.
 pub spec fn are_pairs_of(pairs: [Pair], drafts: [Draft]) -> Bool {
   (every pair in pairs { is_among(pair, drafts) }) and every at in 0..drafts.size {
     every later in at + 1..drafts.size { is_listed(pairs, drafts[at], drafts[later]) }
