@@ -1,4 +1,4 @@
-import test_tabs { css, in_row, open_blank_tab, open_tab }
+import test_tabs { BrowserTab, css, in_row, open_blank_tab, open_tab }
 import ./helpers { choose_words, note_of, open_note, open_with }
 
 with test_tabs
@@ -178,4 +178,22 @@ test "no new name changes what a sentence counts as" {
       tab.close()
     }
   }
+}
+
+fn start_another_squad(tab: BrowserTab) {
+  tab.click("Squad menu")
+  tab.click("Start a new squad")
+  tab.type("Team", "Otters")
+  tab.type("Players", "Ben Ito, he")
+  tab.click("Start with 1 player")
+  tab.type("Note", "Ben runs and he smiles.")
+}
+
+test "a dialog that was left open doesn't turn one child into another" {
+  first = open_with([])
+  first.click("Edit player")
+  second = open_tab("/")
+  start_another_squad(second)
+  first.click("Save")
+  expect second.value("Note") == "Ben runs and he smiles."
 }
