@@ -197,3 +197,44 @@ test "a dialog that was left open doesn't turn one child into another" {
   first.click("Save")
   expect second.value("Note") == "Ben runs and he smiles."
 }
+
+type Form = player | team
+type Elsewhere = name | pronouns | sibling | team | squad
+
+fn open_form(tab: BrowserTab, form: Form) {
+  if form == :team { tab.click("Squad menu") }
+  tab.click(if form == :team { "Team and sign-off" } else { "Edit player" })
+}
+
+fn change_in(tab: BrowserTab, change: Elsewhere) {
+  if change != :squad {
+    open_form(tab, if change == :team { :team } else { :player })
+  }
+
+  match change {
+    :name => tab.type("First name", "Mia")
+    :pronouns => tab.click("they/them")
+    :sibling => tab.type("Sibling on the squad", "Leo Park")
+    :team => tab.type("Sign-off", "Coach Dan")
+    :squad => return start_another_squad(tab)
+  }
+
+  tab.click("Save")
+}
+
+test "saving a dialog that nobody touched undoes nothing that another tab has done" {
+  set_time_limit(2m)
+  for form in Form.all {
+    for change in Elsewhere.all {
+      first = open_with(["Maya runs and she smiles."])
+      open_form(first, form)
+      second = open_tab("/")
+      change_in(second, change)
+      saved = second.stored(:local, "squad")
+      first.click("Save")
+      expect saved is not none and second.stored(:local, "squad") == saved
+      first.close()
+      second.close()
+    }
+  }
+}
