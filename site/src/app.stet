@@ -36,9 +36,12 @@ view Page() {
       :closed => {}
       :new_squad => <NewSquad/>
       :add_players => <AddPlayers/>
-      :team => <TeamDetails/>
       :backup => <Backups/>
-      :player(id) => if store.squad.player(id) is some(player) { <PlayerDetails player={player}/> }
+      // These two start over if another tab changes what they've copied, or Save would put it back.
+      :team => <TeamDetails key={(store.squad.team, store.squad.sign_off)}/>
+      :player(id) => if store.squad.player(id) is some(player) {
+        <PlayerDetails key={(player.person, store.squad.siblings_of(player))} player={player}/>
+      }
     }
     <LoanDialog/>
     <toasts.ToastList/>
