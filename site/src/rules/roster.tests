@@ -1,3 +1,5 @@
+import ../english/pronouns { form_of }
+
 fn listed(text: Str) -> List<Text> {
   read_roster(text)
     .map(person => "{person.name}|{person.nickname}|{person.surname}|{person.pronouns.name}")
@@ -20,4 +22,26 @@ test "a list from a web page or a form gives each child once, with the right nam
 
 test "every player who's read has a name" (text: Text) {
   expect read_roster(text).all(person => has_letter(person.name))
+}
+
+fn pick(choices: [Text], number: u8) -> Str { choices[Int(number) % choices.size] }
+
+test "a player reads back the same however their line is written" (
+  set: Pronouns,
+  picks: (u8, u8, u8, u8, u8, u8),
+) {
+  (subject, object) = (form_of(set, :subject), form_of(set, :object))
+  number = pick(["", "7. ", "7.", "#7 ", "7) ", "- ", "• "], picks.0)
+  nickname = pick(["", "Mac", "Big Mac"], picks.1)
+  surname = pick(["", "Weber", "de la Cruz", "Jr."], picks.2)
+  stated = pick(
+    [subject, "{subject}.", "{subject}/{object}", "{subject} / {object}", "{subject}, {object}"],
+    picks.3,
+  )
+
+  quoted = if nickname.is_empty() { "" } else { "“{nickname}”" }
+  ending = pick([" {stated}", ", {stated}", " ({stated})", ": {stated}", " - {stated}"], picks.4)
+  line = "{number}Max {quoted} {surname}".trim() + ending
+  expect listed(line.replace(" ", pick([" ", "\t", "\u{a0}", "  "], picks.5)))
+    == ["Max|{nickname}|{surname}|{set.name}"]
 }
