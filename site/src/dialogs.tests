@@ -133,6 +133,16 @@ test "a removed player's name is still caught, and the squad can be emptied" {
   expect tab.is_visible("There’s nobody on the squad yet. Add your players to begin.")
 }
 
+test "a name that's pasted with a no-break space is still found" {
+  tab = open_with(["Maya is quick.", "Mia is too."])
+  tab.click("Edit player")
+  tab.type("First name", "\u{a0}Mia")
+  tab.click("Save")
+  expect tab.value("Note") == "Mia is quick."
+  open_note(tab, "Leo")
+  expect tab.texts(css(".slip")) == ["Mia"]
+}
+
 test "a new name changes nothing but names" {
   tab = open_with(["I suggest to Maya that she practice daily."])
   tab.click("Edit player")

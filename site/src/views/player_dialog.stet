@@ -1,5 +1,6 @@
 // Changes a player's details, and rewrites the notes that mention them to match.
 
+import unicode
 import widgets/dialog
 import widgets/toasts
 import ../dialogs
@@ -22,9 +23,9 @@ pub view PlayerDetails(player: Player) {
   var answers = List<Answer>()
   live person = Person {
     ..@form,
-    name: @form.name.trim(),
-    surname: @form.surname.trim(),
-    nickname: @form.nickname.trim(),
+    name: unicode.trim(@form.name),
+    surname: unicode.trim(@form.surname),
+    nickname: unicode.trim(@form.nickname),
   }
 
   live is_named = roster.has_letter(@person.name)
