@@ -20,6 +20,20 @@ test "a coach pastes a roster in place of the sample" {
   expect tab.texts(css(".paper .badge")) == ["he/him"]
 }
 
+fn pick_pronouns(tab: BrowserTab, row: Int, label: Str) {
+  tab.click(css(".preview li:nth-child({row}) button", text: label))
+}
+
+fn picked_pronouns(tab: BrowserTab) -> List<Text> { tab.texts(css(".preview [aria-pressed=true]")) }
+
+test "two players with the same name can have different pronouns" {
+  tab = open_with([])
+  tab.click("Add players")
+  tab.type("Players", "Kim, she\nKim")
+  pick_pronouns(tab, 2, "he/him")
+  expect picked_pronouns(tab) == ["she/her", "he/him"]
+}
+
 test "a new squad warns that it replaces the notes, and can be undone" {
   tab = open_with(["Hello."])
   tab.click("Squad menu")
