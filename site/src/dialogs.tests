@@ -34,6 +34,21 @@ test "two players with the same name can have different pronouns" {
   expect picked_pronouns(tab) == ["she/her", "he/him"]
 }
 
+test "pronouns that are picked go to that row alone, and stay as the list grows" {
+  for list in ["Kim\nKim\nKim", "Kim\nJo\nKim", "Kim Ito\nKim \"K\" Ito\nKim"] {
+    for row in 1..=3 {
+      tab = open_with([])
+      tab.click("Add players")
+      tab.type("Players", list)
+      pick_pronouns(tab, row, "he/him")
+      tab.type("Players", "Ana\n{list}\nKim")
+      expect picked_pronouns(tab)
+        == List.filled_by(5, at => Text(if at == row { "he/him" } else { "they/them" }))
+      tab.close()
+    }
+  }
+}
+
 test "a new squad warns that it replaces the notes, and can be undone" {
   tab = open_with(["Hello."])
   tab.click("Squad menu")
