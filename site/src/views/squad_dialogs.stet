@@ -32,14 +32,23 @@ pub view AddPlayers() {
   <RosterForm title="Add players" verb="Add" on.accept={store.add_players(value)}/>
 }
 
+// Picks out someone on a list, even if they share a name or other lines are added.
+data Entry { name: Text, namesakes_above: Int }
+
+fn entry_of(person: Person, listed: [Person]) -> Entry {
+  name = person.called(:full)
+  Entry { name, namesakes_above: listed.count(other => other.id < person.id and other.called(:full) == name) }
+}
+
 view RosterForm(title: Str, verb: Str, children: view(), on.accept: List<Person>) {
   var list = ""
 
-  // The pronouns that were picked in the preview, by full name.
-  var picked = Map<Text, Pronouns>()
-  live people = roster.read_roster(@list).map(person => Person {
+  // The pronouns that were picked in the preview.
+  var picked = Map<Entry, Pronouns>()
+  live listed = roster.read_roster(@list)
+  live people = @listed.map(person => Person {
     ..person,
-    pronouns: @picked.get(person.called(:full)) else person.pronouns,
+    pronouns: @picked.get(entry_of(person, @listed)) else person.pronouns,
   })
 
   fn accept() {
@@ -70,7 +79,7 @@ view RosterForm(title: Str, verb: Str, children: view(), on.accept: List<Person>
             <PronounPicker
               label="Pronouns of {name}"
               chosen={person.pronouns}
-              on.pick={@picked[name] = value}
+              on.pick={@picked[entry_of(person, @listed)] = value}
             />
           </li>
         }
