@@ -50,6 +50,9 @@ const certain = """
   [She|They] 100% [deserves|deserve] it.
   [She "owns"|They "own"] the box.
   [She|They] *really* [tries|try].
+  [She demos|They demo] each drill.
+  [She stomachs|They stomach] a loss well.
+  [She|They] ain't slow, and [she|they] wanna win.
   """
 
 // It asks about these in at least one direction, and the right answer is among its choices.
