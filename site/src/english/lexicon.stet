@@ -85,7 +85,7 @@ pub const not_adverbs = word_set("""
 
 pub const modals = word_set("""
   can can't cannot could couldn't may might must mustn't ought shall should shouldn't will won't
-  would wouldn't did didn't 'll 'd be better
+  would wouldn't did didn't 'll 'd be better ain't gonna gotta wanna
   """)
 
 pub const irregular_pasts = word_set("""

@@ -37,6 +37,10 @@ const odd_forms: List<(Text, Text)> = [
   ("unties", "untie"),
   ("solos", "solo"),
   ("skis", "ski"),
+  ("demos", "demo"),
+  ("radios", "radio"),
+  ("videos", "video"),
+  ("stomachs", "stomach"),
 ]
 
 fn look_up(forms: [(Text, Text)], key: Str) -> Verb? {
