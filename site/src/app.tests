@@ -19,6 +19,13 @@ test "what's typed goes in the open note, and lasts through a reload" {
   expect note_of(tab, "Maya") == ""
 }
 
+test "what's typed is kept where it outlasts a browser that's killed" {
+  tab = open_with(["", "Leo was brave."])
+  tab.type("Note", "Maya was quick.")
+  kept = tab.stored(:unsent, "squad") else ""
+  expect kept.contains("Maya was quick.") and kept.contains("Leo was brave.")
+}
+
 test "shared passages are shaded as they're typed, most strongly for a sibling" {
   tab = open_with(["", "He runs. He jumps.", "They jump.", "Ava sings."])
   tab.type("Note", "She runs. She jumps. She sings. She hums.")
