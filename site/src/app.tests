@@ -1,5 +1,7 @@
-import test_tabs { css, open_tab, wait }
+import json
+import test_tabs { css, open_blank_tab, open_tab, wait }
 import ./helpers { note_of, open_note, open_with }
+import ./rules/fixtures { squad_with }
 
 with test_tabs
 
@@ -24,6 +26,16 @@ test "what's typed is kept where it outlasts a browser that's killed" {
   tab.type("Note", "Maya was quick.")
   kept = tab.stored(:unsent, "squad") else ""
   expect kept.contains("Maya was quick.") and kept.contains("Leo was brave.")
+}
+
+test "a squad that an earlier version saved still opens, and none of it is lost by a change" {
+  tab = open_blank_tab()
+  tab.store(:local, "squad", json.encode(squad_with(["Hello.", "Leo was brave."])))
+  tab.visit("/")
+  expect tab.value("Note") == "Hello."
+  tab.type("Note", "Maya was quick.")
+  tab.reload()
+  expect [note_of(tab, "Maya"), note_of(tab, "Leo")] == ["Maya was quick.", "Leo was brave."]
 }
 
 test "shared passages are shaded as they're typed, most strongly for a sibling" {

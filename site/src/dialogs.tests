@@ -1,4 +1,4 @@
-import test_tabs { BrowserTab, css, in_row, open_blank_tab, open_tab }
+import test_tabs { BrowserTab, TabStorageArea, css, in_row, open_blank_tab, open_tab }
 import ./helpers { choose_words, note_of, open_note, open_with }
 
 with test_tabs
@@ -84,10 +84,12 @@ test "the team can be renamed" {
 }
 
 test "saved notes that can't be read aren't passed over in silence" {
-  tab = open_blank_tab()
-  tab.store(:local, "squad", "\{broken")
-  tab.visit("/")
-  expect tab.has_text(css(".banner"), "can’t be read")
+  for area in [TabStorageArea.local, :unsent] {
+    tab = open_tab("/", browser: area.name)
+    tab.store(area, "squad", "\{broken")
+    tab.reload()
+    expect tab.has_text(css(".banner"), "can’t be read")
+  }
 }
 
 test "new pronouns and a new name reach the player's own note and every mention" {
@@ -269,9 +271,9 @@ test "saving a dialog that nobody touched undoes nothing that another tab has do
       open_form(first, form)
       second = open_tab("/")
       change_in(second, change)
-      saved = second.stored(:local, "squad")
+      saved = second.stored(:unsent, "squad")
       first.click("Save")
-      expect saved is not none and second.stored(:local, "squad") == saved
+      expect saved is not none and second.stored(:unsent, "squad") == saved
       first.close()
       second.close()
     }

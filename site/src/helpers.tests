@@ -1,14 +1,14 @@
 // What the page tests share.
 
 import json
-import test_tabs { BrowserTab, css, open_blank_tab }
+import test_tabs { BrowserTab, css, open_tab }
 import ./rules/fixtures { squad_with }
 
 // Opens a squad of Maya, Leo, Sam, Ava and James, with these notes. Maya and Ava are sisters.
 pub fn open_with(notes: [Str]) -> BrowserTab {
-  tab = open_blank_tab()
-  tab.store(:local, "squad", json.encode(squad_with(notes)))
-  tab.visit("/")
+  tab = open_tab("/")
+  tab.store(:unsent, "squad", json.encode(squad_with(notes)))
+  tab.reload()
   tab
 }
 

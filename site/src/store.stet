@@ -18,8 +18,13 @@ data Snapshot { squad: Squad, open_id: Int? }
 // A pause of this long in typing ends a step for Undo, and lets the last word be judged.
 const typing_pause = 1s
 
-// Undo mustn't erase what was written in another tab.
-live saved = storage.slot("squad", sample.sample_squad(), on.outside_change: @history.clear())
+// Earlier versions of the page saved the squad here, and it's shown until the first change.
+live earlier = storage.slot("squad", sample.sample_squad())
+
+// This area outlasts a browser that's killed. Undo mustn't erase what was written in another tab.
+live saved =
+  storage.slot("squad", @earlier.value, area: :unsent, on.outside_change: @history.clear())
+
 live chosen = storage.slot("open note", 0, area: :session)
 var history = undo.History<Snapshot>.new(max_steps: 200)
 
@@ -27,7 +32,7 @@ var history = undo.History<Snapshot>.new(max_steps: 200)
 var typing_at: Int? = none
 
 pub live squad = @saved.value
-pub live is_unreadable = @saved.is_unreadable
+pub live is_unreadable = @saved.is_unreadable or (@saved.found is none and @earlier.is_unreadable)
 
 // The other notes stay the same while one is typed in, so they aren't read again at every key.
 live without_open_note = blanked(@squad, @open_id)

@@ -37,7 +37,10 @@ data Entry { name: Text, namesakes_above: Int }
 
 fn entry_of(person: Person, listed: [Person]) -> Entry {
   name = person.called(:full)
-  Entry { name, namesakes_above: listed.count(other => other.id < person.id and other.called(:full) == name) }
+  Entry {
+    name,
+    namesakes_above: listed.count(other => other.id < person.id and other.called(:full) == name),
+  }
 }
 
 view RosterForm(title: Str, verb: Str, children: view(), on.accept: List<Person>) {
