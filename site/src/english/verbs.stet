@@ -87,7 +87,12 @@ pub fn conjugate(key: Str) -> Verb {
   }
 }
 
-fn could_be_regular(key: Str) -> Bool { is_ordinary(key) and auxiliary(key) is none }
+// Only a name is made of several words, as "de la Cruz" and "Smith-Jones" are.
+const name_joints = ascii_set(" -.")
+
+fn could_be_regular(key: Str) -> Bool {
+  is_ordinary(key) and auxiliary(key) is none and key.bytes.find_in(name_joints) is none
+}
 
 // Whether it ends as "runs" and "goals" do, and not as "pass" and "focus" do.
 pub fn has_s_ending(key: Str) -> Bool {
