@@ -174,7 +174,14 @@ test "a borrowed sentence reads back as its source, with its teammates still on 
 
     teammates = teammates_named(offer.rewrite.passage, lender.id)
     expect teammates.all(name => draft.player.note.text.contains(name))
-    expect not draft.slips.any(slip => slip.fault is :name(_))
+
+    // The only name that's flagged is the lender's, where the answer was to keep it as a word.
+    kept = rewrite.passage.filter(word => word.sense == :plain and not word.other_senses.is_empty())
+    for slip in draft.slips {
+      if slip.fault is :name(id) {
+        expect id == lender.id and kept.any(word => word.text == slip.text)
+      }
+    }
 
     // "I gave T.J. Player of the Match" and "Wait... Hope the brave" could each be two sentences.
     is_word = borrower.name.size == 1 or lexicon.everyday_names.has(words.key_of(borrower.name))
