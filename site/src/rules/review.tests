@@ -1,3 +1,4 @@
+import ../english/examples { hope }
 import ./fixtures { squad_with }
 
 fn pairs(notes: [Str]) -> List<(Int, Int, Int, Bool)> {
@@ -34,6 +35,13 @@ test "rereading one note gives what a new review would" {
 test "a name is no likelier than a pronoun to start a new sentence" {
   expect pairs(["\"Mine!\" Maya yells. Wait... Maya won.", "\"Mine!\" he yells. Wait... he won."])
     == [(1, 2, 100, true)]
+}
+
+test "nor is a name that could be a word" {
+  var whole = squad_with(["Wait... Maya the brave won."])
+  id = whole.add(hope)
+  whole.write(id, Note { text: "Wait... Hope the brave won." })
+  expect Review(whole).pairs.map(pair => pair.percent) == [100]
 }
 
 test "only the word at the caret is held back, and only in the note that's being typed in" {
