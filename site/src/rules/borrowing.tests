@@ -1,5 +1,4 @@
 import ../english/examples { cast, everyone, sam }
-import ../english/lexicon
 import ./fixtures { squad_with }
 import ./mending
 import ./squad { Squad }
@@ -183,9 +182,7 @@ test "a borrowed sentence reads back as its source, with its teammates still on 
       }
     }
 
-    // "I gave T.J. Player of the Match" and "Wait... Hope the brave" could each be two sentences.
-    is_word = borrower.name.size == 1 or lexicon.everyday_names.has(words.key_of(borrower.name))
-    is_ambiguous = borrower.name.ends_with(".") or (is_word and text.contains("..."))
-    if not is_ambiguous { expect wordings.size == 1 }
+    // "I gave T.J. Player of the Match" could be two sentences.
+    if not borrower.name.ends_with(".") { expect wordings.size == 1 }
   }
 }
