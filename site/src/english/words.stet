@@ -75,10 +75,12 @@ pub fn Word.unread(self) -> Word { Word { ..self, sense: :plain, other_senses: [
 
 pub fn Word.end(self) -> Int { @start + @text.size }
 
-// Whether it's a name or a pronoun.
-pub fn Word.is_person(self) -> Bool {
-  @sense is :name(_, _) or pronouns.pronoun_of(@key) is not none
+pub fn Word.could_be_name(self) -> Bool {
+  @sense is :name(_, _) or @other_senses.any(sense => sense is :name(_, _))
 }
+
+// Whether it's a pronoun, or could be a name.
+pub fn Word.is_person(self) -> Bool { @could_be_name() or pronouns.pronoun_of(@key) is not none }
 
 // Both are names or pronouns, or else they're one word or two forms of one verb.
 pub spec fn are_alike(one: Word, other: Word) -> Bool {

@@ -175,12 +175,11 @@ test "a borrowed sentence reads back as its source, with its teammates still on 
     expect teammates.all(name => draft.player.note.text.contains(name))
 
     // The only name that's flagged is the lender's, where the answer was to keep it as a word.
-    kept = rewrite.passage.filter(word => word.sense == :plain and not word.other_senses.is_empty())
-    for slip in draft.slips {
-      if slip.fault is :name(id) {
-        expect id == lender.id and kept.any(word => word.text == slip.text)
-      }
-    }
+    kept = rewrite.passage.filter(word => word.sense == :plain and word.could_be_name())
+    expect draft.slips.all(
+      slip => slip.fault is not :name(id)
+        or (id == lender.id and kept.any(word => word.text == slip.text))
+    )
 
     // "I gave T.J. Player of the Match" could be two sentences.
     if not borrower.name.ends_with(".") { expect wordings.size == 1 }

@@ -34,11 +34,7 @@ pub fn rewrites_for(person: Person, review: Review) -> List<Rewrite> {
 
 // A new spelling of a name is no reason to touch anything else.
 fn names_only(passage: [Word]) -> List<Word> {
-  passage.map(word => if word.senses().any(sense => sense is :name(_, _)) {
-    word
-  } else {
-    word.unread()
-  })
+  passage.map(word => if word.could_be_name() { word } else { word.unread() })
 }
 
 // Labels are kept by wording, and a wording leaves out any word that's spelled like a name. So when

@@ -50,7 +50,7 @@ pub fn wording_of(sentence: [Word], names: Names) -> List<Text> {
 
 spec fn without_people(sentence: [Word]) -> [Text] {
   sentence
-    .filter(word => word.sense is not :name(_, _) and pronouns.pronoun_of(word.key) is none)
+    .filter(word => not word.could_be_name() and pronouns.pronoun_of(word.key) is none)
     .map(word => word.key)
 }
 
