@@ -11,21 +11,25 @@ An editor for a youth soccer coach's end-of-season notes. It adapts borrowed sen
 
 It opens on a sample squad. **Start your own squad** takes a pasted list of names.
 
-- **Write.** Pick a player and type. Click a sentence on the right to borrow it, or paste from another note. Shared passages are shaded, and under the note is what it still needs. The squad list shows who lacks a specific compliment or something to work on.
+- **Write.** Pick a player and type. Click a sentence on the right to borrow it, or paste from another note. A borrowed sentence gets a line break where a missing period would join it to its neighbor. Shared passages are shaded, and under the note is what it still needs. The squad list shows who lacks a specific compliment or something to work on.
 - **Compare.** A pitch has a line between each two notes that overlap, and any two can be read side by side.
 - **Hand out.** Print the notes as cards, copy one, or download them all.
 
-**Edit player** changes a name, pronouns or siblings, and rewrites the notes to match. The last 200 changes can be undone, until the page is closed or reloaded, or another tab changes the squad. The menu saves and opens backups.
+**Edit player** changes a name, pronouns or siblings, and rewrites the notes to match. The last 200 changes can be undone, until the page is closed or reloaded, or another tab changes the squad. A dialog starts over if another tab changes what it shows. The menu saves and opens backups.
 
 ## The rules
 
 1. **Verbs agree with each player's pronouns.** "She runs hard and never quits" becomes "They run hard and never quit", while "Sam runs" stays as it is.
-   - **A second verb is changed or asked about.** When a sentence goes from "she" or "he" to "they", or back, the page takes each word after the player's verb that follows a conjunction or a comma, past any adverbs. If it has the form of a verb that agrees with the old pronoun, the page either changes it or asks, with both forms on offer. It leaves it unasked only where it knows that it isn't that player's verb, as with a name, a past tense, or "funny". An unfamiliar word is a reason to ask, so it asks about "pinnies" in "She collects the cones and pinnies". Going between "she" and "he" asks nothing about verbs.
+   - **A second verb is changed or asked about.** When a sentence goes from "she" or "he" to "they", or back, the page takes each word after the player's verb that follows a conjunction or a comma, past any adverbs or an opening phrase such as "after practice". If it has the form of a verb that agrees with the old pronoun, the page either changes it or asks, with both forms on offer. It leaves it unasked only where it knows that it isn't that player's verb, as with a name, a past tense, or "funny". An unfamiliar word is a reason to ask, so it asks about "pinnies" in "She collects the cones and pinnies". Going between "she" and "he" asks nothing about verbs.
    - This holds for borrowing, pasting, mending a slip and editing a player.
-   - **The limit:** a verb that stands anywhere else isn't looked at, such as "helps" in "She plays hard and after practice helps out". A word that ends as "quickly", "improved" or "smiling" does is taken not to be a verb in the present, apart from exceptions such as "rally", "shred" and "swing". A second verb isn't checked as it's typed. The form that a question starts on is only a guess.
+   - **The limit:** a verb that stands anywhere else isn't looked at, such as "gets" in "She plays hard and when we lose gets upset". A word that ends as "quickly", "improved" or "smiling" does is taken not to be a verb in the present, apart from exceptions such as "rally", "shred" and "swing". A second verb isn't checked as it's typed. The form that a question starts on is only a guess. Spelling goes by rule, which gives "quizs".
+   - A verb that the coach has said is on purpose, as in "I suggest that she practice", is never changed.
 2. **A teammate who's mentioned on purpose keeps their own name and pronouns.** Any teammate's name is flagged until the coach mends it or says that this one mention is on purpose.
+   - A word that may or may not be the player's name is asked about before it's replaced or left behind, as in "proud of April", "Hope you rest", a surname by itself, or "long" for a boy called Long. So is a name that two teammates share, when one of them is edited.
+   - A pronoun is asked about if it could mean somebody in its sentence, a teammate in the one before, or somebody who opens that one. The doubt goes on from pronoun to pronoun until the player is named or the paragraph ends.
+   - **The limit:** a word that's probably not a name isn't flagged in a teammate's note. That's "in April", "Hope you rest", a surname with no "the" or title before it, and an everyday name such as "grace" without its capital, which isn't asked about either. A name that the note's owner shares is taken to be the owner's. So is the "Grace" of "Grace under pressure" in Grace's own note.
 3. **Two sentences that differ only in name and pronouns always count as the same sentence.** Capitals and punctuation are ignored too, and so are the verb endings that follow from a pronoun.
-   - **The limit:** a name can leave it unclear where a sentence ends. "I gave T.J. Player of the Match" is read as two sentences, and so is "Wait... Hope the brave", while the period of "T.J." ends no sentence in the middle of a line unless a capital follows. Such a sentence then matches its source only by its passages of five words.
+   - **The limit:** a name can leave it unclear where a sentence ends. "I gave T.J. Player of the Match" is read as two sentences, while the period of "T.J." ends no sentence in the middle of a line unless a capital follows. Such a sentence then matches its source only by its passages of five words.
 4. **A guess never earns the compliment tick.** Only a sentence that the coach has said is a compliment earns it, so no note is ready without one.
    - While a note has no such compliment of its own, the page quotes the first sentence that it guesses is one and that isn't mostly in another child's note, and asks. The answers are yes, something to work on, and neither. After either of the last two it asks about the next such sentence. A yes leaves a sentence that also gives advice counting as advice.
    - An answer is the same as a choice under **Sentence by sentence**, where it can be changed. It's saved, is in backups, can be undone, and holds until the sentence is reworded. A new name, new pronouns or a new teammate don't reword it, though if a name such as "T.J." cuts it in two or joins it to another, it needs a new answer. It goes for the same sentence in any note.
@@ -35,7 +39,7 @@ The brief left these open:
 
 - Where the page sees two readings, as in "Maya found Ava and *she* scored", it asks before it changes anything.
 - A shared passage is a whole sentence, or five words in a row, not counting names and pronouns.
-- Two notes are too alike when 50% of either is in the other. For siblings it's 20%. Figures are rounded down, so two notes that share less than 1% are shaded, but aren't listed as a pair. Players who share a surname start out as siblings.
+- Two notes are too alike when 50% of either is in the other. For siblings it's 20%. Figures are rounded down, but never to 0%. Players who share a surname start out as siblings.
 - A specific compliment names a skill or a moment, and isn't mostly in another child's note. So lending a note's only compliment costs both notes their tick.
 - The pronouns are she, he and they, and a player who's listed without any gets they.
 
@@ -51,13 +55,13 @@ Given that reading, these are proved for every input. A proof says nothing about
 - Every other word and space is as it was, including a teammate's name, pronouns and verbs. The two exceptions are that a new name may lose its period before another, and an apostrophe after a new name may gain an "s". When they do is only tested. The preview has the very words that will be written.
 - If two readings of a word would be written differently, there's a question that offers both, and no other word is asked about. An answer changes the reading of that word alone. A borrowed, pasted or mended passage that has a question goes into a note only through the step that accepts the answers. The questions under **Edit player** are only tested.
 - Each word that's found as a possible second verb of the player's pronoun either takes the form for the new pronouns, or that form is on offer in a question. This leaves out a verb that leads another pronoun, as in "and wasn't he pleased?" Finding those words is only tested, on sentences that are built round made-up verbs.
-- Choosing the passage to adapt, and whom it's from and for, is only tested.
+- Choosing the passage to adapt, whom it's from and for, and where it goes, is only tested.
 
 **Teammates**
 
-- Every teammate's name in a note is reported as a slip unless it's marked as on purpose, and the player's own name never is. A word counts as on purpose exactly when a mark has its place and its spelling.
+- Every word that's read as a teammate's name is reported as a slip unless it's marked as on purpose, and the player's own name never is. A word counts as on purpose exactly when a mark has its place and its spelling.
 - Typing, pasting and borrowing keep each mark outside the text that's replaced, at its new place. Typing adds none, and "It's on purpose" adds one for that mention alone.
-- Adapting carries a teammate's mark into the new note, and excuses no name that wasn't excused. It marks a pronoun that's surely a teammate's if it could be taken for the owner's. That the new text is cut into the same words when it's read again, so that the marks land on them, is only tested.
+- Adapting carries a teammate's mark into the new note, and excuses no name that wasn't excused. It marks a pronoun that's surely a teammate's if it could be taken for the owner's, and never one that could mean the owner. That the new text is cut into the same words when it's read again, so that the marks land on them, is only tested.
 
 **The same sentence**
 
@@ -68,8 +72,8 @@ Given that reading, these are proved for every input. A proof says nothing about
 
 **Comparing**
 
-- A word counts as shared exactly when the other note has its whole sentence, or five words in a row that include it. A note's percentage is the share of its words that do, rounded down, and a pair's is the larger of its two.
-- A review has each player's own note, with exactly the slips of its sentences. It lists every two notes that share 1% or more and no others, with their true figures, and the most urgent first.
+- A word counts as shared exactly when the other note has its whole sentence, or five words in a row that include it. A note's percentage is the share of its words that do, rounded down, and is 0 only if none does. A pair's is the larger of its two.
+- A review has each player's own note, with exactly the slips of its sentences. It lists every two notes that share a word in that way and no others, with their true figures, and the most urgent first.
 - Rereading the open note gives what a fresh review would, apart from a slip in the word that's being typed. That the page passes it the right note and answers is checked after every event of the page tests.
 - A word gets the strongest shade exactly when a sibling is among those who share it, and a pair is too alike exactly from the limits above. Putting the shades on the text is only tested, against a slow search.
 
@@ -81,7 +85,7 @@ Given that reading, these are proved for every input. A proof says nothing about
 - When names change, a sentence keeps the answer of one in the same note that had the same wording, with the old and new names left out. If two answered sentences have become the same, they get one of the two answers. No other saved answer is added or changed. That a renamed sentence does match its old self, and keeping an answer through reloads, are only tested.
 - Writing one player's note changes no other player's, and no two players have the same id.
 
-Nothing is proved about what the screens draw. Page tests read back their figures, lists and drawing, and try two tabs at once, a phone's width, printing and random use.
+Nothing is proved about what the screens draw. Page tests read back their figures, lists and drawing, and try two tabs at once, a phone's width, printing and random use. The notes are saved in the storage area that Stet says outlasts a killed browser, but no test kills one.
 
 ## The code
 
