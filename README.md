@@ -34,6 +34,8 @@ It opens on a sample squad. **Start your own squad** takes a pasted list of name
    - While a note has no such compliment of its own, the page quotes the first sentence that it guesses is one and that isn't mostly in another child's note, and asks. The answers are yes, something to work on, and neither. After either of the last two it asks about the next such sentence. A yes leaves a sentence that also gives advice counting as advice.
    - An answer is the same as a choice under **Sentence by sentence**, where it can be changed. It's saved, is in backups, can be undone, and holds until the sentence is reworded. A new name, new pronouns or a new teammate don't reword it, though if a name such as "T.J." cuts it in two or joins it to another, it needs a new answer. It goes for the same sentence in any note.
    - Advice, and the filters on sentences to borrow, go by the guess until the coach overrules it.
+5. **Saved notes that can't be read are never lost until the coach discards them.** Until then a warning stays, through reloads, with a button that downloads the text exactly as it was, and one that discards it after asking. If there's more than one such text, each has its own warning.
+   - What's written meanwhile is saved as usual. If the browser has no room for both, the page keeps the unreadable text, and says that it couldn't save.
 
 The brief left these open:
 
@@ -85,13 +87,17 @@ Given that reading, these are proved for every input. A proof says nothing about
 - When names change, a sentence keeps the answer of one in the same note that had the same wording, with the old and new names left out. If two answered sentences have become the same, they get one of the two answers. No other saved answer is added or changed. That a renamed sentence does match its old self, and keeping an answer through reloads, are only tested.
 - Writing one player's note changes no other player's, and no two players have the same id.
 
+**Saving**
+
+- Notes that can't be read are discarded only after a yes in a dialog. Nothing else writes to the browser's storage but the one function that saves the squad, and the one that remembers which note is open. That a save keeps those notes is only tested, on random runs of saves and reloads.
+
 Nothing is proved about what the screens draw. Page tests read back their figures, lists and drawing, and try two tabs at once, a phone's width, printing and random use. The notes are saved in the storage area that Stet says outlasts a killed browser, but no test kills one.
 
 ## The code
 
 - `site/src/english/` reads a note and retells it for someone else. `corpus.tests` is the place for a sentence that it gets wrong.
 - `site/src/rules/` has the squad, slips, borrowing and the comparing of notes. Neither folder has any vars or views.
-- `site/src/store.stet`, `lending.stet`, `screens.stet` and `dialogs.stet` hold the state, and `site/src/views/` draws it.
+- `site/src/store.stet`, `unreadable.stet`, `lending.stet`, `screens.stet` and `dialogs.stet` hold the state, and `site/src/views/` draws it.
 
 It uses Stet's look, icons, dialogs, menus, tabs, toasts, tooltips, file button and undo. It leaves out these parts:
 

@@ -1,3 +1,4 @@
+import widgets/dialog
 import widgets/shortcuts
 import widgets/tabs
 import widgets/toasts
@@ -6,6 +7,7 @@ import ./dialogs
 import ./lending
 import ./screens
 import ./store
+import ./unreadable
 import ./views/backup { Backups }
 import ./views/comparing { Comparing }
 import ./views/handout { Handout }
@@ -19,6 +21,12 @@ import ./views/writing { Writing }
 claim before lending.insert(loan) {
   loan.rewrite.doubts().is_empty() or lending.accepted_loan() returned _
 }
+
+// Notes that can't be read are only discarded once the coach has confirmed it.
+claim before unreadable.discard(_) { dialog.confirm returned true }
+
+// Nor can any other code write over them. `store.open` only saves which note is open.
+claim never uses Storage.set except [unreadable.discard, store.save, store.open]
 
 view Page() {
   <div class="app" on.keydown={press(event)}>
@@ -44,6 +52,7 @@ view Page() {
       }
     }
     <LoanDialog/>
+    <dialog.ConfirmDialog/>
     <toasts.ToastList/>
     <tooltips.Tooltips/>
   </div>

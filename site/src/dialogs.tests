@@ -88,7 +88,7 @@ test "saved notes that can't be read aren't passed over in silence" {
     tab = open_tab("/", browser: area.name)
     tab.store(area, "squad", "\{broken")
     tab.reload()
-    expect tab.has_text(css(".banner"), "can’t be read")
+    expect tab.has_text(css(".unreadable"), "can’t be read")
   }
 }
 

@@ -2,6 +2,7 @@
 // undone.
 
 import storage
+import widgets/toasts
 import extra/undo
 import ./english/person { Person }
 import ./rules/checklist { Checklist }
@@ -11,6 +12,7 @@ import ./rules/review { Review, Sentence, blanked }
 import ./rules/squad { Squad }
 import ./rules/updating
 import ./sample
+import ./unreadable
 
 // Undoing a change also goes back to the note that it was made in.
 data Snapshot { squad: Squad, open_id: Int? }
@@ -32,7 +34,6 @@ var history = undo.History<Snapshot>.new(max_steps: 200)
 var typing_at: Int? = none
 
 pub live squad = @saved.value
-pub live is_unreadable = @saved.is_unreadable or (@saved.found is none and @earlier.is_unreadable)
 
 // The other notes stay the same while one is typed in, so they aren't read again at every key.
 live without_open_note = blanked(@squad, @open_id)
@@ -59,7 +60,7 @@ pub fn open(id: Int) {
 pub fn type_note(id: Int, text: Str, caret: Int) {
   if @typing_at is none { remember() }
   keep_typing(caret)
-  @saved.change(it => {
+  save(it => {
     note = it.player(id)?.note.typed(text, caret) else return
     it.write(id, note)
   })
@@ -76,7 +77,13 @@ action keep_typing(caret: Int) {
 // Makes a change as one step for Undo.
 pub fn change(make_change: pure fn(edit Squad)) {
   remember()
-  @saved.change(it => make_change(edit it))
+  save(make_change)
+}
+
+fn save(make_change: pure fn(edit Squad)) {
+  if not unreadable.keep_through(() => @saved.change(it => make_change(edit it))) {
+    toasts.show("There’s no room to save that beside the notes that can’t be read.", kind: :error)
+  }
 }
 
 // A change to who's on the squad or what they're called, which rewords no sentence.
@@ -124,6 +131,6 @@ pub fn redo_change() {
 }
 
 fn restore(state: Snapshot) {
-  @saved.set(state.squad)
+  save(it => it = state.squad)
   open(state.open_id else 0)
 }

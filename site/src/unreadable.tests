@@ -1,4 +1,5 @@
-import test_tabs { BrowserTab, TabStorageArea, css, open_tab }
+import random
+import test_tabs { BrowserTab, TabStorageArea, css, open_tab, wait }
 import ./helpers { open_with }
 
 with test_tabs
@@ -9,8 +10,9 @@ fn warning_count(tab: BrowserTab) -> Int {
   tab.texts(css("[role=alert]")).count(text => text.contains("can’t be read"))
 }
 
-// Presses each warning's button.
+// Presses each warning's button, after a pause, since a browser drops downloads that come too fast.
 fn downloaded(tab: BrowserTab) -> List<Text> {
+  wait(2s)
   before = tab.downloads().size
   for row in 1..=warning_count(tab) {
     tab.click(css(".unreadable:nth-child({row}) button", text: "Download them"))
@@ -52,7 +54,10 @@ type Step =
   | reload
   | discard(is_confirmed: Bool)
 
-type Steps = List<Step> where it.size <= 8
+const all_steps: List<Step> = [
+  :spoil(true), :spoil(false), :write, :undo, :rename_team, :reload, :discard(true),
+  :discard(false),
+]
 
 // Where earlier versions of the page may have left such a text.
 const old_places: List<(TabStorageArea, Text)> = [
@@ -61,22 +66,21 @@ const old_places: List<(TabStorageArea, Text)> = [
   (:unsent, "squad.unread"),
 ]
 
-test "whatever happens, each text that can't be read is on offer until it's discarded" (
-  is_left: (Bool, Bool, Bool),
-  steps: Steps,
-) {
-  set_time_limit(3m)
+test "whatever happens, each text that can't be read is on offer until it's discarded" {
+  set_time_limit(2m)
+  seed = each(0..16)
+  var dice = random.new(seed)
   tab = open_with([])
   var kept = List<Text>()
   for at, (area, key) in old_places {
-    if not [is_left.0, is_left.1, is_left.2][at] { continue }
+    if (seed >> at) & 1 == 0 { continue }
     kept.push("old notes {at}")
     tab.store(area, key, kept[kept.size - 1])
   }
 
   tab.reload()
-  for at, step in steps {
-    match step {
+  for at in 0..10 {
+    match all_steps[dice.below(all_steps.size)] {
       :spoil(is_heard) => {
         // The page can't answer for a text that the other program itself writes over.
         if kept.has(tab.stored(:unsent, "squad") else "") { continue }
@@ -108,4 +112,28 @@ test "whatever happens, each text that can't be read is on offer until it's disc
 
   tab.reload()
   expect downloaded(tab).sorted() == kept.sorted()
+}
+
+test "with no room to keep two texts, neither is saved over" {
+  tab = open_with([])
+  tab.store(:unsent, "squad.unread", "first")
+  tab.store(:unsent, "squad", "second")
+  tab.set_storage_full(true)
+  tab.type("Note", "x")
+  expect tab.is_visible("There’s no room to save that beside the notes that can’t be read.")
+  tab.reload()
+  expect downloaded(tab) == ["first", "second"]
+}
+
+test "a yes discards the text that was asked about, whatever another tab has done meanwhile" {
+  first = open_with([])
+  first.store(:unsent, "squad", broken)
+  ask_to_discard(first)
+  second = open_tab("/")
+  second.type("Note", "Great save.")
+  second.store(:unsent, "squad", "another")
+  second.type("Note", "Great pass.")
+  first.click("Discard")
+  expect downloaded(first) == ["another"] and downloaded(second) == ["another"]
+  expect first.value("Note") == "Great pass."
 }

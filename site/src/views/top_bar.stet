@@ -4,6 +4,7 @@ import widgets/tabs
 import ../dialogs
 import ../screens { Screen }
 import ../store
+import ./unreadable_notes { UnreadableNotes }
 
 pub view TopBar() {
   <header class="top">
@@ -48,11 +49,8 @@ pub view TopBar() {
       </Menu>
     </div>
   </header>
-  if store.is_unreadable {
-    <p class="banner" role="alert">
-      "The notes that were saved in this browser can’t be read, so this is the sample squad."
-    </p>
-  } else if store.squad.is_sample {
+  <UnreadableNotes/>
+  if store.squad.is_sample {
     <p class="banner">
       "This is a sample squad, so try anything. What you write stays in this browser."
       <button class="small primary" on.click={dialogs.show(:new_squad)}>
