@@ -1,5 +1,5 @@
 import test_tabs { BrowserTab, css, open_tab }
-import ../helpers { open_with }
+import ../helpers { note_of, open_note, open_with }
 
 with test_tabs
 
@@ -41,4 +41,40 @@ test "any other file is refused" {
   expect tab.is_visible("That file isn’t a backup from this page.")
   tab.click("Close")
   expect tab.value("Note") == "Hello."
+}
+
+fn names(tab: BrowserTab) -> List<Text> { tab.texts(css(".player b")) }
+
+fn ask_to_remove(tab: BrowserTab, name: Str) {
+  open_note(tab, name)
+  tab.click("Edit player")
+  tab.click("Remove")
+}
+
+test "removing a player who has a note asks first, and offers a backup" {
+  tab = open_with(["Maya scored at Oakwood."])
+  ask_to_remove(tab, "Ava")
+  expect names(tab) == ["Maya", "Leo", "Sam", "James"]
+  ask_to_remove(tab, "Maya")
+  expect names(tab).has("Maya")
+  tab.click(css("[role=alertdialog] button", text: "Cancel"))
+  expect names(tab).has("Maya")
+
+  for label in ["Remove", "Save a backup", "Remove Maya"] { tab.click(label) }
+  tab.reload()
+  expect names(tab) == ["Leo", "Sam", "James"]
+  open_file(tab, tab.downloads()[0].text())
+  expect note_of(tab, "Maya") == "Maya scored at Oakwood."
+}
+
+test "a backup can be saved on the way to a new squad" {
+  tab = open_with(["Maya scored at Oakwood."])
+  tab.click("Squad menu")
+  tab.click("Start a new squad")
+  tab.type("Players", "Ben Ito, he")
+  tab.click("Save a backup")
+  expect tab.texts(css(".preview span")) == ["Ben Ito"]
+  tab.click("Start with 1 player")
+  open_file(tab, tab.downloads()[0].text())
+  expect names(tab).size == 5 and note_of(tab, "Maya") == "Maya scored at Oakwood."
 }
