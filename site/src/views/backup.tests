@@ -78,3 +78,41 @@ test "a backup can be saved on the way to a new squad" {
   open_file(tab, tab.downloads()[0].text())
   expect names(tab).size == 5 and note_of(tab, "Maya") == "Maya scored at Oakwood."
 }
+
+// Each way to lose a note that Undo can't bring back after a reload.
+type Way = remove_player | start_squad | open_backup
+
+test "before any note is dropped, a backup of it is on offer, and saving one changes nothing" {
+  (way, note) = (each(Way.all), each("Maya scored.", " x\n", "🙂", "---"))
+  tab = open_with([note])
+  squad = tab.stored(:unsent, "squad") else panic("it was just stored")
+  if way == :remove_player {
+    tab.click("Edit player")
+    tab.type("Nickname", "Bee")
+    tab.click("Remove")
+  } else {
+    tab.click("Squad menu")
+    tab.click(if way == :start_squad { "Start a new squad" } else { "Backup" })
+  }
+
+  if way == :start_squad {
+    for field in ["Team", "Sign-off", "Players"] { tab.type(field, "Bee") }
+    tab.click("he/him")
+  }
+
+  before = tab.screen()
+  tab.click("Save a backup")
+  expect tab.downloads().map(file => file.text()) == ["\{\"player_notes\":{squad}}"]
+  expect tab.screen() == before and tab.stored(:unsent, "squad") == squad
+  match way {
+    :remove_player => {
+      tab.press("escape")
+      expect tab.value("Nickname") == "Bee"
+    }
+    :start_squad => {
+      expect ["Team", "Sign-off", "Players"].all(field => tab.value(field) == "Bee")
+      expect tab.attribute("he/him", "aria-pressed") == "true"
+    }
+    :open_backup => {}
+  }
+}
