@@ -15,7 +15,7 @@ It opens on a sample squad. **Start your own squad** takes a pasted list of name
 - **Compare.** A pitch has a line between each two notes that overlap, and any two can be read side by side.
 - **Hand out.** Print the notes as cards, copy one, or download them all.
 
-**Edit player** changes a name, pronouns or siblings, and rewrites the notes to match. The last 200 changes can be undone, until the page is closed or reloaded, or another tab changes the squad. A dialog starts over if another tab changes what it shows. The menu saves and opens backups.
+**Edit player** changes a name, pronouns or siblings, and rewrites the notes to match. The last 200 changes can be undone, until the page is closed or reloaded, or another tab changes the squad. A dialog starts over if another tab changes what it shows. The menu saves and opens backups. **Save a backup** is also beside the warning on starting a new squad, and in the question that comes before a player is removed, which is skipped if their note is blank. Saving one closes neither dialog, and clears nothing.
 
 ## The rules
 

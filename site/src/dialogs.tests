@@ -157,6 +157,7 @@ test "a removed player's name is still caught, and the squad can be emptied" {
   for left in reverse 0..5 {
     tab.click("Edit player")
     tab.click("Remove")
+    if left == 3 { tab.click("Remove Leo") }
     expect tab.count(css(".player")) == left
     if left == 4 { expect tab.texts(css(".slip")) == ["Maya"] }
   }

@@ -52,6 +52,14 @@ pub view Backups() {
   </dialog.Dialog>
 }
 
+// Says that notes are about to be lost, and offers to save them first.
+pub view BackupWarning(children: view()) {
+  <div class="alert warning loss">
+    <p>children()</p>
+    <button type="button" class="small" on.click={save()}>"Save a backup"</button>
+  </div>
+}
+
 fn save() {
   Files.download(File([json.encode(Backup { player_notes: store.squad })], "squad.json"))
 }

@@ -11,6 +11,7 @@ import ../rules/roster
 import ../rules/squad { Player }
 import ../rules/updating
 import ../store
+import ./backup { BackupWarning }
 import ./questions { Questions }
 import ./squad_dialogs { PronounPicker }
 
@@ -21,6 +22,7 @@ pub view PlayerDetails(player: Player) {
   var form = player.person
   var sibling = first_sibling(player)
   var answers = List<Answer>()
+  var is_asking_to_remove = false
   live person = Person {
     ..@form,
     name: unicode.trim(@form.name),
@@ -92,7 +94,7 @@ pub view PlayerDetails(player: Player) {
           type="button"
           class="ghost danger"
           style.margin-inline-end="auto"
-          on.click={remove(player)}
+          on.click={if player.note.text.is_blank() { remove(player) } else { @is_asking_to_remove = true }}
         >
           "Remove"
         </button>
@@ -101,6 +103,24 @@ pub view PlayerDetails(player: Player) {
       </footer>
     </form>
   </dialog.Dialog>
+  if @is_asking_to_remove {
+    <RemovalQuestion player={player} on.cancel={@is_asking_to_remove = false}/>
+  }
+}
+
+view RemovalQuestion(player: Player, on.cancel) {
+  name = player.person.name
+
+  <dialog.AlertDialog aria-label="Remove {name}?" on.close={on.cancel()}>
+    <form on.submit={remove(player)}>
+      <h2>"Remove {name}?"</h2>
+      <BackupWarning>"This removes {name}’s note too."</BackupWarning>
+      <footer>
+        <button type="button" autofocus on.click={on.cancel()}>"Cancel"</button>
+        <button class="danger">"Remove {name}"</button>
+      </footer>
+    </form>
+  </dialog.AlertDialog>
 }
 
 fn first_sibling(player: Player) -> Int? { store.squad.siblings_of(player).first() }

@@ -7,6 +7,7 @@ import ../english/pronouns { Pronouns }
 import ../rules/roster
 import ../rules/squad { Squad }
 import ../store
+import ./backup { BackupWarning }
 
 pub view NewSquad() {
   var team = ""
@@ -22,7 +23,7 @@ pub view NewSquad() {
 
   <RosterForm title="Start your own squad" verb="Start with" on.accept={start(value)}>
     if not store.squad.players.is_empty() {
-      <p class="alert warning">"This replaces the squad that’s here, and all of its notes."</p>
+      <BackupWarning>"This replaces the squad that’s here, and all of its notes."</BackupWarning>
     }
     <div class="columns"><TeamFields team={edit @team} sign_off={edit @sign_off}/></div>
   </RosterForm>
