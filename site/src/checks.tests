@@ -238,3 +238,34 @@ test "typing in one note holds back no slip in the next that's opened" {
   open_note(tab, "Leo")
   expect tab.texts(css(".slip")) == ["Ava"]
 }
+
+fn asked_as_advice(tab: BrowserTab) -> List<Text> { tab.texts(css(".checks .need-advice q")) }
+
+fn answer_on_advice(tab: BrowserTab, answer: Str) {
+  tab.click(css(".checks .need-advice button", text: answer))
+}
+
+const mayas_note = "Maya scored a great goal against Oakwood. You should see her smile. She should work on her left foot."
+
+test "only a yes earns the tick for something to work on" {
+  tab = open_with([mayas_note])
+  tab.click(css(".checks .need-compliment button", text: "Yes"))
+  expect ready(tab).is_empty() and tab.count(css(".needs .need-advice")) == 5
+  tab.click("Hand out")
+  expect tab.texts(css(".cards .needs span")) == ["Needs something to work on"]
+  tab.click("Write")
+  expect asked_as_advice(tab) == ["You should see her smile."]
+  answer_on_advice(tab, "No")
+  expect asked_as_advice(tab) == ["She should work on her left foot."] and ready(tab).is_empty()
+  answer_on_advice(tab, "Yes")
+  expect asked_as_advice(tab).is_empty() and ready(tab) == ["Maya"]
+  tab.click("Undo")
+  expect asked_as_advice(tab) == ["She should work on her left foot."] and ready(tab).is_empty()
+
+  answer_on_advice(tab, "Yes")
+  tab.reload()
+  expect ready(tab) == ["Maya"]
+  for label in ["Edit player", "they/them", "Save"] { tab.click(label) }
+  expect tab.value("Note").ends_with("They should work on their left foot.")
+  expect ready(tab) == ["Maya"]
+}
