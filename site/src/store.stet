@@ -2,8 +2,8 @@
 // undone.
 
 import storage
-import widgets/toasts
 import extra/undo
+import widgets/toasts
 import ./english/person { Person }
 import ./rules/checklist { Checklist }
 import ./rules/kinds { Kind }

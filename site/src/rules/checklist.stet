@@ -121,6 +121,16 @@ pub proof fn a_guess_is_never_enough(draft: Draft, review: Review, labels: Map<T
   }
 }
 
+// Nor unless they've said that one of its sentences is something to work on.
+pub proof fn guessed_advice_is_never_enough(draft: Draft, review: Review, labels: Map<Text, Kind>) {
+  require has_labels(draft, labels)
+  claim if Checklist(draft, review).is_ready() {
+    any sentence in draft.sentences {
+      labels.get(sentence.outline.whole) is some(:advice | :both) and sentence.is_spoken()
+    }
+  }
+}
+
 // Nobody finds another child's name, there by accident, in a note that's ready. What this lemma and
 // the next require is what `Review.new` claims.
 pub proof fn a_ready_note_names_nobody_else(draft: Draft, review: Review) {

@@ -94,7 +94,9 @@ pub view PlayerDetails(player: Player) {
           type="button"
           class="ghost danger"
           style.margin-inline-end="auto"
-          on.click={if player.note.text.is_blank() { remove(player) } else { @is_asking_to_remove = true }}
+          on.click={
+            if player.note.text.is_blank() { remove(player) } else { @is_asking_to_remove = true }
+          }
         >
           "Remove"
         </button>
