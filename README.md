@@ -30,10 +30,12 @@ It opens on a sample squad. **Start your own squad** takes a pasted list of name
    - **The limit:** a word that's probably not a name isn't flagged in a teammate's note. That's "in April", "Hope you rest", a surname with no "the" or title before it, and an everyday name such as "grace" without its capital, which isn't asked about either. A name that the note's owner shares is taken to be the owner's. So is the "Grace" of "Grace under pressure" in Grace's own note.
 3. **Two sentences that differ only in name and pronouns always count as the same sentence.** Capitals and punctuation are ignored too, and so are the verb endings that follow from a pronoun.
    - **The limit:** a name can leave it unclear where a sentence ends. "I gave T.J. Player of the Match" is read as two sentences, while the period of "T.J." ends no sentence in the middle of a line unless a capital follows. Such a sentence then matches its source only by its passages of five words.
-4. **A guess never earns the compliment tick.** Only a sentence that the coach has said is a compliment earns it, so no note is ready without one.
-   - While a note has no such compliment of its own, the page quotes the first sentence that it guesses is one and that isn't mostly in another child's note, and asks. The answers are yes, something to work on, and neither. After either of the last two it asks about the next such sentence. A yes leaves a sentence that also gives advice counting as advice.
+4. **A guess never earns a tick.** No note is ready unless the coach has said that one of its sentences is a compliment, and that one is something to work on.
+   - While a note has no such compliment of its own, the page quotes the first sentence that it guesses is one and that isn't mostly in another child's note, and asks. The answers are yes, something to work on, and neither. After either of the last two it asks about the next such sentence.
+   - While it has nothing that the coach has said is something to work on, the page quotes the first unanswered sentence that it guesses is advice, and asks. A no makes it general, and the page asks about the next. Advice counts even if another note has it too.
+   - A sentence that's guessed to be both gets one question, whose answers are compliment, something to work on, both and neither.
    - An answer is the same as a choice under **Sentence by sentence**, where it can be changed. It's saved, is in backups, can be undone, and holds until the sentence is reworded. A new name, new pronouns or a new teammate don't reword it, though if a name such as "T.J." cuts it in two or joins it to another, it needs a new answer. It goes for the same sentence in any note.
-   - Advice, and the filters on sentences to borrow, go by the guess until the coach overrules it.
+   - The filters on sentences to borrow go by the guess until the coach overrules it.
 5. **Saved notes that can't be read are never lost until the coach discards them.** Until then a warning stays, through reloads, with a button that downloads the text exactly as it was, and one that discards it after asking. If there's more than one such text, each has its own warning.
    - What's written meanwhile is saved as usual. If the browser has no room for both, the page keeps the unreadable text, and says that it couldn't save.
 
@@ -81,9 +83,10 @@ Given that reading, these are proved for every input. A proof says nothing about
 
 **The checklist**
 
-- A note is said to have no advice, or no compliment, exactly when none of its sentences is of that kind, by the coach's choice or else by the guess. It's ready exactly when it has its own compliment, advice, no slips and no note that's too like it.
+- A note is said to have no advice, or no compliment, exactly when none of its sentences is of that kind, by the coach's choice or else by the guess. It's ready exactly when it has both ticks, no slips and no note that's too like it.
 - So in a fresh review, a ready note has no unmarked teammate's name, and shares under 50% with any other note and under 20% with a sibling's, in either direction.
 - A note has the compliment tick exactly when the coach's saved choice for one of its sentences is a compliment, and no other note has that sentence or over half of it. Until then, the sentence to ask about is the first unanswered guess that isn't shared. Guessing the kinds is only tested.
+- A note has the tick for something to work on exactly when the coach's saved choice for one of its sentences says so, and that sentence has a word in it. Until then, the sentence to ask about is the first unanswered guess at advice. Which answers a question offers, and what each one saves, are only tested.
 - When names change, a sentence keeps the answer of one in the same note that had the same wording, with the old and new names left out. If two answered sentences have become the same, they get one of the two answers. No other saved answer is added or changed. That a renamed sentence does match its old self, and keeping an answer through reloads, are only tested.
 - Writing one player's note changes no other player's, and no two players have the same id.
 

@@ -1,6 +1,6 @@
 import json
 import test_tabs { css, open_blank_tab, open_tab, wait }
-import ./helpers { note_of, open_note, open_with }
+import ./helpers { answer, note_of, open_note, open_with }
 import ./rules/fixtures { squad_with }
 
 with test_tabs
@@ -54,7 +54,12 @@ test "the squad list shows who lacks a compliment or advice" {
   ])
   for name in ["Maya", "Sam"] {
     open_note(tab, name)
-    tab.click("Yes")
+    answer(tab, :compliment, "Yes")
+  }
+
+  for name in ["Maya", "Leo"] {
+    open_note(tab, name)
+    answer(tab, :advice, "Yes")
   }
 
   expect tab.texts(css(".progress")) == ["1 of 5 ready"]

@@ -1,5 +1,5 @@
 import test_tabs { BrowserTab, css, open_blank_tab, wait }
-import ./helpers { open_note, open_with }
+import ./helpers { answer, open_note, open_with }
 
 with test_tabs
 
@@ -50,7 +50,7 @@ test "the checks say how alike two notes are, and whose compliment is shared" {
   expect titles(tab) == [
     "Too much like Ava’s note: 33%",
     "The only specific compliment is shared",
-    "Something to work on",
+    "Is this something for Maya to work on?",
   ]
   expect tab.is_visible("Siblings’ notes are read side by side. Get it under 20%.")
   expect tab.is_visible("It also goes to Leo and Ava. Add one that fits nobody else.")
@@ -115,7 +115,8 @@ test "criticism that's taken for a compliment doesn't make a note ready" {
   ])
   expect tab.texts(css(".progress")) == ["0 of 5 ready"]
   expect tab.count(css(".needs .need-compliment")) == 5
-  expect titles(tab) == ["Is this Maya’s specific compliment?", "Something to work on"]
+  expect titles(tab)
+    == ["Is this Maya’s specific compliment?", "Is this something for Maya to work on?"]
   expect asked_about(tab) == ["An area for growth is her positioning on goal kicks."]
   tab.click("It’s something to work on")
   expect titles(tab) == ["No specific compliment yet", "Something to work on"]
@@ -127,6 +128,8 @@ const leos_note = "His penalty save at Oakwood was superb. He should work on his
 
 test "a yes earns the tick, and holds until the sentence is reworded" {
   tab = open_with(["", leos_note])
+  open_note(tab, "Leo")
+  answer(tab, :advice, "Yes")
   tab.click("Hand out")
   expect tab.texts(css(".cards .needs span")) == ["Needs a compliment"]
   tab.click("Edit Leo’s note")
@@ -151,7 +154,8 @@ test "a yes earns the tick, and holds until the sentence is reworded" {
 test "lending a confirmed compliment costs both notes their tick, until it's deleted" {
   tab = open_with(["", leos_note])
   open_note(tab, "Leo")
-  tab.click("Yes")
+  answer(tab, :compliment, "Yes")
+  answer(tab, :advice, "Yes")
   open_note(tab, "Ava")
   tab.click(css(".offer .sentence", text: "Her penalty save at Oakwood was superb."))
   expect tab.count(css(".needs .need-compliment")) == 5
@@ -166,15 +170,15 @@ test "lending a confirmed compliment costs both notes their tick, until it's del
   expect asked_about(tab).is_empty() and ready(tab) == ["Leo"]
 }
 
-test "the page asks about each guess of the note's own in turn, and a yes keeps its advice" {
+test "the page asks about each guess of the note's own in turn" {
   tab = open_with([
     "She passes so well. She was at the final. Her shot is great, but she needs to look up. Her tackles are clean.",
     "He passes so well.",
   ])
   expect asked_about(tab) == ["She was at the final."]
-  tab.click("Neither")
+  answer(tab, :compliment, "Neither")
   expect asked_about(tab) == ["Her shot is great, but she needs to look up."]
-  tab.click("Yes")
+  tab.click("Both")
   expect asked_about(tab).is_empty()
   expect tab.texts(css(".done b")) == ["A specific compliment", "Something to work on"]
   tab.click("Sentence by sentence")
@@ -217,7 +221,7 @@ test "a choice in a squad that's already saved counts as a yes" {
   tab.store(
     :local,
     "squad",
-    `{"players":[{"person":{"id":1,"name":"Maya","pronouns":"she"},"family":1,"note":{"text":"Maya brought the oranges. She should look up."}}],"labels":{"brought th orang":"compliment"},"next_id":2}`,
+    `{"players":[{"person":{"id":1,"name":"Maya","pronouns":"she"},"family":1,"note":{"text":"Maya brought the oranges. She should look up."}}],"labels":{"brought th orang":"compliment","should look up":"advice"},"next_id":2}`,
   )
   tab.visit("/")
   expect ready(tab) == ["Maya"]
@@ -241,31 +245,84 @@ test "typing in one note holds back no slip in the next that's opened" {
 
 fn asked_as_advice(tab: BrowserTab) -> List<Text> { tab.texts(css(".checks .need-advice q")) }
 
-fn answer_on_advice(tab: BrowserTab, answer: Str) {
-  tab.click(css(".checks .need-advice button", text: answer))
-}
-
 const mayas_note = "Maya scored a great goal against Oakwood. You should see her smile. She should work on her left foot."
 
 test "only a yes earns the tick for something to work on" {
   tab = open_with([mayas_note])
-  tab.click(css(".checks .need-compliment button", text: "Yes"))
+  answer(tab, :compliment, "Yes")
   expect ready(tab).is_empty() and tab.count(css(".needs .need-advice")) == 5
   tab.click("Hand out")
   expect tab.texts(css(".cards .needs span")) == ["Needs something to work on"]
   tab.click("Write")
   expect asked_as_advice(tab) == ["You should see her smile."]
-  answer_on_advice(tab, "No")
+  answer(tab, :advice, "No")
   expect asked_as_advice(tab) == ["She should work on her left foot."] and ready(tab).is_empty()
-  answer_on_advice(tab, "Yes")
+  answer(tab, :advice, "Yes")
   expect asked_as_advice(tab).is_empty() and ready(tab) == ["Maya"]
   tab.click("Undo")
   expect asked_as_advice(tab) == ["She should work on her left foot."] and ready(tab).is_empty()
 
-  answer_on_advice(tab, "Yes")
+  answer(tab, :advice, "Yes")
   tab.reload()
   expect ready(tab) == ["Maya"]
   for label in ["Edit player", "they/them", "Save"] { tab.click(label) }
   expect tab.value("Note").ends_with("They should work on their left foot.")
   expect ready(tab) == ["Maya"]
+}
+
+test "advice that's lent counts in both notes, with no new question" {
+  tab = open_with([mayas_note])
+  answer(tab, :compliment, "Yes")
+  answer(tab, :advice, "No")
+  answer(tab, :advice, "Yes")
+  open_note(tab, "Leo")
+  tab.click(css(".offer .sentence", text: "He should work on his left foot."))
+  expect tab.texts(css(".done q")) == ["He should work on his left foot."]
+  expect asked_as_advice(tab).is_empty()
+  open_note(tab, "Maya")
+  expect tab.texts(css(".done b")) == ["A specific compliment", "Something to work on"]
+}
+
+test "guessed advice can be confirmed sentence by sentence" {
+  tab = open_with(["Remember to return your jersey. She should look up."])
+  tab.click("Sentence by sentence")
+  expect [1, 2].map(number => tab.value("Sentence {number} counts as")) == ["guess", "guess"]
+  tab.type("Sentence 2 counts as", "Something to work on")
+  expect tab.texts(css(".done q")) == ["She should look up."] and asked_as_advice(tab).is_empty()
+}
+
+const two_in_one = "His shot is great, but he needs to look up."
+const four_answers: List<Text> = ["Compliment", "Something to work on", "Both", "Neither"]
+
+test "a sentence that's guessed to be both gets one question, with four answers" {
+  (label, ticks) = each(
+    ("Compliment", "A specific compliment"),
+    ("Something to work on", "Something to work on"),
+    ("Both", "A specific compliment, Something to work on"),
+    ("Neither", ""),
+  )
+  tab = open_with(["", two_in_one])
+  open_note(tab, "Leo")
+  expect tab.texts(css(".checks q")) == [two_in_one]
+  expect tab.texts(css(".checks button")) == four_answers
+  tab.click(label)
+  expect tab.texts(css(".done b")).join(", ") == ticks and tab.count(css(".checks button")) == 0
+  expect ready(tab).has("Leo") == (label == "Both")
+}
+
+test "it has the four answers even when the note only needs its advice" {
+  tab = open_with(["Her save was superb. Her shot is great, but she needs to look up."])
+  answer(tab, :compliment, "Yes")
+  expect tab.texts(css(".checks button")) == four_answers
+}
+
+test "a sentence that was saved as a compliment and advice still counts as both" {
+  tab = open_blank_tab()
+  tab.store(
+    :local,
+    "squad",
+    `{"players":[{"person":{"id":1,"name":"Leo","pronouns":"he"},"family":1,"note":{"text":"His shot is great, but he needs to look up."}}],"labels":{"shot are great but need to look up":"both"},"next_id":2}`,
+  )
+  tab.visit("/")
+  expect ready(tab) == ["Leo"]
 }

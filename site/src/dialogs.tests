@@ -1,5 +1,5 @@
 import test_tabs { BrowserTab, TabStorageArea, css, in_row, open_blank_tab, open_tab }
-import ./helpers { choose_words, note_of, open_note, open_with }
+import ./helpers { answer, choose_words, note_of, open_note, open_with }
 
 with test_tabs
 
@@ -194,7 +194,8 @@ test "new pronouns reach every verb in a list" {
 
 test "an answer outlasts a surname that was also a word of its sentence" {
   tab = open_with(["Her goal at the park was superb. She should look up."])
-  tab.click("Yes")
+  answer(tab, :compliment, "Yes")
+  answer(tab, :advice, "Yes")
   open_note(tab, "Leo")
   tab.click("Edit player")
   tab.type("Surname", "Parker")

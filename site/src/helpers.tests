@@ -2,6 +2,7 @@
 
 import json
 import test_tabs { BrowserTab, css, open_tab }
+import ./rules/checklist { Need }
 import ./rules/fixtures { squad_with }
 
 // Opens a squad of Maya, Leo, Sam, Ava and James, with these notes. Maya and Ava are sisters.
@@ -25,4 +26,9 @@ pub fn choose_words(tab: BrowserTab, wanted: [Str]) {
     choice = css(".choices button", text: word)
     if tab.is_visible(choice) { tab.click(choice) }
   }
+}
+
+// Answers the question that's asked for this need.
+pub fn answer(tab: BrowserTab, need: Need, label: Str) {
+  tab.click(css(".checks .need-{need.name} button", text: label))
 }

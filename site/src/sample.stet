@@ -127,6 +127,15 @@ const compliments: List<Text> = [
   "Finn's header against Hillcrest was the bravest goal of our year.",
 ]
 
+// And those that he's confirmed as something to work on.
+const advice: List<Text> = [
+  "Next year he should work on throwing the ball out early.",
+  "My challenge for Sam is to take the shot themselves now and then.",
+  "I'd love to see her ask for the ball more often.",
+  "He needs to trust his speed when there is grass in front of him.",
+  "He needs to breathe for a second before he shoots, because he has more time than he thinks.",
+]
+
 pub fn sample_squad() -> Squad {
   var squad = Squad()
   squad.team = "Maple Street Comets"
@@ -138,11 +147,14 @@ pub fn sample_squad() -> Squad {
   }
 
   names = Names(squad.cast().people)
-  for text in compliments {
-    squad.labels[Outline(wording.wording_of(words.split(text), names)).whole] = :compliment
-  }
+  for text in compliments { squad.labels[wording_key(text, names)] = :compliment }
+  for text in advice { squad.labels[wording_key(text, names)] = :advice }
 
   squad
+}
+
+fn wording_key(text: Str, names: Names) -> Text {
+  Outline(wording.wording_of(words.split(text), names)).whole
 }
 
 fn starred_note(text: Str) -> Note {

@@ -13,18 +13,23 @@ pub type Compliment =
   | unconfirmed(guess: Sentence, with_players: List<Int>)
   | own(quote: Text)
 
+// Advice counts even if another note has it too.
+pub type Advice = missing | unconfirmed(guess: Sentence) | confirmed(quote: Text)
+
 pub data Checklist {
   key id: Int,
   is_blank: Bool,
   compliment: Compliment,
-  advice: Text?,
+  advice: Advice,
   slip_count: Int,
   too_alike: List<Pair>,
 }
 
 pub fn Checklist.new(draft: Draft, review: Review) -> Checklist {
-  claim (result.advice is none)
-    == every sentence in draft.sentences { not sentence.kind().is_advice() }
+  claim (result.advice == :missing) == every sentence in draft.sentences {
+    not sentence.kind().is_advice() or (sentence.label is not none and not sentence.is_spoken())
+  }
+
   claim (result.compliment == :missing)
     == every sentence in draft.sentences { not sentence.kind().is_compliment() }
   claim result.id == draft.id() and result.slip_count == draft.slips.size
@@ -39,7 +44,7 @@ pub fn Checklist.new(draft: Draft, review: Review) -> Checklist {
     id: draft.id(),
     is_blank: draft.is_blank(),
     compliment: compliment_in(draft, review),
-    advice: draft.sentences.first_where(sentence => sentence.kind().is_advice())?.text(),
+    advice: advice_in(draft),
     slip_count: draft.slips.size,
     too_alike: review.pairs.filter(pair => pair.includes(draft.id()) and pair.is_too_alike()),
   }
@@ -81,6 +86,28 @@ fn is_own(sentence: Sentence, draft: Draft, review: Review) -> Bool {
   review.mostly_in(sentence, draft.id()).is_empty()
 }
 
+fn advice_in(draft: Draft) -> Advice {
+  // A yes is always enough.
+  claim (result is :confirmed(_)) == any sentence in draft.sentences {
+    sentence.label is some(:advice | :both) and sentence.is_spoken()
+  }
+
+  // Until then the coach is asked about the first guess that has no answer, if there's one.
+  claim if result is not :confirmed(_) {
+    asked = if result is :unconfirmed(guess) { some(guess) } else { none }
+    asked == draft.sentences.first_where(
+      sentence => sentence.label is none and sentence.guess is :advice | :both
+    )
+  }
+
+  all = draft.sentences
+  if all.first_where(sentence => sentence.is_confirmed_advice()) is some(confirmed) {
+    return :confirmed(confirmed.text())
+  }
+
+  :unconfirmed(all.first_where(sentence => sentence.is_unconfirmed_advice()) else return :missing)
+}
+
 pub table Need | label: Str {
   compliment   | "Needs a compliment"
   advice       | "Needs something to work on"
@@ -91,7 +118,7 @@ pub table Need | label: Str {
 pub fn Checklist.has(self, need: Need) -> Bool {
   match need {
     :compliment => @compliment is not :own(_)
-    :advice => @advice is none
+    :advice => @advice is not :confirmed(_)
     :mending => @slip_count > 0
     :rewording => not @too_alike.is_empty()
   }
@@ -102,7 +129,7 @@ pub fn Checklist.needs(self) -> List<Need> { Need.all.filter(need => @has(need))
 pub fn Checklist.is_ready(self) -> Bool {
   claim result
     == (@compliment is :own(_)
-      and @advice is not none
+      and @advice is :confirmed(_)
       and @slip_count <= 0
       and @too_alike.is_empty())
 

@@ -14,6 +14,10 @@ test "a note is ready with its own compliment, some advice and no slips" {
     "Sam scored twice, like Leo.",
   ])
   for id in [1, 3] { confirm_first(edit squad, id) }
+  for draft in Review(squad).drafts[..2] {
+    squad.labels[draft.sentences[1].outline.whole] = :advice
+  }
+
   all = checklists(squad)
   expect all.map(list => list.needs())[..4]
     == [[], [:compliment], [:advice, :mending], [:compliment, :advice]]
@@ -33,11 +37,11 @@ test "a compliment isn't specific once another child has it, even with a word ch
   expect checklists(squad)[1].compliment == :own("He made a brave save.")
 }
 
-test "a row of dashes isn't a compliment, though it has the wording of a name by itself" {
+test "a row of dashes counts as nothing, though it has the wording of a name by itself" {
   var squad = squad_with(["Maya!", "---"])
-  confirm_first(edit squad, 1)
+  squad.labels[Review(squad).drafts[0].sentences[0].outline.whole] = :both
   squad.write(1, Note {})
-  expect checklists(squad)[1].has(:compliment)
+  expect checklists(squad)[1].needs() == [:compliment, :advice]
 }
 
 test "the coach's label overrules the guess" {

@@ -27,6 +27,13 @@ pub fn Sentence.is_confirmed(self) -> Bool {
 // The page guesses that it's a compliment, and the coach hasn't said.
 pub fn Sentence.is_unconfirmed(self) -> Bool { @label is none and @guess.is_compliment() }
 
+// The same two, for something to work on.
+pub fn Sentence.is_confirmed_advice(self) -> Bool {
+  @label is some(label) and label.is_advice() and @is_spoken()
+}
+
+pub fn Sentence.is_unconfirmed_advice(self) -> Bool { @label is none and @guess.is_advice() }
+
 // One player's note, once it has been read.
 pub data Draft { player: Player, sentences: List<Sentence>, passages: Passages, slips: List<Slip> }
 

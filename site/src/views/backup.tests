@@ -1,5 +1,5 @@
 import test_tabs { BrowserTab, css, open_tab }
-import ../helpers { note_of, open_note, open_with }
+import ../helpers { answer, note_of, open_note, open_with }
 
 with test_tabs
 
@@ -25,7 +25,8 @@ test "a backup carries the notes and their marks to another browser" {
 
 test "a backup carries the coach's answers" {
   first = open_with(["Her save was superb. She should work on her throws."])
-  first.click("Yes")
+  answer(first, :compliment, "Yes")
+  answer(first, :advice, "Yes")
   first.click("Squad menu")
   first.click("Backup")
   first.click("Save a backup")

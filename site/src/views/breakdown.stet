@@ -12,7 +12,7 @@ pub view Breakdown(draft: Draft) {
   <details>
     <summary>"Sentence by sentence"</summary>
     <p class="muted hint">
-      "The page guesses what each sentence does. Put it right if it’s wrong. A compliment only counts once you’ve said that it is one."
+      "The page guesses what each sentence does. Put it right if it’s wrong. A compliment or something to work on only counts once you’ve said that it is one."
     </p>
     <ol>
       for at, sentence in @sentences key at {
@@ -28,22 +28,23 @@ pub view Breakdown(draft: Draft) {
   </details>
 }
 
-// A guessed compliment has an option of its own, or there would be no way to choose that it is one.
+table maybe(guess: Kind) -> Str? {
+  :compliment => "Maybe a compliment"
+  :advice     => "Maybe something to work on"
+  :both       => "Maybe a compliment and advice"
+  :general    => none
+}
+
+// A guess has an option of its own, or there would be no way to choose that it's right.
 view KindPicker(sentence: Sentence, number: Int) {
+  guess = if sentence.label is none { maybe(sentence.guess) } else { none }
+
   <select
     aria-label="Sentence {number} counts as"
-    value={if sentence.is_unconfirmed() { "guess" } else { sentence.kind().name }}
+    value={if guess is not none { "guess" } else { sentence.kind().name }}
     on.change={if Kind.from_name(value) is some(kind) { store.label(sentence, kind) }}
   >
-    if sentence.is_unconfirmed() {
-      <option value="guess" disabled>
-        if sentence.kind().is_advice() {
-          "Advice, and maybe a compliment"
-        } else {
-          "Maybe a compliment"
-        }
-      </option>
-    }
+    if guess is some(text) { <option value="guess" disabled>{text}</option> }
     for kind in Kind.all { <option value={kind.name}>{kind.label}</option> }
   </select>
 }

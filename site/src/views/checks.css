@@ -28,7 +28,7 @@ li {
 .done p { overflow: hidden; text-overflow: ellipsis; white-space: nowrap; color: var(--muted-foreground) }
 
 /* A question has too many answers to fit beside its quotation. */
-.need-compliment:has(q) .what { flex-basis: calc(100% - 2rem) }
+:is(.need-compliment, .need-advice):has(q) .what { flex-basis: calc(100% - 2rem) }
 
 .buttons { display: flex; flex-wrap: wrap; gap: 0.25rem; margin-inline-start: auto }
 .buttons:empty { display: none }

@@ -3,6 +3,7 @@
 import icons { Icon }
 import ../lending
 import ../rules/checklist { Checklist, Need }
+import ../rules/kinds { Kind }
 import ../rules/mending
 import ../rules/overlap { Pair }
 import ../rules/review { Draft, Sentence }
@@ -19,13 +20,7 @@ pub view Checks(draft: Draft) {
     for slip in draft.slips { <SlipCheck draft={draft} slip={slip}/> }
     if not list.too_alike.is_empty() { <AlikeCheck pairs={list.too_alike} id={list.id}/> }
     <ComplimentCheck list={list}/>
-    if list.advice is some(quote) {
-      <Done title="Something to work on" quote={quote}/>
-    } else {
-      <Check need={:advice} title="Nothing to work on yet">
-        "Give one next step, as in “should work on…” or “I’d love to see…”"
-      </Check>
-    }
+    <AdviceCheck list={list}/>
   </ul>
 }
 
@@ -81,7 +76,7 @@ view ComplimentCheck(list: Checklist) {
     :unconfirmed(guess, ids) => {
       if not ids.is_empty() { <SharedCheck ids={ids}/> }
       // The key keeps a double click from answering for the next sentence too.
-      <ComplimentQuestion key={guess.outline.whole} guess={guess} id={list.id}/>
+      <Question key={guess.outline.whole} need={:compliment} sentence={guess} id={list.id}/>
     }
     :missing => <Check need={:compliment} title="No specific compliment yet">
       "Name a skill or a moment: a pass, a save, the day it rained."
@@ -95,16 +90,58 @@ view SharedCheck(ids: [Int]) {
   </Check>
 }
 
-view ComplimentQuestion(guess: Sentence, id: Int) {
-  <Check need={:compliment} title="Is this {store.squad.name_of(id)}’s specific compliment?">
-    <q>{guess.text()}</q>
+view AdviceCheck(list: Checklist) {
+  match list.advice {
+    :confirmed(quote) => <Done title="Something to work on" quote={quote}/>
+    // A sentence that's guessed to be both is asked about once.
+    :unconfirmed(guess) if list.compliment is :unconfirmed(asked, _) and asked == guess => {}
+    :unconfirmed(guess) => <Question
+      key={guess.outline.whole}
+      need={:advice}
+      sentence={guess}
+      id={list.id}
+    />
+    :missing => <Check need={:advice} title="Nothing to work on yet">
+      "Give one next step, as in “should work on…” or “I’d love to see…”"
+    </Check>
+  }
+}
+
+// What the page asks about a sentence, and what each answer makes it.
+fn question_on(guess: Kind, name: Str) -> (Text, List<(Text, Kind)>) {
+  match guess {
+    :both => (
+      "Is this {name}’s compliment, something to work on, or both?",
+      [
+        ("Compliment", :compliment),
+        ("Something to work on", :advice),
+        ("Both", :both),
+        ("Neither", :general),
+      ],
+    )
+    :advice => ("Is this something for {name} to work on?", [("Yes", :advice), ("No", :general)])
+    :compliment | :general => (
+      "Is this {name}’s specific compliment?",
+      [("Yes", :compliment), ("It’s something to work on", :advice), ("Neither", :general)],
+    )
+  }
+}
+
+view Question(need: Need, sentence: Sentence, id: Int) {
+  (title, answers) = question_on(sentence.guess, store.squad.name_of(id))
+
+  <Check need={need} title={title}>
+    <q>{sentence.text()}</q>
     view buttons() {
-      // A yes keeps the kind that was guessed, so that any advice in the sentence still counts.
-      <button class="small" on.click={store.label(guess, guess.kind())}>"Yes"</button>
-      <button class="small ghost" on.click={store.label(guess, :advice)}>
-        "It’s something to work on"
-      </button>
-      <button class="small ghost" on.click={store.label(guess, :general)}>"Neither"</button>
+      for (label, kind) in answers key kind {
+        <button
+          class="small"
+          class.ghost={kind != sentence.guess}
+          on.click={store.label(sentence, kind)}
+        >
+          {label}
+        </button>
+      }
     }
   </Check>
 }

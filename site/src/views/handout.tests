@@ -1,5 +1,5 @@
 import test_tabs { BrowserTab, css, in_row }
-import ../helpers { open_with }
+import ../helpers { answer, open_with }
 
 with test_tabs
 
@@ -9,7 +9,8 @@ fn open_handout() -> BrowserTab {
     " ",
     "Sam is like Leo.",
   ])
-  tab.click("Yes")
+  answer(tab, :compliment, "Yes")
+  answer(tab, :advice, "Yes")
   tab.click("Squad menu")
   tab.click("Team and sign-off")
   tab.type("Sign-off", "Coach Jo")
