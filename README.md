@@ -34,7 +34,8 @@ It opens on a sample squad. **Start your own squad** takes a pasted list of name
    - While a note has no such compliment of its own, the page quotes the first sentence that it guesses is one and that isn't mostly in another child's note, and asks. The answers are yes, something to work on, and neither. After either of the last two it asks about the next such sentence.
    - While it has nothing that the coach has said is something to work on, the page quotes the first unanswered sentence that it guesses is advice, and asks. A no makes it general, and the page asks about the next. Advice counts even if another note has it too.
    - A sentence that's guessed to be both gets one question, whose answers are compliment, something to work on, both and neither.
-   - An answer is the same as a choice under **Sentence by sentence**, where it can be changed. It's saved, is in backups, can be undone, and holds until the sentence is reworded. A new name, new pronouns or a new teammate don't reword it, though if a name such as "T.J." cuts it in two or joins it to another, it needs a new answer. It goes for the same sentence in any note.
+   - When a tick is missing and there's nothing to ask, the page points to **Sentence by sentence**.
+   - An answer is the same as a choice there, where it can be changed. It's saved, is in backups, can be undone, and holds until the sentence is reworded. A new name, new pronouns or a new teammate don't reword it, though if a name such as "T.J." cuts it in two or joins it to another, it needs a new answer. It goes for the same sentence in any note.
    - The filters on sentences to borrow go by the guess until the coach overrules it.
 5. **Saved notes that can't be read are never lost until the coach discards them.** Until then a warning stays, through reloads, with a button that downloads the text exactly as it was, and one that discards it after asking. If there's more than one such text, each has its own warning.
    - What's written meanwhile is saved as usual. If the browser has no room for both, the page keeps the unreadable text, and says that it couldn't save.

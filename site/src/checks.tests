@@ -326,3 +326,23 @@ test "a sentence that was saved as a compliment and advice still counts as both"
   tab.visit("/")
   expect ready(tab) == ["Leo"]
 }
+
+// Whether the checks of the compliment and of the advice each point there.
+fn points_to_breakdown(tab: BrowserTab) -> List<Bool> {
+  ["compliment", "advice"].map(
+    need => tab.texts(css(".checks .need-{need}"))
+      .any(text => text.contains("Sentence by sentence"))
+  )
+}
+
+test "a missing tick with nothing to ask points to Sentence by sentence" {
+  tab = open_with(["Maya brought the oranges.", two_in_one, "They pass well.", "She passes well."])
+  expect points_to_breakdown(tab) == [true, true]
+  open_note(tab, "Sam")
+  expect titles(tab).has("The only specific compliment is shared")
+  expect points_to_breakdown(tab) == [true, true]
+  open_note(tab, "Leo")
+  expect points_to_breakdown(tab) == [false, false]
+  tab.click("Compliment")
+  expect points_to_breakdown(tab) == [false, true]
+}

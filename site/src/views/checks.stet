@@ -72,7 +72,7 @@ view AlikeCheck(pairs: [Pair], id: Int) {
 view ComplimentCheck(list: Checklist) {
   match list.compliment {
     :own(quote) => <Done title="A specific compliment" quote={quote}/>
-    :shared(ids) => <SharedCheck ids={ids}/>
+    :shared(ids) => <SharedCheck ids={ids}><Pointer/></SharedCheck>
     :unconfirmed(guess, ids) => {
       if not ids.is_empty() { <SharedCheck ids={ids}/> }
       // The key keeps a double click from answering for the next sentence too.
@@ -80,13 +80,15 @@ view ComplimentCheck(list: Checklist) {
     }
     :missing => <Check need={:compliment} title="No specific compliment yet">
       "Name a skill or a moment: a pass, a save, the day it rained."
+      <Pointer/>
     </Check>
   }
 }
 
-view SharedCheck(ids: [Int]) {
+view SharedCheck(ids: [Int], children: view()) {
   <Check need={:compliment} title="The only specific compliment is shared">
-    "It also goes to {names_of(ids)}. Add one that fits nobody else."
+    <span>"It also goes to {names_of(ids)}. Add one that fits nobody else."</span>
+    children()
   </Check>
 }
 
@@ -103,8 +105,14 @@ view AdviceCheck(list: Checklist) {
     />
     :missing => <Check need={:advice} title="Nothing to work on yet">
       "Give one next step, as in “should work on…” or “I’d love to see…”"
+      <Pointer/>
     </Check>
   }
+}
+
+// For when a tick is missing and there's nothing to ask.
+view Pointer() {
+  <span class="pointer">"Once the note has one, you can mark it under “Sentence by sentence”."</span>
 }
 
 // What the page asks about a sentence, and what each answer makes it.
