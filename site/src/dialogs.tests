@@ -6,7 +6,7 @@ with test_tabs
 test "a coach pastes a roster in place of the sample" {
   tab = open_tab("/")
   tab.click("Start your own squad")
-  expect tab.is_disabled("Start with 0 players")
+  expect tab.is_disabled("Start with 0 players") and tab.is_focused("Team")
   tab.type("Team", "Otters")
   tab.type("Players", "Ana Cruz, she\nBen Cruz\nCy")
   tab.click(in_row("Ben Cruz", "he/him"))

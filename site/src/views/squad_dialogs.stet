@@ -136,7 +136,7 @@ pub view TeamDetails() {
 }
 
 view TeamFields(edit team: Text, edit sign_off: Text) {
-  <label>"Team" <input value={edit @team}/></label>
+  <label>"Team" <input autofocus value={edit @team}/></label>
   <label>
     "Sign-off"
     <textarea
