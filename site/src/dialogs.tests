@@ -281,3 +281,14 @@ test "saving a dialog that nobody touched undoes nothing that another tab has do
     }
   }
 }
+
+test "new pronouns can leave a they that means the player and a teammate" {
+  tab = open_with(["", "", "Sam works well with Leo. They are a great pair."])
+  open_note(tab, "Sam")
+  for label in ["It’s on purpose", "Edit player", "she/her", "They (more than one)", "Save"] {
+    tab.click(label)
+  }
+
+  expect tab.value("Note") == "Sam works well with Leo. They are a great pair."
+  expect tab.texts(css(".paper .badge")) == ["she/her"]
+}

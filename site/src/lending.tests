@@ -143,3 +143,28 @@ test "a borrowed sentence doesn't run on from one that has no period" {
   pick(tab, "She scored twice today.")
   expect tab.texts(css(".backdrop .shade-one_note")) == ["She scored twice today."]
 }
+
+test "pasting asks about a they that could be more than one" {
+  (theirs, choice, hers) = each(
+    ("They all love Sam.", "They (more than one)", "They all love Maya."),
+    ("Sam passes to both of them.", "them (more than one)", "Maya passes to both of them."),
+    ("They both pass and shoot well.", "She (Maya)", "She both passes and shoots well."),
+    (
+      "Sam works well with Leo. They are a great pair.",
+      "They (more than one)",
+      "Maya works well with Leo. They are a great pair.",
+    ),
+  )
+  tab = open_with(["", "", theirs])
+  tab.paste("Note", theirs)
+  expect tab.value("Note") == ""
+  tab.click(choice)
+  tab.click("Use these words")
+  expect tab.value("Note") == hers
+}
+
+test "it doesn't ask about their all" {
+  tab = open_with(["", "", "They give their all."])
+  tab.paste("Note", "They give their all.")
+  expect tab.value("Note") == "She gives her all."
+}
