@@ -8,6 +8,7 @@ fn describe(sense: Sense, shows_role: Bool) -> Text {
     :pronoun(_, role) if shows_role => role.name
     :pronoun(:player(id), _) => cast().person(id)?.name else "?"
     :pronoun(:outsider, _) => "other"
+    :pronoun(:several, _) => "several"
     else => "nobody"
   }
 }
@@ -146,4 +147,22 @@ test "her can be an object whatever verb, time or title comes next" {
       expect role_of("{lead} her {title}.").contains("object")
     }
   }
+}
+
+test "a doubt over a plural goes on in the same way, and starts nowhere else" {
+  for (text, expected) in [
+    ("Sam found Leo. They click. They win.", "Sam/several Sam/several"),
+    ("Sam found Leo. They click.\nThey win.", "Sam/several Sam"),
+    ("Sam found Leo. Sam knows they click.", "Sam/several"),
+    ("Sam found Leo. Sam smiled. They click.", "Sam"),
+    ("They all love Sam. They smile.", "several/Sam Sam"),
+    ("Sam found Leo and they scored.", "Sam"),
+    ("Sam joined in April. They click.", "Sam"),
+  ] {
+    expect pronouns_in(text, sam) == expected
+  }
+
+  expect pronouns_in("Maya found Leo. She ran. I thank her each day.", maya) == "Maya Maya"
+  expect pronouns_in("Maya found Sam. They click.", maya) == "Sam/several"
+  expect pronouns_in("They all love Maya.", maya) == "nobody/several"
 }

@@ -22,7 +22,8 @@ pub fn mark_pronouns(edit sentence: List<Word>, previous: [Word], owner: Person,
     (set, usual_role) = pronouns.pronoun_of(sentence[at].key) else continue
     possible_roles = roles.roles_at(sentence, at, usual_role)
     role = possible_roles[0]
-    people = candidates(Mention { sentence, at, previous, set, role }, owner, cast)
+    mention = Mention { sentence, at, previous, set, role }
+    people = with_several(candidates(mention, owner, cast), mention, owner)
 
     senses = possible_roles.flat_map(each => people.map(who => Sense.pronoun(who, each)))
     (sentence[at].sense, sentence[at].other_senses) = (senses[0], senses[1..].list())
@@ -33,6 +34,8 @@ pub fn mark_pronouns(edit sentence: List<Word>, previous: [Word], owner: Person,
 data Mention { sentence: [Word], at: Int, previous: [Word], set: Pronouns, role: Role }
 
 fn Mention.before(self) -> [Word] { @sentence[..@at] }
+
+fn Mention.continues_paragraph(self) -> Bool { @previous.last()?.space.has('\n') == false }
 
 fn candidates(mention: Mention, owner: Person, cast: Cast) -> List<Who> {
   me = Who.player(owner.id)
@@ -48,6 +51,47 @@ fn candidates(mention: Mention, owner: Person, cast: Cast) -> List<Who> {
   if not rivals.is_empty() { return rivals }
   named_later = teammates_in(mention.sentence, mention.set, owner, cast)
   if named_later.is_empty() { [unknown(mention)] } else { named_later }
+}
+
+// Adds the plural reading of a "they", unless it can already be kept as somebody else's.
+fn with_several(take people: List<Who>, mention: Mention, owner: Person) -> List<Who> {
+  if mention.set != :they or people.has(:outsider) { return people }
+
+  is_counted = has_count(mention.sentence, mention.at)
+  if is_counted and people == [Who.player(owner.id)] { return [Who.several] + people }
+
+  // A pronoun that fits nobody becomes the owner's when it's mended.
+  player = if people[0] is :player(id) { id } else { owner.id }
+  follows_teammate = mention.previous.any(word => names_other_than(word, player))
+  if is_counted or follows_teammate or follows_several(mention, player) { people.push(:several) }
+  people
+}
+
+// As in "they all", "them both" and "each of them".
+fn has_count(sentence: [Word], at: Int) -> Bool {
+  key = sentence[at].key
+  (key is "they" | "them" and is_count(key_at(sentence, at + 1)))
+    or (key == "them" and key_at(sentence, at - 1) == "of" and is_count(key_at(sentence, at - 2)))
+}
+
+fn is_count(key: Str) -> Bool { key is "all" | "both" | "each" }
+
+fn names_other_than(word: Word, player: Int) -> Bool {
+  word.sense is :name(_, _) and word.senses().any(sense => sense is :name(id, _) and id != player)
+}
+
+// This doubt too goes on from pronoun to pronoun, until the player is named or the paragraph ends.
+fn follows_several(mention: Mention, player: Int) -> Bool {
+  previous = if mention.continues_paragraph() { mention.previous } else { [] }
+  earlier = previous + mention.before()
+  latest = earlier.last_where(
+    word => could_be_several(word) or (word.sense is :name(id, _) and id == player)
+  )
+  latest is some(word) and could_be_several(word)
+}
+
+fn could_be_several(word: Word) -> Bool {
+  word.senses().any(sense => sense is :pronoun(:several, _))
 }
 
 fn unknown(mention: Mention) -> Who {
@@ -85,7 +129,7 @@ fn rivals_from_previous(mention: Mention, owner: Person, cast: Cast) -> List<Who
   if names_outsider(subject, mention) { rivals.add(:outsider) }
 
   // A doubt goes on from pronoun to pronoun, until the paragraph ends.
-  if previous.last()?.space.has('\n') == false {
+  if mention.continues_paragraph() {
     for word in previous {
       if player_in(word) != owner.id { continue }
       for who in others_meant(word) { rivals.add(who) }
@@ -99,14 +143,16 @@ fn is_surely(word: Word, person: Person) -> Bool {
   player_in(word) == person.id and others_meant(word).is_empty()
 }
 
-// Whom a pronoun could mean, besides the likeliest.
+// Whom a pronoun could mean, besides the likeliest. `with_several` keeps track of its own doubts.
 fn others_meant(word: Word) -> List<Who> {
   :pronoun(likeliest, _) = word.sense else return []
-  word.other_senses.filter_map(sense => if sense is :pronoun(who, _) and who != likeliest {
-    who
-  } else {
-    none
-  })
+  word.other_senses.filter_map(
+    sense => if sense is :pronoun(who, _) and who != likeliest and who != :several {
+      who
+    } else {
+      none
+    }
+  )
 }
 
 // The player whom a name or a pronoun means. A surname means a whole family.

@@ -5,8 +5,9 @@ import unicode
 import ./pronouns { Role }
 import ./verbs { Verb }
 
-// A pronoun is `unclaimed` when nobody nearby could be the one that it means.
-pub type Who = player(Int) | outsider | unclaimed
+// A pronoun is `unclaimed` when nobody nearby could be the one that it means. `several` is a plural
+// "they" that no word nearby stands for, and that may include the player.
+pub type Who = player(Int) | outsider | several | unclaimed
 
 // As in "Maximilian", "Maximilian Weber", "Max", "Max Weber", "Weber" and "the Webers".
 pub type NameForm = first | full | nickname | familiar | surname | plural

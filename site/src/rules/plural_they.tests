@@ -70,6 +70,8 @@ test "beside all, both or each, it can be kept or changed" {
 test "after a sentence that names a teammate, it can be kept with its verbs, or changed" {
   (way, line) = (each(Way.all), uncounted[each(0..8)])
   for teammate in ["Leo", "Ava", "Jimmy", "Leo Park", "the Parks", "Leo's help"] {
+    // A "they" after "the Parks" is no slip, so there's nothing to mend.
+    if way == :mend_pronoun and teammate == "the Parks" { continue }
     found = endings(way, "Sam works well with {teammate}.\n", version(line, 1))
     expect found.has(version(line, 0)) and found.has(version(line, 1))
   }

@@ -62,6 +62,7 @@ fn meaning(choice: Choice, doubt: Doubt, rewrite: Rewrite) -> Text? {
   match who {
     _ if who == rewrite.from => rewrite.to.name
     :player(id) => store.squad.name_of(id)
+    :several => "more than one"
     :outsider | :unclaimed => "someone else"
   }
 }
