@@ -27,7 +27,7 @@ It opens on a sample squad. **Start your own squad** takes a pasted list of name
 2. **A teammate who's mentioned on purpose keeps their own name and pronouns.** Any teammate's name is flagged until the coach mends it or says that this one mention is on purpose.
    - A word that may or may not be the player's name is asked about before it's replaced or left behind, as in "proud of April", "Hope you rest", a surname by itself, or "long" for a boy called Long. So is a name that two teammates share, when one of them is edited.
    - A pronoun is asked about if it could mean somebody in its sentence, a teammate in the one before, or somebody who opens that one. The doubt goes on from pronoun to pronoun until the player is named or the paragraph ends.
-   - **A "they" may be more than one.** Before it changes a they player's pronoun, the page also asks, with keeping it and its verbs on offer, in two places. One is where "they" or "them" comes directly before "all", "both" or "each", or "them" comes after one of those and "of". The other is where the sentence before names a teammate of that player, whatever that teammate's pronouns are. This holds for borrowing, pasting, mending a slip and editing a player, and the doubt goes on as any other does. **Its limit:** a plural "they" anywhere else can still be taken for the player with no question, as in "They're all fond of Sam" and "Sam found Leo and they celebrated together".
+   - **A "they" may be more than one.** Before it changes a they player's pronoun, the page also asks, with keeping it and its verbs on offer, in two places. One is where "they" or "them" comes directly before "all", "both" or "each", or "them" comes after one of those and "of". The other is where the sentence before names a teammate of that player, whatever that teammate's pronouns are. This holds for borrowing, pasting, mending a slip and editing a player, and the doubt goes on as any other does. One that's kept as "more than one" counts as on purpose in a she or he player's note. **Its limit:** a plural "they" anywhere else can still be taken for the player with no question, as in "They're all fond of Sam" and "Sam found Leo and they celebrated together".
    - **The limit:** a word that's probably not a name isn't flagged in a teammate's note. That's "in April", "Hope you rest", a surname with no "the" or title before it, and an everyday name such as "grace" without its capital, which isn't asked about either. A name that the note's owner shares is taken to be the owner's. So is the "Grace" of "Grace under pressure" in Grace's own note.
 3. **Two sentences that differ only in name and pronouns always count as the same sentence.** Capitals and punctuation are ignored too, and so are the verb endings that follow from a pronoun.
    - **The limit:** a name can leave it unclear where a sentence ends. "I gave T.J. Player of the Match" is read as two sentences, while the period of "T.J." ends no sentence in the middle of a line unless a capital follows. Such a sentence then matches its source only by its passages of five words.
@@ -67,7 +67,7 @@ Given that reading, these are proved for every input. A proof says nothing about
 
 - Every word that's read as a teammate's name is reported as a slip unless it's marked as on purpose, and the player's own name never is. A word counts as on purpose exactly when a mark has its place and its spelling.
 - Typing, pasting and borrowing keep each mark outside the text that's replaced, at its new place. Typing adds none, and "It's on purpose" adds one for that mention alone.
-- Adapting carries a teammate's mark into the new note, and excuses no name that wasn't excused. It marks a pronoun that's surely a teammate's if it could be taken for the owner's, and never one that could mean the owner. That the new text is cut into the same words when it's read again, so that the marks land on them, is only tested.
+- Adapting carries a teammate's mark into the new note, and excuses no name that wasn't excused. It marks a pronoun that's surely a teammate's if it could be taken for the owner's, and a "they" that's kept as a plural in a she or he player's note, but never one that could mean the owner. That the new text is cut into the same words when it's read again, so that the marks land on them, is only tested.
 
 **The same sentence**
 

@@ -346,3 +346,12 @@ test "a missing tick with nothing to ask points to Sentence by sentence" {
   tab.click("Compliment")
   expect points_to_breakdown(tab) == [false, true]
 }
+
+test "mending asks about a they that may be plural, and one that's kept is no longer a slip" {
+  tab = open_with(["Maya works well with Leo. They are a great pair."])
+  tab.click(css(".checks li:first-child .ghost"))
+  expect tab.texts(css(".slip")) == ["They"]
+  for label in ["Use she/her", "They (more than one)", "Use these words"] { tab.click(label) }
+  expect tab.value("Note") == "Maya works well with Leo. They are a great pair."
+  expect tab.count(css(".slip")) == 0
+}

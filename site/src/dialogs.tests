@@ -290,5 +290,5 @@ test "new pronouns can leave a they that means the player and a teammate" {
   }
 
   expect tab.value("Note") == "Sam works well with Leo. They are a great pair."
-  expect tab.texts(css(".paper .badge")) == ["she/her"]
+  expect tab.texts(css(".paper .badge")) == ["she/her"] and tab.count(css(".slip")) == 0
 }

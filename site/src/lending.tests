@@ -160,7 +160,7 @@ test "pasting asks about a they that could be more than one" {
   expect tab.value("Note") == ""
   tab.click(choice)
   tab.click("Use these words")
-  expect tab.value("Note") == hers
+  expect tab.value("Note") == hers and not tab.is_visible("Use she/her")
 }
 
 test "it doesn't ask about their all" {

@@ -83,15 +83,12 @@ fn names_other_than(word: Word, player: Int) -> Bool {
 // This doubt too goes on from pronoun to pronoun, until the player is named or the paragraph ends.
 fn follows_several(mention: Mention, player: Int) -> Bool {
   previous = if mention.continues_paragraph() { mention.previous } else { [] }
-  earlier = previous + mention.before()
-  latest = earlier.last_where(
-    word => could_be_several(word) or (word.sense is :name(id, _) and id == player)
-  )
-  latest is some(word) and could_be_several(word)
-}
+  for word in reverse previous + mention.before() {
+    if word.senses().any(sense => sense is :pronoun(:several, _)) { return true }
+    if word.sense is :name(id, _) and id == player { break }
+  }
 
-fn could_be_several(word: Word) -> Bool {
-  word.senses().any(sense => sense is :pronoun(:several, _))
+  false
 }
 
 fn unknown(mention: Mention) -> Who {

@@ -147,11 +147,19 @@ pub fn Note.retold(passage: [Word], from: Who, to: Person, owner: Person) -> Not
     }
   }
 
+  // A "they" that the coach has kept as a plural isn't then taken for one that was left behind.
+  claim every at, word in passage {
+    if from != :several and word.sense is :pronoun(:several, _) and owner.pronouns != :they {
+      any mark in result.deliberate { marks(mark, adapted, at) }
+    }
+  }
+
   // No name is excused that the coach didn't excuse. Nor is a pronoun that fits nobody, or that
   // could be the owner's, since a mark would end the questions about it.
   claim every mark in result.deliberate {
     any at, word in passage {
-      marks(mark, adapted, at) and (word.is_deliberate or is_somebody_elses(word, owner))
+      marks(mark, adapted, at)
+        and (word.is_deliberate or is_somebody_elses(word, owner) or is_kept_as_plural(word, owner))
     }
   }
 
@@ -164,7 +172,7 @@ pub fn Note.retold(passage: [Word], from: Who, to: Person, owner: Person) -> Not
     is_changed = retelling.is_about(word, from, passage)
     if is_changed and to.id == owner.id {
       retold[at].is_deliberate = false
-    } else if would_pass_for(retold[at], owner, from) {
+    } else if would_pass_for(retold[at], owner, from) or is_kept_as_plural(word, owner) {
       retold[at].is_deliberate = true
     }
   }
@@ -184,6 +192,11 @@ spec fn is_teammates(word: Word, from: Who, owner: Person) -> Bool {
     and id != owner.id
     and from != :player(id)
     and word.other_senses.is_empty()
+}
+
+// It can't be the owner's, whose pronouns are "she" or "he", so it only got here by a question.
+fn is_kept_as_plural(word: Word, owner: Person) -> Bool {
+  word.sense is :pronoun(:several, _) and owner.pronouns != :they
 }
 
 // Leo's "his" would be mistaken for Ben's once it's in Ben's note, unless it's marked. A mere guess

@@ -1,11 +1,12 @@
 // A "they" that could be more than one, by each of the ways that the page changes a pronoun.
 
 import ../english/corpus { outcomes_after, version }
-import ../english/examples { maya, sam }
+import ../english/examples { maya, sam, zoe }
 import ../english/person { Person }
 import ./borrowing
 import ./fixtures { squad_with }
 import ./mending
+import ./note { Note }
 import ./review { Review }
 import ./rewrite { Rewrite }
 import ./updating
@@ -80,4 +81,10 @@ test "after a sentence that names a teammate, it can be kept with its verbs, or 
 test "anywhere else, it's changed with no question" {
   (way, line) = (each(Way.all), uncounted[each(0..8)])
   expect endings(way, "Sam is quick.\n", version(line, 1)) == [version(line, 0)]
+}
+
+test "lending it to another they player settles nothing" {
+  lender = Review(squad_with(["", "", "They all love Sam."])).drafts[2]
+  expect borrowing.pasted_from(lender, "They all love Sam.", zoe)?.note()
+    == Note { text: "They all love Zoë-May." }
 }
