@@ -355,3 +355,8 @@ test "mending asks about a they that may be plural, and one that's kept is no lo
   expect tab.value("Note") == "Maya works well with Leo. They are a great pair."
   expect tab.count(css(".slip")) == 0
 }
+
+test "she quizzes and they quiz are the same sentence" {
+  tab = open_with(["She quizzes a lot.", "", "They quiz a lot."])
+  expect tab.texts(css(".checks .need-rewording b")) == ["Too much like Sam’s note: 100%"]
+}

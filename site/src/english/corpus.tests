@@ -52,6 +52,10 @@ const certain = """
   [She|They] *really* [tries|try].
   [She demos|They demo] each drill.
   [She stomachs|They stomach] a loss well.
+  [She quizzes|They quiz] me on tactics.
+  [She whizzes|They whiz] past defenders.
+  [She buses|They bus] to games.
+  [She buzzes|They buzz] around the box.
   [She|They] ain't slow, and [she|they] wanna win.
   """
 
