@@ -22,7 +22,7 @@ It opens on a sample squad. **Start your own squad** takes a pasted list of name
 1. **Verbs agree with each player's pronouns.** "She runs hard and never quits" becomes "They run hard and never quit", while "Sam runs" stays as it is.
    - **A second verb is changed or asked about.** When a sentence goes from "she" or "he" to "they", or back, the page takes each word after the player's verb that follows a conjunction or a comma, past any adverbs or an opening phrase such as "after practice". If it has the form of a verb that agrees with the old pronoun, the page either changes it or asks, with both forms on offer. It leaves it unasked only where it knows that it isn't that player's verb, as with a name, a past tense, or "funny". An unfamiliar word is a reason to ask, so it asks about "pinnies" in "She collects the cones and pinnies". Going between "she" and "he" asks nothing about verbs.
    - This holds for borrowing, pasting, mending a slip and editing a player.
-   - **The limit:** a verb that stands anywhere else isn't looked at, such as "gets" in "She plays hard and when we lose gets upset". A word that ends as "quickly", "improved" or "smiling" does is taken not to be a verb in the present, apart from exceptions such as "rally", "shred" and "swing". A second verb isn't checked as it's typed. The form that a question starts on is only a guess. Spelling goes by rule, which gives "quizs".
+   - **The limit:** a verb that stands anywhere else isn't looked at, such as "gets" in "She plays hard and when we lose gets upset", or "goes" in "There goes she". A word that ends as "quickly", "improved" or "smiling" does is taken not to be a verb in the present, apart from exceptions such as "rally", "shred" and "swing". A second verb isn't checked as it's typed. The form that a question starts on is only a guess. Spelling goes by rule, with a list of exceptions such as "quizzes" and "buses", so a rare verb can still be misspelled.
    - A verb that the coach has said is on purpose, as in "I suggest that she practice", is never changed.
 2. **A teammate who's mentioned on purpose keeps their own name and pronouns.** Any teammate's name is flagged until the coach mends it or says that this one mention is on purpose.
    - A word that may or may not be the player's name is asked about before it's replaced or left behind, as in "proud of April", "Hope you rest", a surname by itself, or "long" for a boy called Long. So is a name that two teammates share, when one of them is edited.

@@ -27,7 +27,7 @@ const irregular_forms: List<(Text, Text)> = [
   ("doesn't", "don't"),
 ]
 
-// These break the rules of spelling below.
+// These break the rules of spelling below. Of two spellings, the first is the one that's written.
 const odd_forms: List<(Text, Text)> = [
   ("aches", "ache"),
   ("focuses", "focus"),
@@ -41,6 +41,16 @@ const odd_forms: List<(Text, Text)> = [
   ("radios", "radio"),
   ("videos", "video"),
   ("stomachs", "stomach"),
+  ("quizzes", "quiz"),
+  ("whizzes", "whiz"),
+  ("buses", "bus"),
+  ("busses", "bus"),
+  ("gases", "gas"),
+  ("gasses", "gas"),
+  ("focusses", "focus"),
+  ("biases", "bias"),
+  ("caucuses", "caucus"),
+  ("choruses", "chorus"),
 ]
 
 fn look_up(forms: [(Text, Text)], key: Str) -> Verb? {
@@ -132,5 +142,8 @@ pub fn stem(key: Str) -> Text { auxiliary(key)?.plural else regular_stem(key) }
 fn regular_stem(key: Str) -> Text {
   front = key.trim_end_chars(ending_letters)
   if front.size < 2 { return key.first_bytes(2) }
+
+  // Only these two double their "z". A wider rule would change stems that answers are saved under.
+  if front is "quiz" | "whiz" { return "{front}z" }
   if front.strip_suffix("i") is some(start) { "{start}y" } else { front }
 }
