@@ -27,8 +27,11 @@ const irregular_forms: List<(Text, Text)> = [
   ("doesn't", "don't"),
 ]
 
+// Two forms that count as one word. The build checks each, so no proof has to go through the list.
+type Forms = (Text, Text) where stem(it.0) == stem(it.1) and is_ordinary(it.0) and is_ordinary(it.1)
+
 // These break the rules of spelling below. Of two spellings, the first is the one that's written.
-const odd_forms: List<(Text, Text)> = [
+const odd_forms: List<Forms> = [
   ("aches", "ache"),
   ("focuses", "focus"),
   ("refocuses", "refocus"),
@@ -70,7 +73,7 @@ fn is_ordinary(key: Str) -> Bool {
   sentences.is_plain_word(key) and words.is_spoken_key(key) and pronouns.pronoun_of(key) is none
 }
 
-const are_listed_forms_alike = (irregular_forms + odd_forms).all(
+const are_irregular_forms_alike = irregular_forms.all(
   pair => stem(pair.0) == stem(pair.1) and is_ordinary(pair.0) and is_ordinary(pair.1)
 )
 
@@ -79,9 +82,11 @@ pub fn conjugate(key: Str) -> Verb {
   claim result.singular == key or result.plural == key
   claim count_alike(result.singular, result.plural)
 
-  prove are_listed_forms_alike
+  prove are_irregular_forms_alike
   if auxiliary(key) is some(verb) { return verb }
-  if look_up(odd_forms, key) is some(verb) { return verb }
+  if odd_forms.first_where(pair => pair.0 == key or pair.1 == key) is some((singular, plural)) {
+    return Verb { singular, plural }
+  }
 
   verb = if has_s_ending(key) {
     Verb { singular: key, plural: without_s(key) }

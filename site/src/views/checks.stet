@@ -112,7 +112,9 @@ view AdviceCheck(list: Checklist) {
 
 // For when a tick is missing and there's nothing to ask.
 view Pointer() {
-  <span class="pointer">"Once the note has one, you can mark it under “Sentence by sentence”."</span>
+  <span class="pointer">
+    "Once the note has one, you can mark it under “Sentence by sentence”."
+  </span>
 }
 
 // What the page asks about a sentence, and what each answer makes it.
