@@ -82,13 +82,20 @@ fn names_other_than(word: Word, player: Int) -> Bool {
 
 // This doubt too goes on from pronoun to pronoun, until the player is named or the paragraph ends.
 fn follows_several(mention: Mention, player: Int) -> Bool {
-  previous = if mention.continues_paragraph() { mention.previous } else { [] }
-  for word in reverse previous + mention.before() {
-    if word.senses().any(sense => sense is :pronoun(:several, _)) { return true }
-    if word.sense is :name(id, _) and id == player { break }
+  ends_on_several(mention.before(), player)
+    else (mention.continues_paragraph() and ends_on_several(mention.previous, player) == true)
+}
+
+// None if the passage has neither such a pronoun nor the player's name.
+fn ends_on_several(passage: [Word], player: Int) -> Bool? {
+  for word in reverse passage {
+    if word.sense is :name(id, _) and id == player { return false }
+    if word.sense is :pronoun(_, role) and word.senses().has(:pronoun(:several, role)) {
+      return true
+    }
   }
 
-  false
+  none
 }
 
 fn unknown(mention: Mention) -> Who {
