@@ -59,7 +59,7 @@ Given that reading, these are proved for every input. A proof says nothing about
 
 - In the note that's written, each of the player's pronouns has the new player's form for its role, and each verb that follows one is plural for "they" and singular otherwise. That "tries" is the right spelling, and the capitals and curly apostrophes of the new words, are only tested.
 - Every other word and space is as it was, including a teammate's name, pronouns and verbs. The two exceptions are that a new name may lose its period before another, and an apostrophe after a new name may gain an "s". When they do is only tested. The preview has the very words that will be written.
-- If two readings of a word would be written differently, there's a question that offers both, and no other word is asked about. An answer changes the reading of that word alone. A borrowed, pasted or mended passage that has a question goes into a note only through the step that accepts the answers. The questions under **Edit player** are only tested.
+- If two readings of a word would be written differently, there's a question that offers both, and no other word is asked about. An answer changes the reading of that word alone. A borrowed, pasted or mended passage that has a question goes into a note only through the step that accepts the answers. The questions under **Edit player** are only tested, and so is finding a "they" that may be more than one.
 - Each word that's found as a possible second verb of the player's pronoun either takes the form for the new pronouns, or that form is on offer in a question. This leaves out a verb that leads another pronoun, as in "and wasn't he pleased?" Finding those words is only tested, on sentences that are built round made-up verbs.
 - Choosing the passage to adapt, whom it's from and for, and where it goes, is only tested.
 
@@ -85,7 +85,7 @@ Given that reading, these are proved for every input. A proof says nothing about
 
 **The checklist**
 
-- A note is said to have no advice, or no compliment, exactly when none of its sentences is of that kind, by the coach's choice or else by the guess. It's ready exactly when it has both ticks, no slips and no note that's too like it.
+- A note is said to have no advice, or no compliment, exactly when none of its sentences is of that kind, by the coach's choice or else by the guess. A row of dashes takes no choice as advice. It's ready exactly when it has both ticks, no slips and no note that's too like it.
 - So in a fresh review, a ready note has no unmarked teammate's name, and shares under 50% with any other note and under 20% with a sibling's, in either direction.
 - A note has the compliment tick exactly when the coach's saved choice for one of its sentences is a compliment, and no other note has that sentence or over half of it. Until then, the sentence to ask about is the first unanswered guess that isn't shared. Guessing the kinds is only tested.
 - A note has the tick for something to work on exactly when the coach's saved choice for one of its sentences says so, and that sentence has a word in it. Until then, the sentence to ask about is the first unanswered guess at advice. Which answers a question offers, and what each one saves, are only tested.
@@ -94,7 +94,7 @@ Given that reading, these are proved for every input. A proof says nothing about
 
 **Saving**
 
-- Notes that can't be read are discarded only after a yes in a dialog. Nothing else writes to the browser's storage but the one function that saves the squad, and the one that remembers which note is open. That a save keeps those notes is only tested, on random runs of saves and reloads.
+- Notes that can't be read are discarded only after a yes in a dialog. Nothing else writes to the browser's storage but the one function that saves the squad, and the one that remembers which note is open. That a save keeps those notes is only tested, on random runs of saves and reloads. So are the warning, its download, and the backup that's offered before a note is dropped.
 
 Nothing is proved about what the screens draw. Page tests read back their figures, lists and drawing, and try two tabs at once, a phone's width, printing and random use. The notes are saved in the storage area that Stet says outlasts a killed browser, but no test kills one.
 
