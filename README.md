@@ -12,17 +12,18 @@ An editor for a youth soccer coach's end-of-season notes. It adapts borrowed sen
 It opens on a sample squad. **Start your own squad** takes a pasted list of names.
 
 - **Write.** Pick a player and type. Click a sentence on the right to borrow it, or paste from another note. A borrowed sentence gets a line break where a missing period would join it to its neighbor. Shared passages are shaded, and under the note is what it still needs. The squad list shows who lacks a specific compliment or something to work on.
+- **Open and close.** The squad has one opening and one closing, which show round each note. Edit either from any player's note, worded for that player, and read anyone's version before saving. Either can be left off for one player, and put back.
 - **Compare.** A pitch has a line between each two notes that overlap, and any two can be read side by side.
-- **Hand out.** Print the notes as cards, copy one, or download them all.
+- **Hand out.** Print the notes as cards, copy one, or download them all. Each has the opening, the note, the closing and the sign-off, and a blank note gets no card.
 
-**Edit player** changes a name, pronouns or siblings, and rewrites the notes to match. The last 200 changes can be undone, until the page is closed or reloaded, or another tab changes the squad. A dialog starts over if another tab changes what it shows. The menu saves and opens backups. **Save a backup** is also beside the warning on starting a new squad, and in the question that comes before a player is removed, which is skipped if their note is blank. Saving one closes neither dialog, and clears nothing.
+**Edit player** changes a name, pronouns or siblings, and rewrites the notes, the opening and the closing to match. The last 200 changes can be undone, until the page is closed or reloaded, or another tab changes the squad. A dialog starts over if another tab changes what it shows. The menu saves and opens backups. **Save a backup** is also beside the warning on starting a new squad, and in the question that comes before a player is removed, which is skipped if their note is blank. Saving one closes neither dialog, and clears nothing.
 
 ## The rules
 
 1. **Verbs agree with each player's pronouns.** "She runs hard and never quits" becomes "They run hard and never quit", while "Sam runs" stays as it is.
    - **A second verb is changed or asked about.** When a sentence goes from "she" or "he" to "they", or back, the page takes each word after the player's verb that follows a conjunction or a comma, past any adverbs or an opening phrase such as "after practice". If it has the form of a verb that agrees with the old pronoun, the page either changes it or asks, with both forms on offer. It leaves it unasked only where it knows that it isn't that player's verb, as with a name, a past tense, or "funny". An unfamiliar word is a reason to ask, so it asks about "pinnies" in "She collects the cones and pinnies". Going between "she" and "he" asks nothing about verbs.
    - This holds for borrowing, pasting, mending a slip and editing a player.
-   - **The limit:** a verb that stands anywhere else isn't looked at, such as "gets" in "She plays hard and when we lose gets upset", or "goes" in "There goes she". A word that ends as "quickly", "improved" or "smiling" does is taken not to be a verb in the present, apart from exceptions such as "rally", "shred" and "swing". A second verb isn't checked as it's typed. The form that a question starts on is only a guess. Spelling goes by rule, with a list of exceptions such as "quizzes" and "buses", so a rare verb can still be misspelled.
+   - **The limit:** a verb that stands anywhere else isn't looked at, such as "gets" in "She plays hard and when we lose gets upset", or "goes" in "There goes she". A word that ends as "quickly", "improved" or "smiling" does is taken not to be a verb in the present, apart from exceptions such as "rally", "shred" and "swing". A second verb isn't checked as it's typed. Spelling goes by rule, with a list of exceptions such as "quizzes" and "buses", so a rare verb can still be misspelled.
    - A verb that the coach has said is on purpose, as in "I suggest that she practice", is never changed.
 2. **A teammate who's mentioned on purpose keeps their own name and pronouns.** Any teammate's name is flagged until the coach mends it or says that this one mention is on purpose.
    - A word that may or may not be the player's name is asked about before it's replaced or left behind, as in "proud of April", "Hope you rest", a surname by itself, or "long" for a boy called Long. So is a name that two teammates share, when one of them is edited.
@@ -40,6 +41,19 @@ It opens on a sample squad. **Start your own squad** takes a pasted list of name
    - The filters on sentences to borrow go by the guess until the coach overrules it.
 5. **Saved notes that can't be read are never lost until the coach discards them.** Until then a warning stays, through reloads, with a button that downloads the text exactly as it was, and one that discards it after asking. If there's more than one such text, each has its own warning.
    - What's written meanwhile is saved as usual. If the browser has no room for both, the page keeps the unreadable text, and says that it couldn't save.
+6. **No question on wording starts with an answer chosen,** and nothing can be accepted or saved until each has one. A sentence to borrow that would raise a question says so in the list, where its doubtful words are only a guess.
+7. **A child's opening and closing have that child's name, pronouns and verbs,** whoever they were written for, and whoever has since joined, left or been edited.
+   - Before one is saved, the page asks each question that a she, a he or a they would raise, once for the whole squad. It also asks whether "daughter", "son", "girl", "boy", or "young lady", "young woman" or "young man", means the player. If so it changes to suit each child, and if not it's on purpose. "Child" and "kid" suit anyone, and stay as they're typed.
+   - A sentence that's left alone, or only moved, stays as it was on every card, whichever note it's edited from. One that's changed is read again, and its questions are asked again.
+   - A mention on purpose stays one. Where it's spelled like the name or a pronoun of the player whose note it's edited from, and its sentence has been mostly rewritten, the page asks which is meant. To take back an "on purpose", use Undo, or save without its sentence and then write that again.
+   - Slips are flagged as in a note, in each player's version, and keep that player from being ready. One mend, or one "It's on purpose", goes for everyone. A verb that's typed in the wrong form stays as it's typed until it's mended.
+   - One that's left off gives that player no slips and no repeats.
+   - **The limit:** they're read as a note is, so the limits of rules 1 and 2 apply.
+8. **Changing the opening or closing never changes a note, an alike figure, or who has a compliment or something to work on.** They're never shaded or offered to borrow.
+   - A note's sentence that counts as the same as one in that player's opening or closing is a repeat. It's flagged as a slip, and can't be on purpose. Until it's taken out, it counts as any other sentence of the note does.
+   - One button takes the repeats out of every note, as one step for Undo, and leaves their other sentences as they were. A paragraph break beside a repeat is kept.
+   - A repeat isn't offered to borrow, and nor is a sentence that would be one.
+   - A new squad has no opening or closing, and nor has a save or a backup from before there were any.
 
 The brief left these open:
 
