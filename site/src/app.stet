@@ -22,6 +22,11 @@ claim before lending.insert(loan) {
   loan.rewrite.doubts().is_empty() or lending.accepted_loan() returned _
 }
 
+// Nor does it go in on the page's own guess at one of them.
+claim before lending.insert(loan) {
+  every doubt in loan.rewrite.doubts() { loan.rewrite.answered.has(doubt.start) }
+}
+
 // Notes that can't be read are only discarded once the coach has confirmed it.
 claim before unreadable.discard(_) { dialog.confirm returned true }
 

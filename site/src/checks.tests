@@ -105,6 +105,7 @@ test "mending a pronoun asks about an unfamiliar second verb" {
   tab = open_with(["They catch high balls with confidence and distribute quickly."])
   tab.click("Use she/her")
   expect tab.texts(css(".choices button")) == ["distribute", "distributes"]
+  tab.click("distributes")
   tab.click("Use these words")
   expect tab.value("Note") == "She catches high balls with confidence and distributes quickly."
 }
@@ -265,7 +266,7 @@ test "only a yes earns the tick for something to work on" {
   answer(tab, :advice, "Yes")
   tab.reload()
   expect ready(tab) == ["Maya"]
-  for label in ["Edit player", "they/them", "Save"] { tab.click(label) }
+  for label in ["Edit player", "they/them", "them", "Save"] { tab.click(label) }
   expect tab.value("Note").ends_with("They should work on their left foot.")
   expect ready(tab) == ["Maya"]
 }

@@ -114,6 +114,7 @@ test "a teammate keeps their pronouns when a player takes the same ones and chan
   for pronouns in ["he/him", "they/them"] {
     tab.click("Edit player")
     tab.click(pronouns)
+    if pronouns == "they/them" { tab.click("they (Maya)") }
     tab.click("Save")
   }
 
@@ -291,4 +292,17 @@ test "new pronouns can leave a they that means the player and a teammate" {
 
   expect tab.value("Note") == "Sam works well with Leo. They are a great pair."
   expect tab.texts(css(".paper .badge")) == ["she/her"] and tab.count(css(".slip")) == 0
+}
+
+test "new pronouns can't be saved until each note's question has an answer" {
+  tab = open_with(["She is kind and cares about everyone.", "Maya found Ava and she scored."])
+  tab.click("Edit player")
+  tab.click("they/them")
+  expect tab.count(css(".choices [aria-pressed=true]")) == 0 and tab.is_disabled("Save")
+  tab.click("care")
+  tab.press_in("First name", "enter")
+  expect tab.is_disabled("Save") and tab.value("Note") == "She is kind and cares about everyone."
+  tab.click("they (Maya)")
+  tab.click("Save")
+  expect tab.value("Note") == "They are kind and care about everyone."
 }

@@ -71,7 +71,10 @@ pub fn choose(start: Int, sense: Sense) {
   if edit @pending is some(loan) { loan.rewrite.choose(start, sense) }
 }
 
-pub fn accept() { insert(accepted_loan() else return) }
+pub fn accept() {
+  loan = accepted_loan() else return
+  if loan.rewrite.is_settled() { insert(loan) } else { @pending = loan }
+}
 
 fn accepted_loan() -> Loan? { @pending.take() }
 

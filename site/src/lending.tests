@@ -72,6 +72,7 @@ test "an answer isn't put into a note that another tab has changed" {
   second = open_tab("/")
   open_note(second, "Sam")
   second.type("Note", "Hi")
+  first.click("passes")
   first.click("Use these words")
   expect first.value("Note") == "Hi"
   expect first.is_visible("This note was changed in another tab, so it was left as it is.")
@@ -102,6 +103,7 @@ test "an unfamiliar second verb is asked about for they, but not between she and
   open_note(tab, "Sam")
   tab.click(css(".offer"))
   expect tab.texts(css(".choices button")) == ["contribute", "contributes"]
+  tab.click("contribute")
   tab.click("Use these words")
   expect tab.value("Note") == "They have a great attitude and contribute in every game."
   open_note(tab, "Leo")
@@ -167,4 +169,35 @@ test "it doesn't ask about their all" {
   tab = open_with(["", "", "They give their all."])
   tab.paste("Note", "They give their all.")
   expect tab.value("Note") == "She gives her all."
+}
+
+fn chosen_words(tab: BrowserTab) -> List<Text> { tab.texts(css(".choices [aria-pressed=true]")) }
+
+test "a question starts with nothing chosen, and Enter writes nothing" {
+  tab = open_with(["She is kind and cares about everyone."])
+  open_note(tab, "Leo")
+  expect tab.texts(css(".offer small")) == ["Written for Maya"]
+  open_note(tab, "Sam")
+  expect tab.texts(css(".offer small")) == ["Written for Maya · has a question"]
+  tab.click(css(".offer"))
+  tab.press("enter")
+  tab.press("enter")
+  expect tab.texts(css(".choices button")) == ["care", "cares"] and chosen_words(tab).is_empty()
+  expect tab.is_disabled("Use these words") and tab.value("Note") == ""
+  tab.click("care")
+  expect chosen_words(tab) == ["care"]
+  tab.click("Use these words")
+  expect tab.value("Note") == "They are kind and care about everyone."
+}
+
+test "each question needs its own answer, including one that another answer raises" {
+  tab = open_with(["Ava found Maya and she is kind and cares about everyone."])
+  open_note(tab, "Sam")
+  tab.paste("Note", "Ava found Maya and she is kind and cares about everyone.")
+  expect tab.texts(css(".choices button")) == ["she (Ava)", "they (Sam)"]
+  tab.click("they (Sam)")
+  expect chosen_words(tab) == ["they (Sam)"] and tab.is_disabled("Use these words")
+  tab.click("care")
+  tab.click("Use these words")
+  expect tab.value("Note") == "Ava found Sam and they are kind and care about everyone."
 }

@@ -6,7 +6,13 @@ import ../english/words { Sense, Who, Word }
 import ./note { Note }
 
 // What's about `from` is to be about `to`, in the note of `owner`.
-pub data Rewrite { passage: List<Word>, from: Who, to: Person, owner: Person }
+pub data Rewrite {
+  passage: List<Word>,
+  from: Who,
+  to: Person,
+  owner: Person,
+  answered: List<Int> = [],  // The starts of the words whose sense the coach has chosen.
+}
 
 pub fn Rewrite.note(self) -> Note {
   claim result.text == words.spelled(retelling.adapted(@passage, @from, @to))
@@ -16,8 +22,20 @@ pub fn Rewrite.note(self) -> Note {
 
 pub fn Rewrite.doubts(self) -> List<Doubt> { retelling.doubts(@passage, @from, @to) }
 
+// Every question has an answer. One answer can raise another question, about a pronoun's verb.
+pub fn Rewrite.is_settled(self) -> Bool {
+  claim result == every doubt in @doubts() { @answered.has(doubt.start) }
+
+  @doubts().all(doubt => @answered.has(doubt.start))
+}
+
 pub fn Rewrite.choose(edit self, start: Int, sense: Sense) {
+  // It answers no other question.
+  claim every other in @answered { other == start or (old @answered).has(other) }
+
+  if not @passage.any(word => word.start == start and word.senses().has(sense)) { return }
   retelling.choose(edit @passage, start, sense)
+  @answered.push(start)
 }
 
 // A word as it will be written. `start` is where it was in the note that it came from.

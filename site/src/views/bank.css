@@ -37,6 +37,7 @@ li { margin: 0 }
 em { font-style: normal; font-weight: 600; color: var(--primary-text) }
 
 small { grid-column: 1; font-size: 0.74rem; color: var(--muted-foreground) }
+small i { font-style: normal; font-weight: 600; color: var(--slip) }
 small b { color: var(--sibling) }
 
 .add { grid-area: 1 / 2; align-self: start; color: var(--muted-foreground) }

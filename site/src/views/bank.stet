@@ -78,6 +78,7 @@ view OfferRow(offer: Offer) {
       <small>
         "Written for {names_of(offer.users)}"
         if not offer.siblings.is_empty() { <b>" · a sibling has it"</b> }
+        if not offer.rewrite.doubts().is_empty() { <i>" · has a question"</i> }
       </small>
       <span class="add"><Icon name={icons.plus}/></span>
     </button>

@@ -38,9 +38,10 @@ pub view PlayerDetails(player: Player) {
   }
 
   live changed_count = @rewrites.count(rewrite => rewrite.preview().any(word => word.is_changed))
+  live can_save = @is_named and @rewrites.all(rewrite => rewrite.is_settled())
 
   fn save() {
-    if not @is_named { return }
+    if not @can_save { return }
     (details, all, family) = (@person, @rewrites, @sibling)
     has_moved = family != first_sibling(player)
     store.change_people(it => {
@@ -101,7 +102,7 @@ pub view PlayerDetails(player: Player) {
           "Remove"
         </button>
         <button type="button" on.click={dialogs.close()}>"Cancel"</button>
-        <button class="primary" disabled={not @is_named}>"Save"</button>
+        <button class="primary" disabled={not @can_save}>"Save"</button>
       </footer>
     </form>
   </dialog.Dialog>

@@ -8,6 +8,7 @@
   border-radius: 0.4rem;
 }
 
+h2 { outline: none }
 em { font-style: normal; font-weight: 600; color: var(--primary-text) }
 
 .choices {
@@ -18,5 +19,6 @@ em { font-style: normal; font-weight: 600; color: var(--primary-text) }
 }
 
 .choices button { display: inline; padding: 0 0.5rem; border-radius: 0.3rem; font: inherit; line-height: 1.6 }
+.choices button + button { border-inline-start: 1px solid var(--border) }
 .choices [aria-pressed="true"] { color: var(--primary-foreground); background: var(--primary) }
 small { font: 0.75rem var(--font-sans); color: inherit }

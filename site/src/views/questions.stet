@@ -12,14 +12,15 @@ pub view LoanDialog() {
 
   <dialog.Dialog aria-label="Which did you mean?" on.close={lending.cancel()}>
     <form on.submit={lending.accept()}>
-      <h2>"Which did you mean?"</h2>
+      // The focus starts on no button, so that Enter neither answers nor accepts.
+      <h2 tabindex="-1" autofocus>"Which did you mean?"</h2>
       <p class="muted">
         "This can be read in more than one way. Pick the words that are right for {loan.rewrite.owner.name}’s note."
       </p>
       <Questions rewrite={loan.rewrite} on.choose={lending.choose(value.0, value.1)}/>
       <footer>
         <button type="button" on.click={lending.cancel()}>"Cancel"</button>
-        <button class="primary" autofocus>"Use these words"</button>
+        <button class="primary" disabled={not loan.rewrite.is_settled()}>"Use these words"</button>
       </footer>
     </form>
   </dialog.Dialog>
@@ -37,7 +38,7 @@ pub view Questions(rewrite: Rewrite, on.choose: (Int, Sense)) {
             <button
               type="button"
               class="plain"
-              aria-pressed={choice.text == word.text}
+              aria-pressed={rewrite.answered.has(word.start) and choice.text == word.text}
               on.click={on.choose((doubt.start, choice.sense))}
             >
               {choice.text}
