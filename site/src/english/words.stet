@@ -11,6 +11,7 @@ pub type Who = player(Int) | outsider | several | unclaimed
 
 // As in "Maximilian", "Maximilian Weber", "Max", "Max Weber", "Weber" and "the Webers".
 pub type NameForm = first | full | nickname | familiar | surname | plural
+pub NameForm is Json
 
 // Whether it could mean anyone in the family.
 pub fn NameForm.is_family(self) -> Bool { self is :surname | :plural }

@@ -3,8 +3,18 @@
 import ./squad { Player, Squad }
 
 pub fn letter_for(player: Player, squad: Squad) -> Text {
-  parts: List<Text> = ["For {player.person.called(:full)}", player.note.text.trim(), squad.sign_off]
+  parts = ["For {player.person.called(:full)}"] + body_of(player, squad) + [squad.sign_off]
   parts.filter(part => not part.is_empty()).join("\n\n")
+}
+
+// The opening, the note and the closing, without any that's blank or left off.
+pub fn body_of(player: Player, squad: Squad) -> List<Text> {
+  parts: List<Text> = [
+    squad.bookends.opening.text_for(player.person),
+    player.note.text.trim(),
+    squad.bookends.closing.text_for(player.person),
+  ]
+  parts.filter(part => not part.is_empty())
 }
 
 pub fn written_players(squad: Squad) -> List<Player> {

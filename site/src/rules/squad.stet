@@ -1,9 +1,10 @@
-// Everything that's saved: the players, their notes and the coach's own labels.
+// Everything that's saved: the players, their notes, what goes round those, and the coach's labels.
 
 import json { Json }
 import ../english/names { Cast }
 import ../english/person { Person }
 import ../english/words
+import ./bookends { Bookends }
 import ./kinds { Kind }
 import ./note { Note }
 
@@ -20,6 +21,7 @@ pub fn are_siblings(one: Player, other: Player) -> Bool {
 pub type Squad {
   pub team: Text = "",
   pub sign_off: Text = "",
+  pub bookends: Bookends = Bookends {},
   pub is_sample: Bool = false,
   pub readonly players: List<Player> = [],
   // Players who were removed, whose names may still be in other notes.

@@ -50,7 +50,7 @@ view Card(player: Player) {
   <article class="paper">
     <p class="team">{store.squad.team}</p>
     <h3>"For {player.person.called(:full)}"</h3>
-    <p class="text">{player.note.text.trim()}</p>
+    for at, part in letters.body_of(player, store.squad) key at { <p class="text">{part}</p> }
     <p class="sign-off">{store.squad.sign_off}</p>
     <footer>
       <div class="needs">
