@@ -8,7 +8,7 @@ import ./retelling
 import ./words { Who, Word }
 
 // The page gets these right in both directions, with no help.
-const certain = """
+pub const certain = """
   [She works|They work] hard, [listens|listen] well, and always [has|have] a smile.
   [Maya|Sam] always does [her|their] best and never complains.
   When [she gets|they get] the ball [she looks|they look] up and [picks|pick] out a pass.
@@ -60,7 +60,7 @@ const certain = """
   """
 
 // It asks about these in at least one direction, and the right answer is among its choices.
-const doubtful = """
+pub const doubtful = """
   [She has|They have] great speed, control and vision.
   [She needs|They need] to look up and pass sooner.
   [She helps|They help] teammates get up and keep going.

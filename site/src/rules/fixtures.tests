@@ -1,9 +1,13 @@
 // Builds small squads for the tests.
 
-import ../english/examples { everyone }
+import ../english/examples { cast, everyone }
+import ../english/person { Person }
 import ./note { Note }
+import ./redrafting
 import ./review { Review }
+import ./revision { Revision }
 import ./squad { Squad }
+import ./template { Template }
 
 // The notes go to Maya, Leo, Sam and Ava, in that order. Maya and Ava are sisters.
 pub fn squad_with(notes: [Str]) -> Squad {
@@ -20,4 +24,24 @@ pub fn squad_with(notes: [Str]) -> Squad {
 pub fn confirm_first(edit squad: Squad, id: Int) {
   draft = Review(squad).drafts[id - 1]
   squad.labels[draft.sentences[0].outline.whole] = :compliment
+}
+
+// Answers every question. It picks the choices that write these words, and says that these nouns
+// mean the player.
+pub fn answered(take revision: Revision, picks: [Str] = []) -> Template {
+  for noun in copy revision.nouns { revision.say(noun.start, picks.has(noun.text)) }
+  while revision.rewrite.doubts().first_where(
+    doubt => not revision.rewrite.answered.has(doubt.start)
+  ) is some(doubt) {
+    choice = doubt.choices.first_where(each => picks.has(each.text))
+      else panic("no pick among {doubt.choices.map(each => each.text).join(", ")}")
+    revision.rewrite.choose(doubt.start, choice.sense)
+  }
+
+  revision.template() else panic("every question has an answer")
+}
+
+// An opening or a closing, written from this child's note.
+pub fn written(text: Str, child: Person, picks: [Str] = []) -> Template {
+  answered(redrafting.redraft(text, child, cast()), picks: picks)
 }

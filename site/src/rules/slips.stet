@@ -65,11 +65,17 @@ table noun_for(key: Str, set: Pronouns) -> Str? {
 
 // These are only pointed out, and never changed unasked, since they often mean somebody else.
 fn fitting_noun(word: Word, sentence: [Word], owner: Person) -> Text? {
-  right = try noun_for(word.key, owner.pronouns)
-  if right == word.key or (word.key, right) == ("lady", "woman") { return none }
+  before = sentence.last_where(other => other.start < word.start)?.key else return none
+  right = try noun_as(word, before, owner.pronouns)
+  if right == word.text { none } else { right }
+}
+
+// How a word such as "daughter" is written for a child with these pronouns. None for other words.
+pub fn noun_as(word: Word, before: Str, set: Pronouns) -> Text? {
+  right = try noun_for(word.key, set)
 
   // A "young man" is a child, but not a "man of the match".
-  before = sentence.last_where(other => other.start < word.start)?.key else return none
   if word.key is "lady" | "woman" | "man" and before != "young" { return none }
+  if (word.key, right) == ("lady", "woman") { return word.text }
   retelling.styled_like(right, word.text)
 }
