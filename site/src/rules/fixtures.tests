@@ -43,5 +43,5 @@ pub fn answered(take revision: Revision, picks: [Str] = []) -> Template {
 
 // An opening or a closing, written from this child's note.
 pub fn written(text: Str, child: Person, picks: [Str] = []) -> Template {
-  answered(redrafting.redraft(text, child, cast()), picks: picks)
+  answered(redrafting.redraft(Template {}, text, child, cast()), picks: picks)
 }

@@ -8,7 +8,7 @@ import ./redrafting { redraft }
 fn versions(saved: Template) -> List<Text> { [ava, leo, sam].map(child => saved.text_for(child)) }
 
 fn asked(text: Str, child: Person) -> List<Text> {
-  revision = redraft(text, child, cast())
+  revision = redraft(Template {}, text, child, cast())
   revision.nouns.map(noun => noun.text)
     + revision.rewrite.doubts().map(doubt => doubt.choices.map(choice => choice.text).join("/"))
 }
@@ -28,7 +28,7 @@ test "it comes out the same whoever it's written for" {
 test "a noun and a second verb are asked about, and nothing is saved until both are answered" {
   text = "Thank you for sharing your daughter with us. She is kind and cares about everyone."
   expect asked(text, maya) == ["daughter", "care/cares"]
-  var revision = redraft(text, maya, cast())
+  var revision = redraft(Template {}, text, maya, cast())
   expect revision.template() is none
   revision.say(revision.nouns[0].start, true)
   expect revision.template() is none
@@ -66,7 +66,7 @@ test "a teammate keeps their name and pronouns" {
 }
 
 test "any text reads as it was typed for the child it was typed for" (text: Text) {
-  revision = redraft(text, leo, cast())
+  revision = redraft(Template {}, text, leo, cast())
   expect (revision.template()?.text_for(leo) else unicode.trim(text)) == unicode.trim(text)
 }
 
@@ -75,7 +75,7 @@ test "each question that a she, a he or a they would raise is asked" {
   for line in corpus.doubtful.lines() {
     for (author, side) in [(maya, 0), (sam, 1)] {
       text = corpus.version(line, side)
-      ours = redraft(text, author, cast()).rewrite.doubts().map(doubt => doubt.start)
+      ours = redraft(Template {}, text, author, cast()).rewrite.doubts().map(doubt => doubt.start)
       passage = reading.read_text(text, author, cast()).flatten()
       raised =
         [ava, leo, zoe].flat_map(child => retelling.doubts(passage, :player(author.id), child))
