@@ -9,6 +9,7 @@ import ./screens
 import ./store
 import ./unreadable
 import ./views/backup { Backups }
+import ./views/bookend_dialog { BookendDialog }
 import ./views/comparing { Comparing }
 import ./views/handout { Handout }
 import ./views/player_dialog { PlayerDetails }
@@ -50,10 +51,14 @@ view Page() {
       :new_squad => <NewSquad/>
       :add_players => <AddPlayers/>
       :backup => <Backups/>
-      // These two start over if another tab changes what they've copied, or Save would put it back.
+      // These start over if another tab changes what they've copied, or Save would put it back.
       :team => <TeamDetails key={(store.squad.team, store.squad.sign_off)}/>
       :player(id) => if store.squad.player(id) is some(player) {
         <PlayerDetails key={(player.person, store.squad.siblings_of(player))} player={player}/>
+      }
+      :bookend(end, id) => if store.squad.player(id)?.person is some(child) {
+        saved = store.squad.bookends.at(end).template
+        <BookendDialog key={(saved, child)} end={end} saved={saved} child={child}/>
       }
     }
     <LoanDialog/>

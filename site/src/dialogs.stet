@@ -1,6 +1,15 @@
 // Which dialog is open.
 
-pub type Dialog = closed | new_squad | add_players | team | backup | player(id: Int)
+import ./rules/bookends { End }
+
+pub type Dialog =
+  | closed
+  | new_squad
+  | add_players
+  | team
+  | backup
+  | player(id: Int)
+  | bookend(end: End, id: Int)
 
 pub var current = Dialog.closed
 

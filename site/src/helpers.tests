@@ -2,6 +2,7 @@
 
 import json
 import test_tabs { BrowserTab, css, open_tab }
+import ./rules/bookends { End }
 import ./rules/checklist { Need }
 import ./rules/fixtures { squad_with }
 
@@ -31,4 +32,42 @@ pub fn choose_words(tab: BrowserTab, wanted: [Str]) {
 // Answers the question that's asked for this need.
 pub fn answer(tab: BrowserTab, need: Need, label: Str) {
   tab.click(css(".checks .need-{need.name} button", text: label))
+}
+
+// Opens the dialog for the opening or the closing, from the open note, and types this in it.
+pub fn draft_bookend(tab: BrowserTab, end: End, text: Str) {
+  add = "Add everyone’s {end.name}"
+  tab.click(if tab.is_visible(add) { add } else { "Edit the {end.name}" })
+  tab.type(end.title, text)
+}
+
+pub fn save_bookend(tab: BrowserTab, end: End, text: Str) {
+  draft_bookend(tab, end, text)
+  tab.click("Save")
+}
+
+// The opening and the closing that show round this player's note.
+pub fn bookends_of(tab: BrowserTab, name: Str) -> List<Text> {
+  open_note(tab, name)
+  tab.texts(css(".bookend .text"))
+}
+
+pub fn add_players(tab: BrowserTab, list: Str) {
+  tab.click("Add players")
+  tab.type("Players", list)
+  tab.click(css("dialog button.primary"))
+}
+
+pub fn start_squad(tab: BrowserTab, list: Str) {
+  tab.click("Squad menu")
+  tab.click("Start a new squad")
+  tab.type("Players", list)
+  tab.click(css("dialog button.primary"))
+}
+
+pub fn open_file(tab: BrowserTab, text: Str) {
+  tab.click("Squad menu")
+  tab.click("Backup")
+  tab.add_file("squad.json", "application/json", text.bytes)
+  tab.type(css("input[type=file]"), "squad.json")
 }

@@ -5,11 +5,13 @@ import storage
 import extra/undo
 import widgets/toasts
 import ./english/person { Person }
+import ./rules/bookends { End }
 import ./rules/checklist { Checklist }
 import ./rules/kinds { Kind }
 import ./rules/note { Note }
 import ./rules/review { Review, Sentence, blanked }
 import ./rules/squad { Squad }
+import ./rules/template { Template }
 import ./rules/updating
 import ./sample
 import ./unreadable
@@ -96,6 +98,14 @@ pub fn change_people(make_change: pure fn(edit Squad)) {
 }
 
 pub fn write(id: Int, note: Note) { change(it => it.write(id, note)) }
+
+pub fn write_bookend(end: End, template: Template) {
+  change(it => it.bookends.at(end).template = template)
+}
+
+pub fn leave_off(end: End, id: Int, is_off: Bool) {
+  change(it => it.bookends.at(end).leave_off(id, is_off))
+}
 
 pub fn label(sentence: Sentence, kind: Kind) {
   wording = sentence.outline.whole

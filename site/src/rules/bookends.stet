@@ -23,7 +23,9 @@ pub fn Bookend.text_for(self, child: Person) -> Text {
 
 pub fn Bookend.leave_off(edit self, id: Int, is_off: Bool) {
   claim @template == old @template and @left_off.has(id) == is_off
-  claim every other: Int { other == id or @left_off.has(other) == (old @left_off).has(other) }
+  claim every other: Int {
+    other == id or @left_off.has(other) == (old @left_off).has(other)
+  }
 
   @left_off.retain(other => other != id)
   if is_off { @left_off.push(id) }

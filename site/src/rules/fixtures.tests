@@ -29,10 +29,13 @@ pub fn confirm_first(edit squad: Squad, id: Int) {
 // Answers every question. It picks the choices that write these words, and says that these nouns
 // mean the player.
 pub fn answered(take revision: Revision, picks: [Str] = []) -> Template {
-  for noun in copy revision.nouns { revision.say(noun.start, picks.has(noun.text)) }
-  while revision.rewrite.doubts().first_where(
-    doubt => not revision.rewrite.answered.has(doubt.start)
-  ) is some(doubt) {
+  for noun in copy revision.nouns {
+    revision.reply(noun.start, :means_player(picks.has(noun.text)))
+  }
+
+  while revision.rewrite.doubts()
+        .first_where(doubt => not revision.rewrite.answered.has(doubt.start))
+      is some(doubt) {
     choice = doubt.choices.first_where(each => picks.has(each.text))
       else panic("no pick among {doubt.choices.map(each => each.text).join(", ")}")
     revision.rewrite.choose(doubt.start, choice.sense)

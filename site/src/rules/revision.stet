@@ -6,7 +6,7 @@ import ../english/person { Person }
 import ../english/pronouns { Pronouns, form_of }
 import ../english/retelling { styled_like }
 import ../english/sentences
-import ../english/words { Who, Word }
+import ../english/words { Sense, Who, Word }
 import ./rewrite { Rewrite }
 import ./slips
 import ./template { Filling, Forms, Piece, Template }
@@ -76,9 +76,15 @@ pub fn noun_forms(passage: [Word], at: Int) -> Forms? {
   }
 }
 
-pub fn Revision.say(edit self, start: Int, means_player: Bool) {
-  if edit @nouns.first_where(noun => noun.start == start) is some(noun) {
-    noun.means_player = means_player
+// An answer about one word, or one noun.
+pub type Reply = sense(Sense) | means_player(Bool)
+
+pub fn Revision.reply(edit self, start: Int, reply: Reply) {
+  match reply {
+    :sense(sense) => @rewrite.choose(start, sense)
+    :means_player(is_so) => for edit noun in @nouns {
+      if noun.start == start { noun.means_player = is_so }
+    }
   }
 }
 

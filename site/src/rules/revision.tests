@@ -30,7 +30,7 @@ test "a noun and a second verb are asked about, and nothing is saved until both 
   expect asked(text, maya) == ["daughter", "care/cares"]
   var revision = redraft(Template {}, text, maya, cast())
   expect revision.template() is none
-  revision.say(revision.nouns[0].start, true)
+  revision.reply(revision.nouns[0].start, :means_player(true))
   expect revision.template() is none
   expect versions(written(text, maya, picks: ["daughter", "care"])) == [
     text,

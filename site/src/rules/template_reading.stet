@@ -44,9 +44,8 @@ pub fn Reading.new(
   standings: [Standing] = [],
 ) -> Reading {
   unread = template.words_for(child)
-  var named = cast.mark_names(masked(unread, template), child.id)
-  var sources = Map<Int, Source>(), first = 0
-  for edit word in named {
+  var named = List<Word>(), sources = Map<Int, Source>(), first = 0
+  for word in cast.mark_names(masked(unread, template), child.id) {
     var end = first + 1
     while unread.get(end) is some(next) and next.start < word.end() { end += 1 }
 
@@ -55,7 +54,7 @@ pub fn Reading.new(
       standing: standings.get(first) else :settled,
     }
 
-    word = with_name_read(word, unread[first], source, child)
+    named.push(with_name_read(word, unread[first], source, child))
     sources[word.start] = source
     first = end
   }
@@ -121,19 +120,22 @@ fn with_pronouns_read(
   }
 
   referents.mark_pronouns(edit sentence, previous, stand_in(child), cast)
-  List.filled_by(sentence.size, at => {
-    word = Word { ..sentence[at], is_deliberate: named[at].is_deliberate }
-    as_it_stands(word, sources[word.start])
-  })
+  for at, word in named {
+    sentence[at].is_deliberate = word.is_deliberate
+    hold_to_standing(edit sentence[at], sources[word.start])
+  }
+
+  sentence
 }
 
-fn as_it_stands(word: Word, source: Source) -> Word {
+// A blank is in no doubt, and a doubtful pronoun could always be somebody else's.
+fn hold_to_standing(edit word: Word, source: Source) {
   match word.sense {
     :pronoun(_, role) if source.is_blank() =>
-      Word { ..word.unread(), sense: :pronoun(:player(anyone), role) }
+      (word.sense, word.other_senses) = (:pronoun(:player(anyone), role), [])
     :pronoun(_, role) if source.standing == :doubtful =>
-      Word { ..word, other_senses: word.other_senses + [:pronoun(:outsider, role)] }
-    :plain | :verb(_, _) if source.is_blank() => word.unread()
-    else => word
+      word.other_senses.push(:pronoun(:outsider, role))
+    :plain | :verb(_, _) if source.is_blank() => (word.sense, word.other_senses) = (:plain, [])
+    else => {}
   }
 }

@@ -1,14 +1,7 @@
 import test_tabs { BrowserTab, css, open_tab }
-import ../helpers { answer, note_of, open_note, open_with }
+import ../helpers { answer, note_of, open_file, open_note, open_with }
 
 with test_tabs
-
-fn open_file(tab: BrowserTab, text: Str) {
-  tab.click("Squad menu")
-  tab.click("Backup")
-  tab.add_file("squad.json", "application/json", text.bytes)
-  tab.type(css("input[type=file]"), "squad.json")
-}
 
 test "a backup carries the notes and their marks to another browser" {
   first = open_with(["Maya found Leo. Sam too."])

@@ -8,6 +8,7 @@ import ../lending
 import ../rules/review { Draft }
 import ../rules/shading
 import ../store
+import ./bookend { BookendPanel }
 import ./shaded { Legend, Shaded }
 
 pub view Editor(draft: Draft) {
@@ -22,6 +23,7 @@ pub view Editor(draft: Draft) {
         <Icon name={icons.pencil}/>"Edit player"
       </button>
     </header>
+    <BookendPanel end={:opening} child={person}/>
     <div class="sheet">
       <div class="backdrop" aria-hidden="true">
         <Shaded stretches={shading.stretches(draft, everyone, store.review)}/>
@@ -45,6 +47,7 @@ pub view Editor(draft: Draft) {
         }
       ></textarea>
     </div>
+    <BookendPanel end={:closing} child={person}/>
     <footer><Legend/></footer>
   </article>
 }

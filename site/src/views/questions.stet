@@ -5,6 +5,7 @@ import ../english/retelling { Choice, Doubt }
 import ../english/words { Sense }
 import ../lending
 import ../rules/rewrite { Rewrite }
+import ../rules/template_reading { anyone }
 import ../store
 
 pub view LoanDialog() {
@@ -61,6 +62,7 @@ fn meaning(choice: Choice, doubt: Doubt, rewrite: Rewrite) -> Text? {
   :pronoun(who, _) = choice.sense else return none
   if doubt.choices.all(other => other.sense is :pronoun(same, _) and same == who) { return none }
   match who {
+    _ if who == rewrite.from and rewrite.to.id == anyone => "each player"
     _ if who == rewrite.from => rewrite.to.name
     :player(id) => store.squad.name_of(id)
     :several => "more than one"

@@ -1,0 +1,154 @@
+import test_tabs { BrowserTab, css, open_tab }
+import ../helpers {
+  add_players, bookends_of, draft_bookend, open_file, open_note, open_with, save_bookend,
+  start_squad,
+}
+
+with test_tabs
+
+fn open_thanked(notes: [Str]) -> BrowserTab {
+  tab = open_with(notes)
+  save_bookend(tab, :opening, "Thank you for sharing Maya with us. She works hard.")
+  save_bookend(tab, :closing, "I hope she comes back in the spring.")
+  tab
+}
+
+test "they suit every player, whoever joins, leaves or is edited" {
+  tab = open_thanked([])
+  sams: List<Text> = [
+    "Thank you for sharing Sam with us. They work hard.",
+    "I hope they come back in the spring.",
+  ]
+  expect bookends_of(tab, "Sam") == sams
+  open_note(tab, "Maya")
+  for label in ["Edit player", "Remove"] { tab.click(label) }
+  add_players(tab, "Ben Ito, he")
+  tab.reload()
+  expect bookends_of(tab, "Sam") == sams
+  expect bookends_of(tab, "Ben")[0] == "Thank you for sharing Ben with us. He works hard."
+  for label in ["Edit player", "they/them", "Save"] { tab.click(label) }
+  expect bookends_of(tab, "Ben")[0] == "Thank you for sharing Ben with us. They work hard."
+}
+
+fn copies(tab: BrowserTab) -> List<Text> {
+  tab.click("Hand out")
+  var all = List<Text>()
+  for name in ["Maya", "Ava"] {
+    tab.click("Copy {name}’s note")
+    all.push(tab.copied() else "")
+  }
+
+  all
+}
+
+test "they're handed out and backed up, can be left off, and make no notes alike" {
+  tab = open_thanked(["She scored at Oakwood.", "", "", "She tackles cleanly."])
+  for label in ["Squad menu", "Team and sign-off"] { tab.click(label) }
+  tab.type("Sign-off", "Coach Dan")
+  tab.click("Save")
+  tab.click("Compare")
+  expect tab.is_visible("No two notes have a passage in common.")
+  tab.click("Write")
+  open_note(tab, "Ava")
+  tab.click("Leave the opening off")
+  expect tab.is_visible("Left off for Ava.")
+
+  mayas: List<Text> = [
+    "Thank you for sharing Maya with us. She works hard.",
+    "She scored at Oakwood.",
+    "I hope she comes back in the spring.",
+  ]
+  avas: List<Text> = ["She tackles cleanly.", "I hope she comes back in the spring."]
+  letters: List<Text> = [
+    "For Maya Okafor\n\n{mayas.join("\n\n")}\n\nCoach Dan",
+    "For Ava Okafor\n\n{avas.join("\n\n")}\n\nCoach Dan",
+  ]
+  expect copies(tab) == letters
+  expect tab.texts(css(".cards h3")) == ["For Maya Okafor", "For Ava Okafor"]
+  expect tab.texts(css(".cards .text")) == mayas + avas
+
+  for label in ["Squad menu", "Backup", "Save a backup", "Close", "Write"] { tab.click(label) }
+  start_squad(tab, "Ben Ito, he")
+  expect bookends_of(tab, "Ben").is_empty() and tab.is_visible("Add everyone’s opening")
+  open_file(tab, tab.downloads()[0].text())
+  expect copies(tab) == letters
+}
+
+const daughter =
+  "Thank you for sharing your daughter with us. She is kind and cares about everyone."
+
+test "the questions are asked once, even for pronouns that nobody has yet" {
+  tab = open_with([])
+  start_squad(tab, "Maya Okafor, she\nAva Okafor, she")
+  draft_bookend(tab, :opening, daughter)
+  expect tab.is_visible("Does “daughter” mean the player?")
+  expect tab.texts(css(".choices button")) == ["care", "cares"]
+  expect tab.count(css("dialog [aria-pressed=true]")) == 0 and tab.is_disabled("Save")
+  tab.click("care")
+  expect tab.is_disabled("Save")
+  tab.click("Cancel")
+  expect bookends_of(tab, "Maya").is_empty()
+
+  draft_bookend(tab, :opening, daughter)
+  tab.click("Yes: daughter, son or child")
+  expect tab.is_disabled("Save")
+  for label in ["care", "Save"] { tab.click(label) }
+  add_players(tab, "Leo, he\nSam, they")
+  expect tab.count(css("dialog")) == 0
+  expect bookends_of(tab, "Leo")
+    == ["Thank you for sharing your son with us. He is kind and cares about everyone."]
+  expect bookends_of(tab, "Sam")
+    == ["Thank you for sharing your child with us. They are kind and care about everyone."]
+}
+
+test "anyone's version can be read before saving, and an answer lasts while its sentence does" {
+  tab = open_with([])
+  draft_bookend(tab, :opening, daughter)
+  for label in ["Yes: daughter, son or child", "care"] { tab.click(label) }
+  tab.press_in("Opening", "ctrl+end")
+  tab.paste("Opening", " She sings.")
+  expect tab.texts(css(".version"))
+    == ["Thank you for sharing your son with us. He is kind and cares about everyone. He sings."]
+  tab.type("Read it as", "Sam")
+  expect tab.has_text(css(".version"), "They are kind and care about everyone. They sing.")
+  for _ in 0..". She sings.".size { tab.press_in("Opening", "backspace") }
+  expect tab.count(css("dialog [aria-pressed=true]")) == 1 and tab.is_disabled("Save")
+}
+
+test "each change is one step for Undo" {
+  tab = open_with([])
+  save_bookend(tab, :closing, "Bye, Maya.\n\nRest well.")
+  for label in ["Leave the closing off", "Put the closing back"] { tab.click(label) }
+  save_bookend(tab, :closing, " ")
+  for count in [0, 1, 0, 1] {
+    expect tab.count(css(".bookend .text")) == count
+    tab.click("Undo")
+  }
+
+  expect tab.is_disabled("Undo") and tab.is_visible("Add everyone’s closing")
+}
+
+test "a dialog that's left open starts over on another tab's opening" {
+  first = open_with([])
+  draft_bookend(first, :opening, "Hello.")
+  second = open_tab("/")
+  open_note(second, "Leo")
+  save_bookend(second, :opening, "He shone.")
+  expect first.value("Opening") == "She shone."
+  first.click("Save")
+  expect bookends_of(second, "Sam") == ["They shone."]
+}
+
+test "a squad that was saved before there were any has neither, and keeps its figures and ticks" {
+  tab = open_tab("/")
+  tab.store(
+    :unsent,
+    "squad",
+    `{"is_sample":true,"players":[{"person":{"id":1,"name":"Maya","pronouns":"she"},"family":1,"note":{"text":"Maya brought the oranges. She should look up."}},{"person":{"id":2,"name":"Leo","pronouns":"he"},"family":2,"note":{"text":"He should look up. He sang on the bus."}}],"labels":{"brought th orang":"compliment","should look up":"advice"},"next_id":3}`,
+  )
+  tab.reload()
+  expect bookends_of(tab, "Maya").is_empty()
+  expect tab.value("Note") == "Maya brought the oranges. She should look up."
+  expect tab.texts(css(".checks b"))
+    == ["Too much like Leo’s note: 50%", "A specific compliment", "Something to work on"]
+}
