@@ -9,7 +9,7 @@ import ./screens
 import ./store
 import ./unreadable
 import ./views/backup { Backups }
-import ./views/bookend_dialog { BookendDialog }
+import ./views/bookend_dialog { BookendDialog, MendDialog }
 import ./views/comparing { Comparing }
 import ./views/handout { Handout }
 import ./views/player_dialog { PlayerDetails }
@@ -60,6 +60,7 @@ view Page() {
         saved = store.squad.bookends.at(end).template
         <BookendDialog key={(saved, child)} end={end} saved={saved} child={child}/>
       }
+      :mend(end, saved, revision) => <MendDialog end={end} saved={saved} asked={revision}/>
     }
     <LoanDialog/>
     <dialog.ConfirmDialog/>

@@ -1,6 +1,8 @@
 // Which dialog is open.
 
 import ./rules/bookends { End }
+import ./rules/revision { Revision }
+import ./rules/template { Template }
 
 pub type Dialog =
   | closed
@@ -10,6 +12,7 @@ pub type Dialog =
   | backup
   | player(id: Int)
   | bookend(end: End, id: Int)
+  | mend(end: End, saved: Template, revision: Revision)
 
 pub var current = Dialog.closed
 

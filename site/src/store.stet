@@ -7,6 +7,7 @@ import widgets/toasts
 import ./english/person { Person }
 import ./rules/bookends { End }
 import ./rules/checklist { Checklist }
+import ./rules/frames { Frame }
 import ./rules/kinds { Kind }
 import ./rules/note { Note }
 import ./rules/review { Review, Sentence, blanked }
@@ -49,7 +50,13 @@ pub live review = if @squad.player(@open_id else 0) is some(player) {
 
 tested claim if @typing_at is none { @review == Review(@squad) }
 
-pub live checklists = @review.drafts.map(draft => Checklist(draft, @review))
+// These are read again only when they or the players change.
+live bookends = @squad.bookends
+live people = @squad.players.map(player => player.person)
+live cast = @review_of_others.cast
+pub live frames = Map.of(@people, child => (child.id, Frame(@bookends, child, @cast)))
+
+pub live checklists = @review.drafts.map(draft => Checklist(draft, @review, @frames[draft.id()]))
 pub live open_id = (@squad.player(@chosen.value) else @squad.players.first())?.id()
 pub live can_undo = @history.can_undo()
 pub live can_redo = @history.can_redo()

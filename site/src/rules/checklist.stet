@@ -1,9 +1,11 @@
 // What each note still needs before it's handed out.
 
+import ./frames { Frame }
 import ./kinds { Kind }
 import ./overlap { Pair }
 import ./review { Draft, Review, Sentence, has_all_slips, are_pairs_of, has_labels, share_of }
 import ./squad
+import ./template_reading
 
 // A compliment that another child gets too is no longer specific to either of them.
 pub type Compliment =
@@ -25,14 +27,14 @@ pub data Checklist {
   too_alike: List<Pair>,
 }
 
-pub fn Checklist.new(draft: Draft, review: Review) -> Checklist {
+pub fn Checklist.new(draft: Draft, review: Review, frame: Frame) -> Checklist {
   claim (result.advice == :missing) == every sentence in draft.sentences {
     not sentence.kind().is_advice() or (sentence.label is not none and not sentence.is_spoken())
   }
 
   claim (result.compliment == :missing)
     == every sentence in draft.sentences { not sentence.kind().is_compliment() }
-  claim result.id == draft.id() and result.slip_count == draft.slips.size
+  claim result.id == draft.id() and result.slip_count == draft.slips.size + frame.slip_count()
   claim every pair: Pair {
     result.too_alike.has(pair)
       == (review.pairs.has(pair)
@@ -45,7 +47,7 @@ pub fn Checklist.new(draft: Draft, review: Review) -> Checklist {
     is_blank: draft.is_blank(),
     compliment: compliment_in(draft, review),
     advice: advice_in(draft),
-    slip_count: draft.slips.size,
+    slip_count: draft.slips.size + frame.slip_count(),
     too_alike: review.pairs.filter(pair => pair.includes(draft.id()) and pair.is_too_alike()),
   }
 }
@@ -137,9 +139,14 @@ pub fn Checklist.is_ready(self) -> Bool {
 }
 
 // No note is ready unless the coach has said that one of its own sentences is a compliment.
-pub proof fn a_guess_is_never_enough(draft: Draft, review: Review, labels: Map<Text, Kind>) {
+pub proof fn a_guess_is_never_enough(
+  draft: Draft,
+  review: Review,
+  frame: Frame,
+  labels: Map<Text, Kind>,
+) {
   require has_labels(draft, labels)
-  claim if Checklist(draft, review).is_ready() {
+  claim if Checklist(draft, review, frame).is_ready() {
     any sentence in draft.sentences {
       labels.get(sentence.outline.whole) is some(:compliment | :both)
         and sentence.is_spoken()
@@ -149,9 +156,14 @@ pub proof fn a_guess_is_never_enough(draft: Draft, review: Review, labels: Map<T
 }
 
 // Nor unless they've said that one of its sentences is something to work on.
-pub proof fn guessed_advice_is_never_enough(draft: Draft, review: Review, labels: Map<Text, Kind>) {
+pub proof fn guessed_advice_is_never_enough(
+  draft: Draft,
+  review: Review,
+  frame: Frame,
+  labels: Map<Text, Kind>,
+) {
   require has_labels(draft, labels)
-  claim if Checklist(draft, review).is_ready() {
+  claim if Checklist(draft, review, frame).is_ready() {
     any sentence in draft.sentences {
       labels.get(sentence.outline.whole) is some(:advice | :both) and sentence.is_spoken()
     }
@@ -159,10 +171,10 @@ pub proof fn guessed_advice_is_never_enough(draft: Draft, review: Review, labels
 }
 
 // Nobody finds another child's name, there by accident, in a note that's ready. What this lemma and
-// the next require is what `Review.new` claims.
-pub proof fn a_ready_note_names_nobody_else(draft: Draft, review: Review) {
+// `ready_notes_are_unlike` require is what `Review.new` claims.
+pub proof fn a_ready_note_names_nobody_else(draft: Draft, review: Review, frame: Frame) {
   require has_all_slips(draft)
-  claim if Checklist(draft, review).is_ready() {
+  claim if Checklist(draft, review, frame).is_ready() {
     every sentence in draft.sentences {
       every word in sentence.words {
         if word.sense is :name(id, _) { id == draft.id() or word.is_deliberate }
@@ -171,12 +183,28 @@ pub proof fn a_ready_note_names_nobody_else(draft: Draft, review: Review) {
   }
 }
 
+// The same goes for its opening and closing. What this requires is what `Frame.new` claims.
+pub proof fn nor_does_what_goes_round_it(draft: Draft, review: Review, frame: Frame) {
+  require every version in frame.versions { frames.has_every_name(version) }
+  claim if Checklist(draft, review, frame).is_ready() {
+    every version in frame.versions {
+      version.slips.is_empty() and every sentence in version.reading.sentences {
+        every word in sentence {
+          if word.sense is :name(id, _) {
+            id == template_reading.anyone or id == version.child.id or word.is_deliberate
+          }
+        }
+      }
+    }
+  }
+}
+
 // Nor do they find that half of it is another child's, or a fifth of it a sibling's.
-pub proof fn ready_notes_are_unlike(review: Review, at: Int, later: Int) {
+pub proof fn ready_notes_are_unlike(review: Review, frame: Frame, at: Int, later: Int) {
   require are_pairs_of(review.pairs, review.drafts), 0 <= at < later < review.drafts.size
 
   spec (one, other) = (review.drafts[at], review.drafts[later])
-  claim if Checklist(one, review).is_ready() or Checklist(other, review).is_ready() {
+  claim if Checklist(one, review, frame).is_ready() or Checklist(other, review, frame).is_ready() {
     limit = if squad.are_siblings(one.player, other.player) { 20 } else { 50 }
     share_of(one, other) < limit and share_of(other, one) < limit
   }

@@ -4,7 +4,7 @@ import ./squad { Squad }
 
 fn checklists(squad: Squad) -> List<Checklist> {
   review = Review(squad)
-  review.drafts.map(draft => Checklist(draft, review))
+  review.drafts.map(draft => Checklist(draft, review, Frame {}))
 }
 
 test "a note is ready with its own compliment, some advice and no slips" {

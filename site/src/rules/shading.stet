@@ -37,7 +37,7 @@ pub fn stretches(draft: Draft, others: [Int], review: Review) -> List<Stretch> {
   all
 }
 
-fn extend(edit all: List<Stretch>, stretch: Stretch) {
+pub fn extend(edit all: List<Stretch>, stretch: Stretch) {
   if stretch.text.is_empty() { return }
   if edit all.last() is some(last)
       and last.shade == stretch.shade

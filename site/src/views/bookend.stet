@@ -5,6 +5,7 @@ import ../dialogs
 import ../english/person { Person }
 import ../rules/bookends { End }
 import ../store
+import ./shaded { Shaded }
 
 pub view BookendPanel(end: End, child: Person) {
   bookend = store.squad.bookends.at(end)
@@ -35,10 +36,10 @@ pub view BookendPanel(end: End, child: Person) {
         <Icon name={icons.pencil}/>"Edit"
       </button>
     </header>
-    if is_off {
-      <p class="muted">"Left off for {child.name}."</p>
+    if store.frames.get(child.id)?.version(end) is some(version) {
+      <p class="text"><Shaded stretches={version.stretches()}/></p>
     } else {
-      <p class="text">{bookend.text_for(child)}</p>
+      <p class="muted">"Left off for {child.name}."</p>
     }
   </section>
 }

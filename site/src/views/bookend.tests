@@ -1,8 +1,9 @@
 import test_tabs { BrowserTab, css, open_tab }
 import ../helpers {
-  add_players, bookends_of, draft_bookend, open_file, open_note, open_with, save_bookend,
+  add_players, answer, bookends_of, draft_bookend, open_file, open_note, open_with, save_bookend,
   start_squad,
 }
+import ../rules/checklist { Need }
 
 with test_tabs
 
@@ -151,4 +152,65 @@ test "a squad that was saved before there were any has neither, and keeps its fi
   expect tab.value("Note") == "Maya brought the oranges. She should look up."
   expect tab.texts(css(".checks b"))
     == ["Too much like Leo’s note: 50%", "A specific compliment", "Something to work on"]
+}
+
+fn flagged(tab: BrowserTab) -> List<Text> { tab.texts(css(".player:has(.need-mending) b")) }
+
+test "one answer clears a slip for everyone, and the mention lasts through an edit" {
+  tab = open_with([])
+  save_bookend(tab, :closing, "Thanks to Leo's dad for the oranges. Maya should rest now.")
+  expect flagged(tab) == ["Maya", "Sam", "Ava", "James"]
+  expect tab.texts(css(".bookend .slip")) == ["Leo"]
+  expect tab.texts(css(".checks .need-mending q")) == ["Thanks to Leo's dad for the oranges."]
+  tab.click("It’s on purpose")
+  expect flagged(tab).is_empty()
+  expect bookends_of(tab, "Leo") == ["Thanks to Leo's dad for the oranges. Leo should rest now."]
+  save_bookend(tab, :closing, "Thanks to Leo's dad for the apples. Leo should rest now.")
+  expect bookends_of(tab, "Ava") == ["Thanks to Leo's dad for the apples. Ava should rest now."]
+  expect flagged(tab).is_empty()
+}
+
+test "a they that's on purpose stays so when a they player's version is edited" {
+  tab = open_with([])
+  save_bookend(tab, :opening, "We beat Oakwood twice. They are a fine team.")
+  tab.click("It’s on purpose")
+  open_note(tab, "Sam")
+  save_bookend(tab, :opening, "We beat Oakwood twice. They are a fine team. Sam played well.")
+  expect bookends_of(tab, "Maya")
+    == ["We beat Oakwood twice. They are a fine team. Maya played well."]
+  expect flagged(tab).is_empty()
+}
+
+test "a slip keeps a player from being ready, even a name that joins later, unless it's left off" {
+  tab = open_with(["Her save was superb. She should work on her throws."])
+  for need in [Need.compliment, :advice] { answer(tab, need, "Yes") }
+  save_bookend(tab, :opening, "Nia brought the oranges.")
+  expect tab.texts(css(".progress")) == ["1 of 5 ready"]
+  add_players(tab, "Nia, she")
+  expect tab.texts(css(".progress")) == ["0 of 6 ready"] and not flagged(tab).has("Nia")
+  tab.click("Leave the opening off")
+  expect tab.texts(css(".progress")) == ["1 of 6 ready"]
+}
+
+test "a mend waits for its answers, goes for everyone, and is one step for Undo" {
+  tab = open_with([])
+  save_bookend(tab, :opening, "Leo shone. He is kind and cares about everyone.")
+  tab.click("Make it Maya")
+  tab.press("enter")
+  expect tab.count(css("dialog [aria-pressed=true]")) == 0 and tab.is_disabled("Use these words")
+  for label in ["care", "Use these words"] { tab.click(label) }
+  expect bookends_of(tab, "Sam") == ["Sam shone. They are kind and care about everyone."]
+  expect flagged(tab).is_empty()
+  tab.click("Undo")
+  expect bookends_of(tab, "Sam") == ["Leo shone. He is kind and cares about everyone."]
+}
+
+test "a mend isn't put into an opening that another tab has changed" {
+  first = open_with([])
+  save_bookend(first, :opening, "He is kind and cares about everyone.")
+  first.click("Use she/her")
+  save_bookend(open_tab("/"), :opening, "Hello.")
+  for label in ["care", "Use these words"] { first.click(label) }
+  expect bookends_of(first, "Maya") == ["Hello."]
+  expect first.is_visible("The opening was changed in another tab, so it was left as it is.")
 }

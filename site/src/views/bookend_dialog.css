@@ -1,3 +1,4 @@
+h2 { outline: none }
 textarea, .version { font: 1.05rem/1.5 var(--font-letter) }
 textarea { max-height: 14rem }
 

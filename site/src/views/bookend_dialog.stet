@@ -2,6 +2,7 @@
 
 import unicode
 import widgets/dialog
+import widgets/toasts
 import ../dialogs
 import ../english/person { Person }
 import ../english/words
@@ -53,6 +54,38 @@ pub view BookendDialog(end: End, saved: Template, child: Person) {
       </footer>
     </form>
   </dialog.AlertDialog>
+}
+
+// Asks what has to be settled before a slip can be mended for everyone.
+pub view MendDialog(end: End, saved: Template, asked: Revision) {
+  var revision = asked
+  live finished = @revision.template()
+
+  fn accept() {
+    template = @finished else return
+    if store.squad.bookends.at(end).template == saved {
+      store.write_bookend(end, template)
+    } else {
+      toasts.show(
+        "The {end.name} was changed in another tab, so it was left as it is.",
+        kind: :warning,
+      )
+    }
+
+    dialogs.close()
+  }
+
+  <dialog.Dialog aria-label="Which did you mean?" on.close={dialogs.close()}>
+    <form on.submit={accept()}>
+      <h2 tabindex="-1" autofocus>"Which did you mean?"</h2>
+      <p class="muted">"This mends everyone’s {end.name}."</p>
+      <RevisionQuestions revision={@revision} on.reply={@revision.reply(value.0, value.1)}/>
+      <footer>
+        <button type="button" on.click={dialogs.close()}>"Cancel"</button>
+        <button class="primary" disabled={@finished is none}>"Use these words"</button>
+      </footer>
+    </form>
+  </dialog.Dialog>
 }
 
 fn replied(take revision: Revision, replies: [(Int, Reply)]) -> Revision {

@@ -1,13 +1,17 @@
 // What the open note still needs, with a way to mend each thing.
 
 import icons { Icon }
+import ../dialogs
+import ../english/person { Person }
 import ../lending
 import ../rules/checklist { Checklist, Need }
+import ../rules/frames { Version }
 import ../rules/kinds { Kind }
 import ../rules/mending
 import ../rules/overlap { Pair }
 import ../rules/review { Draft, Sentence }
 import ../rules/slips { Slip }
+import ../rules/template_mending
 import ../screens
 import ../store
 import ./phrases { names_of }
@@ -15,17 +19,51 @@ import ./squad_list { NeedIcon }
 
 pub view Checks(draft: Draft) {
   list = store.checklists.first_where(list => list.id == draft.id()) else return
+  frame = store.frames.get(draft.id()) else return
 
   <ul class="checks" aria-label="Checks" tabindex="-1">
-    for slip in draft.slips { <SlipCheck draft={draft} slip={slip}/> }
+    for slip in draft.slips {
+      <SlipCheck
+        slip={slip}
+        owner={draft.player.person}
+        on.mend={lending.mend(draft, slip)}
+        on.excuse={store.write(draft.id(), mending.excused(draft.player.note, slip))}
+      >
+        <q>{draft.sentence_at(slip.start)?.text() else ""}</q>
+      </SlipCheck>
+    }
+    for version in frame.versions { <BookendChecks version={version}/> }
     if not list.too_alike.is_empty() { <AlikeCheck pairs={list.too_alike} id={list.id}/> }
     <ComplimentCheck list={list}/>
     <AdviceCheck list={list}/>
   </ul>
 }
 
-view SlipCheck(draft: Draft, slip: Slip) {
-  owner = draft.player.person
+view BookendChecks(version: Version) {
+  for slip in version.slips {
+    <SlipCheck
+      slip={slip}
+      owner={version.child}
+      on.mend={mend_for_everyone(version, slip)}
+      on.excuse={store.write_bookend(version.end, template_mending.excused(version, slip))}
+    >
+      <q>{version.sentence_at(slip.start)}</q>
+      <span class="pointer">
+        "It’s in the {version.end.name}, so your answer goes for everyone."
+      </span>
+    </SlipCheck>
+  }
+}
+
+fn mend_for_everyone(version: Version, slip: Slip) {
+  revision = template_mending.mended(version, slip, store.review.cast) else return
+  match revision.template() {
+    some(template) => store.write_bookend(version.end, template)
+    none => dialogs.show(:mend(version.end, version.template, revision))
+  }
+}
+
+view SlipCheck(slip: Slip, owner: Person, children: view(), on.mend, on.excuse) {
   (title, remedy) = match slip.fault {
     :name(_) => ("Was “{slip.text}” left behind?", "Make it {owner.name}")
     :pronoun => ("“{slip.text}” isn’t one of {owner.name}’s pronouns", "Use {owner.pronouns.label}")
@@ -34,15 +72,10 @@ view SlipCheck(draft: Draft, slip: Slip) {
   }
 
   <Check need={:mending} title={title}>
-    <q>{draft.sentence_at(slip.start)?.text() else ""}</q>
+    children()
     view buttons() {
-      <button class="small" on.click={lending.mend(draft, slip)}>{remedy}</button>
-      <button
-        class="small ghost"
-        on.click={store.write(draft.id(), mending.excused(draft.player.note, slip))}
-      >
-        "It’s on purpose"
-      </button>
+      <button class="small" on.click={on.mend()}>{remedy}</button>
+      <button class="small ghost" on.click={on.excuse()}>"It’s on purpose"</button>
     }
   </Check>
 }
