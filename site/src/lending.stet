@@ -108,7 +108,7 @@ fn move_caret(id: Int, text_before: Str) {
 }
 
 fn announce(rewrite: Rewrite) {
-  if rewrite.from is :player(lender) and rewrite.preview().any(word => word.is_changed) {
+  if rewrite.from is :player(lender) and rewrite.changes_words() {
     toasts.show("Adapted from {store.squad.name_of(lender)}’s note.")
   }
 }

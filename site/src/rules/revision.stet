@@ -186,8 +186,8 @@ pub fn verb_forms(verb: verbs.Verb, word: Word) -> Forms {
 // teammate's pronoun is left unmarked, so that it's mended along with their name.
 fn Revision.is_excused(self, word: Word) -> Bool {
   if @nouns.any(noun => noun.start == word.start) { return true }
-  if not @rewrite.answered.has(word.start) { return false }
-  @sources[word.start].standing == :doubtful
-    or word.sense is :pronoun(:outsider | :several, _)
-    or (word.sense == :plain and word.could_be_name())
+  if @rewrite.is_answered_as_stranger(word) { return true }
+  @rewrite.answered.has(word.start)
+    and (@sources[word.start].standing == :doubtful
+      or (word.sense == :plain and word.could_be_name()))
 }

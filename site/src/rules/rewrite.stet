@@ -38,6 +38,13 @@ pub fn Rewrite.choose(edit self, start: Int, sense: Sense) {
   @answered.push(start)
 }
 
+// The coach has said that this pronoun means more than one, or somebody who isn't on the squad.
+pub fn Rewrite.is_answered_as_stranger(self, word: Word) -> Bool {
+  @answered.has(word.start) and word.sense is :pronoun(:outsider | :several, _)
+}
+
+pub fn Rewrite.changes_words(self) -> Bool { @preview().any(word => word.is_changed) }
+
 // A word as it will be written. `start` is where it was in the note that it came from.
 pub data Preview { key start: Int, text: Text, space: Text, is_changed: Bool }
 

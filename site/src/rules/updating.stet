@@ -1,12 +1,17 @@
-// Brings every note into line when a player's name or pronouns are changed.
+// Brings every note, the opening and the closing into line when a player's name or pronouns are
+// changed.
 
 import ../english/names { Cast }
 import ../english/person { Person }
+import ../english/retelling
 import ../english/words { Word }
+import ./bookends { Bookends, End }
 import ./kinds { Kind }
 import ./review { Review, Sentence }
 import ./rewrite { Rewrite }
 import ./squad { Squad }
+import ./template { Piece, Template }
+import ./template_reading { Reading, Source }
 import ./wording { Names }
 
 // A rewrite of each whole note that the change could affect.
@@ -17,12 +22,7 @@ pub fn rewrites_for(person: Person, review: Review) -> List<Rewrite> {
   var rewrites = List<Rewrite>()
   for draft in review.drafts {
     owner = if draft.id() == person.id { person } else { draft.player.person }
-    passage = if before.pronouns == person.pronouns {
-      names_only(draft.words())
-    } else {
-      draft.words()
-    }
-
+    passage = affected(draft.words(), before, person)
     rewrite = Rewrite { passage, from: :player(person.id), to: person, owner }
     if rewrite.note() != draft.player.note or not rewrite.doubts().is_empty() {
       rewrites.push(rewrite)
@@ -33,8 +33,51 @@ pub fn rewrites_for(person: Person, review: Review) -> List<Rewrite> {
 }
 
 // A new spelling of a name is no reason to touch anything else.
-fn names_only(passage: [Word]) -> List<Word> {
+fn affected(take passage: List<Word>, before: Person, after: Person) -> List<Word> {
+  if before.pronouns != after.pronouns { return passage }
   passage.map(word => if word.could_be_name() { word } else { word.unread() })
+}
+
+// A rewrite of what the opening or the closing says of one player. Its blanks need none.
+pub data Update { key end: End, rewrite: Rewrite, sources: Map<Int, Source> }
+
+pub fn updates_for(person: Person, bookends: Bookends, cast: Cast) -> List<Update> {
+  before = cast.person(person.id) else return []
+  if before == person { return [] }
+
+  // Of a pronoun that's like its owner's, a reading keeps more of the people whom it could mean.
+  owner = template_reading.unnamed(before.pronouns)
+  End.all.map(end => {
+    Reading { sentences, sources } = Reading(bookends.at(end).template, owner, cast)
+    passage = affected(sentences.flatten(), before, person)
+    Update {
+      end,
+      rewrite: Rewrite { passage, from: :player(person.id), to: person, owner },
+      sources,
+    }
+  })
+}
+
+pub fn Update.template(self) -> Template {
+  retold = retelling.adapted(@rewrite.passage, @rewrite.from, @rewrite.to)
+  var pieces = List<Piece>()
+  for at, word in @rewrite.passage { pieces += @pieces_of(word, retold[at]) }
+  Template { pieces }
+}
+
+fn Update.pieces_of(self, word: Word, retold: Word) -> List<Piece> {
+  // Editing a player changes no blank, and makes none.
+  spec saved = @sources[word.start]
+  claim if saved.is_blank() {
+    result == saved.pieces
+  } else {
+    every piece in result { not piece.is_blank() }
+  }
+
+  source = @sources[word.start]
+  is_excused = @rewrite.is_answered_as_stranger(word)
+  if source.is_blank() or (retold.text == word.text and not is_excused) { return source.pieces }
+  template.fixed_pieces(Word { ..retold, is_deliberate: word.is_deliberate or is_excused })
 }
 
 // Labels are kept by wording, and a wording leaves out any word that's spelled like a name. So when

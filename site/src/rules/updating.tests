@@ -1,7 +1,7 @@
 import ../english/corpus
 import ../english/examples { leo, maya, sam }
 import ../english/pronouns { Pronouns, form_of }
-import ./fixtures { squad_with }
+import ./fixtures { squad_with, written }
 import ./note { Note }
 
 // What each of Maya's sentences has been said to be, after a change that the page has saved.
@@ -136,4 +136,63 @@ test "a pronoun that's in doubt is still asked about after somebody else's have 
   rename(edit squad, Person { ..sam, pronouns: :she }, Review(squad))
   expect outcomes_for_leo(squad, Person { ..leo, pronouns: :they })
     .has("James found Leo and they scored.")
+}
+
+// Edits a player as the page does, when the opening raises no question.
+fn edit_player(edit squad: Squad, person: Person) {
+  for update in updates_for(person, squad.bookends, squad.cast()) {
+    expect update.rewrite.doubts().is_empty()
+    squad.bookends.at(update.end).template = update.template()
+  }
+
+  squad.set_person(person)
+}
+
+test "a mention in the opening follows its player, even through the reader's own pronouns" {
+  var squad = squad_with([])
+  squad.bookends.opening.template =
+    written("James' flag flew as he ran. Maya knows she shone.", maya)
+  for (name, set, mention) in [
+    ("Jo", Pronouns.she, "Jo's flag flew as she ran."),
+    ("T.J.", :he, "T.J.'s flag flew as he ran."),
+    ("Maya", :they, "Maya's flag flew as they ran."),
+  ] {
+    edit_player(edit squad, Person { id: 5, name, pronouns: set })
+    expect squad.bookends.opening.text_for(maya) == "{mention} Maya knows she shone."
+    expect squad.bookends.opening.text_for(leo) == "{mention} Leo knows he shone."
+  }
+}
+
+type Event = join(Name, Pronouns) | leave(u8) | change(u8, Name, Pronouns)
+type Events = List<Event> where it.size <= 6
+
+test "everyone's opening is their own, whoever has joined, left or been edited" (
+  author: u8,
+  events: Events,
+) {
+  var squad = squad_with([])
+  writer = squad.players[Int(author) % 5].person
+  squad.bookends.opening.template = written(opening_for(writer), writer)
+  for event in events {
+    match event {
+      :join(name, pronouns) => squad.add(Person { id: 0, name: name.text, pronouns })
+      :leave(id) => squad.remove(Int(id) % 8)
+      :change(id, name, pronouns) =>
+        edit_player(edit squad, Person { id: Int(id) % 8, name: name.text, pronouns })
+    }
+
+    for player in squad.players {
+      expect squad.bookends.opening.text_for(player.person) == opening_for(player.person)
+    }
+  }
+}
+
+fn opening_for(child: Person) -> Text {
+  rest = match child.pronouns {
+    :she => "She works hard and never loses her smile."
+    :he => "He works hard and never loses his smile."
+    :they => "They work hard and never lose their smile."
+  }
+
+  "We enjoyed coaching {child.name} this year. {rest}"
 }

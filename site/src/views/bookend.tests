@@ -156,7 +156,7 @@ test "a squad that was saved before there were any has neither, and keeps its fi
 
 fn flagged(tab: BrowserTab) -> List<Text> { tab.texts(css(".player:has(.need-mending) b")) }
 
-test "one answer clears a slip for everyone, and the mention lasts through an edit" {
+test "one answer clears a slip for everyone, and the mention lasts through edits" {
   tab = open_with([])
   save_bookend(tab, :closing, "Thanks to Leo's dad for the oranges. Maya should rest now.")
   expect flagged(tab) == ["Maya", "Sam", "Ava", "James"]
@@ -167,6 +167,14 @@ test "one answer clears a slip for everyone, and the mention lasts through an ed
   expect bookends_of(tab, "Leo") == ["Thanks to Leo's dad for the oranges. Leo should rest now."]
   save_bookend(tab, :closing, "Thanks to Leo's dad for the apples. Leo should rest now.")
   expect bookends_of(tab, "Ava") == ["Thanks to Leo's dad for the apples. Ava should rest now."]
+  expect flagged(tab).is_empty()
+
+  open_note(tab, "Leo")
+  tab.click("Edit player")
+  tab.type("First name", "Leon")
+  expect tab.is_visible("Everyone’s closing will be rewritten to match.")
+  tab.click("Save")
+  expect bookends_of(tab, "Ava") == ["Thanks to Leon's dad for the apples. Ava should rest now."]
   expect flagged(tab).is_empty()
 }
 
@@ -213,4 +221,20 @@ test "a mend isn't put into an opening that another tab has changed" {
   for label in ["care", "Use these words"] { first.click(label) }
   expect bookends_of(first, "Maya") == ["Hello."]
   expect first.is_visible("The opening was changed in another tab, so it was left as it is.")
+}
+
+test "editing a player who's mentioned asks first, and is one step for Undo" {
+  tab = open_with([])
+  text = "Our captain was Leo. He is kind and cares about everyone."
+  save_bookend(tab, :opening, text)
+  tab.click("It’s on purpose")
+  open_note(tab, "Leo")
+  for label in ["Edit player", "they/them"] { tab.click(label) }
+  expect tab.is_visible("Which did you mean, in the opening?") and tab.is_disabled("Save")
+  for label in ["care", "Save"] { tab.click(label) }
+  expect bookends_of(tab, "James")
+    == ["Our captain was Leo. They are kind and care about everyone."]
+  expect flagged(tab).is_empty()
+  tab.click("Undo")
+  expect bookends_of(tab, "James") == [Text(text)]
 }

@@ -1,4 +1,4 @@
-// Changes a player's details, and rewrites the notes that mention them to match.
+// Changes a player's details, and rewrites whatever mentions them to match.
 
 import unicode
 import widgets/dialog
@@ -6,17 +6,20 @@ import widgets/toasts
 import ../dialogs
 import ../english/person { Person }
 import ../english/words { Sense }
+import ../rules/bookends { End }
 import ../rules/rewrite { Rewrite }
 import ../rules/roster
 import ../rules/squad { Player }
-import ../rules/updating
+import ../rules/updating { Update }
 import ../store
 import ./backup { BackupWarning }
 import ./questions { Questions }
 import ./squad_dialogs { PronounPicker }
 
-// What the coach chose for a doubtful word in the note of the player `owner`.
-data Answer { owner: Int, start: Int, sense: Sense }
+type Place = note(owner: Int) | bookend(End)
+
+// What the coach chose for a doubtful word.
+data Answer { place: Place, start: Int, sense: Sense }
 
 pub view PlayerDetails(player: Player) {
   var form = player.person
@@ -32,22 +35,35 @@ pub view PlayerDetails(player: Player) {
 
   live is_named = roster.has_letter(@person.name)
   live rewrites = if @is_named {
-    answered(updating.rewrites_for(@person, store.review), @answers)
+    updating.rewrites_for(@person, store.review)
+      .map(rewrite => answered(rewrite, :note(rewrite.owner.id), @answers))
   } else {
     []
   }
 
-  live changed_count = @rewrites.count(rewrite => rewrite.preview().any(word => word.is_changed))
-  live can_save = @is_named and @rewrites.all(rewrite => rewrite.is_settled())
+  live updates = if @is_named {
+    updating.updates_for(@person, store.squad.bookends, store.review.cast).map(update => Update {
+      ..update,
+      rewrite: answered(update.rewrite, :bookend(update.end), @answers),
+    })
+  } else {
+    []
+  }
+
+  live changed_count = @rewrites.count(rewrite => rewrite.changes_words())
+  live can_save = @is_named
+    and @rewrites.all(rewrite => rewrite.is_settled())
+    and @updates.all(update => update.rewrite.is_settled())
 
   fn save() {
     if not @can_save { return }
-    (details, all, family) = (@person, @rewrites, @sibling)
+    (details, all, around, family) = (@person, @rewrites, @updates, @sibling)
     has_moved = family != first_sibling(player)
     store.change_people(it => {
       it.set_person(details)
       if has_moved { it.set_sibling(details.id, family) }
       for rewrite in all { it.write(rewrite.owner.id, rewrite.note()) }
+      for update in around { it.bookends.at(update.end).template = update.template() }
     })
 
     dialogs.close()
@@ -84,11 +100,29 @@ pub view PlayerDetails(player: Player) {
         <Questions
           rewrite={rewrite}
           on.choose={@answers.push(Answer {
-            owner: rewrite.owner.id,
+            place: :note(rewrite.owner.id),
             start: value.0,
             sense: value.1,
           })}
         />
+      }
+      for update in @updates {
+        if update.rewrite.changes_words() {
+          <p class="alert" role="status">
+            "Everyone’s {update.end.name} will be rewritten to match."
+          </p>
+        }
+        if not update.rewrite.doubts().is_empty() {
+          <h3>"Which did you mean, in the {update.end.name}?"</h3>
+          <Questions
+            rewrite={update.rewrite}
+            on.choose={@answers.push(Answer {
+              place: :bookend(update.end),
+              start: value.0,
+              sense: value.1,
+            })}
+          />
+        }
       }
       <footer>
         <button
@@ -128,14 +162,12 @@ view RemovalQuestion(player: Player, on.cancel) {
 
 fn first_sibling(player: Player) -> Int? { store.squad.siblings_of(player).first() }
 
-fn answered(take rewrites: List<Rewrite>, answers: [Answer]) -> List<Rewrite> {
+fn answered(take rewrite: Rewrite, place: Place, answers: [Answer]) -> Rewrite {
   for answer in answers {
-    if edit rewrites.first_where(rewrite => rewrite.owner.id == answer.owner) is some(rewrite) {
-      rewrite.choose(answer.start, answer.sense)
-    }
+    if answer.place == place { rewrite.choose(answer.start, answer.sense) }
   }
 
-  rewrites
+  rewrite
 }
 
 fn remove(player: Player) {
