@@ -10,6 +10,7 @@ import ./rules/checklist { Checklist }
 import ./rules/frames { Frame }
 import ./rules/kinds { Kind }
 import ./rules/note { Note }
+import ./rules/repeats
 import ./rules/review { Review, Sentence, blanked }
 import ./rules/squad { Squad }
 import ./rules/template { Template }
@@ -54,7 +55,8 @@ tested claim if @typing_at is none { @review == Review(@squad) }
 live bookends = @squad.bookends
 live people = @squad.players.map(player => player.person)
 live cast = @review_of_others.cast
-pub live frames = Map.of(@people, child => (child.id, Frame(@bookends, child, @cast)))
+live names = @review_of_others.names
+pub live frames = Map.of(@people, child => (child.id, Frame(@bookends, child, @cast, @names)))
 
 pub live checklists = @review.drafts.map(draft => Checklist(draft, @review, @frames[draft.id()]))
 pub live open_id = (@squad.player(@chosen.value) else @squad.players.first())?.id()
@@ -113,6 +115,8 @@ pub fn write_bookend(end: End, template: Template) {
 pub fn leave_off(end: End, id: Int, is_off: Bool) {
   change(it => it.bookends.at(end).leave_off(id, is_off))
 }
+
+pub fn take_out_repeats() { change(it => repeats.take_out(edit it)) }
 
 pub fn label(sentence: Sentence, kind: Kind) {
   wording = sentence.outline.whole

@@ -125,7 +125,7 @@ fn is_word_char(c: Char) -> Bool {
   unicode.is_letter(c) or c.is_digit() or unicode.mark_category(c) is not none
 }
 
-fn is_blank(c: Char) -> Bool { c.is_space() or c == '\u{a0}' }
+pub fn is_blank(c: Char) -> Bool { c.is_space() or c == '\u{a0}' }
 
 // The size of the word that `text` starts with, which is 0 if it starts with a space.
 fn first_word_size(text: Str, follows_word: Bool) -> Int {

@@ -4,6 +4,7 @@ import ../english/names { Cast }
 import ../english/person { Person }
 import ../english/sentences
 import ../english/words { Word }
+import ./frames { Frame }
 import ./kinds { Kind }
 import ./note { Note, is_carried }
 import ./review { Draft, Review, Sentence }
@@ -19,8 +20,9 @@ pub data Offer {
   siblings: List<Int>,
 }
 
-// Each sentence of the other notes, once. Those that a sibling has come last.
-pub fn offers_for(borrower: Draft, review: Review) -> List<Offer> {
+// Each sentence of the other notes, once. Those that a sibling has come last. `frames` has each
+// player's opening and closing, by their id.
+pub fn offers_for(borrower: Draft, review: Review, frames: Map<Int, Frame> = Map()) -> List<Offer> {
   person = borrower.player.person
   siblings = review.drafts.filter_map(
     other => if squad.are_siblings(borrower.player, other.player) { other.id() } else { none }
@@ -32,6 +34,9 @@ pub fn offers_for(borrower: Draft, review: Review) -> List<Offer> {
       wording = sentence.outline.whole
       if seen.has(wording) or borrower.passages.has_sentence(sentence.outline) { continue }
       if not can_travel(sentence, lender, person) { continue }
+      if [lender.id(), person.id].any(id => frames.get(id)?.is_repeated_by(sentence) == true) {
+        continue
+      }
 
       seen.add(wording)
       users = review.also_in(sentence, person.id)

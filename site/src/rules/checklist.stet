@@ -34,7 +34,8 @@ pub fn Checklist.new(draft: Draft, review: Review, frame: Frame) -> Checklist {
 
   claim (result.compliment == :missing)
     == every sentence in draft.sentences { not sentence.kind().is_compliment() }
-  claim result.id == draft.id() and result.slip_count == draft.slips.size + frame.slip_count()
+  claim result.id == draft.id()
+    and result.slip_count == draft.slips.size + frame.slip_count() + frame.repeats_in(draft).size
   claim every pair: Pair {
     result.too_alike.has(pair)
       == (review.pairs.has(pair)
@@ -47,7 +48,7 @@ pub fn Checklist.new(draft: Draft, review: Review, frame: Frame) -> Checklist {
     is_blank: draft.is_blank(),
     compliment: compliment_in(draft, review),
     advice: advice_in(draft),
-    slip_count: draft.slips.size + frame.slip_count(),
+    slip_count: draft.slips.size + frame.slip_count() + frame.repeats_in(draft).size,
     too_alike: review.pairs.filter(pair => pair.includes(draft.id()) and pair.is_too_alike()),
   }
 }
@@ -195,6 +196,15 @@ pub proof fn nor_does_what_goes_round_it(draft: Draft, review: Review, frame: Fr
           }
         }
       }
+    }
+  }
+}
+
+// Nor do they read one sentence twice.
+pub proof fn a_ready_note_has_no_repeat(draft: Draft, review: Review, frame: Frame) {
+  claim if Checklist(draft, review, frame).is_ready() {
+    every sentence in draft.sentences {
+      not (sentence.is_spoken() and frame.wordings.has(sentence.outline.whole))
     }
   }
 }

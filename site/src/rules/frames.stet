@@ -3,12 +3,16 @@
 
 import ../english/names { Cast }
 import ../english/person { Person }
+import ../english/reading
 import ../english/words { Word }
 import ./bookends { Bookends, End }
+import ./overlap { Outline }
+import ./review { Draft, Sentence }
 import ./shading { Stretch }
 import ./slips { Slip }
 import ./template { Template }
 import ./template_reading { Reading, anyone }
+import ./wording { Names }
 
 pub data Version {
   key end: End,
@@ -25,15 +29,15 @@ pub fn Version.new(end: End, template: Template, child: Person, cast: Cast) -> V
   // A mention of Leo is no slip in Leo's own.
   claim every slip in result.slips { slip.fault != :name(child.id) }
 
-  reading = Reading(template, child, cast)
+  version = Reading(template, child, cast)
   owner = template_reading.stand_in(child)
-  found = reading.sentences.flat_map(sentence => slips.slips_in(sentence, owner))
+  found = version.sentences.flat_map(sentence => slips.slips_in(sentence, owner))
   Version {
     end,
     template,
     child,
     slips: found.filter(slip => slip.fault != :name(child.id)),
-    reading,
+    reading: version,
   }
 }
 
@@ -69,9 +73,9 @@ pub fn Version.stretches(self) -> List<Stretch> {
 }
 
 // It has no version of one that's blank, or left off for this player.
-pub data Frame { versions: List<Version> = [] }
+pub data Frame { versions: List<Version> = [], wordings: Set<Text> = Set() }
 
-pub fn Frame.new(bookends: Bookends, child: Person, cast: Cast) -> Frame {
+pub fn Frame.new(bookends: Bookends, child: Person, cast: Cast, names: Names) -> Frame {
   claim every end: End {
     (any version in result.versions { version.end == end })
       == not (bookends.at(end).is_blank() or bookends.at(end).left_off.has(child.id))
@@ -83,7 +87,15 @@ pub fn Frame.new(bookends: Bookends, child: Person, cast: Cast) -> Frame {
       and has_every_name(version)
   }
 
-  var frame = Frame {}
+  claim every whole: Text {
+    result.wordings.has(whole)
+      == (wordings_in(bookends.opening.text_for(child), child, cast, names).has(whole)
+        or wordings_in(bookends.closing.text_for(child), child, cast, names).has(whole))
+  }
+
+  opening = wordings_in(bookends.opening.text_for(child), child, cast, names)
+  closing = wordings_in(bookends.closing.text_for(child), child, cast, names)
+  var frame = Frame { wordings: Set.of(opening + closing) }
   for end in End.all {
     bookend = bookends.at(end)
     if bookend.is_blank() or bookend.left_off.has(child.id) { continue }
@@ -91,6 +103,29 @@ pub fn Frame.new(bookends: Bookends, child: Person, cast: Cast) -> Frame {
   }
 
   frame
+}
+
+// The text is read just as it would be if it were pasted into the child's note.
+fn wordings_in(text: Str, child: Person, cast: Cast, names: Names) -> List<Text> {
+  reading.read_text(text, child, cast)
+    .filter(sentence => sentence.any(word => word.is_spoken()))
+    .map(sentence => Outline(wording.wording_of(sentence, names)).whole)
+}
+
+// A note's sentence counts as the same as one of the opening's or the closing's.
+pub fn Frame.is_repeated_by(self, sentence: Sentence) -> Bool {
+  @wordings.has(sentence.outline.whole) and sentence.is_spoken()
+}
+
+pub fn Frame.repeats_in(self, draft: Draft) -> List<Sentence> {
+  claim every sentence: Sentence {
+    result.has(sentence)
+      == (draft.sentences.has(sentence)
+        and sentence.is_spoken()
+        and @wordings.has(sentence.outline.whole))
+  }
+
+  draft.sentences.filter(sentence => @is_repeated_by(sentence))
 }
 
 pub fn Frame.version(self, end: End) -> read Version? {

@@ -1,6 +1,7 @@
 // Cuts a note into stretches that each look one way on the page.
 
 import ../english/words { Word }
+import ./frames { Frame }
 import ./overlap { Shade }
 import ./review { Draft, Review, Sentence }
 import ./squad
@@ -9,7 +10,12 @@ import ./wording
 pub data Stretch { text: Text, shade: Shade = :clear, is_slip: Bool = false }
 
 // Shades what a note shares with these other players' notes. The stretches add up to its text.
-pub fn stretches(draft: Draft, others: [Int], review: Review) -> List<Stretch> {
+pub fn stretches(
+  draft: Draft,
+  others: [Int],
+  review: Review,
+  frame: Frame = Frame {},
+) -> List<Stretch> {
   var compared = List<read Draft>(), siblings = List<Int>()
   for other in review.drafts {
     if other.id() == draft.id() or not others.has(other.id()) { continue }
@@ -21,8 +27,10 @@ pub fn stretches(draft: Draft, others: [Int], review: Review) -> List<Stretch> {
   for sentence in draft.sentences {
     shades =
       sharers_by_word(sentence, compared, review).map(ids => overlap.shade_for(ids, siblings))
+    is_repeat = frame.is_repeated_by(sentence)
     for at, word in sentence.words {
-      is_slip = draft.slips.any(slip => slip.start == word.start and slip.text == word.text)
+      is_slip =
+        is_repeat or draft.slips.any(slip => slip.start == word.start and slip.text == word.text)
       extend(edit all, Stretch { text: word.text, shade: shades[at], is_slip })
 
       // A space is shaded only between two shaded words of a sentence.
@@ -30,6 +38,7 @@ pub fn stretches(draft: Draft, others: [Int], review: Review) -> List<Stretch> {
       extend(edit all, Stretch {
         text: word.space,
         shade: if next == :clear { next } else { shades[at] },
+        is_slip: is_repeat and at + 1 < sentence.words.size,
       })
     }
   }

@@ -25,7 +25,7 @@ table is_on(shelf: Shelf, kind: Kind) -> Bool {
 pub view Bank(draft: Draft) {
   var shelf = Shelf.everything
   var search = ""
-  live offers = borrowing.offers_for(draft, store.review)
+  live offers = borrowing.offers_for(draft, store.review, frames: store.frames)
   live shown = @offers.filter(offer => is_on(@shelf, offer.kind) and matches(offer, @search))
 
   <aside class="bank" aria-label="Sentences to borrow">

@@ -1,7 +1,7 @@
 import test_tabs { BrowserTab, css, open_tab }
 import ../helpers {
-  add_players, answer, bookends_of, draft_bookend, open_file, open_note, open_with, save_bookend,
-  start_squad,
+  add_players, answer, bookends_of, draft_bookend, note_of, open_file, open_note, open_with,
+  save_bookend, start_squad,
 }
 import ../rules/checklist { Need }
 
@@ -237,4 +237,69 @@ test "editing a player who's mentioned asks first, and is one step for Undo" {
   expect flagged(tab).is_empty()
   tab.click("Undo")
   expect bookends_of(tab, "James") == [Text(text)]
+}
+
+fn figures(tab: BrowserTab) -> List<Text> {
+  tab.click("Compare")
+  found = tab.texts(css(".pairs li:has(.siblings) b")) + tab.texts(css(".pairs .names"))
+  tab.click("Write")
+  found
+}
+
+test "one button takes the repeats out of every note, and one Undo brings them back" {
+  notes: List<Str> = [
+    "Thank you for sharing Maya with us. She scored at Oakwood.",
+    "Thank you for sharing Leo with us. He made a brave save against Hillcrest in the rain.",
+    "",
+    "Thank you for sharing Ava with us! She tackles cleanly.",
+  ]
+  tab = open_with(notes)
+  before = figures(tab)
+  save_bookend(tab, :opening, "Thank you for sharing Maya with us.")
+  open_note(tab, "Leo")
+  tab.click("Leave the opening off")
+  expect figures(tab) == before and before[..2] == ["75%", "Maya and Ava siblings too alike"]
+  expect flagged(tab) == ["Maya", "Ava"]
+
+  open_note(tab, "Ava")
+  expect tab.texts(css(".checks .need-mending q")) == ["Thank you for sharing Ava with us!"]
+  expect tab.texts(css(".backdrop .slip")) == ["Thank you for sharing Ava with us!"]
+  expect tab.texts(css(".checks .need-mending button")) == ["Take the repeats out of every note"]
+  expect tab.count(css(".bookend span:not(.shade-clear)")) == 0
+  tab.click("Take the repeats out of every note")
+  expect ["Maya", "Leo", "Ava"].map(name => note_of(tab, name))
+    == ["She scored at Oakwood.", Text(notes[1]), "She tackles cleanly."]
+  expect figures(tab).is_empty() and flagged(tab).is_empty()
+  tab.click("Undo")
+  expect note_of(tab, "Maya") == notes[0] and note_of(tab, "Ava") == notes[3]
+}
+
+test "a closing earns nobody a tick, and costs nobody one" {
+  tab = open_with(["She scored at Oakwood.", "He should work on his left foot."])
+  answer(tab, :compliment, "Yes")
+  open_note(tab, "Leo")
+  answer(tab, :advice, "Yes")
+  open_note(tab, "Maya")
+  save_bookend(tab, :closing, "She should work on her left foot.")
+  expect tab.texts(css(".checks b")) == ["A specific compliment", "Nothing to work on yet"]
+  open_note(tab, "Leo")
+  expect tab.texts(css(".checks b")) == [
+    "A sentence repeats the opening or closing",
+    "No specific compliment yet",
+    "Something to work on",
+  ]
+}
+
+test "neither is offered to borrow, and nor is a sentence that is or would be a repeat" {
+  tab = open_with(["", "He sings. He hums."])
+  save_bookend(tab, :opening, "She sings. She claps.")
+  expect tab.texts(css(".offer .sentence")) == ["She hums."]
+  tab.click("Leave the opening off")
+  expect tab.texts(css(".offer .sentence")) == ["She hums."]
+  open_note(tab, "Leo")
+  tab.click("Leave the opening off")
+  open_note(tab, "Sam")
+  expect tab.texts(css(".offer .sentence")) == ["They hum."]
+  open_note(tab, "Maya")
+  expect tab.texts(css(".offer .sentence")) == ["She sings.", "She hums."]
 }

@@ -25,6 +25,7 @@ li {
 .what { flex: 1 1 12rem; min-width: 0; overflow-wrap: anywhere }
 .what b { font-size: 0.92rem; font-weight: 600 }
 .what p { font-size: 0.85rem; line-height: 1.35 }
+.repeat { display: block }
 .pointer { display: block; color: var(--muted-foreground) }
 .done p { overflow: hidden; text-overflow: ellipsis; white-space: nowrap; color: var(--muted-foreground) }
 

@@ -20,6 +20,7 @@ import ./squad_list { NeedIcon }
 pub view Checks(draft: Draft) {
   list = store.checklists.first_where(list => list.id == draft.id()) else return
   frame = store.frames.get(draft.id()) else return
+  repeats = frame.repeats_in(draft)
 
   <ul class="checks" aria-label="Checks" tabindex="-1">
     for slip in draft.slips {
@@ -32,11 +33,25 @@ pub view Checks(draft: Draft) {
         <q>{draft.sentence_at(slip.start)?.text() else ""}</q>
       </SlipCheck>
     }
+    if not repeats.is_empty() { <RepeatCheck repeats={repeats}/> }
     for version in frame.versions { <BookendChecks version={version}/> }
     if not list.too_alike.is_empty() { <AlikeCheck pairs={list.too_alike} id={list.id}/> }
     <ComplimentCheck list={list}/>
     <AdviceCheck list={list}/>
   </ul>
+}
+
+view RepeatCheck(repeats: [Sentence]) {
+  title = if repeats.size == 1 { "A sentence repeats" } else { "{repeats.size} sentences repeat" }
+
+  <Check need={:mending} title="{title} the opening or closing">
+    for at, repeat in repeats key at { <q class="repeat">{repeat.text()}</q> }
+    view buttons() {
+      <button class="small" on.click={store.take_out_repeats()}>
+        "Take the repeats out of every note"
+      </button>
+    }
+  </Check>
 }
 
 view BookendChecks(version: Version) {

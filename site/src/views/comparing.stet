@@ -76,6 +76,7 @@ fn explanation(pair: Pair) -> Text {
 
 view Letter(id: Int, other: Int, label: Str, on.pick: Int) {
   draft = store.review.draft(id) else return
+  frame = store.frames.get(id) else return
 
   <article class="paper letter">
     <header>
@@ -95,7 +96,9 @@ view Letter(id: Int, other: Int, label: Str, on.pick: Int) {
     if draft.is_blank() {
       <p class="muted">"Nothing is written yet."</p>
     } else {
-      <p class="text"><Shaded stretches={shading.stretches(draft, [other], store.review)}/></p>
+      <p class="text">
+        <Shaded stretches={shading.stretches(draft, [other], store.review, frame: frame)}/>
+      </p>
     }
   </article>
 }

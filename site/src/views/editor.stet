@@ -14,6 +14,7 @@ import ./shaded { Legend, Shaded }
 pub view Editor(draft: Draft) {
   person = draft.player.person
   everyone = store.squad.players.map(player => player.id())
+  frame = store.frames.get(person.id) else return
 
   <article class="paper">
     <header>
@@ -26,7 +27,7 @@ pub view Editor(draft: Draft) {
     <BookendPanel end={:opening} child={person}/>
     <div class="sheet">
       <div class="backdrop" aria-hidden="true">
-        <Shaded stretches={shading.stretches(draft, everyone, store.review)}/>
+        <Shaded stretches={shading.stretches(draft, everyone, store.review, frame: frame)}/>
       </div>
       <textarea
         id="note"
