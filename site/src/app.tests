@@ -1,6 +1,6 @@
 import json
 import test_tabs { css, open_blank_tab, open_tab, wait }
-import ./helpers { answer, note_of, open_note, open_with }
+import ./helpers { answer, bookends_of, note_of, open_note, open_with }
 import ./rules/fixtures { squad_with }
 
 with test_tabs
@@ -10,6 +10,10 @@ test "a first visit shows a sample squad of sixteen" {
   expect tab.count(css(".player")) == 16
   expect tab.is_visible("For Maya Okafor")
   expect tab.texts(css(".player:has(.ready) b")) == ["Leo", "Sam", "Grace"]
+  expect bookends_of(tab, "Sam") == [
+    "Thank you for sharing Sam with us this fall. We finished with six wins, three draws and a great many muddy socks.",
+    "Training starts again on March 14, and I hope they come back for it.",
+  ]
 }
 
 test "what's typed goes in the open note, and lasts through a reload" {

@@ -5,7 +5,9 @@ import ./english/pronouns { Pronouns }
 import ./english/words { Mark }
 import ./rules/note { Note }
 import ./rules/overlap { Outline }
+import ./rules/redrafting
 import ./rules/squad { Squad }
+import ./rules/template { Template }
 import ./rules/wording { Names }
 
 // A star comes before each name that's there on purpose.
@@ -136,6 +138,10 @@ const advice: List<Text> = [
   "He needs to breathe for a second before he shoots, because he has more time than he thinks.",
 ]
 
+// These two are worded for the first player.
+const opening = "Thank you for sharing Maya with us this fall. We finished with six wins, three draws and a great many muddy socks."
+const closing = "Training starts again on March 14, and I hope she comes back for it."
+
 pub fn sample_squad() -> Squad {
   var squad = Squad()
   squad.team = "Maple Street Comets"
@@ -146,11 +152,19 @@ pub fn sample_squad() -> Squad {
     squad.write(id, starred_note(text))
   }
 
+  squad.bookends.opening.template = for_everyone(opening, squad)
+  squad.bookends.closing.template = for_everyone(closing, squad)
+
   names = Names(squad.cast().people)
   for text in compliments { squad.labels[wording_key(text, names)] = :compliment }
   for text in advice { squad.labels[wording_key(text, names)] = :advice }
 
   squad
+}
+
+fn for_everyone(text: Str, squad: Squad) -> Template {
+  redrafting.redraft(Template {}, text, squad.players[0].person, squad.cast()).template()
+    else panic("the sample raises no question")
 }
 
 fn wording_key(text: Str, names: Names) -> Text {
