@@ -16,8 +16,6 @@ pub Bookend is Json
 pub fn Bookend.is_blank(self) -> Bool { @template.pieces.is_empty() }
 
 pub fn Bookend.text_for(self, child: Person) -> Text {
-  claim result == if @left_off.has(child.id) { "" } else { @template.text_for(child) }
-
   if @left_off.has(child.id) { "" } else { @template.text_for(child) }
 }
 

@@ -1,10 +1,11 @@
 // What each note still needs before it's handed out.
 
+import ./bookends { Bookends }
 import ./frames { Frame }
 import ./kinds { Kind }
 import ./overlap { Pair }
 import ./review { Draft, Review, Sentence, has_all_slips, are_pairs_of, has_labels, share_of }
-import ./squad
+import ./squad { Squad }
 import ./template_reading
 
 // A compliment that another child gets too is no longer specific to either of them.
@@ -218,4 +219,21 @@ pub proof fn ready_notes_are_unlike(review: Review, frame: Frame, at: Int, later
     limit = if squad.are_siblings(one.player, other.player) { 20 } else { 50 }
     share_of(one, other) < limit and share_of(other, one) < limit
   }
+}
+
+// No opening or closing changes a note or an alike figure. A review has both.
+pub proof fn bookends_change_no_review(whole: Squad, bookends: Bookends) {
+  require Review(whole) returns _, Review(with_bookends(whole, bookends)) returns _
+  claim Review(with_bookends(whole, bookends)) == Review(whole)
+}
+
+fn with_bookends(take whole: Squad, bookends: Bookends) -> Squad {
+  whole.bookends = bookends
+  whole
+}
+
+// Nor do they change who has a compliment or something to work on, or whose note is too alike.
+pub proof fn bookends_change_no_tick(draft: Draft, review: Review, one: Frame, other: Frame) {
+  spec (first, second) = (Checklist(draft, review, one), Checklist(draft, review, other))
+  claim first == Checklist { ..second, slip_count: first.slip_count }
 }

@@ -116,6 +116,15 @@ pub fn Revision.template(self) -> Template? {
 
 // `retold` is the word as the rewrite would have it.
 fn Revision.pieces_of(self, word: Word, retold: Str) -> List<Piece> {
+  // What was settled stays as it was, and no new name or pronoun of the player's is left fixed.
+  spec saved = @sources[word.start]
+  claim if saved.standing == :settled {
+    result == saved.pieces
+  } else if word.sense is :name(_, _) | :pronoun(_, _)
+      and retelling.is_about(word, @rewrite.from, @rewrite.passage) {
+    result.size == 1 and result[0].is_blank()
+  }
+
   source = @sources[word.start]
   if source.standing == :settled { return source.pieces }
   if @blank_for(word, retold) is some(filling) { return [Piece { filling, space: word.space }] }

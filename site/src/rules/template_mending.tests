@@ -86,3 +86,8 @@ test "the text that's flagged is the text that's handed out" (text: Text, reader
   expect version_for(saved, child).stretches().map(stretch => stretch.text).join("")
     == saved.text_for(child)
 }
+
+test "so is that of any template, since a backup may have been edited by hand" (saved: Template) {
+  expect version_for(saved, leo).stretches().map(stretch => stretch.text).join("")
+    == saved.text_for(leo)
+}
