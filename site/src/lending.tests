@@ -1,5 +1,5 @@
 import test_tabs { BrowserTab, css, open_tab }
-import ./helpers { choose_words, note_of, open_note, open_with }
+import ./helpers { add_players, choose_words, note_of, open_note, open_with }
 
 with test_tabs
 
@@ -200,4 +200,13 @@ test "each question needs its own answer, including one that another answer rais
   tab.click("care")
   tab.click("Use these words")
   expect tab.value("Note") == "Ava found Sam and they are kind and care about everyone."
+}
+
+test "a chosen name shows as chosen, though it loses its period to the sentence" {
+  tab = open_with(["Well done, maya."])
+  add_players(tab, "T.J., he")
+  open_note(tab, "T.J.")
+  tab.click(css(".offer"))
+  tab.click(css(".choices button", text: "T.J."))
+  expect chosen_words(tab) == ["T.J."]
 }

@@ -38,6 +38,10 @@ pub fn Rewrite.choose(edit self, start: Int, sense: Sense) {
   @answered.push(start)
 }
 
+pub fn Rewrite.is_chosen(self, start: Int, sense: Sense) -> Bool {
+  @answered.has(start) and @passage.any(word => word.start == start and word.sense == sense)
+}
+
 // The coach has said that this pronoun means more than one, or somebody who isn't on the squad.
 pub fn Rewrite.is_answered_as_stranger(self, word: Word) -> Bool {
   @answered.has(word.start) and word.sense is :pronoun(:outsider | :several, _)

@@ -39,7 +39,7 @@ pub view Questions(rewrite: Rewrite, on.choose: (Int, Sense)) {
             <button
               type="button"
               class="plain"
-              aria-pressed={rewrite.answered.has(word.start) and choice.text == word.text}
+              aria-pressed={rewrite.is_chosen(word.start, choice.sense)}
               on.click={on.choose((doubt.start, choice.sense))}
             >
               {choice.text}
