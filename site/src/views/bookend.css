@@ -23,5 +23,7 @@ h3 {
 p { overflow-wrap: anywhere }
 
 @media (width < 46rem) {
-  .bookend { margin-inline: -0.5rem; padding-inline-start: 0.5rem }
+  .bookend { margin-inline: -0.5rem; padding: 0.5rem }
+  h3 { flex-basis: 100% }
+  h3 + button { margin-inline-start: -0.6rem }
 }

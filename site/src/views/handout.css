@@ -18,7 +18,7 @@ h2 { font: italic 600 1.65rem/1.3 var(--font-letter) }
 .team { font-size: 0.7rem; font-weight: 600; letter-spacing: 0.1em; text-transform: uppercase; color: var(--primary-text) }
 h3 { font: italic 600 1.4rem/1.2 var(--font-letter) }
 .text, .sign-off { font: 1.05rem/1.5 var(--font-letter); white-space: pre-wrap }
-.text + .text { margin-top: 0.5rem }
+.text + .text { margin-top: calc(1lh - 0.5rem) }
 .sign-off { font-style: italic; text-align: end }
 
 footer { display: flex; align-items: end; gap: 0.25rem; margin-top: auto; padding-top: 0.5rem }
