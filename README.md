@@ -45,10 +45,10 @@ It opens on a sample squad. **Start your own squad** takes a pasted list of name
 7. **A child's opening and closing have that child's name, pronouns and verbs,** whoever they were written for, and whoever has since joined, left or been edited.
    - Before one is saved, the page asks each question that a she, a he or a they would raise, once for the whole squad. It also asks whether "daughter", "son", "girl", "boy", or "young lady", "young woman" or "young man", means the player. If so it changes to suit each child, and if not it's on purpose. "Child" and "kid" suit anyone, and stay as they're typed.
    - A sentence that's left alone, or only moved, stays as it was on every card, whichever note it's edited from. One that's changed is read again, and its questions are asked again.
-   - A mention on purpose stays one. Where it's spelled like the name or a pronoun of the player whose note it's edited from, and its sentence has been mostly rewritten, the page asks which is meant. To take back an "on purpose", use Undo, or save without its sentence and then write that again.
+   - A mention on purpose stays one. Where it's spelled like the name or a pronoun of the player whose note it's edited from, and its sentence has been mostly rewritten or both its neighbors changed, the page asks which is meant. To take back an "on purpose", use Undo, or save without its sentence and then write that again.
    - Slips are flagged as in a note, in each player's version, and keep that player from being ready. One mend, or one "It's on purpose", goes for everyone. A verb that's typed in the wrong form stays as it's typed until it's mended.
    - One that's left off gives that player no slips and no repeats.
-   - **The limit:** they're read as a note is, so the limits of rules 1 and 2 apply.
+   - **The limit:** they're read as a note is, so the limits of rules 1 and 2 apply. In Leo's note, a newly typed "Leo" means each player, so a mention of Leo has to be written from somebody else's.
 8. **Changing the opening or closing never changes a note, an alike figure, or who has a compliment or something to work on.** They're never shaded or offered to borrow.
    - A note's sentence that counts as the same as one in that player's opening or closing is a repeat. It's flagged as a slip, and can't be on purpose. Until it's taken out, it counts as any other sentence of the note does.
    - One button takes the repeats out of every note, as one step for Undo, and leaves their other sentences as they were. A paragraph break beside a repeat is kept.
@@ -73,7 +73,7 @@ Given that reading, these are proved for every input. A proof says nothing about
 
 - In the note that's written, each of the player's pronouns has the new player's form for its role, and each verb that follows one is plural for "they" and singular otherwise. That "tries" is the right spelling, and the capitals and curly apostrophes of the new words, are only tested.
 - Every other word and space is as it was, including a teammate's name, pronouns and verbs. The two exceptions are that a new name may lose its period before another, and an apostrophe after a new name may gain an "s". When they do is only tested. The preview has the very words that will be written.
-- If two readings of a word would be written differently, there's a question that offers both, and no other word is asked about. An answer changes the reading of that word alone. A borrowed, pasted or mended passage that has a question goes into a note only through the step that accepts the answers. The questions under **Edit player** are only tested, and so is finding a "they" that may be more than one.
+- If two readings of a word would be written differently, there's a question that offers both, and no other word is asked about. An answer changes the reading of that word alone. A borrowed, pasted or mended passage that has a question goes into a note only through the step that accepts the answers, and only once each question has one. The questions under **Edit player** are only tested, and so are showing none as chosen at first, and finding a "they" that may be more than one.
 - Each word that's found as a possible second verb of the player's pronoun either takes the form for the new pronouns, or that form is on offer in a question. This leaves out a verb that leads another pronoun, as in "and wasn't he pleased?" Finding those words is only tested, on sentences that are built round made-up verbs.
 - Choosing the passage to adapt, whom it's from and for, and where it goes, is only tested.
 
@@ -99,12 +99,25 @@ Given that reading, these are proved for every input. A proof says nothing about
 
 **The checklist**
 
-- A note is said to have no advice, or no compliment, exactly when none of its sentences is of that kind, by the coach's choice or else by the guess. A row of dashes takes no choice as advice. It's ready exactly when it has both ticks, no slips and no note that's too like it.
+- A note is said to have no advice, or no compliment, exactly when none of its sentences is of that kind, by the coach's choice or else by the guess. A row of dashes takes no choice as advice. It's ready exactly when it has both ticks, no slips and no note that's too like it. Its repeats count as slips, and so do those of its opening and closing.
 - So in a fresh review, a ready note has no unmarked teammate's name, and shares under 50% with any other note and under 20% with a sibling's, in either direction.
 - A note has the compliment tick exactly when the coach's saved choice for one of its sentences is a compliment, and no other note has that sentence or over half of it. Until then, the sentence to ask about is the first unanswered guess that isn't shared. Guessing the kinds is only tested.
 - A note has the tick for something to work on exactly when the coach's saved choice for one of its sentences says so, and that sentence has a word in it. Until then, the sentence to ask about is the first unanswered guess at advice. Which answers a question offers, and what each one saves, are only tested.
 - When names change, a sentence keeps the answer of one in the same note that had the same wording, with the old and new names left out. If two answered sentences have become the same, they get one of the two answers. No other saved answer is added or changed. That a renamed sentence does match its old self, and keeping an answer through reloads, are only tested.
 - Writing one player's note changes no other player's, and no two players have the same id.
+
+**The opening and closing**
+
+Each is saved as words with blanks. A blank is for the child's name, or for a pronoun, a verb or a noun in its three forms.
+
+- In a child's version, each blank has that child's name or the form for their pronouns, and every other word and space is as it was saved. When a name loses its last period, or an apostrophe after it gains an "s", is only tested.
+- A newly typed word that's read as the player's name or pronoun becomes a blank. The blank that's made for a pronoun has the right form for its role, apart from the one that the coach typed, and that for a verb which agrees is plural for "they" and singular otherwise. That those blanks end up in their places is only tested, and so are nouns and mending.
+- A word that's found to have been left alone is saved as it was. Finding the sentences that were left alone, and the mentions in those that weren't, is only tested.
+- An edit or a mend gives nothing to save until each of its questions has an answer. That these are all the questions that a she, a he or a they would raise is only tested.
+- Editing a player turns no blank into anything else, and no other word into a blank. Rewriting their mentions is only tested.
+- No opening or closing changes a review, which has every note, alike figure and answer. Nor do they change who has a compliment or something to work on. That the page's buttons for them write nothing else is only tested.
+- A ready player has no unmarked teammate's name in their opening or closing, and no sentence in their note with the wording of one there. "It's on purpose" marks one word, and changes nothing else.
+- Taking out the repeats, keeping them from being borrowed, and the order on a card are only tested.
 
 **Saving**
 
@@ -115,7 +128,7 @@ Nothing is proved about what the screens draw. Page tests read back their figure
 ## The code
 
 - `site/src/english/` reads a note and retells it for someone else. `corpus.tests` is the place for a sentence that it gets wrong.
-- `site/src/rules/` has the squad, slips, borrowing and the comparing of notes. Neither folder has any vars or views.
+- `site/src/rules/` has the squad, slips, borrowing and the comparing of notes. For the opening and closing, start at `template.stet` there, and go on to `redrafting.stet`, `revision.stet` and `frames.stet`. Neither folder has any vars or views.
 - `site/src/store.stet`, `unreadable.stet`, `lending.stet`, `screens.stet` and `dialogs.stet` hold the state, and `site/src/views/` draws it.
 
 It uses Stet's look, icons, dialogs, menus, tabs, toasts, tooltips, file button and undo. It leaves out these parts:
