@@ -54,6 +54,12 @@ It opens on a sample squad. **Start your own squad** takes a pasted list of name
    - One button takes the repeats out of every note, as one step for Undo, and leaves their other sentences as they were. A paragraph break beside a repeat is kept.
    - A repeat isn't offered to borrow, and nor is a sentence that would be one.
    - A new squad has no opening or closing, and nor has a save or a backup from before there were any.
+9. **Whenever "her" has to change for a he or a they, the page asks,** with "him" and "his", or "them" and "their", on offer. Either answer counts as the same sentence. It skips the question only in three places, and even there it asks if it has a doubt.
+   - It writes "him" or "them" where the sentence ends or pauses, or before a word that it knows can't follow "his", such as "the", "to" or "this". "Through", "away", "in", "on" and any unfamiliar word can.
+   - It writes "his" or "their" at the start of a sentence, or directly after a comma, a form of "be", or a conjunction such as "and" or "because".
+   - It also writes those directly after a verb that the player is doing, or after that verb and its preposition, as in "She keeps her head up" and "Maya should work on her left foot". It asks if the "she" could be somebody else.
+   - This holds for borrowing, pasting, mending a slip, editing a player, and the opening and closing. Going from one she to another asks nothing about it.
+   - **The limit:** in those three places the form can still be wrong with no question. "I saw her to do list" gets "him", and "It was her running the show" and "Dad and her played well" get "his". What's already saved isn't checked, and nor is a "him" or "his" that's typed. To correct an opening or a closing, retype the word from a he's note.
 
 The brief left these open:
 

@@ -99,6 +99,12 @@ pub fn is_known_past(key: Str) -> Bool {
     or is_known_verb("{shorter}y")
 }
 
+// The same for "improving", "working" or "stepping".
+pub fn is_known_ing_form(key: Str) -> Bool {
+  front = key.strip_suffix("ing") else return false
+  is_known_past("{front}ed")
+}
+
 pub fn is_participle(key: Str) -> Bool {
   is_past(key) or lexicon.irregular_participles.has(key) or lexicon.same_in_the_past.has(key)
 }

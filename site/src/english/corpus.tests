@@ -18,9 +18,6 @@ pub const certain = """
   Whether [she wins or loses|they win or lose], [she shakes|they shake] hands and [thanks|thank] the referee.
   [She shows|They show] up early, [stays|stay] late, and [asks|ask] good questions.
   It has been a pleasure coaching [her|them] this year.
-  I have loved watching [her|their] confidence grow.
-  I've watched [her|them] develop into a leader.
-  I'm proud of [her|their] hard work.
   I told [her she was|them they were] ready, and [she was|they were].
   [She flies|They fly] down the wing and [crosses|cross] early.
   [She dribbles, passes, and shoots|They dribble, pass, and shoot] with both feet.
@@ -29,18 +26,15 @@ pub const certain = """
   Everything [she does|they do] makes us better.
   The way [she plays and trains|they play and train] sets the tone.
   [She|They] always, always [tries|try].
-  [She|They]—like [her|their] dad—[loves|love] the game.
   [She stays|They stay] calm under pressure, which helps the team.
   [She plays|They play] with heart, and [her|their] effort lifts everyone.
   [She's|They're] always smiling and [encourages her|encourage their] friends.
   If [she keeps her|they keep their] head up, [she sees|they see] everything.
   Give [her|them] the ball and [she creates|they create] chances.
-  [She makes|They make] everyone around [her|them] braver.
   [She gives her|They give their] all.
   [She sees|They see] Leo and [passes|pass] to him when he is open.
   [She plays|They play] hard but fair.
   [She was|They were] nervous at first but now [takes|take] charge.
-  [She is|They are] a joy, thanks to [her|their] parents.
   [She is|They are] kind and always cheerful.
   [She works|They work] hard and never [thinks|think] of [herself|themselves].
   When [she gets|they get] the ball, watch out!
@@ -57,6 +51,16 @@ pub const certain = """
   [She buses|They bus] to games.
   [She buzzes|They buzz] around the box.
   [She|They] ain't slow, and [she|they] wanna win.
+  """
+
+// It gets these right too, but first asks about the role of "her".
+pub const open_roles = """
+  I have loved watching [her|their] confidence grow.
+  I've watched [her|them] develop into a leader.
+  I'm proud of [her|their] hard work.
+  [She|They]—like [her|their] dad—[loves|love] the game.
+  [She makes|They make] everyone around [her|them] braver.
+  [She is|They are] a joy, thanks to [her|their] parents.
   """
 
 // It asks about these in at least one direction, and the right answer is among its choices.
@@ -135,6 +139,17 @@ test "ordinary sentences are adapted with no questions" {
   for line in certain.lines() {
     (hers, theirs) = (version(line, 0), version(line, 1))
     expect outcomes(hers, maya, sam) == [theirs]
+    expect outcomes(theirs, sam, maya) == [hers]
+  }
+}
+
+test "where only the role of her is open, that's the one question, and the guess is right" {
+  for line in open_roles.lines() {
+    (hers, theirs) = (version(line, 0), version(line, 1))
+    passage = reading.read_text(hers, maya, cast()).flatten()
+    doubts = retelling.doubts(passage, :player(maya.id), sam)
+    expect doubts.map(doubt => doubt.choices.map(choice => choice.text).join("/")) == ["their/them"]
+    expect words.joined(retelling.retell(passage, :player(maya.id), sam)) == theirs
     expect outcomes(theirs, sam, maya) == [hers]
   }
 }

@@ -55,6 +55,15 @@ pub const subordinators = word_set("""
   which what whatever how why once until
   """)
 
+// Those of both lists that are always conjunctions, and "so". "After" and "than" can take an
+// object.
+pub const sure_conjunctions = word_set("""
+  and but or yet nor so when whenever while whether if unless because although though where wherever
+  """)
+
+pub const forms_of_be =
+  word_set("am is isn't are aren't was wasn't were weren't be been being 'm 're")
+
 // Adverbs that can stand between a subject and its verb, besides those that end in "ly".
 pub const adverbs = word_set("""
   afterward afterwards again almost alone already also altogether always anyway even ever first
@@ -184,6 +193,16 @@ pub const verbs_of_giving = word_set("""
   taught teach tell told win wish wishing won
   """)
 
+// Whoever does one of these does the verb after its "to", as in "needs to trust".
+pub const verbs_of_trying = word_set("""
+  began begins begun continue continued continues had has have learn learned learning learns likes
+  loved loves need needed needs ought start started starting starts tried tries try trying want
+  wanted wants
+  """)
+
+pub const verbs_of_carrying =
+  word_set("bring bringing brings brought carried carries carry carrying take takes taking took")
+
 // These give somebody a title, as in "named her captain".
 pub const verbs_of_naming = word_set("""
   appoint appointed choose chose elect elected made make makes making name named naming pick picked
@@ -209,6 +228,19 @@ pub const groups = word_set("""
 
 // Small words that can still follow "his" or "her", as in "his every move".
 pub const after_possessives = word_set("back every forward inside outside past will")
+
+// The page asks nothing about a "her" before one of these. So it mustn't have any word that can
+// follow "his", as in "his through balls", "his on field voice" and "his no look pass".
+pub const never_after_possessives = word_set("""
+  a an the this that these those my your our his her their its some any another
+  i me you we us he him she it they them himself herself themselves themself
+  about among as at by despite during for from into of onto since throughout to toward towards until
+  upon with within without
+  although because but how if nor than though unless when whenever where wherever whether which
+  while who whom whose why what
+  is isn't are aren't was wasn't were weren't has hasn't had hadn't could should would
+  again here there
+  """)
 
 pub const times =
   word_set("day fall game match practice saturday season spring summer time week year")

@@ -5,6 +5,7 @@ import ./names { Cast }
 import ./person { Person }
 import ./referents
 import ./retelling
+import ./role_doubts
 import ./sentences
 import ./verbs
 import ./words { Mark, Who, Word, is_well_read }
@@ -29,6 +30,7 @@ pub fn read_text(
   for unread in with_names(text, owner, cast, deliberate) {
     var sentence = agreement.with_verbs(unread)
     referents.mark_pronouns(edit sentence, done.last() else [], owner, cast)
+    role_doubts.add_to(edit sentence)
     done.push(sentence)
   }
 

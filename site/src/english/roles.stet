@@ -1,5 +1,5 @@
-// Settles the two pronouns that have two roles. "Her" becomes either "them" or "their", and "his"
-// becomes either "their" or "theirs".
+// Guesses at the two pronouns that have two roles. "Her" becomes either "them" or "their", and
+// "his" becomes either "their" or "theirs". role_doubts.stet says when a guess may go unasked.
 
 import ./classes { is_name, is_spoken }
 import ./lexicon

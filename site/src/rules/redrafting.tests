@@ -54,6 +54,12 @@ test "a mention whose sentence is rewritten is asked about, if it looks like the
   expect marked(edited(thanks, maya, "Thanks to Leo's dad", "We all owe Leo a lot")) == ["Leo"]
 }
 
+test "if the she of such a sentence may be somebody else, her has both forms" {
+  saved = written("We won. She sang.", leo)
+  after = edited(saved, maya, "She sang", "She let her rest", picks: ["She", "them"])
+  expect after.text_for(leo) == "We won. She let him rest."
+}
+
 test "a new pronoun after a mention of the player is asked about" {
   saved = on_purpose("The oranges came from Leo.")
   for (pick, sams) in [("He", "He is kind."), ("They", "They are kind.")] {
@@ -67,7 +73,7 @@ test "a changed sentence keeps its nouns and names, and its pronouns and verbs a
     written("Thank you for sharing your daughter with us. We thank her.", maya, picks: ["daughter"])
   expect edited(saved, sam, "with us", "this year").text_for(leo)
     == "Thank you for sharing your son this year. We thank him."
-  expect edited(saved, ava, "thank her", "thank her parents")
+  expect edited(saved, ava, "thank her", "thank her parents", picks: ["their"])
     .text_for(leo)
     .ends_with("his parents.")
   expect edited(saved, ava, "your daughter", "my daughter").text_for(leo).contains("my daughter")

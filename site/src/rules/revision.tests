@@ -92,3 +92,13 @@ test "ordinary sentences need no questions, and come out right for everyone" {
     }
   }
 }
+
+test "so do those that leave the role of her open, once that's answered" {
+  for line in corpus.open_roles.lines() {
+    (hers, theirs) = (corpus.version(line, 0), corpus.version(line, 1))
+    pick = if theirs.contains("their") { "their" } else { "them" }
+    for saved in [written(hers, maya, picks: [pick]), written(theirs, sam)] {
+      expect saved.text_for(maya) == hers and saved.text_for(sam) == theirs
+    }
+  }
+}

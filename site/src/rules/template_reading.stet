@@ -9,6 +9,7 @@ import ../english/names { Cast }
 import ../english/person { Person }
 import ../english/pronouns
 import ../english/referents
+import ../english/role_doubts
 import ../english/sentences
 import ../english/words { Sense, Word }
 import ./template { Piece, Template }
@@ -122,20 +123,26 @@ fn with_pronouns_read(
   referents.mark_pronouns(edit sentence, previous, stand_in(child), cast)
   for at, word in named {
     sentence[at].is_deliberate = word.is_deliberate
-    hold_to_standing(edit sentence[at], sources[word.start])
+
+    // A doubtful pronoun could always be somebody else's.
+    if sentence[at].sense is :pronoun(_, role) and sources[word.start].standing == :doubtful {
+      sentence[at].other_senses.push(:pronoun(:outsider, role))
+    }
+  }
+
+  role_doubts.add_to(edit sentence)
+  for edit word in sentence {
+    if sources[word.start].is_blank() { settle_blank(edit word) }
   }
 
   sentence
 }
 
-// A blank is in no doubt, and a doubtful pronoun could always be somebody else's.
-fn hold_to_standing(edit word: Word, source: Source) {
+// A blank is in no doubt.
+fn settle_blank(edit word: Word) {
   match word.sense {
-    :pronoun(_, role) if source.is_blank() =>
-      (word.sense, word.other_senses) = (:pronoun(:player(anyone), role), [])
-    :pronoun(_, role) if source.standing == :doubtful =>
-      word.other_senses.push(:pronoun(:outsider, role))
-    :plain | :verb(_, _) if source.is_blank() => (word.sense, word.other_senses) = (:plain, [])
-    else => {}
+    :pronoun(_, role) => (word.sense, word.other_senses) = (:pronoun(:player(anyone), role), [])
+    :plain | :verb(_, _) => (word.sense, word.other_senses) = (:plain, [])
+    :name(_, _) => {}
   }
 }

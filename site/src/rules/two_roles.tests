@@ -35,7 +35,7 @@ type Way =
 
 // How the page would give this sentence about Maya the pronouns of Leo or Sam.
 fn rewrite_by(way: Way, sentence: Str, to: Person) -> Rewrite? {
-  text = if way == :mend_pronoun { Text(sentence) } else { "Maya is quick.\n{sentence}" }
+  text = if way == :mend_pronoun { Text(sentence) } else { "Maya is tall.\n{sentence}" }
   var notes: List<Text> = ["", "", ""]
   notes[if way is :borrow | :paste | :edit_owner { 0 } else { to.id - 1 }] = text
   review = Review(squad_with(notes.map(note => note[..])))
@@ -111,7 +111,7 @@ const rests: List<(Text, Bool)> = [
   (" 'never quit' style.", false),
   (" (very loud) cheering.", false),
   (" $5 boots.", false),
-  (" and Jimmy's teamwork.", false),
+  (" and Dad's teamwork.", false),
   (".", true),
   (", of course.", true),
   (" the ball.", true),
@@ -138,6 +138,9 @@ const followers: List<Text> = [
 
 fn expect_asked(way: Way, to: Person, lead: (Text, Bool), rest: (Text, Bool), follower: Str) {
   sentence = "{lead.0} her{rest.0.replace("*", follower)}".trim()
+
+  // A sentence that's only a pronoun isn't offered to borrow.
+  if way == :borrow and sentence == "her." { return }
   rewrite = rewrite_by(way, sentence, to) else panic("there's a pronoun to change")
   her = rewrite.passage.last_where(word => word.key == "her") else panic("it has the sentence")
   doubt = rewrite.doubts().first_where(doubt => doubt.start == her.start)
