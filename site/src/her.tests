@@ -113,3 +113,15 @@ test "pasting asks nothing where the words settle it" {
   tab.paste("Note", hers)
   expect tab.count(css("dialog")) == 0 and tab.value("Note") == right
 }
+
+test "his is asked about where it may or may not stand alone" {
+  (his, word, hers) = each(
+    ("He should improve his through balls.", "her", "She should improve her through balls."),
+    ("He gives his all.", "her", "She gives her all."),
+    ("The credit is his alone.", "hers", "The credit is hers alone."),
+  )
+  tab = open_with(["", his])
+  tab.click(css(".offer"))
+  reply(tab, [word])
+  expect tab.value("Note") == hers
+}
