@@ -197,3 +197,26 @@ test "going from one she to another asks nothing about its role" {
     expect retelling.doubts(passage, :player(maya.id), examples.ava).is_empty()
   }
 }
+
+// What "his" can become in Sam's version of this sentence about Leo.
+fn forms_of_his(sentence: Str) -> List<Text> {
+  passage = Note { text: sentence }.sentences(leo, cast()).flatten()
+  outcomes_after(-1, passage, :player(leo.id), sam)
+    .flat_map(outcome => words.split(outcome).map(word => word.key))
+    .filter(key => key is "their" | "theirs")
+}
+
+test "his only stands alone unasked where nothing of his can follow" {
+  follower = followers[each(0..followers.size)]
+  for (rest, is_closed) in rests {
+    forms = forms_of_his("It was his{rest.replace("*", follower)}")
+    expect if is_closed { forms == ["theirs"] } else { forms.has("their") }
+  }
+}
+
+test "his can stand alone before an adverb that ends its sentence" {
+  // "It was his first" is complete.
+  for adverb in lexicon.adverbs.keys().filter(word => word != "first") + ["zorkly"] {
+    expect forms_of_his("It was his {adverb}.").has("theirs")
+  }
+}
