@@ -59,6 +59,7 @@ It opens on a sample squad. **Start your own squad** takes a pasted list of name
    - It writes "his" or "their" at the start of a sentence, or directly after a comma, a form of "be", or a conjunction such as "and" or "because".
    - It also writes those directly after a verb that the player is doing, or after that verb and its preposition, as in "She keeps her head up" and "Maya should work on her left foot". It asks if the "she" could be somebody else.
    - This holds for borrowing, pasting, mending a slip, editing a player, and the opening and closing. Going from one she to another asks nothing about it.
+   - "His" is asked about in the same way where it seems to stand alone but the next word can follow it, as in "his through balls", and before an adverb that ends a phrase, as in "The credit is his alone". Before any other word it's taken to have a noun, even in "The spot is his next season".
    - **The limit:** in those three places the form can still be wrong with no question. "I saw her to do list" gets "him", and "It was her running the show" and "Dad and her played well" get "his". What's already saved isn't checked, and nor is a "him" or "his" that's typed. To correct an opening or a closing, retype the word from a he's note.
 
 The brief left these open:

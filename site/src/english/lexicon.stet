@@ -229,8 +229,8 @@ pub const groups = word_set("""
 // Small words that can still follow "his" or "her", as in "his every move".
 pub const after_possessives = word_set("back every forward inside outside past will")
 
-// The page asks nothing about a "her" before one of these. So it mustn't have any word that can
-// follow "his", as in "his through balls", "his on field voice" and "his no look pass".
+// The page asks nothing about a "her" or a "his" before one of these. So it mustn't have any word
+// that can follow "his", as in "his through balls", "his on field voice" and "his no look pass".
 pub const never_after_possessives = word_set("""
   a an the this that these those my your our his her their its some any another
   i me you we us he him she it they them himself herself themselves themself

@@ -1,5 +1,5 @@
-// A guess at the role of "her" may decide which form is previewed, but never that the coach isn't
-// asked. So it keeps both roles, except in the few places that are listed here.
+// A guess at the role of "her" or "his" decides which form is previewed, but not whether the coach
+// is asked. Each keeps both its roles, except in the places that are listed here.
 
 import ./classes { is_spoken }
 import ./doers
@@ -14,22 +14,34 @@ pub fn add_to(edit sentence: List<Word>) {
 }
 
 fn missing_senses(sentence: [Word], at: Int) -> List<Sense> {
-  if sentence[at].key != "her" { return [] }
+  word = sentence[at]
+  if word.key is not "her" | "his" { return [] }
 
-  senses = sentence[at].senses()
+  senses = word.senses()
   var missing = List<Sense>()
   for sense in senses {
     :pronoun(who, role) = sense else continue
-    other = Sense.pronoun(who, if role == :object { :possessive } else { :object })
-    if not senses.has(other) and not is_certain(sentence, at, who, role) { missing.push(other) }
+    if is_certain(sentence, at, who, role) { continue }
+
+    for each in [Role.possessive, if word.key == "her" { :object } else { :standalone }] {
+      if not senses.has(:pronoun(who, each)) { missing.push(:pronoun(who, each)) }
+    }
   }
 
   missing
 }
 
 fn is_certain(sentence: [Word], at: Int, who: Who, role: Role) -> Bool {
-  if ends_phrase(sentence, at) { return role == :object }
-  role == :possessive and (starts_phrase(sentence, at) or doers.follows_verb_of(sentence, at, who))
+  if ends_phrase(sentence, at) { return role is :object | :standalone }
+  if role != :possessive { return false }
+  if sentence[at].key == "his" { return not is_last_adverb(sentence, at + 1) }
+  starts_phrase(sentence, at) or doers.follows_verb_of(sentence, at, who)
+}
+
+// As in "The credit is his alone", but not "That goal was his first".
+fn is_last_adverb(sentence: [Word], at: Int) -> Bool {
+  key = sentence[at].key
+  classes.is_adverb(key) and key != "first" and ends_phrase(sentence, at)
 }
 
 // The sentence ends or pauses here, or goes on with a word that can't follow "his".
