@@ -82,6 +82,7 @@ Given that reading, these are proved for every input. A proof says nothing about
 - Every other word and space is as it was, including a teammate's name, pronouns and verbs. The two exceptions are that a new name may lose its period before another, and an apostrophe after a new name may gain an "s". When they do is only tested. The preview has the very words that will be written.
 - If two readings of a word would be written differently, there's a question that offers both, and no other word is asked about. An answer changes the reading of that word alone. A borrowed, pasted or mended passage that has a question goes into a note only through the step that accepts the answers, and only once each question has one. The questions under **Edit player** are only tested, and so are showing none as chosen at first, and finding a "they" that may be more than one.
 - Each word that's found as a possible second verb of the player's pronoun either takes the form for the new pronouns, or that form is on offer in a question. This leaves out a verb that leads another pronoun, as in "and wasn't he pleased?" Finding those words is only tested, on sentences that are built round made-up verbs.
+- The last step of reading a sentence gives "her" both its roles, unless it's found to be in one of rule 9's three places. Any other that may mean the player is then asked about for a he or a they, with both forms on offer. Finding those places, the question on "his", and that every way of changing a pronoun goes through that step are only tested, on sentences that are built round the word.
 - Choosing the passage to adapt, whom it's from and for, and where it goes, is only tested.
 
 **Teammates**

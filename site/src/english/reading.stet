@@ -30,8 +30,7 @@ pub fn read_text(
   for unread in with_names(text, owner, cast, deliberate) {
     var sentence = agreement.with_verbs(unread)
     referents.mark_pronouns(edit sentence, done.last() else [], owner, cast)
-    role_doubts.add_to(edit sentence)
-    done.push(sentence)
+    done.push(role_doubts.added_to(sentence))
   }
 
   done

@@ -4,31 +4,101 @@
 import ./classes { is_spoken }
 import ./doers
 import ./lexicon
-import ./pronouns { Role }
-import ./words { Sense, Who, Word, key_at }
+import ./person { Person }
+import ./pronouns { Role, form_of }
+import ./retelling { doubts, offers, styled_like }
+import ./words { Sense, Who, Word, has_sense, is_well_read, key_at }
 
 // The pronouns have to have been read, since it matters who's doing a verb.
-pub fn add_to(edit sentence: List<Word>) {
-  missing = List.filled_by(sentence.size, at => missing_senses(sentence, at))
-  for at, senses in missing { sentence[at].other_senses += senses }
+pub fn added_to(sentence: [Word]) -> List<Word> {
+  claim result.size == sentence.size
+  claim every at, word in result { is_doubted(word, sentence, at) }
+
+  List.filled_by(sentence.size, at => doubted(sentence, at))
 }
 
-fn missing_senses(sentence: [Word], at: Int) -> List<Sense> {
-  word = sentence[at]
-  if word.key is not "her" | "his" { return [] }
+// It's the word at `at`, with its likeliest sense and every other that it had. A "her" has both
+// roles for anyone whom it could mean, unless it's in one of the places.
+spec fn is_doubted(word: Word, sentence: [Word], at: Int) -> Bool {
+  before = sentence[at]
+  Word { ..word, other_senses: before.other_senses } == before
+    and (word.key is "her" | "his" or word == before)
+    and (if is_well_read(before) { is_well_read(word) })
+    and (every sense in before.other_senses { word.other_senses.has(sense) })
+    and every sense: Sense {
+      if word.key == "her" and has_sense(before, sense) and sense is :pronoun(who, role) {
+        may_go_unasked(sentence, at, who, role)
+          or (has_sense(word, :pronoun(who, :object))
+            and has_sense(word, :pronoun(who, :possessive)))
+      }
+    }
+}
 
+spec fn may_go_unasked(sentence: [Word], at: Int, who: Who, role: Role) -> Bool {
+  if role == :possessive {
+    starts_phrase(sentence, at) or doers.follows_verb_of(sentence, at, who)
+  } else {
+    ends_phrase(sentence, at)
+  }
+}
+
+// Outside those places, a "her" that may mean the player is asked about for any he or they, with
+// both forms on offer.
+pub proof fn her_is_asked_about(
+  sentence: [Word],
+  at: Int,
+  role: Role,
+  word: Word,
+  passage: [Word],
+  from: Who,
+  to: Person,
+) {
+  require 0 <= at < sentence.size, sentence[at].key == "her", not sentence[at].text.contains("’")
+  require has_sense(sentence[at], :pronoun(from, role)),
+    not may_go_unasked(sentence, at, from, role)
+  require is_doubted(word, sentence, at), passage.has(word), to.pronouns != :she
+
+  claim every each in [Role.object, Role.possessive] {
+    offers(doubts(passage, from, to), word, styled_like(form_of(to.pronouns, each), word.text))
+  }
+
+  spec (him, his) = (Sense.pronoun(from, :object), Sense.pronoun(from, :possessive))
+  prove has_sense(word, him) and has_sense(word, his)
+  prove words.key_of(styled_like(form_of(to.pronouns, :object), word.text))
+    == form_of(to.pronouns, :object)
+  prove words.key_of(styled_like(form_of(to.pronouns, :possessive), word.text))
+    == form_of(to.pronouns, :possessive)
+  prove retelling.text_as(word, him, passage, from, to)
+    != retelling.text_as(word, his, passage, from, to)
+}
+
+fn doubted(sentence: [Word], at: Int) -> Word {
+  claim is_doubted(result, sentence, at)
+
+  var word = sentence[at]
+  if word.key is not "her" | "his" { return word }
+
+  other_role: Role = if word.key == "her" { :object } else { :standalone }
   senses = word.senses()
-  var missing = List<Sense>()
-  for sense in senses {
+  for next, sense in senses {
+    invariant every done in senses[..next] {
+      if done is :pronoun(who, role) and not is_certain(sentence, at, who, role) {
+        has_sense(word, :pronoun(who, :possessive)) and has_sense(word, :pronoun(who, other_role))
+      }
+    }
+
     :pronoun(who, role) = sense else continue
     if is_certain(sentence, at, who, role) { continue }
 
-    for each in [Role.possessive, if word.key == "her" { :object } else { :standalone }] {
-      if not senses.has(:pronoun(who, each)) { missing.push(:pronoun(who, each)) }
-    }
+    add_sense(edit word, :pronoun(who, :possessive))
+    add_sense(edit word, :pronoun(who, other_role))
   }
 
-  missing
+  word
+}
+
+fn add_sense(edit word: Word, sense: Sense) {
+  if word.sense != sense and not word.other_senses.has(sense) { word.other_senses.push(sense) }
 }
 
 fn is_certain(sentence: [Word], at: Int, who: Who, role: Role) -> Bool {

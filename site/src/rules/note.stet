@@ -191,7 +191,7 @@ spec fn is_teammates(word: Word, from: Who, owner: Person) -> Bool {
   word.sense is :pronoun(:player(id), _)
     and id != owner.id
     and from != :player(id)
-    and word.other_senses.is_empty()
+    and every sense in word.other_senses { sense is :pronoun(:player(same), _) and same == id }
 }
 
 // It can't be the owner's, whose pronouns are "she" or "he", so it only got here by a question.

@@ -130,7 +130,7 @@ fn with_pronouns_read(
     }
   }
 
-  role_doubts.add_to(edit sentence)
+  sentence = role_doubts.added_to(sentence)
   for edit word in sentence {
     if sources[word.start].is_blank() { settle_blank(edit word) }
   }
