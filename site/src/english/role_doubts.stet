@@ -62,6 +62,7 @@ pub proof fn her_is_asked_about(
     offers(doubts(passage, from, to), word, styled_like(form_of(to.pronouns, each), word.text))
   }
 
+  // The two forms are spelled differently, so neither can be written unasked.
   spec (him, his) = (Sense.pronoun(from, :object), Sense.pronoun(from, :possessive))
   prove has_sense(word, him) and has_sense(word, his)
   prove words.key_of(styled_like(form_of(to.pronouns, :object), word.text))

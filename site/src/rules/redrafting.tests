@@ -60,6 +60,16 @@ test "if the she of such a sentence may be somebody else, her has both forms" {
   expect after.text_for(leo) == "We won. She let him rest."
 }
 
+test "a wrong form that's been saved stays, until it's retyped from a he's note" {
+  saved = written("I wish her every success.", maya, picks: ["their"])
+  expect edited(saved, ava, "success.", "success. Bye.").text_for(leo)
+    == "I wish his every success. Bye."
+
+  after = edited(saved, leo, "his", "him")
+  expect [ava, leo, sam].map(child => after.text_for(child))
+    == ["I wish her every success.", "I wish him every success.", "I wish them every success."]
+}
+
 test "a new pronoun after a mention of the player is asked about" {
   saved = on_purpose("The oranges came from Leo.")
   for (pick, sams) in [("He", "He is kind."), ("They", "They are kind.")] {
