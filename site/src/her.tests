@@ -125,3 +125,13 @@ test "his is asked about where it may or may not stand alone" {
   reply(tab, [word])
   expect tab.value("Note") == hers
 }
+
+test "three choices for one word fit on a phone" {
+  tab = open_with([])
+  draft_bookend(tab, :closing, "Her mom came and let her rest.")
+  tab.resize(390, 800)
+  expect choices(tab) == ["her (someone else)", "their (each player)", "them (each player)"]
+  last = tab.bounding_box(css(".choices button", text: "them (each player)"))
+  passage = tab.bounding_box(css(".passage"))
+  expect last.x + last.width <= passage.x + passage.width
+}

@@ -13,6 +13,7 @@ em { font-style: normal; font-weight: 600; color: var(--primary-text) }
 
 .choices {
   display: inline-flex;
+  flex-wrap: wrap;
   border: 1px solid var(--primary);
   border-radius: 0.4rem;
   white-space: pre;
