@@ -48,7 +48,7 @@ It opens on a sample squad. **Start your own squad** takes a pasted list of name
    - A mention on purpose stays one. Where it's spelled like the name or a pronoun of the player whose note it's edited from, and its sentence has been mostly rewritten or both its neighbors changed, the page asks which is meant. To take back an "on purpose", use Undo, or save without its sentence and then write that again.
    - Slips are flagged as in a note, in each player's version, and keep that player from being ready. One mend, or one "It's on purpose", goes for everyone. A verb that's typed in the wrong form stays as it's typed until it's mended.
    - One that's left off gives that player no slips and no repeats.
-   - **The limit:** they're read as a note is, so the limits of rules 1 and 2 apply. In Leo's note, a newly typed "Leo" means each player, so a mention of Leo has to be written from somebody else's.
+   - **The limit:** they're read as a note is, so the limits of rules 1, 2 and 9 apply. In Leo's note, a newly typed "Leo" means each player, so a mention of Leo has to be written from somebody else's.
 8. **Changing the opening or closing never changes a note, an alike figure, or who has a compliment or something to work on.** They're never shaded or offered to borrow.
    - A note's sentence that counts as the same as one in that player's opening or closing is a repeat. It's flagged as a slip, and can't be on purpose. Until it's taken out, it counts as any other sentence of the note does.
    - One button takes the repeats out of every note, as one step for Undo, and leaves their other sentences as they were. A paragraph break beside a repeat is kept.
@@ -59,7 +59,7 @@ It opens on a sample squad. **Start your own squad** takes a pasted list of name
    - It writes "his" or "their" at the start of a sentence, or directly after a comma, a form of "be", or a conjunction such as "and" or "because".
    - It also writes those directly after a verb that the player is doing, or after that verb and its preposition, as in "She keeps her head up" and "Maya should work on her left foot". It asks if the "she" could be somebody else.
    - This holds for borrowing, pasting, mending a slip, editing a player, and the opening and closing. Going from one she to another asks nothing about it.
-   - "His" is asked about in the same way where it seems to stand alone but the next word can follow it, as in "his through balls", and before an adverb that ends a phrase, as in "The credit is his alone". Before any other word it's taken to have a noun, even in "The spot is his next season".
+   - "His" is asked about in the same way where it seems to stand alone but the next word can follow it, as in "his through balls", and before an adverb that ends a phrase, as in "The credit is his alone". Nothing else about its role is asked, so "The spot is his next season" gets "her".
    - **The limit:** in those three places the form can still be wrong with no question. "I saw her to do list" gets "him", and "It was her running the show" and "Dad and her played well" get "his". What's already saved isn't checked, and nor is a "him" or "his" that's typed. To correct an opening or a closing, retype the word from a he's note.
 
 The brief left these open:
@@ -82,7 +82,7 @@ Given that reading, these are proved for every input. A proof says nothing about
 - Every other word and space is as it was, including a teammate's name, pronouns and verbs. The two exceptions are that a new name may lose its period before another, and an apostrophe after a new name may gain an "s". When they do is only tested. The preview has the very words that will be written.
 - If two readings of a word would be written differently, there's a question that offers both, and no other word is asked about. An answer changes the reading of that word alone. A borrowed, pasted or mended passage that has a question goes into a note only through the step that accepts the answers, and only once each question has one. The questions under **Edit player** are only tested, and so are showing none as chosen at first, and finding a "they" that may be more than one.
 - Each word that's found as a possible second verb of the player's pronoun either takes the form for the new pronouns, or that form is on offer in a question. This leaves out a verb that leads another pronoun, as in "and wasn't he pleased?" Finding those words is only tested, on sentences that are built round made-up verbs.
-- The last step of reading a sentence gives "her" both its roles, unless it's found to be in one of rule 9's three places. Any other that may mean the player is then asked about for a he or a they, with both forms on offer. Finding those places, the question on "his", and that every way of changing a pronoun goes through that step are only tested, on sentences that are built round the word.
+- The last step of reading a sentence gives "her" both its roles, unless it's found to be in one of rule 9's three places. Outside them, a "her" that may mean the player is then asked about for a he or a they, with both forms on offer. Finding those places, the question on "his", and that every way of changing a pronoun goes through that step are only tested, on sentences that are built round the word.
 - Choosing the passage to adapt, whom it's from and for, and where it goes, is only tested.
 
 **Teammates**
