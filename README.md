@@ -61,6 +61,12 @@ It opens on a sample squad. **Start your own squad** takes a pasted list of name
    - This holds for borrowing, pasting, mending a slip, editing a player, and the opening and closing. Going from one she to another asks nothing about it.
    - "His" is asked about in the same way where it seems to stand alone but the next word can follow it, as in "his through balls", and before an adverb that ends a phrase, as in "The credit is his alone". Nothing else about its role is asked, so "The spot is his next season" gets "her".
    - **The limit:** in those three places the form can still be wrong with no question. "I saw her to do list" gets "him", and "It was her running the show" and "Dad and her played well" get "his". What's already saved isn't checked, and nor is a "him" or "his" that's typed. To correct an opening or a closing, retype the word from a he's note.
+10. **A borrowed sentence loses the child's name only at its start, and only directly after a sentence that starts with it.** It gets the child's pronoun there, with no question, so "Leo had a great season." is followed by "He is the calmest passer we have." Borrowing changes no sentence that's already in a note, and is one step for Undo.
+    - The name is a first name, a full name or a nickname, and in the sentence before it may have "'s". After a line break the name stays, even if the page added the break. The opening isn't a sentence before.
+    - It's replaced only where the child's verb comes next, past any adverbs, as in "Leo is", "Leo never gives up" and "Leo should". So it stays before "'s", a comma or "and".
+    - It also stays wherever the page is in doubt: if either word may not be the name, if the pronoun could mean somebody else by rule 2, as after "Leo set up Theo" or "Leo's dad came", or if a second verb may or may not be a they's, as in "Sam makes runs and passes". Otherwise a they's verbs change to agree.
+    - The list of sentences to borrow shows the name, and a question shows the sentence as it will be written. Typing, pasting, mending a slip, editing a player, and the opening and closing never put a pronoun in place of a name.
+    - **The limit:** the page can take a noun for the child's verb, and can miss somebody whom the pronoun could mean, as after "Leo thanked his dad". A verb that rule 1 doesn't look at stays singular after "They". The page doesn't look at the sentence after, so two in a row can still start with the name. Once it's written, the pronoun is as if it had been typed: it stays if the sentence before is changed, and the list shows it to other players if it takes the sentence from this note.
 
 The brief left these open:
 
