@@ -71,7 +71,7 @@ fn respelled(word: Word, to: Person) -> Word {
 }
 
 // "MAYA" is shouted, but "TJ" and "T.J." aren't.
-fn name_like(name: Str, model: Str) -> Text {
+pub fn name_like(name: Str, model: Str) -> Text {
   if model.size > 2 and not model.has('.') and is_all_capitals(model) {
     unicode.upper(name)
   } else {
@@ -95,7 +95,7 @@ pub fn styled_like(key: Str, model: Str) -> Text {
   "{unicode.upper(first)}{text.trim_prefix(first)}"
 }
 
-fn is_all_capitals(text: Str) -> Bool {
+pub fn is_all_capitals(text: Str) -> Bool {
   text == unicode.upper(text) and text != unicode.lower(text)
 }
 
