@@ -26,11 +26,12 @@ pub fn remember_caret(id: Int, at: Int) { @caret = (id, at) }
 
 pub fn remember_copy(draft: Draft) { @copied_from = draft }
 
-pub fn borrow(rewrite: Rewrite) {
-  draft = store.review.draft(rewrite.owner.id) else return
+pub fn borrow(offered: Rewrite) {
+  draft = store.review.draft(offered.owner.id) else return
   into = draft.player.note.text
   at = if @caret is some((id, at)) and id == draft.id() { at } else { into.size }
   place = borrowing.place_for(draft, at)
+  rewrite = borrowing.placed(offered, draft, place, store.review.cast)
   offer(Loan { rewrite, into, start: place, end: place, reason: :borrowed })
 }
 

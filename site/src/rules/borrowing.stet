@@ -1,9 +1,11 @@
 // Which sentences a note can borrow, and where they go in it.
 
+import ../english/leading_names
 import ../english/names { Cast }
 import ../english/person { Person }
+import ../english/referents
 import ../english/sentences
-import ../english/words { Word }
+import ../english/words { Sense, Word }
 import ./frames { Frame }
 import ./kinds { Kind }
 import ./note { Note, is_carried }
@@ -99,6 +101,29 @@ pub fn place_for(draft: Draft, caret: Int) -> Int {
 
   // The note may have been rewritten since the caret was there, so it can be inside a character.
   if caret == sentence.words[0].start or caret > end { text.first_bytes(caret).size } else { end }
+}
+
+// The sentence as it's to be written at this place. Directly after one that starts with the child's
+// name, it starts with their pronoun instead, if it can.
+pub fn placed(rewrite: Rewrite, draft: Draft, place: Int, cast: Cast) -> Rewrite {
+  child = rewrite.owner
+  previous = trimmed(draft.sentence_at(place - 1)?.words else [])
+  if not leading_names.starts_with_name(previous, :player(child.id)) { return rewrite }
+
+  passage =
+    leading_names.with_pronoun(rewrite.passage, rewrite.from, child.pronouns) else return rewrite
+  shorter = Rewrite { ..rewrite, passage }
+  (before, text) = (draft.player.note.text[..place], shorter.note().text)
+  is_on_same_line =
+    not before[previous[0].start..].has('\n') and gap_between(before, text, cast) != "\n"
+  if is_on_same_line and can_only_mean(child, text, previous, cast) { shorter } else { rewrite }
+}
+
+// It's about the pronoun that the text starts with. After "Leo set up Theo", "He" could be either.
+fn can_only_mean(child: Person, text: Str, previous: [Word], cast: Cast) -> Bool {
+  var sentence = cast.mark_names(words.split(text), child.id)
+  referents.mark_pronouns(edit sentence, previous, child, cast)
+  sentence[0].senses() == [Sense.pronoun(:player(child.id), :subject)]
 }
 
 // Gives a sentence the spaces that it needs at this place in a text.
