@@ -46,10 +46,29 @@ test "the name comes back after a pronoun, and stays later in a sentence" {
 }
 
 test "a full name gives way, and the name before may be a possessive" {
-  tab = open_with(["", "Leo Park scored twice at Oakwood.", "", "Ava's first goal was a beauty."])
+  tab = open_with([
+    "",
+    "Leo Park scored twice at Oakwood.",
+    "Sam had a great season.",
+    "Ava's first goal was a beauty.",
+  ])
   open_note(tab, "Ava")
   pick(tab, "Ava Okafor scored twice at Oakwood.")
   expect tab.value("Note") == "Ava's first goal was a beauty. She scored twice at Oakwood."
+  open_note(tab, "Sam")
+  pick(tab, "Sam scored twice at Oakwood.")
+  expect tab.value("Note") == "Sam had a great season. They scored twice at Oakwood."
+}
+
+test "a they gets plural verbs, or else keeps the name, and isn't asked either way" {
+  (rest, after) = each(
+    ("is calm and never gives up.", "They are calm and never give up."),
+    ("makes runs and passes.", "Sam makes runs and passes."),
+  )
+  tab = open_with(["Maya {rest}", "", "Sam had a great season."])
+  open_note(tab, "Sam")
+  pick(tab, "Sam {rest}")
+  expect tab.value("Note") == "Sam had a great season. {after}" and tab.count(css(".slip")) == 0
 }
 
 test "the name stays before an apostrophe, a comma or and" {

@@ -24,6 +24,13 @@ pub fn with_verbs(sentence: [Word]) -> List<Word> {
   marked
 }
 
+// Adds the verbs of a pronoun that has been put at the start of a sentence since it was read.
+pub fn with_verbs_of_first(sentence: [Word]) -> List<Word> {
+  var marked = sentence.list()
+  if subject_at(sentence, 0) is some(set) { mark_verbs_of(edit marked, sentence, 0, set) }
+  marked
+}
+
 pub spec fn is_marked(marked: [Word], sentence: [Word]) -> Bool {
   marked.size == sentence.size and every at, word in sentence {
     is_same_word(word, marked[at]) and if is_well_read(word) { is_well_read(marked[at]) }

@@ -96,7 +96,7 @@ fn opens_clause(sentence: [Word], at: Int) -> Bool {
 }
 
 // Whether it has the form of a verb that directly follows "she".
-fn could_have_subject(key: Str) -> Bool {
+pub fn could_have_subject(key: Str) -> Bool {
   not (classes.is_function_word(key) or classes.is_adverb(key))
     and (verbs.has_s_ending(key)
       or classes.is_past(key)

@@ -3,11 +3,13 @@
 
 import ./agreement
 import ./classes { is_spoken }
+import ./doers
 import ./lexicon
+import ./possible_verbs
 import ./pronouns { Pronouns }
 import ./retelling
 import ./verbs
-import ./words { Who, Word, key_at }
+import ./words { Sense, Who, Word, key_at }
 
 // The first word can only be this player's first name, full name or nickname.
 pub fn starts_with_name(sentence: [Word], who: Who) -> Bool {
@@ -29,7 +31,63 @@ pub fn with_pronoun(sentence: [Word], who: Who, set: Pronouns) -> List<Word>? {
   text = retelling.name_like(retelling.styled_like(key, "Name"), sentence[0].text)
   var changed = sentence.list()
   changed[0] = Word { ..sentence[0], text, key, sense: :pronoun(who, :subject) }
-  if set == :they { none } else { changed }
+  if set == :they { with_sure_verbs(changed, who) } else { changed }
+}
+
+// "Sam runs" becomes "They run", so there has to be no doubt which verbs were the name's.
+fn with_sure_verbs(sentence: [Word], who: Who) -> List<Word>? {
+  marked = agreement.with_verbs_of_first(sentence)
+  for at, word in sentence {
+    if marked[at] == word { continue }
+    is_sure = word.other_senses.is_empty()
+      and not word.is_deliberate
+      and marked[at].senses().all(sense => is_verb_of(sense, who, sentence))
+      and not has_other_doer(marked[..at], who)
+    if not is_sure { return none }
+  }
+
+  if may_hide_verb(marked) { none } else { marked }
+}
+
+// The search for second verbs stops short in "Sam plays hard and when we lose gets upset".
+fn may_hide_verb(sentence: [Word]) -> Bool {
+  any at in 1..sentence.size {
+    lexicon.conjunctions.has(sentence[at - 1].key)
+      and possible_verbs.opens_phrase(sentence, at)
+      and sentence[at..].any(word => word.sense == :plain and is_singular_verb(word.key))
+  }
+}
+
+fn is_singular_verb(key: Str) -> Bool {
+  verbs.auxiliary(key)?.singular == key or (verbs.has_s_ending(key) and classes.is_known_verb(key))
+}
+
+// It agrees with a pronoun that means this player, whatever the coach answers.
+fn is_verb_of(sense: Sense, who: Who, sentence: [Word]) -> Bool {
+  :verb(subject, _) = sense else return false
+  sentence.any(word => word.start == subject and word.senses() == [Sense.pronoun(who, :subject)])
+}
+
+// Something else seems to have a verb, and could have the next too, as in "Sam makes sure everyone
+// plays and has fun".
+fn has_other_doer(start: [Word], who: Who) -> Bool {
+  for at in classes.skip_adverbs(start, 1) + 1..start.size {
+    word = start[at]
+    next = start.get(classes.skip_adverbs(start, at + 1)) else continue
+    if is_verb_of(word.sense, who, start) or is_verb_of(next.sense, who, start) { continue }
+    if could_end_subject(word) and doers.could_have_subject(next.key) { return true }
+  }
+
+  false
+}
+
+fn could_end_subject(word: Word) -> Bool {
+  word.is_spoken()
+    and not classes.is_adverb(word.key)
+    and not lexicon.adjectives.has(word.key)
+    and not lexicon.determiners.has(word.key)
+    and not lexicon.prepositions.has(word.key)
+    and not lexicon.conjunctions.has(word.key)
 }
 
 // The name is plainly the subject of the next word, past any adverbs.

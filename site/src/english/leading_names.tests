@@ -1,6 +1,7 @@
-import ./examples { april, ava, cast, chase, hope, james, leo, maya, tj }
+import ./examples { april, ava, cast, chase, hope, james, leo, maya, sam, tj, zoe }
 import ./person { Person }
 import ./reading
+import ./words { Mark }
 
 // What a sentence from one note becomes in another, or none if it keeps the name.
 fn retold(text: Str, from: Person, to: Person) -> Text? {
@@ -98,4 +99,56 @@ test "a later name stays, and the pronoun is shouted only if the name was" {
   expect retold("Maya knows I trust Maya.", maya, leo) == "He knows I trust Leo."
   expect retold("MAYA IS QUICK!", maya, leo) == "HE IS QUICK!"
   expect retold("T.J. is quick.", tj, ava) == "She is quick."
+}
+
+test "the name's verbs agree with they, and nobody else's change" {
+  (mayas, sams) = each(
+    ("is the calmest passer we have.", "are the calmest passer we have."),
+    ("DOESN’T quit.", "DON’T quit."),
+    ("should rest.", "should rest."),
+    ("put in the work.", "put in the work."),
+    ("scored and was thrilled.", "scored and were thrilled."),
+    ("works hard, passes well and never quits.", "work hard, pass well and never quit."),
+    ("runs, scores goals and never quits.", "run, score goals and never quit."),
+    ("times her tackles and is always fair.", "time their tackles and are always fair."),
+    ("is a star, isn't she?", "are a star, aren't they?"),
+    ("is quick, and she runs and never quits.", "are quick, and they run and never quit."),
+    ("helps Leo and cheers him on.", "help Leo and cheer him on."),
+    ("was brave, and Leo was too.", "were brave, and Leo was too."),
+    ("knows Maya is needed.", "know Sam is needed."),
+  )
+  expect retold("Maya {mayas}", maya, sam) == "They {sams}"
+}
+
+test "a name's verb is singular even if the lender is a they" {
+  expect retold("Sam tries hard, and they never quit.", sam, zoe)
+    == "They try hard, and they never quit."
+  expect retold("Sam tries hard, and they never quit.", sam, leo)
+    == "He tries hard, and he never quits."
+}
+
+test "a they keeps the name if a later verb may or may not be theirs" {
+  rest = each(
+    "makes runs and passes.",
+    "is kind and cares about everyone.",
+    "is quick and so is Leo.",
+    "is a player who works hard and never quits.",
+    "found Ava and she scores and celebrates.",
+    "says Leo runs and passes the ball.",
+    "says Leo scored and is happy.",
+    "makes sure everyone plays and has fun.",
+    "makes sure the team warms up and stays focused.",
+    "is quick and her shot dips and is hard to stop.",
+    "smiles as the ball flies in and hits the net.",
+    "plays hard and when we lose gets upset.",
+    "plays hard and after we lose is kind.",
+  )
+  expect retold("Maya {rest}", maya, sam) is none
+  expect retold("Maya {rest}", maya, ava) == "She {rest}"
+}
+
+test "a verb that's there on purpose keeps the name, since it can't be changed" {
+  mark = each(Mark { start: 5, key: "runs" }, Mark { start: 20, key: "quits" })
+  sentence = reading.read_text("Maya runs and never quits.", maya, cast(), [mark])[0]
+  expect with_pronoun(sentence, :player(maya.id), :they) is none
 }

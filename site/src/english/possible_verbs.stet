@@ -71,7 +71,7 @@ pub fn after(sentence: [Word], joint: Int, set: Pronouns) -> List<Int> {
 }
 
 // As in "…and after practice helps out" and "…and this season has grown".
-fn opens_phrase(sentence: [Word], at: Int) -> Bool {
+pub fn opens_phrase(sentence: [Word], at: Int) -> Bool {
   if classes.starts_adverb_pair(sentence, at) { return false }
   key = key_at(sentence, at)
   lexicon.prepositions.has(key)

@@ -1,6 +1,6 @@
 // When a borrowed sentence starts with a pronoun in place of the child's name.
 
-import ../english/examples { ava, everyone, hope, james, leo, tj }
+import ../english/examples { ava, everyone, hope, james, leo, sam, tj }
 import ../english/person { Person }
 import ./borrowing
 import ./note { Note }
@@ -58,6 +58,8 @@ test "it stays where the pronoun could be taken for somebody else" {
     (leo, "Leo's dad came."),
     (leo, "Leo thanked the referee, and he smiled."),
     (ava, "Ava and Hope ran."),
+    (sam, "Sam set up Leo."),
+    (sam, "Sam's passes are crisp."),
   )
   expect borrowed(child, note) == "{note} {child.name} sings."
 }
