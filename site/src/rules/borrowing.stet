@@ -11,6 +11,7 @@ import ./kinds { Kind }
 import ./note { Note, is_carried }
 import ./review { Draft, Review, Sentence }
 import ./rewrite { Rewrite }
+import ./slips
 import ./squad
 
 // `siblings` are those of `users` who are the borrower's siblings.
@@ -116,7 +117,15 @@ pub fn placed(rewrite: Rewrite, draft: Draft, place: Int, cast: Cast) -> Rewrite
   (before, text) = (draft.player.note.text[..place], shorter.note().text)
   is_on_same_line =
     not before[previous[0].start..].has('\n') and gap_between(before, text, cast) != "\n"
-  if is_on_same_line and can_only_mean(child, text, previous, cast) { shorter } else { rewrite }
+  is_clear = can_only_mean(child, text, previous, cast)
+    and slip_count(shorter, cast) <= slip_count(rewrite, cast)
+  if is_on_same_line and is_clear { shorter } else { rewrite }
+}
+
+// A pronoun can change how a later word is read, so that it would be flagged.
+fn slip_count(rewrite: Rewrite, cast: Cast) -> Int {
+  all = rewrite.note().sentences(rewrite.owner, cast)
+  all.sum(sentence => Int(slips.slips_in(sentence, rewrite.owner).size))
 }
 
 // It's about the pronoun that the text starts with. After "Leo set up Theo", "He" could be either.

@@ -2,20 +2,26 @@
 
 import ../english/examples { ava, everyone, hope, james, leo, sam, tj }
 import ../english/person { Person }
+import ../english/words
 import ./borrowing
+import ./mending
 import ./note { Note }
 import ./review { Review }
+import ./rewrite { Rewrite }
 import ./squad { Squad }
 
-// The child's note after borrowing Maya's first sentence, with the caret at the "|" or at the end.
-fn borrowed(child: Person, note: Str, mayas: Str = "Maya sings.") -> Text {
+fn squad_of(child: Person, note: Str, mayas: Str) -> Squad {
   var squad = Squad()
   for person in everyone { squad.add(person) }
-  text = note.replace("|", "")
   squad.write(1, Note { text: mayas })
-  squad.write(child.id, Note { text })
+  squad.write(child.id, Note { text: note })
+  squad
+}
 
-  review = Review(squad)
+// The child's note after borrowing Maya's sentence, with the caret at the "|" or at the end.
+fn borrowed(child: Person, note: Str, mayas: Str = "Maya sings.") -> Text {
+  text = note.replace("|", "")
+  review = Review(squad_of(child, text, mayas))
   draft = review.drafts[child.id - 1]
   place = borrowing.place_for(draft, note.find('|') else note.size)
   offered = borrowing.offers_for(draft, review)[0].rewrite
@@ -64,6 +70,11 @@ test "it stays where the pronoun could be taken for somebody else" {
   expect borrowed(child, note) == "{note} {child.name} sings."
 }
 
+test "it stays if the pronoun would get another word flagged" {
+  expect borrowed(leo, "Leo ran.", mayas: "Maya is calm and tries hard, and they love it.")
+    == "Leo ran. Leo is calm and tries hard, and they love it."
+}
+
 test "only a line break before the new sentence counts" {
   expect borrowed(leo, "Leo r|an.\n\nWe won.") == "Leo ran. He sings.\n\nWe won."
   expect borrowed(leo, "Leo ran. |\nWe won.") == "Leo ran. He sings.\nWe won."
@@ -76,4 +87,100 @@ test "only a line break before the new sentence counts" {
 test "the sentence after keeps its name" {
   expect borrowed(leo, "Leo ran. |Leo won.") == "Leo ran. He sings. Leo won."
   expect borrowed(leo, "We ran. |Leo won.") == "We ran. Leo sings. Leo won."
+}
+
+// A sentence's start, with "@" for the child's name, and whether it's that name.
+const starts: List<(Text, Bool)> = [
+  ("@ ran", true), ("@’s shot flew", true), ("@, thank you", true), ("@ and I ran", true),
+  ("We ran", false), ("Well done, @", false), ("Olé", false),
+]
+
+const ends: List<Text> = [". ", "! ", ".\u{a0}", ".\n", ". \n\n", "\n"]
+
+type Picks = List<(u8, u8)> where it.size <= 4
+
+// The model knows where each sentence is, and how it starts, from having built the note.
+test "only the sentence before counts, and the note's own text stays, wherever the caret is" (
+  picks: Picks,
+  who: u8,
+) {
+  (child, with_pronoun) = [(leo, "He sings."), (sam, "They sing."), (tj, "He sings.")][who % 3]
+  texts = picks.map(((start, _)) => starts[start % 7].0.replace("@", child.name))
+  parts = List.filled_by(picks.size, at => "{texts[at]}{ends[picks[at].1 % 6]}")
+  for count in 0..=parts.size {
+    (before, after) = (parts[..count].join(""), parts[count..].join(""))
+    follows_name = count > 0 and starts[picks[count - 1].0 % 7].1 and not parts[count - 1].has('\n')
+    written = borrowed(child, "{before}|{after}")
+    added = written.strip_prefix(before)?.strip_suffix(after) else panic("the note was changed")
+    expect added.trim() == if follows_name { with_pronoun } else { "{child.name} sings." }
+  }
+}
+
+// Each question, once these are all answered in the same way, and the words that are then written.
+fn asked_and_written(take rewrite: Rewrite, answer: Int) -> (List<(Int, List<Text>)>, Note) {
+  var asked = List<(Int, List<Text>)>()
+  while rewrite.doubts().first_where(doubt => not rewrite.answered.has(doubt.start))
+      is some(doubt) {
+    asked.push((doubt.start, doubt.choices.map(choice => choice.text)))
+    rewrite.choose(doubt.start, doubt.choices[answer % doubt.choices.size].sense)
+  }
+
+  (asked, rewrite.note())
+}
+
+// Each has a word after its verb, or else an "is" next would make that verb seem a noun.
+const first_verbs: List<Text> = ["is calm", "never gives up", "zorks us", "won it", "should rest"]
+
+const pieces: List<Text> = [
+  " and", " and", ",", " but", " when", " never", " she", " she", " they", " her", " Maya", " Ava",
+  " is", " isn't", " has", " tries", " passes", " zorks", " put", " the ball", " everyone", " well",
+]
+
+type Words = List<u8> where it.size <= 9
+
+test "the pronoun changes no question, no other name and no wording, and adds no slip" (
+  verb: u8,
+  picks: Words,
+  who: u8,
+  answer: u8,
+) {
+  child = [sam, sam, leo, hope][who % 4]
+  rest = picks.map(pick => pieces[Int(pick) % pieces.size]).join("")
+  var squad = squad_of(child, "{child.name} ran.", "Maya {first_verbs[verb % 5]}{rest}.")
+  for slip in Review(squad).drafts[0].slips {
+    squad.write(1, mending.excused(squad.players[0].note, slip))
+  }
+
+  review = Review(squad)
+  draft = review.drafts[child.id - 1]
+  offer = borrowing.offers_for(draft, review).first() else return
+  placed = borrowing.placed(offer.rewrite, draft, draft.player.note.text.size, review.cast)
+  (asked, written) = asked_and_written(placed, answer)
+  (asked_before, with_name) = asked_and_written(offer.rewrite, answer)
+  expect asked == asked_before
+
+  squad.write(child.id, with_name)
+  slips_before = Review(squad).drafts[child.id - 1].slips
+
+  // A she or a he gets the same words after the pronoun, unless typing those would add a slip.
+  if child.pronouns != :they {
+    pronoun = Note { text: if child.pronouns == :he { "He" } else { "She" } }
+    typed = with_name.spliced(0, child.name.size, pronoun)
+    squad.write(child.id, typed)
+    adds_slip = Review(squad).drafts[child.id - 1].slips.size > slips_before.size
+    expect written == if adds_slip { with_name } else { typed }
+  }
+
+  for name in [child.name[..], "Ava"] {
+    expect names_after_first(written.text, name) == names_after_first(with_name.text, name)
+  }
+
+  squad.write(child.id, written)
+  read_back = Review(squad).drafts[child.id - 1]
+  expect read_back.sentences.map(sentence => sentence.outline.whole) == [offer.wording]
+  expect read_back.slips.map(slip => slip.text) == slips_before.map(slip => slip.text)
+}
+
+fn names_after_first(text: Str, name: Str) -> Int {
+  words.split(text)[1..].count(word => word.text == name)
 }
