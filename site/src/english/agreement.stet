@@ -26,6 +26,9 @@ pub fn with_verbs(sentence: [Word]) -> List<Word> {
 
 // Adds the verbs of a pronoun that has been put at the start of a sentence since it was read.
 pub fn with_verbs_of_first(sentence: [Word]) -> List<Word> {
+  require not sentence.is_empty()
+  claim is_marked(result, sentence) and has_second_verbs(result, sentence, 0)
+
   var marked = sentence.list()
   if subject_at(sentence, 0) is some(set) { mark_verbs_of(edit marked, sentence, 0, set) }
   marked

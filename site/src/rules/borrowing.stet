@@ -107,6 +107,15 @@ pub fn place_for(draft: Draft, caret: Int) -> Int {
 // The sentence as it's to be written at this place. Directly after one that starts with the child's
 // name, it starts with their pronoun instead, if it can.
 pub fn placed(rewrite: Rewrite, draft: Draft, place: Int, cast: Cast) -> Rewrite {
+  claim Rewrite { ..result, passage: rewrite.passage } == rewrite
+  claim result == rewrite
+    or (leading_names.is_shortened(rewrite.passage, result.passage, rewrite.from)
+      and follows_name(draft, place, rewrite.owner))
+
+  // The page adds no line break before the pronoun.
+  claim result == rewrite
+    or gap_between(draft.player.note.text[..place], result.note().text, cast) != "\n"
+
   child = rewrite.owner
   previous = trimmed(draft.sentence_at(place - 1)?.words else [])
   if not leading_names.starts_with_name(previous, :player(child.id)) { return rewrite }
@@ -122,13 +131,26 @@ pub fn placed(rewrite: Rewrite, draft: Draft, place: Int, cast: Cast) -> Rewrite
   if is_on_same_line and is_clear { shorter } else { rewrite }
 }
 
+// The last sentence that starts before this place starts with the child's name, on the same line.
+spec fn follows_name(draft: Draft, place: Int, child: Person) -> Bool {
+  sentence = draft.sentences.last_where(each => starts_before(each, place)) else return false
+  first = sentence.words.first_where(word => not word.text.is_empty()) else return false
+  leading_names.is_own_name(first, :player(child.id))
+    and 0 <= first.start <= place <= draft.player.note.text.size
+    and not draft.player.note.text.bytes[first.start..place].has('\n')
+}
+
+spec fn starts_before(sentence: Sentence, place: Int) -> Bool {
+  sentence.words.first() is some(word) and word.start < place
+}
+
 // A pronoun can change how a later word is read, so that it would be flagged.
 fn slip_count(rewrite: Rewrite, cast: Cast) -> Int {
   all = rewrite.note().sentences(rewrite.owner, cast)
   all.sum(sentence => Int(slips.slips_in(sentence, rewrite.owner).size))
 }
 
-// It's about the pronoun that the text starts with. After "Leo set up Theo", "He" could be either.
+// Whether the text's first pronoun is surely the child. After "Leo set up Theo", "He" isn't.
 fn can_only_mean(child: Person, text: Str, previous: [Word], cast: Cast) -> Bool {
   var sentence = cast.mark_names(words.split(text), child.id)
   referents.mark_pronouns(edit sentence, previous, child, cast)

@@ -4,6 +4,7 @@
 // Each word is judged alone. So however the grammar reads a sentence, and even if it guesses wrong,
 // changing a name or a pronoun can't change the wording.
 
+import ../english/leading_names
 import ../english/person { Person }
 import ../english/pronouns
 import ../english/retelling
@@ -84,4 +85,14 @@ pub proof fn adapting_keeps_wording(passage: [Word], from: Who, to: Person, name
   claim wording_of(adapted, names) == wording_of(passage, names)
 
   prove every at, word in passage { gist(word, names) == gist(adapted[at], names) }
+}
+
+// It has that wording too with a pronoun in place of its first name.
+pub proof fn shortening_keeps_wording(before: [Word], after: [Word], who: Who, names: Names) {
+  require leading_names.is_shortened(before, after, who)
+  require every word in before { is_well_read(word) }
+
+  claim wording_of(after, names) == wording_of(before, names)
+
+  prove every at, word in before { gist(word, names) == gist(after[at], names) }
 }
