@@ -65,8 +65,8 @@ It opens on a sample squad. **Start your own squad** takes a pasted list of name
     - The name is a first name, a full name or a nickname, and in the sentence before it may have "'s". After a line break the name stays, even if the page added the break. The opening isn't a sentence before.
     - It's replaced only where the child's verb comes next, past any adverbs, as in "Leo is", "Leo never gives up" and "Leo should". So it stays before "'s", a comma or "and".
     - It also stays wherever the page is in doubt: if either word may not be the name, if the pronoun could mean somebody else by rule 2, as after "Leo set up Theo" or "Leo's dad came", or if a second verb may or may not be a they's, as in "Sam makes runs and passes" and "Sam says Leo runs and has fun". Otherwise a they's verbs change to agree. The pronoun adds no question, and isn't used if it would get another word flagged.
-    - The list of sentences to borrow shows the name, and a question shows the sentence as it will be written. Typing, pasting, mending a slip, editing a player, and the opening and closing never put a pronoun in place of a name.
-    - **The limit:** the page can take a noun for the child's verb, and can miss somebody whom the pronoun could mean, as after "Leo thanked his dad". A verb that rule 1 doesn't look at can stay singular after "They". The page doesn't look at the sentence after, so two in a row can still start with the name. Once it's written, the pronoun is as if it had been typed: it stays if the sentence before is changed, and the list shows it to other players if it takes the sentence from this note.
+    - The list of sentences to borrow shows the name, for as long as some note's copy has it, and a question shows the sentence as it will be written. Typing, pasting, mending a slip, editing a player, and the opening and closing never put a pronoun in place of a name.
+    - **The limit:** the page can take a noun for the child's verb, and can miss somebody whom the pronoun could mean, as after "Leo thanked his dad". A verb that rule 1 doesn't look at can stay singular after "They". The page doesn't look at the sentence after, so two in a row can still start with the name. Once it's written, the pronoun is as if it had been typed, so it stays if the sentence before is changed. The list can then show the pronoun too.
 
 The brief left these open:
 
@@ -95,7 +95,7 @@ Given that reading, these are proved for every input. A proof says nothing about
 
 - A borrowed sentence is left as it was offered, unless its first word is surely the child's name, the last sentence to start before its place starts with that child's name, and no line break has come since. The page adds no line break before the pronoun either, which is checked on every call, before any question is answered.
 - Otherwise that first word becomes the child's pronoun, and isn't asked about. No later name changes, and no other word does but a verb that's read as the child's. For a they, each word that's found as a possible second verb is one of those. The sentence keeps its wording.
-- That the name does give way wherever rule 10 says, finding the child's verb, and the doubts that keep the name are only tested. So are that the pronoun adds no question, that only borrowing does this, and that the sentences already in the note stay as they were.
+- That the name does give way wherever rule 10 says, finding the child's verb, and the doubts that keep the name are only tested. So are that the pronoun adds no question, that the list shows the name, that only borrowing does this, and that the sentences already in the note stay as they were.
 
 **Teammates**
 

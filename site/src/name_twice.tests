@@ -33,6 +33,15 @@ test "the list shows the name, and a click writes the pronoun as one step for Un
   expect tab.value("Note") == season and tab.is_disabled("Undo")
 }
 
+test "the list still shows the name once an earlier note has the pronoun" {
+  tab = open_leos(["", season, "Sam is the calmest passer we have."])
+  pick(tab, leos)
+  open_note(tab, "James")
+  expect tab.texts(css(".offer .sentence"))
+    == ["James had a great season.", "James is the calmest passer we have."]
+  expect tab.texts(css(".offer small")) == ["Written for Leo", "Written for Leo and Sam"]
+}
+
 test "the name comes back after a pronoun, and stays later in a sentence" {
   tab = open_leos([
     "{mayas} Maya never gives up. Maya should work on her left foot, and I told Maya so.",

@@ -32,10 +32,14 @@ pub fn offers_for(borrower: Draft, review: Review, frames: Map<Int, Frame> = Map
   )
 
   var offers = List<Offer>(), seen = Set<Text>()
+
+  // Where each offer is that may have lost its name. A later note's that has the name replaces it.
+  var nameless = Map<Text, Int>()
   for lender in review.drafts {
-    for sentence in lender.sentences {
+    for at, sentence in lender.sentences {
       wording = sentence.outline.whole
-      if seen.has(wording) or borrower.passages.has_sentence(sentence.outline) { continue }
+      is_wanted = not seen.has(wording) or (nameless.has(wording) and has_name_first(lender, at))
+      if not is_wanted or borrower.passages.has_sentence(sentence.outline) { continue }
       if not can_travel(sentence, lender, person) { continue }
       if [lender.id(), person.id].any(id => frames.get(id)?.is_repeated_by(sentence) == true) {
         continue
@@ -50,17 +54,36 @@ pub fn offers_for(borrower: Draft, review: Review, frames: Map<Int, Frame> = Map
         owner: person,
       }
 
-      offers.push(Offer {
+      offer = Offer {
         wording,
         rewrite,
         kind: sentence.kind(),
         siblings: users.filter(id => siblings.has(id)),
         users,
-      })
+      }
+
+      if nameless.swap_remove(wording) is some(position) {
+        offers[position] = offer
+      } else {
+        if may_have_lost_name(lender, at) { nameless[wording] = offers.size }
+        offers.push(offer)
+      }
     }
   }
 
   offers.sorted_by(offer => not offer.siblings.is_empty())
+}
+
+fn has_name_first(draft: Draft, at: Int) -> Bool {
+  leading_names.starts_with_name(trimmed(draft.sentences[at].words), :player(draft.id()))
+}
+
+// It starts with a pronoun where `placed` could have put one.
+fn may_have_lost_name(draft: Draft, at: Int) -> Bool {
+  at > 0
+    and draft.sentences[at].words[0].sense == :pronoun(:player(draft.id()), :subject)
+    and draft.sentences[at - 1].words.last()?.space.has('\n') == false
+    and has_name_first(draft, at - 1)
 }
 
 // A sentence stays home if it has a slip, or would make no sense for the borrower.

@@ -18,6 +18,13 @@ test "each sentence is offered once, unless the note has it, and a sister's come
   ]) == ["Maya jumps.", "She hums.", "She sings."]
 }
 
+test "a sentence that may have lost its name is offered with it, if another note has that" {
+  expect offered(["", "Leo ran. He sings. He hums.", "They sing. Sam hums.", "", " James sings."])
+    == ["Maya ran.", "Maya sings.", "She hums."]
+  expect offered(["", "Leo ran. He sings.", "They sing."]) == ["Maya ran.", "She sings."]
+  expect offered(["", "Leo ran.\nHe sings.", "Sam sings."]) == ["Maya ran.", "She sings."]
+}
+
 test "a sentence that would go wrong isn't offered" {
   expect offered(["", "Leo found Maya. Sam is quick. They laugh a lot. Leo waved."])
     == ["Maya waved."]
