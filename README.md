@@ -11,7 +11,7 @@ An editor for a youth soccer coach's end-of-season notes. It adapts borrowed sen
 
 It opens on a sample squad. **Start your own squad** takes a pasted list of names.
 
-- **Write.** Pick a player and type. Click a sentence on the right to borrow it, or paste from another note. A borrowed sentence gets a line break where a missing period would join it to its neighbor. Shared passages are shaded, and under the note is what it still needs. The squad list shows who lacks a specific compliment or something to work on.
+- **Write.** Pick a player and type. Click a sentence on the right to borrow it, or paste from another note. A borrowed sentence gets a line break where a missing period would join it to its neighbor, and may start with a pronoun in place of the name (rule 10). Shared passages are shaded, and under the note is what it still needs. The squad list shows who lacks a specific compliment or something to work on.
 - **Open and close.** The squad has one opening and one closing, which show round each note. Edit either from any player's note, worded for that player, and read anyone's version before saving. Either can be left off for one player, and put back.
 - **Compare.** A pitch has a line between each two notes that overlap, and any two can be read side by side.
 - **Hand out.** Print the notes as cards, copy one, or download them all. Each has the opening, the note, the closing and the sign-off, and a blank note gets no card.
@@ -94,7 +94,7 @@ Given that reading, these are proved for every input. A proof says nothing about
 **A pronoun in place of the name**
 
 - A borrowed sentence is left as it was offered, unless its first word is surely the child's name, the last sentence to start before its place starts with that child's name, and no line break has come since. The page adds no line break before the pronoun either, which is checked on every call, before any question is answered.
-- Otherwise that first word becomes the child's pronoun, and isn't asked about. No later name changes, and no other word does but a verb that's read as the child's. For a they, each word that's found as a possible second verb is one of those. The sentence keeps its wording.
+- If it's changed, that first word becomes the child's pronoun, and isn't asked about. No later name changes, and no other word does but a verb that's read as the child's. For a they, each word that's found as a possible second verb is one of those. The sentence keeps its wording.
 - That the name does give way wherever rule 10 says, finding the child's verb, and the doubts that keep the name are only tested. So are that the pronoun adds no question, that the list shows the name, that only borrowing does this, and that the sentences already in the note stay as they were.
 
 **Teammates**
