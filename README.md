@@ -78,65 +78,73 @@ The brief left these open:
 
 ## What's proved, and what's only tested
 
-The page first reads each word as a name, a pronoun, a verb or none of those, and decides whom it's about. **Whether that reading is right is only tested.** It goes by English word lists and rules of thumb, so an unusual sentence can be misread without a question being asked. Read a note before you hand it out.
+The page first reads a note. It finds where each sentence ends, which words are names, pronouns and verbs, whom each is about, and which could mean more than one thing. **Whether that reading is right is only tested.** It goes by English word lists and rules of thumb, so even an everyday sentence can be misread with no question. It cuts a sentence in two at "8 a.m.", for one, and takes the "he" of "Leo plays like Messi did when he was young" for Leo.
 
-Given that reading, these are proved for every input. A proof says nothing about a call that panics or never ends.
+**Whether a new word is the right one is only tested too.** That covers a verb's two forms, such as "tries" and "try", and whether "she's" becomes "they're" or "they've". It also covers the form of a name, capitals and curly apostrophes. A child with no surname gets their first name in its place, as in "Mrs. Sam".
+
+REVIEWS.md has the mistakes that are known. Read a note before you hand it out.
+
+Given that reading and those forms, these are proved for every input. A proof says nothing about a call that panics or never ends.
 
 **Adapting**
 
-- In the note that's written, each of the player's pronouns has the new player's form for its role, and each verb that follows one is plural for "they" and singular otherwise. That "tries" is the right spelling, and the capitals and curly apostrophes of the new words, are only tested.
+- In an adapted passage, the player's name becomes the new player's, and so does each of their pronouns, in the same role. Each verb that's read as that pronoun's takes its plural form for "they", and its singular form otherwise.
 - Every other word and space is as it was, including a teammate's name, pronouns and verbs. The two exceptions are that a new name may lose its period before another, and an apostrophe after a new name may gain an "s". When they do is only tested. The preview has the very words that will be written.
-- If two readings of a word would be written differently, there's a question that offers both, and no other word is asked about. An answer changes the reading of that word alone. A borrowed, pasted or mended passage that has a question goes into a note only through the step that accepts the answers, and only once each question has one. The questions under **Edit player** are only tested, and so are showing none as chosen at first, and finding a "they" that may be more than one.
-- Each word that's found as a possible second verb of the player's pronoun either takes the form for the new pronouns, or that form is on offer in a question. This leaves out a verb that leads another pronoun, as in "and wasn't he pleased?" Finding those words is only tested, on sentences that are built round made-up verbs.
-- The last step of reading a sentence gives "her" both its roles, unless it's found to be in one of rule 9's three places. Outside them, a "her" that may mean the player is then asked about for a he or a they, with both forms on offer. Finding those places, the question on "his", and that every way of changing a pronoun goes through that step are only tested, on sentences that are built round the word.
-- Choosing the passage to adapt, whom it's from and for, and where it goes, is only tested.
+- If the page finds two readings of a word that would be written differently, there's a question that offers both. No other word is asked about, and an answer changes the reading of that word alone.
+- A borrowed, pasted or mended passage goes into a note only once each of its questions is answered and the answers are accepted. The questions under **Edit player** are only tested, and so is that no answer starts out chosen.
+- Each word that's found as a possible second verb of the player's pronoun is either made to agree or asked about, with the form that agrees on offer. This leaves out a verb that comes just before another pronoun, as in "and wasn't he pleased?"
+- A "her" that may mean the player is asked about for a he or a they, with both forms on offer, unless it's found to be in one of rule 9's three places. This is proved of one step in reading a sentence. That borrowing, pasting, mending and editing all take that step is only tested, and so is the question on "his".
+- Choosing the passage to adapt, whom it's from and for, and where it goes, is only tested. Pasted text is adapted only if the page finds it, letter for letter, in another player's note as it is now or was when the text was copied.
 
 **A pronoun in place of the name**
 
-- A borrowed sentence is left as it was offered, unless its first word is surely the child's name, the last sentence to start before its place starts with that child's name, and no line break has come since. The page adds no line break before the pronoun either, which is checked on every call, before any question is answered.
-- If it's changed, that first word becomes the child's pronoun, and isn't asked about. No later name changes, and no other word does but a verb that's read as the child's. For a they, each word that's found as a possible second verb is one of those. The sentence keeps its wording.
-- That the name does give way wherever rule 10 says, finding the child's verb, and the doubts that keep the name are only tested. So are that the pronoun adds no question, that the list shows the name, that only borrowing does this, and that the sentences already in the note stay as they were.
+- A borrowed sentence loses the child's name only if that's its first word, the sentence before starts with the name too, and no line break comes between. That the page won't have to add a line break there is checked on every call, before any question is answered.
+- The name then becomes the child's pronoun, which isn't asked about. Nothing else changes but the child's verbs, and for a they each word that's found as a possible second verb is made to agree. It still counts as the same sentence.
+- The rest of rule 10 is only tested. That includes that the name does give way wherever it should, the doubts that keep it, and that the sentences already in the note stay as they were.
 
 **Teammates**
 
-- Every word that's read as a teammate's name is reported as a slip unless it's marked as on purpose, and the player's own name never is. A word counts as on purpose exactly when a mark has its place and its spelling.
+- Every word that's read as a teammate's name is reported as a slip unless it's marked as on purpose, and the player's own name never is. A mark goes for one word in one place, and only while that word is spelled the same.
 - Typing, pasting and borrowing keep each mark outside the text that's replaced, at its new place. Typing adds none, and "It's on purpose" adds one for that mention alone.
-- Adapting carries a teammate's mark into the new note, and excuses no name that wasn't excused. It marks a pronoun that's surely a teammate's if it could be taken for the owner's, and a "they" that's kept as a plural in a she or he player's note, but never one that could mean the owner. That the new text is cut into the same words when it's read again, so that the marks land on them, is only tested.
+- A teammate's name that's on purpose stays so when it's adapted, and no other name becomes so.
+- Adapting also marks two kinds of pronoun as on purpose. One is surely a teammate's, but is spelled like the new player's. The other is a "they" that's kept as a plural in a she or he player's note. It adds no mark to a pronoun that could mean the new player.
+- That those marks are still on their words when the new note is read is only tested.
 
 **The same sentence**
 
-- Two sentences whose words differ only in names, pronouns, punctuation and the two forms of a verb have the same wording. Both forms of any verb count alike. Their stems are proved equal, and a word whose other form would be something else, as "his" is for "hi", is checked for on every call and given no other form.
-- An adapted sentence has the wording of its source, whoever it's for and whatever the coach answers.
+- Two sentences count as the same if their words differ only in names, pronouns, punctuation and the two forms of a verb. A word such as "hi", whose other form would be a different word, is given no other form. That's checked on every call.
+- An adapted sentence counts as the same as its source, whoever it's for and whatever the coach answers.
 - Two passages that match word for word, apart from names, pronouns and verb endings, are cut into sentences in the same places if their spaces and their other capitals match.
-- These stop at the words. That a borrowed sentence still has its wording once it's written out and read again is only tested, with random sentences and awkward names. So is that sentences with other words count as different.
+- These are about a sentence before it's written into a note. That it still counts as the same once it's there is only tested, with random sentences and awkward names. So is that sentences with other words count as different.
 
 **Comparing**
 
-- A word counts as shared exactly when the other note has its whole sentence, or five words in a row that include it. A note's percentage is the share of its words that do, rounded down, and is 0 only if none does. A pair's is the larger of its two.
-- A review has each player's own note, with exactly the slips of its sentences. It lists every two notes that share a word in that way and no others, with their true figures, and the most urgent first.
-- Rereading the open note gives what a fresh review would, apart from a slip in the word that's being typed. That the page passes it the right note and answers is checked after every event of the page tests.
+- A word counts as shared exactly when the other note has its whole sentence, or five words in a row that include it. The five have to be within one sentence in both notes, and names and pronouns aren't counted.
+- A note's percentage is the share of its counted words that are shared, rounded down, and is 0 only if none is. A pair's is the larger of its two.
+- Each player is checked on their own note, and has exactly the slips of its sentences. The list of pairs has every two notes that share a word in that way and no others, with their true figures. Those that are too alike come first, and siblings first among them.
+- While a note is typed in, only that note is read again. This gives the same results as reading them all, apart from a slip in the word that's being typed. That the page hands this step the right note and answers is only tested.
 - A word gets the strongest shade exactly when a sibling is among those who share it, and a pair is too alike exactly from the limits above. Putting the shades on the text is only tested, against a slow search.
 
 **The checklist**
 
-- A note is said to have no advice, or no compliment, exactly when none of its sentences is of that kind, by the coach's choice or else by the guess. A row of dashes takes no choice as advice. It's ready exactly when it has both ticks, no slips and no note that's too like it. Its repeats count as slips, and so do those of its opening and closing.
-- So in a fresh review, a ready note has no unmarked teammate's name, and shares under 50% with any other note and under 20% with a sibling's, in either direction.
+- A note is said to have no advice, or no compliment, exactly when none of its sentences is of that kind, by the coach's choice or else by the guess. Choosing advice for a row of dashes doesn't count. A note is ready exactly when it has both ticks, no slips and no note that's too like it. Its repeats count as slips, and so do those of its opening and closing.
+- So, apart from a word that's still being typed, a ready note has no unmarked teammate's name, and shares under 50% with any other note and under 20% with a sibling's, in either direction.
 - A note has the compliment tick exactly when the coach's saved choice for one of its sentences is a compliment, and no other note has that sentence or over half of it. Until then, the sentence to ask about is the first unanswered guess that isn't shared. Guessing the kinds is only tested.
 - A note has the tick for something to work on exactly when the coach's saved choice for one of its sentences says so, and that sentence has a word in it. Until then, the sentence to ask about is the first unanswered guess at advice. Which answers a question offers, and what each one saves, are only tested.
-- When names change, a sentence keeps the answer of one in the same note that had the same wording, with the old and new names left out. If two answered sentences have become the same, they get one of the two answers. No other saved answer is added or changed. That a renamed sentence does match its old self, and keeping an answer through reloads, are only tested.
+- When names change, a sentence keeps the answer of one in the same note that was the same apart from the old and new names. If two answered sentences have become the same, they get one of the two answers. No other saved answer is added or changed. That a renamed sentence does match its old self, and keeping an answer through reloads, are only tested.
 - Writing one player's note changes no other player's, and no two players have the same id.
 
 **The opening and closing**
 
-Each is saved as words with blanks. A blank is for the child's name, or for a pronoun, a verb or a noun in its three forms.
+Each is saved as words with blanks. A blank is for the child's name, or for a pronoun, a verb or a noun in its three forms. What's said here of saving an edit, and of editing a player, is proved for each word by itself. Putting those words together in order is only tested.
 
 - In a child's version, each blank has that child's name or the form for their pronouns, and every other word and space is as it was saved. When a name loses its last period, or an apostrophe after it gains an "s", is only tested.
-- A newly typed word that's read as the player's name or pronoun becomes a blank. The blank that's made for a pronoun has the right form for its role, apart from the one that the coach typed, and that for a verb which agrees is plural for "they" and singular otherwise. That those blanks end up in their places is only tested, and so are nouns and mending.
+- A newly typed word that's read as the player's name or pronoun becomes a blank. A pronoun's blank keeps the form that the coach typed, and has the other two forms for the same role. The blank for a verb that agrees is plural for "they" and singular otherwise. Nouns and mending are only tested.
 - A word that's found to have been left alone is saved as it was. Finding the sentences that were left alone, and the mentions in those that weren't, is only tested.
 - An edit or a mend gives nothing to save until each of its questions has an answer. That these are all the questions that a she, a he or a they would raise is only tested.
 - Editing a player turns no blank into anything else, and no other word into a blank. Rewriting their mentions is only tested.
-- No opening or closing changes a review, which has every note, alike figure and answer. Nor do they change who has a compliment or something to work on. That the page's buttons for them write nothing else is only tested.
-- A ready player has no unmarked teammate's name in their opening or closing, and no sentence in their note with the wording of one there. "It's on purpose" marks one word, and changes nothing else.
+- No opening or closing changes a note, an alike figure, an answer, or who has a compliment or something to work on. That the page's buttons for them write nothing else is only tested.
+- A ready player has no unmarked teammate's name in their opening or closing, and no sentence in their note that counts as the same as one there. "It's on purpose" marks one word, and changes nothing else.
 - Taking out the repeats, keeping them from being borrowed, and the order on a card are only tested.
 
 **Saving**
