@@ -29,6 +29,23 @@ pub fn choose_words(tab: BrowserTab, wanted: [Str]) {
   }
 }
 
+pub fn choices(tab: BrowserTab) -> List<Text> { tab.texts(css(".choices button")) }
+
+// Gives these answers to the questions in turn, and can't finish before the last.
+pub fn reply(tab: BrowserTab, answers: [Str], finish: Str = "Use these words") {
+  expect tab.count(css(".choices")) == answers.size
+  expect tab.count(css(".choices [aria-pressed=true]")) == 0
+  for at, word in answers {
+    expect tab.is_disabled(finish)
+    tab.click(css(".choices:nth-of-type({at + 1}) button", text: word))
+  }
+
+  tab.click(finish)
+}
+
+// The words that are flagged in the open note, and in its opening and closing.
+pub fn flagged(tab: BrowserTab) -> List<Text> { tab.texts(css(".slip")) }
+
 // Answers the question that's asked for this need.
 pub fn answer(tab: BrowserTab, need: Need, label: Str) {
   tab.click(css(".checks .need-{need.name} button", text: label))

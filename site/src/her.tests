@@ -1,23 +1,11 @@
 // "Her" becomes either "him" or "his", and the page asks which wherever the words leave it open.
 
-import test_tabs { BrowserTab, css }
-import ./helpers { bookends_of, draft_bookend, note_of, open_note, open_with, save_bookend }
+import test_tabs { css }
+import ./helpers {
+  bookends_of, choices, draft_bookend, note_of, open_note, open_with, reply, save_bookend,
+}
 
 with test_tabs
-
-fn choices(tab: BrowserTab) -> List<Text> { tab.texts(css(".choices button")) }
-
-// Gives these answers to the questions in turn, and can't finish before the last.
-fn reply(tab: BrowserTab, answers: [Str], finish: Str = "Use these words") {
-  expect tab.count(css(".choices")) == answers.size
-  expect tab.count(css(".choices [aria-pressed=true]")) == 0
-  for at, word in answers {
-    expect tab.is_disabled(finish)
-    tab.click(css(".choices:nth-of-type({at + 1}) button", text: word))
-  }
-
-  tab.click(finish)
-}
 
 test "a closing asks about each her, once for the whole squad" {
   tab = open_with([])

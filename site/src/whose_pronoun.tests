@@ -1,0 +1,86 @@
+// A pronoun that could be somebody else's is asked about, and can be kept.
+
+import test_tabs { BrowserTab, css }
+import ./helpers {
+  bookends_of, choices, draft_bookend, flagged, note_of, open_note, open_with, reply,
+}
+
+with test_tabs
+
+const hurt = "Ava got hurt in the final. Maya stayed with her."
+
+// This is Maya's note, with Ava's name on purpose.
+fn open_about_ava(text: Str) -> BrowserTab {
+  tab = open_with([text])
+  tab.click("It’s on purpose")
+  tab
+}
+
+test "pasting asks about a teammate's pronoun, though the child is named before it" {
+  tab = open_about_ava(hurt)
+  open_note(tab, "Leo")
+  tab.paste("Note", hurt)
+  expect choices(tab) == ["her (Ava)", "him (Leo)"]
+  reply(tab, ["her (Ava)"])
+  expect tab.value("Note") == "Ava got hurt in the final. Leo stayed with her."
+  expect flagged(tab).is_empty()
+}
+
+test "so does borrowing its sentence alone, and the list says so" {
+  tab = open_about_ava(hurt)
+  open_note(tab, "Leo")
+  expect tab.texts(css(".offer small")) == ["Written for Maya", "Written for Maya · has a question"]
+  tab.click(css(".offer", showing: "Leo stayed"))
+  reply(tab, ["her (Ava)"])
+  expect tab.value("Note") == "Leo stayed with her." and flagged(tab).is_empty()
+}
+
+test "so does editing either player" {
+  (name, pronouns, word, right) = each(
+    ("Maya", "he/him", "her (Ava)", "Ava got hurt in the final. Maya stayed with her."),
+    ("Ava", "they/them", "them (Ava)", "Ava got hurt in the final. Maya stayed with them."),
+  )
+  tab = open_about_ava(hurt)
+  open_note(tab, name)
+  for label in ["Edit player", pronouns] { tab.click(label) }
+  reply(tab, [word], finish: "Save")
+  expect note_of(tab, "Maya") == right and flagged(tab).is_empty()
+}
+
+test "it's asked about whatever its role, and if the teammate is named after it" {
+  text = each(
+    "Ava was new this year. Maya made her feel welcome.",
+    "Maya cheered for her, and Ava never forgot it.",
+  )
+  tab = open_about_ava(text)
+  open_note(tab, "Leo")
+  tab.paste("Note", text)
+  expect choices(tab).has("him (Leo)")
+  reply(tab, ["her (Ava)"])
+  expect tab.value("Note") == text.replace("Maya", "Leo") and flagged(tab).is_empty()
+}
+
+test "a pronoun after a stranger's name is asked about, but not one after a month" {
+  tab = open_with([
+    "",
+    "His coach Dan says he is ready. Leo is tall. In September he hid from the ball.",
+  ])
+  tab.click(css(".offer", showing: "Dan"))
+  expect choices(tab) == ["he (someone else)", "she (Maya)"]
+  reply(tab, ["he (someone else)"])
+  expect tab.value("Note") == "Her coach Dan says he is ready." and flagged(tab).is_empty()
+
+  tab.type("Note", "")
+  tab.click(css(".offer", showing: "September"))
+  expect tab.value("Note") == "In September she hid from the ball."
+}
+
+test "a closing asks once, and what's kept is no slip for anyone" {
+  tab = open_with(["", ""])
+  open_note(tab, "Leo")
+  draft_bookend(tab, :closing, "His coach Dan says he is ready.")
+  reply(tab, ["he (someone else)"], finish: "Save")
+  expect bookends_of(tab, "Maya") == ["Her coach Dan says he is ready."] and flagged(tab).is_empty()
+  expect bookends_of(tab, "Sam") == ["Their coach Dan says he is ready."]
+    and flagged(tab).is_empty()
+}
