@@ -27,7 +27,10 @@ It opens on a sample squad. **Start your own squad** takes a pasted list of name
    - A verb that the coach has said is on purpose, as in "I suggest that she practice", is never changed.
 2. **A teammate who's mentioned on purpose keeps their own name and pronouns.** Any teammate's name is flagged until the coach mends it or says that this one mention is on purpose.
    - A word that may or may not be the player's name is asked about before it's replaced or left behind, as in "proud of April", "Hope you rest", a surname by itself, or "long" for a boy called Long. So is a name that two teammates share, when one of them is edited.
-   - A pronoun is asked about if it could mean somebody in its sentence, a teammate in the one before, or somebody who opens that one. The doubt goes on from pronoun to pronoun until the player is named or the paragraph ends.
+   - **A pronoun that fits a teammate who's named in its sentence, or the one before, never becomes the child's unasked.** The page asks, with keeping it on offer, even if the child is named first, as in "Ava got hurt. Maya stayed with her." It asks when that teammate's pronouns are edited, too.
+   - It also asks where a pronoun follows, in its sentence, an unfamiliar capitalized word that isn't the first, as in "His coach Dan says he is ready". Months and days are familiar. And it asks if the pronoun could mean somebody such as "her mom", earlier in its sentence or at the start of the one before. A doubt goes on from pronoun to pronoun until the player is named or the paragraph ends.
+   - These hold for borrowing, pasting, mending a slip, editing a player, and the opening and closing. A pronoun that's kept isn't flagged. Nothing is asked if it would be spelled the same either way, or if it plainly follows the one teammate who's being edited or whose name is being mended, as in Maya's "Maya set up Leo for his goal".
+   - **The limit on pronouns:** one can still be taken for the child's with no question if its owner is a stranger who's named first, later or in the sentence before, or whose name is a word that the page knows, as in "Dan says he is ready" and "like Young did when he played". So can that of somebody with no name, as in "When another player fell, Leo helped him up".
    - **A "they" may be more than one.** Before it changes a they player's pronoun, the page also asks, with keeping it and its verbs on offer, in two places. One is where "they" or "them" comes directly before "all", "both" or "each", or "them" comes after one of those and "of". The other is where the sentence before names a teammate of that player, whatever that teammate's pronouns are. This holds for borrowing, pasting, mending a slip and editing a player, and the doubt goes on as any other does. One that's kept as "more than one" counts as on purpose in a she or he player's note. **Its limit:** a plural "they" anywhere else can still be taken for the player with no question, as in "They're all fond of Sam" and "Sam found Leo and they celebrated together".
    - **The limit:** a word that's probably not a name isn't flagged in a teammate's note. That's "in April", "Hope you rest", a surname with no "the" or title before it, and an everyday name such as "grace" without its capital, which isn't asked about either. A name that the note's owner shares is taken to be the owner's. So is the "Grace" of "Grace under pressure" in Grace's own note.
 3. **Two sentences that differ only in name and pronouns always count as the same sentence.** Capitals and punctuation are ignored too, and so are the verb endings that follow from a pronoun.
@@ -64,7 +67,7 @@ It opens on a sample squad. **Start your own squad** takes a pasted list of name
 10. **A borrowed sentence loses the child's name only at its start, and only directly after a sentence that starts with it.** It gets the child's pronoun there, with no question, so "Leo had a great season." is followed by "He is the calmest passer we have." Borrowing changes no sentence that's already in a note, and is one step for Undo.
     - The name is a first name, a full name or a nickname, and in the sentence before it may have "'s". After a line break the name stays, even if the page added the break. The opening isn't a sentence before.
     - It's replaced only where the child's verb comes next, past any adverbs, as in "Leo is", "Leo never gives up" and "Leo should". So it stays before "'s", a comma or "and".
-    - It also stays wherever the page is in doubt: if either word may not be the name, if the pronoun could mean somebody else by rule 2, as after "Leo set up Theo" or "Leo's dad came", or if a second verb may or may not be a they's, as in "Sam makes runs and passes" and "Sam says Leo runs and has fun". Otherwise a they's verbs change to agree. The pronoun adds no question, and isn't used if it would get another word flagged.
+    - It also stays wherever the page is in doubt: if either word may not be the name, if the pronoun could mean somebody else by rule 2, as in or after "Leo set up Theo", or after "Leo's dad came", or if a second verb may or may not be a they's, as in "Sam makes runs and passes" and "Sam says Leo runs and has fun". Otherwise a they's verbs change to agree. The pronoun adds no question, and isn't used if it would get another word flagged.
     - The list of sentences to borrow shows the name, for as long as some note's copy has it, and a question shows the sentence as it will be written. Typing, pasting, mending a slip, editing a player, and the opening and closing never put a pronoun in place of a name.
     - **The limit:** the page can take a noun for the child's verb, and can miss somebody whom the pronoun could mean, as after "Leo thanked his dad". A verb that rule 1 doesn't look at can stay singular after "They". The page doesn't look at the sentence after, so two in a row can still start with the name. Once it's written, the pronoun is as if it had been typed, so it stays if the sentence before is changed. The list can then show the pronoun too.
 
@@ -78,7 +81,7 @@ The brief left these open:
 
 ## What's proved, and what's only tested
 
-The page first reads a note. It finds where each sentence ends, which words are names, pronouns and verbs, whom each is about, and which could mean more than one thing. **Whether that reading is right is only tested.** It goes by English word lists and rules of thumb, so even an everyday sentence can be misread with no question. It cuts a sentence in two at "8 a.m.", for one, and takes the "he" of "Leo plays like Messi did when he was young" for Leo.
+The page first reads a note. It finds where each sentence ends, which words are names, pronouns and verbs, whom each is about, and which could mean more than one thing. **Whether that reading is right is only tested.** It goes by English word lists and rules of thumb, so even an everyday sentence can be misread with no question. It cuts a sentence in two at "8 a.m.", for one, and takes the "he" of "Dan says he is ready" for Leo in Leo's note.
 
 **Whether a new word is the right one is only tested too.** That covers a verb's two forms, such as "tries" and "try", and whether "she's" becomes "they're" or "they've". It also covers the form of a name, capitals and curly apostrophes. A child with no surname gets their first name in its place, as in "Mrs. Sam".
 

@@ -1,6 +1,7 @@
 // What kind of word a word could be, judged by itself or by its nearest neighbors.
 
 import ./lexicon
+import ./pronouns
 import ./verbs
 import ./words { Word, key_at }
 
@@ -37,6 +38,16 @@ pub fn is_function_word(key: Str) -> Bool {
     or lexicon.conjunctions.has(key)
     or lexicon.subordinators.has(key)
     or key is "all" | "both" | "than" | "hers" | "theirs"
+}
+
+// Whether it's in the lexicon. An ending is no help with "Kelly" or "Ahmed".
+pub fn is_listed(key: Str) -> Bool {
+  is_function_word(key)
+    or is_known_verb(key)
+    or verbs.auxiliary(key) is not none
+    or pronouns.pronoun_of(key) is not none
+    or lexicon.other_words.has(key)
+    or lexicon.other_words.has(verbs.conjugate(key).plural)
 }
 
 pub fn is_name(words: [Word], at: Int) -> Bool { words.get(at)?.sense is some(:name(_, _)) }

@@ -248,3 +248,22 @@ pub const times =
 pub const days = word_set("""
   yesterday tomorrow tonight monday tuesday wednesday thursday friday saturday sunday
   """)
+
+pub const full_months = word_set("""
+  january february march april may june july august september october november december
+  """)
+
+pub const short_months = word_set("jan feb mar apr jun jul aug sep sept oct nov dec")
+
+const holidays = word_set("christmas easter halloween thanksgiving")
+
+// A capital doesn't make a stranger's name of these.
+pub const dates = union([months, full_months, holidays])
+
+// The words of the lists above that are neither verbs nor small words.
+pub const other_words = union([
+  adjectives, adverbs, days, groups, manners, men, modals, never_verbs, occasional_adverbs,
+  positions, short_months, strangers, times, women,
+])
+
+fn union(lists: [Set<Text>]) -> Set<Text> { Set.of(lists.flat_map(list => list.keys())) }

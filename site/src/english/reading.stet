@@ -29,7 +29,7 @@ pub fn read_text(
   var done = List<List<Word>>()
   for unread in with_names(text, owner, cast, deliberate) {
     var sentence = agreement.with_verbs(unread)
-    referents.mark_pronouns(edit sentence, done.last() else [], owner, cast)
+    referents.mark_pronouns(edit sentence, referents.last_sentence(done), owner, cast)
     done.push(role_doubts.added_to(sentence))
   }
 

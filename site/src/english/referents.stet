@@ -23,11 +23,17 @@ pub fn mark_pronouns(edit sentence: List<Word>, previous: [Word], owner: Person,
     possible_roles = roles.roles_at(sentence, at, usual_role)
     role = possible_roles[0]
     mention = Mention { sentence, at, previous, set, role }
-    people = with_several(candidates(mention, owner, cast), mention, owner)
+    people = everyone_meant(mention, owner, cast)
 
     senses = possible_roles.flat_map(each => people.map(who => Sense.pronoun(who, each)))
     (sentence[at].sense, sentence[at].other_senses) = (senses[0], senses[1..].list())
   }
+}
+
+// The one that comes before the next. A row of dashes doesn't count.
+pub fn last_sentence(done: [List<Word>]) -> [Word] {
+  at = done.find_last_where(sentence => sentence.any(word => word.is_spoken())) else return []
+  done[at]
 }
 
 // A pronoun, and the words around it.
@@ -36,6 +42,35 @@ data Mention { sentence: [Word], at: Int, previous: [Word], set: Pronouns, role:
 fn Mention.before(self) -> [Word] { @sentence[..@at] }
 
 fn Mention.continues_paragraph(self) -> Bool { @previous.last()?.space.has('\n') == false }
+
+// A guess decides who comes first, but never leaves out somebody who's named nearby.
+fn everyone_meant(mention: Mention, owner: Person, cast: Cast) -> List<Who> {
+  named = teammates_named(mention.sentence, mention.set, owner, cast)
+    + teammates_named(mention.previous, mention.set, owner, cast)
+  var people = candidates(mention, owner, cast)
+  if people == [Who.unclaimed] and not named.is_empty() { people = named + [:outsider] }
+  people = with_several(Set.of(people + named).keys(), mention, owner)
+  if follows_stranger(mention) and not people.has(:outsider) { people.push(:outsider) }
+  people
+}
+
+fn teammates_named(passage: [Word], set: Pronouns, owner: Person, cast: Cast) -> List<Who> {
+  teammates_in(passage.filter(word => word.sense is :name(_, _)), set, owner, cast)
+}
+
+// As in "His coach Dan says he is ready." The first word has a capital whatever it is.
+fn follows_stranger(mention: Mention) -> Bool {
+  before = mention.before()
+  first = before.find_where(word => word.is_spoken()) else return false
+  any at in first + 1..before.size {
+    before[at].is_capitalized() and not is_name(before, at) and could_be_stranger(before[at].key)
+  }
+}
+
+fn could_be_stranger(key: Str) -> Bool {
+  if lexicon.dates.has(key) { return false }
+  lexicon.everyday_names.has(key) or not classes.is_listed(key)
+}
 
 fn candidates(mention: Mention, owner: Person, cast: Cast) -> List<Who> {
   me = Who.player(owner.id)

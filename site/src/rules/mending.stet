@@ -2,6 +2,7 @@
 
 import ../english/person { Person }
 import ../english/pronouns
+import ../english/referents
 import ../english/words { Mark, Who, Word }
 import ./note { Note }
 import ./rewrite { Rewrite }
@@ -13,7 +14,12 @@ pub data Mending { start: Int, end: Int, rewrite: Rewrite }
 pub fn mending_of(slip: Slip, sentences: [List<Word>], owner: Person) -> Mending? {
   at = try sentences.find_where(sentence => sentence.any(word => word.start == slip.start))
   match slip.fault {
-    :name(id) => retold(mention_of(slip, id, sentences[at..]), :player(id), owner)
+    :name(id) => {
+      passage = mention_of(slip, id, sentences[at..])
+      nearby = referents.last_sentence(sentences[..at]).list() + sentences[at]
+      is_also_meant = nearby.any(word => word.is_deliberate and names(word, id))
+      retold(if is_also_meant { with_doubts(passage, id) } else { passage }, :player(id), owner)
+    }
     :pronoun => retold(only_pronouns_like(slip, sentences[at]), :unclaimed, owner)
     :verb(right) | :noun(right) => replaced(slip, right, owner)
   }
@@ -45,7 +51,20 @@ fn mention_of(slip: Slip, id: Int, sentences: [List<Word>]) -> List<Word> {
 
 fn only_has_pronouns_of(sentence: [Word], id: Int) -> Bool {
   sentence.any(word => word.sense is :pronoun(:player(meant), _) and meant == id)
-    and not sentence.any(word => word.sense is :name(named, _) and named == id)
+    and not sentence.any(word => names(word, id))
+}
+
+fn names(word: Word, id: Int) -> Bool { word.sense is :name(named, _) and named == id }
+
+// The teammate's pronouns may go with a mention that stays, and not with the one that's mended.
+fn with_doubts(take passage: List<Word>, id: Int) -> List<Word> {
+  for edit word in passage {
+    if word.sense is :pronoun(:player(meant), role) and meant == id {
+      word.other_senses.push(:pronoun(:outsider, role))
+    }
+  }
+
+  passage
 }
 
 // Mending the "he" of "He scores and they cheer" leaves the "they".

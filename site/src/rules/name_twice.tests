@@ -162,13 +162,15 @@ test "the pronoun changes no question, no other name and no wording, and adds no
   squad.write(child.id, with_name)
   slips_before = Review(squad).drafts[child.id - 1].slips
 
-  // A she or a he gets the same words after the pronoun, unless typing those would add a slip.
+  // A she or a he gets the same words after the pronoun, unless typing those would add a slip, or
+  // the pronoun would fit Ava.
   if child.pronouns != :they {
     pronoun = Note { text: if child.pronouns == :he { "He" } else { "She" } }
     typed = with_name.spliced(0, child.name.size, pronoun)
     squad.write(child.id, typed)
     adds_slip = Review(squad).drafts[child.id - 1].slips.size > slips_before.size
-    expect written == if adds_slip { with_name } else { typed }
+    fits_ava = child.pronouns == :she and rest.contains("Ava")
+    expect written == if adds_slip or fits_ava { with_name } else { typed }
   }
 
   for name in [child.name[..], "Ava"] {

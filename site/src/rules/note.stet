@@ -128,14 +128,22 @@ pub fn Note.written(passage: [Word]) -> Note {
   note
 }
 
-// Writes a passage for the owner's note, with all that was about `from` now about `to`.
-pub fn Note.retold(passage: [Word], from: Who, to: Person, owner: Person) -> Note {
+// Writes a passage for the owner's note, with all that was about `from` now about `to`. `kept` has
+// the starts of the words that the coach's answers have put on purpose.
+pub fn Note.retold(
+  passage: [Word],
+  from: Who,
+  to: Person,
+  owner: Person,
+  kept: [Int] = [],
+) -> Note {
   spec adapted = retelling.adapted(passage, from, to)
   claim result.text == spelled(adapted)
 
   // A mention that's on purpose stays so, unless it has just become the owner's.
   claim every at, word in passage {
-    if word.is_deliberate and not (to.id == owner.id and retelling.is_about(word, from, passage)) {
+    if (word.is_deliberate or kept.has(word.start))
+        and not (to.id == owner.id and retelling.is_about(word, from, passage)) {
       any mark in result.deliberate { marks(mark, adapted, at) }
     }
   }
@@ -159,7 +167,10 @@ pub fn Note.retold(passage: [Word], from: Who, to: Person, owner: Person) -> Not
   claim every mark in result.deliberate {
     any at, word in passage {
       marks(mark, adapted, at)
-        and (word.is_deliberate or is_somebody_elses(word, owner) or is_kept_as_plural(word, owner))
+        and (word.is_deliberate
+          or kept.has(word.start)
+          or is_somebody_elses(word, owner)
+          or is_kept_as_plural(word, owner))
     }
   }
 
@@ -172,7 +183,9 @@ pub fn Note.retold(passage: [Word], from: Who, to: Person, owner: Person) -> Not
     is_changed = retelling.is_about(word, from, passage)
     if is_changed and to.id == owner.id {
       retold[at].is_deliberate = false
-    } else if would_pass_for(retold[at], owner, from) or is_kept_as_plural(word, owner) {
+    } else if kept.has(word.start)
+        or would_pass_for(retold[at], owner, from)
+        or is_kept_as_plural(word, owner) {
       retold[at].is_deliberate = true
     }
   }

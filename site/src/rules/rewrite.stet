@@ -17,7 +17,22 @@ pub data Rewrite {
 pub fn Rewrite.note(self) -> Note {
   claim result.text == words.spelled(retelling.adapted(@passage, @from, @to))
 
-  Note.retold(@passage, @from, @to, @owner)
+  kept = @passage.filter_map(word => if @is_kept_on_purpose(word) { word.start } else { none })
+  Note.retold(@passage, @from, @to, @owner, kept: kept)
+}
+
+// The coach has chosen to keep this word as somebody else's, and it could be flagged without a
+// mark.
+fn Rewrite.is_kept_on_purpose(self, word: Word) -> Bool {
+  if not @answered.has(word.start) or retelling.is_about(word, @from, @passage) { return false }
+  :pronoun(who, _) = word.sense else return false
+
+  // One choice stands for all who would keep the word, so it may still be the owner's.
+  owner = Who.player(@owner.id)
+  could_be_owners =
+    owner != @from and word.senses().any(sense => sense is :pronoun(meant, _) and meant == owner)
+  is_explained = @passage.any(other => other.sense is :name(id, _) and who == :player(id))
+  who != :unclaimed and not could_be_owners and not is_explained
 }
 
 pub fn Rewrite.doubts(self) -> List<Doubt> { retelling.doubts(@passage, @from, @to) }

@@ -62,7 +62,7 @@ pub fn Reading.new(
 
   var done = List<List<Word>>()
   for sentence in sentences.split(named) {
-    done.push(with_pronouns_read(sentence, done.last() else [], sources, child, cast))
+    done.push(with_pronouns_read(sentence, referents.last_sentence(done), sources, child, cast))
   }
 
   Reading { sentences: done, sources }
