@@ -24,6 +24,7 @@ It opens on a sample squad. **Start your own squad** takes a pasted list of name
    - **A second verb is changed or asked about.** When a sentence goes from "she" or "he" to "they", or back, the page takes each word after the player's verb that follows a conjunction or a comma, past any adverbs or an opening phrase such as "after practice". If it has the form of a verb that agrees with the old pronoun, the page either changes it or asks, with both forms on offer. It leaves it unasked only where it knows that it isn't that player's verb, as with a name, a past tense, or "funny". An unfamiliar word is a reason to ask, so it asks about "pinnies" in "She collects the cones and pinnies". Going between "she" and "he" asks nothing about verbs.
    - This holds for borrowing, pasting, mending a slip and editing a player.
    - **The limit:** a verb that stands anywhere else isn't looked at, such as "gets" in "She plays hard and when we lose gets upset", or "goes" in "There goes she". A word that ends as "quickly", "improved" or "smiling" does is taken not to be a verb in the present, apart from exceptions such as "rally", "shred" and "swing". A second verb isn't checked as it's typed. Spelling goes by rule, with a list of exceptions such as "quizzes" and "buses", so a rare verb can still be misspelled.
+   - **"She's" and "he's" are asked about before a past participle.** Where one changes for a they, and the next word, past any adverbs, could be a past participle, the page offers "They're" and "They've". "Been" and "got" take "they've" unasked, and any other word takes "they're". This holds for borrowing, pasting, mending a slip, editing a player, and the opening and closing. **Its limit:** a participle that comes after a phrase isn't seen, so "She's in every way earned it" gets "They're".
    - A verb that the coach has said is on purpose, as in "I suggest that she practice", is never changed.
 2. **A teammate who's mentioned on purpose keeps their own name and pronouns.** Any teammate's name is flagged until the coach mends it or says that this one mention is on purpose.
    - A word that may or may not be the player's name is asked about before it's replaced or left behind, as in "proud of April", "Hope you rest", a surname by itself, or "long" for a boy called Long. So is a name that two teammates share, when one of them is edited.
@@ -83,7 +84,7 @@ The brief left these open:
 
 The page first reads a note. It finds where each sentence ends, which words are names, pronouns and verbs, whom each is about, and which could mean more than one thing. **Whether that reading is right is only tested.** It goes by English word lists and rules of thumb, so even an everyday sentence can be misread with no question. It cuts a sentence in two at "8 a.m.", for one, and takes the "he" of "Dan says he is ready" for Leo in Leo's note.
 
-**Whether a new word is the right one is only tested too.** That covers a verb's two forms, such as "tries" and "try", and whether "she's" becomes "they're" or "they've". It also covers the form of a name, capitals and curly apostrophes. A child with no surname gets their first name in its place, as in "Mrs. Sam".
+**Whether a new word is the right one is only tested too.** That covers a verb's two forms, such as "tries" and "try", and which words make "she's" a question. It also covers the form of a name, capitals and curly apostrophes. A child with no surname gets their first name in its place, as in "Mrs. Sam".
 
 REVIEWS.md has the mistakes that are known. Read a note before you hand it out.
 

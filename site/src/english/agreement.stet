@@ -211,19 +211,40 @@ fn forms_at(sentence: [Word], at: Int, set: Pronouns) -> Verb? {
 
 // "She's quick" becomes "they're quick", but "she's grown" becomes "they've grown".
 fn mark_apostrophe_s(edit word: Word, sentence: [Word], at: Int, subject: Int) {
-  senses = plurals_of_apostrophe_s(sentence, skip_adverbs(sentence, at + 1))
+  senses = plurals_of_apostrophe_s(sentence, at)
     .map(plural => Sense.verb(subject, Verb { singular: "'s", plural }))
   word.sense = senses[0]
   word.other_senses = senses[1..].list()
 }
 
-// `next` is the word that the "'s" leads to. The likelier answer comes first.
-fn plurals_of_apostrophe_s(sentence: [Word], next: Int) -> List<Text> {
-  key = key_at(sentence, next)
-  if not classes.is_participle(key) or classes.is_hyphenated(sentence, next) { return ["'re"] }
-  if key_at(sentence, next + 1) == "by" { return ["'re", "'ve"] }
-  if classes.starts_object(sentence, next + 1) { return ["'ve"] }
-  if lexicon.describing_participles.has(key) { return ["'re"] }
-  if key is "known" | "set" | "hurt" { return ["'re", "'ve"] }
-  if key.ends_with("ed") and not classes.is_known_past(key) { ["'ve", "'re"] } else { ["'ve"] }
+// A guess decides which comes first, but not whether the coach is asked.
+fn plurals_of_apostrophe_s(sentence: [Word], at: Int) -> List<Text> {
+  next = participle_after(sentence, at) else return ["'re"]
+  if sentence[next].key is "been" | "got" | "gotta" { return ["'ve"] }
+  if seems_to_describe(sentence, next) { ["'re", "'ve"] } else { ["'ve", "'re"] }
+}
+
+// An unfamiliar word is passed, since it may be an adverb.
+fn participle_after(sentence: [Word], apostrophe: Int) -> Int? {
+  var at = skip_aside(sentence, skip_adverbs(sentence, apostrophe + 1))
+  loop {
+    at = classes.last_part(sentence, skip_fillers(sentence, at))
+    key = key_at(sentence, at)
+    if classes.could_be_participle(key) or key == "gotta" { return at }
+    if not (classes.could_be_adverb(key) or possible_verbs.is_unfamiliar(sentence, at)) {
+      return none
+    }
+
+    at += 1
+  }
+}
+
+// As in "She's determined", "She's two-footed" and "She's loved by all".
+fn seems_to_describe(sentence: [Word], participle: Int) -> Bool {
+  key = sentence[participle].key
+  if key_at(sentence, participle + 1) == "by" { return true }
+  if classes.starts_object(sentence, participle + 1) { return false }
+  lexicon.describing_participles.has(key)
+    or key is "known" | "set" | "hurt"
+    or classes.is_hyphenated(sentence, participle - 2)
 }

@@ -53,13 +53,13 @@ test "a verb can come before its pronoun" {
   expect verbs_in("The truth is she cares.") == "The truth is she [care]."
 }
 
-test "an apostrophe and s is told to be is or has" {
+test "an apostrophe and s is told to be is or has, or has the likelier first" {
   expect verbs_in("She's quick, and she's really grown.")
-    == "She['re] quick, and she['ve] really grown."
+    == "She['re] quick, and she['ve?] really grown."
   expect verbs_in("He's determined, and he's improved.")
-    == "He['re] determined, and he['ve] improved."
-  expect verbs_in("She's loved every game.") == "She['ve] loved every game."
-  expect verbs_in("She's two-footed.") == "She['re] two-footed."
+    == "He['re?] determined, and he['ve?] improved."
+  expect verbs_in("She's loved every game.") == "She['ve?] loved every game."
+  expect verbs_in("She's two-footed.") == "She['re?] two-footed."
   expect verbs_in("She's blossomed.") == "She['ve?] blossomed."
 }
 

@@ -10,6 +10,10 @@ pub fn is_adverb(key: Str) -> Bool {
     or (key.size > 3 and key.ends_with("ly") and not lexicon.not_adverbs.has(key))
 }
 
+pub fn could_be_adverb(key: Str) -> Bool {
+  is_adverb(key) or lexicon.manners.has(key) or lexicon.occasional_adverbs.has(key)
+}
+
 pub fn is_past(key: Str) -> Bool {
   lexicon.irregular_pasts.has(key)
     or (key.size > 3
@@ -73,6 +77,13 @@ pub fn is_hyphenated(words: [Word], at: Int) -> Bool {
     and is_spoken(words, at + 2)
 }
 
+// The position of "fived" in "high-fived", from anywhere before it in that word.
+pub fn last_part(words: [Word], from: Int) -> Int {
+  var at = if is_hyphenated(words, from - 1) { from + 1 } else { from }
+  while is_hyphenated(words, at) { at += 2 }
+  at
+}
+
 pub fn starts_adverb_pair(words: [Word], at: Int) -> Bool {
   (key, next) = (key_at(words, at), key_at(words, at + 1))
   lexicon.adverb_pairs.any(pair => pair.0 == key and pair.1 == next)
@@ -118,6 +129,12 @@ pub fn is_known_ing_form(key: Str) -> Bool {
 
 pub fn is_participle(key: Str) -> Bool {
   is_past(key) or lexicon.irregular_participles.has(key) or lexicon.same_in_the_past.has(key)
+}
+
+// The same, or one with a prefix, such as "outdone". It also takes "outspoken" for one.
+pub fn could_be_participle(key: Str) -> Bool {
+  is_participle(key)
+    or lexicon.verb_prefixes.any(prefix => key.strip_prefix(prefix) is some(rest) and is_participle(rest))
 }
 
 // A word that follows a verb and not a noun, as in "passes well" and "tracks back".

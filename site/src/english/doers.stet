@@ -112,9 +112,9 @@ fn could_be_infinitive(key: Str) -> Bool {
 
 // As in "should keep", "has kept" and "is keeping", but not "was given" or "is amazing".
 fn is_helper_of(helper: Word, key: Str) -> Bool {
-  if not helper.other_senses.is_empty() { return false }
+  if not helper.other_senses.is_empty() and helper.key != "'s" { return false }
 
-  // The plural tells the "'s" of "is" from that of "has".
+  // The plural tells whether an "'s" is likelier "is" or "has". It's her verb either way.
   form = match helper.sense {
     :verb(_, forms) => forms.plural
     else => verbs.auxiliary(helper.key)?.plural else helper.key

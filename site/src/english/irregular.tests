@@ -34,7 +34,9 @@ pub const irregulars: List<Irregular> = """
   understand/understood/understood upset/upset/upset wake/woke/woken wear/wore/worn
   weave/wove/woven weep/wept/wept win/won/won wind/wound/wound withdraw/withdrew/withdrawn
   wring/wrung/wrung write/wrote/written
-  """.words().list().map(entry => {
-  forms = entry.split('/').list()
-  Irregular { present: forms[0], past: forms[1], participle: forms[2] }
-})
+  """.words()
+  .list()
+  .map(entry => {
+    forms = entry.split('/').list()
+    Irregular { present: forms[0], past: forms[1], participle: forms[2] }
+  })

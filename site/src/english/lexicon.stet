@@ -80,6 +80,7 @@ pub const adverb_pairs: List<(Text, Text)> = [
   ("no", "longer"), ("more", "than"), ("kind", "of"), ("sort", "of"), ("of", "course"),
   ("at", "times"), ("at", "least"), ("in", "fact"), ("pretty", "much"), ("most", "often"),
   ("above", "all"), ("in", "turn"), ("right", "away"), ("at", "once"), ("at", "last"),
+  ("no", "doubt"), ("yet", "again"), ("by", "far"), ("for", "sure"), ("all", "but"),
 ]
 
 // Adverbs that come after a verb.
@@ -115,13 +116,21 @@ pub const same_in_the_past =
 // These end as a past tense does, but aren't one.
 pub const not_pasts = word_set("embed shed shred sled")
 
+// Those that aren't in the lists above.
 pub const irregular_participles = word_set("""
-  beaten become been begun blown broken chosen come done drawn eaten fallen flown forgotten given
-  gone gotten grown known overcome proven ridden risen run seen shown spoken stolen taken thrown
-  woken worn written
+  arisen awoken beaten become been begun bid bidden bitten blown born borne bound bred broadcast
+  broken cast chosen come done drawn driven drunk dwelt eaten fallen fit flown forgotten forsaken
+  frozen given gone gotten ground grown hewn hidden knit known lain mown overcome proven rid ridden
+  risen run rung seen sewn shaken shaven shorn shown shrunk slain slit slung slunk smelt smitten
+  snuck sown spat spelt spilt spoilt spoken sprung stolen strewn stricken stridden striven strung
+  stung stunk sung sunk swollen sworn swum taken thrown thrust torn trod trodden wed wept wet woken
+  worn wound woven written wrought wrung
   """)
 
-// After "she's", these describe her, and so the "'s" is "is".
+pub const verb_prefixes: List<Text> =
+  ["be", "for", "fore", "mis", "off", "out", "over", "re", "un", "under", "up", "with"]
+
+// After "she's", these usually describe her, and so the "'s" is likelier "is".
 pub const describing_participles = word_set("""
   accomplished admired advanced adored appreciated balanced beloved built committed composed
   coordinated dedicated destined determined devoted disciplined engaged excited experienced focused

@@ -59,7 +59,7 @@ pub fn after(sentence: [Word], joint: Int, set: Pronouns) -> List<Int> {
     key = key_at(sentence, at)
     if classes.starts_adverb_pair(sentence, at) {
       at += 2
-    } else if could_be_adverb(key) or key is "\"" | "“" | "'" | "‘" {
+    } else if classes.could_be_adverb(key) or key is "\"" | "“" | "'" | "‘" {
       at += 1
     } else if is_unfamiliar(sentence, at) and not has_passed_unfamiliar {
       has_passed_unfamiliar = true
@@ -104,11 +104,7 @@ fn leads_noun(key: Str) -> Bool {
     or lexicon.adjectives.has(key)
 }
 
-fn could_be_adverb(key: Str) -> Bool {
-  classes.is_adverb(key) or lexicon.manners.has(key) or lexicon.occasional_adverbs.has(key)
-}
-
-fn is_unfamiliar(sentence: [Word], at: Int) -> Bool {
+pub fn is_unfamiliar(sentence: [Word], at: Int) -> Bool {
   key = key_at(sentence, at)
   is_spoken(sentence, at)
     and not is_name(sentence, at)

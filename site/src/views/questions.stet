@@ -4,7 +4,7 @@ import widgets/dialog
 import ../english/retelling { Choice, Doubt }
 import ../english/words { Sense }
 import ../lending
-import ../rules/rewrite { Rewrite }
+import ../rules/rewrite { Preview, Rewrite }
 import ../rules/template_reading { anyone }
 import ../store
 
@@ -30,9 +30,13 @@ pub view LoanDialog() {
 // The passage as it will be written, with a switch in place of each word that's in doubt.
 pub view Questions(rewrite: Rewrite, on.choose: (Int, Sense)) {
   live doubts = rewrite.doubts()
+  live preview = rewrite.preview()
+
+  // A choice between "'re" and "'ve" is shown as one between "They're" and "They've".
+  live leads = Map.of(@doubts, doubt => (doubt.start, word_before_ending(doubt, @preview)))
 
   <p class="passage">
-    for word in rewrite.preview() {
+    for word in @preview {
       if @doubts.first_where(doubt => doubt.start == word.start) is some(doubt) {
         <span class="choices" role="group" aria-label="Choose a word">
           for choice in doubt.choices key choice.text {
@@ -42,11 +46,13 @@ pub view Questions(rewrite: Rewrite, on.choose: (Int, Sense)) {
               aria-pressed={rewrite.is_chosen(word.start, choice.sense)}
               on.click={on.choose((doubt.start, choice.sense))}
             >
-              {choice.text}
+              "{@leads[doubt.start]?.text else ""}{choice.text}"
               if meaning(choice, doubt, rewrite) is some(name) { <small>" ({name})"</small> }
             </button>
           }
         </span>
+      } else if @leads.any((_, lead) => lead?.start == word.start) {
+        continue
       } else if word.is_changed {
         <em>{word.text}</em>
       } else {
@@ -55,6 +61,11 @@ pub view Questions(rewrite: Rewrite, on.choose: (Int, Sense)) {
       {word.space}
     }
   </p>
+}
+
+fn word_before_ending(doubt: Doubt, preview: [Preview]) -> Preview? {
+  if words.is_spoken_key(words.key_of(doubt.choices[0].text)) { return none }
+  preview.last_where(word => word.start < doubt.start)
 }
 
 // Whom a choice makes the pronoun mean, if that's what is in doubt.
