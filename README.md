@@ -21,9 +21,11 @@ It opens on a sample squad. **Start your own squad** takes a pasted list of name
 ## The rules
 
 1. **Verbs agree with each player's pronouns.** "She runs hard and never quits" becomes "They run hard and never quit", while "Sam runs" stays as it is.
+   - **The pronoun's first verb changes unasked only if the page knows that it's a verb in the present.** Otherwise it asks, with both forms on offer, or leaves a word that it knows isn't one, such as "single-handedly" or "snuck". An unfamiliar word hides no verb that comes directly after it, so "They lowkey run" asks about both words. A verb such as "put" or "hurt" is asked about unless another verb shows the tense. This holds for borrowing, pasting, mending a slip, editing a player, and the opening and closing.
+   - **The limit on first verbs:** a known verb is taken for the verb even where it leads to another, as in "They like totally rock", and the other verb can mislead about the tense, as in "They hit the post and are still smiling". A verb after a phrase isn't seen, as in "She in particular deserves it".
    - **A second verb is changed or asked about.** When a sentence goes from "she" or "he" to "they", or back, the page takes each word after the player's verb that follows a conjunction or a comma, past any adverbs or an opening phrase such as "after practice". If it has the form of a verb that agrees with the old pronoun, the page either changes it or asks, with both forms on offer. It leaves it unasked only where it knows that it isn't that player's verb, as with a name, a past tense, or "funny". An unfamiliar word is a reason to ask, so it asks about "pinnies" in "She collects the cones and pinnies". Going between "she" and "he" asks nothing about verbs.
    - This holds for borrowing, pasting, mending a slip and editing a player.
-   - **The limit:** a verb that stands anywhere else isn't looked at, such as "gets" in "She plays hard and when we lose gets upset", or "goes" in "There goes she". A word that ends as "quickly", "improved" or "smiling" does is taken not to be a verb in the present, apart from exceptions such as "rally", "shred" and "swing". A second verb isn't checked as it's typed. Spelling goes by rule, with a list of exceptions such as "quizzes" and "buses", so a rare verb can still be misspelled.
+   - **The limit on second verbs:** a verb that stands anywhere else isn't looked at, such as "gets" in "She plays hard and when we lose gets upset", or "goes" in "There goes she". A word that ends as "quickly", "improved" or "smiling" does is taken not to be a verb in the present, apart from exceptions such as "rally", "shred" and "swing". A second verb isn't checked as it's typed. Spelling goes by rule, with a list of exceptions such as "quizzes" and "buses", so a rare verb can still be misspelled.
    - **"She's" and "he's" are asked about before a past participle.** Where one changes for a they, and the next word, past any adverbs, could be a past participle, the page offers "They're" and "They've". "Been" and "got" take "they've" unasked, and any other word takes "they're". This holds for borrowing, pasting, mending a slip, editing a player, and the opening and closing. **Its limit:** a participle that comes after a phrase isn't seen, so "She's in every way earned it" gets "They're".
    - A verb that the coach has said is on purpose, as in "I suggest that she practice", is never changed.
 2. **A teammate who's mentioned on purpose keeps their own name and pronouns.** Any teammate's name is flagged until the coach mends it or says that this one mention is on purpose.
@@ -68,7 +70,7 @@ It opens on a sample squad. **Start your own squad** takes a pasted list of name
 10. **A borrowed sentence loses the child's name only at its start, and only directly after a sentence that starts with it.** It gets the child's pronoun there, with no question, so "Leo had a great season." is followed by "He is the calmest passer we have." Borrowing changes no sentence that's already in a note, and is one step for Undo.
     - The name is a first name, a full name or a nickname, and in the sentence before it may have "'s". After a line break the name stays, even if the page added the break. The opening isn't a sentence before.
     - It's replaced only where the child's verb comes next, past any adverbs, as in "Leo is", "Leo never gives up" and "Leo should". So it stays before "'s", a comma or "and".
-    - It also stays wherever the page is in doubt: if either word may not be the name, if the pronoun could mean somebody else by rule 2, as in or after "Leo set up Theo", or after "Leo's dad came", or if a second verb may or may not be a they's, as in "Sam makes runs and passes" and "Sam says Leo runs and has fun". Otherwise a they's verbs change to agree. The pronoun adds no question, and isn't used if it would get another word flagged.
+    - It also stays wherever the page is in doubt: if either word may not be the name, if the pronoun could mean somebody else by rule 2, as in or after "Leo set up Theo", or after "Leo's dad came", if a they's first verb is unfamiliar, or if a second verb may or may not be a they's, as in "Sam makes runs and passes" and "Sam says Leo runs and has fun". Otherwise a they's verbs change to agree. The pronoun adds no question, and isn't used if it would get another word flagged.
     - The list of sentences to borrow shows the name, for as long as some note's copy has it, and a question shows the sentence as it will be written. Typing, pasting, mending a slip, editing a player, and the opening and closing never put a pronoun in place of a name.
     - **The limit:** the page can take a noun for the child's verb, and can miss somebody whom the pronoun could mean, as after "Leo thanked his dad". A verb that rule 1 doesn't look at can stay singular after "They". The page doesn't look at the sentence after, so two in a row can still start with the name. Once it's written, the pronoun is as if it had been typed, so it stays if the sentence before is changed. The list can then show the pronoun too.
 

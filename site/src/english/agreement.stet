@@ -1,7 +1,8 @@
 // Finds the verbs that agree with "she", "he" or "they". A verb after a name is left alone, since
 // "Sam runs" whatever Sam's pronouns are.
 
-import ./classes { is_name, is_spoken, skip_adverbs }
+import ./classes { is_name, is_spoken }
+import ./first_verbs
 import ./lexicon
 import ./pronouns { Pronouns }
 import ./possible_verbs
@@ -56,7 +57,7 @@ pub spec fn is_second_verb(sentence: [Word], at: Int, subject: Int) -> Bool {
     return possible_verbs.is_found(sentence, at, subject, subject, set)
   }
 
-  first = main_verb_position(sentence, subject) else subject
+  first = first_verbs.places(sentence, subject, set).first() else subject
   not is_half_of_subject(sentence, subject)
     and possible_verbs.is_found(sentence, at, first, subject, set)
 }
@@ -94,14 +95,19 @@ fn mark_verbs_of(edit marked: List<Word>, sentence: [Word], subject: Int, set: P
   }
 
   if is_half_of_subject(sentence, subject) { return }
-  main_verb = main_verb_position(sentence, subject)
+  places = first_verbs.places(sentence, subject, set)
+  for at in places {
+    // A verb that disagrees on purpose, as in "I suggest that she practice", follows no pronoun.
+    if sentence[at].is_deliberate { continue }
 
-  // A verb that disagrees on purpose, as in "I suggest that she practice", follows no pronoun.
-  if main_verb is some(at) and not sentence[at].is_deliberate {
-    mark_main_verb(edit marked[at], sentence, at, start, set)
+    if at == places[0] and first_verbs.is_known(sentence, at, set) {
+      mark_main_verb(edit marked[at], sentence, at, start, set)
+    } else if first_verbs.guess(sentence, at, places, set) is some(verdict) {
+      second_verbs.settle(edit marked[at], start, verdict)
+    }
   }
 
-  second_verbs.mark(edit marked, sentence, subject, main_verb, set)
+  second_verbs.mark(edit marked, sentence, subject, places.first(), set)
 }
 
 // It may be an earlier pronoun's verb instead, as "smiles" is in "She is faster than he, works
@@ -115,7 +121,7 @@ fn mark_main_verb(edit word: Word, sentence: [Word], at: Int, subject: Int, set:
   if word.key == "'s" {
     mark_apostrophe_s(edit word, sentence, at, subject)
   } else if lexicon.same_in_the_past.has(word.key) {
-    if set == :they and second_verbs.present_tense(sentence) is some(verdict) {
+    if set == :they and first_verbs.present_tense(sentence) is some(verdict) {
       second_verbs.settle(edit word, subject, verdict)
     }
   } else if forms_at(sentence, at, set) is some(forms) {
@@ -145,54 +151,6 @@ fn is_half_of_subject(sentence: [Word], subject: Int) -> Bool {
     and (subject == 2 or key_at(sentence, subject - 3) == "both")
 }
 
-fn main_verb_position(sentence: [Word], subject: Int) -> Int? {
-  var at = skip_adverbs(sentence, subject + 1)
-  if key_at(sentence, at) is "herself" | "himself" | "themselves" | "themself" { at += 1 }
-
-  // "Both" is skipped in "She both defends and attacks", but not in "Her dad and she both run".
-  is_pair = key_at(sentence, at) == "both" and key_at(sentence, subject - 1) == "and"
-  if key_at(sentence, at) is "both" | "either" | "neither" and not is_pair { at += 1 }
-  at = skip_fillers(sentence, skip_aside(sentence, at))
-  while classes.is_hyphenated(sentence, at) { at += 2 }
-
-  key = key_at(sentence, at)
-  if key is "'s" | "'re" | "'ve" | "'ll" | "'d" | "like" | "back" { return at }
-  if not is_spoken(sentence, at) or is_name(sentence, at) or classes.is_function_word(key) {
-    return none
-  }
-
-  at
-}
-
-// Steps over adverbs, and what else there is in "She this year has", "She 100% is" and "She *is*".
-fn skip_fillers(sentence: [Word], from: Int) -> Int {
-  var at = skip_adverbs(sentence, from)
-  loop {
-    key = key_at(sentence, at)
-    opens_quote = key is "\"" | "“" and not sentence[at - 1].space.is_empty()
-    if classes.starts_time(sentence, at) or key_at(sentence, at + 1) == "%" {
-      at = skip_adverbs(sentence, at + 2)
-    } else if opens_quote or key is "*" | "." | "…" {
-      at = skip_adverbs(sentence, at + 1)
-    } else {
-      return at
-    }
-  }
-}
-
-// Steps over the aside in "She, more than anyone, deserves it."
-fn skip_aside(sentence: [Word], at: Int) -> Int {
-  closer = match key_at(sentence, at) {
-    "," => ","
-    "(" => ")"
-    "—" => "—"
-    else => return at
-  }
-
-  length = sentence[at + 1..].find_where(word => word.key == closer) else return at
-  at + length + 2
-}
-
 // None for a verb that's the same after any subject, such as "can" or "ran".
 fn forms_at(sentence: [Word], at: Int, set: Pronouns) -> Verb? {
   key = sentence[at].key
@@ -201,12 +159,7 @@ fn forms_at(sentence: [Word], at: Int, set: Pronouns) -> Verb? {
     return none
   }
 
-  if lexicon.modals.has(key) or classes.is_past(key) { return none }
-
-  // After "she", a strange word with no "s" is likelier an adverb than a verb that disagrees.
-  forms = verbs.conjugate(key)
-  is_known = classes.is_known_verb(key) or verbs.auxiliary(key) is not none
-  if set != :they and key != forms.singular and not is_known { none } else { forms }
+  if first_verbs.never_changes(key) { none } else { verbs.conjugate(key) }
 }
 
 // "She's quick" becomes "they're quick", but "she's grown" becomes "they've grown".
@@ -219,24 +172,9 @@ fn mark_apostrophe_s(edit word: Word, sentence: [Word], at: Int, subject: Int) {
 
 // A guess decides which comes first, but not whether the coach is asked.
 fn plurals_of_apostrophe_s(sentence: [Word], at: Int) -> List<Text> {
-  next = participle_after(sentence, at) else return ["'re"]
+  next = first_verbs.participle_after(sentence, at) else return ["'re"]
   if sentence[next].key is "been" | "got" | "gotta" { return ["'ve"] }
   if seems_to_describe(sentence, next) { ["'re", "'ve"] } else { ["'ve", "'re"] }
-}
-
-// An unfamiliar word is passed, since it may be an adverb.
-fn participle_after(sentence: [Word], apostrophe: Int) -> Int? {
-  var at = skip_aside(sentence, skip_adverbs(sentence, apostrophe + 1))
-  loop {
-    at = classes.last_part(sentence, skip_fillers(sentence, at))
-    key = key_at(sentence, at)
-    if classes.could_be_participle(key) or key == "gotta" { return at }
-    if not (classes.could_be_adverb(key) or possible_verbs.is_unfamiliar(sentence, at)) {
-      return none
-    }
-
-    at += 1
-  }
 }
 
 // As in "She's determined", "She's two-footed" and "She's loved by all".

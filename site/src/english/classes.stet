@@ -134,7 +134,9 @@ pub fn is_participle(key: Str) -> Bool {
 // The same, or one with a prefix, such as "outdone". It also takes "outspoken" for one.
 pub fn could_be_participle(key: Str) -> Bool {
   is_participle(key)
-    or lexicon.verb_prefixes.any(prefix => key.strip_prefix(prefix) is some(rest) and is_participle(rest))
+    or lexicon.verb_prefixes.any(
+      prefix => key.strip_prefix(prefix) is some(rest) and is_participle(rest)
+    )
 }
 
 // A word that follows a verb and not a noun, as in "passes well" and "tracks back".

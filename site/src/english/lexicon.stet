@@ -99,13 +99,16 @@ pub const modals = word_set("""
   """)
 
 pub const irregular_pasts = word_set("""
-  ate awoke became began bent bit bled blew bore bought broke brought built burnt came caught chose
-  clung crept dealt dove drank dreamt drew drove dug fed fell felt fled flew flung forgave forgot
-  fought found froze gave got grew had hadn't heard held hid hung kept knelt knew laid leapt learnt
-  led left lent lit lost made meant met mistook outdid outgrew outran outshone overcame overtook
-  paid ran rang rebuilt rode rose said sang sank sat saw sent shone shook shot slept slid sold
-  sought spent sped spoke sprang spun stole stood strode strove struck stuck swam swept swung taught
-  thought threw told took tore understood undertook upheld went withstood woke won wore wove wrote
+  arose ate awoke became began bent bit bled blew bore bought bred broke brought built burnt came
+  caught chose clung crept dealt dove drank dreamt drew drove dug dwelt fed fell felt fled flew
+  flung forbade foresaw forgave forgot fought found froze gave got grew had hadn't heard held hid
+  hung kept knelt knew laid leapt learnt led left lent lit lost made meant met misled mistook outdid
+  outfought outgrew outran outshone outshot outthought overcame overheard overran oversaw overtook
+  paid ran rang rebuilt repaid rewrote rode rose said sang sank sat saw sent shone shook shot shrank
+  slept slid slung slunk snuck sold sought spat sped spent spoke sprang sprung spun stole stood
+  strode strove struck strung stuck stung swam swept swore swung taught thought threw told took tore
+  trod understood undertook underwent undid upheld went wept withdrew withheld withstood woke won
+  wore wove wrote wrung
   agreed disagreed freed guaranteed refereed teed
   """)
 
@@ -118,17 +121,17 @@ pub const not_pasts = word_set("embed shed shred sled")
 
 // Those that aren't in the lists above.
 pub const irregular_participles = word_set("""
-  arisen awoken beaten become been begun bid bidden bitten blown born borne bound bred broadcast
-  broken cast chosen come done drawn driven drunk dwelt eaten fallen fit flown forgotten forsaken
-  frozen given gone gotten ground grown hewn hidden knit known lain mown overcome proven rid ridden
-  risen run rung seen sewn shaken shaven shorn shown shrunk slain slit slung slunk smelt smitten
-  snuck sown spat spelt spilt spoilt spoken sprung stolen strewn stricken stridden striven strung
-  stung stunk sung sunk swollen sworn swum taken thrown thrust torn trod trodden wed wept wet woken
-  worn wound woven written wrought wrung
+  arisen awoken beaten become been begun bid bidden bitten blown born borne bound broadcast broken
+  cast chosen come done drawn driven drunk eaten fallen fit flown forgotten forsaken frozen given
+  gone gotten ground grown hewn hidden knit known lain mown overcome proven rid ridden risen run
+  rung seen sewn shaken shaven shorn shown shrunk slain slit smelt smitten sown spelt spilt spoilt
+  spoken stolen strewn stricken stridden striven stunk sung sunk swollen sworn swum taken thrown
+  thrust torn trodden wed wet woken worn wound woven written wrought
   """)
 
-pub const verb_prefixes: List<Text> =
-  ["be", "for", "fore", "mis", "off", "out", "over", "re", "un", "under", "up", "with"]
+pub const verb_prefixes: List<Text> = [
+  "be", "for", "fore", "mis", "off", "out", "over", "re", "un", "under", "up", "with",
+]
 
 // After "she's", these usually describe her, and so the "'s" is likelier "is".
 pub const describing_participles = word_set("""
@@ -160,6 +163,43 @@ pub const verbs_or_nouns = word_set("""
   pressure punt push race respect run save shield shout slide smile sprint start steal step stop strike
   support switch tackle talk throw touch trap trust turn volley win work
   """)
+
+// Directly after a pronoun, these are known to be its verb too. Anywhere else, many are nouns. None
+// may be a past tense as well, as "lay" is, or often come before a verb, as "hand" does.
+pub const first_verbs = word_set("""
+  absorb accelerate accomplish ache achieve admire adore advance agree aim amaze anchor answer
+  apologize appear appreciate approach attempt attend avoid back bang bark beam beg behave belt
+  benefit blast blaze blend bloom blossom blow boost boot boss bother breathe brighten brush bury
+  bus buzz captain chant chat clean climb coach combine command complete compliment concede
+  concentrate consider contain contest contribute convert cook coordinate count crack crash crave
+  crush cry curl dare dart dash dazzle deal decide dedicate deflect delight demand demo demonstrate
+  deny depend dictate die dig disappear disappoint discover display disrupt distribute dodge
+  dominate doubt draw dream drink ease eat elevate embody empower energize engage ensure enter
+  entertain escape exceed excel excite execute exemplify exhibit experiment explain explode explore
+  express exude face fail fake fall fear feed feint fetch field figure fill fire fix flash float
+  flourish flow fly fool force forgive foul freeze fuel gain gallop gather giggle glide glow grab
+  grasp grin grind guard guess guide hang harass hassle hear hide honor hop hound hum hunt hurdle
+  hurry ignore imagine impress influence insist involve jockey jog lack land launch lean leap lend
+  lie light line lob lock loft manage master match matter mature mentor mind miss mix model mop nail
+  nod nutmeg observe occupy operate orchestrate outhustle outmuscle outplay outrun outshine outsmart
+  outwork overcome overlap owe own pack panic participate patrol pay perform persevere persist pitch
+  place plan plant pop position possess pounce practise praise probe produce progress promise
+  provide pull punch punish quiz radiate raise rally reach realize reassure rebound recognize
+  reflect refocus regroup relax release relish repeat represent require rescue resist rest retreat
+  return reward ride ring rip rise risk roam roar rock roll root rotate sacrifice scan scramble
+  scream search seek seize sense serve shake shape shift shrug shuffle skip slam sleep slice slip
+  slot slow smash smother snap sneak soak soar solve sort sound spark sparkle spin spot spring
+  squeeze steady steer stick stomach stretch strive struggle study stumble succeed suggest suit
+  supply surge surprise sweep swerve swim swing tap tear tease test thread tie time tiptoe tire top
+  toss travel trick trip tuck twist unite unleash unlock urge value visit wake wander waste wave
+  weave whip whisper whiz wish wonder wow write yell zigzag zip zoom
+  """)
+
+// The second word takes the ending, with or without a hyphen.
+pub const two_word_verbs: List<(Text, Text)> = [
+  ("high", "five"), ("slide", "tackle"), ("drop", "kick"), ("back", "heel"), ("back", "pass"),
+  ("head", "fake"), ("cross", "train"), ("fist", "bump"), ("toe", "poke"), ("double", "team"),
+]
 
 pub const verbs_or_adjectives = word_set("""
   alert brave calm clean clear close cool direct humble open quiet ready smart steady tough warm

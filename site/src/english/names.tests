@@ -140,7 +140,8 @@ test "a word without a capital can always be kept, whoever has it for a name" (
 test "a surname of several words isn't given a verb's ending" {
   ana = Person { id: 20, name: "Ana", surname: "de la Cruz", pronouns: :they }
   among = Cast([ana, maya])
-  expect outcomes("hi they de la Cruz", ana, maya, among: among) == ["hi she de la Cruz"]
+  expect outcomes("hi they de la Cruz", ana, maya, among: among)
+    == ["hi she Okafor", "hi she de la Cruz"]
   expect outcomes("They pass and de la Cruz scores.", ana, maya, among: among)
     == ["She passes and Okafor scores.", "She passes and de la Cruz scores."]
 }

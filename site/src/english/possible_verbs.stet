@@ -115,7 +115,7 @@ pub fn is_unfamiliar(sentence: [Word], at: Int) -> Bool {
 }
 
 // Whether the word has the form that a verb would have after these pronouns.
-fn could_agree(sentence: [Word], at: Int, set: Pronouns) -> Bool {
+pub fn could_agree(sentence: [Word], at: Int, set: Pronouns) -> Bool {
   key = key_at(sentence, at)
   is_spoken(sentence, at) and not key[0].is_digit() and verbs.conjugate(key).after(set) == key
 }

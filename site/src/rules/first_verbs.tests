@@ -46,6 +46,10 @@ test "that holds for every adverb before every verb" {
   for rest in predicates { expect_adapted(:paste, "[She|They]{adverb} {rest}.") }
 }
 
+test "so it does where a known verb begins an adverb" {
+  expect_adapted(:paste, "[She|They] time and again [delivers|deliver].")
+}
+
 test "an irregular verb can stay in the past, or agree in the present" {
   verb = irregulars[each(0..irregulars.size)]
   singular = verbs.conjugate(verb.present).singular
