@@ -37,7 +37,9 @@ It opens on a sample squad. **Start your own squad** takes a pasted list of name
    - **A "they" may be more than one.** Before it changes a they player's pronoun, the page also asks, with keeping it and its verbs on offer, in two places. One is where "they" or "them" comes directly before "all", "both" or "each", or "them" comes after one of those and "of". The other is where the sentence before names a teammate of that player, whatever that teammate's pronouns are. This holds for borrowing, pasting, mending a slip and editing a player, and the doubt goes on as any other does. One that's kept as "more than one" counts as on purpose in a she or he player's note. **Its limit:** a plural "they" anywhere else can still be taken for the player with no question, as in "They're all fond of Sam" and "Sam found Leo and they celebrated together".
    - **The limit:** a word that's probably not a name isn't flagged in a teammate's note. That's "in April", "Hope you rest", a surname with no "the" or title before it, and an everyday name such as "grace" without its capital, which isn't asked about either. A name that the note's owner shares is taken to be the owner's. So is the "Grace" of "Grace under pressure" in Grace's own note.
 3. **Two sentences that differ only in name and pronouns always count as the same sentence.** Capitals and punctuation are ignored too, and so are the verb endings that follow from a pronoun.
-   - **The limit:** a name can leave it unclear where a sentence ends. "I gave T.J. Player of the Match" is read as two sentences, while the period of "T.J." ends no sentence in the middle of a line unless a capital follows. Such a sentence then matches its source only by its passages of five words.
+   - **An abbreviation doesn't cut a sentence in two.** The periods of dotted letters ("a.m.", "U.S."), "No." and a shortened month end no sentence before a digit or a small letter. "P.S." belongs to the words that follow it on its line. A line break still ends a sentence.
+   - **The limit on abbreviations:** a name and a pronoun have to be treated alike, so such a period ends a sentence before either, unless it ends a short opening phrase such as "At 8 a.m." So "When we meet at 8 a.m. she is ready" counts as two, though nothing is borrowed into the gap before a small letter. The period also ends one before a capital or a mark, as in "the U.S. Open", and so does that of "Jan. 3" if a player is called Jan, or of any other short word, such as "approx." An answer under rule 4 that was saved for half a sentence has to be given again for the whole.
+   - **The limit on names:** a name can leave it unclear where a sentence ends. "I gave T.J. Player of the Match" is read as two sentences, while the period of "T.J." ends no sentence in the middle of a line unless a capital follows. Such a sentence then matches its source only by its passages of five words.
 4. **A guess never earns a tick.** No note is ready unless the coach has said that one of its sentences is a compliment, and that one is something to work on.
    - While a note has no such compliment of its own, the page quotes the first sentence that it guesses is one and that isn't mostly in another child's note, and asks. The answers are yes, something to work on, and neither. After either of the last two it asks about the next such sentence.
    - While it has nothing that the coach has said is something to work on, the page quotes the first unanswered sentence that it guesses is advice, and asks. A no makes it general, and the page asks about the next. Advice counts even if another note has it too.
@@ -84,7 +86,7 @@ The brief left these open:
 
 ## What's proved, and what's only tested
 
-The page first reads a note. It finds where each sentence ends, which words are names, pronouns and verbs, whom each is about, and which could mean more than one thing. **Whether that reading is right is only tested.** It goes by English word lists and rules of thumb, so even an everyday sentence can be misread with no question. It cuts a sentence in two at "8 a.m.", for one, and takes the "he" of "Dan says he is ready" for Leo in Leo's note.
+The page first reads a note. It finds where each sentence ends, which words are names, pronouns and verbs, whom each is about, and which could mean more than one thing. **Whether that reading is right is only tested.** It goes by English word lists and rules of thumb, so even an everyday sentence can be misread with no question. It cuts a sentence in two at "approx.", for one, and takes the "he" of "Dan says he is ready" for Leo in Leo's note.
 
 **Whether a new word is the right one is only tested too.** That covers a verb's two forms, such as "tries" and "try", and which words make "she's" a question. It also covers the form of a name, capitals and curly apostrophes. A child with no surname gets their first name in its place, as in "Mrs. Sam".
 

@@ -7,6 +7,7 @@ import ./lexicon
 import ./pronouns { Pronouns }
 import ./possible_verbs
 import ./second_verbs { is_settled, keeps_verbs }
+import ./sentences
 import ./verbs { Verb }
 import ./words { Sense, Word, has_sense, is_same_word, is_well_read, key_at }
 
@@ -148,7 +149,7 @@ fn is_inverted(sentence: [Word], subject: Int) -> Bool {
 fn is_half_of_subject(sentence: [Word], subject: Int) -> Bool {
   key_at(sentence, subject - 1) == "and"
     and is_name(sentence, subject - 2)
-    and (subject == 2 or key_at(sentence, subject - 3) == "both")
+    and (subject == sentences.body_start(sentence) + 2 or key_at(sentence, subject - 3) == "both")
 }
 
 // None for a verb that's the same after any subject, such as "can" or "ran".

@@ -4,6 +4,7 @@
 
 import ./classes { is_name, is_spoken }
 import ./lexicon
+import ./sentences
 import ./verbs
 import ./words { Who, Word, key_at }
 
@@ -48,11 +49,12 @@ fn is_done_by(sentence: [Word], last: Int, who: Who) -> Bool {
 // As in "She works hard and keeps", where nobody else has had a verb.
 fn is_second_verb_of(sentence: [Word], verb: Int, who: Who) -> Bool {
   (key, joint) = (key_at(sentence, verb), before_adverbs(sentence, verb))
-  first = classes.skip_adverbs(sentence, 1)
+  subject = sentences.body_start(sentence)
+  first = classes.skip_adverbs(sentence, subject + 1)
   key_at(sentence, joint) is "and" | "but" | "or"
     and (verbs.has_s_ending(key) or classes.is_past(key))
     and first < joint
-    and is_subject(sentence, 0, who)
+    and is_subject(sentence, subject, who)
     and could_have_subject(sentence[first].key)
     and sentence[first + 1..joint].all(
       word => word.is_spoken()

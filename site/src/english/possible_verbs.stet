@@ -4,6 +4,7 @@
 import ./classes { is_name, is_spoken }
 import ./lexicon
 import ./pronouns { Pronouns }
+import ./sentences
 import ./verbs
 import ./words { Word, key_at }
 
@@ -27,8 +28,8 @@ pub fn joint_at(sentence: [Word], at: Int, subject: Int) -> Joint? {
 
 // In "When they get the ball, watch out!", what follows the last comma has to be the main clause.
 fn ends_opening_clause(sentence: [Word], comma: Int, subject: Int) -> Bool {
-  subject == 1
-    and sentence[0].key is "when" | "whenever" | "if"
+  subject == sentences.body_start(sentence) + 1
+    and sentence[subject - 1].key is "when" | "whenever" | "if"
     and sentence[comma + 1..].all(
       word => (word.is_spoken() or word.key is "." | "!")
         and not lexicon.conjunctions.has(word.key)
@@ -117,7 +118,7 @@ pub fn is_unfamiliar(sentence: [Word], at: Int) -> Bool {
 // Whether the word has the form that a verb would have after these pronouns.
 pub fn could_agree(sentence: [Word], at: Int, set: Pronouns) -> Bool {
   key = key_at(sentence, at)
-  is_spoken(sentence, at) and not key[0].is_digit() and verbs.conjugate(key).after(set) == key
+  is_spoken(sentence, at) and not words.is_number(key) and verbs.conjugate(key).after(set) == key
 }
 
 // Whether the word is known to be something other than a verb in the present tense.

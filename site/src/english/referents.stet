@@ -8,6 +8,7 @@ import ./names { Cast }
 import ./person { Person }
 import ./pronouns { Pronouns, Role }
 import ./roles
+import ./sentences
 import ./verbs
 import ./words { Sense, Who, Word, key_at }
 
@@ -60,7 +61,7 @@ fn teammates_named(passage: [Word], set: Pronouns, owner: Person, cast: Cast) ->
 
 // As in "His coach Dan says he is ready." The first word has a capital whatever it is.
 fn follows_stranger(mention: Mention) -> Bool {
-  before = mention.before()
+  before = mention.sentence[sentences.body_start(mention.sentence)..mention.at]
   first = before.find_where(word => word.is_spoken()) else return false
   any at in first + 1..before.size {
     before[at].is_capitalized() and not is_name(before, at) and could_be_stranger(before[at].key)
@@ -164,7 +165,8 @@ fn rivals_from_previous(mention: Mention, owner: Person, cast: Cast) -> List<Who
   if mention.set != owner.pronouns { return rivals.keys() }
 
   // As in "Her mom came along" and "Maya's mom came along".
-  subject = previous.first_items(if key_at(previous, 1) == "'s" { 3 } else { 2 })
+  body = previous[sentences.body_start(previous)..]
+  subject = body.first_items(if key_at(body, 1) == "'s" { 3 } else { 2 })
   if names_outsider(subject, mention) { rivals.add(:outsider) }
 
   // A doubt goes on from pronoun to pronoun, until the paragraph ends.
@@ -275,5 +277,5 @@ fn prefers_rival(mention: Mention, rival: Who, me: Who) -> Bool {
 
 // As in "Defenders never know where they are."
 fn is_about_others(before: [Word]) -> Bool {
-  before.first_items(2).any(word => lexicon.groups.has(word.key))
+  before[sentences.body_start(before)..].first_items(2).any(word => lexicon.groups.has(word.key))
 }

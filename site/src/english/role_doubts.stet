@@ -7,6 +7,7 @@ import ./lexicon
 import ./person { Person }
 import ./pronouns { Role, form_of }
 import ./retelling { doubts, offers, styled_like }
+import ./sentences
 import ./words { Sense, Who, Word, has_sense, is_well_read, key_at }
 
 // The pronouns have to have been read, since it matters who's doing a verb.
@@ -134,7 +135,7 @@ fn ends_phrase(sentence: [Word], at: Int) -> Bool {
 // It starts the sentence, or directly follows a comma, a form of "be" or a conjunction.
 fn starts_phrase(sentence: [Word], at: Int) -> Bool {
   before = key_at(sentence, at - 1)
-  not sentence[..at].any(word => word.is_spoken())
+  not sentence[sentences.body_start(sentence)..at].any(word => word.is_spoken())
     or before is "," | "that"
     or lexicon.forms_of_be.has(before)
     or (before == "'s" and key_at(sentence, at - 2) != "let")

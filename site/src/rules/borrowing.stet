@@ -121,11 +121,26 @@ fn trimmed(passage: [Word]) -> List<Word> {
 pub fn place_for(draft: Draft, caret: Int) -> Int {
   text = draft.player.note.text
   sentence = draft.sentence_at(caret) else return text.size
-  end = sentence.words[sentence.words.size - 1].end()
+  end = end_of(sentence.words)
 
   // The note may have been rewritten since the caret was there, so it can be inside a character.
-  if caret == sentence.words[0].start or caret > end { text.first_bytes(caret).size } else { end }
+  var place = if caret == sentence.words[0].start or caret > end {
+    text.first_bytes(caret).size
+  } else {
+    end
+  }
+
+  for at in 1..draft.sentences.size {
+    (first, second) = (draft.sentences[at - 1].words, draft.sentences[at].words)
+    if end_of(first) <= place <= second[0].start and sentences.seem_one(first, second) {
+      place = end_of(second)
+    }
+  }
+
+  place
 }
+
+fn end_of(sentence: [Word]) -> Int { sentence[sentence.size - 1].end() }
 
 // The sentence as it's to be written at this place. Directly after one that starts with the child's
 // name, it starts with their pronoun instead, if it can.

@@ -2,6 +2,7 @@
 
 import json { Json }
 import ../english/lexicon { word_set }
+import ../english/sentences
 import ../english/verbs
 import ../english/words { Word }
 
@@ -74,7 +75,7 @@ const empty_advice: List<Text> = [
 
 pub fn kind_of(sentence: [Word]) -> Kind {
   // The two halves of "Her shot is great, but she needs to look up" are judged apart.
-  clauses = sentence.split_where(word => word.key is "but" | ";")
+  clauses = sentence[sentences.body_start(sentence)..].split_where(word => word.key is "but" | ";")
   gives_advice = clauses.any(is_advice)
   gives_compliment = clauses.any(clause => not is_advice(clause) and is_compliment(clause))
   if gives_advice and gives_compliment { return :both }

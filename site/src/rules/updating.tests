@@ -23,9 +23,9 @@ fn rename(edit squad: Squad, person: Person, before: Review) {
 }
 
 test "an answer is kept when a new name joins two other sentences" {
-  text = "T.J. found her. Her run on the wing was superb."
+  text = "T.J. Cole found her. Her run on the wing was superb."
   expect answers_after(text, [none, none, :compliment], (edit squad, _) => {
-    squad.add(Person { id: 0, name: "T.J.", nickname: "Wing", pronouns: :he })
+    squad.add(Person { id: 0, name: "T.J.", surname: "Cole", nickname: "Wing", pronouns: :he })
   }) == [none, :compliment]
 }
 
