@@ -304,9 +304,17 @@ pub const full_months = word_set("""
 
 pub const short_months = word_set("jan feb mar apr jun jul aug sep sept oct nov dec")
 
+// Those that a day of the month is written with.
+pub const numbers = word_set("""
+  one two three four five six seven eight nine ten eleven twelve thirteen fourteen fifteen sixteen
+  seventeen eighteen nineteen twenty thirty first second third fourth fifth sixth seventh eighth
+  ninth tenth eleventh twelfth thirteenth fourteenth fifteenth sixteenth seventeenth eighteenth
+  nineteenth twentieth thirtieth
+  """)
+
 const holidays = word_set("christmas easter halloween thanksgiving")
 
-// A capital doesn't make a stranger's name of these.
+// These have a capital without being anybody's name.
 pub const dates = union([months, full_months, holidays])
 
 // The words of the lists above that are neither verbs nor small words.

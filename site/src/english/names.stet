@@ -65,7 +65,11 @@ fn Cast.match_at(self, all: [Word], at: Int, owner: Int) -> Match? {
   candidates = try @by_first_key.get(all[at].key)
   candidates
     .filter(spelling => is_spelled_at(all, at, spelling))
-    .filter_map(spelling => Match { spelling, odds: try odds_of(all, at, spelling) })
+    .filter_map(spelling => {
+      odds = try odds_of(all, at, spelling)
+      is_doubted = odds == :sure and could_be_date_or_coach(all, at, spelling.form)
+      Match { spelling, odds: if is_doubted { :likely } else { odds } }
+    })
     .min_by(
       found => (
         found.odds == :unlikely,
@@ -130,6 +134,33 @@ fn odds_of(all: [Word], at: Int, spelling: Spelling) -> Odds? {
   if not (starts_sentence and takes_object) { return :sure }
   if lexicon.opening_words.has(key) or key.size == 1 { :unlikely } else { :likely }
 }
+
+// Whether a word that's been read as a possible name stands where a date or the coach's name would.
+pub fn is_date_or_coach(passage: [Word], at: Int) -> Bool {
+  passage[at].senses()
+    .any(sense => sense is :name(_, form) and could_be_date_or_coach(passage, at, form))
+}
+
+// As in "June 5" and "Coach Park".
+fn could_be_date_or_coach(all: [Word], at: Int, form: NameForm) -> Bool {
+  key = all[at].key
+  is_month = lexicon.dates.has(key) or lexicon.short_months.has(key)
+  (is_month and form is not :full | :familiar and has_number_beside(all, at))
+    or (form.is_family() and key_at(all, at - 1) == "coach" and not ends_line(all[at - 1]))
+}
+
+// There may be a joint between, as in "June the 5th" and "5-June".
+fn has_number_beside(all: [Word], at: Int) -> Bool {
+  next = key_at(all, at + 1)
+  has_joint =
+    next is "the" | "," | "-" | "/" or (next == "." and lexicon.short_months.has(all[at].key))
+  after = at + (if has_joint { 2 } else { 1 })
+  before = at - (if key_at(all, at - 1) is "of" | "-" | "/" { 2 } else { 1 })
+  (is_number(key_at(all, after)) and not all[at..after].any(ends_line))
+    or (is_number(key_at(all, before)) and not all[before..at].any(ends_line))
+}
+
+fn is_number(key: Str) -> Bool { words.is_number(key) or lexicon.numbers.has(key) }
 
 // The last period of "T.J." is left outside the name when it also ends the sentence.
 fn name_end(all: [Word], at: Int, spelling: Spelling) -> Int {

@@ -37,7 +37,11 @@ fn expect_kept(way: Way, shape: Str, from: Person, word: Str, to: Person, replac
 
 test "a name that's a month, beside a number, can be kept or changed" {
   (way, (from, month, replacement)) = (each(Way.all), months[each(0..months.size)])
-  for shape in dates { expect_kept(way, shape, from, month, leo, replacement) }
+  for shape in dates {
+    // A surname with no "the" before it is no slip, so there's nothing to mend.
+    if way == :mend and month == from.surname and not shape.contains("the *") { continue }
+    expect_kept(way, shape, from, month, leo, replacement)
+  }
 }
 
 test "so can a surname directly after Coach" {

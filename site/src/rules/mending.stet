@@ -1,5 +1,6 @@
 // How to put a slip right, or to let it stand.
 
+import ../english/names
 import ../english/person { Person }
 import ../english/pronouns
 import ../english/referents
@@ -17,7 +18,7 @@ pub fn mending_of(slip: Slip, sentences: [List<Word>], owner: Person) -> Mending
     :name(id) => {
       passage = mention_of(slip, id, sentences[at..])
       nearby = referents.last_sentence(sentences[..at]).list() + sentences[at]
-      is_also_meant = nearby.any(word => word.is_deliberate and names(word, id))
+      is_also_meant = nearby.any(word => word.is_deliberate and is_name_of(word, id))
       retold(if is_also_meant { with_doubts(passage, id) } else { passage }, :player(id), owner)
     }
     :pronoun => retold(only_pronouns_like(slip, sentences[at]), :unclaimed, owner)
@@ -38,23 +39,28 @@ fn replaced(slip: Slip, text: Str, owner: Person) -> Mending {
 
 // The first sentence, and those after it that go on about the teammate without naming them again.
 // A mention that's on purpose is left out of the retelling, and the coach has just said that the
-// slip's own word is a name.
+// slip's own word is a name. It's still asked about if it could be a date or the coach's.
 fn mention_of(slip: Slip, id: Int, sentences: [List<Word>]) -> List<Word> {
   var end = 1
   while sentences.get(end) is some(sentence) and only_has_pronouns_of(sentence, id) { end += 1 }
-  sentences[..end].flatten().map(word => match word {
-    _ if word.is_deliberate => word.unread()
-    _ if word.start == slip.start => Word { ..word, other_senses: [] }
-    else => word
-  })
+  var passage = sentences[..end].flatten()
+  for at in 0..passage.size {
+    if passage[at].is_deliberate {
+      passage[at] = passage[at].unread()
+    } else if passage[at].start == slip.start and not names.is_date_or_coach(passage, at) {
+      passage[at].other_senses = []
+    }
+  }
+
+  passage
 }
 
 fn only_has_pronouns_of(sentence: [Word], id: Int) -> Bool {
   sentence.any(word => word.sense is :pronoun(:player(meant), _) and meant == id)
-    and not sentence.any(word => names(word, id))
+    and not sentence.any(word => is_name_of(word, id))
 }
 
-fn names(word: Word, id: Int) -> Bool { word.sense is :name(named, _) and named == id }
+fn is_name_of(word: Word, id: Int) -> Bool { word.sense is :name(named, _) and named == id }
 
 // The teammate's pronouns may go with a mention that stays, and not with the one that's mended.
 fn with_doubts(take passage: List<Word>, id: Int) -> List<Word> {

@@ -1,5 +1,6 @@
 // A passage on its way into a note, which may still have doubts for the coach to settle.
 
+import ../english/names
 import ../english/person { Person }
 import ../english/retelling { Doubt }
 import ../english/words { Sense, Who, Word }
@@ -21,11 +22,11 @@ pub fn Rewrite.note(self) -> Note {
   Note.retold(@passage, @from, @to, @owner, kept: kept)
 }
 
-// The coach has chosen to keep this word as somebody else's, and it could be flagged without a
+// The coach has chosen to keep this word, and it could be flagged without a
 // mark.
 fn Rewrite.is_kept_on_purpose(self, word: Word) -> Bool {
   if not @answered.has(word.start) or retelling.is_about(word, @from, @passage) { return false }
-  :pronoun(who, _) = word.sense else return false
+  :pronoun(who, _) = word.sense else return @is_kept_as_date_or_coach(word)
 
   // One choice stands for all who would keep the word, so it may still be the owner's.
   owner = Who.player(@owner.id)
@@ -60,6 +61,14 @@ pub fn Rewrite.is_chosen(self, start: Int, sense: Sense) -> Bool {
 // The coach has said that this pronoun means more than one, or somebody who isn't on the squad.
 pub fn Rewrite.is_answered_as_stranger(self, word: Word) -> Bool {
   @answered.has(word.start) and word.sense is :pronoun(:outsider | :several, _)
+}
+
+// The coach has chosen to keep the "June" of "June 5", or the "Park" of "Coach Park".
+pub fn Rewrite.is_kept_as_date_or_coach(self, word: Word) -> Bool {
+  @answered.has(word.start)
+    and not retelling.is_about(word, @from, @passage)
+    and @passage.find(word) is some(at)
+    and names.is_date_or_coach(@passage, at)
 }
 
 pub fn Rewrite.changes_words(self) -> Bool { @preview().any(word => word.is_changed) }
