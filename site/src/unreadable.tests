@@ -1,6 +1,6 @@
 import random
 import test_tabs { BrowserTab, TabStorageArea, css, open_tab, wait }
-import ./helpers { open_with }
+import ./helpers { open_with, start_squad }
 
 with test_tabs
 
@@ -43,6 +43,34 @@ test "notes that can't be read are kept, with a warning, until they're discarded
   tab.click("Discard")
   tab.reload()
   expect tab.value("Note") == "Great save." and warning_count(tab) == 0
+}
+
+test "so is a text that has no list of players" {
+  other = `{"notes":"Maya scored at Oakwood."}`
+  tab = open_tab("/")
+  tab.store(:unsent, "squad", other)
+  tab.reload()
+  expect warning_count(tab) == 1
+  start_squad(tab, "Ben Ito, he")
+  tab.type("Note", "Great save.")
+  tab.reload()
+  expect tab.value("Note") == "Great save." and downloaded(tab) == [other]
+}
+
+test "a squad that's empty, or older than the opening and closing, has no warning" {
+  tab = open_tab("/")
+  start_squad(tab, "Ben Ito, he")
+  for label in ["Edit player", "Remove"] { tab.click(label) }
+  tab.reload()
+  expect tab.count(css(".player")) == 0 and warning_count(tab) == 0
+
+  tab.store(
+    :unsent,
+    "squad",
+    `{"players":[{"person":{"id":1,"name":"Maya","pronouns":"she"},"family":1,"note":{"text":"Hello."}}],"next_id":2}`,
+  )
+  tab.reload()
+  expect tab.value("Note") == "Hello." and warning_count(tab) == 0
 }
 
 // `spoil` is some other program's write, which a tab that's frozen doesn't hear of.
