@@ -112,7 +112,7 @@ test "whatever happens, each text that can't be read is on offer until it's disc
       :spoil(is_heard) => {
         // The page can't answer for a text that the other program itself writes over.
         if kept.has(tab.stored(:unsent, "squad") else "") { continue }
-        kept.push(" \{Lucía’s\r\nnotes {at}\n")
+        kept.push(if at % 2 == 0 { " \{Lucía’s\r\nnotes {at}\n" } else { "\{\"notes\": {at}}" })
         tab.store(:unsent, "squad", kept[kept.size - 1], is_heard: is_heard)
         if not is_heard { tab.type("Note", "Unaware {at}.") }
       }

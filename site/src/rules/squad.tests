@@ -29,3 +29,26 @@ test "two players with one name are told apart" {
   squad = squad_of([maya, Person { ..leo, name: "Maya" }])
   expect [squad.name_of(1), squad.name_of(2)] == ["Maya Okafor", "Maya Park"]
 }
+
+test "no text reads as a squad unless it has a list of players" (
+  sample: json.Sample,
+  left_out: u8,
+) {
+  fields: List<Text> = [
+    `"team":"Otters"`, `"labels":{}`, `"next_id":9`, `"departed":[]`, `"Players":[]`,
+    `"notes":{"players":[]}`, `"other":` + json.encode(sample.tree()),
+  ]
+  var kept = List<Text>()
+  for at, field in fields {
+    if (left_out >> at) & 1 == 0 { kept.push(field) }
+  }
+
+  expect squad_with_fields(kept) is none
+  for players in [`"players":null`, `"players":{}`, `"players":"Maya"`] {
+    expect squad_with_fields(kept + [Text(players)]) is none
+  }
+
+  expect squad_with_fields(kept + [Text(`"players":[]`)]) is not none
+}
+
+fn squad_with_fields(fields: [Text]) -> Squad? { json.try_decode<Squad>("\{{fields.join(",")}}") }

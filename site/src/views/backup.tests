@@ -31,7 +31,7 @@ test "a backup carries the coach's answers" {
 
 test "any other file is refused" {
   tab = open_with(["Hello."])
-  open_file(tab, "\{}")
+  open_file(tab, each("\{}", `{"player_notes":{"notes":"Maya scored."}}`))
   expect tab.is_visible("That file isn’t a backup from this page.")
   tab.click("Close")
   expect tab.value("Note") == "Hello."
