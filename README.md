@@ -48,7 +48,7 @@ It opens on a sample squad. **Start your own squad** takes a pasted list of name
    - When a tick is missing and there's nothing to ask, the page points to **Sentence by sentence**.
    - An answer is the same as a choice there, where it can be changed. It's saved, is in backups, can be undone, and holds until the sentence is reworded. A new name, new pronouns or a new teammate don't reword it, though if a name such as "T.J." cuts it in two or joins it to another, it needs a new answer. It goes for the same sentence in any note.
    - The filters on sentences to borrow go by the guess until the coach overrules it.
-5. **Saved notes that can't be read are never lost until the coach discards them.** Until then a warning stays, through reloads, with a button that downloads the text exactly as it was, and one that discards it after asking. If there's more than one such text, each has its own warning.
+5. **Saved notes that can't be read are never lost until the coach discards them.** Until then a warning stays, through reloads, with a button that downloads the text exactly as it was, and one that discards it after asking. If there's more than one such text, each has its own warning. A saved text with no list of players is unreadable, and a backup that has none is refused.
    - What's written meanwhile is saved as usual. If the browser has no room for both, the page keeps the unreadable text, and says that it couldn't save.
 6. **No question on wording starts with an answer chosen,** and nothing can be accepted or saved until each has one. A sentence to borrow that would raise a question says so in the list, where its doubtful words are only a guess.
 7. **A child's opening and closing have that child's name, pronouns and verbs,** whoever they were written for, and whoever has since joined, left or been edited.

@@ -25,11 +25,11 @@ data Snapshot { squad: Squad, open_id: Int? }
 const typing_pause = 1s
 
 // Earlier versions of the page saved the squad here, and it's shown until the first change.
-live earlier = storage.slot("squad", sample.sample_squad())
+live earlier = storage.slot("squad", sample.sample_squad(), from_text: Squad.from_saved)
 
 // This area outlasts a browser that's killed. Undo mustn't erase what was written in another tab.
 live saved =
-  storage.slot("squad", @earlier.value, area: :unsent, on.outside_change: @history.clear())
+  storage.slot("squad", @earlier.value, from_text: Squad.from_saved, area: :unsent, on.outside_change: @history.clear())
 
 live chosen = storage.slot("open note", 0, area: :session)
 var history = undo.History<Snapshot>.new(max_steps: 200)

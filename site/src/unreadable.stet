@@ -1,6 +1,5 @@
 // Saved notes that can't be read. They stay in the browser until the coach discards them.
 
-import json
 import page { StorageArea }
 import storage
 import ./rules/squad { Squad }
@@ -24,7 +23,7 @@ fn find_texts() -> List<Text> {
 fn unreadable_at(area: StorageArea, key: Str) -> Text? {
   if key != "squad" and not key.starts_with(spare_key) { return none }
   text = try Storage.get(area, key)
-  if key == "squad" and json.try_decode<Squad>(text) is not none { none } else { text }
+  if key == "squad" and Squad.from_saved(text) is not none { none } else { text }
 }
 
 // Runs a save of the squad, unless that would lose a text. Returns whether it ran.

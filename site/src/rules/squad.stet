@@ -41,6 +41,15 @@ pub Squad is Json
 
 pub fn Squad.new() -> Squad { Squad {} }
 
+// Every field of a squad has a default, so any JSON object would pass for an empty one.
+data Listed { players: List<Player> }
+Listed is Json
+
+// None for a text that isn't a squad, such as one that has no list of players.
+pub fn Squad.from_saved(text: Str) -> Squad? {
+  if json.try_decode<Listed>(text) is none { none } else { json.try_decode<Squad>(text) }
+}
+
 pub fn Squad.player(self, id: Int) -> read Player? {
   @players.first_where(player => player.id() == id)
 }

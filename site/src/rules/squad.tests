@@ -51,4 +51,4 @@ test "no text reads as a squad unless it has a list of players" (
   expect squad_with_fields(kept + [Text(`"players":[]`)]) is not none
 }
 
-fn squad_with_fields(fields: [Text]) -> Squad? { json.try_decode<Squad>("\{{fields.join(",")}}") }
+fn squad_with_fields(fields: [Text]) -> Squad? { Squad.from_saved("\{{fields.join(",")}}") }

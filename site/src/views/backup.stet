@@ -13,6 +13,11 @@ import ../store
 data Backup { player_notes: Squad }
 Backup is Json
 
+fn squad_in(backup: Str) -> Squad? {
+  wrapper = try json.try_decode<Map<Text, json.RawJson>>(backup)
+  Squad.from_saved((try wrapper.get("player_notes")).text())
+}
+
 pub view Backups() {
   var problem = ""
 
@@ -20,12 +25,12 @@ pub view Backups() {
     queue if running
 
     text = await Files.read_text(file) else ""
-    backup = json.try_decode<Backup>(text) else {
+    squad = squad_in(text) else {
       @problem = "That file isn’t a backup from this page."
       return
     }
 
-    store.replace_squad(backup.player_notes)
+    store.replace_squad(squad)
     toasts.show("Opened the backup. Undo brings back the squad that was here.")
     dialogs.close()
   }
