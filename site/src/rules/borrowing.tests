@@ -60,7 +60,7 @@ test "a borrowed sentence never lands inside another" {
 
 const written: List<Text> = [
   "One two.", "One two", "Dear Maya,", "\"Go!\"", "Wait...", "Shots etc.", "Us vs.", "and so on!",
-  "Olé 🙂",
+  "Olé 🙂", "At 8 a.m.", "We met at 8 a.m.", "7 is No.", "P.S.", "P.S. One two.", "she ran.",
 ]
 
 const gaps: List<Text> = ["", " ", "\u{a0}", "\n", " \n\n"]
@@ -76,9 +76,9 @@ test "borrowing adds one sentence and leaves the others as they were, wherever t
   spaces: (u8, u8),
   caret: u8,
 ) {
-  (first, second) = (written[picks.0 % 9], written[picks.1 % 9])
+  (first, second) = (written[Int(picks.0) % written.size], written[Int(picks.1) % written.size])
   text = "{first} {gaps[spaces.0 % 5]}{second}{gaps[spaces.1 % 5]}"
-  new = written[picks.2 % 9].replace("One", "Maya")
+  new = written[Int(picks.2) % written.size].replace("One", "Maya")
   after = sentences_of(with_sentence_at(text, Int(caret) % (text.size + 2), new: new))
   before = sentences_of(text)
   expect any at in 0..=before.size { after == before[..at] + sentences_of(new) + before[at..] }
@@ -131,6 +131,7 @@ const pieces: List<Text> = [
   " she", " She", " HER", " her", " he", " his", " they", " They", " them", " she’s", " they've",
   " is", " aren’t", " DOESN’T", " has", " tries", " chase", " hi", " zorks", " put", " grown",
   " never", " and", " etc", " the", " ball", " We", ",", ".", "!", "...", " '", "'", "\n",
+  " 8 a.m.", " U.S.", " No.", " Oct.", " P.S.", " At", " 5", " Coach", " Dan", "-", " kinda",
 ]
 
 // Every name is excused, so that no sentence stays home for having one.

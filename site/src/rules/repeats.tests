@@ -41,8 +41,26 @@ test "a mention on purpose stays one" {
 }
 
 const parts: List<Text> = [
-  "She works hard.", "Thanks for Maya!", "Rest well", "Rest well.", "We won.", "we sang", "Wait...",
-  "\"Mine!\"", "Maya ran, etc.", "Olé…", "---", "Mr.", " ", " ", "\n", "\n\n", "\u{a0}",
+  "She works hard.",
+  "Thanks for Maya!",
+  "Rest well",
+  "Rest well.",
+  "We won.",
+  "we sang",
+  "Wait...",
+  "\"Mine!\"",
+  "Maya ran, etc.",
+  "Olé…",
+  "---",
+  "Mr.",
+  "8 a.m.",
+  "At",
+  "P.S.",
+  " ",
+  " ",
+  "\n",
+  "\n\n",
+  "\u{a0}",
 ]
 
 type Picks = List<u8> where it.size <= 12
