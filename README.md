@@ -115,8 +115,9 @@ Given that reading and those forms, these are proved for every input. A proof sa
 
 - Every word that's read as a teammate's name is reported as a slip unless it's marked as on purpose, and the player's own name never is. A mark goes for one word in one place, and only while that word is spelled the same.
 - Typing, pasting and borrowing keep each mark outside the text that's replaced, at its new place. Typing adds none, and "It's on purpose" adds one for that mention alone.
-- A teammate's name that's on purpose stays so when it's adapted, and no other name becomes so.
-- Adapting also marks two kinds of pronoun as on purpose. One is surely a teammate's, but is spelled like the new player's. The other is a "they" that's kept as a plural in a she or he player's note. It adds no mark to a pronoun that could mean the new player.
+- A pronoun that fits a teammate whose name is read in its sentence, or the one before, either stays as it is or is asked about with keeping it on offer, unless it's that teammate who's being changed. This is proved of a note's reading. That mending, the opening and the closing keep the question is only tested, and so is the question after an unfamiliar capitalized word.
+- A teammate's name that's on purpose stays so when it's adapted. No other name becomes so, unless the coach was asked about that word and kept it.
+- Adapting also marks two kinds of pronoun as on purpose. One is surely a teammate's, but is spelled like the new player's. The other is a "they" that's kept as a plural in a she or he player's note. Without an answer, it adds no mark to a pronoun that could mean the new player. Which answers add a mark is only tested.
 - That those marks are still on their words when the new note is read is only tested.
 
 **The same sentence**

@@ -28,8 +28,13 @@ const typing_pause = 1s
 live earlier = storage.slot("squad", sample.sample_squad(), from_text: Squad.from_saved)
 
 // This area outlasts a browser that's killed. Undo mustn't erase what was written in another tab.
-live saved =
-  storage.slot("squad", @earlier.value, from_text: Squad.from_saved, area: :unsent, on.outside_change: @history.clear())
+live saved = storage.slot(
+  "squad",
+  @earlier.value,
+  from_text: Squad.from_saved,
+  area: :unsent,
+  on.outside_change: @history.clear(),
+)
 
 live chosen = storage.slot("open note", 0, area: :session)
 var history = undo.History<Snapshot>.new(max_steps: 200)

@@ -3,6 +3,7 @@
 import ./agreement
 import ./names { Cast }
 import ./person { Person }
+import ./pronouns
 import ./referents
 import ./retelling
 import ./role_doubts
@@ -26,14 +27,28 @@ pub fn read_text(
     }
   }
 
+  claim every at, sentence in result {
+    referents.heeds_teammates(sentence, referents.last_sentence(result[..at]), owner, cast)
+  }
+
   var done = List<List<Word>>()
   for unread in with_names(text, owner, cast, deliberate) {
-    var sentence = agreement.with_verbs(unread)
-    referents.mark_pronouns(edit sentence, referents.last_sentence(done), owner, cast)
-    done.push(role_doubts.added_to(sentence))
+    invariant every at, each in done {
+      referents.heeds_teammates(each, referents.last_sentence(done[..at]), owner, cast)
+    }
+
+    done.push(read_sentence(unread, referents.last_sentence(done), owner, cast))
   }
 
   done
+}
+
+fn read_sentence(named: [Word], previous: [Word], owner: Person, cast: Cast) -> List<Word> {
+  claim is_reading_of(result, named) and referents.heeds_teammates(result, previous, owner, cast)
+
+  var sentence = agreement.with_verbs(named)
+  referents.mark_pronouns(edit sentence, previous, owner, cast)
+  role_doubts.added_to(sentence)
 }
 
 // It has the same words, and each that's found as a possible second verb has that sense.
@@ -84,4 +99,29 @@ pub proof fn second_verb_is_changed_or_asked(
   )
   claim retelling.retell(passage, from, to)[at].text == right
     or retelling.offers(retelling.doubts(passage, from, to), word, right)
+}
+
+// Wherever a sentence that's been read is retold, a pronoun that fits a teammate who's named in it,
+// or in the one before, either stays as it is or can be kept by answering a question.
+pub proof fn teammates_pronoun_can_be_kept(
+  sentence: [Word],
+  previous: [Word],
+  owner: Person,
+  cast: Cast,
+  teammate: Int,
+  set: pronouns.Pronouns,
+  passage: [Word],
+  at: Int,
+  from: Who,
+  to: Person,
+) {
+  require referents.heeds_teammates(sentence, previous, owner, cast), from != :player(teammate)
+  require referents.is_teammate_in(sentence, teammate, set, owner, cast)
+    or referents.is_teammate_in(previous, teammate, set, owner, cast)
+  require 0 <= at < passage.size, sentence.has(passage[at]), passage[at].sense is :pronoun(_, _)
+  require pronouns.pronoun_of(passage[at].key)?.0 == set
+
+  spec word = passage[at]
+  claim retelling.retell(passage, from, to)[at].text == word.text
+    or retelling.offers(retelling.doubts(passage, from, to), word, word.text)
 }

@@ -18,7 +18,17 @@ pub fn mark_pronouns(edit sentence: List<Word>, previous: [Word], owner: Person,
     pronouns.pronoun_of(word.key) is not none or sentence[at] == word
   }
 
+  claim heeds_teammates(sentence, previous, owner, cast)
+
   for at in 0..sentence.size {
+    invariant every each, word in old sentence {
+      if word.sense is :name(_, _) or sentence[each].sense is :name(_, _) { sentence[each] == word }
+    }
+
+    invariant every done in 0..at {
+      may_mean_teammates(sentence[done], old sentence, previous, owner, cast)
+    }
+
     if is_name(sentence, at) { continue }
     (set, usual_role) = pronouns.pronoun_of(sentence[at].key) else continue
     possible_roles = roles.roles_at(sentence, at, usual_role)
@@ -28,6 +38,41 @@ pub fn mark_pronouns(edit sentence: List<Word>, previous: [Word], owner: Person,
 
     senses = possible_roles.flat_map(each => people.map(who => Sense.pronoun(who, each)))
     (sentence[at].sense, sentence[at].other_senses) = (senses[0], senses[1..].list())
+  }
+}
+
+// Each pronoun can mean any teammate whom it fits, and who's named in either sentence.
+pub spec fn heeds_teammates(sentence: [Word], previous: [Word], owner: Person, cast: Cast) -> Bool {
+  every word in sentence { may_mean_teammates(word, sentence, previous, owner, cast) }
+}
+
+spec fn may_mean_teammates(
+  word: Word,
+  sentence: [Word],
+  previous: [Word],
+  owner: Person,
+  cast: Cast,
+) -> Bool {
+  :pronoun(_, role) = word.sense else return true
+  (set, _) = pronouns.pronoun_of(word.key) else return true
+  every id: Int {
+    if is_teammate_in(sentence, id, set, owner, cast)
+        or is_teammate_in(previous, id, set, owner, cast) {
+      words.has_sense(word, :pronoun(:player(id), role))
+    }
+  }
+}
+
+// The passage names this player, who has these pronouns and isn't the owner.
+pub spec fn is_teammate_in(
+  passage: [Word],
+  id: Int,
+  set: Pronouns,
+  owner: Person,
+  cast: Cast,
+) -> Bool {
+  id != owner.id and cast.person(id)?.pronouns == set and any word in passage {
+    word.sense is :name(named, :first | :full | :nickname | :familiar) and named == id
   }
 }
 
@@ -46,17 +91,39 @@ fn Mention.continues_paragraph(self) -> Bool { @previous.last()?.space.has('\n')
 
 // A guess decides who comes first, but never leaves out somebody who's named nearby.
 fn everyone_meant(mention: Mention, owner: Person, cast: Cast) -> List<Who> {
+  claim every id: Int {
+    if is_teammate_in(mention.sentence, id, mention.set, owner, cast)
+        or is_teammate_in(mention.previous, id, mention.set, owner, cast) {
+      result.has(:player(id))
+    }
+  }
+
   named = teammates_named(mention.sentence, mention.set, owner, cast)
     + teammates_named(mention.previous, mention.set, owner, cast)
   var people = candidates(mention, owner, cast)
-  if people == [Who.unclaimed] and not named.is_empty() { people = named + [:outsider] }
-  people = with_several(Set.of(people + named).keys(), mention, owner)
+  if people == [Who.unclaimed] and not named.is_empty() { people = [named[0], :outsider] }
+  for at, who in named {
+    invariant every done in named[..at] { people.has(done) }
+
+    if not people.has(who) { people.push(who) }
+  }
+
+  people = with_several(people, mention, owner)
   if follows_stranger(mention) and not people.has(:outsider) { people.push(:outsider) }
   people
 }
 
 fn teammates_named(passage: [Word], set: Pronouns, owner: Person, cast: Cast) -> List<Who> {
-  teammates_in(passage.filter(word => word.sense is :name(_, _)), set, owner, cast)
+  claim every id: Int {
+    if is_teammate_in(passage, id, set, owner, cast) { result.has(:player(id)) }
+  }
+
+  ids = passage.filter(word => word.sense is :name(_, _)).flat_map(players_in)
+  prove every id: Int {
+    if is_teammate_in(passage, id, set, owner, cast) { ids.has(id) }
+  }
+
+  ids.filter(id => id != owner.id and cast.person(id)?.pronouns == set).map(id => Who.player(id))
 }
 
 // As in "His coach Dan says he is ready." The first word has a capital whatever it is.
@@ -91,6 +158,8 @@ fn candidates(mention: Mention, owner: Person, cast: Cast) -> List<Who> {
 
 // Adds the plural reading of a "they", unless it can already be kept as somebody else's.
 fn with_several(take people: List<Who>, mention: Mention, owner: Person) -> List<Who> {
+  claim every who in old people { result.has(who) }
+
   if mention.set != :they or people.has(:outsider) { return people }
 
   is_counted = has_count(mention.sentence, mention.at)
@@ -207,6 +276,8 @@ fn player_in(word: Word) -> Int? {
 
 // The same, and then anyone else whom a name could mean.
 fn players_in(word: Word) -> List<Int> {
+  claim if word.sense is :name(id, :first | :full | :nickname | :familiar) { result.has(id) }
+
   first = player_in(word) else return []
   [first] + word.other_senses.filter_map(sense => if sense is :name(id, _) { id } else { none })
 }

@@ -180,6 +180,16 @@ pub fn Note.retold(
       Word { ..retold[each], is_deliberate: adapted[each].is_deliberate } == adapted[each]
     }
 
+    invariant every each in at..passage.size { retold[each] == adapted[each] }
+    invariant every each in 0..at {
+      retold[each].is_deliberate
+        == (not (to.id == owner.id and retelling.is_about(passage[each], from, passage))
+          and (passage[each].is_deliberate
+            or kept.has(passage[each].start)
+            or would_pass_for(adapted[each], owner, from)
+            or is_kept_as_plural(passage[each], owner)))
+    }
+
     is_changed = retelling.is_about(word, from, passage)
     if is_changed and to.id == owner.id {
       retold[at].is_deliberate = false

@@ -18,8 +18,18 @@ pub data Rewrite {
 pub fn Rewrite.note(self) -> Note {
   claim result.text == words.spelled(retelling.adapted(@passage, @from, @to))
 
-  kept = @passage.filter_map(word => if @is_kept_on_purpose(word) { word.start } else { none })
-  Note.retold(@passage, @from, @to, @owner, kept: kept)
+  Note.retold(@passage, @from, @to, @owner, kept: @kept_on_purpose())
+}
+
+fn Rewrite.kept_on_purpose(self) -> List<Int> {
+  // Only an answer excuses a word, and never one that it changes.
+  claim every start in result {
+    @answered.has(start) and any word in @passage {
+      word.start == start and not retelling.is_about(word, @from, @passage)
+    }
+  }
+
+  @passage.filter_map(word => if @is_kept_on_purpose(word) { word.start } else { none })
 }
 
 // The coach has chosen to keep this word, and it could be flagged without a
