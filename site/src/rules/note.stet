@@ -180,7 +180,6 @@ pub fn Note.retold(
       Word { ..retold[each], is_deliberate: adapted[each].is_deliberate } == adapted[each]
     }
 
-    invariant every each in at..passage.size { retold[each] == adapted[each] }
     invariant every each in 0..at {
       retold[each].is_deliberate
         == (not (to.id == owner.id and retelling.is_about(passage[each], from, passage))
