@@ -51,7 +51,8 @@ fn is_small_verb(sentence: [Word], at: Int) -> Bool {
   key_at(sentence, at) is "better" | "down" | "even" | "forward" | "near" | "still" | "up" | "will"
     and not is_name(sentence, at)
     and classes.starts_object(sentence, at + 1)
-    and not classes.starts_time(sentence, at + 1)
+    and not classes.could_be_adverb(sentence[at + 1].key)
+    and skip_fillers(sentence, at + 1) == at + 1
 }
 
 // Whether the page knows that the word is a verb, when it comes directly after these pronouns.

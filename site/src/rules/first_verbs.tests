@@ -50,6 +50,13 @@ test "so it does where a known verb begins an adverb" {
   expect_adapted(:paste, "[She|They] time and again [delivers|deliver].")
 }
 
+test "an adverb isn't the object of a still or a will before it" {
+  for rest in ["most certainly", "no doubt", "this season", "both"] {
+    expect outcomes_by(:paste, "They still {rest} run.", sam, maya) == ["She still {rest} runs."]
+    expect outcomes_by(:paste, "They will {rest} run.", sam, maya) == ["She will {rest} run."]
+  }
+}
+
 test "an irregular verb can stay in the past, or agree in the present" {
   verb = irregulars[each(0..irregulars.size)]
   singular = verbs.conjugate(verb.present).singular
