@@ -31,7 +31,7 @@ It opens on a sample squad. **Start your own squad** takes a pasted list of name
 2. **A teammate who's mentioned on purpose keeps their own name and pronouns.** Any teammate's name is flagged until the coach mends it or says that this one mention is on purpose.
    - A word that may or may not be the player's name is asked about before it's replaced or left behind, as in "proud of April", "Hope you rest", a surname by itself, or "long" for a boy called Long. So is a name that two teammates share, when one of them is edited.
    - **A date, or the coach's name, isn't taken for the child's.** The page asks, with keeping it on offer, before it replaces a name that's also a month and stands beside a number, as in "June 5", or a surname directly after "Coach". One that's kept is on purpose. This holds for borrowing, pasting, mending a slip, editing a player, and the opening and closing. **Its limit:** a month or a coach anywhere else can still be replaced, as in "through June" and "Coach Leo", and a date that's typed in a teammate's note is flagged as a name.
-   - **A pronoun that fits a teammate who's named in its sentence, or the one before, never becomes the child's unasked.** The page asks, with keeping it on offer, even if the child is named first, as in "Ava got hurt. Maya stayed with her." It asks when that teammate's pronouns are edited, too.
+   - **A pronoun that fits a teammate who's named in its sentence, or the one before, never becomes the child's unasked.** A surname by itself counts as a name here. The page asks, with keeping it on offer, even if the child is named first, as in "Ava got hurt. Maya stayed with her." It asks when that teammate's pronouns are edited, too.
    - It also asks where a pronoun follows, in its sentence, an unfamiliar capitalized word that isn't the first, as in "His coach Dan says he is ready". Months and days are familiar. And it asks if the pronoun could mean somebody such as "her mom", earlier in its sentence or at the start of the one before. A doubt goes on from pronoun to pronoun until the player is named or the paragraph ends.
    - These hold for borrowing, pasting, mending a slip, editing a player, and the opening and closing. A pronoun that's kept isn't flagged. Nothing is asked if it would be spelled the same either way, or if it plainly follows the one teammate who's being edited or whose name is being mended, as in Maya's "Maya set up Leo for his goal".
    - **The limit on pronouns:** one can still be taken for the child's with no question if its owner is a stranger who's named first, later or in the sentence before, or whose name is a word that the page knows, as in "Dan says he is ready" and "like Young did when he played". So can that of somebody with no name, as in "When another player fell, Leo helped him up".

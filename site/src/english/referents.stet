@@ -102,8 +102,10 @@ fn everyone_meant(mention: Mention, owner: Person, cast: Cast) -> List<Who> {
     + teammates_named(mention.previous, mention.set, owner, cast)
   var people = candidates(mention, owner, cast)
   if people == [Who.unclaimed] and not named.is_empty() { people = [named[0], :outsider] }
-  for at, who in named {
-    invariant every done in named[..at] { people.has(done) }
+
+  nearby = named + teammates_by_surname(mention, owner, cast)
+  for at, who in nearby {
+    invariant every done in nearby[..at] { people.has(done) }
 
     if not people.has(who) { people.push(who) }
   }
@@ -124,6 +126,16 @@ fn teammates_named(passage: [Word], set: Pronouns, owner: Person, cast: Cast) ->
   }
 
   ids.filter(id => id != owner.id and cast.person(id)?.pronouns == set).map(id => Who.player(id))
+}
+
+// A surname with no title is read as an ordinary word first, but "Ito got hurt" may be about June.
+fn teammates_by_surname(mention: Mention, owner: Person, cast: Cast) -> List<Who> {
+  [mention.sentence, mention.previous]
+    .flat_map(passage => passage.filter(word => word.sense == :plain and word.could_be_name()))
+    .flat_map(word => word.other_senses)
+    .filter_map(sense => if sense is :name(id, :surname) { id } else { none })
+    .filter(id => id != owner.id and cast.person(id)?.pronouns == mention.set)
+    .map(id => Who.player(id))
 }
 
 // As in "His coach Dan says he is ready." The first word has a capital whatever it is.

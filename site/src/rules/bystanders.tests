@@ -81,6 +81,10 @@ test "so can one that follows a stranger's name" (way: Way, role: Role, trio: u8
   }
 }
 
+test "a surname by itself may name the teammate" (way: Way, role: Role) {
+  for shape in with_teammate { expect_kept(way, shape, maya, "Ito", role, leo) }
+}
+
 test "a teammate's new pronouns can reach it, or leave it" {
   (shape, role) = (with_teammate[each(0..with_teammate.size)], each(Role.all))
   edited = Person { ..ava, pronouns: :they }

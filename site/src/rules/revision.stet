@@ -195,9 +195,7 @@ pub fn verb_forms(verb: verbs.Verb, word: Word) -> Forms {
 // teammate's pronoun is left unmarked, so that it's mended along with their name.
 fn Revision.is_excused(self, word: Word) -> Bool {
   if @nouns.any(noun => noun.start == word.start) { return true }
-  if @rewrite.is_answered_as_stranger(word) or @rewrite.is_kept_as_date_or_coach(word) {
-    return true
-  }
+  if @rewrite.is_answered_as_stranger(word) or @rewrite.is_kept_on_purpose(word) { return true }
 
   @rewrite.answered.has(word.start)
     and (@sources[word.start].standing == :doubtful

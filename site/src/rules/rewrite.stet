@@ -32,16 +32,19 @@ fn Rewrite.kept_on_purpose(self) -> List<Int> {
   @passage.filter_map(word => if @is_kept_on_purpose(word) { word.start } else { none })
 }
 
-// The coach has chosen to keep this word, and it could be flagged without a
-// mark.
-fn Rewrite.is_kept_on_purpose(self, word: Word) -> Bool {
+// The coach has chosen to keep a date, the coach's name or somebody else's pronoun, which could be
+// flagged without a mark.
+pub fn Rewrite.is_kept_on_purpose(self, word: Word) -> Bool {
   if not @answered.has(word.start) or retelling.is_about(word, @from, @passage) { return false }
-  :pronoun(who, _) = word.sense else return @is_kept_as_date_or_coach(word)
+  if @passage.find(word) is some(at) and names.is_date_or_coach(@passage, at) { return true }
+  :pronoun(who, _) = word.sense else return false
 
   // One choice stands for all who would keep the word, so it may still be the owner's.
   owner = Who.player(@owner.id)
   could_be_owners =
     owner != @from and word.senses().any(sense => sense is :pronoun(meant, _) and meant == owner)
+
+  // One that goes with a name is left unmarked, so that it's mended along with that name.
   is_explained = @passage.any(other => other.sense is :name(id, _) and who == :player(id))
   who != :unclaimed and not could_be_owners and not is_explained
 }
@@ -71,14 +74,6 @@ pub fn Rewrite.is_chosen(self, start: Int, sense: Sense) -> Bool {
 // The coach has said that this pronoun means more than one, or somebody who isn't on the squad.
 pub fn Rewrite.is_answered_as_stranger(self, word: Word) -> Bool {
   @answered.has(word.start) and word.sense is :pronoun(:outsider | :several, _)
-}
-
-// The coach has chosen to keep the "June" of "June 5", or the "Park" of "Coach Park".
-pub fn Rewrite.is_kept_as_date_or_coach(self, word: Word) -> Bool {
-  @answered.has(word.start)
-    and not retelling.is_about(word, @from, @passage)
-    and @passage.find(word) is some(at)
-    and names.is_date_or_coach(@passage, at)
 }
 
 pub fn Rewrite.changes_words(self) -> Bool { @preview().any(word => word.is_changed) }

@@ -75,7 +75,7 @@ fn Update.pieces_of(self, word: Word, retold: Word) -> List<Piece> {
   }
 
   source = @sources[word.start]
-  is_excused = @rewrite.is_answered_as_stranger(word) or @rewrite.is_kept_as_date_or_coach(word)
+  is_excused = @rewrite.is_answered_as_stranger(word) or @rewrite.is_kept_on_purpose(word)
   if source.is_blank() or (retold.text == word.text and not is_excused) { return source.pieces }
   template.fixed_pieces(Word { ..retold, is_deliberate: word.is_deliberate or is_excused })
 }
