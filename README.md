@@ -16,7 +16,7 @@ It opens on a sample squad. **Start your own squad** takes a pasted list of name
 - **Compare.** A pitch has a line between each two notes that overlap, and any two can be read side by side.
 - **Hand out.** Print the notes as cards, copy one, or download them all. Each has the opening, the note, the closing and the sign-off, and a blank note gets no card.
 
-**Edit player** changes a name, pronouns or siblings, and rewrites the notes, the opening and the closing to match. The last 200 changes can be undone, until the page is closed or reloaded, or another tab changes the squad. A dialog starts over if another tab changes what it shows. The menu saves and opens backups. **Save a backup** is also beside the warning on starting a new squad, and in the question that comes before a player is removed, which is skipped if their note is blank. Saving one closes neither dialog, and clears nothing.
+**Edit player** changes a name, pronouns or siblings, and rewrites the notes, the opening and the closing to match. The last 200 changes can be undone, until the page is closed or reloaded, or another tab changes the squad. A dialog starts over if another tab changes what it shows, apart from the question on a borrowed, pasted or mended passage. The menu saves and opens backups. **Save a backup** is also beside the warning on starting a new squad, and in the question that comes before a player is removed, which is skipped if their note is blank. Saving one closes neither dialog, and clears nothing.
 
 ## The rules
 
@@ -80,18 +80,33 @@ It opens on a sample squad. **Start your own squad** takes a pasted list of name
 The brief left these open:
 
 - Where the page sees two readings, as in "Maya found Ava and *she* scored", it asks before it changes anything.
-- A shared passage is a whole sentence, or five words in a row, not counting names and pronouns.
+- A shared passage is a whole sentence, or five words in a row, not counting names and pronouns. Five words in a row count only within one sentence. "You" counts as any other word, so "You never give up." isn't the same as "Maya never gives up."
 - Two notes are too alike when 50% of either is in the other. For siblings it's 20%. Figures are rounded down, but never to 0%. Players who share a surname start out as siblings.
 - A specific compliment names a skill or a moment, and isn't mostly in another child's note. So lending a note's only compliment costs both notes their tick.
 - The pronouns are she, he and they, and a player who's listed without any gets they.
+
+## Other limits
+
+Besides each rule's own, these are known. Unless it says otherwise, the page asks nothing and flags nothing. REVIEWS.md has the reviews that found them, some of whose bugs have since been fixed.
+
+- **Half of a two-word first name stays behind.** The list of players takes "Juan Pablo Garcia" for a Juan, so his "Juan Pablo is calm" gives "Maya Pablo is calm". Correcting his name then doubles the "Pablo" in his own note.
+- **A child with no surname gets their first name in its place,** as in "Mrs. Sam" and "the Sams".
+- **Somebody who shares a player's first name is renamed with them.** Leo's "Leo dribbles like Leo Messi" gives "like Sam Messi", and renaming Sam changes a "Sam Kerr" that's on purpose.
+- **Ordinary words that spell a full name, or a nickname of two words, are replaced.** Mia Long's "It didn't take Mia long" gives "It didn't take Leo Park".
+- **A name whose apostrophe was forgotten stays behind,** as in "Mayas passing is great".
+- **"Sister" and "brother" aren't changed or flagged,** so "Maya is a great big sister" gives "Leo is a great big sister".
+- **Rule 2's limit on a plural "they" reaches every card** from an opening or a closing that's written in a they's note, where "They are needed for spring" gives "She is needed for spring".
+- **A noun can be taken for a second verb,** as in "They are good at tackles and block too". In a sentence with a question mark, an "is" before the pronoun is taken for its verb, as in "What I love are they never quits, you know?" The "'s" of "What's she going to do?" is left as it is.
+- **An emoji directly after a sentence's last mark joins it to the next,** as in "What a season!🎉 Maya scored.", so neither then counts as the same as another note's.
+- **Text that's copied from one squad may not be adapted for one player of the next,** and the old name isn't flagged.
+- **An open question goes on with the old pronouns** if another tab changes the child's. The words that it then writes are flagged.
+- **The list to borrow can show a pronoun though another note's copy has the name,** if the first note that has the sentence was typed with the pronoun.
 
 ## What's proved, and what's only tested
 
 The page first reads a note. It finds where each sentence ends, which words are names, pronouns and verbs, whom each is about, and which could mean more than one thing. **Whether that reading is right is only tested.** It goes by English word lists and rules of thumb, so even an everyday sentence can be misread with no question. It cuts a sentence in two at "approx.", for one, and takes the "he" of "Dan says he is ready" for Leo in Leo's note.
 
-**Whether a new word is the right one is only tested too.** That covers a verb's two forms, such as "tries" and "try", and which words make "she's" a question. It also covers the form of a name, capitals and curly apostrophes. A child with no surname gets their first name in its place, as in "Mrs. Sam".
-
-REVIEWS.md has the mistakes that are known. Read a note before you hand it out.
+**Whether a new word is the right one is only tested too.** That covers a verb's two forms, such as "tries" and "try", and which words make "she's" a question. It also covers the form of a name, capitals and curly apostrophes. Read a note before you hand it out.
 
 Given that reading and those forms, these are proved for every input. A proof says nothing about a call that panics or never ends.
 
@@ -103,6 +118,7 @@ Given that reading and those forms, these are proved for every input. A proof sa
 - A borrowed, pasted or mended passage goes into a note only once each of its questions is answered and the answers are accepted. The questions under **Edit player** are only tested, and so is that no answer starts out chosen.
 - Each word that's found as a possible second verb of the player's pronoun is either made to agree or asked about, with the form that agrees on offer. This leaves out a verb that comes just before another pronoun, as in "and wasn't he pleased?"
 - A "her" that may mean the player is asked about for a he or a they, with both forms on offer, unless it's found to be in one of rule 9's three places. This is proved of one step in reading a sentence. That borrowing, pasting, mending and editing all take that step is only tested, and so is the question on "his".
+- The questions on a first verb, on "she's", and on a date or the coach's name are only tested, with generated sentences and by each way of adapting.
 - Choosing the passage to adapt, whom it's from and for, and where it goes, is only tested. Pasted text is adapted only if the page finds it, letter for letter, in another player's note as it is now or was when the text was copied.
 
 **A pronoun in place of the name**
@@ -125,7 +141,7 @@ Given that reading and those forms, these are proved for every input. A proof sa
 - Two sentences count as the same if their words differ only in names, pronouns, punctuation and the two forms of a verb. A word such as "hi", whose other form would be a different word, is given no other form. That's checked on every call.
 - An adapted sentence counts as the same as its source, whoever it's for and whatever the coach answers.
 - Two passages that match word for word, apart from names, pronouns and verb endings, are cut into sentences in the same places if their spaces and their other capitals match.
-- These are about a sentence before it's written into a note. That it still counts as the same once it's there is only tested, with random sentences and awkward names. So is that sentences with other words count as different.
+- Those three are about a sentence before it's written into a note. That it still counts as the same once it's there is only tested, with random sentences and awkward names. So is that sentences with other words count as different, and where an abbreviation ends one.
 
 **Comparing**
 
@@ -159,13 +175,13 @@ Each is saved as words with blanks. A blank is for the child's name, or for a pr
 
 **Saving**
 
-- Notes that can't be read are discarded only after a yes in a dialog. Nothing else writes to the browser's storage but the one function that saves the squad, and the one that remembers which note is open. That a save keeps those notes is only tested, on random runs of saves and reloads. So are the warning, its download, and the backup that's offered before a note is dropped.
+- Notes that can't be read are discarded only after a yes in a dialog. Nothing else writes to the browser's storage but the one function that saves the squad, and the one that remembers which note is open. That a save keeps those notes is only tested, on random runs of saves and reloads. So are which texts can't be read, the warning, its download, and the backup that's offered before a note is dropped.
 
 Nothing is proved about what the screens draw. Page tests read back their figures, lists and drawing, and try two tabs at once, a phone's width, printing and random use. The notes are saved in the storage area that Stet says outlasts a killed browser, but no test kills one.
 
 ## The code
 
-- `site/src/english/` reads a note and retells it for someone else. `corpus.tests` is the place for a sentence that it gets wrong.
+- `site/src/english/` reads a note and retells it for someone else. `corpus.tests` is the place for a sentence that it gets wrong, and `rules/ways.tests` takes a sentence through every way of adapting.
 - `site/src/rules/` has the squad, slips, borrowing and the comparing of notes. For the opening and closing, start at `template.stet` there, and go on to `redrafting.stet`, `revision.stet` and `frames.stet`. Neither folder has any vars or views.
 - `site/src/store.stet`, `unreadable.stet`, `lending.stet`, `screens.stet` and `dialogs.stet` hold the state, and `site/src/views/` draws it.
 

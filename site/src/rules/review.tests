@@ -50,3 +50,14 @@ test "only the word at the caret is held back, and only in the note that's being
   expect shown.drafts[..2].map(draft => draft.slips.map(slip => slip.text))
     == [["Leo"], ["Ava", "Sam"]]
 }
+
+test "five words in a row count only within a sentence, and you is a word like any other" {
+  (hers, his) = each(
+    (
+      "Maya is quick, brave and kind, runs hard, and never gives up.",
+      "Leo is quick. Brave and kind. Runs hard. And never gives up.",
+    ),
+    ("Maya never gives up.", "You never give up."),
+  )
+  expect Review(squad_with([hers, his])).pairs.is_empty()
+}
