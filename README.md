@@ -34,7 +34,7 @@ It opens on a sample squad. **Start your own squad** takes a pasted list of name
    - **A pronoun that fits a teammate who's named in its sentence, or the one before, never becomes the child's unasked.** A surname by itself counts as a name here. The page asks, with keeping it on offer, even if the child is named first, as in "Ava got hurt. Maya stayed with her." It asks when that teammate's pronouns are edited, too.
    - It also asks where a pronoun follows, in its sentence, an unfamiliar capitalized word that isn't the first, as in "His coach Dan says he is ready". Months and days are familiar. And it asks if the pronoun could mean somebody such as "her mom", earlier in its sentence or at the start of the one before. A doubt goes on from pronoun to pronoun until the player is named or the paragraph ends.
    - These hold for borrowing, pasting, mending a slip, editing a player, and the opening and closing. A pronoun that's kept isn't flagged. Nothing is asked if it would be spelled the same either way, or if it plainly follows the one teammate who's being edited or whose name is being mended, as in Maya's "Maya set up Leo for his goal".
-   - **The limit on pronouns:** one can still be taken for the child's with no question if its owner is a stranger who's named first, later or in the sentence before, or whose name is a word that the page knows, as in "Dan says he is ready" and "like Young did when he played". So can that of somebody with no name, as in "When another player fell, Leo helped him up".
+   - **The limit on pronouns:** one can still be taken for the child's with no question if its owner is a stranger who's named first, later or in the sentence before, or whose name is a word that the page knows, as in "Dan says he is ready" and "like Young did when he played". So can that of somebody with no name, as in "When another player fell, Leo helped him up". A first name that's probably not one, as in "in April", names no teammate, and the sentence before is the one that rule 3 finds.
    - **A "they" may be more than one.** Before it changes a they player's pronoun, the page also asks, with keeping it and its verbs on offer, in two places. One is where "they" or "them" comes directly before "all", "both" or "each", or "them" comes after one of those and "of". The other is where the sentence before names a teammate of that player, whatever that teammate's pronouns are. This holds for borrowing, pasting, mending a slip and editing a player, and the doubt goes on as any other does. One that's kept as "more than one" counts as on purpose in a she or he player's note. **Its limit:** a plural "they" anywhere else can still be taken for the player with no question, as in "They're all fond of Sam" and "Sam found Leo and they celebrated together".
    - **The limit:** a word that's probably not a name isn't flagged in a teammate's note. That's "in April", "Hope you rest", a surname with no "the" or title before it, and an everyday name such as "grace" without its capital, which isn't asked about either. A name that the note's owner shares is taken to be the owner's. So is the "Grace" of "Grace under pressure" in Grace's own note.
 3. **Two sentences that differ only in name and pronouns always count as the same sentence.** Capitals and punctuation are ignored too, and so are the verb endings that follow from a pronoun.
@@ -131,7 +131,7 @@ Given that reading and those forms, these are proved for every input. A proof sa
 
 - Every word that's read as a teammate's name is reported as a slip unless it's marked as on purpose, and the player's own name never is. A mark goes for one word in one place, and only while that word is spelled the same.
 - Typing, pasting and borrowing keep each mark outside the text that's replaced, at its new place. Typing adds none, and "It's on purpose" adds one for that mention alone.
-- A pronoun that fits a teammate whose name is read in its sentence, or the one before, either stays as it is or is asked about with keeping it on offer, unless it's that teammate who's being changed. This is proved of a note's reading. That mending, the opening and the closing keep the question is only tested, and so is the question after an unfamiliar capitalized word.
+- A pronoun that fits a teammate whose first name, full name or nickname is read in its sentence, or the one before, either stays as it is or is asked about with keeping it on offer, unless it's that teammate who's being changed. This is proved of a note's reading. That mending, the opening and the closing keep the question is only tested, and so are finding the sentence before, and the questions near a surname or after an unfamiliar capitalized word.
 - A teammate's name that's on purpose stays so when it's adapted. No other name becomes so, unless the coach was asked about that word and kept it.
 - Adapting also marks two kinds of pronoun as on purpose. One is surely a teammate's, but is spelled like the new player's. The other is a "they" that's kept as a plural in a she or he player's note. Without an answer, it adds no mark to a pronoun that could mean the new player. Which answers add a mark is only tested.
 - That those marks are still on their words when the new note is read is only tested.
