@@ -215,13 +215,14 @@ fn gap_between(before: Str, after: Str, cast: Cast) -> Str {
 
   if before.is_empty() or after.is_empty() { return "" }
   space = if before[before.size - 1].is_space() or after[0].is_space() { "" } else { " " }
-  apart = sentence_count(before, cast) + sentence_count(after, cast)
-  if sentence_count("{before}{space}{after}", cast) == apart { space } else { "\n" }
+  apart = sentence_sizes(before, cast) + sentence_sizes(after, cast)
+  if sentence_sizes("{before}{space}{after}", cast) == apart { space } else { "\n" }
 }
 
-fn sentence_count(text: Str, cast: Cast) -> Int {
+// How many spoken words each sentence has, leaving out those that have none.
+fn sentence_sizes(text: Str, cast: Cast) -> List<Int> {
   all = sentences.split(cast.mark_names(words.split(text), 0))
-  all.count(sentence => sentence.any(word => word.is_spoken()))
+  all.map(sentence => sentence.count(word => word.is_spoken())).filter(size => size > 0)
 }
 
 // The passage of a lender's note that was pasted. None if it isn't there as whole words, or if it's

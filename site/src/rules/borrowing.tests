@@ -56,6 +56,8 @@ test "a borrowed sentence never lands inside another" {
   expect with_sentence_at("One.\n\n", 6) == "One.\n\nNew."
   expect with_sentence_at("Dear Maya,", 10) == "Dear Maya,\nNew."
   expect with_sentence_at("One. \u{a0}Two.", 6) == "One. New. \u{a0}Two."
+  expect with_sentence_at("At 8 a.m. she ran.", 0, new: "Well done")
+    == "Well done\nAt 8 a.m. she ran."
 }
 
 const written: List<Text> = [
