@@ -120,6 +120,17 @@ test "a teammate's name isn't lent to a player who has the same one" {
     == ["Sam waves."]
 }
 
+test "a teammate's name that gains a surname is a new mention" {
+  var squad = squad_with([])
+  squad.write(2, lender_with(squad, 2, "Maya Park won."))
+  review = Review(squad)
+  var rewrite = copy offers_for(review.drafts[3], review)[0].rewrite
+  [doubt] = rewrite.doubts() else panic("the surname is in doubt")
+  rewrite.choose(doubt.start, doubt.choices[0].sense)
+  squad.write(4, rewrite.note())
+  expect Review(squad).drafts[3].slips.map(slip => slip.text) == ["Maya Okafor"]
+}
+
 const awkward: List<Person> = [
   Person { id: 0, name: "Ana", surname: "de la Cruz", pronouns: :they },
   Person { id: 0, name: "G", surname: "O’Neil", pronouns: :she },
@@ -184,11 +195,14 @@ test "a borrowed sentence reads back as its source, with its teammates still on 
     teammates = teammates_named(offer.rewrite.passage, lender.id)
     expect teammates.all(name => draft.player.note.text.contains(name))
 
-    // The only name that's flagged is the lender's, where the answer was to keep it as a word.
+    // The only name that's flagged is the lender's, where the answer was to keep it as a word, or a
+    // teammate's that the borrower's surname has just made into a full name.
     kept = rewrite.passage.filter(word => word.sense == :plain and word.could_be_name())
     expect draft.slips.all(
       slip => slip.fault is not :name(id)
         or (id == lender.id and kept.any(word => word.text == slip.text))
+        or (not text.contains(slip.text)
+          and teammates.any(name => slip.text == "{name} {borrower.surname}"))
     )
 
     // "I gave T.J. Player of the Match" could be two sentences.
