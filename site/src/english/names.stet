@@ -131,7 +131,7 @@ fn odds_of(all: [Word], at: Int, spelling: Spelling) -> Odds? {
   takes_object = lexicon.determiners.has(after)
     or lexicon.subject_pronouns.has(after)
     or after is "to" | "him" | "them" | "hers" | "theirs"
-  if not (starts_sentence and takes_object) { return :sure }
+  if not (starts_sentence and takes_object) or ends_line(all[at]) { return :sure }
   if lexicon.opening_words.has(key) or key.size == 1 { :unlikely } else { :likely }
 }
 

@@ -19,6 +19,7 @@ expect found("T.J. runs. I like T.J. He runs.") == "T.J.=7 T.J=7"
 test "a name that's also a word is told from the word" {
   expect found("I hope they chase it in April. Hope you rest! Chase the ball.") == ""
   expect found("Chase her down. Chase him down. Chase them down.") == ""
+  expect found("P.S. Hope\nThe end.") == "Hope=6"
   expect found("Hope is quick, like Chase and April.") == "Hope=6 Chase=9 April=10"
 }
 
