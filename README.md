@@ -21,8 +21,8 @@ It opens on a sample squad. **Start your own squad** takes a pasted list of name
 ## The rules
 
 1. **Verbs agree with each player's pronouns.** "She runs hard and never quits" becomes "They run hard and never quit", while "Sam runs" stays as it is.
-   - **The pronoun's first verb changes unasked only if the page knows that it's a verb in the present.** Otherwise it asks, with both forms on offer, or leaves a word that it knows isn't one, such as "single-handedly" or "snuck". An unfamiliar word hides no verb that comes directly after it, so "They lowkey run" asks about both words. A verb such as "put" or "hurt" is asked about unless another verb shows the tense. This holds for borrowing, pasting, mending a slip, editing a player, and the opening and closing.
-   - **The limit on first verbs:** a known verb is taken for the verb even where it leads to another, as in "They like totally rock", and the other verb can mislead about the tense, as in "They hit the post and are still smiling". A verb after a phrase isn't seen, as in "She in particular deserves it".
+   - **The pronoun's first verb changes unasked only if the page knows that it's a verb in the present.** Otherwise it asks, with both forms on offer, or leaves a word that it knows isn't one, such as "single-handedly" or "snuck". An unfamiliar word hides no verb that comes directly after it, so "They lowkey run" asks about both words. A verb such as "put" or "hurt" is asked about unless the sentence shows its tense, by another verb, a time such as "last week", or an "always" or "never", so "They never quit." becomes "She never quits." unasked. This holds for borrowing, pasting, mending a slip, editing a player, and the opening and closing.
+   - **The limit on first verbs:** a known verb is taken for the verb even where it leads to another, as in "They like totally rock", and the other verb can mislead about the tense, as in "They hit the post and are still smiling". A verb after a phrase isn't seen, as in "She in particular deserves it". Nor is one after "better", so "They better understand spacing now." gives "She better understand spacing now."
    - **A second verb is changed or asked about.** When a sentence goes from "she" or "he" to "they", or back, the page takes each word after the player's verb that follows a conjunction or a comma, past any adverbs or an opening phrase such as "after practice". If it has the form of a verb that agrees with the old pronoun, the page either changes it or asks, with both forms on offer. It leaves it unasked only where it knows that it isn't that player's verb, as with a name, a past tense, or "funny". An unfamiliar word is a reason to ask, so it asks about "pinnies" in "She collects the cones and pinnies". Going between "she" and "he" asks nothing about verbs.
    - This holds for borrowing, pasting, mending a slip and editing a player.
    - **The limit on second verbs:** a verb that stands anywhere else isn't looked at, such as "gets" in "She plays hard and when we lose gets upset", or "goes" in "There goes she". A word that ends as "quickly", "improved" or "smiling" does is taken not to be a verb in the present, apart from exceptions such as "rally", "shred" and "swing". A second verb isn't checked as it's typed. Spelling goes by rule, with a list of exceptions such as "quizzes" and "buses", so a rare verb can still be misspelled.
@@ -30,7 +30,7 @@ It opens on a sample squad. **Start your own squad** takes a pasted list of name
    - A verb that the coach has said is on purpose, as in "I suggest that she practice", is never changed.
 2. **A teammate who's mentioned on purpose keeps their own name and pronouns.** Any teammate's name is flagged until the coach mends it or says that this one mention is on purpose.
    - A word that may or may not be the player's name is asked about before it's replaced or left behind, as in "proud of April", "Hope you rest", a surname by itself, or "long" for a boy called Long. So is a name that two teammates share, when one of them is edited.
-   - **A date, or the coach's name, isn't taken for the child's.** The page asks, with keeping it on offer, before it replaces a name that's also a month and stands beside a number, as in "June 5", or a surname directly after "Coach". One that's kept is on purpose. This holds for borrowing, pasting, mending a slip, editing a player, and the opening and closing. **Its limit:** a month or a coach anywhere else can still be replaced, as in "through June" and "Coach Leo", and a date that's typed in a teammate's note is flagged as a name.
+   - **A date, or the coach's name, isn't taken for the child's.** The page asks, with keeping it on offer, before it replaces a name that's also a month, a holiday, Summer, Autumn or Winter, and stands beside a number, as in "June 5" and "Summer 2027", or a surname directly after "Coach". One that's kept is on purpose. This holds for borrowing, pasting, mending a slip, editing a player, and the opening and closing. **Its limit:** a month or a coach anywhere else can still be replaced, as in "through June" and "Coach Leo", and a date that's typed in a teammate's note is flagged as a name.
    - **A pronoun that fits a teammate who's named in its sentence, or the one before, never becomes the child's unasked.** A surname by itself counts as a name here. The page asks, with keeping it on offer, even if the child is named first, as in "Ava got hurt. Maya stayed with her." It asks when that teammate's pronouns are edited, too.
    - It also asks where a pronoun follows, in its sentence, an unfamiliar capitalized word that isn't the first, as in "His coach Dan says he is ready". Months and days are familiar. And it asks if the pronoun could mean somebody such as "her mom", earlier in its sentence or at the start of the one before. A doubt goes on from pronoun to pronoun until the player is named or the paragraph ends.
    - These hold for borrowing, pasting, mending a slip, editing a player, and the opening and closing. A pronoun that's kept isn't flagged. Nothing is asked if it would be spelled the same either way, or if it plainly follows the one teammate who's being edited or whose name is being mended, as in Maya's "Maya set up Leo for his goal".
