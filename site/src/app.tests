@@ -1,6 +1,6 @@
 import json
 import test_tabs { css, open_blank_tab, open_tab, wait }
-import ./helpers { answer, bookends_of, note_of, open_note, open_with }
+import ./helpers { answer, bookends_of, note_of, open_note, open_with, start_squad }
 import ./rules/fixtures { squad_with }
 
 with test_tabs
@@ -94,6 +94,33 @@ test "Undo takes back a burst of typing, in the note where it was typed" {
   expect tab.is_visible("For Maya Okafor") and tab.value("Note") == "Hello."
   tab.click("Redo")
   expect note_of(tab, "Maya") == "One."
+}
+
+test "the keys undo and redo a borrowing, except in the field for searching" {
+  redo = each("ctrl+y", "ctrl+shift+z")
+  tab = open_with(["She never gives up."])
+  open_note(tab, "Leo")
+  tab.click(css(".offer"))
+  tab.press("ctrl+z")
+  expect tab.value("Note") == ""
+  tab.press(redo)
+  expect tab.value("Note") == "He never gives up."
+  tab.press_in("Search the sentences", "ctrl+z")
+  expect tab.value("Note") == "He never gives up."
+}
+
+test "a squad of one can be finished and handed out, but not compared" {
+  tab = open_tab("/")
+  start_squad(tab, "Ben Ito, he")
+  tab.type("Note", "His penalty save was superb. He should work on his throws.")
+  answer(tab, :compliment, "Yes")
+  answer(tab, :advice, "Yes")
+  expect tab.texts(css(".progress")) == ["1 of 1 ready"]
+  tab.click("Compare")
+  expect tab.is_visible("Comparing takes two players.")
+  tab.click("Hand out")
+  expect tab.is_visible("1 note to hand out")
+  expect tab.is_visible("Every one is ready. Well played, coach.")
 }
 
 test "two tabs keep each other's work, and Undo can't erase it" {

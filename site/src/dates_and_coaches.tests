@@ -53,3 +53,16 @@ test "the parents' surname still changes with no question" {
   tab.click(css(".offer"))
   expect tab.value("Note") == "Please thank Mr. and Mrs. Park for the oranges."
 }
+
+test "a season is asked about beside a number, and nowhere else" {
+  tab = open_with([])
+  add_players(tab, "Summer Ito, she")
+  open_note(tab, "Summer")
+  tab.type("Note", "Summer 2027 will be fun. Summer scored 3 goals.")
+  open_note(tab, "Leo")
+  tab.paste("Note", "Summer 2027 will be fun.")
+  expect choices(tab) == ["Leo", "Summer"]
+  tab.click("Cancel")
+  tab.paste("Note", "Summer scored 3 goals.")
+  expect tab.count(css("dialog")) == 0 and tab.value("Note") == "Leo scored 3 goals."
+}

@@ -46,3 +46,20 @@ test "a verb that could be in the past is asked about" {
   reply(tab, ["hurt"])
   expect tab.value("Note") == "She hurt her ankle in May but never complained."
 }
+
+test "put and quit are only asked about where nothing shows their tense" {
+  tab = open_with([
+    "",
+    "",
+    "They put the team first, which is rare. They work hard and put the team first, which is rare. They never quit.",
+  ])
+  expect tab.texts(css(".offer .sentence")) == [
+    "She puts the team first, which is rare.",
+    "She works hard and puts the team first, which is rare.",
+    "She never quits.",
+  ]
+  expect tab.texts(css(".offer small"))
+    == ["Written for Sam · has a question", "Written for Sam", "Written for Sam"]
+  tab.click(css(".offer", showing: "She puts"))
+  expect choices(tab) == ["put", "puts"]
+}

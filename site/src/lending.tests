@@ -1,5 +1,5 @@
 import test_tabs { BrowserTab, css, open_tab }
-import ./helpers { add_players, choose_words, note_of, open_note, open_with }
+import ./helpers { add_players, choose_words, flagged, note_of, open_note, open_with }
 
 with test_tabs
 
@@ -87,6 +87,25 @@ test "text that's pasted from another note is adapted, and other text isn't" {
   tab.paste("Note", " Leo is tall.")
   expect tab.value("Note") == "Sam is quick. They never give up. Leo is tall."
   expect tab.texts(css(".slip")) == ["Leo"]
+}
+
+test "text that's pasted with Windows line endings is adapted" {
+  tab = open_with(["Maya is quick.\nShe never gives up."])
+  open_note(tab, "Sam")
+  tab.paste("Note", "Maya is quick.\r\nShe never gives up.")
+  expect tab.value("Note") == "Sam is quick.\nThey never give up."
+  expect tab.is_visible("Adapted from Maya’s note.")
+}
+
+test "pasting replaces what's selected, as one step for Undo" {
+  tab = open_with(["Maya found Leo.", "", "Old words. Well done."])
+  tab.click("It’s on purpose")
+  open_note(tab, "Sam")
+  tab.press_in("Note", "ctrl+a")
+  tab.paste("Note", "Maya found Leo.")
+  expect tab.value("Note") == "Sam found Leo." and flagged(tab).is_empty()
+  tab.click("Undo")
+  expect tab.value("Note") == "Old words. Well done."
 }
 
 test "text that was cut from another note is adapted too" {

@@ -84,3 +84,24 @@ test "a closing asks once, and what's kept is no slip for anyone" {
   expect bookends_of(tab, "Sam") == ["Their coach Dan says he is ready."]
     and flagged(tab).is_empty()
 }
+
+test "what a closing has kept isn't asked about again when its writer is edited" {
+  tab = open_with([])
+  open_note(tab, "Leo")
+  draft_bookend(tab, :closing, "His coach Dan says he is ready.")
+  reply(tab, ["he (someone else)"], finish: "Save")
+  for label in ["Edit player", "they/them"] { tab.click(label) }
+  reply(tab, [], finish: "Save")
+  for (name, pronoun) in [("Leo", "Their"), ("Maya", "Her")] {
+    expect bookends_of(tab, name) == ["{pronoun} coach Dan says he is ready."]
+    expect flagged(tab).is_empty()
+  }
+}
+
+test "a holiday is familiar, but a place could be somebody's name" {
+  tab = open_with(["", "At Thanksgiving he scored. At Hillcrest he scored."])
+  tab.paste("Note", "At Thanksgiving he scored.")
+  expect tab.count(css("dialog")) == 0 and tab.value("Note") == "At Thanksgiving she scored."
+  tab.click(css(".offer", showing: "Hillcrest"))
+  expect choices(tab) == ["he (someone else)", "she (Maya)"]
+}

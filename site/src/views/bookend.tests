@@ -200,6 +200,19 @@ test "a slip keeps a player from being ready, even a name that joins later, unle
   expect tab.texts(css(".progress")) == ["1 of 6 ready"]
 }
 
+test "a removed player's name is still a slip, and can be mended for everyone" {
+  tab = open_with([])
+  save_bookend(tab, :closing, "Thanks to Leo for the oranges.")
+  open_note(tab, "Leo")
+  for label in ["Edit player", "Remove"] { tab.click(label) }
+  tab.reload()
+  expect tab.texts(css(".player b")) == ["Maya", "Sam", "Ava", "James"]
+  expect bookends_of(tab, "Maya") == ["Thanks to Leo for the oranges."]
+  expect tab.texts(css(".bookend .slip")) == ["Leo"]
+  tab.click("Make it Maya")
+  expect bookends_of(tab, "Sam") == ["Thanks to Sam for the oranges."] and flagged(tab).is_empty()
+}
+
 test "a mend waits for its answers, goes for everyone, and is one step for Undo" {
   tab = open_with([])
   save_bookend(tab, :opening, "Leo shone. He is kind and cares about everyone.")
