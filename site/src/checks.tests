@@ -18,7 +18,7 @@ test "a name left behind is caught, and one press mends its pronouns and verbs t
   expect tab.count(css(".slip")) == 0
 }
 
-test "a name that's on purpose stays excused, but the next one is caught" {
+test "a name that's on purpose stays so, but the next one is caught" {
   tab = open_with(["Maya found Leo."])
   tab.click("It’s on purpose")
   tab.reload()
@@ -228,7 +228,7 @@ test "a choice in a squad that's already saved counts as a yes" {
   expect ready(tab) == ["Maya"]
 }
 
-test "a name stays excused when text is typed before it" {
+test "a name stays on purpose when text is typed before it" {
   tab = open_with(["Maya found Leo."])
   tab.click("It’s on purpose")
   tab.press_in("Note", "ctrl+home")

@@ -175,6 +175,6 @@ fn starred_note(text: Str) -> Note {
   (before, some(after)) = text.cut('*') else return Note { text }
   Note {
     text: "{before}{after}",
-    deliberate: [Mark { start: before.size, key: words.split(after)[0].key }],
+    on_purpose: [Mark { start: before.size, key: words.split(after)[0].key }],
   }
 }

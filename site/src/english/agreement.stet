@@ -86,7 +86,7 @@ fn mark_verbs_of(edit marked: List<Word>, sentence: [Word], subject: Int, set: P
   start = sentence[subject].start
   if is_inverted(sentence, subject) {
     verb = sentence[subject - 1]
-    if verbs.auxiliary(verb.key) is not none and not verb.is_deliberate {
+    if verbs.auxiliary(verb.key) is not none and not verb.is_on_purpose {
       marked[subject - 1] = marked[subject - 1].unread()
       second_verbs.settle(edit marked[subject - 1], start, :yes)
     }
@@ -99,7 +99,7 @@ fn mark_verbs_of(edit marked: List<Word>, sentence: [Word], subject: Int, set: P
   places = first_verbs.places(sentence, subject, set)
   for at in places {
     // A verb that disagrees on purpose, as in "I suggest that she practice", follows no pronoun.
-    if sentence[at].is_deliberate { continue }
+    if sentence[at].is_on_purpose { continue }
 
     if at == places[0] and first_verbs.is_known(sentence, at, set) {
       mark_main_verb(edit marked[at], sentence, at, start, set)

@@ -19,7 +19,7 @@ pub fn starts_with_name(sentence: [Word], who: Who) -> Bool {
   who == :player(id)
     and not form.is_family()
     and first.other_senses.is_empty()
-    and not first.is_deliberate
+    and not first.is_on_purpose
 }
 
 // The sentence as it would have been read with a pronoun, ready to be retold for someone with these
@@ -75,7 +75,7 @@ spec fn has_become_verb(before: Word, after: Word, sentence: [Word], who: Who) -
   is_same_word(before, after)
     and before.other_senses.is_empty()
     and before.sense is :plain | :verb(_, _)
-    and not before.is_deliberate
+    and not before.is_on_purpose
     and agrees_with(after.sense, who, sentence)
     and every sense in after.other_senses { agrees_with(sense, who, sentence) }
 }
@@ -112,7 +112,7 @@ fn with_sure_verbs(sentence: [Word], who: Who) -> List<Word>? {
     if marked[at] == word { continue }
     is_sure = word.other_senses.is_empty()
       and word.sense is :plain | :verb(_, _)
-      and not word.is_deliberate
+      and not word.is_on_purpose
       and marked[at].senses().all(sense => is_verb_of(sense, who, marked))
       and not has_other_doer(marked[..at], who)
     if not is_sure { return none }
@@ -167,7 +167,7 @@ fn has_plain_verb(sentence: [Word]) -> Bool {
   at = classes.skip_adverbs(sentence, 1)
   is_spoken(sentence, at)
     and not classes.is_hyphenated(sentence, at)
-    and sentence[1..at + 1].all(word => not could_be_more_name(word) and not word.is_deliberate)
+    and sentence[1..at + 1].all(word => not could_be_more_name(word) and not word.is_on_purpose)
     and is_verb_of_name(sentence[at].key, key_at(sentence, at + 1))
 }
 

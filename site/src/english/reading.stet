@@ -11,19 +11,19 @@ import ./sentences
 import ./verbs
 import ./words { Mark, Who, Word, is_well_read }
 
-// `deliberate` marks each word that the coach has said is there on purpose.
+// `on_purpose` marks each word that the coach has said is there on purpose.
 pub fn read_text(
   text: Str,
   owner: Person,
   cast: Cast,
-  deliberate: [Mark] = [],
+  on_purpose: [Mark] = [],
 ) -> List<List<Word>> {
-  spec named = with_names(text, owner, cast, deliberate)
+  spec named = with_names(text, owner, cast, on_purpose)
   claim result.size == named.size
   claim every at, sentence in result { is_reading_of(sentence, named[at]) }
   claim every sentence in result {
     every word in sentence {
-      is_well_read(word) and word.is_deliberate == any mark in deliberate { mark.is_on(word) }
+      is_well_read(word) and word.is_on_purpose == any mark in on_purpose { mark.is_on(word) }
     }
   }
 
@@ -32,7 +32,7 @@ pub fn read_text(
   }
 
   var done = List<List<Word>>()
-  for unread in with_names(text, owner, cast, deliberate) {
+  for unread in with_names(text, owner, cast, on_purpose) {
     invariant every at, each in done {
       referents.heeds_teammates(each, referents.last_sentence(done[..at]), owner, cast)
     }
@@ -58,16 +58,16 @@ pub spec fn is_reading_of(sentence: [Word], named: [Word]) -> Bool {
 }
 
 // The sentences, with only their names and marks read.
-fn with_names(text: Str, owner: Person, cast: Cast, deliberate: [Mark]) -> List<List<Word>> {
+fn with_names(text: Str, owner: Person, cast: Cast, on_purpose: [Mark]) -> List<List<Word>> {
   claim every sentence in result {
     every word in sentence {
-      is_well_read(word) and word.is_deliberate == any mark in deliberate { mark.is_on(word) }
+      is_well_read(word) and word.is_on_purpose == any mark in on_purpose { mark.is_on(word) }
     }
   }
 
   var all = cast.mark_names(words.split(text), owner.id)
   for edit word in all {
-    word.is_deliberate = deliberate.any(mark => mark.is_on(word))
+    word.is_on_purpose = on_purpose.any(mark => mark.is_on(word))
   }
 
   sentences.split(all)

@@ -82,7 +82,7 @@ test "a pronoun that fits two people keeps both" {
 }
 
 test "a pronoun that's there on purpose isn't the owner's" {
-  sentences = read_text("Maya found Ava and she scored.", maya, cast(), deliberate: [
+  sentences = read_text("Maya found Ava and she scored.", maya, cast(), on_purpose: [
     Mark { start: 19, key: "she" },
   ])
   expect sentences[0][4].sense == :pronoun(:player(4), :subject)

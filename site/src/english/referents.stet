@@ -155,7 +155,7 @@ fn could_be_stranger(key: Str) -> Bool {
 fn candidates(mention: Mention, owner: Person, cast: Cast) -> List<Who> {
   me = Who.player(owner.id)
   rivals = rivals_for(mention, owner, cast)
-  if mention.set == owner.pronouns and not mention.sentence[mention.at].is_deliberate {
+  if mention.set == owner.pronouns and not mention.sentence[mention.at].is_on_purpose {
     return if rivals.first() is some(rival) and prefers_rival(mention, rival, me) {
       rivals + [me]
     } else {
@@ -217,7 +217,7 @@ fn ends_on_several(passage: [Word], player: Int) -> Bool? {
 
 fn unknown(mention: Mention) -> Who {
   is_explained =
-    mention.sentence[mention.at].is_deliberate or names_outsider(mention.previous, mention)
+    mention.sentence[mention.at].is_on_purpose or names_outsider(mention.previous, mention)
   if is_explained { :outsider } else { :unclaimed }
 }
 

@@ -30,7 +30,7 @@ pub data Word {
   key: Text,
   sense: Sense = :plain,
   other_senses: List<Sense> = [],  // What else it could mean, when the sentence leaves that open.
-  is_deliberate: Bool = false,     // The coach has said that it's there on purpose.
+  is_on_purpose: Bool = false,     // The coach has said that it's there on purpose.
 }
 
 // Picks out one word of a text, for as long as that word stays as it is.

@@ -200,7 +200,7 @@ pub fn padded(sentence: Note, text: Str, place: Int, cast: Cast) -> Note {
   // Its marks move with it.
   spec lead = gap_between(text[..place], sentence.text, cast)
   claim result.text == "{lead}{sentence.text}{gap_between(sentence.text, text[place..], cast)}"
-  claim every mark in sentence.deliberate {
+  claim every mark in sentence.on_purpose {
     if 0 <= mark.start < sentence.text.size { is_carried(mark, lead.size, result) }
   }
 

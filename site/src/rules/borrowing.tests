@@ -33,7 +33,7 @@ test "a sentence that would go wrong isn't offered" {
 test "a teammate who's there on purpose stays so in the borrower's note" {
   var squad = squad_with(["", "Leo helps Sam, and they thank him."])
   lender = Review(squad).drafts[1]
-  squad.write(2, mending.excused(lender.player.note, lender.slips[0]))
+  squad.write(2, mending.marked_on_purpose(lender.player.note, lender.slips[0]))
   review = Review(squad)
   squad.write(1, offers_for(review.drafts[0], review)[0].rewrite.note())
 
@@ -114,7 +114,7 @@ test "a teammate's name isn't lent to a player who has the same one" {
   var squad = squad_with(["", "Leo helps Sam. Leo waves."])
   squad.add(Person { ..sam, surname: "Ito" })
   lender = Review(squad).drafts[1]
-  squad.write(2, mending.excused(lender.player.note, lender.slips[0]))
+  squad.write(2, mending.marked_on_purpose(lender.player.note, lender.slips[0]))
   review = Review(squad)
   expect offers_for(review.drafts[5], review).map(offer => offer.rewrite.note().text)
     == ["Sam waves."]
@@ -147,11 +147,11 @@ const pieces: List<Text> = [
   " 8 a.m.", " U.S.", " No.", " Oct.", " P.S.", " At", " 5", " Coach", " Dan", "-", " kinda",
 ]
 
-// Every name is excused, so that no sentence stays home for having one.
+// Every name is on purpose, so that no sentence stays home for having one.
 fn lender_with(squad: Squad, id: Int, text: Str) -> Note {
   var whole = copy squad, note = Note { text }
   whole.write(id, note)
-  for slip in Review(whole).drafts[id - 1].slips { note = mending.excused(note, slip) }
+  for slip in Review(whole).drafts[id - 1].slips { note = mending.marked_on_purpose(note, slip) }
   note
 }
 

@@ -98,7 +98,7 @@ test "a teammate's new pronouns can reach it, or leave it" {
 test "mending a name asks, if that teammate is named on purpose too" {
   var squad = squad_with(["", "Ava got hurt. Ava stayed with her."])
   draft = Review(squad).drafts[1]
-  squad.write(2, mending.excused(draft.player.note, draft.slips[0]))
+  squad.write(2, mending.marked_on_purpose(draft.player.note, draft.slips[0]))
   sentences = squad.players[1].note.sentences(leo, squad.cast())
   rewrite = mending.mending_of(draft.slips[1], sentences, leo)?.rewrite else panic("it's a slip")
   expect outcomes_after(-1, rewrite.passage, rewrite.from, leo)

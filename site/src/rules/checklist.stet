@@ -179,7 +179,7 @@ pub proof fn a_ready_note_names_nobody_else(draft: Draft, review: Review, frame:
   claim if Checklist(draft, review, frame).is_ready() {
     every sentence in draft.sentences {
       every word in sentence.words {
-        if word.sense is :name(id, _) { id == draft.id() or word.is_deliberate }
+        if word.sense is :name(id, _) { id == draft.id() or word.is_on_purpose }
       }
     }
   }
@@ -193,7 +193,7 @@ pub proof fn nor_does_what_goes_round_it(draft: Draft, review: Review, frame: Fr
       version.slips.is_empty() and every sentence in version.reading.sentences {
         every word in sentence {
           if word.sense is :name(id, _) {
-            id == template_reading.anyone or id == version.child.id or word.is_deliberate
+            id == template_reading.anyone or id == version.child.id or word.is_on_purpose
           }
         }
       }

@@ -48,7 +48,7 @@ pub spec fn has_every_name(version: Version) -> Bool {
       if word.sense is :name(id, _)
           and id != anyone
           and id != version.child.id
-          and not word.is_deliberate {
+          and not word.is_on_purpose {
         version.slips.has(Slip { start: word.start, text: word.text, fault: :name(id) })
       }
     }

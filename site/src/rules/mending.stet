@@ -18,7 +18,7 @@ pub fn mending_of(slip: Slip, sentences: [List<Word>], owner: Person) -> Mending
     :name(id) => {
       passage = mention_of(slip, id, sentences[at..])
       nearby = referents.last_sentence(sentences[..at]).list() + sentences[at]
-      is_also_meant = nearby.any(word => word.is_deliberate and is_name_of(word, id))
+      is_also_meant = nearby.any(word => word.is_on_purpose and is_name_of(word, id))
       retold(if is_also_meant { with_doubts(passage, id) } else { passage }, :player(id), owner)
     }
     :pronoun => retold(only_pronouns_like(slip, sentences[at]), :unclaimed, owner)
@@ -45,7 +45,7 @@ fn mention_of(slip: Slip, id: Int, sentences: [List<Word>]) -> List<Word> {
   while sentences.get(end) is some(sentence) and only_has_pronouns_of(sentence, id) { end += 1 }
   var passage = sentences[..end].flatten()
   for at in 0..passage.size {
-    if passage[at].is_deliberate {
+    if passage[at].is_on_purpose {
       passage[at] = passage[at].unread()
     } else if passage[at].start == slip.start and not names.is_date_or_coach(passage, at) {
       passage[at].other_senses = []
@@ -84,14 +84,14 @@ fn only_pronouns_like(slip: Slip, sentence: [Word]) -> List<Word> {
 }
 
 // The note with a slip's word marked as being there on purpose.
-pub fn excused(note: Note, slip: Slip) -> Note {
+pub fn marked_on_purpose(note: Note, slip: Slip) -> Note {
   claim result.text == note.text
   claim every mark: Mark {
-    result.deliberate.has(mark)
-      == (note.deliberate.has(mark)
+    result.on_purpose.has(mark)
+      == (note.on_purpose.has(mark)
         or (mark.start == slip.start and mark.key == words.key_of(slip.text)))
   }
 
   mark = Mark { start: slip.start, key: words.key_of(slip.text) }
-  Note { ..note, deliberate: note.deliberate + [mark] }
+  Note { ..note, on_purpose: note.on_purpose + [mark] }
 }

@@ -25,15 +25,15 @@ test "a pronoun, a noun and a verb can be mended" {
   expect mend_first("They runs hard.", sam) == "They run hard."
 }
 
-test "excusing one mention leaves the next one caught" {
+test "marking one mention as on purpose leaves the next one caught" {
   note = Note { text: "Maya found Leo. Leo is quick." }
   [first, second] = slips_of(note, maya) else panic("both names are caught")
-  expect slips_of(excused(note, first), maya) == [second]
+  expect slips_of(marked_on_purpose(note, first), maya) == [second]
 }
 
 test "mending leaves a mention that's on purpose, and somebody else's pronoun" {
   note = Note { text: "Leo passed to Leo." }
-  expect mended(excused(note, slips_of(note, maya)[1]), maya) == "Maya passed to Leo."
+  expect mended(marked_on_purpose(note, slips_of(note, maya)[1]), maya) == "Maya passed to Leo."
   expect mend_first("He shot and they cheered.", maya) == "She shot and they cheered."
 }
 
@@ -50,11 +50,11 @@ const pieces: List<Text> = [
 
 type Picks = List<u8> where it.size <= 10
 
-test "once every slip is excused, going from she to he changes only names and pronouns" (
+test "once every slip is on purpose, going from she to he changes only names and pronouns" (
   picks: Picks,
 ) {
   var note = Note { text: picks.map(pick => pieces[Int(pick) % pieces.size]).join("") }
-  for slip in slips_of(note, maya) { note = excused(note, slip) }
+  for slip in slips_of(note, maya) { note = marked_on_purpose(note, slip) }
   retold = Note.retold(note.sentences(maya, cast()).flatten(), :player(maya.id), leo, leo)
   expect retold.text == note.text.replace("she", "he").replace("Maya", "Leo")
   expect slips_of(retold, leo).is_empty()

@@ -148,7 +148,7 @@ test "the pronoun changes no question, no other name and no wording, and adds no
   rest = picks.map(pick => pieces[Int(pick) % pieces.size]).join("")
   var squad = squad_of(child, "{child.name} ran.", "Maya {first_verbs[verb % 5]}{rest}.")
   for slip in Review(squad).drafts[0].slips {
-    squad.write(1, mending.excused(squad.players[0].note, slip))
+    squad.write(1, mending.marked_on_purpose(squad.players[0].note, slip))
   }
 
   review = Review(squad)

@@ -9,11 +9,11 @@ import ../english/reading
 import ../english/retelling
 import ../english/words { Mark, Who, Word, has_sense, spelled }
 
-pub data Note { text: Text = "", deliberate: List<Mark> = [] }
-pub Note is Json
+pub data Note { text: Text = "", on_purpose: List<Mark> = [] }
+pub Note is Json { on_purpose as "deliberate" }  // Saves and backups have it under this name.
 
 pub fn Note.sentences(self, owner: Person, cast: Cast) -> List<List<Word>> {
-  reading.read_text(@text, owner, cast, @deliberate)
+  reading.read_text(@text, owner, cast, @on_purpose)
 }
 
 // Puts another note in place of the bytes from `start` to `end`.
@@ -23,23 +23,23 @@ pub fn Note.spliced(self, start: Int, end: Int, part: Note) -> Note {
 
   // The marks outside those bytes stay with their text, the part's come with it, and no others do.
   spec shift = start + part.text.size - end
-  claim every mark in @deliberate {
+  claim every mark in @on_purpose {
     (if mark.start < start { is_carried(mark, 0, result) })
       and (if mark.start >= end { is_carried(mark, shift, result) })
   }
 
-  claim every mark in part.deliberate { is_carried(mark, start, result) }
-  claim every mark in result.deliberate {
-    (any own in @deliberate {
+  claim every mark in part.on_purpose { is_carried(mark, start, result) }
+  claim every mark in result.on_purpose {
+    (any own in @on_purpose {
       (own.start < start and mark == own) or (own.start >= end and is_moved(own, shift, mark))
-    }) or any brought in part.deliberate { is_moved(brought, start, mark) }
+    }) or any brought in part.on_purpose { is_moved(brought, start, mark) }
   }
 
   growth = part.text.size - (end - start)
-  before = @deliberate.filter(mark => mark.start < start)
-  inside = part.deliberate.map(mark => moved(mark, start))
-  after = @deliberate.filter(mark => mark.start >= end).map(mark => moved(mark, growth))
-  Note { text: "{@text[..start]}{part.text}{@text[end..]}", deliberate: before + inside + after }
+  before = @on_purpose.filter(mark => mark.start < start)
+  inside = part.on_purpose.map(mark => moved(mark, start))
+  after = @on_purpose.filter(mark => mark.start >= end).map(mark => moved(mark, growth))
+  Note { text: "{@text[..start]}{part.text}{@text[end..]}", on_purpose: before + inside + after }
 }
 
 spec fn is_moved(before: Mark, by: Int, after: Mark) -> Bool {
@@ -47,7 +47,7 @@ spec fn is_moved(before: Mark, by: Int, after: Mark) -> Bool {
 }
 
 pub spec fn is_carried(mark: Mark, by: Int, into: Note) -> Bool {
-  any after in into.deliberate { is_moved(mark, by, after) }
+  any after in into.on_purpose { is_moved(mark, by, after) }
 }
 
 fn moved(mark: Mark, by: Int) -> Mark { Mark { ..mark, start: mark.start + by } }
@@ -56,9 +56,9 @@ fn moved(mark: Mark, by: Int) -> Mark { Mark { ..mark, start: mark.start + by } 
 pub fn Note.typed(self, text: Str, caret: Int) -> Note {
   claim result.text == text
 
-  // Typing excuses nothing new.
-  claim every mark in result.deliberate {
-    any own in @deliberate { mark == own or is_moved(own, text.size - @text.size, mark) }
+  // Typing adds no mark.
+  claim every mark in result.on_purpose {
+    any own in @on_purpose { mark == own or is_moved(own, text.size - @text.size, mark) }
   }
 
   tail = @text.common_suffix(text.last_bytes(max(text.size - caret, 0))).size
@@ -76,7 +76,7 @@ pub proof fn typing_keeps_marks(note: Note, start: Int, end: Int, put_in: Str, t
   require note.typed(text, start + put_in.size) returns _
 
   spec after = note.typed(text, start + put_in.size)
-  claim every mark in note.deliberate {
+  claim every mark in note.on_purpose {
     (if mark.start < start { is_carried(mark, 0, after) })
       and (if mark.start >= end { is_carried(mark, text.size - note.text.size, after) })
   }
@@ -107,19 +107,19 @@ pub spec fn marks(mark: Mark, passage: [Word], at: Int) -> Bool {
 pub fn Note.written(passage: [Word]) -> Note {
   claim result.text == spelled(passage)
   claim every at, word in passage {
-    if word.is_deliberate {
-      any mark in result.deliberate { marks(mark, passage, at) }
+    if word.is_on_purpose {
+      any mark in result.on_purpose { marks(mark, passage, at) }
     }
   }
 
-  claim every mark in result.deliberate {
-    any at, word in passage { word.is_deliberate and marks(mark, passage, at) }
+  claim every mark in result.on_purpose {
+    any at, word in passage { word.is_on_purpose and marks(mark, passage, at) }
   }
 
   var note = Note {}
   for word in passage {
-    if word.is_deliberate {
-      note.deliberate.push(Mark { start: note.text.size, key: word.key })
+    if word.is_on_purpose {
+      note.on_purpose.push(Mark { start: note.text.size, key: word.key })
     }
 
     note.text.add("{word.text}{word.space}")
@@ -142,32 +142,32 @@ pub fn Note.retold(
 
   // A mention that's on purpose stays so, unless it has just become the owner's.
   claim every at, word in passage {
-    if (word.is_deliberate or kept.has(word.start))
+    if (word.is_on_purpose or kept.has(word.start))
         and not (to.id == owner.id and retelling.is_about(word, from, passage)) {
-      any mark in result.deliberate { marks(mark, adapted, at) }
+      any mark in result.on_purpose { marks(mark, adapted, at) }
     }
   }
 
   // A pronoun that's surely a teammate's can't be taken for the owner's afterward.
   claim every at, word in adapted {
     if is_teammates(word, from, owner) and pronouns.pronoun_of(word.key)?.0 == owner.pronouns {
-      any mark in result.deliberate { marks(mark, adapted, at) }
+      any mark in result.on_purpose { marks(mark, adapted, at) }
     }
   }
 
   // A "they" that the coach has kept as a plural isn't then taken for one that was left behind.
   claim every at, word in passage {
     if from != :several and word.sense is :pronoun(:several, _) and owner.pronouns != :they {
-      any mark in result.deliberate { marks(mark, adapted, at) }
+      any mark in result.on_purpose { marks(mark, adapted, at) }
     }
   }
 
-  // No name is excused that the coach didn't excuse. Nor is a pronoun that fits nobody, or that
+  // No name is marked unless the coach has said so. Nor is a pronoun that fits nobody, or that
   // could be the owner's, since a mark would end the questions about it.
-  claim every mark in result.deliberate {
+  claim every mark in result.on_purpose {
     any at, word in passage {
       marks(mark, adapted, at)
-        and (word.is_deliberate
+        and (word.is_on_purpose
           or kept.has(word.start)
           or is_somebody_elses(word, owner)
           or is_kept_as_plural(word, owner))
@@ -177,13 +177,13 @@ pub fn Note.retold(
   var retold = retelling.adapted(passage, from, to)
   for at, word in passage {
     invariant every each in 0..passage.size {
-      Word { ..retold[each], is_deliberate: adapted[each].is_deliberate } == adapted[each]
+      Word { ..retold[each], is_on_purpose: adapted[each].is_on_purpose } == adapted[each]
     }
 
     invariant every each in 0..at {
-      retold[each].is_deliberate
+      retold[each].is_on_purpose
         == (not (to.id == owner.id and retelling.is_about(passage[each], from, passage))
-          and (passage[each].is_deliberate
+          and (passage[each].is_on_purpose
             or kept.has(passage[each].start)
             or would_pass_for(adapted[each], owner, from)
             or is_kept_as_plural(passage[each], owner)))
@@ -191,11 +191,11 @@ pub fn Note.retold(
 
     is_changed = retelling.is_about(word, from, passage)
     if is_changed and to.id == owner.id {
-      retold[at].is_deliberate = false
+      retold[at].is_on_purpose = false
     } else if kept.has(word.start)
         or would_pass_for(retold[at], owner, from)
         or is_kept_as_plural(word, owner) {
-      retold[at].is_deliberate = true
+      retold[at].is_on_purpose = true
     }
   }
 

@@ -1,11 +1,11 @@
 import ../english/examples { cast, hope, james, leo, maya, sam, tj }
 
-const leo_on_purpose = Note { text: "Hi Leo!", deliberate: [Mark { start: 3, key: "leo" }] }
+const leo_on_purpose = Note { text: "Hi Leo!", on_purpose: [Mark { start: 3, key: "leo" }] }
 
 fn marked(note: Note, owner: Person = maya) -> List<(Int, Text)> {
   note.sentences(owner, cast())
     .flatten()
-    .filter(word => word.is_deliberate)
+    .filter(word => word.is_on_purpose)
     .map(word => (word.start, word.text))
 }
 
@@ -37,7 +37,7 @@ test "a teammate's pronoun is still theirs in the note of someone who shares it"
 }
 
 test "a mark stays on a name that ends in a period, whether or not the sentence goes on" {
-  note = Note { text: "Hi T.J.", deliberate: [Mark { start: 3, key: "t.j" }] }
+  note = Note { text: "Hi T.J.", on_purpose: [Mark { start: 3, key: "t.j" }] }
   expect marked(note) == [(3, "T.J")]
   expect marked(note.typed("Hi T.J. and all", 15)) == [(3, "T.J.")]
 

@@ -151,7 +151,7 @@ fn Changes.source_of(self, word: Word, shown: Shown, lost: [Likeness], child: Pe
   like = likeness(word, child)
   origin: read Origin? = @origins.get(word.start)
   piece = shown.piece_at(origin?.word.start else -1)
-  marked = fixed_pieces(Word { ..word, is_deliberate: piece?.is_deliberate == true })
+  marked = fixed_pieces(Word { ..word, is_on_purpose: piece?.is_on_purpose == true })
 
   if origin?.is_steady == true and piece is some(saved) {
     if keeps_its_blank(saved, word) and origin?.word.text == word.text {

@@ -5,7 +5,7 @@ import ./fixtures { answered, written }
 fn on_purpose(text: Str, picks: [Str] = []) -> Template {
   var saved = written(text, maya, picks: picks)
   for at, word in saved.words_for(maya) {
-    if word.key is "leo" | "they" { saved.pieces[at].is_deliberate = true }
+    if word.key is "leo" | "they" { saved.pieces[at].is_on_purpose = true }
   }
 
   saved
@@ -17,7 +17,7 @@ fn edited(saved: Template, child: Person, from: Str, to: Str, picks: [Str] = [])
 }
 
 fn marked(saved: Template) -> List<Text> {
-  saved.words_for(ava).filter(word => word.is_deliberate).map(word => word.text)
+  saved.words_for(ava).filter(word => word.is_on_purpose).map(word => word.text)
 }
 
 const oranges = "Thanks to Leo's dad for the oranges. Maya should rest now."

@@ -34,7 +34,7 @@ test "a note with no repeat stays as it is" {
 test "a mention on purpose stays one" {
   var squad = squad_of(["She works hard. Maya found Leo."])
   draft = Review(squad).drafts[0]
-  squad.write(1, mending.excused(draft.player.note, draft.slips[0]))
+  squad.write(1, mending.marked_on_purpose(draft.player.note, draft.slips[0]))
   take_out(edit squad)
   expect squad.players[0].note.text == "Maya found Leo."
     and Review(squad).drafts[0].slips.is_empty()

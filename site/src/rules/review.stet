@@ -71,7 +71,7 @@ pub spec fn has_all_slips(draft: Draft) -> Bool {
   draft.slips == draft.sentences.flat_map(sentence => slips.slips_in(sentence.words, owner))
     and every sentence in draft.sentences {
       every word in sentence.words {
-        if word.sense is :name(id, _) and id != owner.id and not word.is_deliberate {
+        if word.sense is :name(id, _) and id != owner.id and not word.is_on_purpose {
           draft.slips.has(Slip { start: word.start, text: word.text, fault: :name(id) })
         }
       }

@@ -57,7 +57,7 @@ pub fn Revision.typed(
 
   var revision = Revision(passage, sources, :player(template_reading.anyone), child)
   for at, word in passage {
-    if sources[word.start].standing == :settled or word.is_deliberate { continue }
+    if sources[word.start].standing == :settled or word.is_on_purpose { continue }
     if word.sense is :name(_, _) { continue }
     if noun_forms(passage, at) is some(forms) {
       revision.nouns.push(Noun { start: word.start, text: word.text, forms })
@@ -130,7 +130,7 @@ fn Revision.pieces_of(self, word: Word, retold: Str) -> List<Piece> {
   if @blank_for(word, retold) is some(filling) { return [Piece { filling, space: word.space }] }
 
   var pieces = source.pieces
-  if @is_excused(word) { pieces[0].is_deliberate = true }
+  if @is_excused(word) { pieces[0].is_on_purpose = true }
   pieces
 }
 

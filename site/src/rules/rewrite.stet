@@ -22,7 +22,7 @@ pub fn Rewrite.note(self) -> Note {
 }
 
 fn Rewrite.kept_on_purpose(self) -> List<Int> {
-  // Only an answer excuses a word, and never one that it changes.
+  // Only an answer marks a word, and never one that it changes.
   claim every start in result {
     @answered.has(start) and any word in @passage {
       word.start == start and not retelling.is_about(word, @from, @passage)

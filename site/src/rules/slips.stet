@@ -15,7 +15,7 @@ pub data Slip { key start: Int, text: Text, fault: Fault }
 
 pub fn slips_in(sentence: [Word], owner: Person) -> List<Slip> {
   claim every word in sentence {
-    if word.sense is :name(id, _) and id != owner.id and not word.is_deliberate {
+    if word.sense is :name(id, _) and id != owner.id and not word.is_on_purpose {
       result.has(Slip { start: word.start, text: word.text, fault: :name(id) })
     }
   }
@@ -23,14 +23,14 @@ pub fn slips_in(sentence: [Word], owner: Person) -> List<Slip> {
   // The player's own name is never a slip, and nor is a word that's there on purpose.
   claim every slip in result {
     slip.fault != :name(owner.id)
-      and any word in sentence { word.start == slip.start and not word.is_deliberate }
+      and any word in sentence { word.start == slip.start and not word.is_on_purpose }
   }
 
   sentence.filter_map(word => slip_at(word, sentence, owner))
 }
 
 fn slip_at(word: Word, sentence: [Word], owner: Person) -> Slip? {
-  if word.is_deliberate { return none }
+  if word.is_on_purpose { return none }
   fault = match word.sense {
     :name(id, _) if id != owner.id => Fault.name(id)
     :pronoun(:unclaimed, _) => Fault.pronoun

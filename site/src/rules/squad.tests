@@ -52,3 +52,17 @@ test "no text reads as a squad unless it has a list of players" (
 }
 
 fn squad_with_fields(fields: [Text]) -> Squad? { Squad.from_saved("\{{fields.join(",")}}") }
+
+test "what's on purpose is read and saved under the names that older saves have" {
+  note = `{"text":"Hi Leo","deliberate":[{"start":3,"key":"leo"}]}`
+  piece = `{"filling":{"fixed":"Leo"},"space":"","is_deliberate":true}`
+  person = `{"id":1,"name":"Maya","pronouns":"she"}`
+  squad = squad_with_fields([
+    `"players":[{"person":` + person + `,"family":1,"note":` + note + `}]`,
+    `"bookends":{"closing":{"template":{"pieces":[` + piece + `]}}}`,
+    `"next_id":2`,
+  ]) else panic("it's a squad")
+  expect squad.players[0].note.on_purpose == [words.Mark { start: 3, key: "leo" }]
+  expect squad.bookends.closing.template.pieces[0].is_on_purpose
+  expect json.encode(squad).contains(note) and json.encode(squad).contains(piece)
+}

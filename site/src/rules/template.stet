@@ -29,8 +29,8 @@ pub type Filling =
 
 pub Filling is Json
 
-pub data Piece { filling: Filling, space: Text = "", is_deliberate: Bool = false }
-pub Piece is Json
+pub data Piece { filling: Filling, space: Text = "", is_on_purpose: Bool = false }
+pub Piece is Json { is_on_purpose as "is_deliberate" }  // Saves and backups have this name.
 
 pub fn Piece.is_blank(self) -> Bool { @filling is not :fixed(_) }
 
@@ -42,7 +42,7 @@ pub fn fixed_pieces(word: Word) -> List<Piece> {
   parts.map(part => Piece {
     filling: :fixed(part.text),
     space: part.space,
-    is_deliberate: word.is_deliberate and part.start == parts[0].start,
+    is_on_purpose: word.is_on_purpose and part.start == parts[0].start,
   })
 }
 
@@ -64,7 +64,7 @@ pub fn Template.words_for(self, child: Person) -> List<Word> {
       key: words.key_of(text),
       text,
       space: piece.space,
-      is_deliberate: piece.is_deliberate,
+      is_on_purpose: piece.is_on_purpose,
     })
   }
 

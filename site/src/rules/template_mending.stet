@@ -57,17 +57,17 @@ fn replaced(version: Version, slip: Slip, right: Str) -> Revision? {
 }
 
 // The template with a slip's word marked as being there on purpose.
-pub fn excused(version: Version, slip: Slip) -> Template {
+pub fn marked_on_purpose(version: Version, slip: Slip) -> Template {
   spec shown = version.template.words_for(version.child)
   claim result.pieces.size == version.template.pieces.size
   claim every at, piece in version.template.pieces {
     result.pieces[at]
-      == Piece { ..piece, is_deliberate: piece.is_deliberate or shown[at].start == slip.start }
+      == Piece { ..piece, is_on_purpose: piece.is_on_purpose or shown[at].start == slip.start }
   }
 
   var marked = version.template
   for at, word in version.template.words_for(version.child) {
-    if word.start == slip.start { marked.pieces[at].is_deliberate = true }
+    if word.start == slip.start { marked.pieces[at].is_on_purpose = true }
   }
 
   marked

@@ -18,7 +18,7 @@ fn mend_first(saved: Template, child: Person, picks: [Str] = []) -> Template {
   answered(mended(version, version.slips[0], cast()) else panic("it can be mended"), picks: picks)
 }
 
-test "a slip is flagged wherever a note would have it, and one excuse clears them all" {
+test "a slip is flagged wherever a note would have it, and one mark clears them all" {
   for (text, slips) in [
     ("Thanks to Leo's dad. Maya should rest.", ["Leo", "", "Leo", "Leo"]),
     ("We won. They are a fine team.", ["They", "They", "", "They"]),
@@ -28,7 +28,7 @@ test "a slip is flagged wherever a note would have it, and one excuse clears the
     saved = written(text, maya)
     expect flagged(saved) == slips.map(slip => Text(slip))
     version = version_for(saved, james)
-    after = excused(version, version.slips[0])
+    after = marked_on_purpose(version, version.slips[0])
     expect flagged(after) == ["", "", "", ""] and after.text_for(maya) == text
   }
 }
@@ -71,7 +71,7 @@ test "a mend asks what other pronouns would raise, though the player's own would
 
 test "a teammate's verb is mended to agree with that teammate" {
   var saved = written("Maya finds Leo when he run.", maya)
-  saved = excused(version_for(saved, maya), version_for(saved, maya).slips[0])
+  saved = marked_on_purpose(version_for(saved, maya), version_for(saved, maya).slips[0])
   expect mend_first(saved, ava).text_for(sam) == "Sam finds Leo when he runs."
 }
 

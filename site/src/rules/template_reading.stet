@@ -92,7 +92,7 @@ fn with_name_read(word: Word, unread: Word, source: Source, child: Person) -> Wo
     ..word,
     sense: senses[0],
     other_senses: senses[1..].list(),
-    is_deliberate: unread.is_deliberate,
+    is_on_purpose: unread.is_on_purpose,
   }
 }
 
@@ -117,12 +117,12 @@ fn with_pronouns_read(
   for edit word in sentence {
     source = sources[word.start]
     is_fixed = source.standing == :settled and not source.is_blank()
-    if is_fixed and pronouns.pronoun_of(word.key)?.0 == child.pronouns { word.is_deliberate = true }
+    if is_fixed and pronouns.pronoun_of(word.key)?.0 == child.pronouns { word.is_on_purpose = true }
   }
 
   referents.mark_pronouns(edit sentence, previous, stand_in(child), cast)
   for at, word in named {
-    sentence[at].is_deliberate = word.is_deliberate
+    sentence[at].is_on_purpose = word.is_on_purpose
 
     // A doubtful pronoun could always be somebody else's.
     if sentence[at].sense is :pronoun(_, role) and sources[word.start].standing == :doubtful {

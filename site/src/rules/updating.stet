@@ -77,7 +77,7 @@ fn Update.pieces_of(self, word: Word, retold: Word) -> List<Piece> {
   source = @sources[word.start]
   is_excused = @rewrite.is_answered_as_stranger(word) or @rewrite.is_kept_on_purpose(word)
   if source.is_blank() or (retold.text == word.text and not is_excused) { return source.pieces }
-  template.fixed_pieces(Word { ..retold, is_deliberate: word.is_deliberate or is_excused })
+  template.fixed_pieces(Word { ..retold, is_on_purpose: word.is_on_purpose or is_excused })
 }
 
 // Labels are kept by wording, and a wording leaves out any word that's spelled like a name. So when

@@ -32,7 +32,7 @@ pub fn outcomes_by(way: Way, text: Str, from: Person, to: Person) -> List<Text> 
   lender = draft_of(squad, from)
   var note = lender.player.note
   for slip in lender.slips {
-    if slip.fault is :name(_) { note = mending.excused(note, slip) }
+    if slip.fault is :name(_) { note = mending.marked_on_purpose(note, slip) }
   }
 
   squad.write(from.id, note)
@@ -133,7 +133,7 @@ fn closings(squad: Squad, text: Str, from: Person, to: Person) -> List<Outcome> 
     var template = Revision { ..revision, rewrite }.template() else panic("it has no nouns")
     while Version(:closing, template, from, cast).slips.first_where(slip => slip.fault is :name(_))
         is some(slip) {
-      template = template_mending.excused(Version(:closing, template, from, cast), slip)
+      template = template_mending.marked_on_purpose(Version(:closing, template, from, cast), slip)
     }
 
     version = Version(:closing, template, to, cast)

@@ -28,7 +28,10 @@ pub view Checks(draft: Draft) {
         slip={slip}
         owner={draft.player.person}
         on.mend={lending.mend(draft, slip)}
-        on.excuse={store.write(draft.id(), mending.excused(draft.player.note, slip))}
+        on.mark_on_purpose={store.write(
+          draft.id(),
+          mending.marked_on_purpose(draft.player.note, slip),
+        )}
       >
         <q>{draft.sentence_at(slip.start)?.text() else ""}</q>
       </SlipCheck>
@@ -60,7 +63,10 @@ view BookendChecks(version: Version) {
       slip={slip}
       owner={version.child}
       on.mend={mend_for_everyone(version, slip)}
-      on.excuse={store.write_bookend(version.end, template_mending.excused(version, slip))}
+      on.mark_on_purpose={store.write_bookend(
+        version.end,
+        template_mending.marked_on_purpose(version, slip),
+      )}
     >
       <q>{version.sentence_at(slip.start)}</q>
       <span class="pointer">
@@ -78,7 +84,7 @@ fn mend_for_everyone(version: Version, slip: Slip) {
   }
 }
 
-view SlipCheck(slip: Slip, owner: Person, children: view(), on.mend, on.excuse) {
+view SlipCheck(slip: Slip, owner: Person, children: view(), on.mend, on.mark_on_purpose) {
   (title, remedy) = match slip.fault {
     :name(_) => ("Was “{slip.text}” left behind?", "Make it {owner.name}")
     :pronoun => ("“{slip.text}” isn’t one of {owner.name}’s pronouns", "Use {owner.pronouns.label}")
@@ -90,7 +96,7 @@ view SlipCheck(slip: Slip, owner: Person, children: view(), on.mend, on.excuse) 
     children()
     view buttons() {
       <button class="small" on.click={on.mend()}>{remedy}</button>
-      <button class="small ghost" on.click={on.excuse()}>"It’s on purpose"</button>
+      <button class="small ghost" on.click={on.mark_on_purpose()}>"It’s on purpose"</button>
     }
   </Check>
 }
