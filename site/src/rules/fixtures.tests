@@ -2,10 +2,12 @@
 
 import ../english/examples { cast, everyone }
 import ../english/person { Person }
+import ../english/words { Word }
 import ./note { Note }
 import ./redrafting
 import ./review { Review }
 import ./revision { Revision }
+import ./rewrite { Rewrite }
 import ./squad { Squad }
 import ./template { Template }
 
@@ -47,4 +49,9 @@ pub fn answered(take revision: Revision, picks: [Str] = []) -> Template {
 // An opening or a closing, written from this child's note.
 pub fn written(text: Str, child: Person, picks: [Str] = []) -> Template {
   answered(redrafting.redraft(Template {}, text, child, cast()), picks: picks)
+}
+
+// The passage as it's written into the owner's note, by the page's own guess at each question.
+pub fn rewritten(passage: [Word], from: Person, to: Person, owner: Person) -> Note {
+  Rewrite { passage: passage.list(), from: :player(from.id), to, owner }.note()
 }

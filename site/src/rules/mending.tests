@@ -1,4 +1,5 @@
 import ../english/examples { cast, leo, maya, sam }
+import ./fixtures { rewritten }
 
 fn slips_of(note: Note, owner: Person) -> List<Slip> {
   note.sentences(owner, cast()).flat_map(sentence => slips.slips_in(sentence, owner))
@@ -55,7 +56,7 @@ test "once every slip is on purpose, going from she to he changes only names and
 ) {
   var note = Note { text: picks.map(pick => pieces[Int(pick) % pieces.size]).join("") }
   for slip in slips_of(note, maya) { note = marked_on_purpose(note, slip) }
-  retold = Note.retold(note.sentences(maya, cast()).flatten(), :player(maya.id), leo, leo)
-  expect retold.text == note.text.replace("she", "he").replace("Maya", "Leo")
-  expect slips_of(retold, leo).is_empty()
+  adapted = rewritten(note.sentences(maya, cast()).flatten(), maya, leo, leo)
+  expect adapted.text == note.text.replace("she", "he").replace("Maya", "Leo")
+  expect slips_of(adapted, leo).is_empty()
 }

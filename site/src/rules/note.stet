@@ -127,109 +127,3 @@ pub fn Note.written(passage: [Word]) -> Note {
 
   note
 }
-
-// Writes a passage for the owner's note, with all that was about `from` now about `to`. `kept` has
-// the starts of the words that the coach's answers have put on purpose.
-pub fn Note.retold(
-  passage: [Word],
-  from: Who,
-  to: Person,
-  owner: Person,
-  kept: [Int] = [],
-) -> Note {
-  spec adapted = retelling.adapted(passage, from, to)
-  claim result.text == spelled(adapted)
-
-  // A mention that's on purpose stays so, unless it has just become the owner's.
-  claim every at, word in passage {
-    if (word.is_on_purpose or kept.has(word.start))
-        and not (to.id == owner.id and retelling.is_about(word, from, passage)) {
-      any mark in result.on_purpose { marks(mark, adapted, at) }
-    }
-  }
-
-  // A pronoun that's surely a teammate's can't be taken for the owner's afterward.
-  claim every at, word in adapted {
-    if is_teammates(word, from, owner) and pronouns.pronoun_of(word.key)?.0 == owner.pronouns {
-      any mark in result.on_purpose { marks(mark, adapted, at) }
-    }
-  }
-
-  // A "they" that the coach has kept as a plural isn't then taken for one that was left behind.
-  claim every at, word in passage {
-    if from != :several and word.sense is :pronoun(:several, _) and owner.pronouns != :they {
-      any mark in result.on_purpose { marks(mark, adapted, at) }
-    }
-  }
-
-  // No name is marked unless the coach has said so. Nor is a pronoun that fits nobody, or that
-  // could be the owner's, since a mark would end the questions about it.
-  claim every mark in result.on_purpose {
-    any at, word in passage {
-      marks(mark, adapted, at)
-        and (word.is_on_purpose
-          or kept.has(word.start)
-          or is_somebody_elses(word, owner)
-          or is_kept_as_plural(word, owner))
-    }
-  }
-
-  var retold = retelling.adapted(passage, from, to)
-  for at, word in passage {
-    invariant every each in 0..passage.size {
-      Word { ..retold[each], is_on_purpose: adapted[each].is_on_purpose } == adapted[each]
-    }
-
-    invariant every each in 0..at {
-      retold[each].is_on_purpose
-        == (not (to.id == owner.id and retelling.is_about(passage[each], from, passage))
-          and (passage[each].is_on_purpose
-            or kept.has(passage[each].start)
-            or would_pass_for(adapted[each], owner, from)
-            or is_kept_as_plural(passage[each], owner)))
-    }
-
-    is_changed = retelling.is_about(word, from, passage)
-    if is_changed and to.id == owner.id {
-      retold[at].is_on_purpose = false
-    } else if kept.has(word.start)
-        or would_pass_for(retold[at], owner, from)
-        or is_kept_as_plural(word, owner) {
-      retold[at].is_on_purpose = true
-    }
-  }
-
-  prove every at in 0..=passage.size { spelled(retold[..at]) == spelled(adapted[..at]) }
-  Note.written(retold)
-}
-
-spec fn is_somebody_elses(word: Word, owner: Person) -> Bool {
-  word.sense is :pronoun(who, _)
-    and who != :unclaimed
-    and every role: Role { not has_sense(word, :pronoun(:player(owner.id), role)) }
-}
-
-spec fn is_teammates(word: Word, from: Who, owner: Person) -> Bool {
-  word.sense is :pronoun(:player(id), _)
-    and id != owner.id
-    and from != :player(id)
-    and every sense in word.other_senses { sense is :pronoun(:player(same), _) and same == id }
-}
-
-// It can't be the owner's, whose pronouns are "she" or "he", so it only got here by a question.
-fn is_kept_as_plural(word: Word, owner: Person) -> Bool {
-  word.sense is :pronoun(:several, _) and owner.pronouns != :they
-}
-
-// Leo's "his" would be mistaken for Ben's once it's in Ben's note, unless it's marked. A mere guess
-// that it's Leo's isn't marked, so that it's asked about when it comes to matter.
-fn would_pass_for(word: Word, owner: Person, from: Who) -> Bool {
-  :pronoun(who, _) = word.sense else return false
-  who != :unclaimed
-    and who != :player(owner.id)
-    and pronouns.pronoun_of(word.key)?.0 == owner.pronouns
-    and not word.other_senses.any(
-      sense => sense is :pronoun(other, _)
-        and (other == :player(owner.id) or (other != who and other == from))
-    )
-}

@@ -1,4 +1,5 @@
 import ../english/examples { cast, hope, james, leo, maya, sam, tj }
+import ./fixtures { rewritten }
 
 const leo_on_purpose = Note { text: "Hi Leo!", on_purpose: [Mark { start: 3, key: "leo" }] }
 
@@ -29,10 +30,10 @@ test "an edit leaves exactly the text that was typed" (before: Text, after: Text
 test "a teammate's pronoun is still theirs in the note of someone who shares it" {
   passage =
     Note { text: "Maya set up Leo for his goal, and she smiled." }.sentences(maya, cast()).flatten()
-  for_james = Note.retold(passage, :player(maya.id), james, james)
+  for_james = rewritten(passage, maya, james, james)
   expect for_james.text == "James set up Leo for his goal, and he smiled."
 
-  for_sam = Note.retold(for_james.sentences(james, cast()).flatten(), :player(james.id), sam, sam)
+  for_sam = rewritten(for_james.sentences(james, cast()).flatten(), james, sam, sam)
   expect for_sam.text == "Sam set up Leo for his goal, and they smiled."
 }
 
@@ -42,11 +43,10 @@ test "a mark stays on a name that ends in a period, whether or not the sentence 
   expect marked(note.typed("Hi T.J. and all", 15)) == [(3, "T.J.")]
 
   passage = leo_on_purpose.typed("Hi Leo.", 7).sentences(maya, cast()).flatten()
-  expect marked(Note.retold(passage, :player(leo.id), tj, maya)) == [(3, "T.J")]
+  expect marked(rewritten(passage, leo, tj, maya)) == [(3, "T.J")]
 }
 
 test "a pronoun that's only guessed to be a teammate's isn't marked as theirs" {
   passage = Note { text: "Ava found Maya and she scored." }.sentences(maya, cast()).flatten()
-  expect Note.retold(passage, :player(maya.id), hope, hope)
-    == Note { text: "Ava found Hope and she scored." }
+  expect rewritten(passage, maya, hope, hope) == Note { text: "Ava found Hope and she scored." }
 }

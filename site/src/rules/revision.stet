@@ -7,6 +7,7 @@ import ../english/pronouns { Pronouns, form_of }
 import ../english/retelling { styled_like }
 import ../english/sentences
 import ../english/words { Sense, Who, Word }
+import ./on_purpose
 import ./rewrite { Rewrite }
 import ./slips
 import ./template { Filling, Forms, Piece, Template }
@@ -130,7 +131,7 @@ fn Revision.pieces_of(self, word: Word, retold: Str) -> List<Piece> {
   if @blank_for(word, retold) is some(filling) { return [Piece { filling, space: word.space }] }
 
   var pieces = source.pieces
-  if @is_excused(word) { pieces[0].is_on_purpose = true }
+  if on_purpose.is_added_by_revision(word, self) { pieces[0].is_on_purpose = true }
   pieces
 }
 
@@ -189,15 +190,4 @@ fn pronoun_as(word: Word, role: pronouns.Role, set: Pronouns, subject: Person) -
 pub fn verb_forms(verb: verbs.Verb, word: Word) -> Forms {
   singular = styled_like(verb.singular, word.text)
   Forms { she: singular, he: singular, they: styled_like(verb.plural, word.text) }
-}
-
-// The coach has just said that it isn't the player, so it's no slip in anyone's version. A
-// teammate's pronoun is left unmarked, so that it's mended along with their name.
-fn Revision.is_excused(self, word: Word) -> Bool {
-  if @nouns.any(noun => noun.start == word.start) { return true }
-  if @rewrite.is_answered_as_stranger(word) or @rewrite.is_kept_on_purpose(word) { return true }
-
-  @rewrite.answered.has(word.start)
-    and (@sources[word.start].standing == :doubtful
-      or (word.sense == :plain and word.could_be_name()))
 }

@@ -2,9 +2,11 @@
 
 import ../english/names
 import ../english/person { Person }
+import ../english/pronouns { Role }
 import ../english/retelling { Doubt }
-import ../english/words { Sense, Who, Word }
-import ./note { Note }
+import ../english/words { Sense, Who, Word, has_sense, spelled }
+import ./note { Note, marks }
+import ./on_purpose
 
 // What's about `from` is to be about `to`, in the note of `owner`.
 pub data Rewrite {
@@ -15,38 +17,72 @@ pub data Rewrite {
   answered: List<Int> = [],  // The starts of the words whose sense the coach has chosen.
 }
 
+// The passage as it's written into the owner's note.
 pub fn Rewrite.note(self) -> Note {
-  claim result.text == words.spelled(retelling.adapted(@passage, @from, @to))
+  spec adapted = retelling.adapted(@passage, @from, @to)
+  claim result.text == spelled(adapted)
 
-  Note.retold(@passage, @from, @to, @owner, kept: @kept_on_purpose())
-}
-
-fn Rewrite.kept_on_purpose(self) -> List<Int> {
-  // Only an answer marks a word, and never one that it changes.
-  claim every start in result {
-    @answered.has(start) and any word in @passage {
-      word.start == start and not retelling.is_about(word, @from, @passage)
+  // A mention that's on purpose stays so, unless it has just become the owner's.
+  claim every at, word in @passage {
+    if (word.is_on_purpose or on_purpose.is_kept_by_answer(word, self))
+        and not (@to.id == @owner.id and retelling.is_about(word, @from, @passage)) {
+      any mark in result.on_purpose { marks(mark, adapted, at) }
     }
   }
 
-  @passage.filter_map(word => if @is_kept_on_purpose(word) { word.start } else { none })
+  // A pronoun that's surely a teammate's can't be taken for the owner's afterward.
+  claim every at, word in adapted {
+    if is_teammates(word, @from, @owner) and pronouns.pronoun_of(word.key)?.0 == @owner.pronouns {
+      any mark in result.on_purpose { marks(mark, adapted, at) }
+    }
+  }
+
+  // A "they" that the coach has kept as a plural isn't then taken for one that was left behind.
+  claim every at, word in @passage {
+    if @from != :several and word.sense is :pronoun(:several, _) and @owner.pronouns != :they {
+      any mark in result.on_purpose { marks(mark, adapted, at) }
+    }
+  }
+
+  // No name is marked unless the coach has said so. Nor is a pronoun that fits nobody, or that
+  // could be the owner's, since a mark would end the questions about it.
+  claim every mark in result.on_purpose {
+    any at, word in @passage {
+      marks(mark, adapted, at)
+        and (word.is_on_purpose
+          or on_purpose.is_kept_by_answer(word, self)
+          or is_somebody_elses(word, @owner)
+          or (word.sense is :pronoun(:several, _) and @owner.pronouns != :they))
+    }
+  }
+
+  var retold = retelling.adapted(@passage, @from, @to)
+  for at, word in @passage {
+    invariant every later in at..@passage.size { retold[later] == adapted[later] }
+    invariant every done in 0..at {
+      (before, after) = (@passage[done], adapted[done])
+      (on_purpose.in_note(before, after, self) returns _)
+        and retold[done] == Word { ..after, is_on_purpose: on_purpose.in_note(before, after, self) }
+    }
+
+    retold[at].is_on_purpose = on_purpose.in_note(word, retold[at], self)
+  }
+
+  prove every at in 0..=@passage.size { spelled(retold[..at]) == spelled(adapted[..at]) }
+  Note.written(retold)
 }
 
-// The coach has chosen to keep a date, the coach's name or somebody else's pronoun, which could be
-// flagged without a mark.
-pub fn Rewrite.is_kept_on_purpose(self, word: Word) -> Bool {
-  if not @answered.has(word.start) or retelling.is_about(word, @from, @passage) { return false }
-  if @passage.find(word) is some(at) and names.is_date_or_coach(@passage, at) { return true }
-  :pronoun(who, _) = word.sense else return false
+spec fn is_somebody_elses(word: Word, owner: Person) -> Bool {
+  word.sense is :pronoun(who, _)
+    and who != :unclaimed
+    and every role: Role { not has_sense(word, :pronoun(:player(owner.id), role)) }
+}
 
-  // One choice stands for all who would keep the word, so it may still be the owner's.
-  owner = Who.player(@owner.id)
-  could_be_owners =
-    owner != @from and word.senses().any(sense => sense is :pronoun(meant, _) and meant == owner)
-
-  // One that goes with a name is left unmarked, so that it's mended along with that name.
-  is_explained = @passage.any(other => other.sense is :name(id, _) and who == :player(id))
-  who != :unclaimed and not could_be_owners and not is_explained
+spec fn is_teammates(word: Word, from: Who, owner: Person) -> Bool {
+  word.sense is :pronoun(:player(id), _)
+    and id != owner.id
+    and from != :player(id)
+    and every sense in word.other_senses { sense is :pronoun(:player(same), _) and same == id }
 }
 
 pub fn Rewrite.doubts(self) -> List<Doubt> { retelling.doubts(@passage, @from, @to) }
@@ -69,11 +105,6 @@ pub fn Rewrite.choose(edit self, start: Int, sense: Sense) {
 
 pub fn Rewrite.is_chosen(self, start: Int, sense: Sense) -> Bool {
   @answered.has(start) and @passage.any(word => word.start == start and word.sense == sense)
-}
-
-// The coach has said that this pronoun means more than one, or somebody who isn't on the squad.
-pub fn Rewrite.is_answered_as_stranger(self, word: Word) -> Bool {
-  @answered.has(word.start) and word.sense is :pronoun(:outsider | :several, _)
 }
 
 pub fn Rewrite.changes_words(self) -> Bool { @preview().any(word => word.is_changed) }

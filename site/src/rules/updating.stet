@@ -7,6 +7,7 @@ import ../english/retelling
 import ../english/words { Word }
 import ./bookends { Bookends, End }
 import ./kinds { Kind }
+import ./on_purpose
 import ./review { Review, Sentence }
 import ./rewrite { Rewrite }
 import ./squad { Squad }
@@ -75,9 +76,9 @@ fn Update.pieces_of(self, word: Word, retold: Word) -> List<Piece> {
   }
 
   source = @sources[word.start]
-  is_excused = @rewrite.is_answered_as_stranger(word) or @rewrite.is_kept_on_purpose(word)
-  if source.is_blank() or (retold.text == word.text and not is_excused) { return source.pieces }
-  template.fixed_pieces(Word { ..retold, is_on_purpose: word.is_on_purpose or is_excused })
+  gains_mark = on_purpose.is_added_in_bookend(word, @rewrite)
+  if source.is_blank() or (retold.text == word.text and not gains_mark) { return source.pieces }
+  template.fixed_pieces(Word { ..retold, is_on_purpose: word.is_on_purpose or gains_mark })
 }
 
 // Labels are kept by wording, and a wording leaves out any word that's spelled like a name. So when

@@ -1,4 +1,5 @@
 import ../english/examples { cast, everyone, hope, leo, maya, sam, tj }
+import ./fixtures { rewritten }
 import ./note { Note }
 
 fn wording_in(text: Str, owner: Person) -> List<Text> {
@@ -64,6 +65,6 @@ test "a retold sentence always has the wording that it had" (
   (owner, borrower) = (everyone[from % 10], everyone[to % 10])
   text = pieces.map(piece => Text(piece.text)).join(" ").replace("Maya", owner.name)
   passage = Note { text }.sentences(owner, cast()).flatten()
-  retold = Note.retold(passage, :player(owner.id), borrower, borrower)
-  expect wording_in(retold.text, borrower) == wording_in(text, owner)
+  adapted = rewritten(passage, owner, borrower, borrower)
+  expect wording_in(adapted.text, borrower) == wording_in(text, owner)
 }
