@@ -1,14 +1,18 @@
 // Finds the verbs that agree with "she", "he" or "they". A verb after a name is left alone, since
 // "Sam runs" whatever Sam's pronouns are.
+//
+// In "She runs hard and never quits", "runs" is the first verb and "quits" is a second verb. Each
+// kind has a search of its own, in first_verbs.stet and second_verbs.stet.
 
 import ./classes { is_name, is_spoken }
 import ./first_verbs
 import ./lexicon
 import ./pronouns { Pronouns }
-import ./possible_verbs
-import ./second_verbs { is_settled, keeps_verbs }
+import ./possible_second_verbs
+import ./second_verbs
 import ./sentences
 import ./verbs { Verb }
+import ./verdicts { keeps_verbs, settle }
 import ./words { Sense, Word, has_sense, is_same_word, is_well_read, key_at }
 
 // Every judgment is made on `sentence`, so none depends on how an earlier word was marked.
@@ -55,12 +59,12 @@ pub spec fn is_second_verb(sentence: [Word], at: Int, subject: Int) -> Bool {
   set = subject_at(sentence, subject) else return false
   if leads_pronoun(sentence, at) { return false }
   if is_inverted(sentence, subject) {
-    return possible_verbs.is_found(sentence, at, subject, subject, set)
+    return possible_second_verbs.is_found(sentence, at, subject, subject, set)
   }
 
   first = first_verbs.places(sentence, subject, set).first() else subject
   not is_half_of_subject(sentence, subject)
-    and possible_verbs.is_found(sentence, at, first, subject, set)
+    and possible_second_verbs.is_found(sentence, at, first, subject, set)
 }
 
 // In "She found Leo, and wasn't he pleased?", "wasn't" goes with the pronoun after it.
@@ -88,7 +92,7 @@ fn mark_verbs_of(edit marked: List<Word>, sentence: [Word], subject: Int, set: P
     verb = sentence[subject - 1]
     if verbs.auxiliary(verb.key) is not none and not verb.is_on_purpose {
       marked[subject - 1] = marked[subject - 1].unread()
-      second_verbs.settle(edit marked[subject - 1], start, :yes)
+      settle(edit marked[subject - 1], start, :yes)
     }
 
     second_verbs.mark(edit marked, sentence, subject, none, set)
@@ -97,39 +101,8 @@ fn mark_verbs_of(edit marked: List<Word>, sentence: [Word], subject: Int, set: P
 
   if is_half_of_subject(sentence, subject) { return }
   places = first_verbs.places(sentence, subject, set)
-  for at in places {
-    // A verb that disagrees on purpose, as in "I suggest that she practice", follows no pronoun.
-    if sentence[at].is_on_purpose { continue }
-
-    if at == places[0] and first_verbs.is_known(sentence, at, set) {
-      mark_main_verb(edit marked[at], sentence, at, start, set)
-    } else if first_verbs.guess(sentence, at, places, set) is some(verdict) {
-      second_verbs.settle(edit marked[at], start, verdict)
-    }
-  }
-
+  first_verbs.mark(edit marked, sentence, start, places, set)
   second_verbs.mark(edit marked, sentence, subject, places.first(), set)
-}
-
-// It may be an earlier pronoun's verb instead, as "smiles" is in "She is faster than he, works
-// hard, smiles and sings".
-fn mark_main_verb(edit word: Word, sentence: [Word], at: Int, subject: Int, set: Pronouns) {
-  proved require 0 <= at < sentence.size and word.key == sentence[at].key
-  claim is_settled(old word, word)
-
-  earlier = word.senses().filter(sense => sense is :verb(_, _))
-  word = word.unread()
-  if word.key == "'s" {
-    mark_apostrophe_s(edit word, sentence, at, subject)
-  } else if lexicon.same_in_the_past.has(word.key) {
-    if set == :they and first_verbs.present_tense(sentence) is some(verdict) {
-      second_verbs.settle(edit word, subject, verdict)
-    }
-  } else if forms_at(sentence, at, set) is some(forms) {
-    word.sense = :verb(subject, forms)
-  }
-
-  word.other_senses += earlier
 }
 
 // Whether the verb comes first, as in "Does she ever rest?" but not in "The truth is she does."
@@ -146,44 +119,11 @@ fn is_inverted(sentence: [Word], subject: Int) -> Bool {
 }
 
 // "Leo and she are a team" has a plural subject whatever her pronouns are.
+//
+// In "She runs hard and never quits", "runs" is the first verb and "quits" is a second verb. Each
+// kind has a search of its own, in first_verbs.stet and second_verbs.stet.
 fn is_half_of_subject(sentence: [Word], subject: Int) -> Bool {
   key_at(sentence, subject - 1) == "and"
     and is_name(sentence, subject - 2)
     and (subject == sentences.body_start(sentence) + 2 or key_at(sentence, subject - 3) == "both")
-}
-
-// None for a verb that's the same after any subject, such as "can" or "ran".
-fn forms_at(sentence: [Word], at: Int, set: Pronouns) -> Verb? {
-  key = sentence[at].key
-  if key is "'re" | "'ve" { return Verb { singular: "'s", plural: key } }
-  if key == "were" and set != :they and sentence[..at].any(word => word.key is "if" | "wish") {
-    return none
-  }
-
-  if first_verbs.never_changes(key) { none } else { verbs.conjugate(key) }
-}
-
-// "She's quick" becomes "they're quick", but "she's grown" becomes "they've grown".
-fn mark_apostrophe_s(edit word: Word, sentence: [Word], at: Int, subject: Int) {
-  senses = plurals_of_apostrophe_s(sentence, at)
-    .map(plural => Sense.verb(subject, Verb { singular: "'s", plural }))
-  word.sense = senses[0]
-  word.other_senses = senses[1..].list()
-}
-
-// A guess decides which comes first, but not whether the coach is asked.
-fn plurals_of_apostrophe_s(sentence: [Word], at: Int) -> List<Text> {
-  next = first_verbs.participle_after(sentence, at) else return ["'re"]
-  if sentence[next].key is "been" | "got" | "gotta" { return ["'ve"] }
-  if seems_to_describe(sentence, next) { ["'re", "'ve"] } else { ["'ve", "'re"] }
-}
-
-// As in "She's determined", "She's two-footed" and "She's loved by all".
-fn seems_to_describe(sentence: [Word], participle: Int) -> Bool {
-  key = sentence[participle].key
-  if key_at(sentence, participle + 1) == "by" { return true }
-  if classes.starts_object(sentence, participle + 1) { return false }
-  lexicon.describing_participles.has(key)
-    or key is "known" | "set" | "hurt"
-    or classes.is_hyphenated(sentence, participle - 2)
 }

@@ -111,6 +111,35 @@ pub fn skip_adverbs(words: [Word], from: Int) -> Int {
   }
 }
 
+// Steps over adverbs, and what else there is in "She this year has", "She 100% is" and "She *is*".
+pub fn skip_fillers(words: [Word], from: Int) -> Int {
+  var at = skip_adverbs(words, from)
+  loop {
+    key = key_at(words, at)
+    opens_quote = key is "\"" | "“" and not words[at - 1].space.is_empty()
+    if starts_time(words, at) or key_at(words, at + 1) == "%" {
+      at = skip_adverbs(words, at + 2)
+    } else if opens_quote or key is "*" | "." | "…" {
+      at = skip_adverbs(words, at + 1)
+    } else {
+      return at
+    }
+  }
+}
+
+// Steps over the aside in "She, more than anyone, deserves it."
+pub fn skip_aside(words: [Word], at: Int) -> Int {
+  closer = match key_at(words, at) {
+    "," => ","
+    "(" => ")"
+    "—" => "—"
+    else => return at
+  }
+
+  length = words[at + 1..].find_where(word => word.key == closer) else return at
+  at + length + 2
+}
+
 // The regular past of a verb in the lexicon, such as "improved", "worked" or "stepped".
 pub fn is_known_past(key: Str) -> Bool {
   front = key.strip_suffix("ed") else return false
@@ -142,4 +171,34 @@ pub fn could_be_participle(key: Str) -> Bool {
 // A word that follows a verb and not a noun, as in "passes well" and "tracks back".
 pub fn describes_verb(key: Str) -> Bool {
   is_adverb(key) or lexicon.manners.has(key) or key is "up" | "back" | "down"
+}
+
+// A word that isn't listed as a verb or as anything else, and whose ending is no clue.
+pub fn is_unfamiliar(words: [Word], at: Int) -> Bool {
+  key = key_at(words, at)
+  is_spoken(words, at)
+    and not is_name(words, at)
+    and not verbs.has_s_ending(key)
+    and verbs.auxiliary(key) is none
+    and not is_known_verb(key)
+    and not is_never_present_verb(key)
+}
+
+pub fn is_never_present_verb(key: Str) -> Bool {
+  is_function_word(key)
+    or pronouns.pronoun_of(key) is not none
+    or is_adverb(key)
+    or is_past(key)
+    or is_ing_form(key)
+    or lexicon.modals.has(key)
+    or lexicon.manners.has(key)
+    or lexicon.adjectives.has(key)
+    or lexicon.never_verbs.has(key)
+    or lexicon.never_verbs.has(verbs.conjugate(key).plural)
+}
+
+// Whether the word has the form that a verb would have after these pronouns.
+pub fn has_agreeing_form(sentence: [Word], at: Int, set: pronouns.Pronouns) -> Bool {
+  key = key_at(sentence, at)
+  is_spoken(sentence, at) and not words.is_number(key) and verbs.conjugate(key).after(set) == key
 }

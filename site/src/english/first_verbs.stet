@@ -1,13 +1,14 @@
 // Finds a pronoun's first verb. A word that the page doesn't know may be that verb, or an adverb
 // before it, as in "They zigzag" and "They kinda run". So it's asked about, and the search goes on.
 
-import ./classes { is_name, is_spoken, skip_adverbs }
+import ./classes { is_name, is_spoken, skip_adverbs, skip_aside, skip_fillers }
+import ./is_or_has
 import ./lexicon
-import ./possible_verbs
 import ./pronouns { Pronouns }
-import ./second_verbs { Verdict }
-import ./verbs
-import ./words { Word, key_at }
+import ./tenses
+import ./verbs { Verb }
+import ./verdicts { Verdict, is_settled, settle }
+import ./words { Sense, Word, key_at }
 
 // The positions of the words after the pronoun, apart from adverbs, up to one that's a known verb.
 pub fn places(sentence: [Word], subject: Int, set: Pronouns) -> List<Int> {
@@ -55,8 +56,61 @@ fn is_small_verb(sentence: [Word], at: Int) -> Bool {
     and skip_fillers(sentence, at + 1) == at + 1
 }
 
+// Marks the words at the places that were found. `subject` is the `start` of their pronoun.
+pub fn mark(edit marked: List<Word>, sentence: [Word], subject: Int, found: [Int], set: Pronouns) {
+  proved require marked.size == sentence.size
+  proved require every at, word in sentence { marked[at].key == word.key }
+  claim marked.size == sentence.size
+  claim every at, word in old marked { is_settled(word, marked[at]) }
+
+  for at in found {
+    // A verb that disagrees on purpose, as in "I suggest that she practice", follows no pronoun.
+    if sentence[at].is_on_purpose { continue }
+
+    if at == found[0] and is_known(sentence, at, set) {
+      mark_known(edit marked[at], sentence, at, subject, set)
+    } else if guess(sentence, at, found, set) is some(verdict) {
+      settle(edit marked[at], subject, verdict)
+    }
+  }
+}
+
+// It may be an earlier pronoun's verb instead, as "smiles" is in "She is faster than he, works
+// hard, smiles and sings".
+fn mark_known(edit word: Word, sentence: [Word], at: Int, subject: Int, set: Pronouns) {
+  proved require 0 <= at < sentence.size and word.key == sentence[at].key
+  claim is_settled(old word, word)
+
+  earlier = word.senses().filter(sense => sense is :verb(_, _))
+  word = word.unread()
+  if word.key == "'s" {
+    senses = is_or_has.plurals_at(sentence, at)
+      .map(plural => Sense.verb(subject, Verb { singular: "'s", plural }))
+    (word.sense, word.other_senses) = (senses[0], senses[1..].list())
+  } else if lexicon.same_in_the_past.has(word.key) {
+    if set == :they and tenses.verdict_on_first_verb(sentence) is some(verdict) {
+      settle(edit word, subject, verdict)
+    }
+  } else if forms_at(sentence, at, set) is some(forms) {
+    word.sense = :verb(subject, forms)
+  }
+
+  word.other_senses += earlier
+}
+
+// None for a verb that's the same after any subject, such as "can" or "ran".
+fn forms_at(sentence: [Word], at: Int, set: Pronouns) -> Verb? {
+  key = sentence[at].key
+  if key is "'re" | "'ve" { return Verb { singular: "'s", plural: key } }
+  if key == "were" and set != :they and sentence[..at].any(word => word.key is "if" | "wish") {
+    return none
+  }
+
+  if never_changes(key) { none } else { verbs.conjugate(key) }
+}
+
 // Whether the page knows that the word is a verb, when it comes directly after these pronouns.
-pub fn is_known(sentence: [Word], at: Int, set: Pronouns) -> Bool {
+fn is_known(sentence: [Word], at: Int, set: Pronouns) -> Bool {
   key = key_at(sentence, at)
   if key is "'s" | "'re" | "'ve" | "'ll" | "'d" { return true }
   if not is_spoken(sentence, at) or is_name(sentence, at) { return false }
@@ -78,7 +132,7 @@ pub fn is_known(sentence: [Word], at: Int, set: Pronouns) -> Bool {
       or (lexicon.first_verbs.has(forms.plural) and (set == :they or key == forms.singular)))
 }
 
-pub fn never_changes(key: Str) -> Bool { lexicon.modals.has(key) or classes.is_past(key) }
+fn never_changes(key: Str) -> Bool { lexicon.modals.has(key) or classes.is_past(key) }
 
 fn starts_two_word_verb(sentence: [Word], at: Int) -> Bool {
   is_two_word_verb(key_at(sentence, at), key_at(sentence, at + 1))
@@ -92,11 +146,11 @@ fn is_two_word_verb(first: Str, second: Str) -> Bool {
 
 // How likely it is that the word at one of the places is the verb, if the page can't be sure. None
 // only if it's known not to be a verb that agrees.
-pub fn guess(sentence: [Word], at: Int, all: [Int], set: Pronouns) -> Verdict? {
+fn guess(sentence: [Word], at: Int, all: [Int], set: Pronouns) -> Verdict? {
   claim result != :yes
 
   key = sentence[at].key
-  if not could_agree(sentence, at, set) {
+  if not could_be_present_verb(sentence, at, set) {
     // "They zigzags" is a slip, but not "They anyways run".
     return if set == :they and all == [at] and verbs.has_s_ending(key) { :likely } else { none }
   }
@@ -105,19 +159,20 @@ pub fn guess(sentence: [Word], at: Int, all: [Int], set: Pronouns) -> Verdict? {
   likeliest = if is_seldom_noun(sentence[last].key) {
     last
   } else {
-    all.first_where(each => could_agree(sentence, each, set)) else at
+    all.first_where(each => could_be_present_verb(sentence, each, set)) else at
   }
 
   if at == likeliest and not lexicon.same_in_the_past.has(key) { :likely } else { :unlikely }
 }
 
-fn could_agree(sentence: [Word], at: Int, set: Pronouns) -> Bool {
+// It has the form that agrees, and isn't known to be another kind of word.
+fn could_be_present_verb(sentence: [Word], at: Int, set: Pronouns) -> Bool {
   key = sentence[at].key
   is_other_kind = never_changes(key)
     or classes.is_ing_form(key)
     or lexicon.adjectives.has(key)
     or lexicon.never_verbs.has(verbs.conjugate(key).plural)
-  possible_verbs.could_agree(sentence, at, set)
+  classes.has_agreeing_form(sentence, at, set)
     and (is_small_verb(sentence, at) or key is "best" | "last" or not is_other_kind)
 }
 
@@ -125,77 +180,4 @@ fn is_seldom_noun(key: Str) -> Bool {
   never_changes(key)
     or verbs.auxiliary(key) is not none
     or lexicon.verbs.has(verbs.conjugate(key).plural)
-}
-
-// How likely it is that a first verb such as "put" is in the present. The coach is only spared the
-// question if another of the sentence's verbs shows its tense, and none shows the other.
-pub fn present_tense(sentence: [Word]) -> Verdict? {
-  is_past = any at in 0..sentence.size { shows_past(sentence, at) }
-  is_present = any at in 1..sentence.size {
-    sentence[at].key is "are" | "have" | "'re" | "'ve" | "always" | "never"
-      and (sentence[at - 1].key == "they" or lexicon.conjunctions.has(sentence[at - 1].key))
-  }
-
-  match second_verbs.present_tense(sentence) {
-    none => if is_past { none } else { :unlikely }
-    some(:yes) if is_past => :unlikely
-    some(:yes) if not is_present => :likely
-    some(verdict) => verdict
-  }
-}
-
-// As in "last week" and "and never complained", but not "a seasoned pro".
-fn shows_past(sentence: [Word], at: Int) -> Bool {
-  key = sentence[at].key
-  leads_verb = lexicon.subject_pronouns.has(key)
-    or lexicon.conjunctions.has(key)
-    or key is "that" | "who" | "which"
-    or is_name(sentence, at)
-  key is "was" | "were" | "ago"
-    or (key == "last" and classes.starts_time(sentence, at) and key_at(sentence, at - 1) != "the")
-    or (leads_verb and classes.is_past(key_at(sentence, skip_adverbs(sentence, at + 1))))
-}
-
-// The position of the past participle that an "'s" leads to, if there could be one.
-pub fn participle_after(sentence: [Word], apostrophe: Int) -> Int? {
-  var at = skip_aside(sentence, skip_adverbs(sentence, apostrophe + 1))
-  loop {
-    at = classes.last_part(sentence, skip_fillers(sentence, at))
-    key = key_at(sentence, at)
-    if classes.could_be_participle(key) or key == "gotta" { return at }
-    if not (classes.could_be_adverb(key) or possible_verbs.is_unfamiliar(sentence, at)) {
-      return none
-    }
-
-    at += 1
-  }
-}
-
-// Steps over adverbs, and what else there is in "She this year has", "She 100% is" and "She *is*".
-fn skip_fillers(sentence: [Word], from: Int) -> Int {
-  var at = skip_adverbs(sentence, from)
-  loop {
-    key = key_at(sentence, at)
-    opens_quote = key is "\"" | "“" and not sentence[at - 1].space.is_empty()
-    if classes.starts_time(sentence, at) or key_at(sentence, at + 1) == "%" {
-      at = skip_adverbs(sentence, at + 2)
-    } else if opens_quote or key is "*" | "." | "…" {
-      at = skip_adverbs(sentence, at + 1)
-    } else {
-      return at
-    }
-  }
-}
-
-// Steps over the aside in "She, more than anyone, deserves it."
-fn skip_aside(sentence: [Word], at: Int) -> Int {
-  closer = match key_at(sentence, at) {
-    "," => ","
-    "(" => ")"
-    "—" => "—"
-    else => return at
-  }
-
-  length = sentence[at + 1..].find_where(word => word.key == closer) else return at
-  at + length + 2
 }

@@ -6,7 +6,7 @@ import ./classes { is_spoken }
 import ./doers
 import ./lexicon
 import ./person { Person }
-import ./possible_verbs
+import ./possible_second_verbs
 import ./pronouns { Pronouns, form_of }
 import ./retelling
 import ./verbs
@@ -125,7 +125,7 @@ fn with_sure_verbs(sentence: [Word], who: Who) -> List<Word>? {
 fn may_hide_verb(sentence: [Word]) -> Bool {
   any at in 1..sentence.size {
     lexicon.conjunctions.has(sentence[at - 1].key)
-      and possible_verbs.opens_phrase(sentence, at)
+      and possible_second_verbs.opens_phrase(sentence, at)
       and sentence[at..].any(word => word.sense == :plain and is_singular_verb(word.key))
   }
 }

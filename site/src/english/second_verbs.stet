@@ -5,14 +5,12 @@
 
 import ./classes { is_name, is_spoken, skip_adverbs }
 import ./lexicon
-import ./possible_verbs
+import ./possible_second_verbs
 import ./pronouns { Pronouns }
+import ./tenses
 import ./verbs
+import ./verdicts { Verdict, is_settled, settle }
 import ./words { Sense, Word, has_sense, is_same_word, is_well_read, key_at }
-
-// How likely a word is to be a verb that agrees with the pronoun. There's no "no", since a guess
-// may decide which form is offered first, but never that the coach isn't asked.
-pub type Verdict = unlikely | likely | yes
 
 // What lies between a subject's latest verb and the word that's being judged.
 data Stretch {
@@ -22,12 +20,12 @@ data Stretch {
   is_remote: Bool,       // The subject's own clause seems to be over, or has no usual order.
 }
 
-// `main_verb` is none if no verb follows the pronoun, as in "Not only is she quick".
+// `first_verb` is none if no verb follows the pronoun, as in "Not only is she quick".
 pub fn mark(
   edit marked: List<Word>,
   sentence: [Word],
   subject: Int,
-  main_verb: Int?,
+  first_verb: Int?,
   set: Pronouns,
 ) {
   require marked.size == sentence.size
@@ -36,71 +34,42 @@ pub fn mark(
 
   // No guess drops a word that was found.
   claim every at, word in marked {
-    if possible_verbs.is_found(sentence, at, main_verb else subject, subject, set) {
+    if possible_second_verbs.is_found(sentence, at, first_verb else subject, subject, set) {
       has_sense(word, :verb(sentence[subject].start, verbs.conjugate(word.key)))
     }
   }
 
-  first = main_verb else subject
+  first = first_verb else subject
   has_rival = is_in_inner_clause(sentence, subject)
   var stretch = Stretch {
     last_verb: first,
     has_infinitive: false,
     has_rival,
-    is_remote: main_verb is none,
+    is_remote: first_verb is none,
   }
 
-  var verdicts = Map<Int, Verdict>()
+  var judged = Map<Int, Verdict>()
   for at in first..sentence.size {
     invariant every done in first..at {
-      if possible_verbs.joint_at(sentence, done, subject) is not none {
-        every found in possible_verbs.after(sentence, done, set) { verdicts.has(found) }
+      if possible_second_verbs.joint_at(sentence, done, subject) is not none {
+        every found in possible_second_verbs.after(sentence, done, set) { judged.has(found) }
       }
     }
 
     note_word(edit stretch, sentence, at)
-    joint = possible_verbs.joint_at(sentence, at, subject) else continue
-    for candidate in possible_verbs.after(sentence, at, set) {
+    joint = possible_second_verbs.joint_at(sentence, at, subject) else continue
+    for candidate in possible_second_verbs.after(sentence, at, set) {
       if joint == :firm and not stretch.is_remote and candidate == skip_adverbs(sentence, at + 1) {
         verdict = judge(sentence, at, candidate, stretch, set)
-        verdicts[candidate] = verdict
+        judged[candidate] = verdict
         if verdict == :yes { stretch.last_verb = candidate }
-      } else if not verdicts.has(candidate) {
-        verdicts[candidate] = :unlikely
+      } else if not judged.has(candidate) {
+        judged[candidate] = :unlikely
       }
     }
   }
 
-  for at, verdict in verdicts { settle(edit marked[at], sentence[subject].start, verdict) }
-}
-
-// A word that could be an earlier pronoun's verb keeps that sense too, as "runs" does in "She finds
-// Leo when he is open and runs on".
-pub fn settle(edit word: Word, subject: Int, verdict: Verdict) {
-  claim is_settled(old word, word) and has_sense(word, :verb(subject, verbs.conjugate(word.key)))
-
-  as_verb = Sense.verb(subject, verbs.conjugate(word.key))
-  earlier = word.senses()
-  senses = match verdict {
-    :yes => [as_verb] + earlier.filter(sense => sense != :plain)
-    :likely => [as_verb] + earlier
-    :unlikely => earlier + [as_verb]
-  }
-
-  (word.sense, word.other_senses) = (senses[0], senses[1..].list())
-}
-
-// It's the same word, is still well read, and is still any verb that it was.
-pub spec fn is_settled(before: Word, after: Word) -> Bool {
-  is_same_word(before, after)
-    and keeps_verbs(before, after)
-    and if is_well_read(before) { is_well_read(after) }
-}
-
-pub spec fn keeps_verbs(before: Word, after: Word) -> Bool {
-  every sense: Sense {
-    if sense is :verb(_, _) and has_sense(before, sense) { has_sense(after, sense) }
-  }
+  for at, verdict in judged { settle(edit marked[at], sentence[subject].start, verdict) }
 }
 
 // In "Maya runs when she can and never complains", it's Maya who never complains.
@@ -180,7 +149,7 @@ fn seems_other_kind(sentence: [Word], at: Int) -> Bool {
   classes.is_function_word(key)
     or lexicon.modals.has(key)
     or (key, key_at(sentence, at + 1)) is ("thank", "you")
-    or (lexicon.same_in_the_past.has(key) and present_tense(sentence) is none)
+    or (lexicon.same_in_the_past.has(key) and tenses.hint_in(sentence) == :past)
 }
 
 // As in "…and so is Leo" and "…and now is the time".
@@ -258,17 +227,4 @@ fn judge_unknown(key: Str, next: Str, clues: Clues) -> Verdict {
   stands_out =
     not clues.follows_noun or (not clues.follows_plural and lexicon.prepositions.has(next))
   if verbs.has_s_ending(key) and stands_out { :likely } else { :unlikely }
-}
-
-// How likely it is that a verb such as "put", whose past looks like its present, is in the present.
-// None if the sentence is about the past.
-pub fn present_tense(sentence: [Word]) -> Verdict? {
-  keys = sentence.map(word => word.key)
-  if keys.any(key => key is "is" | "are" | "have" | "'re" | "'ve" | "always" | "never") {
-    return :yes
-  }
-
-  if keys.any(key => classes.is_past(key) or key is "was" | "were" | "last" | "ago") { return none }
-  is_habit = keys.any(key => key is "read" | "every" | "often" | "when" | "whenever")
-  if is_habit { :likely } else { :unlikely }
 }

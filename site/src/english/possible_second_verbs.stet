@@ -1,7 +1,7 @@
 // Finds every word that could be a pronoun's second verb. Each of these is either changed or asked
 // about, so a word is only left out here for something that's known of it, and never on a guess.
 
-import ./classes { is_name, is_spoken }
+import ./classes { has_agreeing_form, is_name, is_spoken }
 import ./lexicon
 import ./pronouns { Pronouns }
 import ./sentences
@@ -54,7 +54,7 @@ pub fn after(sentence: [Word], joint: Int, set: Pronouns) -> List<Int> {
   var found = List<Int>(), at = joint + 1, has_passed_unfamiliar = false
   loop {
     while classes.is_hyphenated(sentence, at) { at += 2 }
-    if could_agree(sentence, at, set) and not is_other_kind(sentence, at) { found.push(at) }
+    if has_agreeing_form(sentence, at, set) and not is_other_kind(sentence, at) { found.push(at) }
     if opens_phrase(sentence, at) { found += after_phrase(sentence, at, set) }
 
     key = key_at(sentence, at)
@@ -62,7 +62,7 @@ pub fn after(sentence: [Word], joint: Int, set: Pronouns) -> List<Int> {
       at += 2
     } else if classes.could_be_adverb(key) or key is "\"" | "“" | "'" | "‘" {
       at += 1
-    } else if is_unfamiliar(sentence, at) and not has_passed_unfamiliar {
+    } else if classes.is_unfamiliar(sentence, at) and not has_passed_unfamiliar {
       has_passed_unfamiliar = true
       at += 1
     } else {
@@ -93,7 +93,7 @@ fn after_phrase(sentence: [Word], opener: Int, set: Pronouns) -> List<Int> {
     is_inside =
       at == opener + 1 or classes.is_hyphenated(sentence, at) or leads_noun(sentence[at - 1].key)
     if is_inside { continue }
-    if could_agree(sentence, at, set) and not is_other_kind(sentence, at) { found.push(at) }
+    if has_agreeing_form(sentence, at, set) and not is_other_kind(sentence, at) { found.push(at) }
   }
 
   found
@@ -105,22 +105,6 @@ fn leads_noun(key: Str) -> Bool {
     or lexicon.adjectives.has(key)
 }
 
-pub fn is_unfamiliar(sentence: [Word], at: Int) -> Bool {
-  key = key_at(sentence, at)
-  is_spoken(sentence, at)
-    and not is_name(sentence, at)
-    and not verbs.has_s_ending(key)
-    and verbs.auxiliary(key) is none
-    and not classes.is_known_verb(key)
-    and not is_never_present_verb(key)
-}
-
-// Whether the word has the form that a verb would have after these pronouns.
-pub fn could_agree(sentence: [Word], at: Int, set: Pronouns) -> Bool {
-  key = key_at(sentence, at)
-  is_spoken(sentence, at) and not words.is_number(key) and verbs.conjugate(key).after(set) == key
-}
-
 // Whether the word is known to be something other than a verb in the present tense.
 fn is_other_kind(sentence: [Word], at: Int) -> Bool {
   if is_name(sentence, at) or classes.starts_adverb_pair(sentence, at) { return true }
@@ -129,21 +113,9 @@ fn is_other_kind(sentence: [Word], at: Int) -> Bool {
     "back" | "better" | "down" | "forward" | "near" | "up" => not is_spoken(sentence, at + 1)
     "even" | "still" | "will" => not classes.starts_object(sentence, at + 1)
     "thanks" => key_at(sentence, at + 1) is "to" | "for"
-    else => is_never_present_verb(sentence[at].key) or is_in_list_of_adjectives(sentence, at)
+    else =>
+      classes.is_never_present_verb(sentence[at].key) or is_in_list_of_adjectives(sentence, at)
   }
-}
-
-fn is_never_present_verb(key: Str) -> Bool {
-  classes.is_function_word(key)
-    or pronouns.pronoun_of(key) is not none
-    or classes.is_adverb(key)
-    or classes.is_past(key)
-    or classes.is_ing_form(key)
-    or lexicon.modals.has(key)
-    or lexicon.manners.has(key)
-    or lexicon.adjectives.has(key)
-    or lexicon.never_verbs.has(key)
-    or lexicon.never_verbs.has(verbs.conjugate(key).plural)
 }
 
 // "Calm" is an adjective in "They are brave and calm", but not in "They are brave and calm us
