@@ -266,7 +266,7 @@ pub const complements = word_set("""
 // Words for other people, whom a later pronoun might mean.
 pub const women = word_set("aunt grandma grandmother mom mother mrs ms mum sister")
 pub const men = word_set("brother dad father grandfather grandpa mr uncle")
-pub const strangers = word_set("cousin friend opponent ref referee teammate twin")
+pub const men_or_women = word_set("cousin friend opponent ref referee teammate twin")
 pub const positions = word_set("attacker captain coach defender goalie keeper striker winger")
 pub const groups = word_set("""
   anybody anyone attackers boys brothers children coaches crowd defenders defense everybody everyone
@@ -320,7 +320,7 @@ pub const dates = union([months, full_months, holidays])
 // The words of the lists above that are neither verbs nor small words.
 pub const other_words = union([
   adjectives, adverbs, days, groups, manners, men, modals, never_verbs, occasional_adverbs,
-  positions, short_months, strangers, times, women,
+  positions, short_months, men_or_women, times, women,
 ])
 
 fn union(lists: [Set<Text>]) -> Set<Text> { Set.of(lists.flat_map(list => list.keys())) }
