@@ -3,7 +3,7 @@ import ./examples { cast, maya }
 // Puts the other form of each verb that's found in brackets, with a "?" if that's only a guess.
 // A "?" by itself is a word that might be a verb, but probably isn't.
 fn verbs_in(text: Str) -> Text {
-  var sentence = with_verbs(cast().mark_names(words.split(text), maya.id))
+  var sentence = with_verbs(cast().words_in(text, maya.id))
   for edit word in sentence {
     doubt = if word.other_senses.is_empty() { "" } else { "?" }
     word.text = match word.sense {

@@ -200,5 +200,7 @@ pub fn is_never_present_verb(key: Str) -> Bool {
 // Whether the word has the form that a verb would have after these pronouns.
 pub fn has_agreeing_form(sentence: [Word], at: Int, set: pronouns.Pronouns) -> Bool {
   key = key_at(sentence, at)
-  is_spoken(sentence, at) and not words.is_number(key) and verbs.conjugate(key).after(set) == key
+  is_spoken(sentence, at)
+    and not words.starts_with_digit(key)
+    and verbs.conjugate(key).after(set) == key
 }

@@ -15,18 +15,21 @@ pub const everyday_names = word_set("""
   walker will win winter an so bean bug flash rocket tank wall boots speedy lefty red
   """)
 
-pub const months = word_set("april may june august summer autumn winter")
+// The everyday names that are also a month or a season.
+pub const calendar_names = word_set("april may june august summer autumn winter")
 
-pub const before_months = word_set("in since last this next until early late every")
+// After one of these, such a name is probably a date, as in "in April".
+pub const before_dates = word_set("in since last this next until early late every")
 
-// These come before a month too, but are as likely to come before a child: "proud of April".
-pub const before_months_or_names = word_set("by from of")
+// These come before a date too, but are as likely to come before a child: "proud of April".
+pub const before_dates_or_names = word_set("by from of")
 
 // The names that often begin a sentence as words, as in "Hope you rest" and "Chase the ball".
 pub const opening_words =
   word_set("an can chase chip do hope mark may pace pat promise so will win")
 
 // A surname by itself is only sure after one of these, since so many are ordinary words or places.
+// After "coach" it's then only taken as likely, since it could be the coach's own.
 pub const before_surnames = word_set("the mr mrs ms mx dr coach team")
 
 pub const determiners = word_set("""
@@ -305,7 +308,7 @@ pub const full_months = word_set("""
 pub const short_months = word_set("jan feb mar apr jun jul aug sep sept oct nov dec")
 
 // Those that a day of the month is written with.
-pub const numbers = word_set("""
+pub const spelled_numbers = word_set("""
   one two three four five six seven eight nine ten eleven twelve thirteen fourteen fifteen sixteen
   seventeen eighteen nineteen twenty thirty first second third fourth fifth sixth seventh eighth
   ninth tenth eleventh twelfth thirteenth fourteenth fifteenth sixteenth seventeenth eighteenth
@@ -314,8 +317,8 @@ pub const numbers = word_set("""
 
 const holidays = word_set("christmas easter halloween thanksgiving")
 
-// These have a capital without being anybody's name.
-pub const dates = union([months, full_months, holidays])
+// The months, the holidays and three seasons, which can have a capital without being a name.
+pub const times_of_year = union([calendar_names, full_months, holidays])
 
 // The words of the lists above that are neither verbs nor small words.
 pub const other_words = union([

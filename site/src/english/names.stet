@@ -40,6 +40,15 @@ fn spellings_of(person: Person) -> List<Spelling> {
   spellings
 }
 
+// The owner only settles which of two namesakes a name means. Where all that matters is which words
+// are names, pass this, which is no player's id.
+pub const nobody = 0
+
+// The words of a text in the owner's note, with its names marked.
+pub fn Cast.words_in(self, text: Str, owner: Int) -> List<Word> {
+  @mark_names(words.split(text), owner)
+}
+
 // Makes each name one word. A name that two players share is taken to be the note's owner. In
 // anyone else's note it could be either.
 pub fn Cast.mark_names(self, all: [Word], owner: Int) -> List<Word> {
@@ -122,9 +131,9 @@ fn odds_of(all: [Word], at: Int, spelling: Spelling) -> Odds? {
   }
 
   if not all[at].is_capitalized() { return none }
-  if lexicon.months.has(key) {
-    if lexicon.before_months.has(before) { return :unlikely }
-    if lexicon.before_months_or_names.has(before) { return :likely }
+  if lexicon.calendar_names.has(key) {
+    if lexicon.before_dates.has(before) { return :unlikely }
+    if lexicon.before_dates_or_names.has(before) { return :likely }
   }
 
   starts_sentence = before is "" | "." | "!" | "?" or ends_line(all[at - 1])
@@ -141,11 +150,11 @@ pub fn is_date_or_coach(passage: [Word], at: Int) -> Bool {
     .any(sense => sense is :name(_, form) and could_be_date_or_coach(passage, at, form))
 }
 
-// As in "June 5" and "Coach Park".
+// As in "June 5", "Summer 2027" and "Coach Park".
 fn could_be_date_or_coach(all: [Word], at: Int, form: NameForm) -> Bool {
   key = all[at].key
-  is_month = lexicon.dates.has(key) or lexicon.short_months.has(key)
-  (is_month and form is not :full | :familiar and has_number_beside(all, at))
+  is_time_of_year = lexicon.times_of_year.has(key) or lexicon.short_months.has(key)
+  (is_time_of_year and form is not :full | :familiar and has_number_beside(all, at))
     or (form.is_family() and key_at(all, at - 1) == "coach" and not ends_line(all[at - 1]))
 }
 
@@ -160,7 +169,9 @@ fn has_number_beside(all: [Word], at: Int) -> Bool {
     or (is_number(key_at(all, before)) and not all[before..at].any(ends_line))
 }
 
-fn is_number(key: Str) -> Bool { words.is_number(key) or lexicon.numbers.has(key) }
+fn is_number(key: Str) -> Bool {
+  words.starts_with_digit(key) or lexicon.spelled_numbers.has(key)
+}
 
 // The last period of "T.J." is left outside the name when it also ends the sentence.
 fn name_end(all: [Word], at: Int, spelling: Spelling) -> Int {

@@ -4,7 +4,7 @@ import ./retelling
 
 // Each name that's found, with its player's id.
 fn found(text: Str, owner: Person = maya, among: Cast = cast()) -> Text {
-  marked = among.mark_names(words.split(text), owner.id)
+  marked = among.words_in(text, owner.id)
   expect words.joined(marked) == text
   marked
     .filter_map(word => if word.sense is :name(id, _) { "{word.text}={id}" } else { none })

@@ -66,6 +66,6 @@ pub fn follows_unfamiliar_name(mention: Mention) -> Bool {
 }
 
 fn could_be_unfamiliar_name(key: Str) -> Bool {
-  if lexicon.dates.has(key) { return false }
+  if lexicon.times_of_year.has(key) { return false }
   lexicon.everyday_names.has(key) or not classes.is_listed(key)
 }

@@ -65,7 +65,7 @@ fn with_names(text: Str, owner: Person, cast: Cast, on_purpose: [Mark]) -> List<
     }
   }
 
-  var all = cast.mark_names(words.split(text), owner.id)
+  var all = cast.words_in(text, owner.id)
   for edit word in all {
     word.is_on_purpose = on_purpose.any(mark => mark.is_on(word))
   }

@@ -67,7 +67,7 @@ fn cue_of(word: Word) -> Cue {
 
 fn initial_of(word: Word) -> Initial {
   if word.is_capitalized() { return :capital }
-  if words.is_number(word.key) { return :digit }
+  if words.starts_with_digit(word.key) { return :digit }
   if word.is_spoken() { :small } else { :other }
 }
 
@@ -93,7 +93,9 @@ fn is_abbreviation(key: Str) -> Bool {
 
 // False for punctuation, a number, an abbreviation or anything else that affects where a sentence
 // ends.
-pub fn is_plain_word(key: Str) -> Bool { kind_of(key) == :word and not words.is_number(key) }
+pub fn is_plain_word(key: Str) -> Bool {
+  kind_of(key) == :word and not words.starts_with_digit(key)
+}
 
 // The position of the first word after a "P.S.", which is 0 if the sentence doesn't start with one.
 pub fn body_start(sentence: [Word]) -> Int {

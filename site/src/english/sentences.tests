@@ -25,7 +25,6 @@ test "a sentence ends in the same place beside any name or pronoun" {
   cast = Cast(everyone + [Person { id: 20, name: "G", nickname: "JR", pronouns: :he }])
   for who in ["Maya", "maya", "her", "G", "JR"] {
     text = "Well done to {who}. you rock.{who} won.Thanks to {who}.Bye."
-    expect split(cast.mark_names(words.split(text), 1)).map(sentence => sentence.size)
-      == [5, 3, 3, 4, 2]
+    expect split(cast.words_in(text, 1)).map(sentence => sentence.size) == [5, 3, 3, 4, 2]
   }
 }

@@ -97,8 +97,8 @@ pub fn Word.is_spoken(self) -> Bool { is_spoken_key(@key) }
 // False for punctuation, and for an ending such as "'s".
 pub fn is_spoken_key(key: Str) -> Bool { key.chars.any(is_word_char) and not key.starts_with("'") }
 
-// It starts with a digit, as "7" and "5th" do.
-pub fn is_number(key: Str) -> Bool { key.bytes.first() is some(first) and first.is_digit() }
+// As "7" and "5th" do.
+pub fn starts_with_digit(key: Str) -> Bool { key.bytes.first() is some(first) and first.is_digit() }
 
 pub fn Word.is_capitalized(self) -> Bool { starts_upper(@text) }
 

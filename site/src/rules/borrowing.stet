@@ -1,7 +1,7 @@
 // Which sentences a note can borrow, and where they go in it.
 
 import ../english/leading_names
-import ../english/names { Cast }
+import ../english/names { Cast, nobody }
 import ../english/person { Person }
 import ../english/referents
 import ../english/sentences
@@ -190,7 +190,7 @@ fn slip_count(rewrite: Rewrite, cast: Cast) -> Int {
 
 // Whether the text's first pronoun is surely the child. After "Leo set up Theo", "He" isn't.
 fn can_only_mean(child: Person, text: Str, previous: [Word], cast: Cast) -> Bool {
-  var sentence = cast.mark_names(words.split(text), child.id)
+  var sentence = cast.words_in(text, child.id)
   referents.mark_pronouns(edit sentence, previous, child, cast)
   sentence[0].senses() == [Sense.pronoun(:player(child.id), :subject)]
 }
@@ -221,7 +221,7 @@ fn gap_between(before: Str, after: Str, cast: Cast) -> Str {
 
 // How many spoken words each sentence has, leaving out those that have none.
 fn sentence_sizes(text: Str, cast: Cast) -> List<Int> {
-  all = sentences.split(cast.mark_names(words.split(text), 0))
+  all = sentences.split(cast.words_in(text, nobody))
   all.map(sentence => sentence.count(word => word.is_spoken())).filter(size => size > 0)
 }
 
@@ -247,6 +247,7 @@ pub fn pasted_from(lender: Draft, pasted: Str, borrower: Person) -> Rewrite? {
   none
 }
 
+// Space at the start follows an empty word, whose start of -1 is no other word's.
 fn with_spaces_of(pasted: Str, passage: [Word]) -> List<Word> {
   lead = pasted[..pasted.size - pasted.trim_start().size]
   var all = [Word { start: -1, text: "", space: lead, key: "" }] + passage.list()

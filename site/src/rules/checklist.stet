@@ -57,7 +57,7 @@ pub fn Checklist.new(draft: Draft, review: Review, frame: Frame) -> Checklist {
 fn compliment_in(draft: Draft, review: Review) -> Compliment {
   // A yes is always enough for a sentence that's the note's own.
   claim (result is :own(_)) == any sentence in draft.sentences {
-    sentence.is_confirmed() and is_own(sentence, draft, review)
+    sentence.is_confirmed_compliment() and is_own(sentence, draft, review)
   }
 
   // Until then the coach is asked about the first guess that a yes would make count, if there's
@@ -65,20 +65,22 @@ fn compliment_in(draft: Draft, review: Review) -> Compliment {
   claim if result is not :own(_) {
     asked = if result is :unconfirmed(guess, _) { some(guess) } else { none }
     asked == draft.sentences.first_where(
-      sentence => sentence.is_unconfirmed() and is_own(sentence, draft, review)
+      sentence => sentence.is_unconfirmed_compliment() and is_own(sentence, draft, review)
     )
   }
 
   all = draft.sentences
-  if all.first_where(sentence => sentence.is_confirmed() and is_own(sentence, draft, review))
-      is some(own) {
+  if all.first_where(
+    sentence => sentence.is_confirmed_compliment() and is_own(sentence, draft, review)
+  ) is some(own) {
     return :own(own.text())
   }
 
-  if all.first_where(sentence => sentence.is_unconfirmed() and is_own(sentence, draft, review))
-      is some(guess) {
-    confirmed =
-      all.first_where(sentence => sentence.is_confirmed()) else return :unconfirmed(guess, [])
+  if all.first_where(
+    sentence => sentence.is_unconfirmed_compliment() and is_own(sentence, draft, review)
+  ) is some(guess) {
+    confirmed = all.first_where(sentence => sentence.is_confirmed_compliment())
+      else return :unconfirmed(guess, [])
     return :unconfirmed(guess, review.mostly_in(confirmed, draft.id()))
   }
 

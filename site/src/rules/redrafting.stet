@@ -47,7 +47,7 @@ pub fn redraft(saved: Template, text: Str, child: Person, cast: Cast) -> Revisio
 }
 
 fn sentences_in(text: Str, child: Person, cast: Cast) -> List<List<Word>> {
-  sentences.split(cast.mark_names(words.split(text), child.id))
+  sentences.split(cast.words_in(text, child.id))
 }
 
 // The saved pieces, and the word that each is in the child's version.

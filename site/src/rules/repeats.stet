@@ -1,7 +1,7 @@
 // Takes out of the notes what their openings and closings already say.
 
 import unicode
-import ../english/names { Cast }
+import ../english/names { Cast, nobody }
 import ./frames { Frame }
 import ./note { Note }
 import ./review { Review, Sentence }
@@ -39,7 +39,7 @@ fn without(note: Note, sentence: Sentence, cast: Cast) -> Note {
 
 // A space doesn't end "Wait..." if no capital follows.
 fn keeps_apart(before: Str, gap: Str, after: Str, cast: Cast) -> Bool {
-  all = sentences.split(cast.mark_names(words.split("{before}{gap}{after}"), 0))
+  all = sentences.split(cast.words_in("{before}{gap}{after}", nobody))
   all.any(sentence => sentence[0].start == before.size + gap.size)
 }
 

@@ -20,12 +20,14 @@ pub fn Sentence.text(self) -> Text { words.joined(@words).trim() }
 pub fn Sentence.is_spoken(self) -> Bool { @words.any(word => word.is_spoken()) }
 
 // The coach has said that it's a compliment.
-pub fn Sentence.is_confirmed(self) -> Bool {
+pub fn Sentence.is_confirmed_compliment(self) -> Bool {
   @label is some(label) and label.is_compliment() and @is_spoken()
 }
 
 // The page guesses that it's a compliment, and the coach hasn't said.
-pub fn Sentence.is_unconfirmed(self) -> Bool { @label is none and @guess.is_compliment() }
+pub fn Sentence.is_unconfirmed_compliment(self) -> Bool {
+  @label is none and @guess.is_compliment()
+}
 
 // The same two, for something to work on.
 pub fn Sentence.is_confirmed_advice(self) -> Bool {

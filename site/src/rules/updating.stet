@@ -1,7 +1,7 @@
 // Brings every note, the opening and the closing into line when a player's name or pronouns are
 // changed.
 
-import ../english/names { Cast }
+import ../english/names { Cast, nobody }
 import ../english/person { Person }
 import ../english/retelling
 import ../english/words { Word }
@@ -155,5 +155,5 @@ fn answer_for(sentence: Sentence, owner: Int, before: Review, everyone: Everyone
 
 // Whose note it is makes no difference here, since every name is left out.
 fn without_names(sentence: Sentence, everyone: Everyone) -> List<Text> {
-  wording.wording_of(everyone.cast.mark_names(words.split(sentence.text()), 0), everyone.names)
+  wording.wording_of(everyone.cast.words_in(sentence.text(), nobody), everyone.names)
 }

@@ -118,8 +118,9 @@ pub view TeamDetails() {
   var sign_off = store.squad.sign_off
 
   fn save() {
-    (name, closing) = (Text(@team.trim()), Text(@sign_off.trim()))
-    store.change(it => (it.team, it.sign_off) = (name, closing))
+    // A change to the squad is a pure function, so it can't read the vars itself.
+    (new_team, new_sign_off) = (Text(@team.trim()), Text(@sign_off.trim()))
+    store.change(it => (it.team, it.sign_off) = (new_team, new_sign_off))
     dialogs.close()
   }
 
