@@ -1,7 +1,7 @@
 import json
 import test_tabs { css, open_blank_tab, open_tab, wait }
-import ./helpers { answer, bookends_of, note_of, open_note, open_with, start_squad }
-import ./rules/fixtures { squad_with }
+import ./testing/fixtures { squad_with }
+import ./testing/page_steps { answer, bookends_of, note_of, open_note, open_with, start_squad }
 
 with test_tabs
 

@@ -1,5 +1,5 @@
 import test_tabs { BrowserTab, css, open_blank_tab, wait }
-import ./helpers { answer, open_note, open_with }
+import ./testing/page_steps { answer, open_note, open_with }
 
 with test_tabs
 
@@ -66,14 +66,6 @@ test "the coach can say what a sentence counts as" {
   expect titles(tab) == ["A specific compliment", "Nothing to work on yet"]
 }
 
-test "mending a name asks about a pronoun that could be another teammate's" {
-  tab = open_with(["James found Leo and he scored."])
-  tab.click(css(".checks li:first-child button", text: "Make it Maya"))
-  tab.click("he (Leo)")
-  tab.click("Use these words")
-  expect tab.value("Note") == "Maya found Leo and he scored."
-}
-
 test "a word isn't called a slip while it's still being typed" {
   tab = open_with([])
   tab.type("Note", "Thanks to Sam")
@@ -99,15 +91,6 @@ test "a note that's like several others gets one warning, for the sibling first"
     css(".checks .need-rewording"),
     "It’s also too close to what Leo and Sam will read.",
   )
-}
-
-test "mending a pronoun asks about an unfamiliar second verb" {
-  tab = open_with(["They catch high balls with confidence and distribute quickly."])
-  tab.click("Use she/her")
-  expect tab.texts(css(".choices button")) == ["distribute", "distributes"]
-  tab.click("distributes")
-  tab.click("Use these words")
-  expect tab.value("Note") == "She catches high balls with confidence and distributes quickly."
 }
 
 test "criticism that's taken for a compliment doesn't make a note ready" {
@@ -346,15 +329,6 @@ test "a missing tick with nothing to ask points to Sentence by sentence" {
   expect points_to_breakdown(tab) == [false, false]
   tab.click("Compliment")
   expect points_to_breakdown(tab) == [false, true]
-}
-
-test "mending asks about a they that may be plural, and one that's kept is no longer a slip" {
-  tab = open_with(["Maya works well with Leo. They are a great pair."])
-  tab.click(css(".checks li:first-child .ghost"))
-  expect tab.texts(css(".slip")) == ["They"]
-  for label in ["Use she/her", "They (more than one)", "Use these words"] { tab.click(label) }
-  expect tab.value("Note") == "Maya works well with Leo. They are a great pair."
-  expect tab.count(css(".slip")) == 0
 }
 
 test "she quizzes and they quiz are the same sentence" {

@@ -1,5 +1,5 @@
 import test_tabs { BrowserTab, TabStorageArea, css, in_row, open_blank_tab, open_tab }
-import ./helpers { answer, choose_words, note_of, open_note, open_with }
+import ./testing/page_steps { answer, choose_words, note_of, open_note, open_with }
 
 with test_tabs
 
@@ -122,16 +122,6 @@ test "a teammate keeps their pronouns when a player takes the same ones and chan
   expect tab.count(css(".slip")) == 0
 }
 
-test "a pronoun that could be a teammate's is asked about before it's changed" {
-  tab = open_with(["Maya found Ava and she scores."])
-  tab.click("Edit player")
-  tab.click("he/him")
-  tab.click("she (Ava)")
-  tab.click("Save")
-  expect tab.value("Note") == "Maya found Ava and she scores."
-  expect tab.texts(css(".paper .badge")) == ["he/him"]
-}
-
 test "a player needs a name, and Cancel changes nothing" {
   tab = open_with(["Maya is quick."])
   tab.click("Edit player")
@@ -182,15 +172,6 @@ test "a new name changes nothing but names" {
   tab.type("First name", "Mia")
   tab.click("Save")
   expect tab.value("Note") == "I suggest to Mia that she practice daily."
-}
-
-test "new pronouns reach every verb in a list" {
-  tab = open_with(["She presses high, forces mistakes and pounces on them."])
-  tab.click("Edit player")
-  tab.click("they/them")
-  choose_words(tab, ["force", "pounce"])
-  tab.click("Save")
-  expect tab.value("Note") == "They press high, force mistakes and pounce on them."
 }
 
 test "an answer outlasts a surname that was also a word of its sentence" {
@@ -281,17 +262,6 @@ test "saving a dialog that nobody touched undoes nothing that another tab has do
       second.close()
     }
   }
-}
-
-test "new pronouns can leave a they that means the player and a teammate" {
-  tab = open_with(["", "", "Sam works well with Leo. They are a great pair."])
-  open_note(tab, "Sam")
-  for label in ["It’s on purpose", "Edit player", "she/her", "They (more than one)", "Save"] {
-    tab.click(label)
-  }
-
-  expect tab.value("Note") == "Sam works well with Leo. They are a great pair."
-  expect tab.texts(css(".paper .badge")) == ["she/her"] and tab.count(css(".slip")) == 0
 }
 
 test "new pronouns can't be saved until each note's question has an answer" {

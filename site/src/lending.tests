@@ -1,5 +1,5 @@
 import test_tabs { BrowserTab, css, open_tab }
-import ./helpers { add_players, choose_words, flagged, note_of, open_note, open_with }
+import ./testing/page_steps { add_players, choose_words, flagged, note_of, open_note, open_with }
 
 with test_tabs
 
@@ -47,22 +47,6 @@ test "a double click borrows one sentence" {
   tab = open_with(["", "He sings. He hums."])
   tab.double_click(css(".offer .sentence", text: "She sings."))
   expect tab.value("Note") == "She sings."
-}
-
-test "the page asks whom a pronoun means, and remembers a teammate's" {
-  tab = open_with(["Maya found Ava and she scores."])
-  tab.click("It’s on purpose")
-  open_note(tab, "Sam")
-  pick(tab, "Sam found Ava and they score.")
-  tab.click("Cancel")
-  expect tab.value("Note") == ""
-
-  pick(tab, "Sam found Ava and they score.")
-  expect tab.texts(css(".choices button")) == ["she (Ava)", "they (Sam)"]
-  tab.click("she (Ava)")
-  tab.click("Use these words")
-  expect tab.value("Note") == "Sam found Ava and she scores."
-  expect tab.count(css(".slip")) == 0
 }
 
 test "an answer isn't put into a note that another tab has changed" {
@@ -117,40 +101,6 @@ test "text that was cut from another note is adapted too" {
   expect tab.value("Note") == "He never gives up."
 }
 
-test "an unfamiliar second verb is asked about for they, but not between she and he" {
-  tab = open_with(["She has a great attitude and contributes in every game."])
-  open_note(tab, "Sam")
-  tab.click(css(".offer"))
-  expect tab.texts(css(".choices button")) == ["contribute", "contributes"]
-  tab.click("contribute")
-  tab.click("Use these words")
-  expect tab.value("Note") == "They have a great attitude and contribute in every game."
-  open_note(tab, "Leo")
-  tab.click(css(".offer"))
-  expect tab.value("Note") == "He has a great attitude and contributes in every game."
-}
-
-test "pasting asks about unfamiliar second verbs too" {
-  for (theirs, his) in [
-    (
-      "They get the ball and zigzag past defenders.",
-      "He gets the ball and zigzags past defenders.",
-    ),
-    (
-      "They mark tightly, tackle cleanly and rarely foul.",
-      "He marks tightly, tackles cleanly and rarely fouls.",
-    ),
-  ] {
-    tab = open_with(["", "", theirs])
-    open_note(tab, "Leo")
-    tab.paste("Note", theirs)
-    choose_words(tab, ["zigzags", "fouls"])
-    tab.click("Use these words")
-    expect tab.value("Note") == his
-    tab.close()
-  }
-}
-
 test "a verb that's there on purpose is lent as it is" {
   tab = open_with(["I suggest that she practice daily."])
   tab.click("It’s on purpose")
@@ -163,31 +113,6 @@ test "a borrowed sentence doesn't run on from one that has no period" {
   tab = open_with(["Great save at Oakwood", "He scored twice today."])
   pick(tab, "She scored twice today.")
   expect tab.texts(css(".backdrop .shade-one_note")) == ["She scored twice today."]
-}
-
-test "pasting asks about a they that could be more than one" {
-  (theirs, choice, hers) = each(
-    ("They all love Sam.", "They (more than one)", "They all love Maya."),
-    ("Sam passes to both of them.", "them (more than one)", "Maya passes to both of them."),
-    ("They both pass and shoot well.", "She (Maya)", "She both passes and shoots well."),
-    (
-      "Sam works well with Leo. They are a great pair.",
-      "They (more than one)",
-      "Maya works well with Leo. They are a great pair.",
-    ),
-  )
-  tab = open_with(["", "", theirs])
-  tab.paste("Note", theirs)
-  expect tab.value("Note") == ""
-  tab.click(choice)
-  tab.click("Use these words")
-  expect tab.value("Note") == hers and not tab.is_visible("Use she/her")
-}
-
-test "it doesn't ask about their all" {
-  tab = open_with(["", "", "They give their all."])
-  tab.paste("Note", "They give their all.")
-  expect tab.value("Note") == "She gives her all."
 }
 
 fn chosen_words(tab: BrowserTab) -> List<Text> { tab.texts(css(".choices [aria-pressed=true]")) }

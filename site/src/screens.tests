@@ -1,5 +1,5 @@
 import test_tabs { BrowserTab, css }
-import ./helpers { open_note, open_with }
+import ./testing/page_steps { open_note, open_with }
 
 with test_tabs
 

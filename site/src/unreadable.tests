@@ -1,6 +1,6 @@
 import random
 import test_tabs { BrowserTab, TabStorageArea, css, open_tab, wait }
-import ./helpers { open_with, start_squad }
+import ./testing/page_steps { open_with, start_squad }
 
 with test_tabs
 

@@ -1,4 +1,4 @@
-import ./examples { cast, maya }
+import ../testing/examples { cast, maya }
 
 // Puts the other form of each verb that's found in brackets, with a "?" if that's only a guess.
 // A "?" by itself is a word that might be a verb, but probably isn't.

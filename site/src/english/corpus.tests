@@ -1,6 +1,6 @@
 // Sentences such as a coach writes. Each [a|b] gives the words for Maya and for Sam.
 
-import ./examples { cast, maya, sam }
+import ../testing/examples { cast, maya, sam }
 import ./names { Cast }
 import ./person { Person }
 import ./reading

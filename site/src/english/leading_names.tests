@@ -1,4 +1,4 @@
-import ./examples { april, ava, cast, chase, hope, james, leo, maya, sam, tj, zoe }
+import ../testing/examples { april, ava, cast, chase, hope, james, leo, maya, sam, tj, zoe }
 import ./person { Person }
 import ./reading
 import ./words { Mark }

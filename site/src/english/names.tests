@@ -1,5 +1,5 @@
+import ../testing/examples { april, ava, cast, leo, maya }
 import ./corpus { outcomes }
-import ./examples { april, ava, cast, leo, maya }
 import ./retelling
 
 // Each name that's found, with its player's id.

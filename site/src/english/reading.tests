@@ -1,5 +1,5 @@
+import ../testing/examples { cast, leo, maya, sam }
 import ./corpus { outcomes, version }
-import ./examples { cast, leo, maya, sam }
 import ./lexicon
 import ./words { Sense }
 

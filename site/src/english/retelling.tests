@@ -1,4 +1,4 @@
-import ./examples { ava, cast, everyone, james, leo, maya, sam, tj }
+import ../testing/examples { ava, cast, everyone, james, leo, maya, sam, tj }
 import ./reading
 
 fn read_for(text: Str, owner: Person) -> List<Word> {

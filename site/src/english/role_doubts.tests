@@ -1,5 +1,5 @@
+import ../testing/examples { leo, maya }
 import ./corpus { outcomes }
-import ./examples { leo, maya }
 import ./person
 import ./reading
 

@@ -1,4 +1,4 @@
-import ./examples { everyone }
+import ../testing/examples { everyone }
 import ./names { Cast }
 import ./person { Person }
 import ./words

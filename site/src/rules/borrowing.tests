@@ -1,5 +1,5 @@
-import ../english/examples { cast, everyone, sam }
-import ./fixtures { squad_with }
+import ../testing/examples { cast, everyone, sam }
+import ../testing/fixtures { squad_with }
 import ./mending
 import ./squad { Squad }
 

@@ -1,4 +1,4 @@
-import ./fixtures { confirm_first, squad_with }
+import ../testing/fixtures { confirm_first, squad_with }
 import ./note { Note }
 import ./squad { Squad }
 

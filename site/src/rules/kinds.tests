@@ -1,4 +1,4 @@
-import ../english/examples { cast, maya }
+import ../testing/examples { cast, maya }
 import ./note { Note }
 
 fn kind(text: Str) -> Kind { kind_of(Note { text }.sentences(maya, cast()).flatten()) }

@@ -1,4 +1,4 @@
-import ./fixtures { squad_with }
+import ../testing/fixtures { squad_with }
 import ./template { Piece, Template }
 
 fn greeting(word: Str) -> Template {

@@ -1,5 +1,5 @@
-import ../english/examples { cast, leo, maya, sam }
-import ./fixtures { rewritten }
+import ../testing/examples { cast, leo, maya, sam }
+import ../testing/fixtures { rewritten }
 
 fn slips_of(note: Note, owner: Person) -> List<Slip> {
   note.sentences(owner, cast()).flat_map(sentence => slips.slips_in(sentence, owner))

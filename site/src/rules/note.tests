@@ -1,5 +1,5 @@
-import ../english/examples { cast, hope, james, leo, maya, sam, tj }
-import ./fixtures { rewritten }
+import ../testing/examples { cast, hope, james, leo, maya, sam, tj }
+import ../testing/fixtures { rewritten }
 
 const leo_on_purpose = Note { text: "Hi Leo!", on_purpose: [Mark { start: 3, key: "leo" }] }
 

@@ -1,5 +1,5 @@
-import ../english/examples { ava, cast, everyone, james, leo, maya, sam, tj }
-import ./fixtures { answered, written }
+import ../testing/examples { ava, cast, everyone, james, leo, maya, sam, tj }
+import ../testing/fixtures { answered, written }
 
 // Every fixed name and pronoun is on purpose.
 fn on_purpose(text: Str, picks: [Str] = []) -> Template {

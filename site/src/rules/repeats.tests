@@ -1,7 +1,7 @@
-import ../english/examples { maya }
-import ./fixtures { squad_with, written }
-import ./mending
 import ../english/words
+import ../testing/examples { maya }
+import ../testing/fixtures { squad_with, written }
+import ./mending
 
 fn squad_of(notes: [Str]) -> Squad {
   var squad = squad_with(notes)

@@ -1,5 +1,5 @@
-import ../english/examples { hope }
-import ./fixtures { squad_with }
+import ../testing/examples { hope }
+import ../testing/fixtures { squad_with }
 
 fn pairs(notes: [Str]) -> List<(Int, Int, Int, Bool)> {
   Review(squad_with(notes)).pairs

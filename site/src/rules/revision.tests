@@ -1,7 +1,7 @@
 import ../english/corpus
-import ../english/examples { ava, cast, everyone, hope, james, leo, maya, sam, tj, zoe }
 import ../english/reading
-import ./fixtures { written }
+import ../testing/examples { ava, cast, everyone, hope, james, leo, maya, sam, tj, zoe }
+import ../testing/fixtures { written }
 import ./redrafting { redraft }
 
 // The versions for a she, a he and a they.

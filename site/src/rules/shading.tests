@@ -1,4 +1,4 @@
-import ./fixtures { squad_with }
+import ../testing/fixtures { squad_with }
 
 // Maya's note, with each shaded stretch in brackets after its strength, and a "!" before a slip.
 fn shaded(notes: [Str], others: [Int] = [1, 2, 3, 4]) -> Text {

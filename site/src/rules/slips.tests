@@ -1,4 +1,4 @@
-import ../english/examples { cast, maya, sam }
+import ../testing/examples { cast, maya, sam }
 import ./note { Note }
 
 fn slips_of(note: Note, owner: Person) -> List<Slip> {

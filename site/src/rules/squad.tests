@@ -1,4 +1,4 @@
-import ../english/examples { ava, james, leo, maya, sam }
+import ../testing/examples { ava, james, leo, maya, sam }
 
 fn squad_of(people: [Person]) -> Squad {
   var squad = Squad()

@@ -1,4 +1,4 @@
-import ../english/examples { james, leo, maya, sam, tj }
+import ../testing/examples { james, leo, maya, sam, tj }
 
 fn word(text: Str, space: Str = "") -> Piece { Piece { filling: :fixed(text), space } }
 fn name(form: NameForm) -> Piece { Piece { filling: :name(form, false) } }

@@ -1,5 +1,5 @@
-import ../english/examples { ava, cast, everyone, hope, james, leo, maya, sam }
-import ./fixtures { answered, written }
+import ../testing/examples { ava, cast, everyone, hope, james, leo, maya, sam }
+import ../testing/fixtures { answered, written }
 import ./redrafting
 
 fn version_for(saved: Template, child: Person) -> Version {

@@ -1,7 +1,7 @@
 import ../english/corpus
-import ../english/examples { leo, maya, sam }
 import ../english/pronouns { Pronouns, form_of }
-import ./fixtures { squad_with, written }
+import ../testing/examples { leo, maya, sam }
+import ../testing/fixtures { squad_with, written }
 import ./note { Note }
 
 // What each of Maya's sentences has been said to be, after a change that the page has saved.

@@ -1,5 +1,5 @@
-import ../english/examples { cast, everyone, hope, leo, maya, sam, tj }
-import ./fixtures { rewritten }
+import ../testing/examples { cast, everyone, hope, leo, maya, sam, tj }
+import ../testing/fixtures { rewritten }
 import ./note { Note }
 
 fn wording_in(text: Str, owner: Person) -> List<Text> {

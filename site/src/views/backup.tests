@@ -1,5 +1,5 @@
 import test_tabs { BrowserTab, css, open_tab }
-import ../helpers { answer, note_of, open_file, open_note, open_with }
+import ../testing/page_steps { answer, note_of, open_file, open_note, open_with }
 
 with test_tabs
 

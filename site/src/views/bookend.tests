@@ -1,9 +1,9 @@
 import test_tabs { BrowserTab, css, open_tab }
-import ../helpers {
+import ../rules/checklist { Need }
+import ../testing/page_steps {
   add_players, answer, bookends_of, draft_bookend, note_of, open_file, open_note, open_with,
   save_bookend, start_squad,
 }
-import ../rules/checklist { Need }
 
 with test_tabs
 

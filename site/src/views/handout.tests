@@ -1,5 +1,5 @@
 import test_tabs { BrowserTab, css, in_row }
-import ../helpers { answer, open_with }
+import ../testing/page_steps { answer, open_with }
 
 with test_tabs
 

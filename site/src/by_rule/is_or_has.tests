@@ -1,9 +1,9 @@
-// Puts every kind of past participle after "she's" and "he's". Whichever verb is the likelier, both
-// have to be on offer.
+// Rule 1. Puts every kind of past participle after "she's" and "he's". Whichever verb is the
+// likelier, both have to be on offer.
 
-import ../english/examples { leo, maya, sam }
 import ../english/irregular { irregulars }
-import ./ways { Way, outcomes_by }
+import ../testing/examples { leo, maya, sam }
+import ../testing/ways { Way, outcomes_by }
 
 const regular: List<Text> = [
   "improved", "loved", "determined", "agreed", "zorked", "high-fived", "first-timed", "had", "done",

@@ -1,7 +1,8 @@
-// "She's" becomes either "they're" or "they've", and the page asks which before a past participle.
+// Rule 1, on the page. "She's" becomes either "they're" or "they've", and the page asks which
+// before a past participle.
 
 import test_tabs { css }
-import ./helpers {
+import ../testing/page_steps {
   bookends_of, choices, draft_bookend, flagged, note_of, open_note, open_with, reply,
 }
 

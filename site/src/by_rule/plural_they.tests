@@ -1,15 +1,16 @@
-// A "they" that could be more than one, by each of the ways that the page changes a pronoun.
+// Rule 2. A "they" that could be more than one, by each of the ways that the page changes a
+// pronoun.
 
 import ../english/corpus { outcomes_after, version }
-import ../english/examples { maya, sam, zoe }
 import ../english/person { Person }
-import ./borrowing
-import ./fixtures { squad_with }
-import ./mending
-import ./note { Note }
-import ./review { Review }
-import ./rewrite { Rewrite }
-import ./updating
+import ../rules/borrowing
+import ../rules/mending
+import ../rules/note { Note }
+import ../rules/review { Review }
+import ../rules/rewrite { Rewrite }
+import ../rules/updating
+import ../testing/examples { maya, sam, zoe }
+import ../testing/fixtures { squad_with }
 
 type Way = borrow | paste | edit_owner | edit_teammate | mend_name | mend_pronoun
 

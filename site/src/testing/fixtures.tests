@@ -1,15 +1,15 @@
 // Builds small squads for the tests.
 
-import ../english/examples { cast, everyone }
 import ../english/person { Person }
 import ../english/words { Word }
-import ./note { Note }
-import ./redrafting
-import ./review { Review }
-import ./revision { Revision }
-import ./rewrite { Rewrite }
-import ./squad { Squad }
-import ./template { Template }
+import ../rules/note { Note }
+import ../rules/redrafting
+import ../rules/review { Review }
+import ../rules/revision { Revision }
+import ../rules/rewrite { Rewrite }
+import ../rules/squad { Squad }
+import ../rules/template { Template }
+import ./examples { cast, everyone }
 
 // The notes go to Maya, Leo, Sam and Ava, in that order. Maya and Ava are sisters.
 pub fn squad_with(notes: [Str]) -> Squad {

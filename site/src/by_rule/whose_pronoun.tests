@@ -1,16 +1,16 @@
-// Puts somebody else in each place near a pronoun that would fit them. However the sentence is
-// changed for another child, that pronoun can be kept, and isn't flagged if it is.
+// Rule 2. Puts somebody else in each place near a pronoun that would fit them. However the sentence
+// is changed for another child, that pronoun can be kept, and isn't flagged if it is.
 
 import ../english/corpus { outcomes_after }
-import ../english/examples { ava, james, leo, maya, sam }
 import ../english/person { Person }
 import ../english/pronouns { Role, form_of }
-import ./fixtures { squad_with }
-import ./mending
-import ./note { Note }
-import ./review { Review }
-import ./updating
-import ./ways { Way, kai, outcomes_by }
+import ../rules/mending
+import ../rules/note { Note }
+import ../rules/review { Review }
+import ../rules/updating
+import ../testing/examples { ava, james, leo, maya, sam }
+import ../testing/fixtures { squad_with }
+import ../testing/ways { Way, kai, outcomes_by }
 
 // C is the child, T is somebody else, and * is a clause with the pronoun.
 const with_teammate: List<Text> = [

@@ -1,13 +1,13 @@
-// Builds dates and coaches' names out of a player's own names. However the sentence is changed for
-// another child, they can be kept, and aren't flagged if they are.
+// Rule 2. Builds dates and coaches' names out of a player's own names. However the sentence is
+// changed for another child, they can be kept, and aren't flagged if they are.
 
-import ../english/examples { leo, maya }
 import ../english/person { Person }
-import ./fixtures { squad_with, written }
-import ./frames { Version }
-import ./review { Review }
-import ./updating
-import ./ways { Way, june, kai, outcomes_by }
+import ../rules/frames { Version }
+import ../rules/review { Review }
+import ../rules/updating
+import ../testing/examples { leo, maya }
+import ../testing/fixtures { squad_with, written }
+import ../testing/ways { Way, june, kai, outcomes_by }
 
 // Each has a month for a first name, a surname or a nickname.
 const months: List<(Person, Text, Text)> = [

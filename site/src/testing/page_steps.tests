@@ -2,9 +2,9 @@
 
 import json
 import test_tabs { BrowserTab, css, open_tab }
-import ./rules/bookends { End }
-import ./rules/checklist { Need }
-import ./rules/fixtures { squad_with }
+import ../rules/bookends { End }
+import ../rules/checklist { Need }
+import ./fixtures { squad_with }
 
 // Opens a squad of Maya, Leo, Sam, Ava and James, with these notes. Maya and Ava are sisters.
 pub fn open_with(notes: [Str]) -> BrowserTab {

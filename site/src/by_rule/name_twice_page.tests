@@ -1,7 +1,8 @@
-// A borrowed sentence doesn't start with the child's name directly after another that does.
+// Rule 10, on the page. A borrowed sentence doesn't start with the child's name directly after
+// another that does.
 
 import test_tabs { BrowserTab, css, open_tab, wait }
-import ./helpers { note_of, open_note, open_with, save_bookend }
+import ../testing/page_steps { note_of, open_note, open_with, save_bookend }
 
 with test_tabs
 

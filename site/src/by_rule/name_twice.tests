@@ -1,14 +1,14 @@
-// When a borrowed sentence starts with a pronoun in place of the child's name.
+// Rule 10. When a borrowed sentence starts with a pronoun in place of the child's name.
 
-import ../english/examples { ava, everyone, hope, james, leo, sam, tj }
 import ../english/person { Person }
 import ../english/words
-import ./borrowing
-import ./mending
-import ./note { Note }
-import ./review { Review }
-import ./rewrite { Rewrite }
-import ./squad { Squad }
+import ../rules/borrowing
+import ../rules/mending
+import ../rules/note { Note }
+import ../rules/review { Review }
+import ../rules/rewrite { Rewrite }
+import ../rules/squad { Squad }
+import ../testing/examples { ava, everyone, hope, james, leo, sam, tj }
 
 fn squad_of(child: Person, note: Str, mayas: Str) -> Squad {
   var squad = Squad()

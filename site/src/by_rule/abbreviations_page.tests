@@ -1,7 +1,8 @@
-// The period of "a.m.", "No. 7", "Oct. 3" or "P.S." doesn't cut a sentence in two.
+// Rule 3, on the page. The period of "a.m.", "No. 7", "Oct. 3" or "P.S." doesn't cut a sentence in
+// two.
 
 import test_tabs { css }
-import ./helpers { open_note, open_with, save_bookend }
+import ../testing/page_steps { open_note, open_with, save_bookend }
 
 with test_tabs
 

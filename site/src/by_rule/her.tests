@@ -1,26 +1,26 @@
-// Builds sentences round "her", and changes it in each way that the page can. A form may only be
-// left off offer in the places that README.md gives, whichever form is the likelier.
+// Rule 9. Builds sentences round "her", and changes it in each way that the page can. A form may
+// only be left off offer in the places that README.md gives, whichever form is the likelier.
 
 import ../english/corpus { outcomes_after }
-import ../english/examples { cast, everyone, leo, maya, sam }
 import ../english/lexicon
 import ../english/person { Person }
 import ../english/pronouns { form_of }
-import ./bookends { Bookends }
-import ./borrowing
-import ./fixtures { squad_with, written }
-import ./frames { Version }
-import ./mending
-import ./note { Note }
-import ./redrafting
-import ./review { Review }
-import ./rewrite { Rewrite }
-import ./template { Template }
-import ./template_mending
-import ./updating
-import ./wording { Names }
-import ../english/words
 import ../english/retelling
+import ../english/words
+import ../rules/bookends { Bookends }
+import ../rules/borrowing
+import ../rules/frames { Version }
+import ../rules/mending
+import ../rules/note { Note }
+import ../rules/redrafting
+import ../rules/review { Review }
+import ../rules/rewrite { Rewrite }
+import ../rules/template { Template }
+import ../rules/template_mending
+import ../rules/updating
+import ../rules/wording { Names }
+import ../testing/examples { cast, everyone, leo, maya, sam }
+import ../testing/fixtures { squad_with, written }
 
 type Way =
   | borrow

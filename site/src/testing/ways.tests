@@ -1,22 +1,22 @@
 // Takes a text from one child to another by each way that the page has, with every set of answers.
 
-import ../english/examples { ava, james, leo, maya, sam }
 import ../english/person { Person }
 import ../english/words { Word }
-import ./borrowing
-import ./frames { Version }
-import ./mending
-import ./note { Note }
-import ./redrafting
-import ./review { Draft, Review }
-import ./revision { Revision }
-import ./rewrite { Rewrite }
-import ./slips { Slip }
-import ./squad { Squad }
-import ./template { Template }
-import ./template_mending
-import ./updating
-import ./wording
+import ../rules/borrowing
+import ../rules/frames { Version }
+import ../rules/mending
+import ../rules/note { Note }
+import ../rules/redrafting
+import ../rules/review { Draft, Review }
+import ../rules/revision { Revision }
+import ../rules/rewrite { Rewrite }
+import ../rules/slips { Slip }
+import ../rules/squad { Squad }
+import ../rules/template { Template }
+import ../rules/template_mending
+import ../rules/updating
+import ../rules/wording
+import ./examples { ava, james, leo, maya, sam }
 
 pub const june = Person { id: 6, name: "June", surname: "Ito", pronouns: :she }
 pub const kai = Person { id: 7, name: "Kai", surname: "May", nickname: "Jan", pronouns: :they }

@@ -1,12 +1,12 @@
-// Builds sentences in which the word after a pronoun may be anything, whether or not the page knows
-// it. The right sentence must always be on offer, and have nothing flagged.
+// Rule 1. Builds sentences in which the word after a pronoun may be anything, whether or not the
+// page knows it. The right sentence must always be on offer, and have nothing flagged.
 
 import ../english/corpus { version }
-import ../english/examples { leo, maya, sam }
 import ../english/irregular { irregulars }
 import ../english/lexicon
 import ../english/verbs
-import ./ways { Way, outcomes_by }
+import ../testing/examples { leo, maya, sam }
+import ../testing/ways { Way, outcomes_by }
 
 // Each [a|b] gives the words for Maya and for Sam.
 fn expect_adapted(way: Way, line: Str) {

@@ -1,7 +1,8 @@
-// "Her" becomes either "him" or "his", and the page asks which wherever the words leave it open.
+// Rule 9, on the page. "Her" becomes either "him" or "his", and the page asks which wherever the
+// words leave it open.
 
 import test_tabs { css }
-import ./helpers {
+import ../testing/page_steps {
   bookends_of, choices, draft_bookend, note_of, open_note, open_with, reply, save_bookend,
 }
 

@@ -1,7 +1,7 @@
 // The people whom the tests write about.
 
-import ./names { Cast }
-import ./person { Person }
+import ../english/names { Cast }
+import ../english/person { Person }
 
 pub const maya = Person { id: 1, name: "Maya", surname: "Okafor", pronouns: :she }
 pub const leo = Person { id: 2, name: "Leo", surname: "Park", pronouns: :he }

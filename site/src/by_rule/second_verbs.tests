@@ -1,9 +1,10 @@
-// Builds sentences in which a later word is the player's verb, whether or not the page knows that
-// word. The right sentence must always be among those that the page can give.
+// Rule 1. Builds sentences in which a later word is the player's verb, whether or not the page
+// knows that word. The right sentence must always be among those that the page can give.
 
-import ./corpus { outcomes, version }
-import ./examples { leo, maya, sam }
-import ./lexicon
+import ../english/corpus { outcomes, version }
+import ../english/lexicon
+import ../english/verbs
+import ../testing/examples { leo, maya, sam }
 
 // Each [a|b] gives the words for Maya and for Sam.
 const openings: List<Text> = [

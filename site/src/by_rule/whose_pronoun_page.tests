@@ -1,7 +1,7 @@
-// A pronoun that could be somebody else's is asked about, and can be kept.
+// Rule 2, on the page. A pronoun that could be somebody else's is asked about, and can be kept.
 
 import test_tabs { BrowserTab, css }
-import ./helpers {
+import ../testing/page_steps {
   bookends_of, choices, draft_bookend, flagged, note_of, open_note, open_with, reply,
 }
 
@@ -104,4 +104,38 @@ test "a holiday is familiar, but a place could be somebody's name" {
   expect tab.count(css("dialog")) == 0 and tab.value("Note") == "At Thanksgiving she scored."
   tab.click(css(".offer", showing: "Hillcrest"))
   expect choices(tab) == ["he (someone else)", "she (Maya)"]
+}
+
+test "the page asks whom a pronoun means, and remembers a teammate's" {
+  tab = open_with(["Maya found Ava and she scores."])
+  tab.click("It’s on purpose")
+  open_note(tab, "Sam")
+  tab.click(css(".offer .sentence", text: "Sam found Ava and they score."))
+  tab.click("Cancel")
+  expect tab.value("Note") == ""
+
+  tab.click(css(".offer .sentence", text: "Sam found Ava and they score."))
+  expect tab.texts(css(".choices button")) == ["she (Ava)", "they (Sam)"]
+  tab.click("she (Ava)")
+  tab.click("Use these words")
+  expect tab.value("Note") == "Sam found Ava and she scores."
+  expect tab.count(css(".slip")) == 0
+}
+
+test "mending a name asks about a pronoun that could be another teammate's" {
+  tab = open_with(["James found Leo and he scored."])
+  tab.click(css(".checks li:first-child button", text: "Make it Maya"))
+  tab.click("he (Leo)")
+  tab.click("Use these words")
+  expect tab.value("Note") == "Maya found Leo and he scored."
+}
+
+test "a pronoun that could be a teammate's is asked about before it's changed" {
+  tab = open_with(["Maya found Ava and she scores."])
+  tab.click("Edit player")
+  tab.click("he/him")
+  tab.click("she (Ava)")
+  tab.click("Save")
+  expect tab.value("Note") == "Maya found Ava and she scores."
+  expect tab.texts(css(".paper .badge")) == ["he/him"]
 }

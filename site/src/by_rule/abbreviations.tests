@@ -1,12 +1,12 @@
-// Builds sentences round each kind of short form. The tests know where those sentences end, and
-// don't ask the page.
+// Rule 3. Builds sentences round each kind of short form. The tests know where those sentences end,
+// and don't ask the page.
 
 import ../english/corpus { certain, doubtful, outcomes, version }
-import ../english/examples { cast, leo, maya, sam }
-import ./borrowing
-import ./fixtures { squad_with }
-import ./note { Note }
-import ./review { Review }
+import ../rules/borrowing
+import ../rules/note { Note }
+import ../rules/review { Review }
+import ../testing/examples { cast, leo, maya, sam }
+import ../testing/fixtures { squad_with }
 
 const short_forms: List<Text> = [
   "8 a.m.", "8 P.M.", "8a.m.", "7:30 p.m.", "U.S.", "U.S.A.", "D.C.", "G.P.S.", "No.", "NO.",

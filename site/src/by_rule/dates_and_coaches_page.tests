@@ -1,7 +1,8 @@
-// A date, or the coach's name, is asked about before it's taken for the child's, and can be kept.
+// Rule 2, on the page. A date, or the coach's name, is asked about before it's taken for the
+// child's, and can be kept.
 
 import test_tabs { BrowserTab, css }
-import ./helpers {
+import ../testing/page_steps {
   add_players, bookends_of, choices, draft_bookend, flagged, open_note, open_with, reply,
 }
 

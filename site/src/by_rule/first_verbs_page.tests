@@ -1,7 +1,8 @@
-// The word after a pronoun only changes unasked if the page knows that it's a verb in the present.
+// Rule 1, on the page. The word after a pronoun only changes unasked if the page knows that it's a
+// verb in the present.
 
 import test_tabs { css }
-import ./helpers { choices, flagged, note_of, open_note, open_with, reply }
+import ../testing/page_steps { choices, flagged, note_of, open_note, open_with, reply }
 
 with test_tabs
 
