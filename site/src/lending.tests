@@ -1,16 +1,17 @@
 import test_tabs { BrowserTab, css, open_tab }
-import ./testing/page_steps { add_players, choose_words, flagged, note_of, open_note, open_with }
+import ./testing/page_steps {
+  add_players, choose_words, click_offer, flagged_words, note_of, open_note, open_with,
+}
 
 with test_tabs
 
 fn offers(tab: BrowserTab) -> List<Text> { tab.texts(css(".offer .sentence")) }
-fn pick(tab: BrowserTab, sentence: Str) { tab.click(css(".offer .sentence", text: sentence)) }
 
 test "a borrowed sentence suits its new player, and is shaded in both notes" {
   tab = open_with(["Maya is quick, and she never gives up.", "", "Hello."])
   open_note(tab, "Sam")
   expect tab.texts(css(".offer em")) == ["Sam", "they", "give"]
-  pick(tab, "Sam is quick, and they never give up.")
+  click_offer(tab, "Sam is quick, and they never give up.")
   expect tab.value("Note") == "Hello. Sam is quick, and they never give up."
   expect tab.texts(css(".backdrop .shade-one_note")) == ["Sam is quick, and they never give up."]
   expect offers(tab).is_empty() and tab.is_focused("Note")
@@ -38,8 +39,8 @@ test "a sentence goes in after the one that the caret is in" {
   tab = open_with(["Olé olé olé olé.\nSecond.", "He sings. He hums."])
   tab.press_in("Note", "ctrl+home")
   tab.press("down")
-  pick(tab, "She sings.")
-  pick(tab, "She hums.")
+  click_offer(tab, "She sings.")
+  click_offer(tab, "She hums.")
   expect tab.value("Note") == "Olé olé olé olé.\nShe sings. She hums. Second."
 }
 
@@ -52,7 +53,7 @@ test "a double click borrows one sentence" {
 test "an answer isn't put into a note that another tab has changed" {
   first = open_with(["She makes runs and passes.", "", "A long start."])
   open_note(first, "Sam")
-  pick(first, "They make runs and passes.")
+  click_offer(first, "They make runs and passes.")
   second = open_tab("/")
   open_note(second, "Sam")
   second.type("Note", "Hi")
@@ -87,7 +88,7 @@ test "pasting replaces what's selected, as one step for Undo" {
   open_note(tab, "Sam")
   tab.press_in("Note", "ctrl+a")
   tab.paste("Note", "Maya found Leo.")
-  expect tab.value("Note") == "Sam found Leo." and flagged(tab).is_empty()
+  expect tab.value("Note") == "Sam found Leo." and flagged_words(tab).is_empty()
   tab.click("Undo")
   expect tab.value("Note") == "Old words. Well done."
 }
@@ -111,7 +112,7 @@ test "a verb that's there on purpose is lent as it is" {
 
 test "a borrowed sentence doesn't run on from one that has no period" {
   tab = open_with(["Great save at Oakwood", "He scored twice today."])
-  pick(tab, "She scored twice today.")
+  click_offer(tab, "She scored twice today.")
   expect tab.texts(css(".backdrop .shade-one_note")) == ["She scored twice today."]
 }
 

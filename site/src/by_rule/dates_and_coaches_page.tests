@@ -3,7 +3,7 @@
 
 import test_tabs { BrowserTab, css }
 import ../testing/page_steps {
-  add_players, bookends_of, choices, draft_bookend, flagged, open_note, open_with, reply,
+  add_players, bookends_of, choices, draft_bookend, flagged_words, open_note, open_with, reply,
 }
 
 with test_tabs
@@ -26,7 +26,7 @@ test "an opening and a closing ask, and keep both on every card" {
   reply(tab, ["Park"], finish: "Save")
 
   for name in ["Maya", "Leo", "Sam", "Ava", "James", "June"] {
-    expect bookends_of(tab, name) == [opening, closing] and flagged(tab).is_empty()
+    expect bookends_of(tab, name) == [opening, closing] and flagged_words(tab).is_empty()
   }
 }
 
@@ -37,7 +37,7 @@ test "borrowing asks about the date alone, which is then on purpose" {
   tab.click(css(".offer"))
   expect choices(tab) == ["June", "Leo"]
   reply(tab, ["June"])
-  expect tab.value("Note") == "Leo scored twice on June 5." and flagged(tab).is_empty()
+  expect tab.value("Note") == "Leo scored twice on June 5." and flagged_words(tab).is_empty()
 }
 
 test "so does mending it" {
@@ -45,7 +45,7 @@ test "so does mending it" {
   open_note(tab, "Leo")
   tab.click("Make it Leo")
   reply(tab, ["June"])
-  expect tab.value("Note") == "Leo scored twice on June 5." and flagged(tab).is_empty()
+  expect tab.value("Note") == "Leo scored twice on June 5." and flagged_words(tab).is_empty()
 }
 
 test "the parents' surname still changes with no question" {

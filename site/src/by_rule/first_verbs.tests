@@ -6,6 +6,7 @@ import ../english/irregular { irregulars }
 import ../english/lexicon
 import ../english/verbs
 import ../testing/examples { leo, maya, sam }
+import ../testing/picking { pick }
 import ../testing/ways { Way, outcomes_by }
 
 // Each [a|b] gives the words for Maya and for Sam.
@@ -37,8 +38,8 @@ test "the first verb is changed or asked about, and no other word changes unaske
   adverb: u8,
   predicate: u8,
 ) {
-  rest = predicates[Int(predicate) % predicates.size]
-  expect_adapted(way, "[She|They]{adverbs[Int(adverb) % adverbs.size]} {rest}.")
+  rest = pick(predicates, predicate)
+  expect_adapted(way, "[She|They]{pick(adverbs, adverb)} {rest}.")
 }
 
 test "that holds for every adverb before every verb" {
@@ -79,9 +80,6 @@ test "a verb that the page knows changes with no question" {
 }
 
 test "nothing is asked between she and he" (way: Way, adverb: u8, predicate: u8) {
-  rest = version(
-    "{adverbs[Int(adverb) % adverbs.size]} {predicates[Int(predicate) % predicates.size]}",
-    0,
-  )
+  rest = version("{pick(adverbs, adverb)} {pick(predicates, predicate)}", 0)
   expect outcomes_by(way, "She{rest}.", maya, leo) == ["He{rest}."]
 }

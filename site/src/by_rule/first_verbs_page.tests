@@ -2,7 +2,7 @@
 // verb in the present.
 
 import test_tabs { css }
-import ../testing/page_steps { choices, flagged, note_of, open_note, open_with, reply }
+import ../testing/page_steps { choices, flagged_words, note_of, open_note, open_with, reply }
 
 with test_tabs
 
@@ -18,12 +18,12 @@ test "an adverb or a past tense stays, and the verb after an adverb agrees" {
   )
   tab = open_with(["", "", theirs])
   tab.click(css(".offer"))
-  expect tab.value("Note") == hers and flagged(tab).is_empty()
+  expect tab.value("Note") == hers and flagged_words(tab).is_empty()
 
   open_note(tab, "Sam")
   tab.type("Note", "")
   tab.click(css(".offer"))
-  expect tab.value("Note") == theirs and flagged(tab).is_empty()
+  expect tab.value("Note") == theirs and flagged_words(tab).is_empty()
 }
 
 test "new pronouns put no ending on an adverb" {
@@ -38,7 +38,7 @@ test "an unfamiliar word is asked about, and so is a verb that it could hide" {
   tab.click(css(".offer"))
   expect choices(tab) == ["lowkey", "lowkeys", "run", "runs"]
   reply(tab, ["lowkey", "runs"])
-  expect tab.value("Note") == "She lowkey runs the team." and flagged(tab).is_empty()
+  expect tab.value("Note") == "She lowkey runs the team." and flagged_words(tab).is_empty()
 }
 
 test "a verb that could be in the past is asked about" {

@@ -20,7 +20,8 @@ import ../rules/template_mending
 import ../rules/updating
 import ../rules/wording { Names }
 import ../testing/examples { cast, everyone, leo, maya, sam }
-import ../testing/fixtures { squad_with, written }
+import ../testing/fixtures { squad_with, wording_in, written }
+import ../testing/picking { pick }
 
 type Way =
   | borrow
@@ -158,10 +159,6 @@ fn expect_asked(way: Way, to: Person, lead: (Text, Bool), rest: (Text, Bool), fo
   }
 }
 
-fn wording_in(text: Str, owner: Person) -> List<Text> {
-  wording.wording_of(Note { text }.sentences(owner, cast()).flatten(), Names(everyone))
-}
-
 test "both forms are on offer outside the three places, and each is the same sentence" (
   way: Way,
   is_he: Bool,
@@ -172,9 +169,9 @@ test "both forms are on offer outside the three places, and each is the same sen
   expect_asked(
     way,
     if is_he { leo } else { sam },
-    leads[Int(lead) % leads.size],
-    rests[Int(rest) % rests.size],
-    followers[Int(follower) % followers.size],
+    pick(leads, lead),
+    pick(rests, rest),
+    pick(followers, follower),
   )
 }
 

@@ -3,6 +3,7 @@
 
 import ../english/irregular { irregulars }
 import ../testing/examples { leo, maya, sam }
+import ../testing/picking { pick }
 import ../testing/ways { Way, outcomes_by }
 
 const regular: List<Text> = [
@@ -31,12 +32,8 @@ test "both verbs are on offer before any past participle, past any adverbs" (
   participle: u8,
   ending: u8,
 ) {
-  word = participles[Int(participle) % participles.size]
-  expect_both(
-    way,
-    is_she,
-    "{adverbs[Int(adverb) % adverbs.size]} {word}{endings[Int(ending) % endings.size]}",
-  )
+  word = pick(participles, participle)
+  expect_both(way, is_she, "{pick(adverbs, adverb)} {word}{pick(endings, ending)}")
 }
 
 test "that holds for each participle, and each adverb" {
@@ -57,6 +54,6 @@ test "been and got take have, and any other word takes are, with no question" {
 }
 
 test "nothing is asked between she and he" (way: Way, participle: u8) {
-  word = participles[Int(participle) % participles.size]
+  word = pick(participles, participle)
   expect outcomes_by(way, "She's {word} it.", maya, leo) == ["He's {word} it."]
 }

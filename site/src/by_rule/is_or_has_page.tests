@@ -3,7 +3,7 @@
 
 import test_tabs { css }
 import ../testing/page_steps {
-  bookends_of, choices, draft_bookend, flagged, note_of, open_note, open_with, reply,
+  bookends_of, choices, draft_bookend, flagged_words, note_of, open_note, open_with, reply,
 }
 
 with test_tabs
@@ -21,7 +21,7 @@ test "it's asked about for a they, and not for a he" {
   tab.click(css(".offer"))
   expect choices(tab) == ["They're", "They've"]
   reply(tab, [word])
-  expect tab.value("Note") == theirs and flagged(tab).is_empty()
+  expect tab.value("Note") == theirs and flagged_words(tab).is_empty()
 }
 
 test "nothing is asked before been, or a word that's no participle" {

@@ -9,6 +9,8 @@ import ../rules/review { Review }
 import ../rules/rewrite { Rewrite }
 import ../rules/squad { Squad }
 import ../testing/examples { ava, everyone, hope, james, leo, sam, tj }
+import ../testing/fixtures { mark_slips }
+import ../testing/picking { pick, picked_text }
 
 fn squad_of(child: Person, note: Str, mayas: Str) -> Squad {
   var squad = Squad()
@@ -104,12 +106,13 @@ test "only the sentence before counts, and the note's own text stays, wherever t
   picks: Picks,
   who: u8,
 ) {
-  (child, with_pronoun) = [(leo, "He sings."), (sam, "They sing."), (tj, "He sings.")][who % 3]
-  texts = picks.map(((start, _)) => starts[start % 7].0.replace("@", child.name))
-  parts = List.filled_by(picks.size, at => "{texts[at]}{ends[picks[at].1 % 6]}")
+  (child, with_pronoun) = pick([(leo, "He sings."), (sam, "They sing."), (tj, "He sings.")], who)
+  texts = picks.map(((start, _)) => pick(starts, start).0.replace("@", child.name))
+  parts = List.filled_by(picks.size, at => "{texts[at]}{pick(ends, picks[at].1)}")
   for count in 0..=parts.size {
     (before, after) = (parts[..count].join(""), parts[count..].join(""))
-    follows_name = count > 0 and starts[picks[count - 1].0 % 7].1 and not parts[count - 1].has('\n')
+    follows_name =
+      count > 0 and pick(starts, picks[count - 1].0).1 and not parts[count - 1].has('\n')
     written = borrowed(child, "{before}|{after}")
     added = written.strip_prefix(before)?.strip_suffix(after) else panic("the note was changed")
     expect added.trim() == if follows_name { with_pronoun } else { "{child.name} sings." }
@@ -122,7 +125,7 @@ fn asked_and_written(take rewrite: Rewrite, answer: Int) -> (List<(Int, List<Tex
   while rewrite.doubts().first_where(doubt => not rewrite.answered.has(doubt.start))
       is some(doubt) {
     asked.push((doubt.start, doubt.choices.map(choice => choice.text)))
-    rewrite.choose(doubt.start, doubt.choices[answer % doubt.choices.size].sense)
+    rewrite.choose(doubt.start, pick(doubt.choices, answer).sense)
   }
 
   (asked, rewrite.note())
@@ -144,12 +147,10 @@ test "the pronoun changes no question, no other name and no wording, and adds no
   who: u8,
   answer: u8,
 ) {
-  child = [sam, sam, leo, hope][who % 4]
-  rest = picks.map(pick => pieces[Int(pick) % pieces.size]).join("")
-  var squad = squad_of(child, "{child.name} ran.", "Maya {first_verbs[verb % 5]}{rest}.")
-  for slip in Review(squad).drafts[0].slips {
-    squad.write(1, mending.marked_on_purpose(squad.players[0].note, slip))
-  }
+  child = pick([sam, sam, leo, hope], who)
+  rest = picked_text(pieces, picks)
+  var squad = squad_of(child, "{child.name} ran.", "Maya {pick(first_verbs, verb)}{rest}.")
+  mark_slips(edit squad, 1)
 
   review = Review(squad)
   draft = review.drafts[child.id - 1]

@@ -2,7 +2,7 @@
 // another that does.
 
 import test_tabs { BrowserTab, css, open_tab, wait }
-import ../testing/page_steps { note_of, open_note, open_with, save_bookend }
+import ../testing/page_steps { click_offer, note_of, open_note, open_with, save_bookend }
 
 with test_tabs
 
@@ -16,16 +16,10 @@ fn open_leos(notes: [Str]) -> BrowserTab {
   tab
 }
 
-// The next sentence moves up under the pointer, where a quick press would count as a double one.
-fn pick(tab: BrowserTab, sentence: Str) {
-  tab.click(css(".offer .sentence", text: sentence))
-  wait(1s)
-}
-
 test "the list shows the name, and a click writes the pronoun as one step for Undo" {
   tab = open_leos([mayas, season])
   expect tab.texts(css(".offer .sentence")) == [leos]
-  pick(tab, leos)
+  click_offer(tab, leos)
   expect tab.count(css("dialog")) == 0
   expect tab.value("Note") == "Leo had a great season. He is the calmest passer we have."
   expect tab.texts(css(".backdrop .shade-one_note")) == ["He is the calmest passer we have."]
@@ -36,7 +30,7 @@ test "the list shows the name, and a click writes the pronoun as one step for Un
 
 test "the list still shows the name once an earlier note has the pronoun" {
   tab = open_leos(["", season, "Sam is the calmest passer we have."])
-  pick(tab, leos)
+  click_offer(tab, leos)
   open_note(tab, "James")
   expect tab.texts(css(".offer .sentence"))
     == ["James had a great season.", "James is the calmest passer we have."]
@@ -48,9 +42,9 @@ test "the name comes back after a pronoun, and stays later in a sentence" {
     "{mayas} Maya never gives up. Maya should work on her left foot, and I told Maya so.",
     season,
   ])
-  pick(tab, leos)
-  pick(tab, "Leo never gives up.")
-  pick(tab, "Leo should work on his left foot, and I told Leo so.")
+  click_offer(tab, leos)
+  click_offer(tab, "Leo never gives up.")
+  click_offer(tab, "Leo should work on his left foot, and I told Leo so.")
   expect tab.value("Note")
     == "Leo had a great season. He is the calmest passer we have. Leo never gives up. He should work on his left foot, and I told Leo so."
 }
@@ -63,10 +57,10 @@ test "a full name gives way, and the name before may be a possessive" {
     "Ava's first goal was a beauty.",
   ])
   open_note(tab, "Ava")
-  pick(tab, "Ava Okafor scored twice at Oakwood.")
+  click_offer(tab, "Ava Okafor scored twice at Oakwood.")
   expect tab.value("Note") == "Ava's first goal was a beauty. She scored twice at Oakwood."
   open_note(tab, "Sam")
-  pick(tab, "Sam scored twice at Oakwood.")
+  click_offer(tab, "Sam scored twice at Oakwood.")
   expect tab.value("Note") == "Sam had a great season. They scored twice at Oakwood."
 }
 
@@ -77,7 +71,7 @@ test "a they gets plural verbs, or else keeps the name, and isn't asked either w
   )
   tab = open_with(["Maya {rest}", "", "Sam had a great season."])
   open_note(tab, "Sam")
-  pick(tab, "Sam {rest}")
+  click_offer(tab, "Sam {rest}")
   expect tab.value("Note") == "Sam had a great season. {after}" and tab.count(css(".slip")) == 0
 }
 
@@ -86,9 +80,9 @@ test "the name stays before an apostrophe, a comma or and" {
     "Maya's passing is superb. Maya, thank you for everything. Maya and I talked about corners.",
     season,
   ])
-  pick(tab, "Leo's passing is superb.")
-  pick(tab, "Leo, thank you for everything.")
-  pick(tab, "Leo and I talked about corners.")
+  click_offer(tab, "Leo's passing is superb.")
+  click_offer(tab, "Leo, thank you for everything.")
+  click_offer(tab, "Leo and I talked about corners.")
   expect tab.value("Note")
     == "Leo had a great season. Leo's passing is superb. Leo, thank you for everything. Leo and I talked about corners."
 }
@@ -99,14 +93,14 @@ test "it stays after a line break, even one that the page adds" {
     ("Leo had a great season", "Leo had a great season\n{leos}"),
   )
   tab = open_leos([mayas, before])
-  pick(tab, leos)
+  click_offer(tab, leos)
   expect tab.value("Note") == after
 }
 
 test "the opening isn't a sentence before" {
   tab = open_leos([mayas])
   save_bookend(tab, :opening, "Leo was a joy to coach.")
-  pick(tab, leos)
+  click_offer(tab, leos)
   expect tab.value("Note") == leos
 }
 
@@ -119,7 +113,7 @@ test "it goes by the sentence that the caret puts it after" {
   tab = open_leos([mayas, "{season} We won six games."])
   tab.press_in("Note", if steps is none { "ctrl+end" } else { "ctrl+home" })
   for _ in 0..(steps else 0) { tab.press("right") }
-  pick(tab, leos)
+  click_offer(tab, leos)
   expect tab.value("Note") == after
 }
 
@@ -153,9 +147,9 @@ test "mending a slip keeps the name" {
 test "Jonah's note doesn't read like a form letter" {
   tab = open_tab("/")
   open_note(tab, "Jonah")
-  pick(tab, "Jonah has been a joy to coach this season.")
-  pick(tab, "Jonah is the calmest passer we have.")
-  pick(tab, "Jonah tracks back faster than any winger I have coached.")
+  click_offer(tab, "Jonah has been a joy to coach this season.")
+  click_offer(tab, "Jonah is the calmest passer we have.")
+  click_offer(tab, "Jonah tracks back faster than any winger I have coached.")
   expect tab.value("Note")
     == "Jonah has been a joy to coach this season. He is the calmest passer we have. Jonah tracks back faster than any winger I have coached."
 }

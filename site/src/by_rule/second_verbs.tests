@@ -5,6 +5,7 @@ import ../english/corpus { outcomes, version }
 import ../english/lexicon
 import ../english/verbs
 import ../testing/examples { leo, maya, sam }
+import ../testing/picking { pick }
 
 // Each [a|b] gives the words for Maya and for Sam.
 const openings: List<Text> = [
@@ -55,8 +56,6 @@ const lookalikes: List<(Text, Text)> = [
   ("coaches", "coach"), ("crowds", "crowd"), ("braves", "brave"), ("hits", "hit"),
   ("high-fives", "high-five"), ("first-times", "first-time"), ("waltzes", "waltz"),
 ]
-
-fn pick(choices: [Text], number: u8) -> Str { choices[Int(number) % choices.size] }
 
 fn expect_adapted(line: Str) {
   (hers, theirs) = (version(line, 0), version(line, 1))

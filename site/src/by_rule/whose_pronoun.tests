@@ -10,6 +10,7 @@ import ../rules/review { Review }
 import ../rules/updating
 import ../testing/examples { ava, james, leo, maya, sam }
 import ../testing/fixtures { squad_with }
+import ../testing/picking { pick }
 import ../testing/ways { Way, kai, outcomes_by }
 
 // C is the child, T is somebody else, and * is a clause with the pronoun.
@@ -70,14 +71,14 @@ test "a pronoun that fits a teammate in its sentence, or the one before, can be 
   role: Role,
   trio: u8,
 ) {
-  (from, teammate, to) = trios[Int(trio) % trios.size]
+  (from, teammate, to) = pick(trios, trio)
   for shape in with_teammate { expect_kept(way, shape, from, teammate.name, role, to) }
 }
 
 test "so can one that follows a stranger's name" (way: Way, role: Role, trio: u8, stranger: u8) {
-  (from, _, to) = trios[Int(trio) % trios.size]
+  (from, _, to) = pick(trios, trio)
   for shape in with_stranger {
-    expect_kept(way, shape, from, strangers[Int(stranger) % strangers.size], role, to)
+    expect_kept(way, shape, from, pick(strangers, stranger), role, to)
   }
 }
 

@@ -2,7 +2,8 @@
 
 import test_tabs { BrowserTab, css }
 import ../testing/page_steps {
-  bookends_of, choices, draft_bookend, flagged, note_of, open_note, open_with, reply,
+  bookends_of, choices, click_offer, draft_bookend, flagged_words, note_of, open_note, open_with,
+  reply,
 }
 
 with test_tabs
@@ -23,7 +24,7 @@ test "pasting asks about a teammate's pronoun, though the child is named before 
   expect choices(tab) == ["her (Ava)", "him (Leo)"]
   reply(tab, ["her (Ava)"])
   expect tab.value("Note") == "Ava got hurt in the final. Leo stayed with her."
-  expect flagged(tab).is_empty()
+  expect flagged_words(tab).is_empty()
 }
 
 test "so does borrowing its sentence alone, and the list says so" {
@@ -32,7 +33,7 @@ test "so does borrowing its sentence alone, and the list says so" {
   expect tab.texts(css(".offer small")) == ["Written for Maya", "Written for Maya · has a question"]
   tab.click(css(".offer", showing: "Leo stayed"))
   reply(tab, ["her (Ava)"])
-  expect tab.value("Note") == "Leo stayed with her." and flagged(tab).is_empty()
+  expect tab.value("Note") == "Leo stayed with her." and flagged_words(tab).is_empty()
 }
 
 test "so does editing either player" {
@@ -44,7 +45,7 @@ test "so does editing either player" {
   open_note(tab, name)
   for label in ["Edit player", pronouns] { tab.click(label) }
   reply(tab, [word], finish: "Save")
-  expect note_of(tab, "Maya") == right and flagged(tab).is_empty()
+  expect note_of(tab, "Maya") == right and flagged_words(tab).is_empty()
 }
 
 test "it's asked about whatever its role, and if the teammate is named after it" {
@@ -57,7 +58,7 @@ test "it's asked about whatever its role, and if the teammate is named after it"
   tab.paste("Note", text)
   expect choices(tab).has("him (Leo)")
   reply(tab, ["her (Ava)"])
-  expect tab.value("Note") == text.replace("Maya", "Leo") and flagged(tab).is_empty()
+  expect tab.value("Note") == text.replace("Maya", "Leo") and flagged_words(tab).is_empty()
 }
 
 test "a pronoun after a stranger's name is asked about, but not one after a month" {
@@ -68,7 +69,7 @@ test "a pronoun after a stranger's name is asked about, but not one after a mont
   tab.click(css(".offer", showing: "Dan"))
   expect choices(tab) == ["he (someone else)", "she (Maya)"]
   reply(tab, ["he (someone else)"])
-  expect tab.value("Note") == "Her coach Dan says he is ready." and flagged(tab).is_empty()
+  expect tab.value("Note") == "Her coach Dan says he is ready." and flagged_words(tab).is_empty()
 
   tab.type("Note", "")
   tab.click(css(".offer", showing: "September"))
@@ -80,9 +81,10 @@ test "a closing asks once, and what's kept is no slip for anyone" {
   open_note(tab, "Leo")
   draft_bookend(tab, :closing, "His coach Dan says he is ready.")
   reply(tab, ["he (someone else)"], finish: "Save")
-  expect bookends_of(tab, "Maya") == ["Her coach Dan says he is ready."] and flagged(tab).is_empty()
+  expect bookends_of(tab, "Maya") == ["Her coach Dan says he is ready."]
+    and flagged_words(tab).is_empty()
   expect bookends_of(tab, "Sam") == ["Their coach Dan says he is ready."]
-    and flagged(tab).is_empty()
+    and flagged_words(tab).is_empty()
 }
 
 test "what a closing has kept isn't asked about again when its writer is edited" {
@@ -94,7 +96,7 @@ test "what a closing has kept isn't asked about again when its writer is edited"
   reply(tab, [], finish: "Save")
   for (name, pronoun) in [("Leo", "Their"), ("Maya", "Her")] {
     expect bookends_of(tab, name) == ["{pronoun} coach Dan says he is ready."]
-    expect flagged(tab).is_empty()
+    expect flagged_words(tab).is_empty()
   }
 }
 
@@ -110,11 +112,11 @@ test "the page asks whom a pronoun means, and remembers a teammate's" {
   tab = open_with(["Maya found Ava and she scores."])
   tab.click("It’s on purpose")
   open_note(tab, "Sam")
-  tab.click(css(".offer .sentence", text: "Sam found Ava and they score."))
+  click_offer(tab, "Sam found Ava and they score.")
   tab.click("Cancel")
   expect tab.value("Note") == ""
 
-  tab.click(css(".offer .sentence", text: "Sam found Ava and they score."))
+  click_offer(tab, "Sam found Ava and they score.")
   expect tab.texts(css(".choices button")) == ["she (Ava)", "they (Sam)"]
   tab.click("she (Ava)")
   tab.click("Use these words")

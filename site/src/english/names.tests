@@ -1,4 +1,5 @@
 import ../testing/examples { april, ava, cast, leo, maya }
+import ../testing/picking { pick }
 import ./corpus { outcomes }
 import ./retelling
 
@@ -92,9 +93,9 @@ test "a name that has its capital is changed or asked about, whatever it is and 
   surnames: List<Text> = ["Weber", "Jones", "Smith-Jones", "de la Cruz", "Field"]
   person = Person {
     id: 20,
-    name: names[Int(name) % names.size],
-    nickname: names[(Int(name) + 1) % names.size],
-    surname: surnames[Int(surname) % surnames.size],
+    name: pick(names, name),
+    nickname: pick(names, Int(name) + 1),
+    surname: pick(surnames, surname),
     pronouns: :he,
   }
 

@@ -1,4 +1,5 @@
 import ../testing/examples { cast, leo, maya, sam }
+import ../testing/picking { picked_text }
 import ./corpus { outcomes, version }
 import ./lexicon
 import ./words { Sense }
@@ -106,7 +107,7 @@ type Asides = List<u8> where it.size <= 3
 test "somebody who's been brought up can keep their pronouns for as long as the note goes on about them" (
   picks: Asides,
 ) {
-  about = picks.map(pick => asides[Int(pick) % asides.size]).join("")
+  about = picked_text(asides, picks)
   for (owner, side, opening) in [
     (maya, 0, "I thank Ava."),
     (maya, 0, "Maya set up Ava."),

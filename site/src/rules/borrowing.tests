@@ -1,6 +1,6 @@
 import ../testing/examples { cast, everyone, sam }
-import ../testing/fixtures { squad_with }
-import ./mending
+import ../testing/fixtures { mark_slips, squad_with }
+import ../testing/picking { pick, picked_text }
 import ./squad { Squad }
 
 // What's offered to Maya.
@@ -32,8 +32,7 @@ test "a sentence that would go wrong isn't offered" {
 
 test "a teammate who's there on purpose stays so in the borrower's note" {
   var squad = squad_with(["", "Leo helps Sam, and they thank him."])
-  lender = Review(squad).drafts[1]
-  squad.write(2, mending.marked_on_purpose(lender.player.note, lender.slips[0]))
+  mark_slips(edit squad, 2)
   review = Review(squad)
   squad.write(1, offers_for(review.drafts[0], review)[0].rewrite.note())
 
@@ -78,9 +77,9 @@ test "borrowing adds one sentence and leaves the others as they were, wherever t
   spaces: (u8, u8),
   caret: u8,
 ) {
-  (first, second) = (written[Int(picks.0) % written.size], written[Int(picks.1) % written.size])
-  text = "{first} {gaps[spaces.0 % 5]}{second}{gaps[spaces.1 % 5]}"
-  new = written[Int(picks.2) % written.size].replace("One", "Maya")
+  (first, second) = (pick(written, picks.0), pick(written, picks.1))
+  text = "{first} {pick(gaps, spaces.0)}{second}{pick(gaps, spaces.1)}"
+  new = pick(written, picks.2).replace("One", "Maya")
   after = sentences_of(with_sentence_at(text, Int(caret) % (text.size + 2), new: new))
   before = sentences_of(text)
   expect any at in 0..=before.size { after == before[..at] + sentences_of(new) + before[at..] }
@@ -113,16 +112,15 @@ test "a pasted sentence that has the borrower's pronoun is left as it is" {
 test "a teammate's name isn't lent to a player who has the same one" {
   var squad = squad_with(["", "Leo helps Sam. Leo waves."])
   squad.add(Person { ..sam, surname: "Ito" })
-  lender = Review(squad).drafts[1]
-  squad.write(2, mending.marked_on_purpose(lender.player.note, lender.slips[0]))
+  mark_slips(edit squad, 2)
   review = Review(squad)
   expect offers_for(review.drafts[5], review).map(offer => offer.rewrite.note().text)
     == ["Sam waves."]
 }
 
 test "a teammate's name that gains a surname is a new mention" {
-  var squad = squad_with([])
-  squad.write(2, lender_with(squad, 2, "Maya Park won."))
+  var squad = squad_with(["", "Maya Park won."])
+  mark_slips(edit squad, 2)
   review = Review(squad)
   var rewrite = copy offers_for(review.drafts[3], review)[0].rewrite
   [doubt] = rewrite.doubts() else panic("the surname is in doubt")
@@ -147,14 +145,6 @@ const pieces: List<Text> = [
   " 8 a.m.", " U.S.", " No.", " Oct.", " P.S.", " At", " 5", " Coach", " Dan", "-", " kinda",
 ]
 
-// Every name is on purpose, so that no sentence stays home for having one.
-fn lender_with(squad: Squad, id: Int, text: Str) -> Note {
-  var whole = copy squad, note = Note { text }
-  whole.write(id, note)
-  for slip in Review(whole).drafts[id - 1].slips { note = mending.marked_on_purpose(note, slip) }
-  note
-}
-
 fn teammates_named(sentence: [Word], owner: Int) -> List<Text> {
   sentence.filter_map(word => if word.sense is :name(id, _) and id != owner {
     Text(word.text.trim_suffix("."))
@@ -173,18 +163,17 @@ test "a borrowed sentence reads back as its source, with its teammates still on 
 ) {
   var squad = Squad()
   for person in everyone + awkward { squad.add(person) }
-  (lender, borrower) = (squad.players[from % 13].person, squad.players[to % 13].person)
-  text = picks
-    .map(pick => pieces[Int(pick) % pieces.size])
-    .join("")
+  (lender, borrower) = (pick(squad.players, from).person, pick(squad.players, to).person)
+  text = picked_text(pieces, picks)
     .replace("Maya", lender.name)
     .replace("Okafor", lender.called(:surname))
-  squad.write(lender.id, lender_with(squad, lender.id, text))
+  squad.write(lender.id, Note { text })
+  mark_slips(edit squad, lender.id)  // Or else a sentence would stay home for having one.
   review = Review(squad)
   for offer in offers_for(review.drafts[borrower.id - 1], review) {
     var rewrite = copy offer.rewrite
     for doubt in offer.rewrite.doubts() {
-      rewrite.choose(doubt.start, doubt.choices[Int(answer) % doubt.choices.size].sense)
+      rewrite.choose(doubt.start, pick(doubt.choices, answer).sense)
     }
 
     squad.write(borrower.id, rewrite.note())

@@ -1,9 +1,6 @@
 import ../testing/examples { cast, leo, maya, sam }
-import ../testing/fixtures { rewritten }
-
-fn slips_of(note: Note, owner: Person) -> List<Slip> {
-  note.sentences(owner, cast()).flat_map(sentence => slips.slips_in(sentence, owner))
-}
+import ../testing/fixtures { mark_slips, rewritten, slips_of, squad_with }
+import ../testing/picking { picked_text }
 
 fn mended(note: Note, owner: Person) -> Text {
   mending = mending_of(slips_of(note, owner)[0], note.sentences(owner, cast()), owner)
@@ -54,8 +51,9 @@ type Picks = List<u8> where it.size <= 10
 test "once every slip is on purpose, going from she to he changes only names and pronouns" (
   picks: Picks,
 ) {
-  var note = Note { text: picks.map(pick => pieces[Int(pick) % pieces.size]).join("") }
-  for slip in slips_of(note, maya) { note = marked_on_purpose(note, slip) }
+  var squad = squad_with([picked_text(pieces, picks)])
+  mark_slips(edit squad, maya.id)
+  note = squad.players[0].note
   adapted = rewritten(note.sentences(maya, cast()).flatten(), maya, leo, leo)
   expect adapted.text == note.text.replace("she", "he").replace("Maya", "Leo")
   expect slips_of(adapted, leo).is_empty()

@@ -1,5 +1,6 @@
 import ../testing/examples { ava, cast, everyone, james, leo, maya, sam, tj }
 import ../testing/fixtures { answered, written }
+import ../testing/picking { pick }
 
 // Every fixed name and pronoun is on purpose.
 fn on_purpose(text: Str, picks: [Str] = []) -> Template {
@@ -110,9 +111,9 @@ test "sentences that are left alone, moved or dropped change no other, from anyo
   editor: u8,
   turn: u8,
 ) {
-  lines = Set.of(choices.map(choice => awkward[Int(choice) % awkward.size])).keys()
+  lines = Set.of(choices.map(choice => pick(awkward, choice))).keys()
   saved = on_purpose(lines.join("\n"), picks: ["care", "pinnies", "daughter"])
-  child = everyone[Int(editor) % everyone.size]
+  child = pick(everyone, editor)
   expect redraft(saved, saved.text_for(child), child, cast()).template() == saved
 
   // The lines are turned round, and the last is replaced.

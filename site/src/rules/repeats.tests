@@ -1,7 +1,7 @@
 import ../english/words
 import ../testing/examples { maya }
-import ../testing/fixtures { squad_with, written }
-import ./mending
+import ../testing/fixtures { mark_slips, squad_with, written }
+import ../testing/picking { picked_text }
 
 fn squad_of(notes: [Str]) -> Squad {
   var squad = squad_with(notes)
@@ -33,8 +33,7 @@ test "a note with no repeat stays as it is" {
 
 test "a mention on purpose stays one" {
   var squad = squad_of(["She works hard. Maya found Leo."])
-  draft = Review(squad).drafts[0]
-  squad.write(1, mending.marked_on_purpose(draft.player.note, draft.slips[0]))
+  mark_slips(edit squad, 1)
   take_out(edit squad)
   expect squad.players[0].note.text == "Maya found Leo."
     and Review(squad).drafts[0].slips.is_empty()
@@ -72,7 +71,7 @@ fn said(squad: Squad) -> List<Text> {
 }
 
 test "the other sentences are as they were" (picks: Picks) {
-  var squad = squad_of([picks.map(pick => parts[Int(pick) % parts.size]).join("")])
+  var squad = squad_of([picked_text(parts, picks)])
   repeated: List<Text> = ["she works hard", "thanks for maya", "rest well"]
   wanted = said(squad).filter(
     text => not repeated.has(

@@ -1,4 +1,5 @@
 import ../english/pronouns { form_of }
+import ../testing/picking { pick }
 
 fn listed(text: Str) -> List<Text> {
   read_roster(text)
@@ -23,8 +24,6 @@ test "a list from a web page or a form gives each child once, with the right nam
 test "every player who's read has a name" (text: Text) {
   expect read_roster(text).all(person => has_letter(person.name))
 }
-
-fn pick(choices: [Text], number: u8) -> Str { choices[Int(number) % choices.size] }
 
 test "a player reads back the same however their line is written" (
   set: Pronouns,

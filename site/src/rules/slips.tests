@@ -1,9 +1,6 @@
 import ../testing/examples { cast, maya, sam }
+import ../testing/fixtures { slips_of }
 import ./note { Note }
-
-fn slips_of(note: Note, owner: Person) -> List<Slip> {
-  note.sentences(owner, cast()).flat_map(sentence => slips_in(sentence, owner))
-}
 
 fn caught(text: Str, owner: Person = maya) -> Text {
   slips_of(Note { text }, owner).map(slip => slip.text).join(" ")

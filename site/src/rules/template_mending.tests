@@ -1,5 +1,6 @@
 import ../testing/examples { ava, cast, everyone, hope, james, leo, maya, sam }
 import ../testing/fixtures { answered, written }
+import ../testing/picking { pick }
 import ./redrafting
 
 fn version_for(saved: Template, child: Person) -> Version {
@@ -7,7 +8,7 @@ fn version_for(saved: Template, child: Person) -> Version {
 }
 
 // The slips in the versions for Maya, Leo, Sam and James.
-fn flagged(saved: Template) -> List<Text> {
+fn flagged_words(saved: Template) -> List<Text> {
   [maya, leo, sam, james].map(
     child => version_for(saved, child).slips.map(slip => slip.text).join(" ")
   )
@@ -26,10 +27,10 @@ test "a slip is flagged wherever a note would have it, and one mark clears them 
     ("Thanks to Ava Okafor.", ["Ava Okafor", "Ava Okafor", "Ava Okafor", "Ava Okafor"]),
   ] {
     saved = written(text, maya)
-    expect flagged(saved) == slips.map(slip => Text(slip))
+    expect flagged_words(saved) == slips.map(slip => Text(slip))
     version = version_for(saved, james)
     after = marked_on_purpose(version, version.slips[0])
-    expect flagged(after) == ["", "", "", ""] and after.text_for(maya) == text
+    expect flagged_words(after) == ["", "", "", ""] and after.text_for(maya) == text
   }
 }
 
@@ -57,7 +58,7 @@ test "one mend goes for everyone, from anyone's version" {
     if version_for(saved, child).slips.is_empty() { continue }
     after = mend_first(saved, child)
     expect [after.text_for(sam), after.text_for(ava)] == [Text(sams), Text(avas)]
-    expect flagged(after) == ["", "", "", ""]
+    expect flagged_words(after) == ["", "", "", ""]
   }
 }
 
@@ -82,7 +83,7 @@ test "a word that was fixed and no longer suits can be mended" {
 
 test "the text that's flagged is the text that's handed out" (text: Text, reader: u8) {
   saved = redrafting.redraft(Template {}, "Maya {text}", maya, cast()).template() else return
-  child = everyone[Int(reader) % everyone.size]
+  child = pick(everyone, reader)
   expect version_for(saved, child).stretches().map(stretch => stretch.text).join("")
     == saved.text_for(child)
 }

@@ -2,6 +2,7 @@ import ../english/corpus
 import ../english/pronouns { Pronouns, form_of }
 import ../testing/examples { leo, maya, sam }
 import ../testing/fixtures { squad_with, written }
+import ../testing/picking { pick }
 import ./note { Note }
 
 // What each of Maya's sentences has been said to be, after a change that the page has saved.
@@ -171,7 +172,7 @@ test "everyone's opening is their own, whoever has joined, left or been edited" 
   events: Events,
 ) {
   var squad = squad_with([])
-  writer = squad.players[Int(author) % 5].person
+  writer = pick(squad.players, author).person
   squad.bookends.opening.template = written(opening_for(writer), writer)
   for event in events {
     match event {

@@ -1,10 +1,7 @@
 import ../testing/examples { cast, everyone, hope, leo, maya, sam, tj }
-import ../testing/fixtures { rewritten }
+import ../testing/fixtures { rewritten, wording_in }
+import ../testing/picking { pick }
 import ./note { Note }
-
-fn wording_in(text: Str, owner: Person) -> List<Text> {
-  wording_of(Note { text }.sentences(owner, cast()).flatten(), Names(everyone))
-}
 
 test "names, pronouns and the verbs that follow them make no difference" {
   hers = wording_in("Maya's touch is great, and she's sure she tries hard.", maya)
@@ -62,7 +59,7 @@ test "a retold sentence always has the wording that it had" (
   from: u8,
   to: u8,
 ) {
-  (owner, borrower) = (everyone[from % 10], everyone[to % 10])
+  (owner, borrower) = (pick(everyone, from), pick(everyone, to))
   text = pieces.map(piece => Text(piece.text)).join(" ").replace("Maya", owner.name)
   passage = Note { text }.sentences(owner, cast()).flatten()
   adapted = rewritten(passage, owner, borrower, borrower)

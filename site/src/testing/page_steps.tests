@@ -1,7 +1,7 @@
 // What the page tests share.
 
 import json
-import test_tabs { BrowserTab, css, open_tab }
+import test_tabs { BrowserTab, css, open_tab, wait }
 import ../rules/bookends { End }
 import ../rules/checklist { Need }
 import ./fixtures { squad_with }
@@ -19,6 +19,12 @@ pub fn open_note(tab: BrowserTab, name: Str) { tab.click(css(".player b", text: 
 pub fn note_of(tab: BrowserTab, name: Str) -> Text {
   open_note(tab, name)
   tab.value("Note")
+}
+
+// The next sentence moves up under the pointer, where a quick press would count as a double one.
+pub fn click_offer(tab: BrowserTab, sentence: Str) {
+  tab.click(css(".offer .sentence", text: sentence))
+  wait(1s)
 }
 
 // Picks each of these words that the page is asking about.
@@ -44,7 +50,7 @@ pub fn reply(tab: BrowserTab, answers: [Str], finish: Str = "Use these words") {
 }
 
 // The words that are flagged in the open note, and in its opening and closing.
-pub fn flagged(tab: BrowserTab) -> List<Text> { tab.texts(css(".slip")) }
+pub fn flagged_words(tab: BrowserTab) -> List<Text> { tab.texts(css(".slip")) }
 
 // Answers the question that's asked for this need.
 pub fn answer(tab: BrowserTab, need: Need, label: Str) {

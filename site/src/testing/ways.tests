@@ -17,6 +17,7 @@ import ../rules/template_mending
 import ../rules/updating
 import ../rules/wording
 import ./examples { ava, james, leo, maya, sam }
+import ./fixtures { mark_slips }
 
 pub const june = Person { id: 6, name: "June", surname: "Ito", pronouns: :she }
 pub const kai = Person { id: 7, name: "Kai", surname: "May", nickname: "Jan", pronouns: :they }
@@ -30,12 +31,8 @@ pub fn outcomes_by(way: Way, text: Str, from: Person, to: Person) -> List<Text> 
   for person in [maya, leo, sam, ava, james, june, kai] { squad.add(person) }
   squad.write(from.id, Note { text })
   lender = draft_of(squad, from)
-  var note = lender.player.note
-  for slip in lender.slips {
-    if slip.fault is :name(_) { note = mending.marked_on_purpose(note, slip) }
-  }
-
-  squad.write(from.id, note)
+  mark_slips(edit squad, from.id, only_names: true)
+  note = squad.players[from.id - 1].note
   all = match way {
     :borrow | :paste => lent(way, squad, from, to)
     :edit_player => edited(squad, from, to)

@@ -154,20 +154,22 @@ test "a squad that was saved before there were any has neither, and keeps its fi
     == ["Too much like Leo’s note: 50%", "A specific compliment", "Something to work on"]
 }
 
-fn flagged(tab: BrowserTab) -> List<Text> { tab.texts(css(".player:has(.need-mending) b")) }
+fn players_with_slips(tab: BrowserTab) -> List<Text> {
+  tab.texts(css(".player:has(.need-mending) b"))
+}
 
 test "one answer clears a slip for everyone, and the mention lasts through edits" {
   tab = open_with([])
   save_bookend(tab, :closing, "Thanks to Leo's dad for the oranges. Maya should rest now.")
-  expect flagged(tab) == ["Maya", "Sam", "Ava", "James"]
+  expect players_with_slips(tab) == ["Maya", "Sam", "Ava", "James"]
   expect tab.texts(css(".bookend .slip")) == ["Leo"]
   expect tab.texts(css(".checks .need-mending q")) == ["Thanks to Leo's dad for the oranges."]
   tab.click("It’s on purpose")
-  expect flagged(tab).is_empty()
+  expect players_with_slips(tab).is_empty()
   expect bookends_of(tab, "Leo") == ["Thanks to Leo's dad for the oranges. Leo should rest now."]
   save_bookend(tab, :closing, "Thanks to Leo's dad for the apples. Leo should rest now.")
   expect bookends_of(tab, "Ava") == ["Thanks to Leo's dad for the apples. Ava should rest now."]
-  expect flagged(tab).is_empty()
+  expect players_with_slips(tab).is_empty()
 
   open_note(tab, "Leo")
   tab.click("Edit player")
@@ -175,7 +177,7 @@ test "one answer clears a slip for everyone, and the mention lasts through edits
   expect tab.is_visible("Everyone’s closing will be rewritten to match.")
   tab.click("Save")
   expect bookends_of(tab, "Ava") == ["Thanks to Leon's dad for the apples. Ava should rest now."]
-  expect flagged(tab).is_empty()
+  expect players_with_slips(tab).is_empty()
 }
 
 test "a they that's on purpose stays so when a they player's version is edited" {
@@ -186,7 +188,7 @@ test "a they that's on purpose stays so when a they player's version is edited" 
   save_bookend(tab, :opening, "We beat Oakwood twice. They are a fine team. Sam played well.")
   expect bookends_of(tab, "Maya")
     == ["We beat Oakwood twice. They are a fine team. Maya played well."]
-  expect flagged(tab).is_empty()
+  expect players_with_slips(tab).is_empty()
 }
 
 test "a slip keeps a player from being ready, even a name that joins later, unless it's left off" {
@@ -195,7 +197,7 @@ test "a slip keeps a player from being ready, even a name that joins later, unle
   save_bookend(tab, :opening, "Nia brought the oranges.")
   expect tab.texts(css(".progress")) == ["1 of 5 ready"]
   add_players(tab, "Nia, she")
-  expect tab.texts(css(".progress")) == ["0 of 6 ready"] and not flagged(tab).has("Nia")
+  expect tab.texts(css(".progress")) == ["0 of 6 ready"] and not players_with_slips(tab).has("Nia")
   tab.click("Leave the opening off")
   expect tab.texts(css(".progress")) == ["1 of 6 ready"]
 }
@@ -210,7 +212,8 @@ test "a removed player's name is still a slip, and can be mended for everyone" {
   expect bookends_of(tab, "Maya") == ["Thanks to Leo for the oranges."]
   expect tab.texts(css(".bookend .slip")) == ["Leo"]
   tab.click("Make it Maya")
-  expect bookends_of(tab, "Sam") == ["Thanks to Sam for the oranges."] and flagged(tab).is_empty()
+  expect bookends_of(tab, "Sam") == ["Thanks to Sam for the oranges."]
+    and players_with_slips(tab).is_empty()
 }
 
 test "a mend waits for its answers, goes for everyone, and is one step for Undo" {
@@ -221,7 +224,7 @@ test "a mend waits for its answers, goes for everyone, and is one step for Undo"
   expect tab.count(css("dialog [aria-pressed=true]")) == 0 and tab.is_disabled("Use these words")
   for label in ["care", "Use these words"] { tab.click(label) }
   expect bookends_of(tab, "Sam") == ["Sam shone. They are kind and care about everyone."]
-  expect flagged(tab).is_empty()
+  expect players_with_slips(tab).is_empty()
   tab.click("Undo")
   expect bookends_of(tab, "Sam") == ["Leo shone. He is kind and cares about everyone."]
 }
@@ -247,7 +250,7 @@ test "editing a player who's mentioned asks first, and is one step for Undo" {
   for label in ["care", "Save"] { tab.click(label) }
   expect bookends_of(tab, "James")
     == ["Our captain was Leo. They are kind and care about everyone."]
-  expect flagged(tab).is_empty()
+  expect players_with_slips(tab).is_empty()
   tab.click("Undo")
   expect bookends_of(tab, "James") == [Text(text)]
 }
@@ -272,7 +275,7 @@ test "one button takes the repeats out of every note, and one Undo brings them b
   open_note(tab, "Leo")
   tab.click("Leave the opening off")
   expect figures(tab) == before and before[..2] == ["75%", "Maya and Ava siblings too alike"]
-  expect flagged(tab) == ["Maya", "Ava"]
+  expect players_with_slips(tab) == ["Maya", "Ava"]
 
   open_note(tab, "Ava")
   expect tab.texts(css(".checks .need-mending q")) == ["Thank you for sharing Ava with us!"]
@@ -282,7 +285,7 @@ test "one button takes the repeats out of every note, and one Undo brings them b
   tab.click("Take the repeats out of every note")
   expect ["Maya", "Leo", "Ava"].map(name => note_of(tab, name))
     == ["She scored at Oakwood.", Text(notes[1]), "She tackles cleanly."]
-  expect figures(tab).is_empty() and flagged(tab).is_empty()
+  expect figures(tab).is_empty() and players_with_slips(tab).is_empty()
   tab.click("Undo")
   expect note_of(tab, "Maya") == notes[0] and note_of(tab, "Ava") == notes[3]
 }
