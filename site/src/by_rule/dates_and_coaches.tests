@@ -30,6 +30,8 @@ const coaches: List<Text> = [
 ]
 
 fn expect_kept(way: Way, shape: Str, from: Person, word: Str, to: Person, replacement: Str) {
+  // These sentences have no pronoun to mend.
+  if way == :mend_pronoun { return }
   text = "{from.name} ran. {shape.replace("*", word)}".replace(". ", ".\n")
   expect outcomes_by(way, text, from, to).sorted()
     == [shape.replace("*", word), shape.replace("*", replacement)].sorted()
@@ -39,7 +41,10 @@ test "a name that's a month, beside a number, can be kept or changed" {
   (way, (from, month, replacement)) = (each(Way.all), months[each(0..months.size)])
   for shape in dates {
     // A surname with no "the" before it is no slip, so there's nothing to mend.
-    if way == :mend and month == from.surname and not shape.contains("the *") { continue }
+    if way is :mend_name | :mend_closing and month == from.surname and not shape.contains("the *") {
+      continue
+    }
+
     expect_kept(way, shape, from, month, leo, replacement)
   }
 }

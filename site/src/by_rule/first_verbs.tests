@@ -34,10 +34,10 @@ const predicates: List<Text> = [
 ]
 
 test "the first verb is changed or asked about, and no other word changes unasked" (
-  way: Way,
   adverb: u8,
   predicate: u8,
 ) {
+  way = each(Way.all)
   rest = pick(predicates, predicate)
   expect_adapted(way, "[She|They]{pick(adverbs, adverb)} {rest}.")
 }
@@ -79,7 +79,8 @@ test "a verb that the page knows changes with no question" {
   }
 }
 
-test "nothing is asked between she and he" (way: Way, adverb: u8, predicate: u8) {
+test "nothing is asked between she and he" (adverb: u8, predicate: u8) {
+  way = each(Way.all)
   rest = version("{pick(adverbs, adverb)} {pick(predicates, predicate)}", 0)
   expect outcomes_by(way, "She{rest}.", maya, leo) == ["He{rest}."]
 }

@@ -1,68 +1,16 @@
 // Rule 9. Builds sentences round "her", and changes it in each way that the page can. A form may
 // only be left off offer in the places that README.md gives, whichever form is the likelier.
 
-import ../english/corpus { outcomes_after }
+import ../english/corpus { outcomes }
 import ../english/lexicon
 import ../english/person { Person }
 import ../english/pronouns { form_of }
 import ../english/retelling
 import ../english/words
-import ../rules/bookends { Bookends }
-import ../rules/borrowing
-import ../rules/frames { Version }
-import ../rules/mending
 import ../rules/note { Note }
-import ../rules/redrafting
-import ../rules/review { Review }
-import ../rules/rewrite { Rewrite }
-import ../rules/template { Template }
-import ../rules/template_mending
-import ../rules/updating
-import ../rules/wording { Names }
-import ../testing/examples { cast, everyone, leo, maya, sam }
-import ../testing/fixtures { squad_with, wording_in, written }
+import ../testing/examples { cast, leo, maya, sam }
 import ../testing/picking { pick }
-
-type Way =
-  | borrow
-  | paste
-  | edit_owner
-  | edit_teammate
-  | mend_name
-  | mend_pronoun
-  | write_closing
-  | mend_closing
-  | edit_in_closing
-
-// How the page would give this sentence about Maya the pronouns of Leo or Sam.
-fn rewrite_by(way: Way, sentence: Str, to: Person) -> Rewrite? {
-  text = if way == :mend_pronoun { Text(sentence) } else { "Maya is tall.\n{sentence}" }
-  var notes: List<Text> = ["", "", ""]
-  notes[if way is :borrow | :paste | :edit_owner { 0 } else { to.id - 1 }] = text
-  review = Review(squad_with(notes.map(note => note[..])))
-  (mayas, theirs) = (review.drafts[0], review.drafts[to.id - 1])
-  edited = Person { ..maya, pronouns: to.pronouns }
-
-  match way {
-    :borrow => borrowing.offers_for(theirs, review).last()?.rewrite
-    :paste => borrowing.pasted_from(mayas, text, to)
-    :edit_owner | :edit_teammate => updating.rewrites_for(edited, review).first()
-    :mend_name | :mend_pronoun => {
-      slip = try theirs.slips.first_where(slip => slip.text is "Maya" | "her")
-      mending.mending_of(slip, theirs.sentences.map(each => each.words), to)?.rewrite
-    }
-    :write_closing => redrafting.redraft(Template {}, text, maya, cast()).rewrite
-    :mend_closing => {
-      version = Version(:closing, written(text, leo), to, cast())
-      template_mending.mended(version, version.slips[0], cast())?.rewrite
-    }
-    :edit_in_closing => {
-      var bookends = Bookends {}
-      bookends.closing.template = written(text, leo)
-      updating.updates_for(edited, bookends, cast()).last()?.rewrite
-    }
-  }
-}
+import ../testing/ways { Way, outcomes_by }
 
 // Whether "her" comes directly after a place where "his" may be written unasked.
 const leads: List<(Text, Bool)> = [
@@ -142,30 +90,27 @@ fn expect_asked(way: Way, to: Person, lead: (Text, Bool), rest: (Text, Bool), fo
 
   // A sentence that's only a pronoun isn't offered to borrow.
   if way == :borrow and sentence == "her." { return }
-  rewrite = rewrite_by(way, sentence, to) else panic("there's a pronoun to change")
-  her = rewrite.passage.last_where(word => word.key == "her") else panic("it has the sentence")
-  doubt = rewrite.doubts().first_where(doubt => doubt.start == her.start)
-  offered = doubt?.choices.map(choice => choice.text)
-    else rewrite.preview().filter(word => word.start == her.start).map(word => word.text)
+  found = outcomes_by(way, "Maya is tall.\n{sentence}", maya, to, keeps_name: true)
+  place = spoken_keys(sentence).find_last_where(key => key == "her") else panic("it has a her")
+  offered = found.map(outcome => spoken_keys(outcome)[place])
 
-  (him, his) = (form_of(rewrite.to.pronouns, :object), form_of(rewrite.to.pronouns, :possessive))
+  (him, his) = (form_of(to.pronouns, :object), form_of(to.pronouns, :possessive))
   if not (offered.has(him) or lead.1) or not (offered.has(his) or rest.1) {
     panic("by {way.name}, only {offered.join(" or ")} is on offer for: {sentence}")
   }
+}
 
-  source = wording_in(words.joined(rewrite.passage), maya)
-  for outcome in outcomes_after(-1, rewrite.passage, rewrite.from, to) {
-    expect wording_in(outcome, to) == source
-  }
+fn spoken_keys(text: Str) -> List<Text> {
+  words.split(text).filter(word => word.is_spoken()).map(word => word.key)
 }
 
 test "both forms are on offer outside the three places, and each is the same sentence" (
-  way: Way,
   is_he: Bool,
   lead: u8,
   rest: u8,
   follower: u16,
 ) {
+  way = each(Way.all)
   expect_asked(
     way,
     if is_he { leo } else { sam },
@@ -197,8 +142,7 @@ test "going from one she to another asks nothing about its role" {
 
 // What "his" can become in Sam's version of this sentence about Leo.
 fn forms_of_his(sentence: Str) -> List<Text> {
-  passage = Note { text: sentence }.sentences(leo, cast()).flatten()
-  outcomes_after(-1, passage, :player(leo.id), sam)
+  outcomes(sentence, leo, sam)
     .flat_map(outcome => words.split(outcome).map(word => word.key))
     .filter(key => key is "their" | "theirs")
 }

@@ -26,12 +26,12 @@ fn expect_both(way: Way, is_she: Bool, rest: Str) {
 }
 
 test "both verbs are on offer before any past participle, past any adverbs" (
-  way: Way,
   is_she: Bool,
   adverb: u8,
   participle: u8,
   ending: u8,
 ) {
+  way = each(Way.all)
   word = pick(participles, participle)
   expect_both(way, is_she, "{pick(adverbs, adverb)} {word}{pick(endings, ending)}")
 }
@@ -53,7 +53,8 @@ test "been and got take have, and any other word takes are, with no question" {
   }
 }
 
-test "nothing is asked between she and he" (way: Way, participle: u8) {
+test "nothing is asked between she and he" (participle: u8) {
+  way = each(Way.all)
   word = pick(participles, participle)
   expect outcomes_by(way, "She's {word} it.", maya, leo) == ["He's {word} it."]
 }

@@ -1,13 +1,13 @@
 // Rule 2. Puts somebody else in each place near a pronoun that would fit them. However the sentence
 // is changed for another child, that pronoun can be kept, and isn't flagged if it is.
 
-import ../english/corpus { outcomes_after }
 import ../english/person { Person }
 import ../english/pronouns { Role, form_of }
 import ../rules/mending
 import ../rules/note { Note }
 import ../rules/review { Review }
 import ../rules/updating
+import ../testing/answering { texts_of }
 import ../testing/examples { ava, james, leo, maya, sam }
 import ../testing/fixtures { squad_with }
 import ../testing/picking { pick }
@@ -67,22 +67,32 @@ const trios: List<(Person, Person, Person)> = [
 ]
 
 test "a pronoun that fits a teammate in its sentence, or the one before, can be kept or changed" (
-  way: Way,
   role: Role,
   trio: u8,
 ) {
+  way = each(Way.all)
   (from, teammate, to) = pick(trios, trio)
-  for shape in with_teammate { expect_kept(way, shape, from, teammate.name, role, to) }
+  for shape in with_teammate {
+    if way == :mend_pronoun {
+      // Such a pronoun is no slip, so there's nothing to mend.
+      kept = filled(shape, to, teammate.name, role, from)
+      expect outcomes_by(way, kept, from, to) == [Text(kept.lines().last() else "")]
+    } else {
+      expect_kept(way, shape, from, teammate.name, role, to)
+    }
+  }
 }
 
-test "so can one that follows a stranger's name" (way: Way, role: Role, trio: u8, stranger: u8) {
+test "so can one that follows a stranger's name" (role: Role, trio: u8, stranger: u8) {
+  way = each(Way.all)
   (from, _, to) = pick(trios, trio)
   for shape in with_stranger {
     expect_kept(way, shape, from, pick(strangers, stranger), role, to)
   }
 }
 
-test "a surname by itself may name the teammate" (way: Way, role: Role) {
+test "a surname by itself may name the teammate" (role: Role) {
+  way = each(Way.all)
   for shape in with_teammate { expect_kept(way, shape, maya, "Ito", role, leo) }
 }
 
@@ -92,7 +102,7 @@ test "a teammate's new pronouns can reach it, or leave it" {
   text = filled(shape, maya, "Ava", role, ava)
   rewrite = updating.rewrites_for(edited, Review(squad_with([text]))).first()
     else panic("Ava's pronouns don't reach: {text}")
-  found = outcomes_after(-1, rewrite.passage, rewrite.from, edited)
+  found = texts_of(rewrite)
   expect found.has(text) and found.has(filled(shape, maya, "Ava", role, edited))
 }
 
@@ -102,8 +112,7 @@ test "mending a name asks, if that teammate is named on purpose too" {
   squad.write(2, mending.marked_on_purpose(draft.player.note, draft.slips[0]))
   sentences = squad.players[1].note.sentences(leo, squad.cast())
   rewrite = mending.mending_of(draft.slips[1], sentences, leo)?.rewrite else panic("it's a slip")
-  expect outcomes_after(-1, rewrite.passage, rewrite.from, leo)
-    == ["Leo stayed with her.", "Leo stayed with him."]
+  expect texts_of(rewrite) == ["Leo stayed with her.", "Leo stayed with him."]
 }
 
 test "nothing is asked after a familiar word, or of a pronoun that's further from the name" {
@@ -120,6 +129,9 @@ test "nothing is asked after a familiar word, or of a pronoun that's further fro
     "James got hurt.\nWe lost.\nLeo knew he was ready.",
     "Ava knew he was ready.",
   ] {
+    // Only in Leo's own note is a pronoun his with no name in its sentence or the one before.
+    if ways.needs_name(way) and his.starts_with("We beat") { continue }
+
     hers = Text(his.lines().last() else "")
       .replace(" he ", " she ")
       .replace("He ", "She ")

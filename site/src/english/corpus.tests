@@ -1,5 +1,7 @@
 // Sentences such as a coach writes. Each [a|b] gives the words for Maya and for Sam.
 
+import ../rules/rewrite { Rewrite }
+import ../testing/answering { texts_of }
 import ../testing/examples { cast, maya, sam }
 import ./names { Cast }
 import ./person { Person }
@@ -121,18 +123,8 @@ pub fn version(line: Str, side: Int) -> Text {
 
 // What each set of answers to the page's questions would give.
 pub fn outcomes(text: Str, from: Person, to: Person, among: Cast = cast()) -> List<Text> {
-  outcomes_after(-1, reading.read_text(text, from, among).flatten(), :player(from.id), to)
-}
-
-// The questions are worked out again after each answer, as they are on the page.
-pub fn outcomes_after(start: Int, passage: [Word], from: Who, to: Person) -> List<Text> {
-  doubt = retelling.doubts(passage, from, to).first_where(doubt => doubt.start > start)
-    else return [words.joined(retelling.retell(passage, from, to))]
-  doubt.choices.flat_map(choice => {
-    var chosen = passage.list()
-    retelling.choose(edit chosen, doubt.start, choice.sense)
-    outcomes_after(doubt.start, chosen, from, to)
-  })
+  passage = reading.read_text(text, from, among).flatten()
+  texts_of(Rewrite { passage, from: :player(from.id), to, owner: to })
 }
 
 test "ordinary sentences are adapted with no questions" {

@@ -1,3 +1,5 @@
+import ../rules/rewrite { Rewrite }
+import ../testing/answering { texts_of }
 import ../testing/examples { leo, maya }
 import ./corpus { outcomes }
 import ./person
@@ -61,6 +63,6 @@ test "a teammate's her is asked about, after a verb that the player is doing" {
   edited = person.Person { ..examples.ava, pronouns: :he }
   passage =
     reading.read_text("Maya saw Ava, so Maya let her rest.", maya, examples.cast()).flatten()
-  expect corpus.outcomes_after(-1, passage, :player(edited.id), edited)
+  expect texts_of(Rewrite { passage, from: :player(edited.id), to: edited, owner: maya })
     .has("Maya saw Ava, so Maya let him rest.")
 }

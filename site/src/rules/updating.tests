@@ -1,5 +1,6 @@
 import ../english/corpus
 import ../english/pronouns { Pronouns, form_of }
+import ../testing/answering { texts_of }
 import ../testing/examples { leo, maya, sam }
 import ../testing/fixtures { squad_with, written }
 import ../testing/picking { pick }
@@ -88,7 +89,7 @@ test "a new name asks about a word that's only perhaps the old one" {
 fn outcomes_for_leo(squad: Squad, person: Person) -> List<Text> {
   rewrite = rewrites_for(person, Review(squad)).first_where(rewrite => rewrite.owner.id == 2)
     else return [squad.players[1].note.text]
-  corpus.outcomes_after(-1, rewrite.passage, rewrite.from, rewrite.to)
+  texts_of(rewrite)
 }
 
 test "a change to one Maya doesn't rewrite a mention of the other" {
