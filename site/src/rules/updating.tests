@@ -1,4 +1,3 @@
-import ../english/corpus
 import ../english/pronouns { Pronouns, form_of }
 import ../testing/answering { texts_of }
 import ../testing/examples { leo, maya, sam }
