@@ -1,7 +1,9 @@
 import json
 import test_tabs { css, open_blank_tab, open_tab, wait }
 import ./testing/fixtures { squad_with }
-import ./testing/page_steps { answer, bookends_of, note_of, open_note, open_with, start_squad }
+import ./testing/page_steps {
+  answer, bookends_of, click_offer, note_of, open_note, open_with, start_squad,
+}
 
 with test_tabs
 
@@ -14,6 +16,23 @@ test "a first visit shows a sample squad of sixteen" {
     "Thank you for sharing Sam with us this fall. We finished with six wins, three draws and a great many muddy socks.",
     "Training starts again on March 14, and I hope they come back for it.",
   ]
+}
+
+test "the example in README.md runs as shown" {
+  hers = "She times her tackles beautifully and is always the first to help an opponent up."
+  theirs = "They time their tackles beautifully and are always the first to help an opponent up."
+  tab = open_tab("/")
+  open_note(tab, "Kai")
+  tab.type("Search the sentences", "tackles")
+  expect tab.value("Note") == "" and tab.texts(css(".offer small")) == ["Written for Priya"]
+  click_offer(tab, theirs)
+  expect tab.value("Note") == theirs and tab.texts(css(".backdrop .shade-one_note")) == [theirs]
+  expect tab.is_visible("Too much like Priya’s note: 100%")
+  tab.click("Side by side")
+  expect tab.texts(css(".verdict h2")) == ["100% alike: too much"]
+  expect tab.texts(css(".letter .shade-one_note")) == [theirs, hers]
+  tab.click("Undo")
+  expect tab.is_visible("Nothing is written yet.")
 }
 
 test "what's typed goes in the open note, and lasts through a reload" {
