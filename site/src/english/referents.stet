@@ -98,9 +98,7 @@ fn ranked(found: Candidates, mention: Mention) -> List<Who> {
   claim every who in found.teammates { result.has(who) }
 
   var people = favorites(found, mention)
-  for at, who in found.teammates {
-    invariant every done in found.teammates[..at] { people.has(done) }
-
+  for who in found.teammates {
     if not people.has(who) { people.push(who) }
   }
 
